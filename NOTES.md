@@ -1,0 +1,31 @@
+# Notes
+
+## Open questions
+- **May a customer leave off a filling that has run out, if staff haven't marked it optional?** The brief lets customers leave off any filling, so yes. The menu calls that sandwich sold out and never suggests it, but someone who leaves the filling off for themselves is served.
+- **Does a missing optional filling "block" a sandwich?** It's listed, but ranks lower. Ingredients go first by how many sandwiches they sell out, and then by how many are offered without them.
+- **What if a tray is dropped, and there's less than waiting orders hold?** The lower count is refused until staff have canceled enough of those orders, so a person chooses who goes without.
+- **Is there any payment?** The brief has none. The app shows prices in dollars, with no tax, and customers pay at the counter.
+
+## Rules that must always hold
+Portions:
+- A waiting order holds exactly the portions it needs. A doubled filling counts twice, and one that's left off doesn't count.
+- No portion is promised twice. Two people can never both get the last one, whichever sandwiches they order.
+- An order is taken whole or not at all, and sending it again doesn't make a second one.
+- Canceling an order before it's started returns exactly what it held, even if the recipe has changed since.
+- Starting an order uses up exactly what it held. Nothing comes back after that.
+
+The menu:
+- The number beside a sandwich is how many can be made from the portions that nobody holds.
+- A sandwich is offered without a filling only if there's too little of it, and staff have marked it optional.
+- Nobody is given a recipe or a price that they didn't see, and an order never changes once it's placed.
+
+Who may see and do what:
+- **A visitor** sees the menu and what's left, and can fill a bag. Ordering takes an account, which anyone can create.
+- **A customer** orders, sees only their own orders, and can cancel one until it's started.
+- **Staff** can also enter portions, write recipes, pause ordering, see every order, move it along or cancel it, and invite or disable customers.
+- **An admin** can also give out roles, and load the sample deli into an empty one.
+
+## Other rules
+- Bread can't be left off or doubled.
+- A bag holds no portions until it's ordered.
+- An order only moves forward: waiting, being made, ready, picked up.
