@@ -9,3 +9,6 @@
 .sign-in-again > .row { order: -1 }
 .sign-in-again::backdrop { background: var(--background) }
 fieldset[name=code] { display: contents }
+
+.batch { display: grid; grid-template-columns: 4.5rem auto; justify-content: start; gap: .4rem }
+.batch :is(.field-error, .form-error) { grid-area: 2 / span 2; max-width: 11rem; white-space: normal }

@@ -1,10 +1,12 @@
 // The bread and fillings that staff have prepared.
-import calls
+import calls { Edit, Seen }
 import fields
 import unicode
 import server/backend { Staff, Tx }
 import ../share/food { Kind, Name, Price }
 import ./state { Ingredient, Portions, State }
+
+pub type Batch = Int where 1 <= it <= 9_999, "Enter how many portions you've just prepared."
 
 pub data Details { name: Name, kind: Kind, extra_price: Price = 0 }
 pub Details is fields.Fields
@@ -43,4 +45,39 @@ fn check_name_is_free(db: State, id: Str, name: Str) {
   if other_id != id {
     fail calls.invalid("The pantry already has {other.name}.", field: "name")
   }
+}
+
+fn find(db: State, id: Str) -> Ingredient {
+  db.ingredients.get(id) else fail calls.not_found("That ingredient has been removed.")
+}
+
+// A batch is added to whatever is there, so two people can each enter theirs at the same time.
+export mutation add_batch(_: Staff, edit db: State, id: Text, portions: Batch) {
+  var ingredient = find(db, id)
+  ingredient.on_hand = Portions.of(ingredient.on_hand + portions)
+    else fail calls.invalid("That would make more than 9,999 portions.", field: "portions")
+  db.ingredients.put(id, ingredient)
+}
+
+export mutation recount(_: Staff, edit db: State, id: Text, count: Edit<Portions>) -> Portions {
+  ingredient = find(db, id)
+  on_hand = count.over(ingredient.on_hand)
+  db.ingredients.put(id, Ingredient { ..ingredient, on_hand })
+  on_hand
+}
+
+export mutation update(_: Staff, edit db: State, id: Text, change: Edit<Details>) -> Details {
+  ingredient = find(db, id)
+  details = change.over(details_of(ingredient))
+  Details { name, kind, extra_price } = details
+  check_name_is_free(db, id, name)
+  db.ingredients.put(id, Ingredient { ..ingredient, name, kind, extra_price })
+  details
+}
+
+export mutation remove(_: Staff, edit db: State, seen: Seen<Tray>) {
+  id = seen.value.id
+  ingredient = db.ingredients.get(id) else return
+  seen.check_unchanged(tray(id, ingredient))
+  db.ingredients.remove(id)
 }

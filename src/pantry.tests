@@ -1,5 +1,6 @@
+import tasks
 import test_tabs { BrowserTab, css }
-import server/scenarios
+import server/scenarios { TestClient }
 import ./account { signed_in }
 import ./main { play }
 
@@ -37,5 +38,65 @@ test "a count below zero is explained" with test_tabs {
     tab = signed_in("admin").open_tab("/pantry")
     add_by_form(tab, "Rye", "-1")
     expect tab.is_visible("Enter a whole number from 0 to 9,999.")
+  })
+}
+
+pub fn tray_named(staff: TestClient, name: Str) -> Tray {
+  everything = staff.send(Server.pantry.trays())
+  copy (everything.first_where(it => it.details.name == name) else panic("it isn't in the pantry"))
+}
+
+fn add_rye(staff: TestClient) -> Text {
+  staff.send(Server.pantry.add(Details { name: "Rye", kind: :dark_loaf }, 12))
+}
+
+test "staff add a batch, correct the count, rename an ingredient and remove it" with test_tabs {
+  play(() => {
+    tab = signed_in("admin").open_tab("/pantry")
+    add_by_form(tab, "Rye", "12")
+    tab.type("New portions of Rye", "5")
+    tab.click("Add to Rye")
+    expect tab.texts(css("td.on-hand")) == ["17"] and tab.value("New portions of Rye") == ""
+
+    tab.click("More for Rye")
+    tab.click("Correct the count")
+    tab.type("Portions on hand", "4")
+    tab.click("Save")
+    expect tab.texts(css("td.on-hand")) == ["4"]
+
+    tab.click("More for Rye")
+    tab.click("Edit")
+    tab.type("Name", "Dark rye")
+    tab.click("Save")
+    expect tab.texts(css("tbody strong")) == ["Dark rye"] and tab.texts(css("td.on-hand")) == ["4"]
+
+    tab.click("More for Dark rye")
+    tab.click("Remove")
+    tab.click("Remove it")
+    expect tab.has_text(css("main"), "The pantry is empty")
+  })
+}
+
+test "batches that are entered at the same time all count" {
+  play(() => {
+    admin = signed_in("admin")
+    rye = add_rye(admin)
+    _ = tasks.map_index(4, _ => admin.post_call(Server.pantry.add_batch(rye, 3)))
+    expect tray_named(admin, "Rye").on_hand == 24
+    expect admin.send(Server.pantry.add_batch(rye, 9_976)) fails e
+      and e.message == "That would make more than 9,999 portions."
+  })
+}
+
+test "a screen that missed a batch can't recount over it or remove it" {
+  play(() => {
+    admin = signed_in("admin")
+    rye = add_rye(admin)
+    seen = tray_named(admin, "Rye")
+    admin.send(Server.pantry.add_batch(rye, 6))
+    expect admin.send(Server.pantry.recount(rye, Edit<Portions>.of(12, 10))) fails e
+      and e.code == "changed_elsewhere"
+    expect admin.send(Server.pantry.remove(Seen.of(seen))) fails e and e.code == "changed_elsewhere"
+    expect tray_named(admin, "Rye").on_hand == 18
   })
 }

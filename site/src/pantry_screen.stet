@@ -1,13 +1,18 @@
 // The staff's count of every bread and filling.
+import calls
 import icons { Icon }
 import extra/data_table
+import widgets/dialog
+import widgets/menus { Menu, MenuItem }
 import ../../src/pantry { Tray }
 import ./layout { Shell }
-import ./pantry_forms { NewIngredientDialog }
+import ./pantry_forms { BatchForm, IngredientDialog, NewIngredientDialog, RecountDialog }
+
+type OpenDialog = adding | recounting(id: Text) | editing(id: Text)
 
 view PantryScreen() at "/pantry" in Shell {
   live trays = await Server.pantry.trays()
-  var is_adding = false
+  var open: OpenDialog? = none
 
   <title>"Pantry"</title>
   <header>
@@ -15,7 +20,7 @@ view PantryScreen() at "/pantry" in Shell {
       <h1>"Pantry"</h1>
       <p>"Enter what you've prepared, and the menu keeps up."</p>
     </hgroup>
-    <button class="primary" on.click={@is_adding = true}>
+    <button class="primary" on.click={@open = :adding}>
       <Icon name={icons.plus}/>
       "New ingredient"
     </button>
@@ -23,15 +28,21 @@ view PantryScreen() at "/pantry" in Shell {
   if @trays.is_empty() {
     <p class="empty">"The pantry is empty. Begin with a bread and a filling."</p>
   } else {
-    <TrayTable trays={@trays}/>
+    <TrayTable trays={@trays} on.open={@open = value}/>
   }
-  if @is_adding { <NewIngredientDialog on.close={@is_adding = false}/> }
+  if @open == :adding { <NewIngredientDialog on.close={@open = none}/> }
+  for tray in @trays {
+    if @open == :recounting(tray.id) { <RecountDialog tray={tray} on.close={@open = none}/> }
+    if @open == :editing(tray.id) { <IngredientDialog tray={tray} on.close={@open = none}/> }
+  }
 }
 
-view TrayTable(trays: List<Tray>) {
+view TrayTable(trays: List<Tray>, on.open: OpenDialog) {
   live columns = [
     data_table.column("details.name", "Ingredient"),
     data_table.column("on_hand", "On hand", cell_class: "on-hand"),
+    data_table.column("batch", "Just prepared", has_data: false),
+    data_table.actions_column("More"),
   ]
   live table = data_table.table(
     trays,
@@ -46,8 +57,33 @@ view TrayTable(trays: List<Tray>) {
     view cell(tray, field) {
       match field {
         "details.name" => <strong>{tray.details.name}</strong>
+        "batch" => <BatchForm id={tray.id} name={tray.details.name}/>
+        "actions" => <TrayMenu tray={tray} on.open={on.open(value)}/>
         else => "{@table.cell_text(tray, field)}"
       }
     }
   </data_table.Table>
+}
+
+view TrayMenu(tray: Tray, on.open: OpenDialog) {
+  live decision = calls.deciding_on(tray)
+
+  action remove() {
+    skip if running
+
+    if await dialog.confirm(
+      "Remove {tray.details.name}?",
+      accept: "Remove it",
+      is_destructive: true,
+    ) {
+      await Server.pantry.remove(@decision.seen)
+    }
+  }
+
+  <Menu class="ghost icon" aria-label="More for {tray.details.name}">
+    view label() { <Icon name={icons.ellipsis}/> }
+    <MenuItem on.click={on.open(:recounting(tray.id))}>"Correct the count"</MenuItem>
+    <MenuItem on.click={on.open(:editing(tray.id))}>"Edit"</MenuItem>
+    <MenuItem on.click={remove()}>"Remove"</MenuItem>
+  </Menu>
 }
