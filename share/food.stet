@@ -4,8 +4,13 @@
 pub type Name = Text
   where not it.is_blank() and it.char_count() <= 40, "Enter a name of up to 40 characters."
 
+pub type Remark = Text where it.char_count() <= 200, "Keep this to 200 characters."
+
 pub type Usd = Decimal(2)
 pub type Price = Usd where 0 <= it <= 999, "Enter a price from 0 to 999."
+
+// How many portions of an ingredient a recipe calls for.
+pub type Serving = Int where 1 <= it <= 9, "Use from 1 to 9 portions."
 
 // What sort of thing an ingredient is. That tells bread from fillings, and decides how it's drawn.
 pub table Kind  | label: Str         | is_bread: Bool {

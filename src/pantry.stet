@@ -71,6 +71,7 @@ export mutation update(_: Staff, edit db: State, id: Text, change: Edit<Details>
   details = change.over(details_of(ingredient))
   Details { name, kind, extra_price } = details
   check_name_is_free(db, id, name)
+  if kind.is_bread != ingredient.kind.is_bread { check_is_unused(db, id, ingredient.name) }
   db.ingredients.put(id, Ingredient { ..ingredient, name, kind, extra_price })
   details
 }
@@ -79,5 +80,14 @@ export mutation remove(_: Staff, edit db: State, seen: Seen<Tray>) {
   id = seen.value.id
   ingredient = db.ingredients.get(id) else return
   seen.check_unchanged(tray(id, ingredient))
+  check_is_unused(db, id, ingredient.name)
   db.ingredients.remove(id)
+}
+
+fn check_is_unused(db: State, id: Str, name: Str) {
+  users = db.recipes.all().values().filter(recipe => recipe.uses(id))
+  if users.is_empty() { return }
+  fail calls.invalid(
+    "First take {name} out of these recipes: {users.map(it => it.name).join(", ")}."
+  )
 }

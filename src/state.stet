@@ -1,10 +1,11 @@
 // What the server saves, and the rules that it follows. Rows are held in memory, and each change is
 // synced to a log on disk before the reply is sent.
+import json { Json }
 import unicode
 import server/members
 import server/saved_state
 import server/store
-import ../share/food { Kind, Name, Price }
+import ../share/food { Kind, Name, Price, Remark, Serving }
 import ./roles { Role }
 
 // A form shows the message that follows each `where`.
@@ -28,12 +29,54 @@ pub IngredientIndexes is store.Indexes<Text, Ingredient> {
   }
 }
 
+// `id` is the ingredient's. If an optional filling runs out, the sandwich is offered without it.
+pub data Filling { key id: Text, portions: Serving = 1, is_optional: Bool = false }
+
+pub type Fillings = List<Filling>
+  where it.size > 0 and it.all(one => it.count(other => other.id == one.id) == 1),
+    "Add at least one filling, and list each only once."
+
+pub data Recipe {
+  name: Name,
+  description: Remark = "",
+  price: Price,
+  bread_id: Text,
+  bread_portions: Serving = 1,
+  fillings: Fillings,
+  is_listed: Bool = true,
+}
+
+// Staff may see and set every part of a recipe, so their page is sent the saved row.
+pub Recipe is Json
+pub Filling is Json
+
+pub fn Recipe.uses(self, ingredient_id: Str) -> Bool {
+  @bread_id == ingredient_id or @fillings.any(filling => filling.id == ingredient_id)
+}
+
+pub data RecipeIndexes { name: store.Index<Text> }
+
+pub RecipeIndexes is store.Indexes<Text, Recipe> {
+  fn add_keys(edit self, _id: Text, recipe: Recipe) {
+    @name.add_unique(unicode.name_key(recipe.name))
+  }
+}
+
 pub type State {
   pub names: store.Table<Text, UserName> = store.Table(),  // by user id
   pub ingredients: store.Table<Text, Ingredient, store.InMemory, IngredientIndexes> = store.Table(),
+  pub recipes: store.Table<Text, Recipe, store.InMemory, RecipeIndexes> = store.Table(),
+  pub menu_order: List<Text> = [],  // every recipe's id
 }
 
 pub State is store.Tables
+
+pub fn State.recipes_in_order(self) -> List<(Text, Recipe)> { @recipes.get_all(@menu_order) }
+
+pub fn State.has_ingredients_for(self, recipe: Recipe) -> Bool {
+  @ingredients.get(recipe.bread_id)?.kind.is_bread == true
+    and recipe.fillings.all(filling => @ingredients.get(filling.id)?.kind.is_bread == false)
+}
 
 pub const database = saved_state.Database<State>.new()
 
@@ -56,7 +99,7 @@ pub State is saved_state.Stored {
   // This runs after every change, whichever mutation, job or sign-up made it. If a rule is broken,
   // nothing is saved. state.tests breaks each of them on purpose.
   fn rules(before: State, after: State, edit tx: saved_state.Tx) {
-    State { names, ingredients } = after
+    State { names, ingredients, recipes, menu_order } = after
     is_staff = tx.role >= Role.staff.rank()
 
     only_own_name = names.all_changes(before.names, (member_id, _, _) => member_id == tx.user_id)
@@ -65,5 +108,16 @@ pub State is saved_state.Stored {
     same_pantry = ingredients.all_changes(before.ingredients, (_, _, _) => false)
     kept_pantry = tx.keeps_rule("only staff can change the pantry", is_staff or same_pantry)
     proved require kept_pantry
+
+    same_menu =
+      recipes.all_changes(before.recipes, (_, _, _) => false) and menu_order == before.menu_order
+    kept_menu = tx.keeps_rule("only staff can change the menu", is_staff or same_menu)
+    proved require kept_menu
+  }
+
+  // These run after every change too, and a new release tests them on the rows that it starts with.
+  fn invariants(_before: State, after: State, edit checks: saved_state.Checks) {
+    are_stocked = after.recipes.all().values().all(recipe => after.has_ingredients_for(recipe))
+    checks.guard_rule("a recipe's bread and fillings are in the pantry", are_stocked)
   }
 }

@@ -9,6 +9,9 @@ fn small_deli() -> State {
   var deli = State {}
   deli.ingredients.insert("rye", ingredient("Rye", :dark_loaf, 5))
   deli.ingredients.insert("ham", ingredient("Ham", :ham, 5))
+  fillings: Fillings = [Filling { id: "ham" }]
+  deli.recipes.insert("plain", Recipe { name: "Plain", price: 5, bread_id: "rye", fillings })
+  deli.menu_order.push("plain")
   deli
 }
 
@@ -31,4 +34,30 @@ test "only staff can change the pantry" {
   more_ham = ingredient("Ham", :ham, 9)
   expect is_allowed("sam", Role.staff.rank(), deli => deli.ingredients.put("ham", more_ham))
   expect not is_allowed("ann", deli => deli.ingredients.put("ham", more_ham))
+}
+
+test "only staff can change the menu" {
+  expect is_allowed("sam", Role.staff.rank(), deli => deli.recipes.remove("plain"))
+  expect not is_allowed("ann", deli => deli.recipes.remove("plain"))
+  expect not is_allowed("ann", deli => deli.menu_order.clear())
+}
+
+test "a recipe's bread and fillings are in the pantry" {
+  staff = Role.staff.rank()
+  expect not is_allowed("sam", staff, deli => deli.ingredients.remove("ham"))
+  expect not is_allowed(
+    "sam",
+    staff,
+    deli => deli.ingredients.put("rye", ingredient("Rye", :ham, 5)),
+  )
+  expect not is_allowed(
+    "sam",
+    staff,
+    deli => _ = deli.recipes.update("plain", it => it.bread_id = "roll"),
+  )
+}
+
+test "a recipe has a filling, and lists each one once" {
+  expect Fillings.of([]) is none
+  expect Fillings.of([Filling { id: "ham" }, Filling { id: "ham", portions: 2 }]) is none
 }
