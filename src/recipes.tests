@@ -1,3 +1,4 @@
+import test_tabs { BrowserTab, css }
 import server/scenarios { TestClient }
 import ./main { play }
 import ./pantry { tray_named }
@@ -60,5 +61,63 @@ test "staff put the menu in order, and can't delete a recipe that changed unseen
       and e.code == "changed_elsewhere"
     staff.send(Server.recipes.delete(Seen.of(deluxe)))
     expect names(staff) == ["Ham and Swiss", "Green Melt"]
+  })
+}
+
+// ## Through the page
+
+fn add_filling(tab: BrowserTab, name: Str) {
+  tab.type("Add a filling", name)
+  tab.press_in("Add a filling", "enter")
+}
+
+test "staff write a recipe, and are told if it has no filling" with test_tabs {
+  play(() => {
+    tab = open_deli().staff.open_tab("/recipes")
+    tab.click("New sandwich")
+    tab.type("Name", "Big Cheese")
+    tab.type("Price ($)", "6.5")
+    tab.type("Bread", "Roll")
+    tab.click("Add to menu")
+    expect tab.has_text(css("main"), "Add at least one filling")
+
+    add_filling(tab, "swi")
+    add_filling(tab, "ham")
+    tab.type("Portions of Swiss", "3")
+    tab.click("Ham is optional")
+    tab.click("Add to menu")
+    expect tab.texts(css(".recipe h2"))
+      == ["Ham and Swiss $8.00", "Ham Deluxe $9.50", "Green Melt $7.25", "Big Cheese $6.50"]
+    expect tab.texts(css(".recipe p"))[2..]
+      == ["2 × Rye, Swiss, Avocado", "Roll, 3 × Swiss, Ham (optional)"]
+  })
+}
+
+test "staff edit a recipe, take it off the menu, and delete it" with test_tabs {
+  play(() => {
+    staff = open_deli().staff
+    tab = staff.open_tab("/recipes")
+    tab.click("Edit Ham and Swiss")
+    tab.click("Remove Ham")
+    tab.click("Swiss is optional")
+    tab.click("Save")
+    expect tab.texts(css(".recipe p"))[0] == "Rye, Swiss"
+
+    tab.click("Ham and Swiss is on the menu")
+    expect not card_named(staff, "Ham and Swiss").recipe.is_listed
+    tab.click("Delete Ham and Swiss")
+    tab.click("Delete")
+    expect names(staff) == ["Ham Deluxe", "Green Melt"]
+  })
+}
+
+test "staff move a sandwich down the menu" with test_tabs {
+  play(() => {
+    staff = open_deli().staff
+    tab = staff.open_tab("/recipes")
+    tab.press_in("Move Ham and Swiss", "space")
+    tab.press("down")
+    tab.press("space")
+    expect names(staff) == ["Ham Deluxe", "Ham and Swiss", "Green Melt"]
   })
 }

@@ -6,6 +6,8 @@ import ./layout { Doorway }
 import ./account_screen
 import ./pantry_screen
 import ./people_screen
+import ./recipe_editor
+import ./recipes_screen
 import ./reset_screens
 import ./sign_in { SignInForm }
 

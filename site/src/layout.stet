@@ -1,9 +1,11 @@
 // What the screens share.
 import icons { Icon }
+import locale
 import router
 import widgets/dialog
 import widgets/menus
 import widgets/toasts
+import ../../share/food { Usd }
 import ../../src/account { Viewer }
 import ./sign_in { SignInAgain }
 
@@ -57,6 +59,7 @@ view Navigation(is_staff: Bool) {
   <nav>
     if is_staff {
       <NavLink section="pantry" label="Pantry" icon={icons.refrigerator}/>
+      <NavLink section="recipes" label="Recipes" icon={icons.book_open}/>
     }
   </nav>
 }
@@ -93,3 +96,5 @@ pub view SaveOrCancel(label: Str = "Save", on.cancel) {
     <button class="primary">{label}</button>
   </footer>
 }
+
+pub fn dollars(amount: Usd) -> Text { locale.money(amount, "USD") }
