@@ -1,4 +1,5 @@
 // The words that the pantry, the recipes and the menu have in common.
+import json { Json }
 
 // A form shows the message that follows each `where`.
 pub type Name = Text
@@ -30,3 +31,5 @@ pub table Kind  | label: Str         | is_bread: Bool {
   salad         | "Salad or slaw"    | false
   spread        | "Sauce or spread"  | false
 }
+
+pub Kind is Json
