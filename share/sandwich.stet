@@ -17,23 +17,24 @@ pub fn Layer.price_to_double(self) -> Usd { @extra_price * @serving }
 // The bread is the first layer.
 pub data Sandwich { key id: Text, name: Text, description: Text, price: Price, layers: List<Layer> }
 
-// Makes it with these amounts, by ingredient id. Bread is always regular, and so is any filling
-// that isn't mentioned.
+// Makes it with these amounts, by ingredient id. A filling that isn't mentioned is regular.
 pub fn Sandwich.item(self, amounts: Map<Text, Amount> = Map()) -> Item {
-  doubled = @layers.filter(layer => layer.amount_in(amounts) is :double)
+  @item_by(layer => amounts.get(layer.id) else :regular)
+}
+
+pub fn Sandwich.item_by(self, amount_of: pure fn(Layer) -> Amount) -> Item {
+  doubled = @layers.filter(layer => layer.part(amount_of(layer)).amount is :double)
   Item {
     sandwich_id: @id,
     name: @name,
     price: @price + doubled.sum(layer => layer.price_to_double()),
-    parts: @layers.map(layer => layer.part(layer.amount_in(amounts))),
+    parts: @layers.map(layer => layer.part(amount_of(layer))),
   }
 }
 
-fn Layer.amount_in(self, amounts: Map<Text, Amount>) -> Amount {
-  if @kind.is_bread { :regular } else { amounts.get(@id) else :regular }
-}
-
-fn Layer.part(self, amount: Amount) -> Part {
+// Bread is always regular, whatever was asked for.
+fn Layer.part(self, asked: Amount) -> Part {
+  amount: Amount = if @kind.is_bread { :regular } else { asked }
   Part { id: @id, name: @name, kind: @kind, serving: @serving, amount }
 }
 

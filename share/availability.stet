@@ -1,0 +1,57 @@
+// What can still be made, and what leaving something off would allow.
+import ./lines { Amount, Item, Line, needs }
+import ./sandwich { Layer, Sandwich }
+
+// The portions that no order holds, by ingredient id.
+pub data Stock { portions: Map<Text, Size> }
+
+pub fn Stock.free(self, ingredient_id: Str) -> Size { @portions.get(ingredient_id) else 0 }
+
+// What would be left once these lines had taken all that they could.
+pub fn Stock.after(self, taken: [Line]) -> Stock {
+  Stock { portions: Map.of(@portions.keys(), id => (id, max(0, @free(id) - needs(taken, id)))) }
+}
+
+pub fn Stock.how_many(self, item: Item) -> Size {
+  // There's enough of everything for that many, and too little of something for one more.
+  claim every part in item.parts { result * item.needs(part.id) <= @free(part.id) }
+  claim if item.parts.any(part => item.needs(part.id) > 0) {
+    any part in item.parts { (result + 1) * item.needs(part.id) > @free(part.id) }
+  }
+
+  used = item.parts.filter(part => item.needs(part.id) > 0)
+  used.map(part => @free(part.id) / item.needs(part.id)).min() else 0
+}
+
+// `short` has the layers that there's too little of. `item` leaves off the optional ones, so if any
+// other is short, `count` is less than was wanted.
+pub data Offer { item: Item, count: Size, short: List<Layer> }
+
+// The nearest that the deli can come to making `wanted` of a sandwich.
+pub fn Stock.offer(self, sandwich: Sandwich, wanted: Size = 1) -> Offer {
+  // A filling is left off just when it's both optional and short, and nothing else is changed.
+  claim result.item.parts.size == sandwich.layers.size
+  claim every i, layer in sandwich.layers {
+    is_spared =
+      layer.is_optional and not layer.kind.is_bread and @free(layer.id) < wanted * layer.serving
+    result.item.parts[i].amount == (if is_spared { Amount.off } else { Amount.regular })
+  }
+
+  claim result.count == @how_many(result.item)
+
+  item = sandwich.item_by(layer => if layer.is_optional and @is_short_of(layer, wanted) {
+    :off
+  } else {
+    :regular
+  })
+
+  Offer {
+    count: @how_many(item),
+    item,
+    short: sandwich.layers.filter(layer => @is_short_of(layer, wanted)),
+  }
+}
+
+fn Stock.is_short_of(self, layer: Layer, wanted: Size) -> Bool {
+  @free(layer.id) < wanted * layer.serving
+}
