@@ -1,15 +1,18 @@
 // What can still be made, and what leaving something off would allow.
-import ./lines { Amount, Item, Line, needs }
+import ./lines { Amount, Item, Line, Tally, tally }
 import ./sandwich { Layer, Sandwich }
 
 // The portions that no order holds, by ingredient id.
-pub data Stock { portions: Map<Text, Size> }
+pub data Stock { portions: Tally }
 
 pub fn Stock.free(self, ingredient_id: Str) -> Size { @portions.get(ingredient_id) else 0 }
 
 // What would be left once these lines had taken all that they could.
 pub fn Stock.after(self, taken: [Line]) -> Stock {
-  Stock { portions: Map.of(@portions.keys(), id => (id, max(0, @free(id) - needs(taken, id)))) }
+  needed = tally(taken)
+  Stock {
+    portions: Map.of(@portions.keys(), id => (id, max(0, @free(id) - (needed.get(id) else 0)))),
+  }
 }
 
 pub fn Stock.how_many(self, item: Item) -> Size {

@@ -25,7 +25,7 @@ pub Item is Json
 
 // How many portions of an ingredient one of these takes.
 pub fn Item.needs(self, ingredient_id: Str) -> Int {
-  claim result >= 0
+  claim result >= 0 and result == asked_for_one(@parts, ingredient_id)
 
   @parts.sum(part => if part.id == ingredient_id { part.portions() } else { 0 })
 }
@@ -34,6 +34,7 @@ pub fn Item.needs(self, ingredient_id: Str) -> Int {
 pub fn Item.amounts(self) -> Map<Text, Amount> { Map.of(@parts, part => (part.id, part.amount)) }
 
 pub const max_quantity = 20
+pub const max_lines = 20
 
 pub type Quantity = Int where 1 <= it <= max_quantity, "Order from 1 to 20 at a time."
 
@@ -44,17 +45,44 @@ pub fn Line.price(self) -> Usd { @item.price * @quantity }
 
 pub fn total(lines: [Line]) -> Usd { lines.sum(line => line.price()) }
 
-// How many portions of an ingredient these lines take between them.
-pub fn needs(lines: [Line], ingredient_id: Str) -> Int {
-  claim result >= 0
-  claim result == lines.sum(line => line.quantity * line.item.parts.sum(part => asked_for(part, ingredient_id)))
+// A number of portions for each ingredient, by id.
+pub type Tally = Map<Text, Size>
 
-  lines.sum(line => line.quantity * line.item.needs(ingredient_id))
+// All that these lines take. An ingredient that's only ever left off isn't in it.
+pub fn tally(lines: [Line]) -> Tally {
+  claim every id: Text { (result.get(id) else 0) == asked_for(lines, id) }
+
+  var portions = Tally()
+  for done, line in lines {
+    invariant every id: Text { (portions.get(id) else 0) == asked_for(lines[..done], id) }
+
+    add_line(edit portions, line)
+  }
+
+  portions
 }
 
-// The brief's rule, kept apart from the code that it checks: a serving unless it's left off, and
-// another if it's doubled.
-spec fn asked_for(part: Part, ingredient_id: Str) -> Int {
-  if part.id != ingredient_id or part.amount is :off { return 0 }
-  part.serving + (if part.amount is :double { part.serving } else { 0 })
+fn add_line(edit portions: Tally, line: Line) {
+  for done, part in line.item.parts {
+    invariant every id: Text {
+      added = line.quantity * asked_for_one(line.item.parts[..done], id)
+      (portions.get(id) else 0) == ((old portions).get(id) else 0) + added
+    }
+
+    if part.amount is :off { continue }
+    portions.get_or_insert(part.id, 0) += line.quantity * part.portions()
+  }
+}
+
+// These two state the brief's rule, apart from the code that they check. Each sandwich takes a
+// serving of whatever isn't left off, and another of whatever is doubled.
+spec fn asked_for(lines: [Line], ingredient_id: Str) -> Int {
+  lines.sum(line => line.quantity * asked_for_one(line.item.parts, ingredient_id))
+}
+
+spec fn asked_for_one(parts: [Part], ingredient_id: Str) -> Int {
+  parts.sum(part => {
+    if part.id != ingredient_id or part.amount is :off { return 0 }
+    part.serving + (if part.amount is :double { part.serving } else { 0 })
+  })
 }

@@ -1,4 +1,4 @@
-import ./lines { Line, needs, total }
+import ./lines { Line, tally, total }
 
 pub fn ham_and_swiss() -> Sandwich {
   layers: List<Layer> = [
@@ -20,7 +20,7 @@ test "doubles and omissions count for each sandwich on each line" {
     Line { item: made_with([]), quantity: 1 },
   ]
 
-  expect ["rye", "ham", "swiss", "egg"].map(id => needs(order, id)) == [4, 14, 1, 0]
+  expect ["rye", "ham", "swiss", "egg"].map(id => tally(order).get(id) else 0) == [4, 14, 1, 0]
   expect total(order) == 39.50
 }
 

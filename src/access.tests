@@ -3,15 +3,18 @@ import server/scenarios { anonymous }
 import server/two_worlds
 import ./account { joined, signed_in }
 import ./main { play }
+import ./orders { Pickup }
 import ./people { invited }
+import ./small_deli { menu_line, open_deli, ordering }
 
 // This fails if a user can see or change what's another's, or use what's only for staff. It finds
 // each export by itself, so only what's meant to be shared is listed here.
 test "each route keeps users apart" with scenarios {
   set_time_limit(5m)
-  access_test.run(play, set_up_users, [
+  access_test.run(play_in_deli, set_up_users, [
     :shared("/_calls/account/join"),
     :shared("/_calls/reset/*"),
+    :shared("/_calls/menu/today"),
   ])
 }
 
@@ -31,6 +34,13 @@ test "only staff can tell what a member's email address is" with scenarios {
   })
 }
 
+fn play_in_deli(scene: fn()) {
+  play(() => {
+    _ = open_deli()
+    scene()
+  })
+}
+
 // List what a lower role may use after `except`, so that a route that's added later is refused too.
 const only_for_admins = """
   /_calls/people/* except /_calls/people/list /_calls/people/invite /_calls/people/withdraw
@@ -44,6 +54,8 @@ fn set_up_users(name: Str) -> Customer {
   expect signed_out.post("/_calls/sign_out", "").status() == 204
   ((clerk, _), (leaver, leaver_id)) =
     (invited("clerk-{name}", :staff), invited("left-{name}", :staff))
+  pickup = Pickup { name: "{name} junior", note: "{name} can't eat sesame" }
+  _ = user.send(ordering([menu_line("Ham and Swiss")], pickup))
   Customer {
     people: [user],
     staff: [copy admin, copy clerk],  // They may see every user's data.

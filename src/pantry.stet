@@ -11,7 +11,7 @@ pub type Batch = Int where 1 <= it <= 9_999, "Enter how many portions you've jus
 pub data Details { name: Name, kind: Kind, extra_price: Price = 0 }
 pub Details is fields.Fields
 
-pub data Tray { key id: Text, details: Details, on_hand: Portions }
+pub data Tray { key id: Text, details: Details, on_hand: Portions, held: Int, free: Int }
 pub Tray is fields.Fields
 
 export query trays(_: Staff, db: State) -> List<Tray> {
@@ -19,7 +19,13 @@ export query trays(_: Staff, db: State) -> List<Tray> {
 }
 
 fn tray(id: Str, ingredient: Ingredient) -> Tray {
-  Tray { id, details: details_of(ingredient), on_hand: ingredient.on_hand }
+  Tray {
+    id,
+    details: details_of(ingredient),
+    on_hand: ingredient.on_hand,
+    held: ingredient.held,
+    free: ingredient.free(),
+  }
 }
 
 fn details_of(ingredient: Ingredient) -> Details {
@@ -62,6 +68,7 @@ export mutation add_batch(_: Staff, edit db: State, id: Text, portions: Batch) {
 export mutation recount(_: Staff, edit db: State, id: Text, count: Edit<Portions>) -> Portions {
   ingredient = find(db, id)
   on_hand = count.over(ingredient.on_hand)
+  check_holds_are_covered(ingredient, on_hand)
   db.ingredients.put(id, Ingredient { ..ingredient, on_hand })
   on_hand
 }
@@ -81,7 +88,16 @@ export mutation remove(_: Staff, edit db: State, seen: Seen<Tray>) {
   ingredient = db.ingredients.get(id) else return
   seen.check_unchanged(tray(id, ingredient))
   check_is_unused(db, id, ingredient.name)
+  check_holds_are_covered(ingredient, 0)
   db.ingredients.remove(id)
+}
+
+fn check_holds_are_covered(ingredient: Ingredient, on_hand: Int) {
+  if ingredient.held <= on_hand { return }
+  held = ingredient.held.with_noun("portion", "portions")
+  fail calls.invalid(
+    "Waiting tickets hold {held} of {ingredient.name}. First cancel any that can't be made."
+  )
 }
 
 fn check_is_unused(db: State, id: Str, name: Str) {

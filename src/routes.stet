@@ -3,6 +3,8 @@ import server/backend
 import server/http
 import ./account
 import ./account_mail
+import ./menu
+import ./orders
 import ./pantry
 import ./people
 import ./recipes
@@ -19,6 +21,8 @@ pub fn config() -> http.Config {
 // A file's add_routes serves its queries and mutations.
 pub fn add(edit router: backend.Router) {
   account.add_routes(edit router)
+  menu.add_routes(edit router)
+  orders.add_routes(edit router)
   pantry.add_routes(edit router)
   people.add_routes(edit router)
   recipes.add_routes(edit router)

@@ -6,12 +6,17 @@
 // | Green Melt     |  7.25 | 2        |          |         | 1           | 1           |
 //
 // An extra portion of ham costs 1.25, of Swiss 0.75, and of avocado 2.00.
-import server/scenarios { TestClient }
+import calls { ExportCall }
+import uuid
+import server/scenarios { TestClient, anonymous }
 import ../share/food { Kind, Name, Price }
+import ../share/lines { Amount, Line, Quantity }
 import ./account { signed_in }
+import ./orders { Pickup }
 import ./pantry { Details }
 import ./state { Filling, Portions, Recipe }
 import ./recipes
+import ./menu
 
 pub data Deli { staff: TestClient, rye: Text, roll: Text, ham: Text, swiss: Text, avocado: Text }
 
@@ -63,4 +68,23 @@ fn recipe_book(deli: Deli) -> List<Recipe> {
       fillings: [Filling { id: swiss }, Filling { id: avocado }],
     },
   ]
+}
+
+// A line for a sandwich as the menu has it now. `changes` goes by ingredient id.
+pub fn menu_line(name: Str, quantity: Quantity = 1, changes: [(Text, Amount)] = []) -> Line {
+  sandwiches = anonymous().send(Server.menu.today()).sandwiches
+  sandwich = sandwiches.first_where(it => it.name == name) else panic("it isn't on the menu")
+  Line { item: sandwich.item(Map.of(changes, it => it)), quantity }
+}
+
+// These two give rye, roll, ham, Swiss and avocado, in that order.
+pub fn Deli.free(self) -> List<Int> { @staff.send(Server.pantry.trays()).map(it => it.free) }
+
+pub fn Deli.on_hand(self) -> List<Int> {
+  @staff.send(Server.pantry.trays()).map(it => Int(it.on_hand))
+}
+
+// The call that orders these lines in a new bag.
+pub fn ordering(lines: List<Line>, pickup: Pickup = Pickup { name: "Pat" }) -> ExportCall<Int> {
+  Server.orders.place("{uuid.v4(Random.bytes(16))}", lines, pickup)
 }

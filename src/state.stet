@@ -1,11 +1,15 @@
-// What the server saves, and the rules that it follows. Rows are held in memory, and each change is
-// synced to a log on disk before the reply is sent.
+// What the server saves. Rows are held in memory, and each change is synced to a log on disk before
+// the reply is sent. Changes take effect one at a time, and rules.stet says what each has to keep.
+part rules
+
 import json { Json }
 import unicode
 import server/members
+import server/private_rows { Private }
 import server/saved_state
 import server/store
 import ../share/food { Kind, Name, Price, Remark, Serving }
+import ./order { Order, Slip }
 import ./roles { Role }
 
 // A form shows the message that follows each `where`.
@@ -14,12 +18,17 @@ pub type UserName = Text
 
 pub type Portions = Int where 0 <= it <= 9_999, "Enter a whole number from 0 to 9,999."
 
+// `on_hand` is what staff would count in the tray, so it includes the portions that waiting orders
+// have `held`. No portion can be promised twice, since there's no Ingredient with more held.
 pub data Ingredient {
   name: Name,
   kind: Kind,
   extra_price: Price,  // for each portion that doubling adds
   on_hand: Portions,
-}
+  held: Portions = 0,
+} where held <= on_hand
+
+pub fn Ingredient.free(self) -> Size { @on_hand - @held }
 
 pub data IngredientIndexes { name: store.Index<Text> }
 
@@ -62,16 +71,35 @@ pub RecipeIndexes is store.Indexes<Text, Recipe> {
   }
 }
 
+pub data OrderIndexes { customer: store.Index<Text>, bag: store.Index<(Text, Text)> }
+
+pub OrderIndexes is store.Indexes<Int, Order> {
+  fn add_keys(edit self, _number: Int, order: Order) {
+    @customer.add(order.customer_id)
+    @bag.add_unique((order.customer_id, order.bag_id))
+  }
+}
+
+pub type Ingredients = store.Table<Text, Ingredient, store.InMemory, IngredientIndexes>
+
 pub type State {
   pub names: store.Table<Text, UserName> = store.Table(),  // by user id
-  pub ingredients: store.Table<Text, Ingredient, store.InMemory, IngredientIndexes> = store.Table(),
+  pub ingredients: Ingredients = store.Table(),
   pub recipes: store.Table<Text, Recipe, store.InMemory, RecipeIndexes> = store.Table(),
   pub menu_order: List<Text> = [],  // every recipe's id
+
+  // These two go by the number on the ticket.
+  pub orders: store.Table<Int, Order, store.InMemory, OrderIndexes> = store.Table(),
+  pub slips: store.Table<Int, Private<Slip>> = store.Table(),
 }
 
 pub State is store.Tables
 
 pub fn State.recipes_in_order(self) -> List<(Text, Recipe)> { @recipes.get_all(@menu_order) }
+
+pub fn State.ingredient_in_recipe(self, id: Str) -> Ingredient {
+  @ingredients.get(id) else panic("a recipe's bread and fillings are in the pantry")
+}
 
 pub fn State.has_ingredients_for(self, recipe: Recipe) -> Bool {
   @ingredients.get(recipe.bread_id)?.kind.is_bread == true
@@ -89,35 +117,4 @@ pub const store_options: saved_state.Options = saved_state.Options {
     // the rest, so say that in your README.
     top_role: Role.admin.rank(),
   },
-}
-
-pub State is saved_state.Stored {
-  keeps_members = true
-  keeps_jobs = true
-  staff_role = Role.staff.rank()  // The lowest rank for an export that takes `Staff`.
-
-  // This runs after every change, whichever mutation, job or sign-up made it. If a rule is broken,
-  // nothing is saved. state.tests breaks each of them on purpose.
-  fn rules(before: State, after: State, edit tx: saved_state.Tx) {
-    State { names, ingredients, recipes, menu_order } = after
-    is_staff = tx.role >= Role.staff.rank()
-
-    only_own_name = names.all_changes(before.names, (member_id, _, _) => member_id == tx.user_id)
-    tx.guard_rule("only staff can set someone else's name", is_staff or only_own_name)
-
-    same_pantry = ingredients.all_changes(before.ingredients, (_, _, _) => false)
-    kept_pantry = tx.keeps_rule("only staff can change the pantry", is_staff or same_pantry)
-    proved require kept_pantry
-
-    same_menu =
-      recipes.all_changes(before.recipes, (_, _, _) => false) and menu_order == before.menu_order
-    kept_menu = tx.keeps_rule("only staff can change the menu", is_staff or same_menu)
-    proved require kept_menu
-  }
-
-  // These run after every change too, and a new release tests them on the rows that it starts with.
-  fn invariants(_before: State, after: State, edit checks: saved_state.Checks) {
-    are_stocked = after.recipes.all().values().all(recipe => after.has_ingredients_for(recipe))
-    checks.guard_rule("a recipe's bread and fillings are in the pantry", are_stocked)
-  }
 }

@@ -1,10 +1,24 @@
 // These tests break each rule in `State.rules` on purpose. The mutations never do, so nothing else
 // would notice if a rule were weakened or removed.
+import ../share/lines { Item, Line, Part, tally }
 
 fn ingredient(name: Name, kind: Kind, on_hand: Portions) -> Ingredient {
   Ingredient { name, kind, extra_price: 0, on_hand }
 }
 
+// An order for a sandwich that has only doubled ham.
+fn order_for(customer_id: Str, ham_id: Str = "ham") -> Order {
+  part = Part { id: ham_id, name: "Ham", kind: :ham, serving: 1, amount: :double }
+  item = Item { sandwich_id: "plain", name: "Plain", price: 5, parts: [part] }
+  lines: List<Line> = [Line { item, quantity: 1 }]
+  Order { customer_id, bag_id: "bag", portions: tally(lines), lines, placed_at: Moment.epoch() }
+}
+
+fn set_ham(edit deli: State, on_hand: Portions, held: Portions) {
+  deli.ingredients.put("ham", Ingredient { ..ingredient("Ham", :ham, on_hand), held })
+}
+
+// Ann's order, number 1, holds two of the five portions of ham.
 fn small_deli() -> State {
   var deli = State {}
   deli.ingredients.insert("rye", ingredient("Rye", :dark_loaf, 5))
@@ -12,6 +26,8 @@ fn small_deli() -> State {
   fillings: Fillings = [Filling { id: "ham" }]
   deli.recipes.insert("plain", Recipe { name: "Plain", price: 5, bread_id: "rye", fillings })
   deli.menu_order.push("plain")
+  deli.orders.insert(1, order_for("ann"))
+  set_ham(edit deli, 5, 2)
   deli
 }
 
@@ -31,9 +47,8 @@ test "only staff can set someone else's name" {
 }
 
 test "only staff can change the pantry" {
-  more_ham = ingredient("Ham", :ham, 9)
-  expect is_allowed("sam", Role.staff.rank(), deli => deli.ingredients.put("ham", more_ham))
-  expect not is_allowed("ann", deli => deli.ingredients.put("ham", more_ham))
+  expect is_allowed("sam", Role.staff.rank(), deli => set_ham(edit deli, 9, 2))
+  expect not is_allowed("ann", deli => set_ham(edit deli, 9, 2))
 }
 
 test "only staff can change the menu" {
@@ -44,7 +59,7 @@ test "only staff can change the menu" {
 
 test "a recipe's bread and fillings are in the pantry" {
   staff = Role.staff.rank()
-  expect not is_allowed("sam", staff, deli => deli.ingredients.remove("ham"))
+  expect not is_allowed("sam", staff, deli => deli.ingredients.remove("rye"))
   expect not is_allowed(
     "sam",
     staff,
@@ -60,4 +75,27 @@ test "a recipe's bread and fillings are in the pantry" {
 test "a recipe has a filling, and lists each one once" {
   expect Fillings.of([]) is none
   expect Fillings.of([Filling { id: "ham" }, Filling { id: "ham", portions: 2 }]) is none
+}
+
+fn order_for_bo(edit deli: State, held: Portions) {
+  deli.orders.insert(2, order_for("bo"))
+  set_ham(edit deli, 5, held)
+}
+
+test "nobody can order in someone else's name" {
+  expect is_allowed("bo", deli => order_for_bo(edit deli, 4))
+  expect not is_allowed("cy", deli => order_for_bo(edit deli, 4))
+  expect not is_allowed("cy", deli => deli.slips.put(1, Private("ann", Slip {
+    name: "Cy",
+    note: "",
+  })))
+}
+
+test "what's held is exactly what waiting orders need" {
+  expect not is_allowed("bo", deli => order_for_bo(edit deli, each(2, 3, 5)))
+  expect not is_allowed("sam", Role.staff.rank(), deli => set_ham(edit deli, 5, each(1, 3)))
+}
+
+test "an order only holds what's in the pantry" {
+  expect not is_allowed("bo", deli => deli.orders.insert(2, order_for("bo", ham_id: "spam")))
 }

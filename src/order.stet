@@ -1,0 +1,23 @@
+// An order, as it's saved.
+import ../share/food { Name, Remark }
+import ../share/lines { Line, Tally, tally }
+
+pub type Status = waiting | making | ready | picked_up | canceled | written_off
+
+pub data Order {
+  customer_id: Text,
+  bag_id: Text,
+  lines: List<Line>,
+  portions: Tally,
+  placed_at: Moment,
+  pickup_at: Moment? = none,  // none for as soon as possible
+  status: Status = :waiting,
+} where portions == tally(lines)
+
+// The portions of an ingredient that are set aside for this order.
+pub fn Order.holds(self, ingredient_id: Str) -> Size {
+  if @status is :waiting { @portions.get(ingredient_id) else 0 } else { 0 }
+}
+
+// What a customer writes on their order. A note may be about their health, so this is kept private.
+pub data Slip { name: Name, note: Remark }

@@ -1,0 +1,71 @@
+// What a customer does with their own orders.
+import calls
+import server/backend { Tx }
+import server/private_rows { Private }
+import ../share/food { Name, Remark }
+import ../share/lines { Line, max_lines, tally }
+import ../share/sandwich { is_on_menu }
+import ./holds
+import ./menu
+import ./order { Order, Slip }
+import ./state { State }
+
+pub type BagId = Text where 1 <= it.size <= 64
+pub type Lines = List<Line> where 1 <= it.size <= max_lines, "Order from 1 to 20 kinds of sandwich."
+
+// `time` is none for as soon as possible.
+pub data Pickup { name: Name, time: Moment? = none, note: Remark = "" }
+
+const longest_notice = 12h
+
+// Returns the order's number. `lines` has the recipes and prices that the customer saw, and
+// `bag_id` is the same if they order that bag again, as after a reload or from another tab.
+// allow(mass-assignment): Each line has to be just what the menu gives.
+export mutation place(
+  edit db: State,
+  edit tx: Tx,
+  bag_id: BagId,
+  lines: Lines,
+  pickup: Pickup,
+) -> Int {
+  if db.orders.find(it => it.bag, (tx.user_id, bag_id)) is some((number, _)) { return number }
+
+  check_pickup_time(pickup.time, tx.now)
+  check_menu(db, lines)
+  portions = tally(lines)
+  holds.hold(edit db.ingredients, portions)
+
+  number = db.orders.size() + 1
+  db.orders.insert(number, Order {
+    customer_id: tx.user_id,
+    bag_id,
+    lines,
+    portions,
+    placed_at: tx.now,
+    pickup_at: pickup.time,
+  })
+
+  db.slips.insert(number, Private(tx.user_id, Slip { name: pickup.name, note: pickup.note }))
+  number
+}
+
+fn check_pickup_time(asked: Moment?, now: Moment) {
+  time = asked else return
+  if time < now {
+    fail calls.invalid("That time has passed. Choose a later one.", field: "time")
+  }
+
+  if time > now + longest_notice {
+    fail calls.invalid("We can only hold an order for 12 hours.", field: "time")
+  }
+}
+
+fn check_menu(db: State, lines: [Line]) {
+  sandwiches = menu.listed(db)
+  for line in lines {
+    if is_on_menu(sandwiches, line.item) { continue }
+    fail calls.invalid(
+      "{line.item.name} has changed or left the menu since you chose it. Nothing has been ordered."
+    )
+  }
+}

@@ -1,0 +1,119 @@
+import calls { Edit }
+import tasks
+import server/scenarios { anonymous, kill, start }
+import ./account { joined }
+import ./main { play }
+import ./recipes { change_recipe }
+import ./small_deli { menu_line, open_deli, ordering }
+import ./state { Portions }
+import ./pantry
+
+with scenarios
+
+test "an order holds just what it needs, counting doubles and omissions" {
+  play(() => {
+    deli = open_deli()
+    all_cheese = menu_line("Ham and Swiss", 2, [(deli.ham, :off), (deli.swiss, :double)])
+    extra_ham = menu_line("Ham Deluxe", 3, [(deli.ham, :double), (deli.avocado, :off)])
+    expect joined("ann").send(ordering([all_cheese, extra_ham])) == 1
+    expect deli.free() == [8, 5, 1, 0, 1] and deli.on_hand() == [10, 8, 7, 4, 1]
+  })
+}
+
+test "lines that each fit, but not together, are refused whole" {
+  play(() => {
+    deli = open_deli()
+    expect joined("ann").send(ordering([menu_line("Ham Deluxe"), menu_line("Green Melt")])) fails e
+      and e.message.contains("that takes 2 portions of Avocado, and we're down to 1.")
+    expect deli.free() == [10, 8, 7, 4, 1]
+  })
+}
+
+test "of two people who race for the last avocado in different sandwiches, just one gets it" {
+  play(() => {
+    deli = open_deli()
+    (people, wishes) =
+      ([joined("ann"), joined("bo")], [menu_line("Ham Deluxe"), menu_line("Green Melt")])
+    replies =
+      simulate(only: [], () => tasks.map_index(2, i => people[i].post_call(ordering([wishes[i]]))))
+    expect replies.count(reply => reply.status() == 200) == 1
+    expect replies.count(reply => reply.contains("just run out of Avocado")) == 1
+    expect deli.free()
+      == if replies[0].status() == 200 { [10, 7, 6, 4, 0] } else { [8, 8, 7, 3, 0] }
+  })
+}
+
+test "a bag is ordered once, even if the server crashes or its disk fails" {
+  play(() => {
+    (deli, ann) = (open_deli(), joined("ann"))
+    same_bag = ordering([menu_line("Ham and Swiss")])
+    _ = simulate(() => ann.post_call(same_bag))
+    expect ann.send(same_bag) == 1
+    kill()
+    start([])
+    expect ann.send(same_bag) == 1 and deli.free() == [9, 8, 5, 3, 1]
+  })
+}
+
+test "a customer may leave off any filling, even one that has sold the sandwich out" {
+  play(() => {
+    (deli, ann) = (open_deli(), joined("ann"))
+    _ = ann.send(ordering([menu_line("Green Melt")]))
+    _ = ann.send(ordering([menu_line("Green Melt", 1, [(deli.avocado, :off)])]))
+    expect deli.free() == [6, 8, 7, 2, 0]
+  })
+}
+
+test "a sandwich isn't ordered if its price or recipe has changed, or it has left the menu" {
+  play(() => {
+    (deli, ann) = (open_deli(), joined("ann"))
+    seen = ["Ham and Swiss", "Ham Deluxe", "Green Melt"].map(name => menu_line(name))
+    change_recipe(deli.staff, "Ham and Swiss", it => it.price = 12)
+    change_recipe(deli.staff, "Ham Deluxe", it => it.bread_id = deli.rye)
+    change_recipe(deli.staff, "Green Melt", it => it.is_listed = false)
+    for line in seen {
+      expect ann.send(ordering([line])) fails e
+        and e.message.starts_with("{line.item.name} has changed")
+    }
+  })
+}
+
+test "a caller can't order without an account, name their own price or skip the bread" {
+  play(() => {
+    (deli, mal) = (open_deli(), joined("mal"))
+    honest = menu_line("Ham Deluxe")
+    expect anonymous().send(ordering([honest])) fails e and e.kind is :signed_out
+
+    var cheap = copy honest, breadless = copy honest
+    cheap.item.price = 0.01
+    breadless.item.parts[0].amount = :off
+    for forged in [cheap, breadless] {
+      expect mal.send(ordering([forged])) fails e and e.kind is :invalid
+    }
+
+    expect deli.free() == [10, 8, 7, 4, 1]
+  })
+}
+
+test "a pickup time has to be in the next twelve hours" {
+  play(() => {
+    (deli, ann) = (open_deli(), joined("ann"))
+    line = menu_line("Ham and Swiss")
+    expect ann.send(ordering([line], Pickup { name: "Ann", time: Clock.now() - 1m })) fails e
+      and e.message.starts_with("That time has passed")
+    expect ann.send(ordering([line], Pickup { name: "Ann", time: Clock.now() + 13h })) fails e
+      and e.message.contains("12 hours")
+    expect ann.send(ordering([line], Pickup { name: "Ann", time: Clock.now() + 11h })) == 1
+  })
+}
+
+test "staff can't count fewer portions than orders hold" {
+  play(() => {
+    deli = open_deli()
+    _ = joined("ann").send(ordering([menu_line("Ham and Swiss")]))
+    expect deli.staff.send(Server.pantry.recount(deli.ham, Edit<Portions>.of(7, 1))) fails e
+      and e.message.starts_with("Waiting tickets hold 2 portions of Ham.")
+    expect deli.staff.send(Server.pantry.recount(deli.ham, Edit<Portions>.of(7, 2))) == 2
+    expect deli.free() == [9, 8, 0, 3, 1]
+  })
+}

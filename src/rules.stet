@@ -1,0 +1,71 @@
+// The rules that every change to the saved data has to follow. If one is broken, nothing is saved.
+// Those with `proved require` are also proved of every mutation, including any that's added later.
+// state.tests breaks each of them on purpose.
+part of state
+
+pub State is saved_state.Stored {
+  keeps_members = true
+  keeps_jobs = true
+  staff_role = Role.staff.rank()  // The lowest rank for an export that takes `Staff`.
+
+  fn rules(before: State, after: State, edit tx: saved_state.Tx) {
+    State { names, ingredients, recipes, menu_order, orders, slips } = after
+    is_staff = tx.role >= Role.staff.rank()
+
+    only_own_name = names.all_changes(before.names, (member_id, _, _) => member_id == tx.user_id)
+    tx.guard_rule("only staff can set someone else's name", is_staff or only_own_name)
+
+    same_pantry =
+      ingredients.all_changes(before.ingredients, (_, was, now) => differs_only_in_held(was, now))
+    kept_pantry = tx.keeps_rule("only staff can change the pantry", is_staff or same_pantry)
+    proved require kept_pantry
+
+    same_menu =
+      recipes.all_changes(before.recipes, (_, _, _) => false) and menu_order == before.menu_order
+    kept_menu = tx.keeps_rule("only staff can change the menu", is_staff or same_menu)
+    proved require kept_menu
+
+    are_own = orders.all_new_values(
+      before.orders,
+      order => order.customer_id,
+      id => id == tx.user_id,
+    ) and slips.all_changes(before.slips, (_, was, now) => was is none and now?.owner == tx.user_id)
+    kept_owners = tx.keeps_rule("nobody can order in someone else's name", are_own)
+    proved require kept_owners
+  }
+
+  // A new release also tests these on the rows that it starts with.
+  fn invariants(before: State, after: State, edit checks: saved_state.Checks) {
+    State { ingredients, recipes, orders, .. } = after
+
+    are_stocked = recipes.all().values().all(recipe => after.has_ingredients_for(recipe))
+    checks.guard_rule("a recipe's bread and fillings are in the pantry", are_stocked)
+
+    is_real_food = orders.all_new_values(
+      before.orders,
+      order => (order.status, order.portions),
+      ((status, portions)) => status is not :waiting
+        or portions.all((id, count) => count == 0 or ingredients.has(id)),
+    )
+    kept_real = checks.keeps_rule("an order only holds what's in the pantry", is_real_food)
+    proved require kept_real
+
+    add_up = ingredient_ids(before, after).all(id => {
+      orders.total_change(before.orders, order => order.holds(id))
+        == after.held(id) - before.held(id)
+    })
+
+    kept_holds = checks.keeps_rule("what's held is exactly what waiting orders need", add_up)
+    proved require kept_holds
+  }
+}
+
+fn ingredient_ids(before: State, after: State) -> List<Text> {
+  before.ingredients.all().keys() + after.ingredients.all().keys()
+}
+
+fn differs_only_in_held(was: Ingredient?, now: Ingredient?) -> Bool {
+  was.map(it => Ingredient { ..it, held: 0 }) == now.map(it => Ingredient { ..it, held: 0 })
+}
+
+fn State.held(self, id: Str) -> Int { @ingredients.get(id)?.held else 0 }
