@@ -19,8 +19,7 @@ test "each route keeps users apart" with scenarios {
 }
 
 // The test above lets a `:shared` route send anything. This one plays a scene twice, changing only
-// a secret, and fails if any route then sends an outsider something different. Copy it for each
-// thing that your app hides, such as a private title or a bid.
+// a secret, and fails if any route then sends an outsider something different.
 test "only staff can tell what a member's email address is" with scenarios {
   set_time_limit(5m)
   two_worlds.run(play, worlds => {
@@ -31,6 +30,23 @@ test "only staff can tell what a member's email address is" with scenarios {
       () => admin.post_call(Server.people.invite("Ann", "ann@example.com", :customer)),
       () => admin.post_call(Server.people.invite("Ann", "amy@example.com", :customer)),
     )
+  })
+}
+
+test "another customer can't tell what name or note is on an order" with scenarios {
+  set_time_limit(5m)
+  two_worlds.run(play_in_deli, worlds => {
+    (ann, bo, line) = (joined("ann"), joined("bo"), menu_line("Ham and Swiss"))
+    _ = worlds.secretly_either(
+      owner: ann,
+      outsiders: [bo, anonymous()],
+      () => ann.post_call(Server.orders.place("bag", [line], Pickup {
+        name: "Ann",
+        note: "Celiac",
+      })),
+      () => ann.post_call(Server.orders.place("bag", [line], Pickup { name: "Annie" })),
+    )
+    expect bo.send(Server.orders.place("bag", [line], Pickup { name: "Ann" })) == 2
   })
 }
 

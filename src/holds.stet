@@ -29,6 +29,24 @@ pub fn hold(edit ingredients: Ingredients, portions: Tally) {
   }
 }
 
+// Frees the portions that an order held, for others to order.
+pub fn release(edit ingredients: Ingredients, portions: Tally) {
+  claim every id: Text {
+    has_moved(old ingredients, ingredients, id, -(portions.get(id) else 0), 0)
+  }
+
+  for id, count in portions {
+    invariant every other: Text {
+      so_far = if _rest.has(other) { 0 } else { portions.get(other) else 0 }
+      has_moved(old ingredients, ingredients, other, -so_far, 0)
+    }
+
+    var ingredient = ingredients.get(id) else panic("an order only holds what's in the pantry")
+    ingredient.held -= count
+    ingredients.put(id, ingredient)
+  }
+}
+
 // Whether an ingredient's two counts have gone up by this much, and the rest of it is the same.
 spec fn has_moved(
   before: Ingredients,

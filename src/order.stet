@@ -1,8 +1,7 @@
 // An order, as it's saved.
 import ../share/food { Name, Remark }
 import ../share/lines { Line, Tally, tally }
-
-pub type Status = waiting | making | ready | picked_up | canceled | written_off
+import ../share/status { Status }
 
 pub data Order {
   customer_id: Text,

@@ -1,14 +1,16 @@
 // What a customer does with their own orders.
 import calls
-import server/backend { Tx }
+import server/backend { Tx, User }
 import server/private_rows { Private }
 import ../share/food { Name, Remark }
 import ../share/lines { Line, max_lines, tally }
 import ../share/sandwich { is_on_menu }
+import ./access
 import ./holds
 import ./menu
 import ./order { Order, Slip }
 import ./state { State }
+import ./ticket { Ticket }
 
 pub type BagId = Text where 1 <= it.size <= 64
 pub type Lines = List<Line> where 1 <= it.size <= max_lines, "Order from 1 to 20 kinds of sandwich."
@@ -16,7 +18,21 @@ pub type Lines = List<Line> where 1 <= it.size <= max_lines, "Order from 1 to 20
 // `time` is none for as soon as possible.
 pub data Pickup { name: Name, time: Moment? = none, note: Remark = "" }
 
+// `next` is what to pass as `before` for the following page, if there is one.
+pub data OrderPage { tickets: List<Ticket>, next: Text? }
+
+const page_size = 20
 const longest_notice = 12h
+
+// Gives the newest first.
+export query mine(user: User, db: State, before: Text?) -> OrderPage {
+  newest_first = db.orders.all_with_key(it => it.customer, user.id).reversed()
+  page = newest_first.page(before else "", page_size, (number, order) => {
+    ticket.of(number, order, access.slip_for_customer(db, user, number))
+  })
+
+  OrderPage { tickets: page.items, next: page.next }
+}
 
 // Returns the order's number. `lines` has the recipes and prices that the customer saw, and
 // `bag_id` is the same if they order that bag again, as after a reload or from another tab.
@@ -68,4 +84,15 @@ fn check_menu(db: State, lines: [Line]) {
       "{line.item.name} has changed or left the menu since you chose it. Nothing has been ordered."
     )
   }
+}
+
+export mutation cancel(edit db: State, edit tx: Tx, number: Int) {
+  order = access.own_order(db, tx.user_id, number)
+  if order.status is :canceled | :written_off { return }
+  if order.status is not :waiting {
+    fail calls.invalid("We've already started order #{number}, so it's too late to cancel it here.")
+  }
+
+  holds.release(edit db.ingredients, order.portions)
+  db.orders.put(number, Order { ..order, status: :canceled })
 }

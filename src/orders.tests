@@ -117,3 +117,28 @@ test "staff can't count fewer portions than orders hold" {
     expect deli.free() == [9, 8, 0, 3, 1]
   })
 }
+
+test "canceling returns just what was held, once, though the recipe has changed" {
+  play(() => {
+    (deli, ann) = (open_deli(), joined("ann"))
+    _ = joined("bo").send(ordering([menu_line("Ham Deluxe")]))
+    number =
+      ann.send(ordering([menu_line("Ham and Swiss", 1, [(deli.ham, :double), (deli.swiss, :off)])]))
+    expect deli.free() == [9, 7, 2, 4, 0]
+
+    change_recipe(deli.staff, "Ham and Swiss", it => it.fillings[0].portions = 3)
+    _ = tasks.map_index(3, _ => ann.post_call(Server.orders.cancel(number)))
+    expect deli.free() == [10, 7, 6, 4, 0] and deli.on_hand() == [10, 8, 7, 4, 1]
+    expect ann.send(Server.orders.mine(none)).tickets.map(it => it.status) == [:canceled]
+  })
+}
+
+test "a customer can't see or cancel someone else's order" {
+  play(() => {
+    (deli, bo) = (open_deli(), joined("bo"))
+    number = joined("ann").send(ordering([menu_line("Ham Deluxe")]))
+    expect bo.send(Server.orders.mine(none)).tickets.is_empty()
+    expect bo.send(Server.orders.cancel(number)) fails e and e.kind is :not_found
+    expect deli.free() == [10, 7, 6, 4, 0]
+  })
+}

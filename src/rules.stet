@@ -32,6 +32,21 @@ pub State is saved_state.Stored {
     ) and slips.all_changes(before.slips, (_, was, now) => was is none and now?.owner == tx.user_id)
     kept_owners = tx.keeps_rule("nobody can order in someone else's name", are_own)
     proved require kept_owners
+
+    only_cancels = orders.all_changes(before.orders, (_, was, now) => {
+      order = was else return true
+      order.customer_id == tx.user_id and now?.status == :canceled
+    })
+
+    kept_cancels = tx.keeps_rule(
+      "all that a customer can do is cancel their own order",
+      is_staff or only_cancels,
+    )
+    proved require kept_cancels
+
+    move_forward = orders.all_changes(before.orders, (_, was, now) => is_one_step(was, now))
+    kept_steps = tx.keeps_rule("an order only moves forward, and is never rewritten", move_forward)
+    proved require kept_steps
   }
 
   // A new release also tests these on the rows that it starts with.
@@ -58,6 +73,19 @@ pub State is saved_state.Stored {
     kept_holds = checks.keeps_rule("what's held is exactly what waiting orders need", add_up)
     proved require kept_holds
   }
+}
+
+fn is_one_step(was: Order?, now: Order?) -> Bool {
+  later = now else return false
+  earlier = was else return later.status is :waiting
+  may_follow(earlier.status, later.status) and later == Order { ..earlier, status: later.status }
+}
+
+table may_follow(earlier: Status, later: Status) -> Bool {
+  :waiting | :making or :canceled       => true
+  :making  | :ready or :written_off     => true
+  :ready   | :picked_up or :written_off => true
+  _        | _                          => false
 }
 
 fn ingredient_ids(before: State, after: State) -> List<Text> {

@@ -99,3 +99,29 @@ test "what's held is exactly what waiting orders need" {
 test "an order only holds what's in the pantry" {
   expect not is_allowed("bo", deli => deli.orders.insert(2, order_for("bo", ham_id: "spam")))
 }
+
+// Gives Ann's order this status, and leaves this much ham with none held.
+fn move_order(edit deli: State, status: Status, on_hand: Portions) {
+  deli.orders.put(1, Order { ..order_for("ann"), status })
+  set_ham(edit deli, on_hand, 0)
+}
+
+test "all that a customer can do is cancel their own order" {
+  expect is_allowed("ann", deli => move_order(edit deli, :canceled, 5))
+  expect not is_allowed("bo", deli => move_order(edit deli, :canceled, 5))
+}
+
+test "an order only moves forward, and is never rewritten" {
+  staff = Role.staff.rank()
+  expect is_allowed("sam", staff, deli => move_order(edit deli, :making, 3))
+  expect not is_allowed("sam", staff, deli => move_order(edit deli, each(:ready, :written_off), 3))
+  expect not is_allowed("sam", staff, deli => {
+    move_order(edit deli, :making, 3)
+    deli.orders.put(1, Order { ..order_for("ann"), status: :making, bag_id: "another" })
+  })
+
+  expect not is_allowed("sam", staff, deli => {
+    deli.orders.remove(1)
+    set_ham(edit deli, 5, 0)
+  })
+}

@@ -1,0 +1,19 @@
+// An order as the page shows it, to its customer or to staff.
+import ../share/lines { Line }
+import ../share/status { Status }
+import ./order { Order, Slip }
+
+pub data Ticket {
+  key number: Int,
+  name: Text,
+  note: Text,
+  lines: List<Line>,
+  placed_at: Moment,
+  pickup_at: Moment?,
+  status: Status,
+}
+
+pub fn of(number: Int, order: Order, slip: Slip) -> Ticket {
+  Order { lines, placed_at, pickup_at, status, .. } = order
+  Ticket { number, name: slip.name, note: slip.note, lines, placed_at, pickup_at, status }
+}
