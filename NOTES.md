@@ -29,3 +29,8 @@ Who may see and do what:
 - Bread can't be left off or doubled.
 - A bag holds no portions until it's ordered.
 - An order only moves forward: waiting, being made, ready, picked up.
+- Staff can cancel a ticket after it's started, as for someone who never came. That writes its portions off.
+- A pickup time is up to 12 hours ahead, and its portions are held from the moment it's ordered. "As soon as possible" counts as due in 10 minutes. No order expires by itself.
+- An order has up to 20 lines, of up to 20 sandwiches each.
+- Doubling a filling costs its extra price for each portion that's added. Leaving one off takes nothing off the price.
+- An ingredient can't be removed while a recipe or a waiting order has it.

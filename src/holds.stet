@@ -47,6 +47,26 @@ pub fn release(edit ingredients: Ingredients, portions: Tally) {
   }
 }
 
+// Takes the portions that an order held out of their trays.
+pub fn use_up(edit ingredients: Ingredients, portions: Tally) {
+  claim every id: Text {
+    used = portions.get(id) else 0
+    has_moved(old ingredients, ingredients, id, -used, -used)
+  }
+
+  for id, count in portions {
+    invariant every other: Text {
+      so_far = if _rest.has(other) { 0 } else { portions.get(other) else 0 }
+      has_moved(old ingredients, ingredients, other, -so_far, -so_far)
+    }
+
+    var ingredient = ingredients.get(id) else panic("an order only holds what's in the pantry")
+    ingredient.held -= count
+    ingredient.on_hand -= count
+    ingredients.put(id, ingredient)
+  }
+}
+
 // Whether an ingredient's two counts have gone up by this much, and the rest of it is the same.
 spec fn has_moved(
   before: Ingredients,

@@ -11,12 +11,22 @@ pub data Order {
   placed_at: Moment,
   pickup_at: Moment? = none,  // none for as soon as possible
   status: Status = :waiting,
+  staff_reason: Remark? = none,  // if it was staff who canceled it
 } where portions == tally(lines)
 
 // The portions of an ingredient that are set aside for this order.
 pub fn Order.holds(self, ingredient_id: Str) -> Size {
   if @status is :waiting { @portions.get(ingredient_id) else 0 } else { 0 }
 }
+
+// The portions of an ingredient that have gone into this order.
+pub fn Order.has_used(self, ingredient_id: Str) -> Size {
+  if @status is :waiting | :canceled { 0 } else { @portions.get(ingredient_id) else 0 }
+}
+
+const usual_wait = 10m
+
+pub fn Order.due_at(self) -> Moment { @pickup_at else (@placed_at + usual_wait) }
 
 // What a customer writes on their order. A note may be about their health, so this is kept private.
 pub data Slip { name: Name, note: Remark }

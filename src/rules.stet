@@ -47,6 +47,18 @@ pub State is saved_state.Stored {
     move_forward = orders.all_changes(before.orders, (_, was, now) => is_one_step(was, now))
     kept_steps = tx.keeps_rule("an order only moves forward, and is never rewritten", move_forward)
     proved require kept_steps
+
+    same_orders = orders.all_changes(before.orders, (_, _, _) => false)
+    use_what_they_held = same_orders or ingredient_ids(before, after).all(id => {
+      orders.total_change(before.orders, order => order.has_used(id))
+        == before.on_hand(id) - after.on_hand(id)
+    })
+
+    kept_use = tx.keeps_rule(
+      "an order's portions leave their trays just when it's started",
+      use_what_they_held,
+    )
+    proved require kept_use
   }
 
   // A new release also tests these on the rows that it starts with.
@@ -78,7 +90,8 @@ pub State is saved_state.Stored {
 fn is_one_step(was: Order?, now: Order?) -> Bool {
   later = now else return false
   earlier = was else return later.status is :waiting
-  may_follow(earlier.status, later.status) and later == Order { ..earlier, status: later.status }
+  may_follow(earlier.status, later.status)
+    and later == Order { ..earlier, status: later.status, staff_reason: later.staff_reason }
 }
 
 table may_follow(earlier: Status, later: Status) -> Bool {
@@ -97,3 +110,4 @@ fn differs_only_in_held(was: Ingredient?, now: Ingredient?) -> Bool {
 }
 
 fn State.held(self, id: Str) -> Int { @ingredients.get(id)?.held else 0 }
+fn State.on_hand(self, id: Str) -> Int { @ingredients.get(id)?.on_hand else 0 }

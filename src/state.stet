@@ -72,12 +72,17 @@ pub RecipeIndexes is store.Indexes<Text, Recipe> {
   }
 }
 
-pub data OrderIndexes { customer: store.Index<Text>, bag: store.Index<(Text, Text)> }
+pub data OrderIndexes {
+  customer: store.Index<Text>,
+  bag: store.Index<(Text, Text)>,
+  due: store.Index<Moment>,
+}
 
 pub OrderIndexes is store.Indexes<Int, Order> {
   fn add_keys(edit self, _number: Int, order: Order) {
     @customer.add(order.customer_id)
     @bag.add_unique((order.customer_id, order.bag_id))
+    if order.status.is_open { @due.add(order.due_at()) }
   }
 }
 

@@ -125,3 +125,9 @@ test "an order only moves forward, and is never rewritten" {
     set_ham(edit deli, 5, 0)
   })
 }
+
+test "an order's portions leave their trays just when it's started" {
+  staff = Role.staff.rank()
+  expect not is_allowed("sam", staff, deli => move_order(edit deli, :making, each(2, 4, 5)))
+  expect not is_allowed("sam", staff, deli => move_order(edit deli, :canceled, each(3, 7)))
+}

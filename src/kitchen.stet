@@ -1,0 +1,55 @@
+// The tickets that staff work through.
+import calls { Seen }
+import server/backend { Staff }
+import ../share/food { Remark }
+import ../share/status { Status }
+import ./access
+import ./holds
+import ./order { Order }
+import ./state { State }
+import ./ticket { Ticket }
+
+// Gives the soonest due first.
+export query open_tickets(staff: Staff, db: State) -> List<Ticket> {
+  db.orders.all_by(it => it.due).keys().map(number => ticket_for(db, staff, number))
+}
+
+fn ticket_for(db: State, staff: Staff, number: Int) -> Ticket {
+  ticket.of(number, find(db, number), access.slip_for_staff(db, staff, number))
+}
+
+fn find(db: State, number: Int) -> Order {
+  db.orders.get(number) else fail calls.not_found("There's no ticket with that number.")
+}
+
+// This takes the status to move to, so two cooks who press the same button don't move it twice.
+export mutation advance(_: Staff, edit db: State, number: Int, status: Status) {
+  order = find(db, number)
+  if order.status.next() != status { fail calls.invalid(news_of(number, order.status)) }
+  if order.status is :waiting { holds.use_up(edit db.ingredients, order.portions) }
+  db.orders.put(number, Order { ..order, status })
+}
+
+// Whether the portions go back depends on the status, so that has to be the one that staff saw.
+export mutation cancel(_: Staff, edit db: State, number: Int, seen: Seen<Status>, reason: Remark) {
+  order = find(db, number)
+  seen.check_unchanged(order.status, news_of(number, order.status))
+  if not order.status.is_open { fail calls.invalid(news_of(number, order.status)) }
+
+  if order.status is :waiting {
+    holds.release(edit db.ingredients, order.portions)
+    db.orders.put(number, Order { ..order, status: :canceled, staff_reason: reason })
+  } else {
+    db.orders.put(number, Order { ..order, status: :written_off, staff_reason: reason })
+  }
+}
+
+fn news_of(number: Int, status: Status) -> Text { "Ticket #{number} {progress(status)}." }
+
+table progress(status: Status) -> Str {
+  :waiting                  => "hasn't been started"
+  :making                   => "has already been started"
+  :ready                    => "is already marked ready"
+  :picked_up                => "has already been picked up"
+  :canceled or :written_off => "has been canceled"
+}
