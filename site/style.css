@@ -2,6 +2,26 @@
 
 @palette { color: #2c6a3f; gray: warm }
 
+:root {
+  --font-heading: "Iowan Old Style", Palatino, Georgia, "Liberation Serif", serif;
+  --font-size: 15px;
+  --background: light-dark(#fcf9f2, #161512);
+  --plate: light-dark(#f7ecd2, #332e22);
+  --tomato: light-dark(#b3321f, #ff9783);
+  --mustard: #f3c242;
+  --on-mustard: #3a2b00;
+}
+
+/* The deli's awning. */
+body::before {
+  content: "";
+  display: block;
+  height: .6rem;
+  background: repeating-linear-gradient(90deg, #2c6a3f 0 2rem, #f7ecd2 0 4rem);
+}
+
+.brand { font-family: var(--font-heading); font-size: 1.2rem }
+
 .sign-in { width: 100%; max-width: 24rem; margin-inline: auto }
 .signed-out { visibility: hidden }
 .sign-in-again { width: 26rem; border: 0; background: none; box-shadow: none }

@@ -4,6 +4,7 @@ import calls { CallError }
 import site
 import ./layout { Doorway }
 import ./account_screen
+import ./menu_screen
 import ./pantry_screen
 import ./people_screen
 import ./recipe_editor

@@ -9,7 +9,7 @@ import ./layout { Doorway, Field }
 view SignInScreen() at "/sign-in" in Doorway {
   live name = await Server.account.my_name()
 
-  task move_on { router.replace("/account") }
+  task move_on { router.replace("/") }
 
   <p>"Welcome, {@name}."</p>
 }

@@ -1,0 +1,16 @@
+.sandwich { display: flex; flex-direction: column; overflow: hidden; border: 1px solid var(--border); border-radius: 1rem; background: var(--card) }
+.plate { position: relative; padding: 2.25rem 1.25rem .5rem; background: var(--plate) }
+.sold-out .plate { background: var(--muted) }
+.sold-out .title { color: var(--muted-foreground) }
+
+.count { position: absolute; z-index: 1; top: .7rem; inset-inline-start: .7rem; max-width: calc(100% - 1.4rem); padding: .15rem .65rem; border-radius: .9rem; background: var(--primary); color: var(--primary-foreground); font-size: .85rem; font-weight: 700 }
+.count.few { background: var(--mustard); color: var(--on-mustard) }
+.count.none { background: var(--foreground); color: var(--background) }
+
+.words { display: flex; flex: 1; flex-direction: column; gap: .4rem; padding: 1rem; overflow-wrap: anywhere }
+.title { display: flex; align-items: baseline; justify-content: space-between; gap: .75rem }
+h2 { font-size: 1.25rem }
+.price { flex: none; font-weight: 700 }
+.layers { color: var(--muted-foreground); font-size: .85rem }
+del { color: var(--tomato) }
+.outlook { font-size: .85rem; font-weight: 600 }

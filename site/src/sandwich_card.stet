@@ -1,0 +1,52 @@
+// One sandwich on the menu: how many are left, and what leaving something off would allow.
+import locale
+import ../../share/availability { Offer, Stock }
+import ../../share/sandwich { Layer, Sandwich }
+import ./layout { dollars }
+
+const few = 3
+
+pub view SandwichCard(sandwich: Sandwich, stock: Stock) {
+  live offer = stock.offer(sandwich)
+
+  <li class="sandwich" class.sold-out={@offer.count == 0}>
+    <div class="plate"><CountBadge offer={@offer}/></div>
+    <div class="words">
+      <div class="title">
+        <h2>{sandwich.name}</h2>
+        <span class="price">{dollars(sandwich.price)}</span>
+      </div>
+      if not sandwich.description.is_blank() { <p>{sandwich.description}</p> }
+      <p class="layers">
+        for i, layer in sandwich.layers {
+          if i > 0 { " · " }
+          if @offer.short.has(layer) { <del>{layer.name}</del> } else { {layer.name} }
+        }
+      </p>
+      <Outlook offer={@offer} stretched={stock.offer(sandwich, wanted: @offer.count + 1)}/>
+    </div>
+  </li>
+}
+
+view CountBadge(offer: Offer) {
+  if offer.count == 0 {
+    <span class="count none">"Sold out"</span>
+  } else if offer.short.is_empty() {
+    <span class="count" class.few={offer.count <= few}>"{offer.count} left"</span>
+  } else {
+    <span class="count few">"{offer.count} left without {names(offer.short)}"</span>
+  }
+}
+
+// `stretched` is the offer for one more than can be made now.
+view Outlook(offer: Offer, stretched: Offer) {
+  if offer.count == 0 {
+    <p class="outlook">
+      "There isn't enough {names(offer.short.filter(it => not it.is_optional))}."
+    </p>
+  } else if offer.count <= few and stretched.count > offer.count {
+    <p class="outlook">"Leave off {names(stretched.short)}, and we can make {stretched.count}."</p>
+  }
+}
+
+fn names(layers: [Layer]) -> Text { locale.list(layers.map(layer => layer.name)) }

@@ -1,0 +1,47 @@
+import test_tabs { BrowserTab, css, open_tab }
+import server/scenarios { becomes_true }
+import ./account { joined }
+import ./main { play }
+import ./recipes { change_recipe }
+import ./small_deli { menu_line, open_deli, ordering }
+import ./orders
+
+with scenarios, test_tabs
+
+pub fn counts_become(tab: BrowserTab, expected: List<Text>) -> Bool {
+  becomes_true(3s, () => tab.texts(css(".sandwich .count")) == expected)
+}
+
+test "a new deli says that it has no menu yet" {
+  play(() => {
+    expect open_tab("/").has_text(css("main"), "nothing on the menu yet")
+  })
+}
+
+test "a visitor sees each listed sandwich, its price, and how many can be made" {
+  play(() => {
+    deli = open_deli()
+    tab = open_tab("/")
+    expect tab.texts(css(".sandwich .price")) == ["$8.00", "$9.50", "$7.25"]
+    expect counts_become(tab, ["3 left", "1 left", "1 left"])
+    expect tab.texts(css(".outlook")) == ["Leave off Avocado, and we can make 7."]
+
+    change_recipe(deli.staff, "Ham Deluxe", it => it.is_listed = false)
+    expect counts_become(tab, ["3 left", "1 left"])
+    expect tab.texts(css(".sandwich h2")) == ["Ham and Swiss", "Green Melt"]
+  })
+}
+
+test "the last avocado sells one sandwich out and changes another, until it's canceled" {
+  play(() => {
+    (_, ann) = (open_deli(), joined("ann"))
+    tab = open_tab("/")
+    number = ann.send(ordering([menu_line("Ham Deluxe")]))
+    expect counts_become(tab, ["3 left", "6 left without Avocado", "Sold out"])
+    expect tab.texts(css(".outlook")) == ["There isn't enough Avocado."]
+    expect tab.texts(css(".sandwich del")) == ["Avocado", "Avocado"]
+
+    ann.send(Server.orders.cancel(number))
+    expect counts_become(tab, ["3 left", "1 left", "1 left"])
+  })
+}
