@@ -75,8 +75,15 @@ fn set_up_users(name: Str) -> Customer {
   Customer {
     people: [user],
     staff: [copy admin, copy clerk],  // They may see every user's data.
-    staff_only: ["/_calls/people/*", "/_calls/kitchen/*", "/_calls/pantry/*", "/_calls/recipes/*"],
-    refused: [(signed_out, "/_calls/account/my_name"), (clerk, only_for_admins)],
+    staff_only: [
+      "/_calls/people/*", "/_calls/kitchen/*", "/_calls/pantry/*", "/_calls/recipes/*",
+      "/_calls/sample/*",
+    ],
+    refused: [
+      (signed_out, "/_calls/account/my_name"),
+      (copy clerk, "/_calls/sample/*"),
+      (clerk, only_for_admins),
+    ],
     leavers: [(leaver, admin.new_call(Server.people.set_disabled(leaver_id, true)))],
   }
 }

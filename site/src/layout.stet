@@ -67,8 +67,9 @@ view Navigation(is_staff: Bool) {
 
 view NavLink(section: Str, label: Str, icon: icons.Drawing) {
   live is_current = (router.segments().first() else "") == section
+  live address: Href = if section.is_empty() { "/" } else { "/{section}" }
 
-  <a href="/{section}" aria-current={if @is_current { "page" }}>
+  <a href={@address} aria-current={if @is_current { "page" }}>
     <Icon name={icon}/>{label}
   </a>
 }

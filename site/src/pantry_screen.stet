@@ -4,7 +4,9 @@ import icons { Icon }
 import extra/data_table
 import widgets/dialog
 import widgets/menus { Menu, MenuItem }
+import ../../src/account
 import ../../src/pantry { Tray }
+import ../../src/sample
 import ./layout { Shell }
 import ./pantry_forms { BatchForm, IngredientDialog, NewIngredientDialog, RecountDialog }
 
@@ -12,6 +14,7 @@ type OpenDialog = adding | recounting(id: Text) | editing(id: Text)
 
 view PantryScreen() at "/pantry" in Shell {
   live trays = await Server.pantry.trays()
+  live is_admin = await Server.account.is_admin()
   var open: OpenDialog? = none
 
   <title>"Pantry"</title>
@@ -26,7 +29,12 @@ view PantryScreen() at "/pantry" in Shell {
     </button>
   </header>
   if @trays.is_empty() {
-    <p class="empty">"The pantry is empty. Begin with a bread and a filling."</p>
+    <div class="empty">
+      <p>"The pantry is empty. Begin with a bread and a filling."</p>
+      if @is_admin {
+        <button on.click={await Server.sample.load()}>"Load a sample deli"</button>
+      }
+    </div>
   } else {
     <TrayTable trays={@trays} on.open={@open = value}/>
   }

@@ -1,0 +1,35 @@
+import test_tabs
+import server/scenarios
+import ./account { signed_in }
+import ./main { play }
+import ./menu { counts_become }
+import ./people { invited }
+
+with scenarios, test_tabs
+
+test "an admin loads the sample deli, once" {
+  play(() => {
+    admin = signed_in("admin")
+    tab = admin.open_tab("/pantry")
+    tab.click("Load a sample deli")
+    tab.click("Menu")
+    expect counts_become(tab, [
+      "9 left",
+      "9 left",
+      "4 left without Avocado",
+      "5 left",
+      "2 left",
+      "Sold out",
+      "7 left",
+    ])
+    expect admin.send(Server.sample.load()) fails e and e.message.contains("empty pantry")
+  })
+}
+
+test "other staff aren't offered the sample deli, and can't load it" {
+  play(() => {
+    (sam, _) = invited("sam", :staff)
+    expect not sam.open_tab("/pantry").is_visible("Load a sample deli")
+    expect sam.send(Server.sample.load()) fails e and e.kind is :forbidden
+  })
+}
