@@ -20,7 +20,7 @@ body::before {
   background: repeating-linear-gradient(90deg, #2c6a3f 0 2rem, #f7ecd2 0 4rem);
 }
 
-.brand { font-family: var(--font-heading); font-size: 1.2rem }
+h2, .brand { font-family: var(--font-heading); font-size: 1.25rem }
 
 .sign-in { width: 100%; max-width: 24rem; margin-inline: auto }
 .signed-out { visibility: hidden }

@@ -45,3 +45,17 @@ test "the last avocado sells one sandwich out and changes another, until it's ca
     expect counts_become(tab, ["3 left", "1 left", "1 left"])
   })
 }
+
+test "a picture has a slice for each portion of a filling, and none of one that's left off" {
+  play(() => {
+    _ = open_deli()
+    _ = joined("ann").send(ordering([menu_line("Green Melt")]))
+    tab = open_tab("/")
+    expect ["dark_loaf", "ham", "white_cheese"].map(kind => slices(tab, 1, kind)) == [2, 2, 1]
+    expect ["roll", "ham", "green_veg"].map(kind => slices(tab, 2, kind)) == [2, 1, 0]
+  })
+}
+
+fn slices(tab: BrowserTab, place: Int, kind: Str) -> Int {
+  tab.count(css(".sandwich:nth-child({place}) [data-kind={kind}]"))
+}

@@ -9,6 +9,7 @@ import ../../src/pantry { Tray }
 import ../../src/sample
 import ./layout { Shell }
 import ./pantry_forms { BatchForm, IngredientDialog, NewIngredientDialog, RecountDialog }
+import ./picture { Swatch }
 
 type OpenDialog = adding | recounting(id: Text) | editing(id: Text)
 
@@ -64,7 +65,7 @@ view TrayTable(trays: List<Tray>, on.open: OpenDialog) {
   <data_table.Table table={@table} label="Ingredients">
     view cell(tray, field) {
       match field {
-        "details.name" => <strong>{tray.details.name}</strong>
+        "details.name" => <strong><Swatch kind={tray.details.kind}/>{tray.details.name}</strong>
         "batch" => <BatchForm id={tray.id} name={tray.details.name}/>
         "actions" => <TrayMenu tray={tray} on.open={on.open(value)}/>
         else => "{@table.cell_text(tray, field)}"

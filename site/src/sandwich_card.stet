@@ -3,6 +3,7 @@ import locale
 import ../../share/availability { Offer, Stock }
 import ../../share/sandwich { Layer, Sandwich }
 import ./layout { dollars }
+import ./picture { Picture }
 
 const few = 3
 
@@ -10,7 +11,7 @@ pub view SandwichCard(sandwich: Sandwich, stock: Stock) {
   live offer = stock.offer(sandwich)
 
   <li class="sandwich" class.sold-out={@offer.count == 0}>
-    <div class="plate"><CountBadge offer={@offer}/></div>
+    <div class="plate"><CountBadge offer={@offer}/><Picture item={@offer.item}/></div>
     <div class="words">
       <div class="title">
         <h2>{sandwich.name}</h2>
@@ -19,7 +20,7 @@ pub view SandwichCard(sandwich: Sandwich, stock: Stock) {
       if not sandwich.description.is_blank() { <p>{sandwich.description}</p> }
       <p class="layers">
         for i, layer in sandwich.layers {
-          if i > 0 { " · " }
+          if i > 0 { ", " }
           if @offer.short.has(layer) { <del>{layer.name}</del> } else { {layer.name} }
         }
       </p>
