@@ -15,7 +15,7 @@ Portions:
 - Starting an order uses up exactly what it held. Nothing comes back after that.
 
 The menu:
-- The number beside a sandwich is how many can be made from the portions that nobody holds.
+- The number beside a sandwich is how many can be made from the portions that nobody holds, after what's in your own bag.
 - A sandwich is offered without a filling only if there's too little of it, and staff have marked it optional.
 - Nobody is given a recipe or a price that they didn't see, and an order never changes once it's placed.
 
@@ -27,7 +27,7 @@ Who may see and do what:
 
 ## Other rules
 - Bread can't be left off or doubled.
-- A bag holds no portions until it's ordered.
+- A bag holds no portions until it's ordered. It stays on the device, through signing in and out.
 - An order only moves forward: waiting, being made, ready, picked up.
 - Staff can cancel a ticket after it's started, as for someone who never came. That writes its portions off.
 - A pickup time is up to 12 hours ahead, and its portions are held from the moment it's ordered. "As soon as possible" counts as due in 10 minutes. No order expires by itself.

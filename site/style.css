@@ -32,3 +32,7 @@ fieldset[name=code] { display: contents }
 
 .batch { display: grid; grid-template-columns: 4.5rem auto; justify-content: start; gap: .4rem }
 .batch :is(.field-error, .form-error) { grid-area: 2 / span 2; max-width: 11rem; white-space: normal }
+
+/* A main column with a panel beside it, or under it on a narrow screen. */
+.with-panel { display: grid; grid-template-columns: minmax(0, 1fr); align-items: start; gap: 1.5rem }
+@media (min-width: 56rem) { .with-panel { grid-template-columns: minmax(0, 1fr) 19rem } }

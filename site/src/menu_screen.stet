@@ -1,6 +1,9 @@
 // The menu, which follows the pantry and everyone's orders as they happen.
+import ../../share/lines { total }
 import ../../src/menu
-import ./layout { Shell }
+import ./bag
+import ./bag_panel { BagPanel }
+import ./layout { Shell, dollars }
 import ./sandwich_card { SandwichCard }
 
 view MenuScreen() at "/" in Shell {
@@ -14,8 +17,25 @@ view MenuScreen() at "/" in Shell {
   if @today.sandwiches.is_empty() {
     <p class="empty">"There's nothing on the menu yet. Check back soon."</p>
   } else {
-    <ul class="sandwiches">
-      for sandwich in @today.sandwiches { <SandwichCard sandwich={sandwich} stock={@today.stock}/> }
-    </ul>
+    <div class="with-panel">
+      <div>
+        <ul class="sandwiches">
+          for sandwich in @today.sandwiches {
+            <SandwichCard sandwich={sandwich} stock={@today.stock}/>
+          }
+        </ul>
+        if not bag.lines.is_empty() { <LinkToBag/> }
+      </div>
+      <BagPanel today={@today}>
+        <small class="muted">"Nothing is held for you until you order."</small>
+      </BagPanel>
+    </div>
   }
+}
+
+view LinkToBag() {
+  <a class="button primary to-bag" href="#bag">
+    <span>"Your bag: {bag.sandwich_count.with_noun("sandwich", "sandwiches")}"</span>
+    <span>{dollars(total(bag.lines))}</span>
+  </a>
 }

@@ -16,3 +16,8 @@ h2 { font-size: 1.25rem }
 .layers { color: var(--muted-foreground); font-size: .85rem }
 del { color: var(--tomato) }
 .outlook { font-size: .85rem; font-weight: 600 }
+
+.buttons { display: flex; gap: .5rem; margin-top: auto; padding-top: .5rem }
+.buttons button { flex: 1 }
+.add { color: var(--primary-text); background: color-mix(in srgb, var(--primary) 14%, transparent); font-weight: 700 }
+.add:hover { background: color-mix(in srgb, var(--primary) 24%, transparent) }

@@ -1,17 +1,23 @@
 // One sandwich on the menu: how many are left, and what leaving something off would allow.
 import locale
 import ../../share/availability { Offer, Stock }
+import ../../share/lines { Line }
 import ../../share/sandwich { Layer, Sandwich }
+import ./bag
 import ./layout { dollars }
 import ./picture { Picture }
 
 const few = 3
 
 pub view SandwichCard(sandwich: Sandwich, stock: Stock) {
-  live offer = stock.offer(sandwich)
+  live left = stock.after(bag.lines)
+  live offer = @left.offer(sandwich)
 
   <li class="sandwich" class.sold-out={@offer.count == 0}>
-    <div class="plate"><CountBadge offer={@offer}/><Picture item={@offer.item}/></div>
+    <div class="plate">
+      <CountBadge offer={@offer} is_sold_out={stock.offer(sandwich).count == 0}/>
+      <Picture item={@offer.item}/>
+    </div>
     <div class="words">
       <div class="title">
         <h2>{sandwich.name}</h2>
@@ -24,14 +30,31 @@ pub view SandwichCard(sandwich: Sandwich, stock: Stock) {
           if @offer.short.has(layer) { <del>{layer.name}</del> } else { {layer.name} }
         }
       </p>
-      <Outlook offer={@offer} stretched={stock.offer(sandwich, wanted: @offer.count + 1)}/>
+      <Outlook offer={@offer} stretched={@left.offer(sandwich, wanted: @offer.count + 1)}/>
+      <div class="buttons">
+        if @offer.count > 0 { <AddButton offer={@offer}/> }
+      </div>
     </div>
   </li>
 }
 
-view CountBadge(offer: Offer) {
-  if offer.count == 0 {
+view AddButton(offer: Offer) {
+  live without = if offer.short.is_empty() { "" } else { " without {names(offer.short)}" }
+
+  <button
+    class="add"
+    aria-label="Add {offer.item.name}{@without}"
+    on.click={bag.add(Line { item: offer.item, quantity: 1 })}
+  >
+    if offer.short.is_empty() { "Add to bag" } else { "Add without" }
+  </button>
+}
+
+view CountBadge(offer: Offer, is_sold_out: Bool) {
+  if is_sold_out {
     <span class="count none">"Sold out"</span>
+  } else if offer.count == 0 {
+    <span class="count none">"None after your bag"</span>
   } else if offer.short.is_empty() {
     <span class="count" class.few={offer.count <= few}>"{offer.count} left"</span>
   } else {

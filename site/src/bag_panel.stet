@@ -1,0 +1,55 @@
+// The bag beside the menu. It says so as soon as a line can no longer be ordered.
+import icons { Icon }
+import json
+import locale
+import ../../share/lines { Line, total }
+import ../../share/sandwich { is_on_menu }
+import ../../src/menu { Menu }
+import ./bag
+import ./layout { dollars }
+import ./line_text { LineText }
+
+// `children` is what to do next, and is only drawn if there's something in the bag.
+pub view BagPanel(today: Menu, children: view()) {
+  <aside id="bag" class="card stack" aria-label="Your bag">
+    <h2>"Your bag"</h2>
+    if bag.lines.is_empty() {
+      <div class="nothing"><Icon name={icons.shopping_bag}/>"Nothing here yet."</div>
+    } else {
+      <ul>
+        // Keys go by what's in a line, so that a double click on Remove can't take the next one.
+        for i, line in bag.lines key (i, json.encode(line.item)) {
+          <BagLine line={line} problem={problem_with(today, bag.lines, i)}/>
+        }
+      </ul>
+      <p class="total"><span>"Total"</span><output>{dollars(total(bag.lines))}</output></p>
+      children()
+    }
+  </aside>
+}
+
+view BagLine(line: Line, problem: Text?) {
+  <li>
+    <LineText line={line}/>
+    if problem is some(words) { <p class="problem" role="status">{words}</p> }
+    <div class="row">
+      <button class="link" aria-label="Remove {line.item.name}" on.click={bag.remove(line)}>
+        "Remove"
+      </button>
+    </div>
+  </li>
+}
+
+// Earlier lines get first call on what's left.
+fn problem_with(today: Menu, all: [Line], position: Int) -> Text? {
+  Line { item, quantity } = all[position]
+  if not today.sandwiches.any(it => it.id == item.sandwich_id) { return "This has left the menu." }
+  if not is_on_menu(today.sandwiches, item) {
+    return "Its recipe or price has changed since you chose it."
+  }
+
+  left = today.stock.after(all[..position])
+  short = item.parts.filter(part => left.free(part.id) < quantity * part.portions())
+  if short.is_empty() { return none }
+  "There's no longer enough {locale.list(short.map(part => part.name))} for this."
+}
