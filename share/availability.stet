@@ -26,6 +26,12 @@ pub fn Stock.how_many(self, item: Item) -> Size {
   used.map(part => @free(part.id) / item.needs(part.id)).min() else 0
 }
 
+// The names of the ingredients that there's too little of for this line.
+pub fn Stock.short_for(self, line: Line) -> List<Text> {
+  short = line.item.parts.filter(part => @free(part.id) < line.quantity * part.portions())
+  short.map(part => part.name)
+}
+
 // `short` has the layers that there's too little of. `item` leaves off the optional ones, so if any
 // other is short, `count` is less than was wanted.
 pub data Offer { item: Item, count: Size, short: List<Layer> }

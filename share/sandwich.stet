@@ -33,7 +33,7 @@ pub fn Sandwich.item_by(self, amount_of: pure fn(Layer) -> Amount) -> Item {
 }
 
 // Bread is always regular, whatever was asked for.
-fn Layer.part(self, asked: Amount) -> Part {
+pub fn Layer.part(self, asked: Amount) -> Part {
   amount: Amount = if @kind.is_bread { :regular } else { asked }
   Part { id: @id, name: @name, kind: @kind, serving: @serving, amount }
 }

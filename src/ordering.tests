@@ -55,3 +55,50 @@ test "a bag says which lines have run out, changed or left the menu" {
 fn problems_become(tab: BrowserTab, expected: List<Text>) -> Bool {
   becomes_true(3s, () => tab.texts(css("#bag .problem")) == expected)
 }
+
+test "the count, the price and the picture follow each filling that's left off or doubled" {
+  play(() => {
+    _ = open_deli()
+    tab = open_tab("/")
+    tab.click("Customize Ham and Swiss")
+    expect tab.is_visible("We can make 3 this way.")
+    tab.click("Ham: Double")
+    expect tab.is_visible("We can make 1 this way.") and tab.is_disabled("One more")
+    expect tab.is_enabled("Add · $10.50") and tab.count(css("dialog [data-kind=ham]")) == 4
+
+    for label in ["Ham: None", "Swiss: Double", "One more"] { tab.click(label) }
+    expect tab.is_visible("We can make 2 this way.")
+    tab.click("Ham: Double")
+    expect tab.is_disabled("Add · $22.50")
+    tab.click("Ham: None")
+    tab.click("Add · $17.50")
+    expect bag_lines(tab) == ["2 × Ham and Swiss", "No Ham", "Double Swiss", "$17.50"]
+  })
+}
+
+test "a line that's being changed isn't counted against itself" {
+  play(() => {
+    _ = open_deli()
+    tab = open_tab("/")
+    tab.click("Add Green Melt")
+    tab.click("Change Green Melt")
+    expect tab.is_visible("We can make 1 this way.") and tab.is_disabled("Avocado: Double")
+    tab.click("Swiss: Double")
+    tab.click("Update · $8.00")
+    expect bag_lines(tab) == ["1 × Green Melt", "Double Swiss", "$8.00"]
+  })
+}
+
+test "a filling that isn't optional is only left off if the customer says so" {
+  play(() => {
+    _ = open_deli()
+    _ = joined("bo").send(ordering([menu_line("Ham Deluxe")]))
+    tab = open_tab("/")
+    expect not tab.is_visible("Add Green Melt")
+    tab.click("Customize Green Melt")
+    expect tab.has_text(css("dialog"), "There isn't enough Avocado.")
+      and tab.is_disabled("Add · $7.25")
+    tab.click("Avocado: None")
+    expect tab.is_visible("We can make 4 this way.") and tab.is_enabled("Add · $7.25")
+  })
+}

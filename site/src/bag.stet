@@ -19,6 +19,13 @@ pub live sandwich_count = @lines.sum(line => line.quantity)
 pub fn add(line: Line) { replace_with(plus(@lines, line)) }
 pub fn remove(line: Line) { replace_with(without(line)) }
 
+pub fn change(line: Line, changed: Line) {
+  var new_lines = copy @lines
+  position = new_lines.find(line) else return add(changed)
+  new_lines[position] = changed
+  replace_with(new_lines)
+}
+
 // The rest of the bag.
 pub fn without(line: Line) -> List<Line> {
   var rest = copy @lines

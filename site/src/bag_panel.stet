@@ -6,6 +6,7 @@ import ../../share/lines { Line, total }
 import ../../share/sandwich { is_on_menu }
 import ../../src/menu { Menu }
 import ./bag
+import ./customizer { Customizer }
 import ./layout { dollars }
 import ./line_text { LineText }
 
@@ -19,7 +20,7 @@ pub view BagPanel(today: Menu, children: view()) {
       <ul>
         // Keys go by what's in a line, so that a double click on Remove can't take the next one.
         for i, line in bag.lines key (i, json.encode(line.item)) {
-          <BagLine line={line} problem={problem_with(today, bag.lines, i)}/>
+          <BagLine line={line} today={today} problem={problem_with(today, bag.lines, i)}/>
         }
       </ul>
       <p class="total"><span>"Total"</span><output>{dollars(total(bag.lines))}</output></p>
@@ -28,28 +29,45 @@ pub view BagPanel(today: Menu, children: view()) {
   </aside>
 }
 
-view BagLine(line: Line, problem: Text?) {
+view BagLine(line: Line, today: Menu, problem: Text?) {
+  var is_changing = false
+  live listed = today.sandwiches.first_where(it => it.id == line.item.sandwich_id)
+
   <li>
     <LineText line={line}/>
     if problem is some(words) { <p class="problem" role="status">{words}</p> }
     <div class="row">
+      if @listed is not none {
+        <button class="link" aria-label="Change {line.item.name}" on.click={@is_changing = true}>
+          "Change"
+        </button>
+      }
       <button class="link" aria-label="Remove {line.item.name}" on.click={bag.remove(line)}>
         "Remove"
       </button>
     </div>
+    if @is_changing and @listed is some(sandwich) {
+      <Customizer
+        sandwich={sandwich}
+        start={line}
+        stock={today.stock.after(bag.without(line))}
+        verb="Update"
+        on.done={bag.change(line, value)}
+        on.close={@is_changing = false}
+      />
+    }
   </li>
 }
 
 // Earlier lines get first call on what's left.
 fn problem_with(today: Menu, all: [Line], position: Int) -> Text? {
-  Line { item, quantity } = all[position]
+  item = all[position].item
   if not today.sandwiches.any(it => it.id == item.sandwich_id) { return "This has left the menu." }
   if not is_on_menu(today.sandwiches, item) {
     return "Its recipe or price has changed since you chose it."
   }
 
-  left = today.stock.after(all[..position])
-  short = item.parts.filter(part => left.free(part.id) < quantity * part.portions())
+  short = today.stock.after(all[..position]).short_for(all[position])
   if short.is_empty() { return none }
-  "There's no longer enough {locale.list(short.map(part => part.name))} for this."
+  "There's no longer enough {locale.list(short)} for this."
 }

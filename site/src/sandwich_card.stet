@@ -4,6 +4,7 @@ import ../../share/availability { Offer, Stock }
 import ../../share/lines { Line }
 import ../../share/sandwich { Layer, Sandwich }
 import ./bag
+import ./customizer { Customizer }
 import ./layout { dollars }
 import ./picture { Picture }
 
@@ -12,6 +13,7 @@ const few = 3
 pub view SandwichCard(sandwich: Sandwich, stock: Stock) {
   live left = stock.after(bag.lines)
   live offer = @left.offer(sandwich)
+  var is_customizing = false
 
   <li class="sandwich" class.sold-out={@offer.count == 0}>
     <div class="plate">
@@ -33,8 +35,27 @@ pub view SandwichCard(sandwich: Sandwich, stock: Stock) {
       <Outlook offer={@offer} stretched={@left.offer(sandwich, wanted: @offer.count + 1)}/>
       <div class="buttons">
         if @offer.count > 0 { <AddButton offer={@offer}/> }
+        if not @offer.short.any(layer => layer.kind.is_bread) {
+          <button
+            class="ghost"
+            aria-label="Customize {sandwich.name}"
+            on.click={@is_customizing = true}
+          >
+            "Customize"
+          </button>
+        }
       </div>
     </div>
+    if @is_customizing {
+      <Customizer
+        sandwich={sandwich}
+        start={Line { item: @offer.item, quantity: 1 }}
+        stock={@left}
+        verb="Add"
+        on.done={bag.add(value)}
+        on.close={@is_customizing = false}
+      />
+    }
   </li>
 }
 
