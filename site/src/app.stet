@@ -5,6 +5,7 @@ import site
 import ./layout { Doorway }
 import ./account_screen
 import ./menu_screen
+import ./orders_screen
 import ./pantry_screen
 import ./people_screen
 import ./recipe_editor

@@ -58,6 +58,7 @@ view Brand() {
 view Navigation(is_staff: Bool) {
   <nav>
     <NavLink section="" label="Menu" icon={icons.sandwich}/>
+    <NavLink section="orders" label="My orders" icon={icons.shopping_bag}/>
     if is_staff {
       <NavLink section="pantry" label="Pantry" icon={icons.refrigerator}/>
       <NavLink section="recipes" label="Recipes" icon={icons.book_open}/>
