@@ -34,6 +34,10 @@ export query mine(user: User, db: State, before: Text?) -> OrderPage {
   OrderPage { tickets: page.items, next: page.next }
 }
 
+export query number_for_bag(user: User, db: State, bag_id: Text) -> Int? {
+  db.orders.find(it => it.bag, (user.id, bag_id))?.0
+}
+
 // Returns the order's number. `lines` has the recipes and prices that the customer saw, and
 // `bag_id` is the same if they order that bag again, as after a reload or from another tab.
 // allow(mass-assignment): Each line has to be just what the menu gives.

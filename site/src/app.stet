@@ -4,6 +4,7 @@ import calls { CallError }
 import site
 import ./layout { Doorway }
 import ./account_screen
+import ./checkout_screen
 import ./menu_screen
 import ./orders_screen
 import ./pantry_screen

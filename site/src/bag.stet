@@ -4,7 +4,9 @@ import calls
 import json { Json }
 import page
 import storage
+import widgets/toasts
 import ../../share/lines { Line, Quantity, max_lines }
+import ../../src/orders
 
 // The server takes each id once, and every change makes a new one.
 data Bag { id: Text = "", lines: List<Line> = [] }
@@ -24,6 +26,25 @@ pub fn change(line: Line, changed: Line) {
   position = new_lines.find(line) else return add(changed)
   new_lines[position] = changed
   replace_with(new_lines)
+}
+
+// Empties the bag, if it's still the one that was ordered.
+pub fn finish(ordered_id: Str, number: Int) {
+  if @id != ordered_id { return }
+  replace_with([])
+  toasts.show("Order #{number} is in.", kind: :success)
+}
+
+// The page may have been closed before it heard that an order went in. This finds out, so that the
+// same sandwiches aren't left in the bag to be ordered again.
+pub view OrderWatcher() {
+  live ordered = Server.orders.number_for_bag(@id)
+
+  task empty_if_ordered {
+    restart on @ordered
+
+    if @ordered is some(some(number)) { finish(@id, number) }
+  }
 }
 
 // The rest of the bag.

@@ -59,6 +59,14 @@ view BagLine(line: Line, today: Menu, problem: Text?) {
   </li>
 }
 
+pub fn can_be_ordered(today: Menu, all: [Line]) -> Bool {
+  for position in 0..all.size {
+    if problem_with(today, all, position) is not none { return false }
+  }
+
+  not all.is_empty()
+}
+
 // Earlier lines get first call on what's left.
 fn problem_with(today: Menu, all: [Line], position: Int) -> Text? {
   item = all[position].item

@@ -7,6 +7,7 @@ import widgets/menus
 import widgets/toasts
 import ../../share/food { Usd }
 import ../../src/account { Viewer }
+import ./bag
 import ./sign_in { SignInAgain }
 
 // Goes around every screen, including the sign-in form.
@@ -35,6 +36,7 @@ pub view Shell(children: view()) in Layout {
       if @viewer is some(viewer) {
         <Navigation is_staff={viewer.is_staff}/>
         <AccountMenu viewer={viewer}/>
+        if not bag.lines.is_empty() { <bag.OrderWatcher/> }
       } else {
         <a class="button end" href="/sign-in">"Sign in"</a>
       }

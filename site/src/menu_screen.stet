@@ -27,6 +27,7 @@ view MenuScreen() at "/" in Shell {
         if not bag.lines.is_empty() { <LinkToBag/> }
       </div>
       <BagPanel today={@today}>
+        <a class="button primary" href="/checkout">"Check out"</a>
         <small class="muted">"Nothing is held for you until you order."</small>
       </BagPanel>
     </div>

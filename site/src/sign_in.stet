@@ -18,7 +18,10 @@ pub view SignInForm() {
   var is_joining = false
 
   <div class="card stack sign-in">
-    <h1>"Welcome"</h1>
+    <hgroup>
+      <h1>"Welcome"</h1>
+      <p>"Sign in to order, and to see when it's ready."</p>
+    </hgroup>
     if @is_joining {
       <JoinForm/>
     } else {

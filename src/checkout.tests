@@ -1,0 +1,96 @@
+// Customers use the page to order their bags.
+import test_tabs { BrowserTab, css, open_tab }
+import server/scenarios { TestClient, becomes_true, wait }
+import ./account { join_by_form, joined }
+import ./main { play }
+import ./small_deli { open_deli }
+import ./kitchen
+
+with scenarios, test_tabs
+
+fn at_checkout(customer: TestClient, sandwich: Str) -> BrowserTab {
+  tab = customer.open_tab("/")
+  tab.click("Add {sandwich}")
+  tab.click("Check out")
+  tab
+}
+
+test "a visitor fills a bag, joins, and orders it for later" {
+  play(() => {
+    deli = open_deli()
+    tab = open_tab("/")
+    tab.click("Add Green Melt")
+    tab.click("Check out")
+    join_by_form(tab, "ann")
+    tab.type("Pickup", "10:15 AM")
+    tab.type("Note for the kitchen", "Cut in half")
+    tab.click("Place order")
+    expect tab.address() == "/orders" and tab.has_text(css(".receipt"), "We'll make it for 10:15")
+
+    [ticket] = deli.staff.send(Server.kitchen.open_tickets()) else panic("there's one ticket")
+    expect ticket.name == "ann" and ticket.note == "Cut in half"
+    expect "{ticket.due_at}".starts_with("2027-03-01T10:15:00") and deli.free() == [8, 8, 7, 3, 0]
+    tab.click("Menu")
+    expect tab.has_text(css("#bag"), "Nothing here yet.")
+  })
+}
+
+test "whoever loses the last avocado is told, keeps their bag, and can order without it" {
+  play(() => {
+    deli = open_deli()
+    (ann, bo) = (at_checkout(joined("ann"), "Green Melt"), at_checkout(joined("bo"), "Ham Deluxe"))
+
+    // Bo clicks first, on a slow connection, and Ann's order overtakes his.
+    bo.set_network(:late_request(2s))
+    bo.click("Place order")
+    ann.click("Place order")
+    expect becomes_true(5s, () => bo.has_text(css("body"), "we've just run out of Avocado"))
+    bo.set_network(:ok)
+    wait(5s)
+    expect bo.is_disabled("Place order") and deli.free() == [8, 8, 7, 3, 0]
+
+    for label in ["Change Ham Deluxe", "Avocado: None", "Update · $9.50", "Place order"] {
+      bo.click(label)
+    }
+
+    expect bo.is_visible("Order #2") and deli.free() == [8, 7, 6, 3, 0]
+  })
+}
+
+test "an order is placed once, whatever the network does" {
+  play(() => {
+    deli = open_deli()
+    tab = at_checkout(joined("ann"), "Ham and Swiss")
+    tab.set_network(each(:lost_request(1), :lost_reply(1), :repeat(5s)))
+    tab.click("Place order")
+    wait(45s)
+    expect tab.address() == "/orders" and deli.free() == [9, 8, 5, 3, 1]
+  })
+}
+
+test "if the page is reloaded before it hears that its order went in, the bag is still emptied" {
+  play(() => {
+    deli = open_deli()
+    tab = at_checkout(joined("ann"), "Ham and Swiss")
+    tab.set_allowed(:dialogs, true)
+    tab.set_network(:lost_reply(9))
+    tab.click("Place order")
+    tab.set_network(:ok)
+    tab.reload()
+    expect becomes_true(5s, () => tab.has_text(css("#bag"), "Nothing here yet."))
+    expect deli.free() == [9, 8, 5, 3, 1]
+  })
+}
+
+test "a pickup time that passes while the page is open is explained" {
+  play(() => {
+    _ = open_deli()
+    tab = at_checkout(joined("ann"), "Ham and Swiss")
+    tab.type("Pickup", "9:30 AM")
+    tab.hide()
+    wait(1h)
+    tab.show()
+    tab.click("Place order")
+    expect tab.is_visible("That time has passed. Choose a later one.")
+  })
+}
