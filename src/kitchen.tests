@@ -1,8 +1,10 @@
 import tasks
-import server/scenarios
+import test_tabs { css }
+import server/scenarios { becomes_true, wait }
 import ./account { joined }
 import ./main { play }
 import ./orders { Pickup }
+import ./people { invited }
 import ./recipes { card_named, change_recipe }
 import ./small_deli { menu_line, open_deli, ordering }
 import ./pantry
@@ -88,5 +90,77 @@ test "tickets come in the order they're due, where as soon as possible means ten
     }
 
     expect deli.staff.send(Server.kitchen.open_tickets()).map(it => it.number) == [3, 2, 1]
+  })
+}
+
+// ## Through the page
+
+test "a ticket appears as it's ordered, and a cook works it through to pickup" with test_tabs {
+  play(() => {
+    deli = open_deli()
+    tab = invited("sam", :staff).0.open_tab("/tickets")
+    line = menu_line("Ham Deluxe", 2, [(deli.ham, :double), (deli.avocado, :off)])
+    _ = joined("ann")
+      .send(ordering([line, menu_line("Green Melt")], Pickup { name: "Ann", note: "Toasted" }))
+    expect becomes_true(3s, () => tab.texts(css(".rail-waiting h3")) == ["#1 Ann"])
+    expect tab.texts(css(".ticket :is(output, strong, .change, .build, .note)")) == [
+      "$28.75",
+      "2 × Ham Deluxe",
+      "Double Ham",
+      "No Avocado",
+      "Roll, 2 × Ham",
+      "1 × Green Melt",
+      "2 × Rye, Swiss, Avocado",
+      "Toasted",
+    ]
+
+    wait(1s)
+    tab.click("Start #1")
+    expect tab.texts(css(".rail h2")) == ["Waiting 0", "Being made 1", "Ready 0"]
+    tab.click("Mark ready #1")
+    expect tab.texts(css(".rail-ready h3")) == ["#1 Ann"]
+    tab.click("Picked up #1")
+    expect tab.count(css(".ticket")) == 0 and deli.on_hand() == [8, 6, 3, 3, 0]
+  })
+}
+
+test "a ticket is marked late once it's due" with test_tabs {
+  play(() => {
+    (deli, ann) = (open_deli(), joined("ann"))
+    _ = ann.send(ordering([menu_line("Ham and Swiss")], Pickup {
+      name: "Ann",
+      time: Clock.now() + 1h,
+    }))
+
+    _ = ann.send(ordering([menu_line("Ham Deluxe")]))
+    tab = deli.staff.open_tab("/tickets")
+    expect tab.texts(css(".when .badge")) == ["For 10:00 AM"] and tab.title() == "(2) Tickets"
+    wait(11m)
+    expect tab.texts(css(".when .badge")) == ["Late", "For 10:00 AM"]
+  })
+}
+
+test "staff cancel a ticket, and its customer reads why" with test_tabs {
+  play(() => {
+    (deli, ann) = (open_deli(), joined("ann"))
+    _ = ann.send(ordering([menu_line("Ham Deluxe")]))
+    tab = deli.staff.open_tab("/tickets")
+    tab.click("Cancel #1")
+    expect tab.has_text(css("dialog"), "its portions go back on the menu")
+    tab.type("Tell the customer why", "The avocado was brown.")
+    tab.click("Cancel ticket")
+    expect deli.free() == [10, 8, 7, 4, 1]
+    expect ann.open_tab("/orders")
+      .is_visible("The deli canceled this order. The avocado was brown.")
+  })
+}
+
+test "a customer isn't shown the staff's screens" with test_tabs {
+  play(() => {
+    (_, ann) = (open_deli(), joined("ann"))
+    expect ann.open_tab("/").texts(css("nav a")) == ["Menu", "My orders"]
+    for address in ["/tickets", "/pantry", "/recipes"] {
+      expect ann.open_tab(address).is_visible("Go to the menu")
+    }
   })
 }

@@ -13,6 +13,7 @@ import ./recipe_editor
 import ./recipes_screen
 import ./reset_screens
 import ./sign_in { SignInForm }
+import ./tickets_screen
 
 // The page's settings, which an ordinary app leaves as they are.
 const config = site.Config {}

@@ -7,8 +7,8 @@ import ../../share/sandwich { is_on_menu }
 import ../../src/menu { Menu }
 import ./bag
 import ./customizer { Customizer }
-import ./layout { dollars }
 import ./line_text { LineText }
+import ./wording { dollars }
 
 // `children` is what to do next, and is only drawn if there's something in the bag.
 pub view BagPanel(today: Menu, children: view()) {

@@ -5,8 +5,8 @@ import widgets/dialog { Dialog }
 import ../../share/availability { Stock }
 import ../../share/lines { Amount, Item, Line, Quantity, max_quantity }
 import ../../share/sandwich { Layer, Sandwich }
-import ./layout { dollars }
 import ./picture { Picture, Swatch }
+import ./wording { dollars }
 
 // `stock` is what's left for this line, after the rest of the bag.
 pub view Customizer(

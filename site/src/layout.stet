@@ -1,11 +1,9 @@
 // What the screens share.
 import icons { Icon }
-import locale
 import router
 import widgets/dialog
 import widgets/menus
 import widgets/toasts
-import ../../share/food { Usd }
 import ../../src/account { Viewer }
 import ./bag
 import ./sign_in { SignInAgain }
@@ -62,6 +60,7 @@ view Navigation(is_staff: Bool) {
     <NavLink section="" label="Menu" icon={icons.sandwich}/>
     <NavLink section="orders" label="My orders" icon={icons.shopping_bag}/>
     if is_staff {
+      <NavLink section="tickets" label="Tickets" icon={icons.receipt_text}/>
       <NavLink section="pantry" label="Pantry" icon={icons.refrigerator}/>
       <NavLink section="recipes" label="Recipes" icon={icons.book_open}/>
     }
@@ -101,5 +100,3 @@ pub view SaveOrCancel(label: Str = "Save", on.cancel) {
     <button class="primary">{label}</button>
   </footer>
 }
-
-pub fn dollars(amount: Usd) -> Text { locale.money(amount, "USD") }

@@ -1,6 +1,6 @@
 // A line of an order, as it reads in the bag, on a receipt and on a ticket.
 import ../../share/lines { Line }
-import ./layout { dollars }
+import ./wording { dollars }
 
 pub view LineText(line: Line) {
   <div class="line">

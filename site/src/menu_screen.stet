@@ -3,8 +3,9 @@ import ../../share/lines { total }
 import ../../src/menu
 import ./bag
 import ./bag_panel { BagPanel }
-import ./layout { Shell, dollars }
+import ./layout { Shell }
 import ./sandwich_card { SandwichCard }
+import ./wording { dollars }
 
 view MenuScreen() at "/" in Shell {
   live today = await Server.menu.today()

@@ -5,8 +5,9 @@ import ../../share/lines { total }
 import ../../share/status { Status }
 import ../../src/orders
 import ../../src/ticket { Ticket }
-import ./layout { Shell, dollars }
+import ./layout { Shell }
 import ./line_text { LineText }
+import ./wording { dollars }
 
 view OrdersScreen(before: Text? = none) at "/orders" in Shell {
   live page = await Server.orders.mine(before)

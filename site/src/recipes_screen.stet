@@ -5,7 +5,8 @@ import extra/sortable { Sortable }
 import widgets/dialog
 import ../../src/pantry { Tray }
 import ../../src/recipes { Card, Details }
-import ./layout { Shell, dollars }
+import ./layout { Shell }
+import ./wording { dollars, portions_of }
 
 view RecipesScreen() at "/recipes" in Shell {
   live cards = await Server.recipes.cards()
@@ -81,17 +82,13 @@ view RecipeRow(card: Card, trays: List<Tray>) {
 
 // Gives a line such as "Rye, 2 × Ham, Swiss (optional)".
 fn contents(recipe: Details, trays: [Tray]) -> Text {
-  var line = serving(trays, recipe.bread_id, recipe.bread_portions)
+  var line = portions_of(name_of(trays, recipe.bread_id), recipe.bread_portions)
   for filling in recipe.fillings {
-    line.add(", {serving(trays, filling.id, filling.portions)}")
+    line.add(", {portions_of(name_of(trays, filling.id), filling.portions)}")
     if filling.is_optional { line.add(" (optional)") }
   }
 
   line
-}
-
-fn serving(trays: [Tray], id: Str, portions: Int) -> Text {
-  if portions == 1 { name_of(trays, id) } else { "{portions} × {name_of(trays, id)}" }
 }
 
 pub fn name_of(trays: [Tray], id: Str) -> Text {

@@ -5,8 +5,8 @@ import ../../share/lines { Line }
 import ../../share/sandwich { Layer, Sandwich }
 import ./bag
 import ./customizer { Customizer }
-import ./layout { dollars }
 import ./picture { Picture }
+import ./wording { dollars }
 
 const few = 3
 

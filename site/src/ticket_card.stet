@@ -1,0 +1,89 @@
+// One ticket, with what a cook needs to make it and the button that moves it on.
+import calls { Seen }
+import locale
+import widgets/dialog { Dialog }
+import widgets/relative_time { RelativeTime }
+import ../../share/lines { Item, total }
+import ../../share/status { Status }
+import ../../src/kitchen
+import ../../src/ticket { Ticket }
+import ./layout { Field }
+import ./line_text { LineText }
+import ./wording { dollars, portions_of }
+
+table verb_for(next: Status) -> Str {
+  :making => "Start"
+  :ready  => "Mark ready"
+  else    => "Picked up"
+}
+
+pub view TicketCard(ticket: Ticket, now: Moment) {
+  var is_canceling = false
+
+  <article class="ticket">
+    <div class="top">
+      <h3>"#{ticket.number} {ticket.name}"</h3>
+      <output>{dollars(total(ticket.lines))}</output>
+    </div>
+    <p class="when">
+      if ticket.pickup_at is some(time) {
+        <span class="badge primary">"For {locale.moment_time(time)}"</span>
+      }
+      if ticket.status is :waiting | :making and now > ticket.due_at {
+        <span class="badge danger">"Late"</span>
+      }
+      <span>"Ordered " <RelativeTime at={ticket.placed_at} is_past={true}/></span>
+    </p>
+    for i, line in ticket.lines key i {
+      <div class="entry">
+        <LineText line={line}/>
+        if ticket.status is not :ready { <p class="build">{build_of(line.item)}</p> }
+      </div>
+    }
+    if not ticket.note.is_blank() { <p class="note">{ticket.note}</p> }
+    <div class="buttons">
+      if ticket.status.next() is some(next) {
+        <button
+          class="primary"
+          aria-label="{verb_for(next)} #{ticket.number}"
+          on.click={await Server.kitchen.advance(ticket.number, next)}
+        >
+          {verb_for(next)}
+        </button>
+      }
+      <button class="ghost" aria-label="Cancel #{ticket.number}" on.click={@is_canceling = true}>
+        "Cancel"
+      </button>
+    </div>
+    if @is_canceling {
+      <CancelDialog ticket={ticket} on.close={@is_canceling = false}/>
+    }
+  </article>
+}
+
+// The portions that go into each sandwich, as in "Rye, 4 × Ham".
+fn build_of(item: Item) -> Text {
+  used = item.parts.filter(part => part.amount is not :off)
+  used.map(part => portions_of(part.name, part.portions())).join(", ")
+}
+
+// A ticket that changes stage is drawn afresh in another column, which closes this.
+view CancelDialog(ticket: Ticket, on.close) {
+  <Dialog aria-label="Cancel a ticket" on.close={on.close()}>
+    <form on.submit={await Server.kitchen.cancel(ticket.number, Seen.of(ticket.status), form)}>
+      <h2>"Cancel #{ticket.number} for {ticket.name}?"</h2>
+      <p>
+        if ticket.status is :waiting {
+          "It hasn't been started, so its portions go back on the menu."
+        } else {
+          "It has been started, so its portions are written off."
+        }
+      </p>
+      <Field label="Tell the customer why" name="reason" autocomplete="off"/>
+      <footer>
+        <button type="button" on.click={on.close()}>"Keep it"</button>
+        <button class="danger">"Cancel ticket"</button>
+      </footer>
+    </form>
+  </Dialog>
+}
