@@ -34,3 +34,4 @@ Who may see and do what:
 - An order has up to 20 lines, of up to 20 sandwiches each.
 - Doubling a filling costs its extra price for each portion that's added. Leaving one off takes nothing off the price.
 - An ingredient can't be removed while a recipe or a waiting order has it.
+- An ingredient is running low if it would make three or fewer of some sandwich. Sandwiches that are off the menu aren't counted there, or as blocked.

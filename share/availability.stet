@@ -2,6 +2,9 @@
 import ./lines { Amount, Item, Line, Tally, tally }
 import ./sandwich { Layer, Sandwich }
 
+// With this many sandwiches left or fewer, customers and staff are warned.
+pub const few = 3
+
 // The portions that no order holds, by ingredient id.
 pub data Stock { portions: Tally }
 
@@ -61,6 +64,6 @@ pub fn Stock.offer(self, sandwich: Sandwich, wanted: Size = 1) -> Offer {
   }
 }
 
-fn Stock.is_short_of(self, layer: Layer, wanted: Size) -> Bool {
+pub fn Stock.is_short_of(self, layer: Layer, wanted: Size) -> Bool {
   @free(layer.id) < wanted * layer.serving
 }

@@ -164,3 +164,26 @@ test "a customer isn't shown the staff's screens" with test_tabs {
     }
   })
 }
+
+test "staff see what's blocking the most sandwiches, and prepare more of it" with test_tabs {
+  play(() => {
+    (deli, ann) = (open_deli(), joined("ann"))
+    tab = deli.staff.open_tab("/tickets")
+    expect tab.is_visible("Nothing is in the way.")
+    expect tab.texts(css(".low > span")) == ["Ham", "7 free", "Avocado", "1 free"]
+
+    _ = ann.send(ordering([menu_line("Ham Deluxe"), menu_line("Ham and Swiss", 3)]))
+    ham: List<Text> = ["Ham", "Sells out 2: Ham and Swiss, Ham Deluxe"]
+    avocado: List<Text> = ["Avocado", "Sells out 1: Green Melt", "Left off 1: Ham Deluxe"]
+    shown = css(".blocker :is(strong, .effect)")
+    expect becomes_true(3s, () => tab.texts(shown) == ham + avocado)
+
+    // Seven portions of rye would make only three Green Melts.
+    expect tab.texts(css(".low > span")) == ["Swiss", "1 free", "Rye", "7 free"]
+
+    wait(1s)
+    tab.type("New portions of Ham", "2")
+    tab.click("Add to Ham")
+    expect tab.texts(shown) == avocado
+  })
+}

@@ -1,8 +1,9 @@
 import tasks
 import test_tabs { BrowserTab, css }
 import server/scenarios { TestClient }
-import ./account { signed_in }
+import ./account { joined, signed_in }
 import ./main { play }
+import ./small_deli { menu_line, open_deli, ordering }
 
 with scenarios
 
@@ -98,5 +99,17 @@ test "a screen that missed a batch can't recount over it or remove it" {
       and e.code == "changed_elsewhere"
     expect admin.send(Server.pantry.remove(Seen.of(seen))) fails e and e.code == "changed_elsewhere"
     expect tray_named(admin, "Rye").on_hand == 18
+  })
+}
+
+test "the pantry shows what's on hand, what's held and what's free" with test_tabs {
+  play(() => {
+    deli = open_deli()
+    _ = joined("ann").send(ordering([menu_line("Ham and Swiss", 2)]))
+    tab = deli.staff.open_tab("/pantry")
+    expect tab.texts(css("tbody strong")) == ["Avocado", "Ham", "Roll", "Rye", "Swiss"]
+    expect tab.texts(css("td.on-hand")) == ["1", "7", "8", "10", "4"]
+    expect tab.texts(css("td.held")) == ["0", "4", "0", "2", "2"]
+    expect tab.texts(css("td.free")) == ["1", "3", "8", "8", "2"]
   })
 }

@@ -67,6 +67,9 @@ pub view RecountDialog(tray: Tray, on.close) {
       }
     >
       <h2>"Recount {tray.details.name}"</h2>
+      <p class="muted">
+        "Count the whole tray, including the {tray.held} held for waiting tickets."
+      </p>
       <Field label="Portions on hand" value={edit @draft} inputmode="numeric" required/>
       <SaveOrCancel on.cancel={on.close()}/>
     </form>

@@ -5,8 +5,10 @@ import extra/data_table
 import widgets/dialog
 import widgets/menus { Menu, MenuItem }
 import ../../src/account
+import ../../src/menu
 import ../../src/pantry { Tray }
 import ../../src/sample
+import ./blockers_panel { BlockersPanel }
 import ./layout { Shell }
 import ./pantry_forms { BatchForm, IngredientDialog, NewIngredientDialog, RecountDialog }
 import ./picture { Swatch }
@@ -15,6 +17,7 @@ type OpenDialog = adding | recounting(id: Text) | editing(id: Text)
 
 view PantryScreen() at "/pantry" in Shell {
   live trays = await Server.pantry.trays()
+  live today = await Server.menu.today()
   live is_admin = await Server.account.is_admin()
   var open: OpenDialog? = none
 
@@ -22,7 +25,9 @@ view PantryScreen() at "/pantry" in Shell {
   <header>
     <hgroup>
       <h1>"Pantry"</h1>
-      <p>"Enter what you've prepared, and the menu keeps up."</p>
+      <p>
+        "Enter the portions you've prepared. Waiting tickets hold some, and the rest are free to order."
+      </p>
     </hgroup>
     <button class="primary" on.click={@open = :adding}>
       <Icon name={icons.plus}/>
@@ -37,7 +42,10 @@ view PantryScreen() at "/pantry" in Shell {
       }
     </div>
   } else {
-    <TrayTable trays={@trays} on.open={@open = value}/>
+    <div class="with-panel">
+      <div class="stack"><TrayTable trays={@trays} on.open={@open = value}/></div>
+      <BlockersPanel today={@today}/>
+    </div>
   }
   if @open == :adding { <NewIngredientDialog on.close={@open = none}/> }
   for tray in @trays {
@@ -50,6 +58,8 @@ view TrayTable(trays: List<Tray>, on.open: OpenDialog) {
   live columns = [
     data_table.column("details.name", "Ingredient"),
     data_table.column("on_hand", "On hand", cell_class: "on-hand"),
+    data_table.column("held", "Held", cell_class: "held"),
+    data_table.column("free", "Free", cell_class: "free"),
     data_table.column("batch", "Just prepared", has_data: false),
     data_table.actions_column("More"),
   ]

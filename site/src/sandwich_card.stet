@@ -1,14 +1,12 @@
 // One sandwich on the menu: how many are left, and what leaving something off would allow.
 import locale
-import ../../share/availability { Offer, Stock }
+import ../../share/availability { Offer, Stock, few }
 import ../../share/lines { Line }
 import ../../share/sandwich { Layer, Sandwich }
 import ./bag
 import ./customizer { Customizer }
 import ./picture { Picture }
 import ./wording { dollars }
-
-const few = 3
 
 pub view SandwichCard(sandwich: Sandwich, stock: Stock) {
   live left = stock.after(bag.lines)

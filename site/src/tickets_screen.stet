@@ -1,11 +1,15 @@
 // The kitchen's rail of tickets, with a column for each stage.
 import ../../share/status { Status }
 import ../../src/kitchen
+import ../../src/menu
+import ../../src/ticket { Ticket }
+import ./blockers_panel { BlockersPanel }
 import ./layout { Shell }
 import ./ticket_card { TicketCard }
 
 view TicketsScreen() at "/tickets" in Shell {
   live tickets = await Server.kitchen.open_tickets()
+  live today = await Server.menu.today()
   live waiting = @tickets.count(ticket => ticket.status is :waiting)
   var now = Clock.now()
 
@@ -22,16 +26,22 @@ view TicketsScreen() at "/tickets" in Shell {
   <header>
     <h1>"Tickets"</h1>
   </header>
-  <div class="rails">
-    for stage in Status.all if stage.is_open {
-      on_rail = @tickets.filter(ticket => ticket.status == stage)
-      <section class="rail rail-{stage.name}" aria-label={stage.label}>
-        <h2>{stage.label} " " <span class="badge">"{on_rail.size}"</span></h2>
-        for ticket in on_rail { <TicketCard ticket={ticket} now={@now}/> }
-        if on_rail.is_empty() {
-          <p class="muted">"Nothing is {stage.label.lower_ascii()}."</p>
-        }
-      </section>
-    }
+  <div class="with-panel">
+    <div class="rails">
+      for stage in Status.all if stage.is_open {
+        <Rail stage={stage} tickets={@tickets.filter(ticket => ticket.status == stage)} now={@now}/>
+      }
+    </div>
+    <BlockersPanel today={@today}/>
   </div>
+}
+
+view Rail(stage: Status, tickets: List<Ticket>, now: Moment) {
+  <section class="rail rail-{stage.name}" aria-label={stage.label}>
+    <h2>{stage.label} " " <span class="badge">"{tickets.size}"</span></h2>
+    for ticket in tickets { <TicketCard ticket={ticket} now={now}/> }
+    if tickets.is_empty() {
+      <p class="muted">"Nothing is {stage.label.lower_ascii()}."</p>
+    }
+  </section>
 }
