@@ -18,6 +18,7 @@ The menu:
 - The number beside a sandwich is how many can be made from the portions that nobody holds, after what's in your own bag.
 - A sandwich is offered without a filling only if there's too little of it, and staff have marked it optional.
 - Nobody is given a recipe or a price that they didn't see, and an order never changes once it's placed.
+- No order is taken while staff have paused ordering. Orders that are already in go on as usual.
 
 Who may see and do what:
 - **A visitor** sees the menu and what's left, and can fill a bag. Ordering takes an account, which anyone can create.

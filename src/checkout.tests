@@ -3,8 +3,9 @@ import test_tabs { BrowserTab, css, open_tab }
 import server/scenarios { TestClient, becomes_true, wait }
 import ./account { join_by_form, joined }
 import ./main { play }
-import ./small_deli { open_deli }
+import ./small_deli { menu_line, open_deli, ordering }
 import ./kitchen
+import ./orders
 
 with scenarios, test_tabs
 
@@ -92,5 +93,23 @@ test "a pickup time that passes while the page is open is explained" {
     tab.show()
     tab.click("Place order")
     expect tab.is_visible("That time has passed. Choose a later one.")
+  })
+}
+
+test "nobody can order while staff have paused ordering, but they can cancel" {
+  play(() => {
+    (deli, ann) = (open_deli(), joined("ann"))
+    number = ann.send(ordering([menu_line("Ham Deluxe")]))
+    (tab, board) = (at_checkout(ann, "Ham and Swiss"), deli.staff.open_tab("/tickets"))
+    board.click("Taking orders")
+    expect becomes_true(3s, () => tab.has_text(css("main"), "We aren't taking orders right now."))
+    expect tab.is_disabled("Place order")
+    expect ann.send(ordering([menu_line("Ham and Swiss")])) fails e
+      and e.message == "Sorry, we've stopped taking orders for now."
+
+    ann.send(Server.orders.cancel(number))
+    wait(2s)
+    board.click("Taking orders")
+    expect becomes_true(3s, () => tab.is_enabled("Place order"))
   })
 }

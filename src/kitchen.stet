@@ -22,6 +22,8 @@ fn find(db: State, number: Int) -> Order {
   db.orders.get(number) else fail calls.not_found("There's no ticket with that number.")
 }
 
+export mutation set_open(_: Staff, edit db: State, is_open: Bool) { db.is_open = is_open }
+
 // This takes the status to move to, so two cooks who press the same button don't move it twice.
 export mutation advance(_: Staff, edit db: State, number: Int, status: Status) {
   order = find(db, number)

@@ -4,7 +4,7 @@ import ../share/food { Serving }
 import ../share/sandwich { Layer, Sandwich }
 import ./state { Recipe, State }
 
-pub data Menu { sandwiches: List<Sandwich>, stock: Stock }
+pub data Menu { sandwiches: List<Sandwich>, stock: Stock, is_open: Bool }
 
 export query today(db: State) -> Menu by anyone { current(db) }
 
@@ -15,7 +15,7 @@ pub fn current(db: State) -> Menu {
     portions[layer.id] = db.ingredient_in_recipe(layer.id).free()
   }
 
-  Menu { sandwiches, stock: Stock { portions } }
+  Menu { sandwiches, stock: Stock { portions }, is_open: db.is_open }
 }
 
 pub fn listed(db: State) -> List<Sandwich> {

@@ -50,6 +50,10 @@ export mutation place(
 ) -> Int {
   if db.orders.find(it => it.bag, (tx.user_id, bag_id)) is some((number, _)) { return number }
 
+  if not db.is_open {
+    fail calls.invalid("Sorry, we've stopped taking orders for now.")
+  }
+
   check_pickup_time(pickup.time, tx.now)
   check_menu(db, lines)
   portions = tally(lines)

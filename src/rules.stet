@@ -9,7 +9,7 @@ pub State is saved_state.Stored {
   staff_role = Role.staff.rank()  // The lowest rank for an export that takes `Staff`.
 
   fn rules(before: State, after: State, edit tx: saved_state.Tx) {
-    State { names, ingredients, recipes, menu_order, orders, slips } = after
+    State { names, ingredients, recipes, menu_order, is_open, orders, slips } = after
     is_staff = tx.role >= Role.staff.rank()
 
     only_own_name = names.all_changes(before.names, (member_id, _, _) => member_id == tx.user_id)
@@ -20,8 +20,9 @@ pub State is saved_state.Stored {
     kept_pantry = tx.keeps_rule("only staff can change the pantry", is_staff or same_pantry)
     proved require kept_pantry
 
-    same_menu =
-      recipes.all_changes(before.recipes, (_, _, _) => false) and menu_order == before.menu_order
+    same_menu = recipes.all_changes(before.recipes, (_, _, _) => false)
+      and menu_order == before.menu_order
+      and is_open == before.is_open
     kept_menu = tx.keeps_rule("only staff can change the menu", is_staff or same_menu)
     proved require kept_menu
 
@@ -32,6 +33,10 @@ pub State is saved_state.Stored {
     ) and slips.all_changes(before.slips, (_, was, now) => was is none and now?.owner == tx.user_id)
     kept_owners = tx.keeps_rule("nobody can order in someone else's name", are_own)
     proved require kept_owners
+
+    none_added = orders.all_changes(before.orders, (_, was, _) => was is not none)
+    kept_hours = tx.keeps_rule("no order is taken while ordering is paused", is_open or none_added)
+    proved require kept_hours
 
     only_cancels = orders.all_changes(before.orders, (_, was, now) => {
       order = was else return true

@@ -93,6 +93,7 @@ pub type State {
   pub ingredients: Ingredients = store.Table(),
   pub recipes: store.Table<Text, Recipe, store.InMemory, RecipeIndexes> = store.Table(),
   pub menu_order: List<Text> = [],  // every recipe's id
+  pub is_open: Bool = true,         // for new orders
 
   // These two go by the number on the ticket.
   pub orders: store.Table<Int, Order, store.InMemory, OrderIndexes> = store.Table(),

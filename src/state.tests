@@ -131,3 +131,12 @@ test "an order's portions leave their trays just when it's started" {
   expect not is_allowed("sam", staff, deli => move_order(edit deli, :making, each(2, 4, 5)))
   expect not is_allowed("sam", staff, deli => move_order(edit deli, :canceled, each(3, 7)))
 }
+
+test "only staff can pause ordering, and then no order is taken" {
+  expect not is_allowed("ann", deli => deli.is_open = false)
+  expect is_allowed("bo", Role.staff.rank(), deli => deli.is_open = false)
+  expect not is_allowed("bo", Role.staff.rank(), deli => {
+    deli.is_open = false
+    order_for_bo(edit deli, 4)
+  })
+}

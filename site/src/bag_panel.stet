@@ -29,6 +29,12 @@ pub view BagPanel(today: Menu, children: view()) {
   </aside>
 }
 
+pub view PausedNotice() {
+  <p class="alert warning" role="status">
+    "We aren't taking orders right now. Your bag will keep."
+  </p>
+}
+
 view BagLine(line: Line, today: Menu, problem: Text?) {
   var is_changing = false
   live listed = today.sandwiches.first_where(it => it.id == line.item.sandwich_id)
@@ -64,7 +70,7 @@ pub fn can_be_ordered(today: Menu, all: [Line]) -> Bool {
     if problem_with(today, all, position) is not none { return false }
   }
 
-  not all.is_empty()
+  today.is_open and not all.is_empty()
 }
 
 // Earlier lines get first call on what's left.

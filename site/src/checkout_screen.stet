@@ -6,7 +6,7 @@ import ../../src/account
 import ../../src/menu
 import ../../src/orders { BagId, Lines, Pickup }
 import ./bag
-import ./bag_panel { BagPanel, can_be_ordered }
+import ./bag_panel { BagPanel, PausedNotice, can_be_ordered }
 import ./layout { Field, Shell }
 
 view CheckoutScreen() at "/checkout" in Shell {
@@ -35,6 +35,7 @@ view CheckoutScreen() at "/checkout" in Shell {
       <h1>"Check out"</h1>
       <p>"You'll pay at the counter, and can cancel until we start making it."</p>
     </hgroup>
+    if not @today.is_open { <PausedNotice/> }
     <div class="with-panel">
       <form class="card" on.submit={place(form)}>
         <Field label="Name to call out" name="name" value={@my_name} required/>

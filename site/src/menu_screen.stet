@@ -2,7 +2,7 @@
 import ../../share/lines { total }
 import ../../src/menu
 import ./bag
-import ./bag_panel { BagPanel }
+import ./bag_panel { BagPanel, PausedNotice }
 import ./layout { Shell }
 import ./sandwich_card { SandwichCard }
 import ./wording { dollars }
@@ -15,6 +15,7 @@ view MenuScreen() at "/" in Shell {
     <h1>"Sandwiches, " <em>"until we run out."</em></h1>
     <p>"They all draw on the same trays, so the counts change as people order."</p>
   </hgroup>
+  if not @today.is_open { <PausedNotice/> }
   if @today.sandwiches.is_empty() {
     <p class="empty">"There's nothing on the menu yet. Check back soon."</p>
   } else {

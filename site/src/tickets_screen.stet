@@ -25,6 +25,7 @@ view TicketsScreen() at "/tickets" in Shell {
   </title>
   <header>
     <h1>"Tickets"</h1>
+    <OpenSwitch is_open={@today.is_open}/>
   </header>
   <div class="with-panel">
     <div class="rails">
@@ -33,6 +34,23 @@ view TicketsScreen() at "/tickets" in Shell {
       }
     </div>
     <BlockersPanel today={@today}/>
+  </div>
+}
+
+view OpenSwitch(is_open: Bool) {
+  live shown = Server.kitchen.set_open.pending.last()?.args.is_open else is_open
+
+  <div class="row">
+    if not is_open { <span class="badge warning">"Ordering is paused"</span> }
+    <label>
+      <input
+        type="checkbox"
+        role="switch"
+        checked={@shown}
+        on.change={Server.kitchen.set_open(checked)}
+      />
+      "Taking orders"
+    </label>
   </div>
 }
 
