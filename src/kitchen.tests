@@ -185,5 +185,7 @@ test "staff see what's blocking the most sandwiches, and prepare more of it" wit
     tab.type("New portions of Ham", "2")
     tab.click("Add to Ham")
     expect tab.texts(shown) == avocado
+    tab.resize(390, 800)
+    expect tab.is_visible("Avocado is blocking the menu most. See what's short.")
   })
 }

@@ -7,3 +7,5 @@ p { margin: 0 }
 .total { display: flex; justify-content: space-between; font-size: 1.1rem; font-weight: 700 }
 .nothing { display: grid; justify-items: center; gap: .5rem; padding-block: 1.5rem; color: var(--muted-foreground) }
 .nothing :global(svg) { width: 2rem; height: 2rem }
+
+@media (min-width: 56rem) { aside { max-height: calc(100dvh - 5.5rem); overflow-y: auto } }

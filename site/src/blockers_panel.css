@@ -1,4 +1,4 @@
-aside { border-radius: 1rem; --gap: .6rem }
+aside { scroll-margin-top: 4.5rem; border-radius: 1rem; --gap: .6rem }
 ol { display: grid; gap: .5rem; margin: 0; padding: 0; list-style: none }
 p { margin: 0 }
 .blocker { display: grid; gap: .4rem; margin: 0; padding: .75rem; border: 1px solid var(--border); border-radius: .6rem; overflow-wrap: anywhere }
@@ -8,3 +8,6 @@ p { margin: 0 }
 .effect { font-size: .9rem }
 .sells-out { color: var(--tomato) }
 .all-clear { display: flex; align-items: center; gap: .5rem; color: var(--primary-text) }
+h3 { margin-top: .5rem }
+
+@media (min-width: 56rem) { .alert { display: none } }

@@ -30,6 +30,17 @@ pub view BlockersPanel(today: Menu) {
   </aside>
 }
 
+// On a narrow screen the panel is at the foot of the page, so this names the worst and leads there.
+pub view LinkToBlockers(today: Menu) {
+  live worst_first = ranked(today.sandwiches, today.stock)
+
+  if @worst_first.first() is some(worst) {
+    <a class="alert warning" href="#blockers">
+      "{worst.name} is blocking the menu most. See what's short."
+    </a>
+  }
+}
+
 view BlockerRow(blocker: Blocker) {
   <li class="blocker">
     <p class="name">

@@ -10,3 +10,11 @@ p { margin: 0; color: var(--primary-text); font-weight: 700 }
 .impossible { color: var(--tomato) }
 .stepper { display: flex; align-items: center }
 output { width: 2.25rem; text-align: center; font-weight: 700 }
+footer { margin-bottom: 0 }
+
+@media (max-width: 30rem) {
+  .customizer { padding: 1rem }
+  .plate { --picture-height: 6.5rem }
+  .segmented button { padding-inline: .5rem; font-size: .85rem }
+  small { margin-inline-start: 0 }
+}

@@ -30,7 +30,9 @@ view MenuScreen() at "/" in Shell {
       </div>
       <BagPanel today={@today}>
         <a class="button primary" href="/checkout">"Check out"</a>
-        <small class="muted">"Nothing is held for you until you order."</small>
+        <small class="muted">
+          "The menu shows what's left after your bag. Nothing is held until you order."
+        </small>
       </BagPanel>
     </div>
   }

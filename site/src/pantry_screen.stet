@@ -8,7 +8,7 @@ import ../../src/account
 import ../../src/menu
 import ../../src/pantry { Tray }
 import ../../src/sample
-import ./blockers_panel { BlockersPanel }
+import ./blockers_panel { BlockersPanel, LinkToBlockers }
 import ./layout { Shell }
 import ./pantry_forms { BatchForm, IngredientDialog, NewIngredientDialog, RecountDialog }
 import ./picture { Swatch }
@@ -34,6 +34,7 @@ view PantryScreen() at "/pantry" in Shell {
       "New ingredient"
     </button>
   </header>
+  <LinkToBlockers today={@today}/>
   if @trays.is_empty() {
     <div class="empty">
       <p>"The pantry is empty. Begin with a bread and a filling."</p>

@@ -11,13 +11,13 @@
 .words { display: flex; flex: 1; flex-direction: column; gap: .4rem; padding: 1rem; overflow-wrap: anywhere }
 .words p { margin: 0 }
 .title { display: flex; align-items: baseline; justify-content: space-between; gap: .75rem }
-h2 { font-size: 1.25rem }
+h2 { margin: 0 }
 .price { flex: none; font-weight: 700 }
 .layers { color: var(--muted-foreground); font-size: .85rem }
 del { color: var(--tomato) }
 .outlook { font-size: .85rem; font-weight: 600 }
 
-.buttons { display: flex; gap: .5rem; margin-top: auto; padding-top: .5rem }
-.buttons button { flex: 1 }
+.buttons { display: flex; flex-wrap: wrap; gap: .5rem; margin-top: auto; padding-top: .5rem }
+.buttons button { flex: 1 1 auto; white-space: normal }
 .add { color: var(--primary-text); background: color-mix(in srgb, var(--primary) 14%, transparent); font-weight: 700 }
 .add:hover { background: color-mix(in srgb, var(--primary) 24%, transparent) }

@@ -65,7 +65,7 @@ view AddButton(offer: Offer) {
     aria-label="Add {offer.item.name}{@without}"
     on.click={bag.add(Line { item: offer.item, quantity: 1 })}
   >
-    if offer.short.is_empty() { "Add to bag" } else { "Add without" }
+    if offer.short.is_empty() { "Add to bag" } else { "Add{@without}" }
   </button>
 }
 

@@ -1,5 +1,5 @@
 // One ticket, with what a cook needs to make it and the button that moves it on.
-import calls { Seen }
+import calls
 import locale
 import widgets/dialog { Dialog }
 import widgets/relative_time { RelativeTime }
@@ -37,7 +37,7 @@ pub view TicketCard(ticket: Ticket, now: Moment) {
     for i, line in ticket.lines key i {
       <div class="entry">
         <LineText line={line}/>
-        if ticket.status is not :ready { <p class="build">{build_of(line.item)}</p> }
+        if ticket.status is not :ready { <Build item={line.item}/> }
       </div>
     }
     if not ticket.note.is_blank() { <p class="note">{ticket.note}</p> }
@@ -62,15 +62,24 @@ pub view TicketCard(ticket: Ticket, now: Moment) {
 }
 
 // The portions that go into each sandwich, as in "Rye, 4 × Ham".
-fn build_of(item: Item) -> Text {
-  used = item.parts.filter(part => part.amount is not :off)
-  used.map(part => portions_of(part.name, part.portions())).join(", ")
+view Build(item: Item) {
+  live used = item.parts.filter(part => part.amount is not :off)
+
+  <p class="build">
+    for i, part in @used {
+      <span>
+        {portions_of(part.name, part.portions())} if i < @used.size - 1 { ", " }
+      </span>
+    }
+  </p>
 }
 
 // A ticket that changes stage is drawn afresh in another column, which closes this.
 view CancelDialog(ticket: Ticket, on.close) {
+  live decision = calls.deciding_on(ticket.status)
+
   <Dialog aria-label="Cancel a ticket" on.close={on.close()}>
-    <form on.submit={await Server.kitchen.cancel(ticket.number, Seen.of(ticket.status), form)}>
+    <form on.submit={await Server.kitchen.cancel(ticket.number, @decision.seen, form)}>
       <h2>"Cancel #{ticket.number} for {ticket.name}?"</h2>
       <p>
         if ticket.status is :waiting {

@@ -3,7 +3,7 @@ import ../../share/status { Status }
 import ../../src/kitchen
 import ../../src/menu
 import ../../src/ticket { Ticket }
-import ./blockers_panel { BlockersPanel }
+import ./blockers_panel { BlockersPanel, LinkToBlockers }
 import ./layout { Shell }
 import ./ticket_card { TicketCard }
 
@@ -27,6 +27,7 @@ view TicketsScreen() at "/tickets" in Shell {
     <h1>"Tickets"</h1>
     <OpenSwitch is_open={@today.is_open}/>
   </header>
+  <LinkToBlockers today={@today}/>
   <div class="with-panel">
     <div class="rails">
       for stage in Status.all if stage.is_open {
