@@ -76,8 +76,8 @@ fn set_up_users(name: Str) -> Customer {
     people: [user],
     staff: [copy admin, copy clerk],  // They may see every user's data.
     staff_only: [
-      "/_calls/people/*", "/_calls/kitchen/*", "/_calls/pantry/*", "/_calls/recipes/*",
-      "/_calls/sample/*",
+      "/_calls/people/*", "/_calls/history/*", "/_calls/kitchen/*", "/_calls/pantry/*",
+      "/_calls/recipes/*", "/_calls/sample/*",
     ],
     refused: [
       (signed_out, "/_calls/account/my_name"),

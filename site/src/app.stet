@@ -5,6 +5,7 @@ import site
 import ./layout { Doorway }
 import ./account_screen
 import ./checkout_screen
+import ./history_screen
 import ./menu_screen
 import ./orders_screen
 import ./pantry_screen

@@ -26,6 +26,7 @@ view TicketsScreen() at "/tickets" in Shell {
   <header>
     <h1>"Tickets"</h1>
     <OpenSwitch is_open={@today.is_open}/>
+    <a class="button" href="/tickets/history">"All tickets"</a>
   </header>
   <LinkToBlockers today={@today}/>
   <div class="with-panel">

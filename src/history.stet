@@ -1,0 +1,49 @@
+// Every ticket there has been, for staff to look one up.
+import fields
+import text_search
+import extra/data_table { Query, ServerPage }
+import server/backend { Staff }
+import ../share/food { Usd }
+import ../share/lines { total }
+import ./access
+import ./state { State }
+
+pub data Entry {
+  number: Int,
+  name: Text,
+  sandwiches: Text,
+  total: Usd,
+  placed_at: Moment,
+  status: Text,
+}
+
+pub Entry is fields.Fields
+
+// Gives the newest first. A search goes by the number and the name.
+export query search(staff: Staff, db: State, query: Query) -> ServerPage<Entry> {
+  words = query.search_words()
+  matching = db.orders.all().reversed().keys().filter(number => words.all(word => {
+    word == "{number}"
+      or word == "#{number}"
+      or text_search.contains(access.slip_for_staff(db, staff, number).name, word)
+  }))
+
+  page = query.page_of(matching)
+  ServerPage {
+    rows: page.rows.map(number => entry(db, staff, number)),
+    total: page.total,
+    query: page.query,
+  }
+}
+
+fn entry(db: State, staff: Staff, number: Int) -> Entry {
+  order = db.orders.get(number) else panic("the number came from this table")
+  Entry {
+    number,
+    name: access.slip_for_staff(db, staff, number).name,
+    sandwiches: order.lines.map(line => "{line.quantity} × {line.item.name}").join(", "),
+    total: total(order.lines),
+    placed_at: order.placed_at,
+    status: order.status.label,
+  }
+}

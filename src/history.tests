@@ -1,0 +1,35 @@
+import test_tabs { css }
+import server/scenarios { becomes_true }
+import ./account { joined }
+import ./main { play }
+import ./orders { Pickup }
+import ./small_deli { menu_line, open_deli, ordering }
+
+test "staff find any ticket by its name or its number" with scenarios, test_tabs {
+  play(() => {
+    (deli, ann) = (open_deli(), joined("ann"))
+    _ = ann.send(ordering([menu_line("Ham and Swiss", 2), menu_line("Green Melt")], Pickup {
+      name: "Zoë",
+    }))
+
+    ann.send(Server.orders.cancel(1))
+    _ = ann.send(ordering([menu_line("Ham Deluxe")]))
+
+    tab = deli.staff.open_tab("/tickets")
+    tab.click("All tickets")
+    expect tab.texts(css("tbody :is(strong, .wrap, .badge, output)")) == [
+      "#2 Pat",
+      "1 × Ham Deluxe",
+      "Waiting",
+      "$9.50",
+      "#1 Zoë",
+      "2 × Ham and Swiss, 1 × Green Melt",
+      "Canceled",
+      "$23.25",
+    ]
+    for (typed, found) in [("zoe", "#1 Zoë"), ("#2", "#2 Pat")] {
+      tab.type("Name or number", typed)
+      expect becomes_true(3s, () => tab.texts(css("tbody strong")) == [found])
+    }
+  })
+}
