@@ -36,3 +36,4 @@ Who may see and do what:
 - Doubling a filling costs its extra price for each portion that's added. Leaving one off takes nothing off the price.
 - An ingredient can't be removed while a recipe or a waiting order has it.
 - An ingredient is running low if it would make three or fewer of some sandwich. Sandwiches that are off the menu aren't counted there, or as blocked.
+- Portions carry over from day to day, until staff throw them out.

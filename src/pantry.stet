@@ -73,6 +73,19 @@ export mutation recount(_: Staff, edit db: State, id: Text, count: Edit<Portions
   on_hand
 }
 
+// Empties these trays, as at the end of a day, but for the portions that waiting tickets hold.
+export mutation discard_leftovers(_: Staff, edit db: State, seen: Seen<List<Tray>>) {
+  current = seen.value.map(it => tray(it.id, find(db, it.id)))
+  seen.check_unchanged(
+    current,
+    "A count has changed since you ticked it, so nothing was thrown out.",
+  )
+  for ticked in current {
+    ingredient = find(db, ticked.id)
+    db.ingredients.put(ticked.id, Ingredient { ..ingredient, on_hand: ingredient.held })
+  }
+}
+
 export mutation update(_: Staff, edit db: State, id: Text, change: Edit<Details>) -> Details {
   ingredient = find(db, id)
   details = change.over(details_of(ingredient))

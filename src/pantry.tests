@@ -89,7 +89,7 @@ test "batches that are entered at the same time all count" {
   })
 }
 
-test "a screen that missed a batch can't recount over it or remove it" {
+test "a screen that missed a batch can't recount over it, throw it out or remove it" {
   play(() => {
     admin = signed_in("admin")
     rye = add_rye(admin)
@@ -97,6 +97,8 @@ test "a screen that missed a batch can't recount over it or remove it" {
     admin.send(Server.pantry.add_batch(rye, 6))
     expect admin.send(Server.pantry.recount(rye, Edit<Portions>.of(12, 10))) fails e
       and e.code == "changed_elsewhere"
+    expect admin.send(Server.pantry.discard_leftovers(Seen<List<Tray>>.of([seen]))) fails e
+      and e.message.starts_with("A count has changed")
     expect admin.send(Server.pantry.remove(Seen.of(seen))) fails e and e.code == "changed_elsewhere"
     expect tray_named(admin, "Rye").on_hand == 18
   })
@@ -111,5 +113,17 @@ test "the pantry shows what's on hand, what's held and what's free" with test_ta
     expect tab.texts(css("td.on-hand")) == ["1", "7", "8", "10", "4"]
     expect tab.texts(css("td.held")) == ["0", "4", "0", "2", "2"]
     expect tab.texts(css("td.free")) == ["1", "3", "8", "8", "2"]
+  })
+}
+
+test "throwing out leftovers spares what tickets hold, and what isn't ticked" with test_tabs {
+  play(() => {
+    deli = open_deli()
+    _ = joined("ann").send(ordering([menu_line("Ham and Swiss")]))
+    tab = deli.staff.open_tab("/pantry")
+    for label in ["Select Ham", "Select Roll", "Throw out leftovers"] { tab.click(label) }
+    expect tab.is_visible("Throw out 13 portions?")
+    tab.click("Throw out")
+    expect deli.on_hand() == [10, 0, 2, 4, 1] and deli.free() == [9, 0, 0, 3, 1]
   })
 }

@@ -1,5 +1,5 @@
 // The staff's count of every bread and filling.
-import calls
+import calls { Seen }
 import icons { Icon }
 import extra/data_table
 import widgets/dialog
@@ -70,9 +70,34 @@ view TrayTable(trays: List<Tray>, on.open: OpenDialog) {
     @columns,
     default_sort: "details.name",
     is_paged: false,
+    selectable: true,
   )
 
-  <data_table.Search table={@table} label="Find an ingredient"/>
+  action discard_leftovers() {
+    skip if running
+
+    ticked = @table.rows_when_selected()
+    portions = ticked.sum(tray => tray.free).with_noun("portion", "portions")
+    detail = "Waiting tickets keep what they hold."
+    if await dialog.confirm(
+      "Throw out {portions}?",
+      detail,
+      accept: "Throw out",
+      is_destructive: true,
+    ) {
+      @table.clear_selection()
+
+      // allow(unchecked-edit): These are the rows as they were when they were ticked.
+      await Server.pantry.discard_leftovers(Seen.of(ticked))
+    }
+  }
+
+  <div class="row">
+    <data_table.Search table={@table} label="Find an ingredient"/>
+    <button class="end" disabled={@table.selected.is_empty()} on.click={discard_leftovers()}>
+      "Throw out leftovers"
+    </button>
+  </div>
   <data_table.Table table={@table} label="Ingredients">
     view cell(tray, field) {
       match field {
