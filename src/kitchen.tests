@@ -1,7 +1,7 @@
 import tasks
-import test_tabs { css }
+import test_tabs { css, open_tab }
 import server/scenarios { becomes_true, wait }
-import ./account { joined }
+import ./account { joined, sign_in_by_form }
 import ./main { play }
 import ./orders { Pickup }
 import ./people { invited }
@@ -187,5 +187,19 @@ test "staff see what's blocking the most sandwiches, and prepare more of it" wit
     expect tab.texts(shown) == avocado
     tab.resize(390, 800)
     expect tab.is_visible("Avocado is blocking the menu most. See what's short.")
+  })
+}
+
+test "staff sign in to the board, whose title counts new tickets even while it's hidden"
+    with test_tabs {
+  play(() => {
+    (_, ann, tab) = (open_deli(), joined("ann"), open_tab("/sign-in"))
+    sign_in_by_form(tab, "admin", "a-password")
+    expect tab.address() == "/tickets" and tab.title() == "Tickets"
+    tab.hide()
+    wait(1m)
+    _ = ann.send(ordering([menu_line("Ham Deluxe")]))
+    wait(31s)
+    expect tab.title() == "(1) Tickets"
   })
 }

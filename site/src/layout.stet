@@ -1,6 +1,7 @@
 // What the screens share.
 import icons { Icon }
 import router
+import tab
 import widgets/dialog
 import widgets/menus
 import widgets/toasts
@@ -27,6 +28,16 @@ pub view Shell(children: view()) in Layout {
   live viewer = await Server.account.viewer()
 
   task live { await Server.follow_changes() }
+
+  // That rests in a hidden tab, whose title still has to tell of a new ticket or a ready order.
+  task refresh_while_hidden {
+    run while not tab.visible
+
+    loop {
+      await sleep(30s)
+      Server.refresh()
+    }
+  }
 
   <div class="shell">
     <header>

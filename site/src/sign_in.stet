@@ -8,8 +8,11 @@ import ./layout { Doorway, Field }
 // A visitor's query is refused, which brings up the form. Once they're in, this sends them on.
 view SignInScreen() at "/sign-in" in Doorway {
   live name = await Server.account.my_name()
+  live viewer = await Server.account.viewer()
 
-  task move_on { router.replace("/") }
+  task move_on {
+    router.replace(if @viewer?.is_staff == true { "/tickets" } else { "/" })
+  }
 
   <p>"Welcome, {@name}."</p>
 }
