@@ -21,8 +21,10 @@ body::before {
 }
 
 h2, .brand { font-family: var(--font-heading); font-size: 1.25rem }
+.brand:only-child { margin-inline: 0 auto }
 
 .sign-in { width: 100%; max-width: 24rem; margin-inline: auto }
+.sign-in button { width: 100% }
 .signed-out { visibility: hidden }
 .sign-in-again { width: 26rem; border: 0; background: none; box-shadow: none }
 .sign-in-again[open] { display: grid; gap: 1rem }
@@ -34,5 +36,6 @@ fieldset[name=code] { display: contents }
 .batch :is(.field-error, .form-error) { grid-area: 2 / span 2; max-width: 11rem; white-space: normal }
 
 /* A main column with a panel beside it, or under it on a narrow screen. */
-.with-panel { display: grid; grid-template-columns: minmax(0, 1fr); align-items: start; gap: 1.5rem }
-@media (min-width: 56rem) { .with-panel { grid-template-columns: minmax(0, 1fr) 19rem } }
+.with-bag, .with-blockers { display: grid; grid-template-columns: minmax(0, 1fr); align-items: start; gap: 1.5rem }
+@media (min-width: 56rem) { .with-bag { grid-template-columns: minmax(0, 1fr) 19rem } }
+@media (min-width: 72rem) { .with-blockers { grid-template-columns: minmax(0, 1fr) 19rem } }

@@ -10,4 +10,4 @@ p { margin: 0 }
 .all-clear { display: flex; align-items: center; gap: .5rem; color: var(--primary-text) }
 h3 { margin-top: .5rem }
 
-@media (min-width: 56rem) { .alert { display: none } }
+@media (min-width: 72rem) { .alert { display: none } }

@@ -11,7 +11,14 @@ pub view BlockersPanel(today: Menu) {
 
   <aside id="blockers" class="card stack" aria-label="Blocking the menu">
     <h2>"Blocking the menu"</h2>
-    if @worst_first.is_empty() {
+    if today.sandwiches.is_empty() {
+      <p>
+        "The menu is empty. Fill "
+        <a href="/pantry">"the pantry"</a>
+        ", and then write "
+        <a href="/recipes">"a recipe"</a> "."
+      </p>
+    } else if @worst_first.is_empty() {
       <p class="all-clear"><Icon name={icons.circle_check}/>"Nothing is in the way."</p>
     } else {
       <ol>

@@ -36,7 +36,7 @@ view CheckoutScreen() at "/checkout" in Shell {
       <p>"You'll pay at the counter, and can cancel until we start making it."</p>
     </hgroup>
     if not @today.is_open { <PausedNotice/> }
-    <div class="with-panel">
+    <div class="with-bag">
       <form class="card" on.submit={place(form)}>
         <Field label="Name to call out" name="name" value={@my_name} required/>
         <PickupTime/>

@@ -19,7 +19,7 @@ view MenuScreen() at "/" in Shell {
   if @today.sandwiches.is_empty() {
     <p class="empty">"There's nothing on the menu yet. Check back soon."</p>
   } else {
-    <div class="with-panel">
+    <div class="with-bag">
       <div>
         <ul class="sandwiches">
           for sandwich in @today.sandwiches {

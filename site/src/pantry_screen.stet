@@ -43,7 +43,7 @@ view PantryScreen() at "/pantry" in Shell {
       }
     </div>
   } else {
-    <div class="with-panel">
+    <div class="with-blockers">
       <div class="stack"><TrayTable trays={@trays} on.open={@open = value}/></div>
       <BlockersPanel today={@today}/>
     </div>
@@ -58,10 +58,10 @@ view PantryScreen() at "/pantry" in Shell {
 view TrayTable(trays: List<Tray>, on.open: OpenDialog) {
   live columns = [
     data_table.column("details.name", "Ingredient"),
-    data_table.column("on_hand", "On hand", cell_class: "on-hand"),
-    data_table.column("held", "Held", cell_class: "held"),
-    data_table.column("free", "Free", cell_class: "free"),
-    data_table.column("batch", "Just prepared", has_data: false),
+    data_table.column("on_hand", "On hand", width: 104, cell_class: "on-hand"),
+    data_table.column("held", "Held", width: 80, cell_class: "held"),
+    data_table.column("free", "Free", width: 80, cell_class: "free"),
+    data_table.column("batch", "Just prepared", width: 190, has_data: false),
     data_table.actions_column("More"),
   ]
   live table = data_table.table(

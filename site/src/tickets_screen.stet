@@ -29,7 +29,7 @@ view TicketsScreen() at "/tickets" in Shell {
     <a class="button" href="/tickets/history">"All tickets"</a>
   </header>
   <LinkToBlockers today={@today}/>
-  <div class="with-panel">
+  <div class="with-blockers">
     <div class="rails">
       for stage in Status.all if stage.is_open {
         <Rail stage={stage} tickets={@tickets.filter(ticket => ticket.status == stage)} now={@now}/>
