@@ -1,9 +1,10 @@
 aside { scroll-margin-top: 4.5rem; border-radius: 1rem; --gap: .6rem }
-ol { display: grid; gap: .5rem; margin: 0; padding: 0; list-style: none }
+ol { display: grid; grid-template-columns: repeat(auto-fill, minmax(15rem, 1fr)); gap: .5rem; margin: 0; padding: 0; list-style: none }
 p { margin: 0 }
 .blocker { display: grid; gap: .4rem; margin: 0; padding: .75rem; border: 1px solid var(--border); border-radius: .6rem; overflow-wrap: anywhere }
 .blocker:first-child { border-color: var(--tomato); background: color-mix(in srgb, var(--tomato) 6%, transparent) }
 .name, .low { display: flex; justify-content: space-between; gap: .75rem }
+.low { max-width: 20rem }
 .muted { flex: none }
 .effect { font-size: .9rem }
 .sells-out { color: var(--tomato) }
