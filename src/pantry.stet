@@ -81,6 +81,10 @@ export mutation discard_leftovers(_: Staff, edit db: State, seen: Seen<List<Tray
     "A count has changed since you ticked it, so nothing was thrown out.",
   )
   for ticked in current {
+    invariant every id: Text {
+      db.ingredients.row(id)?.held == (old db).ingredients.row(id)?.held
+    }
+
     ingredient = find(db, ticked.id)
     db.ingredients.put(ticked.id, Ingredient { ..ingredient, on_hand: ingredient.held })
   }
