@@ -9,7 +9,7 @@ pub State is saved_state.Stored {
   staff_role = Role.staff.rank()  // The lowest rank for an export that takes `Staff`.
 
   fn rules(before: State, after: State, edit tx: saved_state.Tx) {
-    State { names, ingredients, recipes, menu_order, is_open, orders, slips } = after
+    State { names, ingredients, recipes, menu_order, is_open, orders, slips: _ } = after
     is_staff = tx.role >= Role.staff.rank()
 
     only_own_name = names.all_changes(before.names, (member_id, _, _) => member_id == tx.user_id)
@@ -26,11 +26,7 @@ pub State is saved_state.Stored {
     kept_menu = tx.keeps_rule("only staff can change the menu", is_staff or same_menu)
     proved require kept_menu
 
-    are_own = orders.all_new_values(
-      before.orders,
-      order => order.customer_id,
-      id => id == tx.user_id,
-    ) and slips.all_changes(before.slips, (_, was, now) => was is none and now?.owner == tx.user_id)
+    are_own = adds_only_for(tx.user_id, before, after)
     kept_owners = tx.keeps_rule("nobody can order in someone else's name", are_own)
     proved require kept_owners
 
@@ -53,16 +49,9 @@ pub State is saved_state.Stored {
     kept_steps = tx.keeps_rule("an order only moves forward, and is never rewritten", move_forward)
     proved require kept_steps
 
-    same_orders = orders.all_changes(before.orders, (_, _, _) => false)
-    use_what_they_held = same_orders or ingredient_ids(before, after).all(id => {
-      orders.total_change(before.orders, order => order.has_used(id))
-        == before.on_hand(id) - after.on_hand(id)
-    })
-
-    kept_use = tx.keeps_rule(
-      "an order's portions leave their trays just when it's started",
-      use_what_they_held,
-    )
+    are_exact = trays_follow_orders(before, after)
+    kept_use =
+      tx.keeps_rule("an order's portions leave their trays just when it's started", are_exact)
     proved require kept_use
   }
 
@@ -90,6 +79,23 @@ pub State is saved_state.Stored {
     kept_holds = checks.keeps_rule("what's held is exactly what waiting orders need", add_up)
     proved require kept_holds
   }
+}
+
+fn adds_only_for(user_id: Str, before: State, after: State) -> Bool {
+  after.orders.all_new_values(before.orders, order => order.customer_id, id => id == user_id)
+    and after.slips.all_changes(
+      before.slips,
+      (_, was, now) => was is none and now?.owner == user_id,
+    )
+}
+
+// Staff can set a tray's count to anything, but not in the same change as an order.
+fn trays_follow_orders(before: State, after: State) -> Bool {
+  if after.orders.all_changes(before.orders, (_, _, _) => false) { return true }
+  ingredient_ids(before, after).all(id => {
+    used = after.orders.total_change(before.orders, order => order.has_used(id))
+    used == before.on_hand(id) - after.on_hand(id)
+  })
 }
 
 fn is_one_step(was: Order?, now: Order?) -> Bool {
