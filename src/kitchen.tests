@@ -117,6 +117,7 @@ test "a ticket appears as it's ordered, and a cook works it through to pickup" w
     wait(1s)
     tab.click("Start #1")
     expect tab.texts(css(".rail h2")) == ["Waiting 0", "Being made 1", "Ready 0"]
+    expect tab.title() == "Tickets"
     tab.click("Mark ready #1")
     expect tab.texts(css(".rail-ready h3")) == ["#1 Ann"]
     tab.click("Picked up #1")
@@ -177,6 +178,7 @@ test "staff see what's blocking the most sandwiches, and prepare more of it" wit
     avocado: List<Text> = ["Avocado", "Sells out 1: Green Melt", "Left off 1: Ham Deluxe"]
     shown = css(".blocker :is(strong, .effect)")
     expect becomes_true(3s, () => tab.texts(shown) == ham + avocado)
+    expect tab.texts(css(".blocker .muted")) == ["0 free", "0 free"]
 
     // Seven portions of rye would make only three Green Melts.
     expect tab.texts(css(".low > span")) == ["Swiss", "1 free", "Rye", "7 free"]

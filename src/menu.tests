@@ -1,5 +1,6 @@
 import test_tabs { BrowserTab, css, open_tab }
 import server/scenarios { becomes_true }
+import ../share/lines { Line }
 import ./account { joined }
 import ./main { play }
 import ./recipes { change_recipe }
@@ -43,6 +44,18 @@ test "the last avocado sells one sandwich out and changes another, until it's ca
 
     ann.send(Server.orders.cancel(number))
     expect counts_become(tab, ["3 left", "1 left", "1 left"])
+  })
+}
+
+test "with no bread, a sandwich can't be customized or ordered, and only the bread is blamed" {
+  play(() => {
+    (deli, ann) = (open_deli(), joined("ann"))
+    plain_roll = menu_line("Ham Deluxe", 1, [(deli.ham, :off), (deli.avocado, :off)])
+    _ = ann.send(ordering([menu_line("Ham Deluxe"), Line { ..plain_roll, quantity: 7 }]))
+    tab = open_tab("/")
+    expect tab.texts(css(".outlook")) == ["There isn't enough Roll.", "There isn't enough Avocado."]
+    expect not tab.is_visible("Customize Ham Deluxe")
+    expect ann.send(ordering([plain_roll])) fails e and e.message.contains("run out of Roll")
   })
 }
 

@@ -1,6 +1,6 @@
 // Customers use the page to fill a bag, order it, and follow their order.
 import test_tabs { BrowserTab, css, open_tab }
-import server/scenarios { becomes_true }
+import server/scenarios { becomes_true, wait }
 import ./account { joined }
 import ./main { play }
 import ./menu { counts_become }
@@ -54,6 +54,24 @@ test "a bag says which lines have run out, changed or left the menu" {
   })
 }
 
+test "a line is short if what's left after the earlier lines won't make all of it" {
+  play(() => {
+    deli = open_deli()
+    tab = open_tab("/")
+    for label in ["Add Ham Deluxe", "Add Ham and Swiss", "Add Ham and Swiss"] {
+      tab.click(label)
+      wait(1s)
+    }
+
+    tab.resize(390, 800)
+    expect tab.texts(css(".to-bag span")) == ["Your bag: 3 sandwiches", "$25.50"]
+
+    // This leaves four portions of ham, and the bag needs five.
+    _ = joined("bo").send(ordering([menu_line("Ham Deluxe", 3, [(deli.avocado, :off)])]))
+    expect problems_become(tab, ["There's no longer enough Ham for this."])
+  })
+}
+
 fn problems_become(tab: BrowserTab, expected: List<Text>) -> Bool {
   becomes_true(3s, () => tab.texts(css("#bag .problem")) == expected)
 }
@@ -64,6 +82,7 @@ test "the count, the price and the picture follow each filling that's left off o
     tab = open_tab("/")
     tab.click("Customize Ham and Swiss")
     expect tab.is_visible("We can make 3 this way.")
+    expect tab.texts(css("dialog small")) == ["Double for $2.50", "Double for $0.75"]
     tab.click("Ham: Double")
     expect tab.is_visible("We can make 1 this way.") and tab.is_disabled("One more")
     expect tab.is_enabled("Add · $10.50") and tab.count(css("dialog [data-kind=ham]")) == 4
