@@ -193,3 +193,21 @@ test "older orders are on a second page" {
     expect tab.texts(css("h2")) == ["Order #2", "Order #1"]
   })
 }
+
+test "updating a stale line shows the new bread and price, and keeps the choices" {
+  play(() => {
+    deli = open_deli()
+    tab = open_tab("/")
+    for label in ["Customize Ham and Swiss", "Swiss: None", "Add · $8.00"] { tab.click(label) }
+    change_recipe(deli.staff, "Ham and Swiss", it => {
+      it.bread_id = deli.roll
+      it.price = 9
+    })
+
+    wait(3s)
+    tab.click("Change Ham and Swiss")
+    expect tab.is_visible("On Roll")
+    tab.click("Update · $9.00")
+    expect bag_lines(tab) == ["1 × Ham and Swiss", "No Swiss", "$9.00"] and problems_become(tab, [])
+  })
+}

@@ -6,7 +6,7 @@ li, .how-many { display: flex; align-items: center; justify-content: space-betwe
 li { border-bottom: 1px dashed var(--border); font-weight: 600; overflow-wrap: anywhere }
 small { display: block; margin-inline-start: 1.5rem; color: var(--muted-foreground); font-weight: normal }
 .segmented, .stepper { flex: none }
-p { margin: 0; color: var(--primary-text); font-weight: 700 }
+[role=status] { margin: 0; color: var(--primary-text); font-weight: 700 }
 .impossible { color: var(--tomato) }
 .stepper { display: flex; align-items: center }
 output { width: 2.25rem; text-align: center; font-weight: 700 }

@@ -24,7 +24,10 @@ pub view Customizer(
 
   <Dialog class="customizer" aria-label="Customize {sandwich.name}" on.close={on.close()}>
     <div class="plate"><Picture item={@line.item}/></div>
-    <h2>{sandwich.name}</h2>
+    <hgroup>
+      <h2>{sandwich.name}</h2>
+      for layer in sandwich.layers if layer.kind.is_bread { <p>"On {layer.name}"</p> }
+    </hgroup>
     <ul>
       for layer in sandwich.layers if not layer.kind.is_bread {
         <FillingChoice
