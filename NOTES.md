@@ -5,6 +5,7 @@
 - **Does a missing optional filling "block" a sandwich?** It's listed, but ranks lower. Ingredients go first by how many sandwiches they sell out, and then by how many are offered without them.
 - **What if a tray is dropped, and there's less than waiting orders hold?** The lower count is refused until staff have canceled enough of those orders, so a person chooses who goes without.
 - **Is there any payment?** The brief has none. The app shows prices in dollars, with no tax, and customers pay at the counter.
+- **Should one customer be able to order everything that's left?** They can, since the brief sets no limit. Staff can cancel the orders and disable the account.
 
 ## Rules that must always hold
 Portions:
