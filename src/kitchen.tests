@@ -175,7 +175,7 @@ test "staff see what's blocking the most sandwiches, and prepare more of it" wit
 
     _ = ann.send(ordering([menu_line("Ham Deluxe"), menu_line("Ham and Swiss", 3)]))
     ham: List<Text> = ["Ham", "Sells out 2: Ham and Swiss, Ham Deluxe"]
-    avocado: List<Text> = ["Avocado", "Sells out 1: Green Melt", "Left off 1: Ham Deluxe"]
+    avocado: List<Text> = ["Avocado", "Sells out 1: Green Melt"]
     shown = css(".blocker :is(strong, .effect)")
     expect becomes_true(3s, () => tab.texts(shown) == ham + avocado)
     expect tab.texts(css(".blocker .muted")) == ["0 free", "0 free"]
@@ -186,7 +186,7 @@ test "staff see what's blocking the most sandwiches, and prepare more of it" wit
     wait(1s)
     tab.type("New portions of Ham", "2")
     tab.click("Add to Ham")
-    expect tab.texts(shown) == avocado
+    expect tab.texts(shown) == avocado + ["Left off 1: Ham Deluxe"]
     tab.resize(390, 800)
     expect tab.is_visible("Avocado is blocking the menu most. See what's short.")
   })

@@ -1,0 +1,92 @@
+// What "Blocking the menu" tells staff as the sample deli runs out of things. It has no Avocado.
+import calls { Seen }
+import test_tabs { css, open_tab }
+import server/scenarios { TestClient }
+import ./account { signed_in }
+import ./main { play }
+import ./pantry { Tray, tray_named }
+import ./sample
+
+with scenarios, test_tabs
+
+const avocado: List<Text> = ["Avocado", "Sells out 1: Green Goddess", "Left off 1: B.L.A.T."]
+const basil: List<Text> = ["Basil", "Left off 1: Caprese"]
+
+// Loads the sample deli and throws these out. Returns the admin who did it.
+fn sample_without(names: [Str]) -> TestClient {
+  staff = signed_in("admin")
+  staff.send(Server.sample.load())
+  trays = names.map(name => tray_named(staff, name))
+  staff.send(Server.pantry.discard_leftovers(Seen<List<Tray>>.of(trays)))
+  staff
+}
+
+fn expect_panels(staff: TestClient, blocking: List<Text>, low: List<Text>) {
+  for address in ["/tickets", "/pantry"] {
+    tab = staff.open_tab(address)
+    expect tab.texts(css(".blocker :is(strong, .effect)")) == blocking
+    expect tab.texts(css(".low > span")) == low
+    tab.close()
+  }
+}
+
+test "a filling isn't left off a sandwich that's sold out" {
+  play(() => {
+    staff = sample_without(["Pickled onion"])
+    expect_panels(staff, avocado + ["Pickled onion", "Left off 1: Tuna Melt"], low: [])
+  })
+}
+
+test "an empty tray that changes nothing on the menu is only running low" {
+  play(() => {
+    staff = sample_without(["Pickled onion", "Tuna salad", "Basil"])
+    tuna: List<Text> = ["Tuna salad", "Sells out 1: Tuna Melt"]
+    expect_panels(staff, avocado + tuna + basil, low: ["Pickled onion", "0 free"])
+  })
+}
+
+test "an empty tray blocks again once its sandwiches are offered without it" {
+  play(() => {
+    staff = sample_without(["Pickled onion", "Tuna salad", "Basil"])
+    staff.send(Server.pantry.add_batch(tray_named(staff, "Avocado").id, 2))
+    staff.send(Server.pantry.add_batch(tray_named(staff, "Tuna salad").id, 1))
+    expect open_tab("/").texts(css(".sandwich .count")) == [
+      "9 left",
+      "9 left",
+      "2 left",
+      "5 left without Basil",
+      "1 left without Pickled onion",
+      "1 left without Pickled onion",
+      "7 left",
+    ]
+
+    onion: List<Text> = ["Pickled onion", "Left off 2: Tuna Melt, Green Goddess"]
+    expect_panels(staff, onion + basil, low: ["Avocado", "2 free", "Tuna salad", "1 free"])
+  })
+}
+
+test "a blocker that's left off nothing has no line for that" {
+  play(() => {
+    staff = sample_without(["Bacon"])
+    bacon: List<Text> = ["Bacon", "Sells out 1: B.L.A.T.", "Left off 1: Turkey Club"]
+    blocking = bacon + ["Avocado", "Sells out 1: Green Goddess"]
+    expect_panels(staff, blocking, low: ["Pickled onion", "2 free"])
+  })
+}
+
+test "nothing is left off a sandwich that has no bread" {
+  play(() => {
+    staff = sample_without(["Rye", "Mustard", "Sauerkraut"])
+    rye: List<Text> = ["Rye", "Sells out 2: The Reuben, Tuna Melt"]
+    blocking = rye + avocado + ["Mustard", "Left off 1: Ham & Swiss"]
+    expect_panels(staff, blocking, low: ["Sauerkraut", "0 free", "Pickled onion", "2 free"])
+  })
+}
+
+test "a sandwich that's short of two things that it needs is sold out by both" {
+  play(() => {
+    staff = sample_without(["Ciabatta"])
+    ciabatta: List<Text> = ["Ciabatta", "Sells out 3: Caprese, Green Goddess, Ham & Swiss"]
+    expect_panels(staff, ciabatta + avocado, low: ["Pickled onion", "2 free"])
+  })
+}
