@@ -15,7 +15,28 @@ pub data Blocker {
 
 // Gives the worst first.
 pub fn ranked(menu: [Sandwich], stock: Stock) -> List<Blocker> {
+  // Staff are told that a filling is left off a sandwich exactly when the menu offers it that way.
+  claim every blocker in result {
+    blocker.left_off
+      == menu.filter(it => is_offered_without(it, stock, blocker.id)).map(it => it.name)
+  }
+
+  claim every sandwich in menu {
+    every layer in sandwich.layers {
+      if is_offered_without(sandwich, stock, layer.id) { result.any(it => it.id == layer.id) }
+    }
+  }
+
+  claim result.all_distinct(it => it.id)
+
+  // Nobody is sent to prepare something that's in the way of nothing.
+  claim every blocker in result { blocker.sells_out.size + blocker.left_off.size > 0 }
+
   claim every i in 1..result.size { result[i - 1].sells_out.size >= result[i].sells_out.size }
+  claim every i in 1..result.size {
+    (above, below) = (result[i - 1], result[i])
+    if above.sells_out.size == below.sells_out.size { above.left_off.size >= below.left_off.size }
+  }
 
   var found = short_layers(menu, stock, 1).map(layer => Blocker {
     id: layer.id,
@@ -32,6 +53,16 @@ pub fn ranked(menu: [Sandwich], stock: Stock) -> List<Blocker> {
 
 // The ingredients that block nothing yet, but would after a few more of some sandwich.
 pub fn running_low(menu: [Sandwich], stock: Stock) -> List<Layer> {
+  // Whatever a sandwich is short of is shown exactly once, as blocking or as running low.
+  claim result.all_distinct(it => it.id)
+  claim every sandwich in menu {
+    every layer in sandwich.layers {
+      if stock.free(layer.id) < layer.serving {
+        ranked(menu, stock).any(it => it.id == layer.id) != result.any(it => it.id == layer.id)
+      }
+    }
+  }
+
   blocking = short_layers(menu, stock, 1)
   short_layers(menu, stock, few + 1).filter(layer => not blocking.any(it => it.id == layer.id))
 }
@@ -49,4 +80,10 @@ fn sandwiches_short_of(menu: [Sandwich], stock: Stock, id: Str, is_optional: Boo
   }))
 
   affected.map(sandwich => sandwich.name)
+}
+
+// Someone with an empty bag can add this sandwich from the menu, and it comes with that left off.
+spec fn is_offered_without(sandwich: Sandwich, stock: Stock, id: Str) -> Bool {
+  offer = stock.offer(sandwich)
+  offer.count > 0 and offer.item.parts.any(part => part.id == id and part.amount is :off)
 }
