@@ -21,6 +21,10 @@ The menu:
 - Nobody is given a recipe or a price that they didn't see, and an order never changes once it's placed.
 - No order is taken while staff have paused ordering. Orders that are already in go on as usual.
 
+What staff are told, on both Tickets and Pantry:
+- A filling is "Left off" a sandwich exactly when the menu offers that sandwich without it, to someone with an empty bag.
+- Every ingredient that's short for a sandwich on the menu is shown exactly once, as blocking or as running low.
+
 Who may see and do what:
 - **A visitor** sees the menu and what's left, and can fill a bag. Ordering takes an account, which anyone can create.
 - **A customer** orders, sees only their own orders, and can cancel one until it's started.
@@ -36,5 +40,6 @@ Who may see and do what:
 - An order has up to 20 lines, of up to 20 sandwiches each.
 - Doubling a filling costs its extra price for each portion that's added. Leaving one off takes nothing off the price.
 - An ingredient can't be removed while a recipe or a waiting order has it.
-- An ingredient is running low if it would make three or fewer of some sandwich. Sandwiches that are off the menu aren't counted there, or as blocked.
+- An ingredient is blocking if it sells out a sandwich or is left off one. A sandwich that's short of two things that aren't optional counts for both.
+- An ingredient that isn't blocking is running low if it would make three or fewer of some sandwich, even none. Sandwiches that are off the menu aren't counted there, or as blocked.
 - Portions carry over from day to day, until staff throw them out.

@@ -3,24 +3,19 @@ import ./availability { Stock, few }
 import ./food { Kind }
 import ./sandwich { Layer, Sandwich }
 
-// The two lists have the names of the sandwiches that there's too little of it for.
 pub data Blocker {
   key id: Text,
   name: Text,
   kind: Kind,
   free: Size,
-  sells_out: List<Text>,
-  left_off: List<Text>,
+  sells_out: List<Text>,  // the sandwiches that need more of it than is free
+  left_off: List<Text>,   // those that the menu offers without it
 }
 
 // Gives the worst first.
 pub fn ranked(menu: [Sandwich], stock: Stock) -> List<Blocker> {
   // Staff are told that a filling is left off a sandwich exactly when the menu offers it that way.
-  claim every blocker in result {
-    blocker.left_off
-      == menu.filter(it => is_offered_without(it, stock, blocker.id)).map(it => it.name)
-  }
-
+  claim every blocker in result { blocker.left_off == offered_without(menu, stock, blocker.id) }
   claim every sandwich in menu {
     every layer in sandwich.layers {
       if is_offered_without(sandwich, stock, layer.id) { result.any(it => it.id == layer.id) }
@@ -38,20 +33,42 @@ pub fn ranked(menu: [Sandwich], stock: Stock) -> List<Blocker> {
     if above.sells_out.size == below.sells_out.size { above.left_off.size >= below.left_off.size }
   }
 
-  var found = short_layers(menu, stock, 1).map(layer => Blocker {
+  on_offer = menu.filter(sandwich => stock.offer(sandwich).count > 0)
+  short = short_layers(menu, stock, 1).map(layer => Blocker {
     id: layer.id,
     name: layer.name,
     kind: layer.kind,
     free: stock.free(layer.id),
     sells_out: sandwiches_short_of(menu, stock, layer.id, is_optional: false),
-    left_off: sandwiches_short_of(menu, stock, layer.id, is_optional: true),
+    left_off: sandwiches_short_of(on_offer, stock, layer.id, is_optional: true),
   })
 
+  prove every blocker in short { blocker.left_off == offered_without(menu, stock, blocker.id) } by {
+    left_off_matches_menu(menu, stock, blocker.id)
+  }
+
+  prove every sandwich in menu {
+    every layer in sandwich.layers {
+      if is_offered_without(sandwich, stock, layer.id) { short.any(it => it.id == layer.id) }
+    }
+  } by {
+    offer_leaves_off_what_is_short(sandwich, stock, layer.id)
+  }
+
+  prove every sandwich in menu {
+    every blocker in short {
+      if is_offered_without(sandwich, stock, blocker.id) { not blocker.left_off.is_empty() }
+    }
+  }
+
+  prove short.all_distinct(it => it.id)
+  var found = short.filter(it => not it.sells_out.is_empty() or not it.left_off.is_empty())
+  prove found.all_distinct(it => it.id)
   found.sort_by(it => (-it.sells_out.size, -it.left_off.size))
   found
 }
 
-// The ingredients that block nothing yet, but would after a few more of some sandwich.
+// The ingredients that block nothing now, but would make only a few of some sandwich, or none.
 pub fn running_low(menu: [Sandwich], stock: Stock) -> List<Layer> {
   // Whatever a sandwich is short of is shown exactly once, as blocking or as running low.
   claim result.all_distinct(it => it.id)
@@ -63,15 +80,25 @@ pub fn running_low(menu: [Sandwich], stock: Stock) -> List<Layer> {
     }
   }
 
-  blocking = short_layers(menu, stock, 1)
+  blocking = ranked(menu, stock)
   short_layers(menu, stock, few + 1).filter(layer => not blocking.any(it => it.id == layer.id))
 }
 
 // One layer for each ingredient that would stop the deli making `wanted` of some sandwich.
 fn short_layers(menu: [Sandwich], stock: Stock, wanted: Size) -> List<Layer> {
+  claim result.all_distinct(it => it.id)
+  claim every sandwich in menu {
+    every layer in sandwich.layers {
+      if stock.is_short_of(layer, wanted) { result.any(it => it.id == layer.id) }
+    }
+  }
+
   short =
     menu.flat_map(sandwich => sandwich.layers).filter(layer => stock.is_short_of(layer, wanted))
-  Map.of(short, layer => (layer.id, layer)).values()
+  by_id = Map.of(short, layer => (layer.id, layer))
+  prove every id, layer in by_id { layer.id == id }
+  prove every layer in short { by_id.has(layer.id) }
+  by_id.values()
 }
 
 fn sandwiches_short_of(menu: [Sandwich], stock: Stock, id: Str, is_optional: Bool) -> List<Text> {
@@ -86,4 +113,30 @@ fn sandwiches_short_of(menu: [Sandwich], stock: Stock, id: Str, is_optional: Boo
 spec fn is_offered_without(sandwich: Sandwich, stock: Stock, id: Str) -> Bool {
   offer = stock.offer(sandwich)
   offer.count > 0 and offer.item.parts.any(part => part.id == id and part.amount is :off)
+}
+
+spec fn offered_without(menu: [Sandwich], stock: Stock, id: Str) -> List<Text> {
+  menu.filter(it => is_offered_without(it, stock, id)).map(it => it.name)
+}
+
+proof fn offer_leaves_off_what_is_short(sandwich: Sandwich, stock: Stock, id: Str) {
+  spec is_short =
+    sandwich.layers.any(it => it.id == id and it.is_optional and stock.is_short_of(it, 1))
+  claim is_offered_without(sandwich, stock, id) == (stock.offer(sandwich).count > 0 and is_short)
+
+  item = stock.offer(sandwich).item
+  prove every i, layer in sandwich.layers {
+    item.parts[i].id == layer.id and item.parts[i].serving == layer.serving
+  }
+
+  prove every part in item.parts { item.needs(part.id) >= part.portions() }
+}
+
+proof fn left_off_matches_menu(menu: [Sandwich], stock: Stock, id: Str) {
+  spec on_offer = menu.filter(sandwich => stock.offer(sandwich).count > 0)
+  claim sandwiches_short_of(on_offer, stock, id, true) == offered_without(menu, stock, id)
+
+  last = menu.last() else return
+  left_off_matches_menu(menu[..menu.size - 1], stock, id)
+  offer_leaves_off_what_is_short(last, stock, id)
 }

@@ -4,20 +4,33 @@ fn made_of(name: Str, needed: [Str], optional: [Str] = []) -> Sandwich {
   Sandwich { id: name, name, description: "", price: 1, layers }
 }
 
+// There's rye, and nothing else.
 fn ranking(menu: [Sandwich]) -> List<Text> {
-  ranked(menu, Stock { portions: Map() }).map(it => it.name)
+  ranked(menu, Stock { portions: Map.of(["rye"], id => (Text(id), 9)) }).map(it => it.name)
 }
 
 test "an empty menu has no blockers" { expect ranking([]).is_empty() }
 
 test "selling one sandwich out ranks above being left off two, and that only breaks ties" {
   menu = [
+    made_of("A", ["egg"]),
+    made_of("B", ["rye"], ["kale", "tuna"]),
+    made_of("C", ["rye"], ["kale"]),
+    made_of("D", ["ham"]),
+    made_of("E", ["tuna", "ham"]),
+  ]
+
+  expect ranking(menu) == ["ham", "tuna", "egg", "kale"]
+}
+
+test "sandwiches that are sold out break no ties" {
+  menu = [
     made_of("A", ["egg"], ["kale", "tuna"]),
     made_of("B", ["ham"], ["kale"]),
     made_of("C", ["tuna", "ham"]),
   ]
 
-  expect ranking(menu) == ["ham", "tuna", "egg", "kale"]
+  expect ranking(menu) == ["ham", "egg", "tuna"]
 }
 
 test "a last portion blocks only the sandwich that takes two" {
