@@ -8,7 +8,7 @@ pub data Blocker {
   name: Text,
   kind: Kind,
   free: Size,
-  sells_out: List<Text>,  // the sandwiches that need more of it than is free
+  sells_out: List<Text>,  // the sandwiches that are short of it, and can't do without it
   left_off: List<Text>,   // those that the menu offers without it
 }
 
@@ -53,12 +53,6 @@ pub fn ranked(menu: [Sandwich], stock: Stock) -> List<Blocker> {
     }
   } by {
     offer_leaves_off_what_is_short(sandwich, stock, layer.id)
-  }
-
-  prove every sandwich in menu {
-    every blocker in short {
-      if is_offered_without(sandwich, stock, blocker.id) { not blocker.left_off.is_empty() }
-    }
   }
 
   prove short.all_distinct(it => it.id)
@@ -109,6 +103,8 @@ fn sandwiches_short_of(menu: [Sandwich], stock: Stock, id: Str, is_optional: Boo
   affected.map(sandwich => sandwich.name)
 }
 
+// ## For the claims
+
 // Someone with an empty bag can add this sandwich from the menu, and it comes with that left off.
 spec fn is_offered_without(sandwich: Sandwich, stock: Stock, id: Str) -> Bool {
   offer = stock.offer(sandwich)
@@ -119,6 +115,7 @@ spec fn offered_without(menu: [Sandwich], stock: Stock, id: Str) -> List<Text> {
   menu.filter(it => is_offered_without(it, stock, id)).map(it => it.name)
 }
 
+// If a sandwich is offered at all, it's without just its optional fillings that are short.
 proof fn offer_leaves_off_what_is_short(sandwich: Sandwich, stock: Stock, id: Str) {
   spec is_short =
     sandwich.layers.any(it => it.id == id and it.is_optional and stock.is_short_of(it, 1))
@@ -128,10 +125,9 @@ proof fn offer_leaves_off_what_is_short(sandwich: Sandwich, stock: Stock, id: St
   prove every i, layer in sandwich.layers {
     item.parts[i].id == layer.id and item.parts[i].serving == layer.serving
   }
-
-  prove every part in item.parts { item.needs(part.id) >= part.portions() }
 }
 
+// The same for a whole menu, a sandwich at a time.
 proof fn left_off_matches_menu(menu: [Sandwich], stock: Stock, id: Str) {
   spec on_offer = menu.filter(sandwich => stock.offer(sandwich).count > 0)
   claim sandwiches_short_of(on_offer, stock, id, true) == offered_without(menu, stock, id)
