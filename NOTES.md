@@ -1,11 +1,7 @@
 # Notes
 
 ## Open questions
-- **May a customer leave off a filling that has run out, if staff haven't marked it optional?** The brief lets customers leave off any filling, so yes. The menu calls that sandwich sold out and never suggests it, but someone who leaves the filling off for themselves is served.
-- **Does a missing optional filling "block" a sandwich?** It's listed, but ranks lower. Ingredients go first by how many sandwiches they sell out, and then by how many are offered without them.
-- **What if a tray is dropped, and there's less than waiting orders hold?** The lower count is refused until staff have canceled enough of those orders, so a person chooses who goes without.
-- **Is there any payment?** The brief has none. The app shows prices in dollars, with no tax, and customers pay at the counter.
-- **Should one customer be able to order everything that's left?** They can, since the brief sets no limit. Staff can cancel the orders and disable the account.
+None.
 
 ## Rules that must always hold
 Portions:
@@ -33,13 +29,17 @@ Who may see and do what:
 
 ## Other rules
 - Bread can't be left off or doubled.
+- A customer may leave off a filling that has run out, even if it isn't optional. The menu calls that sandwich sold out, and never suggests it.
 - A bag holds no portions until it's ordered. It stays on the device, through signing in and out.
 - An order only moves forward: waiting, being made, ready, picked up.
 - Staff can cancel a ticket after it's started, as for someone who never came. That writes its portions off.
 - A pickup time is up to 12 hours ahead, and its portions are held from the moment it's ordered. "As soon as possible" counts as due in 10 minutes. No order expires by itself.
-- An order has up to 20 lines, of up to 20 sandwiches each.
+- An order has up to 20 lines, of up to 20 sandwiches each. One customer's orders have no overall limit.
+- Customers pay at the counter. The app shows prices in dollars, with no tax.
 - Doubling a filling costs its extra price for each portion that's added. Leaving one off takes nothing off the price.
+- A recount below what waiting orders hold is refused, until staff have canceled enough of those orders.
 - An ingredient can't be removed while a recipe or a waiting order has it.
 - An ingredient is blocking if it sells out a sandwich or is left off one. A sandwich that's short of two things that aren't optional counts for both.
+- Missing optional fillings rank lower. Blockers go first by how many sandwiches they sell out, and then by how many are offered without them.
 - An ingredient that isn't blocking is running low if it would make three or fewer of some sandwich, even none. Sandwiches that are off the menu aren't counted there, or as blocked.
 - Portions carry over from day to day, until staff throw them out.

@@ -1,6 +1,6 @@
 # Sandwiches Until We Run Out
 
-A deli's order page. Its sandwiches draw on shared trays of bread and fillings, so the menu shows how many of each can still be made, and what leaving something off would allow. Customers leave off or double fillings, order for pickup, and watch their order move along. Staff enter what they've prepared, write the recipes, work through the tickets, and see which ingredient is blocking the most sandwiches. NOTES.md has the rules, and the questions that the brief left open.
+A deli's order page. Its sandwiches draw on shared trays of bread and fillings, so the menu shows how many of each can still be made, and what leaving something off would allow. Customers leave off or double fillings, order for pickup, and watch their order move along. Staff enter what they've prepared, write the recipes, work through the tickets, and see which ingredient is blocking the most sandwiches. NOTES.md has the rules.
 
     ADMIN_EMAIL=you@example.com ADMIN_PASSWORD=a-long-password stet run --watch
 
