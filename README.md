@@ -17,7 +17,8 @@ Open http://127.0.0.1:8081, sign in with those details, and go to Pantry. There 
 - An order's portions count a doubled filling twice, and one that's left off not at all (share/lines.stet).
 - Portions are set aside if all of them are free, and never otherwise (src/holds.stet). Stet's store makes one change at a time, so two people can't both get the last one.
 - A sandwich's count is the most that the free portions will make, and an offer leaves off just the fillings that are both optional and short (share/availability.stet).
-- Blockers are listed with those that sell out the most first. Finding which sandwiches each one blocks is only tested (share/blockers.stet).
+- A filling's "Left off" names exactly the sandwiches that the menu offers without it (share/blockers.stet).
+- Every ingredient that a sandwich is short of is listed exactly once, as blocking or as running low. Blockers go by "Sells out", and then by "Left off". Finding which sandwiches each one sells out, and what else is running low, is only tested (share/blockers.stet).
 - The name and note on an order can be read only for its customer or for staff (src/access.stet). That the rest of an order isn't shown to other customers is only tested.
 
 **Checked on every change:** no ingredient has more held than is on hand, an order's portions are those of its sandwiches, and a recipe has only what's in the pantry.
