@@ -1,6 +1,6 @@
 // What can still be made, and what leaving something off would allow.
-import ./lines { Amount, Item, Line, Tally, tally }
-import ./sandwich { Layer, Sandwich }
+import ./lines { Amount, Item, Line, Tally, asked_for, tally }
+import ./sandwich { Layer, Sandwich, is_made_from }
 
 // With this many sandwiches left or fewer, customers and staff are warned.
 pub const few = 3
@@ -12,6 +12,8 @@ pub fn Stock.free(self, ingredient_id: Str) -> Size { @portions.get(ingredient_i
 
 // What would be left once these lines had taken all that they could.
 pub fn Stock.after(self, taken: [Line]) -> Stock {
+  claim every id: Text { result.free(id) == max(0, @free(id) - asked_for(taken, id)) }
+
   needed = tally(taken)
   Stock {
     portions: Map.of(@portions.keys(), id => (id, max(0, @free(id) - (needed.get(id) else 0)))),
@@ -31,6 +33,11 @@ pub fn Stock.how_many(self, item: Item) -> Size {
 
 // The names of the ingredients that there's too little of for this line.
 pub fn Stock.short_for(self, line: Line) -> List<Text> {
+  // A line is held up just when the stock won't cover it. No recipe lists an ingredient twice.
+  claim if line.item.parts.all_distinct(part => part.id) {
+    result.is_empty() == every id: Text { asked_for([line], id) <= @free(id) }
+  }
+
   short = line.item.parts.filter(part => @free(part.id) < line.quantity * part.portions())
   short.map(part => part.name)
 }
@@ -49,7 +56,12 @@ pub fn Stock.offer(self, sandwich: Sandwich, wanted: Size = 1) -> Offer {
     result.item.parts[i].amount == (if is_spared { Amount.off } else { Amount.regular })
   }
 
+  claim is_made_from(result.item, sandwich)
   claim result.count == @how_many(result.item)
+  claim result.short == sandwich.layers.filter(layer => @free(layer.id) < wanted * layer.serving)
+
+  // The card shows the listed price, so its button mustn't add something that costs more or less.
+  claim result.item.price == sandwich.price
 
   item = sandwich.item_by(layer => if layer.is_optional and @is_short_of(layer, wanted) {
     :off
@@ -66,4 +78,14 @@ pub fn Stock.offer(self, sandwich: Sandwich, wanted: Size = 1) -> Offer {
 
 pub fn Stock.is_short_of(self, layer: Layer, wanted: Size) -> Bool {
   @free(layer.id) < wanted * layer.serving
+}
+
+// The menu never promises too much. If a bag can be made, so can all that's offered on top of it.
+pub proof fn offer_fits_beside_bag(stock: Stock, bag: [Line], sandwich: Sandwich, id: Str) {
+  require asked_for(bag, id) <= stock.free(id)
+
+  claim if stock.after(bag) returns left {
+    offer = left.offer(sandwich)
+    asked_for(bag, id) + offer.count * offer.item.needs(id) <= stock.free(id)
+  }
 }

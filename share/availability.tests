@@ -52,3 +52,10 @@ test "the count is how many come out when they're made one at a time" (
 test "lines take what they need from the stock, and never leave less than nothing" {
   expect stock(9, 3, 5).after([Line { item: made_with([]), quantity: 2 }]) == stock(7, 0, 3)
 }
+
+test "a line is short of just what it takes too much of" {
+  line = Line { item: made_with([("ham", :double), ("swiss", :off)]), quantity: 2 }
+  expect stock(2, 8, 0).short_for(line).is_empty()
+  expect stock(2, 7, 0).short_for(line) == ["Ham"]
+  expect stock(1, 7, 0).short_for(line) == ["Rye", "Ham"]
+}

@@ -76,11 +76,11 @@ fn add_line(edit portions: Tally, line: Line) {
 
 // These two state the brief's rule, apart from the code that they check. Each sandwich takes a
 // serving of whatever isn't left off, and another of whatever is doubled.
-spec fn asked_for(lines: [Line], ingredient_id: Str) -> Int {
+pub spec fn asked_for(lines: [Line], ingredient_id: Str) -> Int {
   lines.sum(line => line.quantity * asked_for_one(line.item.parts, ingredient_id))
 }
 
-spec fn asked_for_one(parts: [Part], ingredient_id: Str) -> Int {
+pub spec fn asked_for_one(parts: [Part], ingredient_id: Str) -> Int {
   parts.sum(part => {
     if part.id != ingredient_id or part.amount is :off { return 0 }
     part.serving + (if part.amount is :double { part.serving } else { 0 })
