@@ -1,7 +1,8 @@
 // Which ingredients are holding the menu back, so that staff know what to prepare next.
 import ./availability { Stock, few }
 import ./food { Kind }
-import ./sandwich { Layer, Sandwich }
+import ./lines { lone_part_is_all_thats_asked }
+import ./sandwich { Layer, Sandwich, is_well_formed }
 
 pub data Blocker {
   key id: Text,
@@ -14,6 +15,14 @@ pub data Blocker {
 
 // Gives the worst first.
 pub fn ranked(menu: [Sandwich], stock: Stock) -> List<Blocker> {
+  // "Sells out" names just the sandwiches that are short of an ingredient they can't do without.
+  claim every blocker in result { blocker.sells_out == sold_out_by(menu, stock, blocker.id) }
+  claim every sandwich in menu {
+    every layer in sandwich.layers {
+      if is_sold_out_by(sandwich, stock, layer.id) { result.any(it => it.id == layer.id) }
+    }
+  }
+
   // Staff are told that a filling is left off a sandwich exactly when the menu offers it that way.
   claim every blocker in result { blocker.left_off == offered_without(menu, stock, blocker.id) }
   claim every sandwich in menu {
@@ -23,6 +32,13 @@ pub fn ranked(menu: [Sandwich], stock: Stock) -> List<Blocker> {
   }
 
   claim result.all_distinct(it => it.id)
+
+  // Each row has its own ingredient's name and count.
+  claim every blocker in result {
+    blocker.free == stock.free(blocker.id) and any sandwich in menu {
+      any layer in sandwich.layers { layer.id == blocker.id and layer.name == blocker.name }
+    }
+  }
 
   // Nobody is sent to prepare something that's in the way of nothing.
   claim every blocker in result { blocker.sells_out.size + blocker.left_off.size > 0 }
@@ -43,6 +59,16 @@ pub fn ranked(menu: [Sandwich], stock: Stock) -> List<Blocker> {
     left_off: sandwiches_short_of(on_offer, stock, layer.id, is_optional: true),
   })
 
+  prove every blocker in short { blocker.sells_out == sold_out_by(menu, stock, blocker.id) } by {
+    finds_what_is_sold_out(menu, stock, blocker.id)
+  }
+
+  prove every sandwich in menu {
+    every layer in sandwich.layers {
+      if is_sold_out_by(sandwich, stock, layer.id) { short.any(it => it.id == layer.id) }
+    }
+  }
+
   prove every blocker in short { blocker.left_off == offered_without(menu, stock, blocker.id) } by {
     left_off_matches_menu(menu, stock, blocker.id)
   }
@@ -59,6 +85,10 @@ pub fn ranked(menu: [Sandwich], stock: Stock) -> List<Blocker> {
   var found = short.filter(it => not it.sells_out.is_empty() or not it.left_off.is_empty())
   prove found.all_distinct(it => it.id)
   found.sort_by(it => (-it.sells_out.size, -it.left_off.size))
+  prove every blocker in short {
+    if blocker.sells_out.size + blocker.left_off.size > 0 { found.any(it => it.id == blocker.id) }
+  }
+
   found
 }
 
@@ -87,6 +117,10 @@ fn short_layers(menu: [Sandwich], stock: Stock, wanted: Size) -> List<Layer> {
     }
   }
 
+  claim every layer in result {
+    any sandwich in menu { sandwich.layers.has(layer) }
+  }
+
   short =
     menu.flat_map(sandwich => sandwich.layers).filter(layer => stock.is_short_of(layer, wanted))
   by_id = Map.of(short, layer => (layer.id, layer))
@@ -105,6 +139,46 @@ fn sandwiches_short_of(menu: [Sandwich], stock: Stock, id: Str, is_optional: Boo
 
 // ## For the claims
 
+spec fn is_sold_out_by(sandwich: Sandwich, stock: Stock, id: Str) -> Bool {
+  any layer in sandwich.layers {
+    layer.id == id and not layer.is_optional and stock.free(id) < layer.serving
+  }
+}
+
+spec fn sold_out_by(menu: [Sandwich], stock: Stock, id: Str) -> List<Text> {
+  claim (result.size > 0) == any sandwich in menu { is_sold_out_by(sandwich, stock, id) }
+
+  menu.filter(it => is_sold_out_by(it, stock, id)).map(it => it.name)
+}
+
+// Staff and customers never disagree. The menu says "Sold out" just when something is blamed for
+// it.
+pub proof fn sells_out_matches_menu(sandwich: Sandwich, stock: Stock) {
+  require is_well_formed(sandwich)
+
+  claim (stock.offer(sandwich).count == 0)
+    == any layer in sandwich.layers { is_sold_out_by(sandwich, stock, layer.id) }
+
+  item = stock.offer(sandwich).item
+  prove every i, layer in sandwich.layers {
+    item.parts[i].id == layer.id and item.parts[i].serving == layer.serving
+  }
+
+  prove item.parts.all_distinct(it => it.id)
+  prove every i, part in item.parts { item.needs(part.id) == part.portions() } by {
+    lone_part_is_all_thats_asked(item.parts, i)
+  }
+
+  prove item.needs(item.parts[0].id) > 0
+}
+
+// No ingredient, whether it's listed or not, sells out more sandwiches than the one at the top.
+pub proof fn worst_comes_first(menu: [Sandwich], stock: Stock, id: Str) {
+  claim if ranked(menu, stock) returns rows {
+    sold_out_by(menu, stock, id).size <= (rows.first()?.sells_out.size else 0)
+  }
+}
+
 // Someone with an empty bag can add this sandwich from the menu, and it comes with that left off.
 spec fn is_offered_without(sandwich: Sandwich, stock: Stock, id: Str) -> Bool {
   offer = stock.offer(sandwich)
@@ -112,7 +186,15 @@ spec fn is_offered_without(sandwich: Sandwich, stock: Stock, id: Str) -> Bool {
 }
 
 spec fn offered_without(menu: [Sandwich], stock: Stock, id: Str) -> List<Text> {
+  claim (result.size > 0) == any sandwich in menu { is_offered_without(sandwich, stock, id) }
+
   menu.filter(it => is_offered_without(it, stock, id)).map(it => it.name)
+}
+
+proof fn finds_what_is_sold_out(menu: [Sandwich], stock: Stock, id: Str) {
+  claim sandwiches_short_of(menu, stock, id, false) == sold_out_by(menu, stock, id)
+
+  if menu.size > 0 { finds_what_is_sold_out(menu[..menu.size - 1], stock, id) }
 }
 
 // If a sandwich is offered at all, it's without just its optional fillings that are short.

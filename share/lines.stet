@@ -86,3 +86,12 @@ pub spec fn asked_for_one(parts: [Part], ingredient_id: Str) -> Int {
     part.serving + (if part.amount is :double { part.serving } else { 0 })
   })
 }
+
+// If no ingredient comes twice, a sandwich takes just as much of each as its one part does.
+pub proof fn lone_part_is_all_thats_asked(parts: [Part], position: Int) {
+  require parts.all_distinct(it => it.id) and 0 <= position < parts.size
+
+  claim asked_for_one(parts, parts[position].id) == parts[position].portions()
+
+  if position < parts.size - 1 { lone_part_is_all_thats_asked(parts[..parts.size - 1], position) }
+}

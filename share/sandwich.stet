@@ -64,6 +64,13 @@ pub fn is_on_menu(menu: [Sandwich], item: Item) -> Bool {
 
 // ## For the claims
 
+// It begins with its only bread, which isn't optional, and it lists no ingredient twice.
+pub spec fn is_well_formed(sandwich: Sandwich) -> Bool {
+  sandwich.layers.first()?.is_optional == false
+    and (every i, layer in sandwich.layers { layer.kind.is_bread == (i == 0) })
+    and sandwich.layers.all_distinct(it => it.id)
+}
+
 // The item has this sandwich's name and recipe, with only fillings left off or doubled. It costs
 // the listed price, and the extra price of each portion that doubling adds.
 pub spec fn is_made_from(item: Item, sandwich: Sandwich) -> Bool {
