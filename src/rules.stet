@@ -57,10 +57,13 @@ pub State is saved_state.Stored {
 
   // A new release also tests these on the rows that it starts with.
   fn invariants(before: State, after: State, edit checks: saved_state.Checks) {
-    State { ingredients, recipes, orders, .. } = after
+    State { ingredients, recipes, menu_order, orders, .. } = after
 
     are_stocked = recipes.all().values().all(recipe => after.has_ingredients_for(recipe))
     checks.guard_rule("a recipe's bread and fillings are in the pantry", are_stocked)
+
+    are_in_order = menu_order.sorted() == recipes.all().keys()
+    checks.guard_rule("every recipe has one place in the menu's order", are_in_order)
 
     is_real_food = orders.all_new_values(
       before.orders,

@@ -25,7 +25,8 @@ fn small_deli() -> State {
   deli.ingredients.insert("ham", ingredient("Ham", :ham, 5))
   fillings: Fillings = [Filling { id: "ham" }]
   deli.recipes.insert("plain", Recipe { name: "Plain", price: 5, bread_id: "rye", fillings })
-  deli.menu_order.push("plain")
+  deli.recipes.insert("posh", Recipe { name: "Posh", price: 9, bread_id: "rye", fillings })
+  deli.menu_order = ["plain", "posh"]
   deli.orders.insert(1, order_for("ann"))
   set_ham(edit deli, 5, 2)
   deli
@@ -51,10 +52,23 @@ test "only staff can change the pantry" {
   expect not is_allowed("ann", deli => set_ham(edit deli, 9, 2))
 }
 
+fn delete_plain(edit deli: State) {
+  deli.recipes.remove("plain")
+  deli.menu_order.retain(id => id != "plain")
+}
+
 test "only staff can change the menu" {
-  expect is_allowed("sam", Role.staff.rank(), deli => deli.recipes.remove("plain"))
-  expect not is_allowed("ann", deli => deli.recipes.remove("plain"))
-  expect not is_allowed("ann", deli => deli.menu_order.clear())
+  expect is_allowed("sam", Role.staff.rank(), deli => delete_plain(edit deli))
+  expect not is_allowed("ann", deli => delete_plain(edit deli))
+  expect is_allowed("sam", Role.staff.rank(), deli => deli.menu_order.reverse())
+  expect not is_allowed("ann", deli => deli.menu_order.reverse())
+}
+
+test "every recipe has one place in the menu's order" {
+  staff = Role.staff.rank()
+  expect not is_allowed("sam", staff, deli => deli.menu_order.clear())
+  expect not is_allowed("sam", staff, deli => deli.menu_order.push(each("plain", "unknown")))
+  expect not is_allowed("sam", staff, deli => deli.recipes.remove("plain"))
 }
 
 test "a recipe's bread and fillings are in the pantry" {
