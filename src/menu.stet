@@ -1,7 +1,8 @@
 // The menu and what's left for it, which anyone may see.
 import ../share/availability { Stock }
 import ../share/food { Serving }
-import ../share/sandwich { Layer, Sandwich, is_well_formed }
+import ../share/lines { Item, Part }
+import ../share/sandwich { Layer, Sandwich, extra_cents, is_made_from, is_well_formed }
 import ./state { Recipe, State }
 
 pub data Menu { sandwiches: List<Sandwich>, stock: Stock, is_open: Bool }
@@ -89,4 +90,26 @@ pub proof fn menu_is_well_formed(sandwich: Sandwich, recipe: Recipe, db: State) 
   require follows(sandwich, recipe, db) and db.has_ingredients_for(recipe)
 
   claim is_well_formed(sandwich)
+}
+
+// The items that can be made from a sandwich on the menu are just those that the rules allow.
+pub proof fn sells_what_it_shows(db: State, sandwich: Sandwich, item: Item) {
+  require db.recipes.row(sandwich.id) is some(recipe) and recipe.is_listed and follows(sandwich, recipe, db)
+  require item.sandwich_id == sandwich.id
+
+  claim is_made_from(item, sandwich) == db.sells(item)
+
+  prove every i, layer in sandwich.layers { db.ingredients.row(layer.id)?.extra_price == layer.extra_price } by { cases i == 0 }
+  extras_agree(db, sandwich.layers, item.parts)
+}
+
+proof fn extras_agree(db: State, layers: [Layer], parts: [Part]) {
+  spec line_up = layers.size == parts.size and every i, layer in layers {
+    parts[i].id == layer.id and parts[i].serving == layer.serving
+      and db.ingredients.row(layer.id)?.extra_price == layer.extra_price
+  }
+
+  claim if line_up { extra_cents(layers, parts) == parts.sum(part => db.extra_cents(part)) }
+
+  if layers.size > 0 and parts.size > 0 { extras_agree(db, layers[..layers.size - 1], parts[..parts.size - 1]) }
 }

@@ -4,7 +4,7 @@ import server/backend { Tx, User }
 import server/private_rows { Private }
 import ../share/food { Name, Remark }
 import ../share/lines { Line, max_lines, tally }
-import ../share/sandwich { is_on_menu }
+import ../share/sandwich { is_made_from, is_on_menu }
 import ./access
 import ./holds
 import ./menu
@@ -85,8 +85,18 @@ fn check_pickup_time(asked: Moment?, now: Moment) {
 }
 
 fn check_menu(db: State, lines: [Line]) {
+  claim if succeeds { every line in lines { db.sells(line.item) } }
+
   sandwiches = menu.listed(db)
-  for line in lines {
+  for done, line in lines {
+    invariant every earlier in lines[..done] { db.sells(earlier.item) }
+
+    prove every sandwich in sandwiches {
+      if line.item.sandwich_id == sandwich.id { is_made_from(line.item, sandwich) == db.sells(line.item) }
+    } by {
+      menu.sells_what_it_shows(db, sandwich, line.item)
+    }
+
     if is_on_menu(sandwiches, line.item) { continue }
     fail calls.invalid(
       "{line.item.name} has changed or left the menu since you chose it. Nothing has been ordered."

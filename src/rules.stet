@@ -34,6 +34,13 @@ pub State is saved_state.Stored {
     kept_hours = tx.keeps_rule("no order is taken while ordering is paused", is_open or none_added)
     proved require kept_hours
 
+    are_as_listed = orders.all_changes(before.orders, (_, was, now) => {
+      was is not none or (now is some(order) and order.lines.all(line => before.sells(line.item)))
+    })
+
+    kept_prices = tx.keeps_rule("a new order has the menu's recipes and prices", are_as_listed)
+    proved require kept_prices
+
     only_cancels = orders.all_changes(before.orders, (_, was, now) => {
       order = was else return true
       order.customer_id == tx.user_id and now?.status == :canceled
@@ -90,6 +97,35 @@ fn adds_only_for(user_id: Str, before: State, after: State) -> Bool {
       before.slips,
       (_, was, now) => was is none and now?.owner == user_id,
     )
+}
+
+// Whether an item has a listed recipe and its price. This goes by the saved rows, and shares no
+// code with the menu that it checks.
+pub fn State.sells(self, item: Item) -> Bool {
+  recipe = @recipes.get(item.sandwich_id) else return false
+  recipe.is_listed
+    and item.name == recipe.name
+    and item.parts.size == recipe.fillings.size + 1
+    and @is_part(item.parts[0], recipe.bread_id, recipe.bread_portions)
+    and (every i, filling in recipe.fillings {
+      @is_part(item.parts[i + 1], filling.id, filling.portions)
+    })
+    and i128(item.price.units) - recipe.price.units == item.parts.sum(part => @extra_cents(part))
+}
+
+fn State.is_part(self, part: Part, id: Str, serving: Serving) -> Bool {
+  tray = @ingredients.get(id) else return false
+  part.id == id
+    and part.serving == serving
+    and part.name == tray.name
+    and part.kind == tray.kind
+    and (part.amount is :regular or not tray.kind.is_bread)
+}
+
+pub fn State.extra_cents(self, part: Part) -> i128 {
+  if part.amount is not :double { return 0 }
+  tray = @ingredients.get(part.id) else return 0
+  part.serving * tray.extra_price.units
 }
 
 // Staff can set a tray's count to anything, but not in the same change as an order.

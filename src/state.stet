@@ -9,6 +9,7 @@ import server/private_rows { Private }
 import server/saved_state
 import server/store
 import ../share/food { Kind, Name, Price, Remark, Serving }
+import ../share/lines { Item, Part }
 import ../share/status { Status }
 import ./order { Order, Slip }
 import ./roles { Role }

@@ -3,42 +3,61 @@
 import ../share/lines { Item, Line, Part, tally }
 
 fn ingredient(name: Name, kind: Kind, on_hand: Portions) -> Ingredient {
-  Ingredient { name, kind, extra_price: 0, on_hand }
+  Ingredient { name, kind, extra_price: 1, on_hand }
 }
 
-// An order for a sandwich that has only doubled ham.
-fn order_for(customer_id: Str, ham_id: Str = "ham") -> Order {
-  part = Part { id: ham_id, name: "Ham", kind: :ham, serving: 1, amount: :double }
-  item = Item { sandwich_id: "plain", name: "Plain", price: 5, parts: [part] }
+// A Plain with its ham doubled, which costs a dollar more.
+fn extra_ham() -> Item {
+  parts: List<Part> = [
+    Part { id: "rye", name: "Rye", kind: :dark_loaf, serving: 1, amount: :regular },
+    Part { id: "ham", name: "Ham", kind: :ham, serving: 1, amount: :double },
+  ]
+
+  Item { sandwich_id: "plain", name: "Plain", price: 6, parts }
+}
+
+fn order_for(customer_id: Str, item: Item = extra_ham()) -> Order {
   lines: List<Line> = [Line { item, quantity: 1 }]
   Order { customer_id, bag_id: "bag", portions: tally(lines), lines, placed_at: Moment.epoch() }
+}
+
+fn set_rye(edit deli: State, on_hand: Portions, held: Portions) {
+  deli.ingredients.put("rye", Ingredient { ..ingredient("Rye", :dark_loaf, on_hand), held })
 }
 
 fn set_ham(edit deli: State, on_hand: Portions, held: Portions) {
   deli.ingredients.put("ham", Ingredient { ..ingredient("Ham", :ham, on_hand), held })
 }
 
-// Ann's order, number 1, holds two of the five portions of ham.
+// Ann's order, number 1, holds one of the five portions of rye, and two of the five of ham.
 fn small_deli() -> State {
   var deli = State {}
-  deli.ingredients.insert("rye", ingredient("Rye", :dark_loaf, 5))
-  deli.ingredients.insert("ham", ingredient("Ham", :ham, 5))
   fillings: Fillings = [Filling { id: "ham" }]
   deli.recipes.insert("plain", Recipe { name: "Plain", price: 5, bread_id: "rye", fillings })
-  deli.recipes.insert("posh", Recipe { name: "Posh", price: 9, bread_id: "rye", fillings })
+  deli.recipes.insert("posh", Recipe { name: "Posh", price: 9, bread_id: "bun", fillings })
+  deli.ingredients.insert("bun", ingredient("Bun", :roll, 0))
   deli.menu_order = ["plain", "posh"]
   deli.orders.insert(1, order_for("ann"))
+  set_rye(edit deli, 5, 1)
   set_ham(edit deli, 5, 2)
   deli
 }
 
-// Returns whether the rules let `user_id` make this edit to the small deli.
-fn is_allowed(user_id: Str, role: Int = 0, make_edit: fn(edit State)) -> Bool {
-  before = small_deli()
+// Returns the first rule that's broken when `user_id` makes this edit.
+fn broken_by(
+  user_id: Str,
+  role: Int = 0,
+  before: State = small_deli(),
+  make_edit: fn(edit State),
+) -> Text? {
   var after = copy before, tx = saved_state.fake_tx(user_id, Moment.epoch(), role)
   make_edit(edit after)
   saved_state.run_rules(before, after, edit tx)
-  tx.broken_rule is none  // It's an Error, whose text() is the rule's message, or else its name.
+  tx.broken_rule.map(rule => Text(rule.text()))
+}
+
+fn is_allowed(user_id: Str, role: Int = 0, make_edit: fn(edit State)) -> Bool {
+  broken_by(user_id, role, make_edit) is none
 }
 
 test "only staff can set someone else's name" {
@@ -73,11 +92,11 @@ test "every recipe has one place in the menu's order" {
 
 test "a recipe's bread and fillings are in the pantry" {
   staff = Role.staff.rank()
-  expect not is_allowed("sam", staff, deli => deli.ingredients.remove("rye"))
+  expect not is_allowed("sam", staff, deli => deli.ingredients.remove("bun"))
   expect not is_allowed(
     "sam",
     staff,
-    deli => deli.ingredients.put("rye", ingredient("Rye", :ham, 5)),
+    deli => deli.ingredients.put("bun", ingredient("Bun", :ham, 5)),
   )
   expect not is_allowed(
     "sam",
@@ -93,6 +112,7 @@ test "a recipe has a filling, and lists each one once" {
 
 fn order_for_bo(edit deli: State, held: Portions) {
   deli.orders.insert(2, order_for("bo"))
+  set_rye(edit deli, 5, 2)
   set_ham(edit deli, 5, held)
 }
 
@@ -111,12 +131,58 @@ test "what's held is exactly what waiting orders need" {
 }
 
 test "an order only holds what's in the pantry" {
-  expect not is_allowed("bo", deli => deli.orders.insert(2, order_for("bo", ham_id: "spam")))
+  var posh = Item { ..extra_ham(), sandwich_id: "posh", name: "Posh", price: 10 }
+  posh.parts[0] = Part { id: "bun", name: "Bun", kind: :roll, serving: 1, amount: :regular }
+  broken = broken_by("bo", Role.staff.rank(), deli => {
+    deli.orders.insert(2, order_for("bo", posh))
+    set_ham(edit deli, 5, 4)
+    _ = deli.recipes.update("posh", it => it.bread_id = "rye")
+    deli.ingredients.remove("bun")
+  })
+
+  expect broken == "an order only holds what's in the pantry"
+}
+
+// Whether Bo may order a Plain with extra ham once it's been altered, if he holds what it takes.
+fn may_order(alter: fn(edit Item)) -> Bool {
+  var item = extra_ham()
+  alter(edit item)
+  order = order_for("bo", item)
+  is_allowed("bo", deli => {
+    for id, count in order.portions { _ = deli.ingredients.update(id, it => it.held += count) }
+    deli.orders.insert(2, order)
+  })
+}
+
+test "a new order has the menu's recipes and prices" {
+  expect may_order(_ => {})
+  expect may_order(it => {
+    it.parts[1].amount = each(:off, :regular)
+    it.price = 5
+  })
+
+  expect not may_order(it => it.price = each(5, 5.99, 6.01))
+  expect not may_order(it => it.sandwich_id = each("posh", "unknown"))
+  expect not may_order(it => it.name = "Posh")
+  expect not may_order(it => it.parts[0].amount = :off)
+  expect not may_order(it => it.parts[0].serving = 2)
+  expect not may_order(it => it.parts[0].id = "ham")
+  expect not may_order(it => it.parts[1].name = "Lobster")
+  expect not may_order(it => it.parts[1].kind = :salad)
+  expect not may_order(it => it.parts.push(it.parts[0]))
+}
+
+test "a sandwich that's off the menu can't be ordered" {
+  var before = small_deli()
+  _ = before.recipes.update("plain", it => it.is_listed = false)
+  expect broken_by("bo", before: before, deli => order_for_bo(edit deli, 4))
+    == "a new order has the menu's recipes and prices"
 }
 
 // Gives Ann's order this status, and leaves this much ham with none held.
 fn move_order(edit deli: State, status: Status, on_hand: Portions) {
   deli.orders.put(1, Order { ..order_for("ann"), status })
+  set_rye(edit deli, if status is :canceled { 5 } else { 4 }, 0)
   set_ham(edit deli, on_hand, 0)
 }
 
