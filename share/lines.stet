@@ -51,10 +51,12 @@ pub type Tally = Map<Text, Size>
 // All that these lines take. An ingredient that's only ever left off isn't in it.
 pub fn tally(lines: [Line]) -> Tally {
   claim every id: Text { (result.get(id) else 0) == asked_for(lines, id) }
+  claim every _, count in result { count > 0 }
 
   var portions = Tally()
   for done, line in lines {
     invariant every id: Text { (portions.get(id) else 0) == asked_for(lines[..done], id) }
+    invariant every _, count in portions { count > 0 }
 
     add_line(edit portions, line)
   }
@@ -64,6 +66,7 @@ pub fn tally(lines: [Line]) -> Tally {
 
 fn add_line(edit portions: Tally, line: Line) {
   for done, part in line.item.parts {
+    invariant every id, count in portions { count > 0 or (old portions).get(id) == 0 }
     invariant every id: Text {
       added = line.quantity * asked_for_one(line.item.parts[..done], id)
       (portions.get(id) else 0) == ((old portions).get(id) else 0) + added
@@ -93,5 +96,7 @@ pub proof fn lone_part_is_all_thats_asked(parts: [Part], position: Int) {
 
   claim asked_for_one(parts, parts[position].id) == parts[position].portions()
 
-  if position < parts.size - 1 { lone_part_is_all_thats_asked(parts[..parts.size - 1], position) }
+  if position < parts.size - 1 {
+    lone_part_is_all_thats_asked(parts[..parts.size - 1], position)
+  }
 }

@@ -94,22 +94,34 @@ pub proof fn menu_is_well_formed(sandwich: Sandwich, recipe: Recipe, db: State) 
 
 // The items that can be made from a sandwich on the menu are just those that the rules allow.
 pub proof fn sells_what_it_shows(db: State, sandwich: Sandwich, item: Item) {
-  require db.recipes.row(sandwich.id) is some(recipe) and recipe.is_listed and follows(sandwich, recipe, db)
+  require db.recipes.row(sandwich.id) is some(recipe)
+    and recipe.is_listed
+    and follows(sandwich, recipe, db)
   require item.sandwich_id == sandwich.id
 
   claim is_made_from(item, sandwich) == db.sells(item)
 
-  prove every i, layer in sandwich.layers { db.ingredients.row(layer.id)?.extra_price == layer.extra_price } by { cases i == 0 }
+  prove every i, layer in sandwich.layers {
+    db.ingredients.row(layer.id)?.extra_price == layer.extra_price
+  } by {
+    cases i == 0
+  }
+
   extras_agree(db, sandwich.layers, item.parts)
 }
 
 proof fn extras_agree(db: State, layers: [Layer], parts: [Part]) {
   spec line_up = layers.size == parts.size and every i, layer in layers {
-    parts[i].id == layer.id and parts[i].serving == layer.serving
+    parts[i].id == layer.id
+      and parts[i].serving == layer.serving
       and db.ingredients.row(layer.id)?.extra_price == layer.extra_price
   }
 
-  claim if line_up { extra_cents(layers, parts) == parts.sum(part => db.extra_cents(part)) }
+  claim if line_up {
+    extra_cents(layers, parts) == parts.sum(part => db.extra_cents(part))
+  }
 
-  if layers.size > 0 and parts.size > 0 { extras_agree(db, layers[..layers.size - 1], parts[..parts.size - 1]) }
+  if layers.size > 0 and parts.size > 0 {
+    extras_agree(db, layers[..layers.size - 1], parts[..parts.size - 1])
+  }
 }

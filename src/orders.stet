@@ -3,8 +3,8 @@ import calls
 import server/backend { Tx, User }
 import server/private_rows { Private }
 import ../share/food { Name, Remark }
-import ../share/lines { Line, max_lines, tally }
-import ../share/sandwich { is_made_from, is_on_menu }
+import ../share/lines { Line, asked_for, max_lines, tally }
+import ../share/sandwich { is_made_from, is_on_menu, is_well_formed }
 import ./access
 import ./holds
 import ./menu
@@ -48,6 +48,32 @@ export mutation place(
   lines: Lines,
   pickup: Pickup,
 ) -> Int {
+  spec is_repeat = has_ordered(old db, (old tx).user_id, bag_id)
+
+  // Sending a bag again changes nothing, and gives the same number.
+  claim if is_repeat { succeeds and identical(db, old db) }
+  claim if succeeds { is_order_of(db, result, tx.user_id, bag_id) }
+
+  // What's saved is what the customer saw.
+  claim if succeeds and not is_repeat {
+    db.orders.differs_only_at((old db).orders, result)
+      and db.orders.row(result) is some(order)
+      and order.lines == lines
+      and order.pickup_at == pickup.time
+      and every id: Text { order.holds(id) == asked_for(lines, id) }
+  }
+
+  // The rules would all be kept if every order were refused, so this says that a fair one isn't.
+  claim if (old db).is_open
+      and is_in_time(pickup.time, tx.now)
+      and (old db).is_sound()
+      and (every line in lines { (old db).sells(line.item) })
+      and (every id: Text {
+        asked_for(lines, id) <= ((old db).ingredients.row(id)?.free() else 0)
+      }) {
+    succeeds
+  }
+
   if db.orders.find(it => it.bag, (tx.user_id, bag_id)) is some((number, _)) { return number }
 
   if not db.is_open {
@@ -74,6 +100,8 @@ export mutation place(
 }
 
 fn check_pickup_time(asked: Moment?, now: Moment) {
+  claim succeeds == is_in_time(asked, now)
+
   time = asked else return
   if time < now {
     fail calls.invalid("That time has passed. Choose a later one.", field: "time")
@@ -85,14 +113,28 @@ fn check_pickup_time(asked: Moment?, now: Moment) {
 }
 
 fn check_menu(db: State, lines: [Line]) {
-  claim if succeeds { every line in lines { db.sells(line.item) } }
+  claim if succeeds {
+    every line in lines { db.sells(line.item) }
+  }
+
+  claim if db.is_sound() and (every line in lines { db.sells(line.item) }) { succeeds }
 
   sandwiches = menu.listed(db)
+  prove every sandwich in sandwiches {
+    if db.is_sound() { is_well_formed(sandwich) }
+  } by {
+    if db.recipes.row(sandwich.id) is some(recipe) {
+      menu.menu_is_well_formed(sandwich, recipe, db)
+    }
+  }
+
   for done, line in lines {
     invariant every earlier in lines[..done] { db.sells(earlier.item) }
 
     prove every sandwich in sandwiches {
-      if line.item.sandwich_id == sandwich.id { is_made_from(line.item, sandwich) == db.sells(line.item) }
+      if line.item.sandwich_id == sandwich.id {
+        is_made_from(line.item, sandwich) == db.sells(line.item)
+      }
     } by {
       menu.sells_what_it_shows(db, sandwich, line.item)
     }
@@ -113,4 +155,19 @@ export mutation cancel(edit db: State, edit tx: Tx, number: Int) {
 
   holds.release(edit db.ingredients, order.portions)
   db.orders.put(number, Order { ..order, status: :canceled })
+}
+
+// ## For the claims
+
+spec fn is_order_of(db: State, number: Int, user_id: Str, bag_id: Str) -> Bool {
+  db.orders.row(number) is some(order) and order.customer_id == user_id and order.bag_id == bag_id
+}
+
+spec fn has_ordered(db: State, user_id: Str, bag_id: Str) -> Bool {
+  any number: Int { is_order_of(db, number, user_id, bag_id) }
+}
+
+spec fn is_in_time(asked: Moment?, now: Moment) -> Bool {
+  time = asked else return true
+  now <= time <= now + 12h
 }

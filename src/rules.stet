@@ -64,13 +64,10 @@ pub State is saved_state.Stored {
 
   // A new release also tests these on the rows that it starts with.
   fn invariants(before: State, after: State, edit checks: saved_state.Checks) {
-    State { ingredients, recipes, menu_order, orders, .. } = after
+    State { ingredients, orders, .. } = after
 
-    are_stocked = recipes.all().values().all(recipe => after.has_ingredients_for(recipe))
-    checks.guard_rule("a recipe's bread and fillings are in the pantry", are_stocked)
-
-    are_in_order = menu_order.sorted() == recipes.all().keys()
-    checks.guard_rule("every recipe has one place in the menu's order", are_in_order)
+    checks.guard_rule("a recipe's bread and fillings are in the pantry", are_recipes_stocked(after))
+    checks.guard_rule("every recipe has one place in the menu's order", are_recipes_in_order(after))
 
     is_real_food = orders.all_new_values(
       before.orders,
@@ -88,6 +85,27 @@ pub State is saved_state.Stored {
 
     kept_holds = checks.keeps_rule("what's held is exactly what waiting orders need", add_up)
     proved require kept_holds
+  }
+}
+
+fn are_recipes_stocked(db: State) -> Bool {
+  db.recipes.all().values().all(recipe => db.has_ingredients_for(recipe))
+}
+
+fn are_recipes_in_order(db: State) -> Bool { db.menu_order.sorted() == db.recipes.all().keys() }
+
+// Those two guards are run on every change, so what's proved of a sound state is true of a saved
+// one.
+pub fn guards_make_it_sound(db: State) -> ProofOnly<Bool> {
+  claim result
+
+  have_passed = are_recipes_stocked(db) and are_recipes_in_order(db)
+  proof_only(if have_passed { db.is_sound() })
+}
+
+pub spec fn State.is_sound(self) -> Bool {
+  every id: Text {
+    if @recipes.row(id) is some(recipe) { @menu_order.has(id) and @has_ingredients_for(recipe) }
   }
 }
 
