@@ -1,34 +1,95 @@
-// Who may see and change an order. The other exports are either for anyone, or take `Staff`.
-import calls
-import server/backend { Staff, User }
-import server/private_rows { Private }
-import ./order { Order, Slip }
-import ./roles { Role }
-import ./state { State }
+// Who may see an order. That table is private to State, so these are the only ways for a route to
+// read it, and each takes a caller that only the server can supply.
+part of state
+
+pub type Orders = store.Table<Int, Order, store.InMemory, OrderIndexes>
 
 // Someone else's order gets the same answer as one that doesn't exist.
-pub fn own_order(db: State, user_id: Str, number: Int) -> Order {
-  claim if succeeds { result.customer_id == user_id }
+pub fn State.own_order(self, tx: Tx, number: Int) -> Order? {
+  claim identical(result, @row_of(tx.user_id, number))
 
-  if db.orders.get(number) is some(order) and order.customer_id == user_id { return order }
-  fail calls.not_found("You have no order with that number.")
+  order = try @orders.get(number)
+  if order.customer_id == tx.user_id { order } else { none }
 }
 
-// These two are the only ways to read a slip, as the claim in main.stet shows.
-pub fn slip_for_customer(db: State, user: User, number: Int) -> Slip {
-  claim if succeeds { db.slips.row(number)?.owner == user.id }
+// Gives the newest first, each with its number.
+pub fn State.own_orders(self, user: User, cursor: Str, limit: Int) -> store.Page<(Int, Order)> {
+  claim if succeeds {
+    every (number, order) in result.items {
+      @row_of(user.id, number) is some(own) and identical(own, order)
+    }
+  }
 
-  stored_slip(db, number).read(private_rows.read_as(user.id)) else fail calls.not_found()
+  newest_first = @orders.all_with_key(it => it.customer, user.id).reversed()
+  newest_first.page(cursor, limit, (number, order) => some((number, copy order)))
 }
 
-pub fn slip_for_staff(db: State, staff: Staff, number: Int) -> Slip {
+// These two give the number of the caller's order for a bag, in a query and in a mutation.
+pub fn State.own_bag(self, user: User, bag_id: Str) -> Int? {
+  claim @is_number_for_bag(result, user.id, bag_id)
+
+  @orders.find(it => it.bag, (user.id, bag_id))?.0
+}
+
+pub fn State.own_bag_in_change(self, tx: Tx, bag_id: Str) -> Int? {
+  claim @is_number_for_bag(result, tx.user_id, bag_id)
+
+  @orders.find(it => it.bag, (tx.user_id, bag_id))?.0
+}
+
+pub fn State.all_orders(self, staff: Staff) -> read Orders {
+  from self
+
   claim if succeeds { staff.role >= Role.staff.rank() }
 
   roles.check_at_least(staff.role, :staff)
-  stored = stored_slip(db, number)
+  @orders
+}
+
+// These two are the only ways to read a slip, as the claim in main.stet shows.
+pub fn State.slip_for_customer(self, user: User, number: Int) -> Slip {
+  claim if succeeds { @slips.row(number)?.owner == user.id }
+
+  @stored_slip(number).read(private_rows.read_as(user.id)) else fail calls.not_found()
+}
+
+pub fn State.slip_for_staff(self, staff: Staff, number: Int) -> Slip {
+  claim if succeeds { staff.role >= Role.staff.rank() }
+
+  roles.check_at_least(staff.role, :staff)
+  stored = @stored_slip(number)
   stored.read(private_rows.read_as(stored.owner)) else never
 }
 
-fn stored_slip(db: State, number: Int) -> Private<Slip> {
-  db.slips.get(number) else panic("every order is saved with a slip")
+fn State.stored_slip(self, number: Int) -> Private<Slip> {
+  @slips.get(number) else panic("every order is saved with a slip")
+}
+
+// ## Saving
+// rules.stet says who may save what.
+
+// Returns the number on its ticket.
+pub fn State.add_order(edit self, take order: Order, take slip: Slip) -> Int {
+  number = @orders.size() + 1
+  @slips.insert(number, Private(order.customer_id, slip))
+  @orders.insert(number, order)
+  number
+}
+
+pub fn State.put_order(edit self, number: Int, take order: Order) { @orders.put(number, order) }
+
+// ## For the claims
+
+pub spec fn State.order_rows(self) -> Orders { @orders }
+
+pub spec fn State.row_of(self, customer_id: Str, number: Int) -> Order? {
+  if @orders.row(number)?.customer_id == customer_id { @orders.row(number) } else { none }
+}
+
+// It's none just if this customer hasn't ordered that bag, whoever else may have.
+pub spec fn State.is_number_for_bag(self, found: Int?, customer_id: Str, bag_id: Str) -> Bool {
+  match found {
+    some(number) => @row_of(customer_id, number)?.bag_id == bag_id
+    none => every number: Int { @row_of(customer_id, number)?.bag_id != bag_id }
+  }
 }

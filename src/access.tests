@@ -50,6 +50,27 @@ test "another customer can't tell what name or note is on an order" with scenari
   })
 }
 
+// The menu's counts show how many portions have gone, so both orders take the same ones.
+test "another customer can't tell what was ordered, for when, or in which bag" with scenarios {
+  set_time_limit(5m)
+  two_worlds.run(play, worlds => {
+    (deli, ann, bo) = (open_deli(), joined("ann"), joined("bo"))
+    two_regular = menu_line("Ham and Swiss", 2)
+    all_ham = menu_line("Ham and Swiss", 1, [(deli.ham, :double), (deli.swiss, :off)])
+    all_swiss = menu_line("Ham and Swiss", 1, [(deli.ham, :off), (deli.swiss, :double)])
+    (soon, later) = (Pickup { name: "Ann" }, Pickup { name: "Ann", time: Clock.now() + 2h })
+    _ = worlds.secretly_either(
+      owner: ann,
+      outsiders: [bo, anonymous()],
+      () => ann.post_call(Server.orders.place("lunch", [two_regular], soon)),
+      () => ann.post_call(Server.orders.place("supper", [all_ham, all_swiss], later)),
+    )
+    _ = bo.post_call(Server.orders.cancel(1))
+    expect bo.send(Server.orders.number_for_bag("lunch")) is none
+    expect bo.send(Server.orders.place("lunch", [all_swiss], soon)) == 2
+  })
+}
+
 fn play_in_deli(scene: fn()) {
   play(() => {
     _ = open_deli()

@@ -5,7 +5,6 @@ import extra/data_table { Query, ServerPage }
 import server/backend { Staff }
 import ../share/food { Usd }
 import ../share/lines { total }
-import ./access
 import ./state { State }
 
 pub data Entry {
@@ -22,10 +21,10 @@ pub Entry is fields.Fields
 // Gives the newest first. A search goes by the number and the name.
 export query search(staff: Staff, db: State, query: Query) -> ServerPage<Entry> {
   words = query.search_words()
-  matching = db.orders.all().reversed().keys().filter(number => words.all(word => {
+  matching = db.all_orders(staff).all().reversed().keys().filter(number => words.all(word => {
     word == "{number}"
       or word == "#{number}"
-      or text_search.contains(access.slip_for_staff(db, staff, number).name, word)
+      or text_search.contains(db.slip_for_staff(staff, number).name, word)
   }))
 
   page = query.page_of(matching)
@@ -37,10 +36,10 @@ export query search(staff: Staff, db: State, query: Query) -> ServerPage<Entry> 
 }
 
 fn entry(db: State, staff: Staff, number: Int) -> Entry {
-  order = db.orders.get(number) else panic("the number came from this table")
+  order = db.all_orders(staff).get(number) else panic("the number came from this table")
   Entry {
     number,
-    name: access.slip_for_staff(db, staff, number).name,
+    name: db.slip_for_staff(staff, number).name,
     sandwiches: order.lines.map(line => "{line.quantity} × {line.item.name}").join(", "),
     total: total(order.lines),
     placed_at: order.placed_at,

@@ -3,7 +3,6 @@ import calls { Seen }
 import server/backend { Staff }
 import ../share/food { Remark }
 import ../share/status { Status }
-import ./access
 import ./holds
 import ./order { Order }
 import ./state { State }
@@ -11,38 +10,44 @@ import ./ticket { Ticket }
 
 // Gives the soonest due first.
 export query open_tickets(staff: Staff, db: State) -> List<Ticket> {
-  db.orders.all_by(it => it.due).keys().map(number => ticket_for(db, staff, number))
+  db.all_orders(staff).all_by(it => it.due).keys().map(number => ticket_for(db, staff, number))
 }
 
 fn ticket_for(db: State, staff: Staff, number: Int) -> Ticket {
-  ticket.of(number, find(db, number), access.slip_for_staff(db, staff, number))
+  ticket.of(number, find(db, staff, number), db.slip_for_staff(staff, number))
 }
 
-fn find(db: State, number: Int) -> Order {
-  db.orders.get(number) else fail calls.not_found("There's no ticket with that number.")
+fn find(db: State, staff: Staff, number: Int) -> Order {
+  db.all_orders(staff).get(number) else fail calls.not_found("There's no ticket with that number.")
 }
 
 export mutation set_open(_: Staff, edit db: State, is_open: Bool) { db.is_open = is_open }
 
 // This takes the status to move to, so two cooks who press the same button don't move it twice.
-export mutation advance(_: Staff, edit db: State, number: Int, status: Status) {
-  order = find(db, number)
+export mutation advance(staff: Staff, edit db: State, number: Int, status: Status) {
+  order = find(db, staff, number)
   if order.status.next() != status { fail calls.invalid(news_of(number, order.status)) }
   if order.status is :waiting { holds.use_up(edit db.ingredients, order.portions) }
-  db.orders.put(number, Order { ..order, status })
+  db.put_order(number, Order { ..order, status })
 }
 
 // Whether the portions go back depends on the status, so that has to be the one that staff saw.
-export mutation cancel(_: Staff, edit db: State, number: Int, seen: Seen<Status>, reason: Remark) {
-  order = find(db, number)
+export mutation cancel(
+  staff: Staff,
+  edit db: State,
+  number: Int,
+  seen: Seen<Status>,
+  reason: Remark,
+) {
+  order = find(db, staff, number)
   seen.check_unchanged(order.status, news_of(number, order.status))
   if not order.status.is_open { fail calls.invalid(news_of(number, order.status)) }
 
   if order.status is :waiting {
     holds.release(edit db.ingredients, order.portions)
-    db.orders.put(number, Order { ..order, status: :canceled, staff_reason: reason })
+    db.put_order(number, Order { ..order, status: :canceled, staff_reason: reason })
   } else {
-    db.orders.put(number, Order { ..order, status: :written_off, staff_reason: reason })
+    db.put_order(number, Order { ..order, status: :written_off, staff_reason: reason })
   }
 }
 

@@ -12,13 +12,15 @@ import server/earlier_pages
 import server/http
 import server/private_rows
 import server/saved_state
-import ./access
 import ./people
 import ./routes
 import ./state { database }
 
 // Only these two can read the name and the note on an order.
-claim never uses private_rows.read_as except [access.slip_for_customer, access.slip_for_staff]
+claim never uses private_rows.read_as except [
+  state.State.slip_for_customer,
+  state.State.slip_for_staff,
+]
 
 fn main() {
   system.private_file_modes()  // so that this machine's other users can't read what it saves

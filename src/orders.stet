@@ -1,11 +1,9 @@
 // What a customer does with their own orders.
 import calls
 import server/backend { Tx, User }
-import server/private_rows { Private }
 import ../share/food { Name, Remark }
 import ../share/lines { Line, asked_for, max_lines, tally }
 import ../share/sandwich { is_made_from, is_on_menu, is_well_formed }
-import ./access
 import ./holds
 import ./menu
 import ./order { Order, Slip }
@@ -21,21 +19,29 @@ pub data Pickup { name: Name, time: Moment? = none, note: Remark = "" }
 // `next` is what to pass as `before` for the following page, if there is one.
 pub data OrderPage { tickets: List<Ticket>, next: Text? }
 
+const no_such_order = "You have no order with that number."
 const page_size = 20
 const longest_notice = 12h
 
 // Gives the newest first.
 export query mine(user: User, db: State, before: Text?) -> OrderPage {
-  newest_first = db.orders.all_with_key(it => it.customer, user.id).reversed()
-  page = newest_first.page(before else "", page_size, (number, order) => {
-    ticket.of(number, order, access.slip_for_customer(db, user, number))
-  })
+  claim if succeeds {
+    every shown in result.tickets {
+      db.row_of(user.id, shown.number) is some(order) and shown.is_of(order)
+    }
+  }
 
-  OrderPage { tickets: page.items, next: page.next }
+  page = db.own_orders(user, before else "", page_size)
+  tickets = page.items.map(
+    ((number, order)) => ticket.of(number, order, db.slip_for_customer(user, number))
+  )
+  OrderPage { tickets, next: page.next }
 }
 
 export query number_for_bag(user: User, db: State, bag_id: Text) -> Int? {
-  db.orders.find(it => it.bag, (user.id, bag_id))?.0
+  claim succeeds and db.is_number_for_bag(result, user.id, bag_id)
+
+  db.own_bag(user, bag_id)
 }
 
 // Returns the order's number. `lines` has the recipes and prices that the customer saw, and
@@ -48,16 +54,16 @@ export mutation place(
   lines: Lines,
   pickup: Pickup,
 ) -> Int {
-  spec is_repeat = has_ordered(old db, (old tx).user_id, bag_id)
+  spec is_repeat = not (old db).is_number_for_bag(none, (old tx).user_id, bag_id)
 
   // Sending a bag again changes nothing, and gives the same number.
   claim if is_repeat { succeeds and identical(db, old db) }
-  claim if succeeds { is_order_of(db, result, tx.user_id, bag_id) }
+  claim if succeeds { db.is_number_for_bag(result, tx.user_id, bag_id) }
 
   // What's saved is what the customer saw.
   claim if succeeds and not is_repeat {
-    db.orders.differs_only_at((old db).orders, result)
-      and db.orders.row(result) is some(order)
+    db.order_rows().differs_only_at((old db).order_rows(), result)
+      and db.row_of(tx.user_id, result) is some(order)
       and order.lines == lines
       and order.pickup_at == pickup.time
       and every id: Text { order.holds(id) == asked_for(lines, id) }
@@ -74,7 +80,7 @@ export mutation place(
     succeeds
   }
 
-  if db.orders.find(it => it.bag, (tx.user_id, bag_id)) is some((number, _)) { return number }
+  if db.own_bag_in_change(tx, bag_id) is some(number) { return number }
 
   if not db.is_open {
     fail calls.invalid("Sorry, we've stopped taking orders for now.")
@@ -85,18 +91,16 @@ export mutation place(
   portions = tally(lines)
   holds.hold(edit db.ingredients, portions)
 
-  number = db.orders.size() + 1
-  db.orders.insert(number, Order {
+  order = Order {
     customer_id: tx.user_id,
     bag_id,
     lines,
     portions,
     placed_at: tx.now,
     pickup_at: pickup.time,
-  })
+  }
 
-  db.slips.insert(number, Private(tx.user_id, Slip { name: pickup.name, note: pickup.note }))
-  number
+  db.add_order(order, Slip { name: pickup.name, note: pickup.note })
 }
 
 fn check_pickup_time(asked: Moment?, now: Moment) {
@@ -147,25 +151,29 @@ fn check_menu(db: State, lines: [Line]) {
 }
 
 export mutation cancel(edit db: State, edit tx: Tx, number: Int) {
-  order = access.own_order(db, tx.user_id, number)
+  spec status = (old db).row_of((old tx).user_id, number)?.status
+
+  // The refusal doesn't tell someone else's order from one that doesn't exist.
+  claim if status is none {
+    fails calls.CallError(refusal) and refusal == calls.not_found(no_such_order)
+  }
+
+  // Until it's started, an order can always be canceled.
+  claim if status == :waiting {
+    succeeds and db.row_of(tx.user_id, number)?.status == :canceled
+  }
+
+  order = db.own_order(tx, number) else fail calls.not_found(no_such_order)
   if order.status is :canceled | :written_off { return }
   if order.status is not :waiting {
     fail calls.invalid("We've already started order #{number}, so it's too late to cancel it here.")
   }
 
   holds.release(edit db.ingredients, order.portions)
-  db.orders.put(number, Order { ..order, status: :canceled })
+  db.put_order(number, Order { ..order, status: :canceled })
 }
 
 // ## For the claims
-
-spec fn is_order_of(db: State, number: Int, user_id: Str, bag_id: Str) -> Bool {
-  db.orders.row(number) is some(order) and order.customer_id == user_id and order.bag_id == bag_id
-}
-
-spec fn has_ordered(db: State, user_id: Str, bag_id: Str) -> Bool {
-  any number: Int { is_order_of(db, number, user_id, bag_id) }
-}
 
 spec fn is_in_time(asked: Moment?, now: Moment) -> Bool {
   time = asked else return true

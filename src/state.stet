@@ -1,9 +1,12 @@
 // What the server saves. Rows are held in memory, and each change is synced to a log on disk before
 // the reply is sent. Changes take effect one at a time, and rules.stet says what each has to keep.
+part access
 part rules
 
+import calls
 import json { Json }
 import unicode
+import server/backend { Staff, Tx, User }
 import server/members
 import server/private_rows { Private }
 import server/saved_state
@@ -96,9 +99,9 @@ pub type State {
   pub menu_order: List<Text> = [],  // every recipe's id
   pub is_open: Bool = true,         // for new orders
 
-  // These two go by the number on the ticket.
-  pub orders: store.Table<Int, Order, store.InMemory, OrderIndexes> = store.Table(),
-  pub slips: store.Table<Int, Private<Slip>> = store.Table(),
+  // These two go by the number on the ticket. Other modules reach them through access.stet.
+  orders: store.Table<Int, Order, store.InMemory, OrderIndexes> = store.Table(),
+  slips: store.Table<Int, Private<Slip>> = store.Table(),
 }
 
 pub State is store.Tables

@@ -29,3 +29,11 @@ pub fn of(number: Int, order: Order, slip: Slip) -> Ticket {
     staff_reason,
   }
 }
+
+// Apart from its number and what's on the slip, all that it shows comes from this order.
+pub spec fn Ticket.is_of(self, order: Order) -> Bool {
+  @lines == order.lines
+    and (@placed_at, @pickup_at, @due_at) == (order.placed_at, order.pickup_at, order.due_at())
+    and @status == order.status
+    and @staff_reason == order.staff_reason
+}
