@@ -11,7 +11,14 @@ pub table Status | label: Str    | is_open: Bool {
   written_off    | "Written off" | false
 }
 
-pub table Status.next(self) -> Status? {
+// What a cook can move a ticket on to. Canceling has a route of its own.
+pub table NextStatus | as_status: Status {
+  making             | :making
+  ready              | :ready
+  picked_up          | :picked_up
+}
+
+pub table Status.next(self) -> NextStatus? {
   :waiting => :making
   :making  => :ready
   :ready   => :picked_up

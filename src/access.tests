@@ -1,10 +1,17 @@
+import calls { Edit, Seen }
 import server/access_test { Customer }
-import server/scenarios { anonymous }
+import server/scenarios { TestClient, anonymous, checkpoint }
 import server/two_worlds
-import ./account { joined, signed_in }
+import ../share/food { Kind }
+import ../share/status { NextStatus }
+import ./account { joined, mailed_code, signed_in }
+import ./kitchen
 import ./main { play }
 import ./orders { Pickup }
+import ./pantry { Details }
 import ./people { invited }
+import ./reset
+import ./sample
 import ./small_deli { menu_line, open_deli, ordering }
 
 // This fails if a user can see or change what's another's, or use what's only for staff. It finds
@@ -22,7 +29,7 @@ test "each route keeps users apart" with scenarios {
 // a secret, and fails if any route then sends an outsider something different.
 test "only staff can tell what a member's email address is" with scenarios {
   set_time_limit(5m)
-  two_worlds.run(play, worlds => {
+  two_worlds.run(play_in_deli, worlds => {
     (admin, (bo, _)) = (signed_in("admin"), invited("bo"))
     _ = worlds.secretly_either(
       owner: admin,
@@ -30,6 +37,17 @@ test "only staff can tell what a member's email address is" with scenarios {
       () => admin.post_call(Server.people.invite("Ann", "ann@example.com", :customer)),
       () => admin.post_call(Server.people.invite("Ann", "amy@example.com", :customer)),
     )
+
+    // two_worlds finds no arguments for these by itself.
+    trays = admin.send(Server.pantry.trays())
+    for outsider in [bo, anonymous()] {
+      _ = outsider.post_call(Server.orders.place("bag", [menu_line("Ham and Swiss")], Pickup {
+        name: "ann@example.com",
+      }))
+
+      _ = outsider.post_call(Server.pantry.discard_leftovers(Seen.of(trays)))
+      _ = outsider.post_call(Server.sample.load())
+    }
   })
 }
 
@@ -47,6 +65,7 @@ test "another customer can't tell what name or note is on an order" with scenari
       () => ann.post_call(Server.orders.place("bag", [line], Pickup { name: "Annie" })),
     )
     expect bo.send(Server.orders.place("bag", [line], Pickup { name: "Ann" })) == 2
+    use_a_reset_link(bo)
   })
 }
 
@@ -68,7 +87,17 @@ test "another customer can't tell what was ordered, for when, or in which bag" w
     _ = bo.post_call(Server.orders.cancel(1))
     expect bo.send(Server.orders.number_for_bag("lunch")) is none
     expect bo.send(Server.orders.place("lunch", [all_swiss], soon)) == 2
+    use_a_reset_link(bo)
   })
+}
+
+// two_worlds can't make up a mailed code. This uses a third person's, since it signs them out.
+fn use_a_reset_link(outsider: TestClient) {
+  (_, since) = (joined("cy"), checkpoint())
+  outsider.send(Server.reset.send_link("cy@example.com"))
+  using_it = Server.reset.set_password(mailed_code("cy", since), "another-password")
+  outsider.send(using_it)
+  _ = anonymous().post_call(using_it)
 }
 
 fn play_in_deli(scene: fn()) {
@@ -93,6 +122,8 @@ fn set_up_users(name: Str) -> Customer {
     (invited("clerk-{name}", :staff), invited("left-{name}", :staff))
   pickup = Pickup { name: "{name} junior", note: "{name} can't eat sesame" }
   _ = user.send(ordering([menu_line("Ham and Swiss")], pickup))
+  work_a_ticket_through(user, clerk, pickup)
+  try_every_kind(clerk, name)
   Customer {
     people: [user],
     staff: [copy admin, copy clerk],  // They may see every user's data.
@@ -106,5 +137,22 @@ fn set_up_users(name: Str) -> Customer {
       (clerk, only_for_admins),
     ],
     leavers: [(leaver, admin.new_call(Server.people.set_disabled(leaver_id, true)))],
+  }
+}
+
+// The test would never get a ticket this far by itself.
+fn work_a_ticket_through(customer: TestClient, clerk: TestClient, pickup: Pickup) {
+  line = menu_line("Ham and Swiss")
+  for part in line.item.parts { clerk.send(Server.pantry.add_batch(part.id, part.serving)) }
+  number = customer.send(ordering([line], pickup))
+  for status in NextStatus.all { clerk.send(Server.kitchen.advance(number, status)) }
+}
+
+// Only an ingredient that no recipe has can turn from a bread into a filling.
+fn try_every_kind(clerk: TestClient, name: Str) {
+  var details = Details { name: "Special {name.size}", kind: :spread }
+  id = clerk.send(Server.pantry.add(details, 1))
+  for kind in Kind.all {
+    details = clerk.send(Server.pantry.update(id, Edit.of(details, Details { ..details, kind })))
   }
 }

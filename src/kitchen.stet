@@ -2,7 +2,7 @@
 import calls { Seen }
 import server/backend { Staff }
 import ../share/food { Remark }
-import ../share/status { Status }
+import ../share/status { NextStatus, Status }
 import ./holds
 import ./order { Order }
 import ./state { State }
@@ -24,11 +24,11 @@ fn find(db: State, staff: Staff, number: Int) -> Order {
 export mutation set_open(_: Staff, edit db: State, is_open: Bool) { db.is_open = is_open }
 
 // This takes the status to move to, so two cooks who press the same button don't move it twice.
-export mutation advance(staff: Staff, edit db: State, number: Int, status: Status) {
+export mutation advance(staff: Staff, edit db: State, number: Int, status: NextStatus) {
   order = find(db, staff, number)
   if order.status.next() != status { fail calls.invalid(news_of(number, order.status)) }
   if order.status is :waiting { holds.use_up(edit db.ingredients, order.portions) }
-  db.put_order(number, Order { ..order, status })
+  db.put_order(number, Order { ..order, status: status.as_status })
 }
 
 // Whether the portions go back depends on the status, so that has to be the one that staff saw.

@@ -1,3 +1,4 @@
+import json
 import tasks
 import test_tabs { css, open_tab }
 import server/scenarios { becomes_true, wait }
@@ -16,7 +17,7 @@ test "starting a ticket uses up what it held, and its customer can no longer can
     (deli, ann) = (open_deli(), joined("ann"))
     number = ann.send(ordering([menu_line("Ham and Swiss", 2, [(deli.swiss, :double)])]))
     change_recipe(deli.staff, "Ham and Swiss", it => it.bread_id = deli.roll)
-    for status in [Status.making, :ready, :picked_up] {
+    for status in NextStatus.all {
       deli.staff.send(Server.kitchen.advance(number, status))
       expect ann.send(Server.orders.cancel(number)) fails e and e.message.contains("too late")
       expect deli.on_hand() == [8, 8, 3, 0, 1] and deli.free() == [8, 8, 3, 0, 1]
@@ -35,6 +36,11 @@ test "a ticket can't skip a step or be started twice, and only staff can move it
     expect ann.send(Server.kitchen.advance(number, :making)) fails e and e.kind is :forbidden
     expect deli.staff.send(Server.kitchen.advance(number, :ready)) fails e
       and e.message == "Ticket #1 hasn't been started."
+    for status in ["waiting", "canceled", "written_off"] {
+      body = json.fill(`{"number": ?, "status": ?}`, number, status)
+      expect deli.staff.post("/_calls/kitchen/advance", body).status() == 400
+    }
+
     replies = tasks.map_index(2, _ => deli.staff.post_call(Server.kitchen.advance(number, :making)))
     expect replies.count(reply => reply.contains("Ticket #1 has already been started.")) == 1
     expect deli.on_hand() == [10, 7, 6, 4, 0]

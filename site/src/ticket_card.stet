@@ -4,17 +4,17 @@ import locale
 import widgets/dialog { Dialog }
 import widgets/relative_time { RelativeTime }
 import ../../share/lines { Item, total }
-import ../../share/status { Status }
+import ../../share/status { NextStatus, Status }
 import ../../src/kitchen
 import ../../src/ticket { Ticket }
 import ./layout { Field }
 import ./line_text { LineText }
 import ./wording { dollars, portions_of }
 
-table verb_for(next: Status) -> Str {
-  :making => "Start"
-  :ready  => "Mark ready"
-  else    => "Picked up"
+table verb_for(next: NextStatus) -> Str {
+  :making    => "Start"
+  :ready     => "Mark ready"
+  :picked_up => "Picked up"
 }
 
 pub view TicketCard(ticket: Ticket, now: Moment) {
