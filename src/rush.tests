@@ -1,107 +1,200 @@
-// Whole lunch rushes, checked against a plain count that shares no code with the server's.
+// Whole days at the deli, checked against the plain one in plain_deli.tests.
 import tasks
-import server/scenarios { TestClient, kill, start }
-import ../share/lines { Amount, Line }
+import server/scenarios { kill, start }
 import ./account { joined }
-import ./kitchen
 import ./main { play }
 import ./orders
-import ./pantry
-import ./small_deli { Deli, menu_line, open_deli, ordering }
+import ./plain_calls { Shop, open_shop }
+import ./plain_deli { Customer, Dish, Food, Model, Need, Placed, Plan, Request }
+import ./small_deli { menu_line, open_deli, ordering }
 
 with scenarios
 
-type Dish = Int where 0 <= it <= 2
-type Food = Int where 0 <= it <= 4
 type Few = Int where 1 <= it <= 3
+type Count = Int where 0 <= it <= 12
+type Topping = Int where 2 <= it <= 4
 
-// Each of the small deli's sandwiches has two fillings.
-data Wish { dish: Dish, first: Amount, second: Amount, quantity: Few }
+table Choice | times: Int {
+  regular    | 1
+  off        | 0
+  double     | 2
+}
 
-type Step = order(Wish, Wish?) | cancel(u8) | begin(u8) | prepare(Food, Few) | restart
+data Wish {
+  dish: Dish,
+  ham: Choice = :regular,
+  swiss: Choice = :regular,
+  avocado: Choice = :regular,
+  quantity: Few = 1,
+}
+
+type Rewrite =
+  | dearer
+  | other_bread
+  | with_filling(Topping, Few, Bool)
+  | without_last
+  | off_or_on_menu
+
+// A u8 picks one of the orders so far, counting back from the newest.
+type Step =
+  | order(Customer, Wish, Wish?)
+  | order_from_opening_menu(Customer, Wish)
+  | send_bag_again(u8)
+  | send_same_bag_as(Customer, u8)
+  | cancel(u8)
+  | cancel_as(Customer, u8)
+  | advance(u8)
+  | staff_cancel(u8)
+  | prepare(Food, Few)
+  | recount(Food, Count)
+  | throw_out(Food, Food)
+  | charge_more_for(Food)
+  | rewrite(Dish, Rewrite)
+  | pause_or_resume
+  | restart
+
 type Steps = List<Step> where it.size <= 30
 
-fn ids(deli: Deli) -> List<Text> { [deli.rye, deli.roll, deli.ham, deli.swiss, deli.avocado] }
-
-fn Wish.line(self, deli: Deli) -> Line {
-  match @dish {
-    0 => menu_line("Ham and Swiss", @quantity, [(deli.ham, @first), (deli.swiss, @second)])
-    1 => menu_line("Ham Deluxe", @quantity, [(deli.ham, @first), (deli.avocado, @second)])
-    else => menu_line("Green Melt", @quantity, [(deli.swiss, @first), (deli.avocado, @second)])
-  }
-}
-
-// Portions of rye, roll, ham, Swiss and avocado.
-fn Wish.takes(self) -> List<Int> {
-  (first, second) = (Int(@first), Int(@second))
-  for_one = [[1, 0, 2 * first, second, 0], [0, 1, first, 0, second], [2, 0, 0, first, second]]
-  for_one[@dish].map(portions => portions * @quantity)
-}
-
-fn plus(counts: [Int], others: [Int], times: Int = 1) -> List<Int> {
-  List.filled_by(5, i => counts[i] + times * others[i])
-}
-
-// `holds` has an entry for each order, which is none once it's started or canceled.
-data Model {
-  free: List<Int> = [10, 8, 7, 4, 1],
-  on_hand: List<Int> = [10, 8, 7, 4, 1],
-  holds: List<List<Int>?> = [],
-}
-
-fn Model.take_step(edit self, step: Step, deli: Deli, ann: TestClient) {
+// What someone sends for this step, if their screen shows the model as it is now. It's none if
+// there's nothing to send.
+fn request_for(step: Step, model: Model) -> Request? {
   match step {
-    :order(wish, none) => @order([wish], deli, ann)
-    :order(wish, some(another)) => @order([wish, another], deli, ann)
-    :cancel(pick) => {
-      (number, held) = @settle(pick) else return
-      _ = ann.post_call(Server.orders.cancel(number))
-      @free = plus(@free, held)
+    :order(customer, wish, none) => new_bag(customer, [wish], model, seen: model)
+    :order(customer, wish, some(another)) => new_bag(customer, [wish, another], model, seen: model)
+    :order_from_opening_menu(customer, wish) => new_bag(customer, [wish], model)
+    :send_bag_again(back) => :place(Placed { ..(try recent(model, back)).1, status: :waiting })
+    :send_same_bag_as(customer, back) =>
+      :place(Placed { ..(try recent(model, back)).1, customer, status: :waiting })
+    :cancel(back) => {
+      (number, order) = try recent(model, back)
+      :cancel(order.customer, number)
     }
-    :begin(pick) => {
-      (number, held) = @settle(pick) else return
-      _ = deli.staff.post_call(Server.kitchen.advance(number, :making))
-      @on_hand = plus(@on_hand, held, times: -1)
+    :cancel_as(customer, back) => :cancel(customer, (try recent(model, back)).0)
+    :advance(back) => {
+      (number, order) = try recent(model, back)
+      :advance(number, order.status)
     }
-    :prepare(food, portions) => {
-      deli.staff.send(Server.pantry.add_batch(ids(deli)[food], portions))
-      @free[food] += portions
-      @on_hand[food] += portions
+    :staff_cancel(back) => {
+      (number, order) = try recent(model, back)
+      :staff_cancel(number, order.status)
     }
-    :restart => {
-      kill()
-      start([])
-    }
+    :prepare(food, portions) => :add_batch(food, portions)
+    :recount(food, count) => :recount(model.shelf(food), count)
+    :throw_out(food, another) => :throw_out([model.shelf(food), model.shelf(another)])
+    :charge_more_for(food) => :set_extra(model.shelf(food), model.extra_cents[food] + 5)
+    :rewrite(dish, how) => :rewrite(dish, model.plans[dish], rewritten(model.plans[dish], how))
+    :pause_or_resume => :set_open(not model.is_open)
+    :restart => none
   }
 }
 
-fn Model.order(edit self, wishes: List<Wish>, deli: Deli, ann: TestClient) {
-  needed = List.filled_by(5, i => wishes.sum(wish => wish.takes()[i]))
-  left = plus(@free, needed, times: -1)
-  is_taken = ann.post_call(ordering(wishes.map(wish => wish.line(deli)))).status() == 200
-  expect is_taken == left.all(portions => portions >= 0)
-  if is_taken {
-    @free = left
-    @holds.push(needed)
+fn new_bag(customer: Customer, wishes: [Wish], model: Model, seen: Model = Model {}) -> Request {
+  picks = wishes.map(
+    it => seen.pick(it.dish, [1, 1, it.ham.times, it.swiss.times, it.avocado.times], it.quantity)
+  )
+  :place(Placed { customer, bag: model.orders.size, picks })
+}
+
+fn recent(model: Model, back: Int) -> (Int, Placed)? {
+  if model.orders.is_empty() { return none }
+  number = model.orders.size - back % model.orders.size
+  (number, model.orders[number - 1])
+}
+
+fn rewritten(take plan: Plan, how: Rewrite) -> Plan {
+  match how {
+    :dearer => plan.cents += 1
+    :other_bread => plan.needs[0].food = 1 - plan.needs[0].food
+    :with_filling(food, serving, is_optional) => {
+      need = Need { food, serving, is_optional }
+      if plan.needs.find_where(it => it.food == food) is some(at) {
+        plan.needs[at] = need
+      } else {
+        plan.needs.push(need)
+      }
+    }
+    :without_last => plan.needs.truncate(max(2, plan.needs.size - 1))
+    :off_or_on_menu => plan.is_listed = not plan.is_listed
   }
+
+  plan
 }
 
-// Picks any order, and gives its number and what it held until now.
-fn Model.settle(edit self, pick: Int) -> (Int, List<Int>)? {
-  if @holds.is_empty() { return none }
-  position = pick % @holds.size
-  (position + 1, @holds[position].take() else [0, 0, 0, 0, 0])
+// Takes a step in both delis, and returns whether they accepted it.
+fn take_step(step: Step, shop: Shop, edit model: Model) -> Bool {
+  if step is :restart {
+    kill()
+    start([])
+  }
+
+  request = request_for(step, model) else return true
+  is_accepted = model.answer(request)
+  expect was_accepted(shop.call_for(request).send()) == is_accepted
+  is_accepted
 }
 
-test "the pantry matches a plain count after every step of any day" (steps: Steps) {
+// A 500 isn't a refusal, since it means that only a rule or a guard stopped the route.
+fn was_accepted(reply: scenarios.Reply) -> Bool {
+  expect reply.status() is 200 | 400 | 404 | 409
+  reply.status() == 200
+}
+
+test "every screen matches the plain deli after every step of any day" (steps: Steps) {
   set_time_limit(5m)
   play(() => {
-    (deli, ann) = (open_deli(), joined("ann"))
+    shop = open_shop()
     var model = Model {}
     for step in steps {
-      model.take_step(step, deli, ann)
-      expect deli.free() == model.free and deli.on_hand() == model.on_hand
+      _ = take_step(step, shop, edit model)
+      expect shop.first_difference(model) == none
     }
+  })
+}
+
+// This checks the plain deli too, and doesn't leave it to chance that each refusal is reached.
+test "a day that's worked out by hand" {
+  day: List<(Step, Bool)> = [
+    (:order(:ann, Wish { dish: 0, ham: :double }, none), true),
+    (:send_same_bag_as(:bo, 0), false),  // That takes four portions of ham, and three are free.
+    (:order(:bo, Wish { dish: 1 }, none), true),
+    (:order(:cy, Wish { dish: 2 }, none), false),  // Bo has the only avocado.
+    (:cancel_as(:cy, 0), false),
+    (:recount(2, 4), false),
+    (:recount(2, 5), true),
+    (:rewrite(0, :with_filling(2, 1, false)), true),
+    (:pause_or_resume, true),
+    (:send_bag_again(1), true),
+    (:cancel(1), true),  // Ann's four portions go back, though the recipe now takes fewer.
+    (:order(:cy, Wish { dish: 0 }, none), false),
+    (:restart, true),
+    (:pause_or_resume, true),
+    (:order_from_opening_menu(:cy, Wish { dish: 0 }), false),
+    (:charge_more_for(3), true),
+    (:order_from_opening_menu(:cy, Wish { dish: 2, swiss: :double, avocado: :off }), false),
+    (:order_from_opening_menu(:cy, Wish { dish: 2, avocado: :off }), true),
+    (:throw_out(0, 2), true),
+    (:advance(1), true),
+    (:cancel(1), false),
+    (:staff_cancel(1), true),
+    (:advance(1), false),
+    (:staff_cancel(0), true),
+    (:staff_cancel(0), false),
+    (:prepare(4, 3), true),
+    (:rewrite(2, :off_or_on_menu), true),
+    (:order(:ann, Wish { dish: 2 }, none), false),
+  ]
+
+  play(() => {
+    shop = open_shop()
+    var model = Model {}
+    for (step, is_accepted) in day {
+      expect take_step(step, shop, edit model) == is_accepted
+      expect shop.first_difference(model) == none
+    }
+
+    expect model.on_hand == [2, 7, 0, 4, 3]
+    expect model.orders.map(it => it.status) == [:canceled, :written_off, :canceled]
+    expect model.orders.map(it => it.picks[0].cents) == [1050, 950, 725]
   })
 }
 
