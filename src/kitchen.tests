@@ -6,6 +6,7 @@ import ./account { joined, sign_in_by_form }
 import ./main { play }
 import ./orders { Pickup }
 import ./people { invited }
+import ./races { Lag, race }
 import ./recipes { card_named, change_recipe }
 import ./small_deli { menu_line, open_deli, ordering }
 import ./pantry
@@ -47,15 +48,14 @@ test "a ticket can't skip a step or be started twice, and only staff can move it
   })
 }
 
-test "if a cancel races a start, the portions are either all returned or all used" {
+test "if a cancel races a start, the portions are either all returned or all used" (
+  lags: [Lag; 2],
+) {
   play(() => {
     (deli, ann) = (open_deli(), joined("ann"))
     number = ann.send(ordering([menu_line("Ham Deluxe")]))
-    replies = simulate(only: [], () => tasks.map_index(2, i => {
-      if i == 0 { return ann.post_call(Server.orders.cancel(number)) }
-      deli.staff.post_call(Server.kitchen.advance(number, :making))
-    }))
-
+    canceling = ann.new_call(Server.orders.cancel(number))
+    replies = race([canceling, deli.staff.new_call(Server.kitchen.advance(number, :making))], lags)
     expect replies.count(reply => reply.status() == 200) == 1
     left = if replies[0].status() == 200 { [10, 8, 7, 4, 1] } else { [10, 7, 6, 4, 0] }
     expect deli.on_hand() == left and deli.free() == left

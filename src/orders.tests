@@ -3,6 +3,7 @@ import tasks
 import server/scenarios { anonymous, kill, start }
 import ./account { joined }
 import ./main { play }
+import ./races { Lag, race }
 import ./recipes { change_recipe }
 import ./small_deli { menu_line, open_deli, ordering }
 import ./state { Portions }
@@ -29,13 +30,14 @@ test "lines that each fit, but not together, are refused whole" {
   })
 }
 
-test "of two people who race for the last avocado in different sandwiches, just one gets it" {
+test "of two people who race for the last avocado in different sandwiches, just one gets it" (
+  lags: [Lag; 2],
+) {
   play(() => {
     deli = open_deli()
     (people, wishes) =
       ([joined("ann"), joined("bo")], [menu_line("Ham Deluxe"), menu_line("Green Melt")])
-    replies =
-      simulate(only: [], () => tasks.map_index(2, i => people[i].post_call(ordering([wishes[i]]))))
+    replies = race(List.filled_by(2, i => people[i].new_call(ordering([wishes[i]]))), lags)
     expect replies.count(reply => reply.status() == 200) == 1
     expect replies.count(reply => reply.contains("just run out of Avocado")) == 1
     expect deli.free()

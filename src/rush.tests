@@ -1,11 +1,12 @@
 // Whole days at the deli, checked against the plain one in plain_deli.tests.
 import tasks
-import server/scenarios { kill, start }
+import server/scenarios { Reply, kill, start }
 import ./account { joined }
 import ./main { play }
 import ./orders
 import ./plain_calls { Shop, open_shop }
 import ./plain_deli { Customer, Dish, Food, Model, Need, Placed, Plan, Request }
+import ./races { Lag, race }
 import ./small_deli { menu_line, open_deli, ordering }
 
 with scenarios
@@ -14,13 +15,13 @@ type Few = Int where 1 <= it <= 3
 type Count = Int where 0 <= it <= 12
 type Topping = Int where 2 <= it <= 4
 
-table Choice | times: Int {
-  regular    | 1
-  off        | 0
-  double     | 2
+pub table Choice | times: Int {
+  regular        | 1
+  off            | 0
+  double         | 2
 }
 
-data Wish {
+pub data Wish {
   dish: Dish,
   ham: Choice = :regular,
   swiss: Choice = :regular,
@@ -28,7 +29,7 @@ data Wish {
   quantity: Few = 1,
 }
 
-type Rewrite =
+pub type Rewrite =
   | dearer
   | other_bread
   | with_filling(Topping, Few, Bool)
@@ -36,7 +37,7 @@ type Rewrite =
   | off_or_on_menu
 
 // A u8 picks one of the orders so far, counting back from the newest.
-type Step =
+pub type Step =
   | order(Customer, Wish, Wish?)
   | order_from_opening_menu(Customer, Wish)
   | send_bag_again(u8)
@@ -57,7 +58,7 @@ type Steps = List<Step> where it.size <= 30
 
 // What someone sends for this step, if their screen shows the model as it is now. It's none if
 // there's nothing to send.
-fn request_for(step: Step, model: Model) -> Request? {
+pub fn request_for(step: Step, model: Model) -> Request? {
   match step {
     :order(customer, wish, none) => new_bag(customer, [wish], model, seen: model)
     :order(customer, wish, some(another)) => new_bag(customer, [wish, another], model, seen: model)
@@ -121,7 +122,7 @@ fn rewritten(take plan: Plan, how: Rewrite) -> Plan {
 }
 
 // Takes a step in both delis, and returns whether they accepted it.
-fn take_step(step: Step, shop: Shop, edit model: Model) -> Bool {
+pub fn take_step(step: Step, shop: Shop, edit model: Model) -> Bool {
   if step is :restart {
     kill()
     start([])
@@ -134,7 +135,7 @@ fn take_step(step: Step, shop: Shop, edit model: Model) -> Bool {
 }
 
 // A 500 isn't a refusal, since it means that only a rule or a guard stopped the route.
-fn was_accepted(reply: scenarios.Reply) -> Bool {
+pub fn was_accepted(reply: Reply) -> Bool {
   expect reply.status() is 200 | 400 | 404 | 409
   reply.status() == 200
 }
@@ -198,7 +199,8 @@ test "a day that's worked out by hand" {
   })
 }
 
-test "when six people order at once, four get the four portions of Swiss" {
+test "when six people order at once, four get the four portions of Swiss" (lags: [Lag; 6]) {
+  set_time_limit(5m)
   play(() => {
     deli = open_deli()
     people = ["ann", "bo", "cy", "di", "ed", "flo"].map(name => joined(name))
@@ -206,9 +208,7 @@ test "when six people order at once, four get the four portions of Swiss" {
       menu_line("Ham and Swiss", 1, [(deli.ham, :off)]),
       menu_line("Green Melt", 1, [(deli.avocado, :off)]),
     ]
-    replies = simulate(only: [], () => tasks.map_index(6, i => people[i].post_call(ordering([
-      wishes[i % 2],
-    ]))))
+    replies = race(List.filled_by(6, i => people[i].new_call(ordering([wishes[i % 2]]))), lags)
     expect replies.count(reply => reply.status() == 200) == 4 and deli.free()[3] == 0
 
     // Then everyone tries to cancel every order.
