@@ -9,7 +9,7 @@ pub State is saved_state.Stored {
   staff_role = Role.staff.rank()  // The lowest rank for an export that takes `Staff`.
 
   fn rules(before: State, after: State, edit tx: saved_state.Tx) {
-    State { names, ingredients, recipes, menu_order, is_open, orders, slips: _ } = after
+    State { names, ingredients, recipes, menu_order, is_open, orders, slips } = after
     is_staff = tx.role >= Role.staff.rank()
 
     only_own_name = names.all_changes(before.names, (member_id, _, _) => member_id == tx.user_id)
@@ -29,6 +29,13 @@ pub State is saved_state.Stored {
     are_own = adds_only_for(tx.user_id, before, after)
     kept_owners = tx.keeps_rule("nobody can order in someone else's name", are_own)
     proved require kept_owners
+
+    have_slips = orders.all_changes(before.orders, (number, was, now) => {
+      was is not none or slips.get(number)?.owner == now?.customer_id
+    })
+
+    kept_slips = tx.keeps_rule("an order is saved with its customer's slip", have_slips)
+    proved require kept_slips
 
     none_added = orders.all_changes(before.orders, (_, was, _) => was is not none)
     kept_hours = tx.keeps_rule("no order is taken while ordering is paused", is_open or none_added)

@@ -1,10 +1,13 @@
 // These tests break each rule in `State.rules` on purpose. The mutations never do, so nothing else
-// would notice if a rule were weakened or removed.
+// would notice if a rule were weakened or removed. Each names the rule that it expects to break,
+// since another may refuse the same edit.
 import ../share/lines { Item, Line, Part, tally }
 
 fn ingredient(name: Name, kind: Kind, on_hand: Portions) -> Ingredient {
   Ingredient { name, kind, extra_price: 1, on_hand }
 }
+
+const slip = Slip { name: "Pat", note: "" }
 
 // A Plain with its ham doubled, which costs a dollar more.
 fn extra_ham() -> Item {
@@ -37,7 +40,7 @@ fn small_deli() -> State {
   deli.recipes.insert("posh", Recipe { name: "Posh", price: 9, bread_id: "bun", fillings })
   deli.ingredients.insert("bun", ingredient("Bun", :roll, 0))
   deli.menu_order = ["plain", "posh"]
-  deli.orders.insert(1, order_for("ann"))
+  _ = deli.add_order(order_for("ann"), slip)
   set_rye(edit deli, 5, 1)
   set_ham(edit deli, 5, 2)
   deli
@@ -61,14 +64,16 @@ fn is_allowed(user_id: Str, role: Int = 0, make_edit: fn(edit State)) -> Bool {
 }
 
 test "only staff can set someone else's name" {
+  rule = "only staff can set someone else's name"
   expect is_allowed("ann", current => current.names.put("ann", "Ann"))
-  expect not is_allowed("bo", current => current.names.put("ann", "Ann"))
+  expect broken_by("bo", current => current.names.put("ann", "Ann")) == rule
   expect is_allowed("bo", Role.staff.rank(), current => current.names.put("ann", "Ann"))
 }
 
 test "only staff can change the pantry" {
+  rule = "only staff can change the pantry"
   expect is_allowed("sam", Role.staff.rank(), deli => set_ham(edit deli, 9, 2))
-  expect not is_allowed("ann", deli => set_ham(edit deli, 9, 2))
+  expect broken_by("ann", deli => set_ham(edit deli, 9, 2)) == rule
 }
 
 fn delete_plain(edit deli: State) {
@@ -77,32 +82,32 @@ fn delete_plain(edit deli: State) {
 }
 
 test "only staff can change the menu" {
+  rule = "only staff can change the menu"
   expect is_allowed("sam", Role.staff.rank(), deli => delete_plain(edit deli))
-  expect not is_allowed("ann", deli => delete_plain(edit deli))
+  expect broken_by("ann", deli => delete_plain(edit deli)) == rule
   expect is_allowed("sam", Role.staff.rank(), deli => deli.menu_order.reverse())
-  expect not is_allowed("ann", deli => deli.menu_order.reverse())
+  expect broken_by("ann", deli => deli.menu_order.reverse()) == rule
 }
 
 test "every recipe has one place in the menu's order" {
+  rule = "every recipe has one place in the menu's order"
   staff = Role.staff.rank()
-  expect not is_allowed("sam", staff, deli => deli.menu_order.clear())
-  expect not is_allowed("sam", staff, deli => deli.menu_order.push(each("plain", "unknown")))
-  expect not is_allowed("sam", staff, deli => deli.recipes.remove("plain"))
+  expect broken_by("sam", staff, deli => deli.menu_order.clear()) == rule
+  expect broken_by("sam", staff, deli => deli.menu_order.push(each("plain", "unknown"))) == rule
+  expect broken_by("sam", staff, deli => deli.recipes.remove("plain")) == rule
 }
 
 test "a recipe's bread and fillings are in the pantry" {
+  rule = "a recipe's bread and fillings are in the pantry"
   staff = Role.staff.rank()
-  expect not is_allowed("sam", staff, deli => deli.ingredients.remove("bun"))
-  expect not is_allowed(
-    "sam",
-    staff,
-    deli => deli.ingredients.put("bun", ingredient("Bun", :ham, 5)),
-  )
-  expect not is_allowed(
+  expect broken_by("sam", staff, deli => deli.ingredients.remove("bun")) == rule
+  expect broken_by("sam", staff, deli => deli.ingredients.put("bun", ingredient("Bun", :ham, 5)))
+    == rule
+  expect broken_by(
     "sam",
     staff,
     deli => _ = deli.recipes.update("plain", it => it.bread_id = "roll"),
-  )
+  ) == rule
 }
 
 test "a recipe has a filling, and lists each one once" {
@@ -111,30 +116,39 @@ test "a recipe has a filling, and lists each one once" {
 }
 
 fn order_for_bo(edit deli: State, held: Portions) {
-  deli.orders.insert(2, order_for("bo"))
+  _ = deli.add_order(order_for("bo"), slip)
   set_rye(edit deli, 5, 2)
   set_ham(edit deli, 5, held)
 }
 
 test "nobody can order in someone else's name" {
+  rule = "nobody can order in someone else's name"
   expect is_allowed("bo", deli => order_for_bo(edit deli, 4))
-  expect not is_allowed("cy", deli => order_for_bo(edit deli, 4))
-  expect not is_allowed("cy", deli => deli.slips.put(1, Private("ann", Slip {
-    name: "Cy",
-    note: "",
-  })))
+  expect broken_by("cy", deli => order_for_bo(edit deli, 4)) == rule
+  expect broken_by("cy", deli => deli.slips.put(1, Private("ann", Slip { name: "Cy", note: "" })))
+    == rule
+}
+
+test "an order is saved with its customer's slip" {
+  broken = broken_by("bo", deli => {
+    order_for_bo(edit deli, 4)
+    deli.slips.remove(2)
+  })
+
+  expect broken == "an order is saved with its customer's slip"
 }
 
 test "what's held is exactly what waiting orders need" {
-  expect not is_allowed("bo", deli => order_for_bo(edit deli, each(2, 3, 5)))
-  expect not is_allowed("sam", Role.staff.rank(), deli => set_ham(edit deli, 5, each(1, 3)))
+  rule = "what's held is exactly what waiting orders need"
+  expect broken_by("bo", deli => order_for_bo(edit deli, each(2, 3, 5))) == rule
+  expect broken_by("sam", Role.staff.rank(), deli => set_ham(edit deli, 5, each(1, 3))) == rule
 }
 
 test "an order only holds what's in the pantry" {
   var posh = Item { ..extra_ham(), sandwich_id: "posh", name: "Posh", price: 10 }
   posh.parts[0] = Part { id: "bun", name: "Bun", kind: :roll, serving: 1, amount: :regular }
   broken = broken_by("bo", Role.staff.rank(), deli => {
-    deli.orders.insert(2, order_for("bo", posh))
+    _ = deli.add_order(order_for("bo", posh), slip)
     set_ham(edit deli, 5, 4)
     _ = deli.recipes.update("posh", it => it.bread_id = "rye")
     deli.ingredients.remove("bun")
@@ -143,33 +157,34 @@ test "an order only holds what's in the pantry" {
   expect broken == "an order only holds what's in the pantry"
 }
 
-// Whether Bo may order a Plain with extra ham once it's been altered, if he holds what it takes.
-fn may_order(alter: fn(edit Item)) -> Bool {
+// Bo alters a Plain with extra ham, orders it, and holds what it takes.
+fn broken_by_ordering(alter: fn(edit Item)) -> Text? {
   var item = extra_ham()
   alter(edit item)
   order = order_for("bo", item)
-  is_allowed("bo", deli => {
+  broken_by("bo", deli => {
     for id, count in order.portions { _ = deli.ingredients.update(id, it => it.held += count) }
-    deli.orders.insert(2, order)
+    _ = deli.add_order(order, slip)
   })
 }
 
 test "a new order has the menu's recipes and prices" {
-  expect may_order(_ => {})
-  expect may_order(it => {
+  rule = "a new order has the menu's recipes and prices"
+  expect broken_by_ordering(_ => {}) is none
+  expect broken_by_ordering(it => {
     it.parts[1].amount = each(:off, :regular)
     it.price = 5
-  })
+  }) is none
 
-  expect not may_order(it => it.price = each(5, 5.99, 6.01))
-  expect not may_order(it => it.sandwich_id = each("posh", "unknown"))
-  expect not may_order(it => it.name = "Posh")
-  expect not may_order(it => it.parts[0].amount = :off)
-  expect not may_order(it => it.parts[0].serving = 2)
-  expect not may_order(it => it.parts[0].id = "ham")
-  expect not may_order(it => it.parts[1].name = "Lobster")
-  expect not may_order(it => it.parts[1].kind = :salad)
-  expect not may_order(it => it.parts.push(it.parts[0]))
+  expect broken_by_ordering(it => it.price = each(5, 5.99, 6.01)) == rule
+  expect broken_by_ordering(it => it.sandwich_id = each("posh", "unknown")) == rule
+  expect broken_by_ordering(it => it.name = "Posh") == rule
+  expect broken_by_ordering(it => it.parts[0].amount = :off) == rule
+  expect broken_by_ordering(it => it.parts[0].serving = 2) == rule
+  expect broken_by_ordering(it => it.parts[0].id = "ham") == rule
+  expect broken_by_ordering(it => it.parts[1].name = "Lobster") == rule
+  expect broken_by_ordering(it => it.parts[1].kind = :salad) == rule
+  expect broken_by_ordering(it => it.parts.push(it.parts[0])) == rule
 }
 
 test "a sandwich that's off the menu can't be ordered" {
@@ -187,36 +202,56 @@ fn move_order(edit deli: State, status: Status, on_hand: Portions) {
 }
 
 test "all that a customer can do is cancel their own order" {
+  rule = "all that a customer can do is cancel their own order"
   expect is_allowed("ann", deli => move_order(edit deli, :canceled, 5))
-  expect not is_allowed("bo", deli => move_order(edit deli, :canceled, 5))
+  expect broken_by("bo", deli => move_order(edit deli, :canceled, 5)) == rule
 }
 
 test "an order only moves forward, and is never rewritten" {
+  rule = "an order only moves forward, and is never rewritten"
   staff = Role.staff.rank()
   expect is_allowed("sam", staff, deli => move_order(edit deli, :making, 3))
-  expect not is_allowed("sam", staff, deli => move_order(edit deli, each(:ready, :written_off), 3))
-  expect not is_allowed("sam", staff, deli => {
+  expect broken_by("sam", staff, deli => move_order(edit deli, each(:ready, :written_off), 3))
+    == rule
+  expect broken_by("sam", staff, deli => {
     move_order(edit deli, :making, 3)
     deli.orders.put(1, Order { ..order_for("ann"), status: :making, bag_id: "another" })
-  })
+  }) == rule
 
-  expect not is_allowed("sam", staff, deli => {
+  expect broken_by("sam", staff, deli => {
     deli.orders.remove(1)
     set_ham(edit deli, 5, 0)
-  })
+  }) == rule
 }
 
 test "an order's portions leave their trays just when it's started" {
+  rule = "an order's portions leave their trays just when it's started"
   staff = Role.staff.rank()
-  expect not is_allowed("sam", staff, deli => move_order(edit deli, :making, each(2, 4, 5)))
-  expect not is_allowed("sam", staff, deli => move_order(edit deli, :canceled, each(3, 7)))
+  expect broken_by("sam", staff, deli => move_order(edit deli, :making, each(2, 4, 5))) == rule
+  expect broken_by("sam", staff, deli => move_order(edit deli, :canceled, each(3, 7))) == rule
+}
+
+test "once an order is started, it can't go back and nor can its portions" {
+  var started = small_deli()
+  move_order(edit started, :making, 3)
+  staff = Role.staff.rank()
+  expect broken_by("sam", staff, started, deli => move_order(edit deli, :written_off, 3)) is none
+  expect broken_by("sam", staff, started, deli => move_order(edit deli, :written_off, 5))
+    == "an order's portions leave their trays just when it's started"
+  expect broken_by(
+    "sam",
+    staff,
+    started,
+    deli => move_order(edit deli, each(:waiting, :canceled), 5),
+  ) == "an order only moves forward, and is never rewritten"
 }
 
 test "only staff can pause ordering, and then no order is taken" {
-  expect not is_allowed("ann", deli => deli.is_open = false)
+  rule = "no order is taken while ordering is paused"
+  expect broken_by("ann", deli => deli.is_open = false) == "only staff can change the menu"
   expect is_allowed("bo", Role.staff.rank(), deli => deli.is_open = false)
-  expect not is_allowed("bo", Role.staff.rank(), deli => {
+  expect broken_by("bo", Role.staff.rank(), deli => {
     deli.is_open = false
     order_for_bo(edit deli, 4)
-  })
+  }) == rule
 }
