@@ -110,6 +110,18 @@ test "a line that's being changed isn't counted against itself" {
   })
 }
 
+test "the customizer counts what's left after the rest of the bag" {
+  play(() => {
+    _ = open_deli()
+    tab = open_tab("/")
+    for label in ["Add Ham and Swiss", "Customize Ham Deluxe", "Avocado: None"] { tab.click(label) }
+    expect tab.is_visible("We can make 5 this way.")
+    tab.click("Add · $9.50")
+    tab.click("Change Ham Deluxe")
+    expect tab.is_visible("We can make 5 this way.")
+  })
+}
+
 test "a filling that isn't optional is only left off if the customer says so" {
   play(() => {
     _ = open_deli()

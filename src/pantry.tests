@@ -3,6 +3,7 @@ import test_tabs { BrowserTab, css }
 import server/scenarios { TestClient }
 import ./account { joined, signed_in }
 import ./main { play }
+import ./recipes { change_recipe }
 import ./small_deli { menu_line, open_deli, ordering }
 
 with scenarios
@@ -13,6 +14,16 @@ fn add_by_form(tab: BrowserTab, name: Str, portions: Str) {
   tab.type("Kind", "Dark loaf")
   tab.type("Portions prepared", portions)
   tab.click("Add to pantry")
+}
+
+test "an ingredient can't be removed while a recipe has it, even one that's off the menu" {
+  play(() => {
+    deli = open_deli()
+    change_recipe(deli.staff, "Ham Deluxe", it => it.is_listed = false)
+    roll = tray_named(deli.staff, "Roll")
+    expect deli.staff.send(Server.pantry.remove(Seen.of(roll))) fails e
+      and e.message == "First take Roll out of these recipes: Ham Deluxe."
+  })
 }
 
 test "staff add an ingredient to an empty pantry" with test_tabs {

@@ -3,6 +3,7 @@ import server/scenarios
 import ./account { signed_in }
 import ./main { play }
 import ./menu { counts_become }
+import ./pantry { Details }
 import ./people { invited }
 
 with scenarios, test_tabs
@@ -22,6 +23,14 @@ test "an admin loads the sample deli, once" {
       "Sold out",
       "7 left",
     ])
+    expect admin.send(Server.sample.load()) fails e and e.message.contains("empty pantry")
+  })
+}
+
+test "the sample deli isn't mixed into a pantry that has anything in it" {
+  play(() => {
+    admin = signed_in("admin")
+    _ = admin.send(Server.pantry.add(Details { name: "Bagel", kind: :roll }, 3))
     expect admin.send(Server.sample.load()) fails e and e.message.contains("empty pantry")
   })
 }
