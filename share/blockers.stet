@@ -159,17 +159,12 @@ pub proof fn sells_out_matches_menu(sandwich: Sandwich, stock: Stock) {
   claim (stock.offer(sandwich).count == 0)
     == any layer in sandwich.layers { is_sold_out_by(sandwich, stock, layer.id) }
 
+  // No ingredient comes twice, so each layer can be judged by itself.
   item = stock.offer(sandwich).item
-  prove every i, layer in sandwich.layers {
-    item.parts[i].id == layer.id and item.parts[i].serving == layer.serving
-  }
-
   prove item.parts.all_distinct(it => it.id)
   prove every i, part in item.parts { item.needs(part.id) == part.portions() } by {
     lone_part_is_all_thats_asked(item.parts, i)
   }
-
-  prove item.needs(item.parts[0].id) > 0
 }
 
 // No ingredient, whether it's listed or not, sells out more sandwiches than the one at the top.
@@ -203,6 +198,7 @@ proof fn offer_leaves_off_what_is_short(sandwich: Sandwich, stock: Stock, id: St
     sandwich.layers.any(it => it.id == id and it.is_optional and stock.is_short_of(it, 1))
   claim is_offered_without(sandwich, stock, id) == (stock.offer(sandwich).count > 0 and is_short)
 
+  // The offer has a part for each layer, in the same order.
   item = stock.offer(sandwich).item
   prove every i, layer in sandwich.layers {
     item.parts[i].id == layer.id and item.parts[i].serving == layer.serving

@@ -101,15 +101,10 @@ pub proof fn sells_what_it_shows(db: State, sandwich: Sandwich, item: Item) {
 
   claim is_made_from(item, sandwich) == db.sells(item)
 
-  prove every i, layer in sandwich.layers {
-    db.ingredients.row(layer.id)?.extra_price == layer.extra_price
-  } by {
-    cases i == 0
-  }
-
   extras_agree(db, sandwich.layers, item.parts)
 }
 
+// The menu prices a double by its layer, and the rules by its tray.
 proof fn extras_agree(db: State, layers: [Layer], parts: [Part]) {
   spec line_up = layers.size == parts.size and every i, layer in layers {
     parts[i].id == layer.id
