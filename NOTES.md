@@ -14,6 +14,7 @@ Portions:
 The menu:
 - The number beside a sandwich is how many can be made from the portions that nobody holds, after what's in your own bag.
 - A sandwich is offered without a filling only if there's too little of it, and staff have marked it optional.
+- Every recipe that staff have listed is on the menu, once.
 - Nobody is given a recipe or a price that they didn't see, and an order never changes once it's placed.
 - No order is taken while staff have paused ordering. Orders that are already in go on as usual.
 
@@ -35,6 +36,7 @@ Who may see and do what:
 - Staff can cancel a ticket after it's started, as for someone who never came. That writes its portions off.
 - A pickup time is up to 12 hours ahead, and its portions are held from the moment it's ordered. "As soon as possible" counts as due in 10 minutes. No order expires by itself.
 - An order has up to 20 lines, of up to 20 sandwiches each. One customer's orders have no overall limit.
+- Orders are numbered in one sequence, and the menu's counts are public. So a customer can tell how many orders there have been and what portions have gone, but not whose they are.
 - Customers pay at the counter. The app shows prices in dollars, with no tax.
 - Doubling a filling costs its extra price for each portion that's added. Leaving one off takes nothing off the price.
 - A recount below what waiting orders hold is refused, until staff have canceled enough of those orders.

@@ -7,23 +7,43 @@ A deli's order page. Its sandwiches draw on shared trays of bread and fillings, 
 Open http://127.0.0.1:8081, sign in with those details, and go to Pantry. There you can add your own ingredients, or load a sample deli. Anyone can join as a customer with a code that's mailed to them, and `stet run` prints that mail. An admin makes people staff under People, and any admin can demote or disable another. That command and `stet test` need Node 22.15 or later.
 
 ## What's proved, and what's tested
+A proof covers the calls that return, and takes Stet's store and sign-in on trust.
+
 **Proved for every change that the server can save** (src/rules.stet):
 - The portions that are held rise and fall by exactly what waiting orders need. So canceling an order before it's started returns just what it held.
 - Starting an order takes exactly those portions out of the trays, and no later step puts any back.
+- Each sandwich in a new order is on the menu, and has the saved recipe with only fillings left off or doubled. It costs the saved price, plus the extra price of each portion that's added.
 - An order only moves forward, and its sandwiches and prices never change. None is taken while ordering is paused.
-- Only staff can change recipes, or what's on hand. A customer can only place orders of their own, and cancel those.
+- Only staff can change recipes, or what's on hand. A customer can only place orders of their own, and cancel those. Each order's name and note are saved with it, as its customer's.
 
-**Proved of the functions that do the counting.** That the right recipes and counts are passed to them, and their answers shown, is only tested.
-- An order's portions count a doubled filling twice, and one that's left off not at all (share/lines.stet).
-- Portions are set aside if all of them are free, and never otherwise (src/holds.stet). Stet's store makes one change at a time, so two people can't both get the last one.
-- A sandwich's count is the most that the free portions will make, and an offer leaves off just the fillings that are both optional and short (share/availability.stet).
-- A filling's "Left off" names exactly the sandwiches that the menu offers without it (share/blockers.stet).
-- Every ingredient that a sandwich is short of is listed exactly once, as blocking or as running low. Blockers go by "Sells out", and then by "Left off". Finding which sandwiches each one sells out, and what else is running low, is only tested (share/blockers.stet).
-- The name and note on an order can be read only for its customer or for staff (src/access.stet). That the rest of an order isn't shown to other customers is only tested.
+**Proved of the menu and of ordering** (src/menu.stet, src/orders.stet):
+- The menu that's sent has just the listed recipes, as they're saved. Its stock of each of their ingredients is the portions that nobody holds.
+- An order is taken whenever ordering is open, its time is within 12 hours, its sandwiches are the menu's and its portions are free. It's saved with the lines that were sent, and holds just what they need.
+- Portions are set aside only if all of them are free (src/holds.stet). Stet's store makes one change at a time, so two people can't both get the last one.
+- Sending a bag again changes nothing, and gives the same number. That the page keeps a bag's id until the bag changes is only tested.
+- A customer can always cancel their own order until it's started.
 
-**Checked on every change:** no ingredient has more held than is on hand, an order's portions are those of its sandwiches, and a recipe has only what's in the pantry.
+**Proved of who sees an order** (src/access.stet). The compiler stops any route from reading orders except through that file, so a function that's added there needs a claim of its own.
+- Each order in a customer's list is their own, with its sandwiches, prices, times and status. That none is missing, and the paging, are only tested.
+- Looking up a bag finds only the caller's own. Canceling someone else's order gets the same refusal as one that doesn't exist.
+- Only staff can read every order. The name and note on one can be read only for its customer or for staff.
 
-**Only tested:** prices, that an order matches the menu when it's placed, that a bag is ordered once, accounts, and every screen. The tests include races, lost replies, crashes, stale screens, and generated days that are compared with a plain count (src/rush.tests).
+**Proved of the functions that do the counting** (share/). That the page passes them the right menu and bag, and shows their answers, is only tested.
+- An order's portions count a doubled filling twice, and one that's left off not at all (lines.stet).
+- A sandwich that's picked or customized has the menu's recipe and price, and the fillings that were asked for (sandwich.stet).
+- What's left after a bag is the stock less just what the bag needs, or else nothing. A sandwich's count is the most that this will make, so if the bag can be made, that many can be added to it (availability.stet).
+- An offer names just the ingredients that are short, leaves off just those that are also optional, and costs the listed price. A line in the bag is called short exactly when it can't be made, though which ingredients that names is only tested (availability.stet).
+- An ingredient's "Sells out" names exactly the sandwiches that are short of it and can't do without it. The menu calls a sandwich sold out exactly when some ingredient sells it out (blockers.stet).
+- A filling's "Left off" names exactly the sandwiches that the menu offers without it (blockers.stet).
+- Every ingredient that a sandwich is short of is listed exactly once, as blocking or as running low. Blockers go by "Sells out", and then by "Left off", and nothing sells out more than the first. What else is running low is only tested (blockers.stet).
+
+**Checked on every change,** and relied on by the proofs above: no ingredient has more held than is on hand, an order's portions are those of its sandwiches, a recipe has only what's in the pantry, and every recipe has one place in the menu's order. That only staff can set someone else's name is checked too.
+
+**Only tested:** the total of a line or an order, the order of the menu and of the tickets, that an order with a bad pickup time is refused, what staff's routes accept and refuse, accounts, and every screen.
+- Generated days, with three customers and staff who change recipes and prices, recount, throw out, cancel and pause, are compared after each step with a plain model of the deli (src/rush.tests).
+- Two steps that are taken at once have to end as that model does with one of them first (src/races.tests).
+- Every route is tried by the wrong people, and no reply to another customer may depend on what's in an order, beyond the portions that it takes (src/access.tests).
+- Other tests have lost replies, crashes and stale screens.
 
 ## Finding your way
 - share/ has the counting, which the page and the server both use.
