@@ -23,7 +23,7 @@ A proof covers the calls that return, and takes Stet's store and sign-in on trus
 - Sending a bag again changes nothing, and gives the same number. That the page keeps a bag's id until the bag changes is only tested.
 - A customer can always cancel their own order until it's started.
 
-**Proved of who sees an order** (src/access.stet). The compiler stops any route from reading orders except through that file, so a function that's added there needs a claim of its own.
+**Proved of who sees an order** (src/access.stet). The table of orders is private to State, so no route can read it except through that file's functions. A method of State that's added later needs a claim of its own.
 - Each order in a customer's list is their own, with its sandwiches, prices, times and status. That none is missing, and the paging, are only tested.
 - Looking up a bag finds only the caller's own. Canceling someone else's order gets the same refusal as one that doesn't exist.
 - Only staff can read every order. The name and note on one can be read only for its customer or for staff.
@@ -39,7 +39,7 @@ A proof covers the calls that return, and takes Stet's store and sign-in on trus
 
 **Checked on every change,** and relied on by the proofs above: no ingredient has more held than is on hand, an order's portions are those of its sandwiches, a recipe has only what's in the pantry, and every recipe has one place in the menu's order. That only staff can set someone else's name is checked too.
 
-**Only tested:** the total of a line or an order, the order of the menu and of the tickets, that an order with a bad pickup time is refused, what staff's routes accept and refuse, accounts, and every screen.
+**Only tested:** the total of a line or an order, the order of the menu and of the tickets, that an order with a bad pickup time is refused, that a ticket's name and note are the ones that were typed, what staff's routes accept and refuse, accounts, and every screen.
 - Generated days, with three customers and staff who change recipes and prices, recount, throw out, cancel and pause, are compared after each step with a plain model of the deli (src/rush.tests).
 - Two steps that are taken at once have to end as that model does with one of them first (src/races.tests).
 - Every route is tried by the wrong people, and no reply to another customer may depend on what's in an order, beyond the portions that it takes (src/access.tests).
