@@ -144,3 +144,14 @@ test "a customer can't see or cancel someone else's order" {
     expect deli.free() == [10, 7, 6, 4, 0]
   })
 }
+
+test "one customer can't fill the server by ordering and canceling over and over" {
+  play(() => {
+    (_, mal, line) = (open_deli(), joined("mal"), menu_line("Ham Deluxe"))
+    for _ in 0..25 { mal.send(Server.orders.cancel(mal.send(ordering([line])))) }
+    kill()
+    start([])
+    expect mal.send(ordering([line])) fails e and e.message.starts_with("You've canceled 25 orders")
+    expect joined("ann").send(ordering([line])) == 26
+  })
+}
