@@ -37,6 +37,21 @@ pub fn State.own_bag_in_change(self, tx: Tx, bag_id: Str) -> Int? {
   @orders.find(it => it.bag, (tx.user_id, bag_id))?.0
 }
 
+// The numbers of the orders that the caller has placed in the last 24 hours, and then canceled.
+pub fn State.own_recent_cancels(self, tx: Tx) -> List<Int> {
+  claim result.all_distinct(number => number)
+  claim every number: Int {
+    result.has(number)
+      == (@row_of(tx.user_id, number) is some(order)
+        and order.status is :canceled
+        and order.staff_reason is none
+        and order.placed_at > tx.now - 24h)
+  }
+
+  canceled = @orders.all_with_key(it => it.canceled_by, tx.user_id).keys()
+  canceled.filter(number => @orders.get(number) is some(order) and order.placed_at > tx.now - 24h)
+}
+
 pub fn State.all_orders(self, staff: Staff) -> read Orders {
   from self
 

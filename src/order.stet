@@ -24,6 +24,14 @@ pub fn Order.has_used(self, ingredient_id: Str) -> Size {
   if @status is :waiting | :canceled { 0 } else { @portions.get(ingredient_id) else 0 }
 }
 
+// Orders are kept for good. Any other order takes portions or the staff's time, so without this
+// limit only these could fill the server.
+pub const max_daily_cancels = 25
+
+pub fn Order.was_canceled_by_customer(self) -> Bool {
+  @status is :canceled and @staff_reason is none
+}
+
 const usual_wait = 10m
 
 pub fn Order.due_at(self) -> Moment { @pickup_at else (@placed_at + usual_wait) }

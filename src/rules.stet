@@ -41,6 +41,12 @@ pub State is saved_state.Stored {
     kept_hours = tx.keeps_rule("no order is taken while ordering is paused", is_open or none_added)
     proved require kept_hours
 
+    kept_room = tx.keeps_rule(
+      "no order is taken from someone who keeps canceling",
+      none_added or before.own_recent_cancels(tx).size < max_daily_cancels,
+    )
+    proved require kept_room
+
     are_as_listed = orders.all_changes(before.orders, (_, was, now) => {
       was is not none or (now is some(order) and order.lines.all(line => before.sells(line.item)))
     })

@@ -14,7 +14,7 @@ import server/store
 import ../share/food { Kind, Name, Price, Remark, Serving }
 import ../share/lines { Item, Part }
 import ../share/status { Status }
-import ./order { Order, Slip }
+import ./order { Order, Slip, max_daily_cancels }
 import ./roles { Role }
 
 // A form shows the message that follows each `where`.
@@ -80,6 +80,7 @@ pub data OrderIndexes {
   customer: store.Index<Text>,
   bag: store.Index<(Text, Text)>,
   due: store.Index<Moment>,
+  canceled_by: store.Index<Text>,
 }
 
 pub OrderIndexes is store.Indexes<Int, Order> {
@@ -87,6 +88,7 @@ pub OrderIndexes is store.Indexes<Int, Order> {
     @customer.add(order.customer_id)
     @bag.add_unique((order.customer_id, order.bag_id))
     if order.status.is_open { @due.add(order.due_at()) }
+    if order.was_canceled_by_customer() { @canceled_by.add(order.customer_id) }
   }
 }
 

@@ -255,3 +255,23 @@ test "only staff can pause ordering, and then no order is taken" {
     order_for_bo(edit deli, 4)
   }) == rule
 }
+
+// Bo orders, after someone has had this many orders canceled.
+fn broken_after_cancels(count: Int, canceled: Order) -> Text? {
+  var before = small_deli()
+  for i in 0..count {
+    _ = before.add_order(Order { ..canceled, bag_id: "{i}", status: :canceled }, slip)
+  }
+
+  broken_by("bo", before: before, deli => order_for_bo(edit deli, 4))
+}
+
+test "no order is taken from someone who keeps canceling" {
+  rule = "no order is taken from someone who keeps canceling"
+  recent = Order { ..order_for("bo"), placed_at: Moment.epoch() - 24h + 1ms }
+  expect broken_after_cancels(25, recent) == rule
+  expect broken_after_cancels(24, recent) is none
+  expect broken_after_cancels(25, Order { ..recent, placed_at: Moment.epoch() - 24h }) is none
+  expect broken_after_cancels(25, Order { ..recent, customer_id: "cy" }) is none
+  expect broken_after_cancels(25, Order { ..recent, staff_reason: "" }) is none
+}
