@@ -16,6 +16,7 @@ The menu:
 - A sandwich is offered without a filling only if there's too little of it, and staff have marked it optional.
 - Every recipe that staff have listed is on the menu, once.
 - Nobody is given a recipe or a price that they didn't see, and an order never changes once it's placed.
+- Nobody can fill the server by ordering and canceling. Someone who has canceled 25 of the orders that they placed in the last 24 hours can't order, though they can still cancel. Those that staff cancel don't count.
 - No order is taken while staff have paused ordering. Orders that are already in go on as usual.
 
 What staff are told, on both Tickets and Pantry:

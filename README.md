@@ -13,12 +13,12 @@ A proof covers the calls that return, and takes Stet's store and sign-in on trus
 - The portions that are held rise and fall by exactly what waiting orders need. So canceling an order before it's started returns just what it held.
 - Starting an order takes exactly those portions out of the trays, and no later step puts any back.
 - Each sandwich in a new order is on the menu, and has the saved recipe with only fillings left off or doubled. It costs the saved price, plus the extra price of each portion that's added.
-- An order only moves forward, and its sandwiches and prices never change. None is taken while ordering is paused.
+- An order only moves forward, and its sandwiches and prices never change. None is taken while ordering is paused, or from someone who has canceled 25 of their last day's orders.
 - Only staff can change recipes, or what's on hand. A customer can only place orders of their own, and cancel those. Each order's name and note are saved with it, as its customer's.
 
 **Proved of the menu and of ordering** (src/menu.stet, src/orders.stet):
 - The menu that's sent has just the listed recipes, as they're saved. Its stock of each of their ingredients is the portions that nobody holds.
-- An order is taken whenever ordering is open, its time is within 12 hours, its sandwiches are the menu's and its portions are free. It's saved with the lines that were sent, and holds just what they need.
+- An order is taken whenever ordering is open, its time is within 12 hours, its sandwiches are the menu's, its portions are free and its customer is under the limit on canceling. It's saved with the lines that were sent, and holds just what they need.
 - Portions are set aside only if all of them are free (src/holds.stet). Stet's store makes one change at a time, so two people can't both get the last one.
 - Sending a bag again changes nothing, and gives the same number. That the page keeps a bag's id until the bag changes is only tested.
 - A customer can always cancel their own order until it's started.

@@ -6,7 +6,7 @@ import ../share/lines { Line, asked_for, max_lines, tally }
 import ../share/sandwich { is_made_from, is_on_menu, is_well_formed }
 import ./holds
 import ./menu
-import ./order { Order, Slip }
+import ./order { Order, Slip, max_daily_cancels }
 import ./state { State }
 import ./ticket { Ticket }
 
@@ -72,6 +72,7 @@ export mutation place(
   // The rules would all be kept if every order were refused, so this says that a fair one isn't.
   claim if (old db).is_open
       and is_in_time(pickup.time, tx.now)
+      and (old db).own_recent_cancels(old tx).size < 25
       and (old db).is_sound()
       and (every line in lines { (old db).sells(line.item) })
       and (every id: Text {
@@ -84,6 +85,12 @@ export mutation place(
 
   if not db.is_open {
     fail calls.invalid("Sorry, we've stopped taking orders for now.")
+  }
+
+  if db.own_recent_cancels(tx).size >= max_daily_cancels {
+    fail calls.invalid(
+      "You've canceled {max_daily_cancels} orders in a day. Please order at the counter for now."
+    )
   }
 
   check_pickup_time(pickup.time, tx.now)

@@ -1,6 +1,6 @@
 import calls { Edit }
 import tasks
-import server/scenarios { anonymous, kill, start }
+import server/scenarios { anonymous, kill, start, wait }
 import ./account { joined }
 import ./main { play }
 import ./races { Lag, race }
@@ -153,5 +153,19 @@ test "one customer can't fill the server by ordering and canceling over and over
     start([])
     expect mal.send(ordering([line])) fails e and e.message.starts_with("You've canceled 25 orders")
     expect joined("ann").send(ordering([line])) == 26
+
+    wait(24h)
+    expect mal.send(ordering([menu_line("Ham and Swiss")])) == 27
+  })
+}
+
+test "a customer can still order all that's left one sandwich at a time, and cancel it all" {
+  play(() => {
+    (deli, ann) = (open_deli(), joined("ann"))
+    for id in [copy deli.roll, copy deli.ham] { deli.staff.send(Server.pantry.add_batch(id, 53)) }
+    line = menu_line("Ham Deluxe", 1, [(deli.avocado, :off)])
+    for number in 1..=60 { expect ann.send(ordering([line])) == number }
+    for number in 1..=60 { ann.send(Server.orders.cancel(number)) }
+    expect deli.free() == [10, 61, 60, 4, 1]
   })
 }

@@ -1,5 +1,6 @@
 // The small deli as NOTES.md describes it, worked out in the plainest way. It calls none of the
 // app's code, and keeps no count of what's held, which it adds up from the orders each time.
+// Its days are too short for anyone to reach the limit on canceling.
 import ../share/status { Status }
 
 // Rye, roll, ham, Swiss and avocado.
