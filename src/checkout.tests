@@ -131,3 +131,17 @@ test "nobody can order while staff have paused ordering, but they can cancel" {
     expect becomes_true(3s, () => tab.is_enabled("Place order"))
   })
 }
+
+test "a note that comes too late for its bag's order isn't dropped without a word" {
+  play(() => {
+    (deli, ann) = (open_deli(), joined("ann"))
+    (tab, slow_tab) = (at_checkout(ann, "Ham and Swiss"), ann.open_tab("/checkout"))
+    slow_tab.type("Note for the kitchen", "Sesame allergy")
+    slow_tab.set_network(:late_request(4s))
+    slow_tab.click("Place order")
+    tab.click("Place order")
+    wait(8s)
+    expect deli.staff.send(Server.kitchen.open_tickets()).map(it => it.note) == [""]
+    expect slow_tab.has_text(css("main"), "This bag is already order #1, with different details.")
+  })
+}
