@@ -101,6 +101,10 @@ pub spec fn State.row_of(self, customer_id: Str, number: Int) -> Order? {
   if @orders.row(number)?.customer_id == customer_id { @orders.row(number) } else { none }
 }
 
+pub spec fn State.is_slip_of(self, customer_id: Str, number: Int, slip: Slip) -> Bool {
+  @slips.row(number) == Private(customer_id, slip)
+}
+
 // It's none just if this customer hasn't ordered that bag, whoever else may have.
 pub spec fn State.is_number_for_bag(self, found: Int?, customer_id: Str, bag_id: Str) -> Bool {
   match found {

@@ -60,12 +60,12 @@ export mutation place(
   claim if is_repeat { succeeds and identical(db, old db) }
   claim if succeeds { db.is_number_for_bag(result, tx.user_id, bag_id) }
 
-  // What's saved is what the customer saw.
+  // Nobody is told that an order is in unless the kitchen has all that they sent.
+  claim if succeeds { is_saved_as(db, tx.user_id, result, lines, pickup) }
+
   claim if succeeds and not is_repeat {
     db.order_rows().differs_only_at((old db).order_rows(), result)
       and db.row_of(tx.user_id, result) is some(order)
-      and order.lines == lines
-      and order.pickup_at == pickup.time
       and every id: Text { order.holds(id) == asked_for(lines, id) }
   }
 
@@ -185,4 +185,17 @@ export mutation cancel(edit db: State, edit tx: Tx, number: Int) {
 spec fn is_in_time(asked: Moment?, now: Moment) -> Bool {
   time = asked else return true
   now <= time <= now + 12h
+}
+
+spec fn is_saved_as(
+  db: State,
+  customer_id: Str,
+  number: Int,
+  lines: [Line],
+  pickup: Pickup,
+) -> Bool {
+  db.row_of(customer_id, number) is some(order)
+    and order.lines == lines
+    and order.pickup_at == pickup.time
+    and db.is_slip_of(customer_id, number, Slip { name: pickup.name, note: pickup.note })
 }

@@ -97,7 +97,8 @@ fn Model.still_sells(self, pick: Pick) -> Bool {
 pub fn Model.answer(edit self, request: Request) -> Bool {
   match request {
     :place(order) => {
-      if @orders.any(it => it.customer == order.customer and it.bag == order.bag) { return true }
+      same_bag = @orders.first_where(it => it.customer == order.customer and it.bag == order.bag)
+      if same_bag is some(earlier) { return earlier.picks == order.picks }
       if not @is_open or not order.picks.all(it => @still_sells(it)) { return false }
       for food in 0..5 {
         if order.takes(food) > @free(food) { return false }
