@@ -7,7 +7,7 @@ None.
 Portions:
 - A waiting order holds exactly the portions it needs. A doubled filling counts twice, and one that's left off doesn't count.
 - No portion is promised twice. Two people can never both get the last one, whichever sandwiches they order.
-- An order is taken whole or not at all, and sending it again doesn't make a second one.
+- An order is taken whole or not at all, and sending it again doesn't make a second one. If it's sent again with another name, time or note, the customer is told, and the first order stands.
 - Canceling an order before it's started returns exactly what it held, even if the recipe has changed since.
 - Starting an order uses up exactly what it held. Nothing comes back after that.
 

@@ -76,6 +76,13 @@ pub fn State.slip_for_staff(self, staff: Staff, number: Int) -> Slip {
   stored.read(private_rows.read_as(stored.owner)) else never
 }
 
+// A slip can be compared without being read, so this only tries a guess at the caller's own.
+pub fn State.is_own_slip(self, tx: Tx, number: Int, slip: Slip) -> Bool {
+  claim result == @is_slip_of(tx.user_id, number, slip)
+
+  @slips.get(number) == Private(tx.user_id, slip)
+}
+
 fn State.stored_slip(self, number: Int) -> Private<Slip> {
   @slips.get(number) else panic("every order is saved with a slip")
 }

@@ -56,8 +56,12 @@ export mutation place(
 ) -> Int {
   spec is_repeat = not (old db).is_number_for_bag(none, (old tx).user_id, bag_id)
 
-  // Sending a bag again changes nothing, and gives the same number.
-  claim if is_repeat { succeeds and identical(db, old db) }
+  // Sending a bag again changes nothing. If it's just as it was, that gives the same number.
+  claim if is_repeat { identical(db, old db) }
+  claim if (old db).own_bag_in_change(old tx, bag_id) is some(number) {
+    succeeds == is_saved_as(old db, tx.user_id, number, lines, pickup)
+  }
+
   claim if succeeds { db.is_number_for_bag(result, tx.user_id, bag_id) }
 
   // Nobody is told that an order is in unless the kitchen has all that they sent.
@@ -70,7 +74,8 @@ export mutation place(
   }
 
   // The rules would all be kept if every order were refused, so this says that a fair one isn't.
-  claim if (old db).is_open
+  claim if not is_repeat
+      and (old db).is_open
       and is_in_time(pickup.time, tx.now)
       and (old db).own_recent_cancels(old tx).size < 25
       and (old db).is_sound()
@@ -81,7 +86,15 @@ export mutation place(
     succeeds
   }
 
-  if db.own_bag_in_change(tx, bag_id) is some(number) { return number }
+  slip = Slip { name: pickup.name, note: pickup.note }
+  if db.own_bag_in_change(tx, bag_id) is some(number) {
+    earlier = db.own_order(tx, number) else never
+    is_same = earlier.lines == lines and earlier.pickup_at == pickup.time
+    if is_same and db.is_own_slip(tx, number, slip) { return number }
+    fail calls.invalid(
+      "This bag is already order #{number}, with different details. Check it under My orders."
+    )
+  }
 
   if not db.is_open {
     fail calls.invalid("Sorry, we've stopped taking orders for now.")
@@ -107,7 +120,7 @@ export mutation place(
     pickup_at: pickup.time,
   }
 
-  db.add_order(order, Slip { name: pickup.name, note: pickup.note })
+  db.add_order(order, slip)
 }
 
 fn check_pickup_time(asked: Moment?, now: Moment) {

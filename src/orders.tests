@@ -57,6 +57,30 @@ test "a bag is ordered once, even if the server crashes or its disk fails" {
   })
 }
 
+test "a bag that's sent again has to be just as it was" {
+  play(() => {
+    (deli, ann) = (open_deli(), joined("ann"))
+    (line, pickup) = (menu_line("Ham and Swiss"), Pickup { name: "Ann", time: Clock.now() + 1h })
+    expect ann.send(Server.orders.place("bag", [line], pickup)) == 1
+    altered = [
+      Server.orders.place("bag", [line, line], pickup),
+      Server.orders.place("bag", [line], Pickup { ..pickup, name: "Annie" }),
+      Server.orders.place("bag", [line], Pickup { ..pickup, time: none }),
+      Server.orders.place("bag", [line], Pickup { ..pickup, note: "Sesame allergy" }),
+    ]
+
+    for call in altered {
+      expect ann.send(call) fails e and e.message.starts_with("This bag is already order #1")
+    }
+
+    wait(2h)
+    kill()
+    start([])
+    expect ann.send(Server.orders.place("bag", [line], pickup)) == 1
+    expect deli.free() == [9, 8, 5, 3, 1]
+  })
+}
+
 test "a customer may leave off any filling, even one that has sold the sandwich out" {
   play(() => {
     (deli, ann) = (open_deli(), joined("ann"))
