@@ -145,3 +145,18 @@ test "a note that comes too late for its bag's order isn't dropped without a wor
     expect slow_tab.has_text(css("main"), "This bag is already order #1, with different details.")
   })
 }
+
+test "the pickup time and the note last through going back for another sandwich" {
+  play(() => {
+    deli = open_deli()
+    tab = at_checkout(joined("ann"), "Ham and Swiss")
+    tab.type("Pickup", "12:15 PM")
+    tab.type("Note for the kitchen", "Sesame allergy")
+    for label in ["Back to the menu", "Add Ham Deluxe", "Check out", "Place order"] {
+      tab.click(label)
+    }
+
+    [ticket] = deli.staff.send(Server.kitchen.open_tickets()) else panic("there's one ticket")
+    expect "{ticket.due_at}".starts_with("2027-03-01T12:15:00") and ticket.note == "Sesame allergy"
+  })
+}
