@@ -6,6 +6,7 @@ import ./main { play }
 import ./small_deli { menu_line, open_deli, ordering }
 import ./kitchen
 import ./orders
+import ./pantry
 
 with scenarios, test_tabs
 
@@ -159,4 +160,47 @@ test "the pickup time and the note last through going back for another sandwich"
     [ticket] = deli.staff.send(Server.kitchen.open_tickets()) else panic("there's one ticket")
     expect "{ticket.due_at}".starts_with("2027-03-01T12:15:00") and ticket.note == "Sesame allergy"
   })
+}
+
+type Detour = add_a_sandwich | change_a_line | look_at_orders | reload | linger | bo_orders
+
+test "whatever comes between, the kitchen gets what was entered, and the next order starts afresh" (
+  detours: [Detour; 3],
+) {
+  set_time_limit(5m)
+  play(() => {
+    (deli, bo) = (open_deli(), joined("bo"))
+    for id in [copy deli.ham, copy deli.avocado] { deli.staff.send(Server.pantry.add_batch(id, 9)) }
+    tab = at_checkout(joined("ann"), "Ham and Swiss")
+    tab.type("Name to call out", "Annie")
+    tab.type("Pickup", "10:00 AM")
+    tab.type("Note for the kitchen", "Sesame allergy")
+    for detour in detours {
+      match detour {
+        :add_a_sandwich => click_all(tab, ["Back to the menu", "Add Ham Deluxe", "Check out"])
+        :change_a_line => click_all(tab, ["Change Ham and Swiss", "Swiss: None", "Update · $8.00"])
+        :look_at_orders => {
+          tab.click("My orders")
+          tab.back()
+        }
+        :reload => tab.reload()
+        :linger => wait(16m)
+        :bo_orders => _ = bo.send(ordering([menu_line("Ham Deluxe")]))
+      }
+    }
+
+    tab.click("Place order")
+    tickets = deli.staff.send(Server.kitchen.open_tickets())
+    [ticket] = tickets.filter(it => it.name != "Pat") else panic("Ann has one ticket")
+    expect ticket.name == "Annie" and ticket.note == "Sesame allergy"
+    expect "{ticket.due_at}".starts_with("2027-03-01T10:00:00")
+
+    click_all(tab, ["Menu", "Add Ham Deluxe", "Check out"])
+    fields = ["Name to call out", "Pickup", "Note for the kitchen"]
+    expect fields.map(label => tab.value(label)) == ["ann", "", ""]
+  })
+}
+
+fn click_all(tab: BrowserTab, labels: [Str]) {
+  for label in labels { tab.click(label) }
 }
