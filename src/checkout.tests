@@ -1,7 +1,7 @@
 // Customers use the page to order their bags.
 import test_tabs { BrowserTab, css, open_tab }
 import server/scenarios { TestClient, becomes_true, wait }
-import ./account { join_by_form, joined }
+import ./account { join_by_form, joined, sign_in_by_form }
 import ./main { play }
 import ./small_deli { menu_line, open_deli, ordering }
 import ./kitchen
@@ -162,6 +162,36 @@ test "the pickup time and the note last through going back for another sandwich"
   })
 }
 
+test "a chosen time is still shown when it's too near to be offered, and refused once it has passed" {
+  play(() => {
+    _ = open_deli()
+    tab = at_checkout(joined("ann"), "Ham and Swiss")
+    tab.type("Pickup", "9:30 AM")
+    tab.click("Back to the menu")
+    tab.hide()
+    wait(1h)
+    tab.show()
+    click_all(tab, ["Check out", "Place order"])
+    expect tab.is_visible("That time has passed. Choose a later one.")
+    tab.type("Pickup", "As soon as possible")
+    tab.click("Place order")
+    expect tab.has_text(css(".receipt"), "as soon as we can")
+  })
+}
+
+test "the next person at a device gets the bag, but not the note" {
+  play(() => {
+    (_, _, _, tab) = (open_deli(), joined("ann"), joined("bo"), open_tab("/sign-in"))
+    sign_in_by_form(tab, "ann", "a-password")
+    click_all(tab, ["Add Ham and Swiss", "Check out"])
+    tab.type("Note for the kitchen", "Sesame allergy")
+    click_all(tab, ["Account", "Sign out", "Sign in"])
+    sign_in_by_form(tab, "bo", "a-password")
+    tab.click("Check out")
+    expect tab.is_enabled("Place order") and not tab.screen().contains("Sesame")
+  })
+}
+
 type Detour = add_a_sandwich | change_a_line | look_at_orders | reload | linger | bo_orders
 
 test "whatever comes between, the kitchen gets what was entered, and the next order starts afresh" (
@@ -189,6 +219,7 @@ test "whatever comes between, the kitchen gets what was entered, and the next or
       }
     }
 
+    expect not tab.screen().contains("You had typed")
     tab.click("Place order")
     tickets = deli.staff.send(Server.kitchen.open_tickets())
     [ticket] = tickets.filter(it => it.name != "Pat") else panic("Ann has one ticket")

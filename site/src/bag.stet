@@ -7,6 +7,7 @@ import storage
 import widgets/toasts
 import ../../share/lines { Line, Quantity, max_lines }
 import ../../src/orders
+import ./pickup_entry
 
 // The server takes each id once, and every change makes a new one.
 data Bag { id: Text = "", lines: List<Line> = [] }
@@ -30,6 +31,7 @@ pub fn change(line: Line, changed: Line) {
 
 // Empties the bag, if it's still the one that was ordered.
 pub fn finish(ordered_id: Str, number: Int) {
+  pickup_entry.clear()
   if @id != ordered_id { return }
   replace_with([])
   toasts.show("Order #{number} is in.", kind: :success)

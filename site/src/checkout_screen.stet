@@ -8,23 +8,18 @@ import ../../src/orders { BagId, Lines, Pickup }
 import ./bag
 import ./bag_panel { BagPanel, PausedNotice, can_be_ordered }
 import ./layout { Field, Shell }
+import ./pickup_entry
 
 view CheckoutScreen() at "/checkout" in Shell {
   live my_name = await Server.account.my_name()
   live today = await Server.menu.today()
 
-  action place(name: Name, time: Int?, note: Remark) {
+  action place(name: Name, time: Text, note: Remark) {
     skip if running
 
     id = BagId.of(bag.id) else return
     lines = Lines.of(bag.lines) else return
-    pickup = Pickup {
-      name,
-      note,
-      time: if time is some(ms) { Moment.checked_from_ms(ms) } else { none },
-    }
-
-    number = await Server.orders.place(id, lines, pickup)
+    number = await Server.orders.place(id, lines, Pickup { name, time: time_of(time), note })
     bag.finish(id, number)
     router.replace("/orders")
   }
@@ -37,13 +32,13 @@ view CheckoutScreen() at "/checkout" in Shell {
     </hgroup>
     if not @today.is_open { <PausedNotice/> }
     <div class="with-bag">
-      <form class="card" on.submit={place(form)}>
-        <Field label="Name to call out" name="name" value={@my_name} required/>
+      <form class="card" data-never-store="" on.submit={place(form)}>
+        <Field label="Name to call out" name="name" value={pickup_entry.current.name else @my_name} on.input={pickup_entry.set_name(value)} required/>
         <PickupTime/>
         <div>
           <label>
             "Note for the kitchen"
-            <textarea name="note" placeholder="Cut in half, an allergy…"></textarea>
+            <textarea name="note" placeholder="Cut in half, an allergy…" value={pickup_entry.current.note} on.input={pickup_entry.set_note(value)}></textarea>
           </label>
         </div>
         <footer>
@@ -61,24 +56,30 @@ view CheckoutScreen() at "/checkout" in Shell {
 // The choices stay as they were when this appeared, so that the chosen one can't vanish. If it has
 // passed, the server says so.
 view PickupTime() {
-  var times = pickup_times(Clock.now())
+  var times = pickup_times(Clock.now(), pickup_entry.current.time)
 
   <div>
     <label>
       "Pickup"
-      <select name="time">
+      <select name="time" value={option_for(pickup_entry.current.time)} on.change={pickup_entry.set_time(time_of(value))}>
         <option value="">"As soon as possible"</option>
         for time in @times key time.ms() {
-          <option value="{time.ms()}">{locale.moment_time(time)}</option>
+          <option value={option_for(time)}>{locale.moment_time(time)}</option>
         }
       </select>
     </label>
   </div>
 }
 
-// Each quarter hour for eight hours, starting at least a quarter of an hour from now.
-fn pickup_times(now: Moment) -> List<Moment> {
+fn option_for(time: Moment?) -> Text { time.map(it => "{it.ms()}") else "" }
+fn time_of(option: Str) -> Moment? { Moment.checked_from_ms(try option.to_int()) }
+
+// Each quarter hour for eight hours, starting at least a quarter of an hour from now. A time that
+// was chosen earlier is still offered, though it's now too near.
+fn pickup_times(now: Moment, chosen: Moment?) -> List<Moment> {
   quarter = 15m
   latest_quarter = now - Duration.from_ms(now.ms().floor_mod(quarter.ms()))
-  List.filled_by(32, i => latest_quarter + quarter * (i + 2))
+  var times = List.filled_by(32, i => latest_quarter + quarter * (i + 2))
+  if chosen is some(time) and not times.any(it => it.ms() == time.ms()) { times.insert(0, time) }
+  times
 }
