@@ -1,6 +1,6 @@
 // Customers use the page to fill a bag, order it, and follow their order.
 import test_tabs { BrowserTab, css, open_tab }
-import server/scenarios { becomes_true, wait }
+import server/scenarios { TestClient, becomes_true, wait }
 import ./account { joined }
 import ./main { play }
 import ./menu { counts_become }
@@ -221,5 +221,33 @@ test "updating a stale line shows the new bread and price, and keeps the choices
     expect tab.is_visible("On Roll")
     tab.click("Update · $9.00")
     expect bag_lines(tab) == ["1 × Ham and Swiss", "No Swiss", "$9.00"] and problems_become(tab, [])
+  })
+}
+
+// Gives a tab that shows a Ham and Swiss in its bag. It was asleep, as a phone's tab can be, while
+// another one emptied the bag and added a Ham Deluxe.
+fn tab_that_slept(customer: TestClient) -> BrowserTab {
+  tab = customer.open_tab("/")
+  tab.click("Add Ham Deluxe")
+  newer_bag = tab.stored(:device, "bag")
+  for label in ["Remove Ham Deluxe", "Add Ham and Swiss"] { tab.click(label) }
+  tab.store(:device, "bag", newer_bag, is_heard: false)
+  tab
+}
+
+table LateStep | presses: List<Text>                        | bag_after: List<Text> {
+  add          | ["Add Green Melt"]                         | ["1 × Ham Deluxe", "1 × Green Melt"]
+  remove       | ["Remove Ham and Swiss"]                   | ["1 × Ham Deluxe"]
+  change       | ["Change Ham and Swiss", "Update · $8.00"] | ["1 × Ham Deluxe", "1 × Ham and Swiss"]
+  order        | ["Check out", "Place order"]               | ["1 × Ham Deluxe"]
+}
+
+test "a tab that missed a change to the bag doesn't undo it" (step: LateStep) {
+  play(() => {
+    _ = open_deli()
+    tab = tab_that_slept(joined("ann"))
+    for label in step.presses { tab.click(label) }
+    tab.visit("/")
+    expect tab.texts(css("#bag strong")) == step.bag_after
   })
 }
