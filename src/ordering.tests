@@ -1,4 +1,5 @@
 // Customers use the page to fill a bag, order it, and follow their order.
+import json
 import test_tabs { BrowserTab, css, open_tab }
 import server/scenarios { TestClient, becomes_true, wait }
 import ./account { joined }
@@ -221,6 +222,17 @@ test "updating a stale line shows the new bread and price, and keeps the choices
     expect tab.is_visible("On Roll")
     tab.click("Update · $9.00")
     expect bag_lines(tab) == ["1 × Ham and Swiss", "No Swiss", "$9.00"] and problems_become(tab, [])
+  })
+}
+
+test "a bag that's full says so, and stays as it was" {
+  play(() => {
+    _ = open_deli()
+    tab = open_tab("/")
+    full = json.fill(`{"id": "full", "lines": ?}`, List.filled(20, menu_line("Green Melt")))
+    tab.store(:device, "bag", full)
+    tab.click("Add Ham Deluxe without Avocado")
+    expect tab.has_text(css("body"), "Your bag is full.") and tab.count(css("#bag strong")) == 20
   })
 }
 

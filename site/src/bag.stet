@@ -19,21 +19,19 @@ pub live id = @saved.value.id
 pub live lines = @saved.value.lines
 pub live sandwich_count = @lines.sum(line => line.quantity)
 
-pub fn add(line: Line) { replace_with(plus(@lines, line)) }
-pub fn remove(line: Line) { replace_with(without(line)) }
+pub fn add(line: Line) { update(all => plus(all, line)) }
+pub fn remove(line: Line) { update(all => minus(all, line)) }
+pub fn change(line: Line, changed: Line) { update(all => with_change(all, line, changed)) }
 
-pub fn change(line: Line, changed: Line) {
-  var new_lines = copy @lines
-  position = new_lines.find(line) else return add(changed)
-  new_lines[position] = changed
-  replace_with(new_lines)
-}
+// The rest of the bag.
+pub fn without(line: Line) -> List<Line> { minus(@lines, line) }
 
-// Empties the bag, if it's still the one that was ordered.
+// Clears the checkout, and empties the bag if it's still the one that was ordered.
 pub fn finish(ordered_id: Str, number: Int) {
   pickup_entry.clear()
+  @saved.read_again()
   if @id != ordered_id { return }
-  replace_with([])
+  update(_ => [])
   toasts.show("Order #{number} is in.", kind: :success)
 }
 
@@ -49,14 +47,24 @@ pub view OrderWatcher() {
   }
 }
 
-// The rest of the bag.
-pub fn without(line: Line) -> List<Line> {
-  var rest = copy @lines
+// This starts from what's stored, since a tab that was asleep may have missed another's changes.
+fn update(new_lines: pure fn([Line]) -> List<Line> fails calls.CallError) {
+  new_id = page.uuid()
+  @saved.change(bag => bag = Bag { id: new_id, lines: new_lines(bag.lines) })
+}
+
+fn minus(earlier: [Line], line: Line) -> List<Line> {
+  var rest: List<Line> = earlier
   if rest.find(line) is some(position) { _ = rest.remove(position) }
   rest
 }
 
-fn replace_with(new_lines: List<Line>) { @saved.set(Bag { id: page.uuid(), lines: new_lines }) }
+fn with_change(earlier: [Line], line: Line, changed: Line) -> List<Line> {
+  position = earlier.find(line) else return plus(earlier, changed)
+  var all: List<Line> = earlier
+  all[position] = changed
+  all
+}
 
 // Adds to a line that has the same item, if that has room.
 fn plus(earlier: [Line], added: Line) -> List<Line> {

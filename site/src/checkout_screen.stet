@@ -33,12 +33,23 @@ view CheckoutScreen() at "/checkout" in Shell {
     if not @today.is_open { <PausedNotice/> }
     <div class="with-bag">
       <form class="card" data-never-store="" on.submit={place(form)}>
-        <Field label="Name to call out" name="name" value={pickup_entry.current.name else @my_name} on.input={pickup_entry.set_name(value)} required/>
+        <Field
+          label="Name to call out"
+          name="name"
+          value={pickup_entry.current.name else @my_name}
+          on.input={pickup_entry.set_name(value)}
+          required
+        />
         <PickupTime/>
         <div>
           <label>
             "Note for the kitchen"
-            <textarea name="note" placeholder="Cut in half, an allergy…" value={pickup_entry.current.note} on.input={pickup_entry.set_note(value)}></textarea>
+            <textarea
+              name="note"
+              placeholder="Cut in half, an allergy…"
+              value={pickup_entry.current.note}
+              on.input={pickup_entry.set_note(value)}
+            ></textarea>
           </label>
         </div>
         <footer>
@@ -61,7 +72,11 @@ view PickupTime() {
   <div>
     <label>
       "Pickup"
-      <select name="time" value={option_for(pickup_entry.current.time)} on.change={pickup_entry.set_time(time_of(value))}>
+      <select
+        name="time"
+        value={option_for(pickup_entry.current.time)}
+        on.change={pickup_entry.set_time(time_of(value))}
+      >
         <option value="">"As soon as possible"</option>
         for time in @times key time.ms() {
           <option value={option_for(time)}>{locale.moment_time(time)}</option>
