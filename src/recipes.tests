@@ -64,6 +64,17 @@ test "staff put the menu in order, and can't delete a recipe that changed unseen
   })
 }
 
+test "a sandwich that's dropped in front of one that has gone stays where it was" {
+  play(() => {
+    staff = open_deli().staff
+    (first, deluxe) = (card_named(staff, "Ham and Swiss"), card_named(staff, "Ham Deluxe"))
+    staff.send(Server.recipes.delete(Seen.of(first)))
+    reply = staff.post_call(Server.recipes.move(deluxe.id, first.id))
+    expect names(staff) == ["Ham Deluxe", "Green Melt"]
+    expect reply.contains("The menu has changed, so nothing was moved.")
+  })
+}
+
 // ## Through the page
 
 fn add_filling(tab: BrowserTab, name: Str) {
