@@ -56,6 +56,10 @@ export mutation set_listed(_: Staff, edit db: State, id: Text, is_listed: Bool) 
 
 // Puts a sandwich just before another on the menu, or else at its end.
 export mutation move(_: Staff, edit db: State, id: Text, before_id: Text?) {
+  claim if succeeds {
+    any i, placed in db.menu_order { placed == id and db.menu_order.get(i + 1) == before_id }
+  }
+
   _ = find(db, id)
   db.menu_order.retain(other => other != id)
   position = db.menu_order.find_where(other => other == before_id) else db.menu_order.size
