@@ -23,6 +23,7 @@ A proof covers the calls that return, and takes Stet's store and sign-in on trus
 - Portions are set aside only if all of them are free (src/holds.stet). Stet's store makes one change at a time, so two people can't both get the last one.
 - Sending a bag again changes nothing. It gives the same number if all of those are the same, and is otherwise refused. That the page keeps a bag's id until the bag changes is only tested.
 - A customer can always cancel their own order until it's started.
+- A sandwich that staff move lands just where they dropped it, or else the move is refused (src/recipes.stet).
 
 **Proved of who sees an order** (src/access.stet). The table of orders is private to State, so no route can read it except through that file's functions. A method of State that's added later needs a claim of its own.
 - Each order in a customer's list is their own, with its sandwiches, prices, times and status. That none is missing, and the paging, are only tested.
@@ -40,7 +41,7 @@ A proof covers the calls that return, and takes Stet's store and sign-in on trus
 
 **Checked on every change,** and relied on by the proofs above: no ingredient has more held than is on hand, an order's portions are those of its sandwiches, a recipe has only what's in the pantry, and every recipe has one place in the menu's order. That only staff can set someone else's name is checked too.
 
-**Only tested:** the total of a line or an order, the order of the menu and of the tickets, that an order with a bad pickup time is refused, that a ticket shows the name and note that were saved, what staff's routes accept and refuse, accounts, and every screen.
+**Only tested:** the total of a line or an order, the order of the tickets and of the rest of the menu, that an order with a bad pickup time is refused, that a ticket shows the name and note that were saved, what staff's routes accept and refuse, accounts, and every screen.
 - Generated days, with three customers and staff who change recipes and prices, recount, throw out, cancel and pause, are compared after each step with a plain model of the deli (src/rush.tests).
 - Two steps that are taken at once have to end as that model does with one of them first (src/races.tests).
 - Every route is tried by the wrong people, and no reply to another customer may depend on what's in an order, beyond the portions that it takes (src/access.tests).

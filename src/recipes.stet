@@ -62,7 +62,12 @@ export mutation move(_: Staff, edit db: State, id: Text, before_id: Text?) {
 
   _ = find(db, id)
   db.menu_order.retain(other => other != id)
-  position = db.menu_order.find_where(other => other == before_id) else db.menu_order.size
+  position = match before_id {
+    some(next) => db.menu_order.find(next)
+      else fail calls.invalid("The menu has changed, so nothing was moved.")
+    none => db.menu_order.size
+  }
+
   db.menu_order.insert(position, id)
 }
 
