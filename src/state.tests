@@ -115,6 +115,11 @@ test "a recipe has a filling, and lists each one once" {
   expect Fillings.of([Filling { id: "ham" }, Filling { id: "ham", portions: 2 }]) is none
 }
 
+test "as many fillings as fit in a request are checked without stalling the server" {
+  many = List.filled_by(130_000, i => Filling { id: "{i}" })
+  expect Fillings.of(many) is not none
+}
+
 fn order_for_bo(edit deli: State, held: Portions) {
   _ = deli.add_order(order_for("bo"), slip)
   set_rye(edit deli, 5, 2)
