@@ -47,7 +47,7 @@ pub IngredientIndexes is store.Indexes<Text, Ingredient> {
 pub data Filling { key id: Text, portions: Serving = 1, is_optional: Bool = false }
 
 pub type Fillings = List<Filling>
-  where it.size > 0 and it.all(one => it.count(other => other.id == one.id) == 1),
+  where it.size > 0 and Set.of(it.map(filling => filling.id)).size == it.size,
     "Add at least one filling, and list each only once."
 
 pub data Recipe {
