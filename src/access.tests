@@ -10,9 +10,11 @@ import ./main { play }
 import ./orders { Pickup }
 import ./pantry { Details }
 import ./people { invited }
+import ./recipes { card_named }
 import ./reset
 import ./sample
 import ./small_deli { menu_line, open_deli, ordering }
+import ./state { Filling, Recipe }
 
 // This fails if a user can see or change what's another's, or use what's only for staff. It finds
 // each export by itself, so only what's meant to be shared is listed here.
@@ -22,6 +24,10 @@ test "each route keeps users apart" with scenarios {
     :shared("/_calls/account/join"),
     :shared("/_calls/reset/*"),
     :shared("/_calls/menu/today"),
+
+    // Each customer's bag ids are their own, so using another's just makes a new order. Refusing it
+    // would tell of theirs, which the last test below rules out.
+    :shared_input("POST /_calls/orders/place", "bag_id"),
   ])
 }
 
@@ -124,6 +130,7 @@ fn set_up_users(name: Str) -> Customer {
   _ = user.send(ordering([menu_line("Ham and Swiss")], pickup))
   work_a_ticket_through(user, clerk, pickup)
   try_every_kind(clerk, name)
+  order_the_works(user, clerk, pickup)
   Customer {
     people: [user],
     staff: [copy admin, copy clerk],  // They may see every user's data.
@@ -155,4 +162,19 @@ fn try_every_kind(clerk: TestClient, name: Str) {
   for kind in Kind.all {
     details = clerk.send(Server.pantry.update(id, Edit.of(details, Details { ..details, kind })))
   }
+}
+
+// An order has to match the menu, and a move has to name two sandwiches, so the test can't make up
+// either one's other arguments.
+fn order_the_works(customer: TestClient, clerk: TestClient, pickup: Pickup) {
+  name: Text = "The Works {pickup.name.size}"
+  ids = Kind.all.filter(kind => kind is :roll or not kind.is_bread).map(kind => {
+    clerk.send(Server.pantry.add(Details { name: "{kind.label} for {name}", kind }, 99))
+  })
+
+  fillings = ids[1..].map(id => Filling { id })
+  id = clerk.send(Server.recipes.add(Recipe { name, price: 20, bread_id: ids[0], fillings }))
+  clerk.send(Server.recipes.move(id, card_named(clerk, "Green Melt").id))
+  line = menu_line(name, 1, [(ids[1], :double)])
+  _ = customer.send(ordering([line], Pickup { ..pickup, time: Clock.now() + 1h }))
 }
