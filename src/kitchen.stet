@@ -25,6 +25,11 @@ export mutation set_open(_: Staff, edit db: State, is_open: Bool) { db.is_open =
 
 // This takes the status to move to, so two cooks who press the same button don't move it twice.
 export mutation advance(staff: Staff, edit db: State, number: Int, status: NextStatus) {
+  claim if succeeds {
+    db.order_rows().differs_only_at((old db).order_rows(), number)
+      and db.order_rows().row(number)?.status == status.as_status
+  }
+
   order = find(db, staff, number)
   if order.status.next() != status { fail calls.invalid(news_of(number, order.status)) }
   if order.status is :waiting { holds.use_up(edit db.ingredients, order.portions) }
@@ -39,6 +44,13 @@ export mutation cancel(
   seen: Seen<Status>,
   reason: Remark,
 ) {
+  claim if succeeds {
+    db.order_rows().differs_only_at((old db).order_rows(), number)
+      and db.order_rows().row(number) is some(saved)
+      and saved.status is :canceled | :written_off
+      and saved.staff_reason == reason
+  }
+
   order = find(db, staff, number)
   seen.check_unchanged(order.status, news_of(number, order.status))
   if not order.status.is_open { fail calls.invalid(news_of(number, order.status)) }

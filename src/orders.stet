@@ -68,7 +68,8 @@ export mutation place(
   claim if succeeds { is_saved_as(db, tx.user_id, result, lines, pickup) }
 
   claim if succeeds and not is_repeat {
-    db.order_rows().differs_only_at((old db).order_rows(), result)
+    is_in_time(pickup.time, tx.now)
+      and db.order_rows().differs_only_at((old db).order_rows(), result)
       and db.row_of(tx.user_id, result) is some(order)
       and every id: Text { order.holds(id) == asked_for(lines, id) }
   }
@@ -183,6 +184,8 @@ export mutation cancel(edit db: State, edit tx: Tx, number: Int) {
     succeeds and db.row_of(tx.user_id, number)?.status == :canceled
   }
 
+  claim db.order_rows().differs_only_at((old db).order_rows(), number)
+
   order = db.own_order(tx, number) else fail calls.not_found(no_such_order)
   if order.status is :canceled | :written_off { return }
   if order.status is not :waiting {
@@ -190,7 +193,7 @@ export mutation cancel(edit db: State, edit tx: Tx, number: Int) {
   }
 
   holds.release(edit db.ingredients, order.portions)
-  db.put_order(number, Order { ..order, status: :canceled })
+  db.put_order(number, Order { ..order, status: :canceled, staff_reason: none })
 }
 
 // ## For the claims

@@ -73,6 +73,24 @@ pub State is saved_state.Stored {
     kept_use =
       tx.keeps_rule("an order's portions leave their trays just when it's started", are_exact)
     proved require kept_use
+
+    // The limit on canceling goes by these, and so does what the customer is told.
+    are_truthful = orders.all_changes(before.orders, (_, was, now) => {
+      order = now else return true
+      if was is none {
+        return order.placed_at == tx.now and order.staff_reason is none
+      }
+
+      if order.status is not (:canceled | :written_off) {
+        return order.staff_reason == was?.staff_reason
+      }
+
+      if order.staff_reason is none { order.customer_id == tx.user_id } else { is_staff }
+    })
+
+    kept_record =
+      tx.keeps_rule("an order says when it was placed, and who canceled it", are_truthful)
+    proved require kept_record
   }
 
   // A new release also tests these on the rows that it starts with.

@@ -240,7 +240,8 @@ test "once an order is started, it can't go back and nor can its portions" {
   var started = small_deli()
   move_order(edit started, :making, 3)
   staff = Role.staff.rank()
-  expect broken_by("sam", staff, started, deli => move_order(edit deli, :written_off, 3)) is none
+  expect broken_by("sam", staff, started, deli => move_with_reason(edit deli, :written_off, 3))
+    is none
   expect broken_by("sam", staff, started, deli => move_order(edit deli, :written_off, 5))
     == "an order's portions leave their trays just when it's started"
   expect broken_by(
@@ -279,4 +280,22 @@ test "no order is taken from someone who keeps canceling" {
   expect broken_after_cancels(25, Order { ..recent, placed_at: Moment.epoch() - 24h }) is none
   expect broken_after_cancels(25, Order { ..recent, customer_id: "cy" }) is none
   expect broken_after_cancels(25, Order { ..recent, staff_reason: "" }) is none
+}
+
+fn move_with_reason(edit deli: State, status: Status, on_hand: Portions) {
+  move_order(edit deli, status, on_hand)
+  _ = deli.orders.update(1, it => it.staff_reason = "")
+}
+
+test "an order says when it was placed, and who canceled it" {
+  rule = "an order says when it was placed, and who canceled it"
+  staff = Role.staff.rank()
+  expect is_allowed("sam", staff, deli => move_with_reason(edit deli, :canceled, 5))
+  expect broken_by("sam", staff, deli => move_order(edit deli, :canceled, 5)) == rule
+  expect broken_by("sam", staff, deli => move_with_reason(edit deli, :making, 3)) == rule
+  expect broken_by("ann", deli => move_with_reason(edit deli, :canceled, 5)) == rule
+  expect broken_by("bo", deli => {
+    order_for_bo(edit deli, 4)
+    _ = deli.orders.update(2, it => it.placed_at = it.placed_at - 24h)
+  }) == rule
 }
