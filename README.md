@@ -36,10 +36,10 @@ A proof covers the calls that return, and takes Stet's store and sign-in on trus
 - An order's portions count a doubled filling twice, and one that's left off not at all (lines.stet).
 - A sandwich that's picked or customized has the menu's recipe and price, and the fillings that were asked for (sandwich.stet).
 - What's left after a bag is the stock less just what the bag needs, or else nothing. A sandwich's count is the most that this will make, so if the bag can be made, that many can be added to it (availability.stet).
-- An offer names just the ingredients that are short, leaves off just those that are also optional, and costs the listed price. A line in the bag is called short exactly when it can't be made, though which ingredients that names is only tested (availability.stet).
+- An offer names just the ingredients that are short, leaves off just those that are also optional, and costs the listed price. A line in the bag is called short exactly when it can't be made, and that names just the ingredients that it's short of (availability.stet).
 - An ingredient's "Sells out" names exactly the sandwiches that are short of it and can't do without it. The menu calls a sandwich sold out exactly when some ingredient sells it out (blockers.stet).
 - A filling's "Left off" names exactly the sandwiches that the menu offers without it (blockers.stet).
-- Every ingredient that a sandwich is short of is listed exactly once, as blocking or as running low. Blockers go by "Sells out", and then by "Left off", and nothing sells out more than the first. What else is running low is only tested (blockers.stet).
+- Every ingredient that a sandwich is short of is listed exactly once, as blocking or as running low. Blockers go by "Sells out", and then by "Left off", and nothing sells out more than the first. Any other ingredient is running low exactly when it would make three or fewer of some sandwich (blockers.stet).
 
 **Checked on every change,** and relied on by the proofs above: no ingredient has more held than is on hand, an order's portions are those of its sandwiches, a recipe has only what's in the pantry, and every recipe has one place in the menu's order. That only staff can set someone else's name is checked too.
 

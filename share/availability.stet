@@ -38,6 +38,15 @@ pub fn Stock.short_for(self, line: Line) -> List<Text> {
     result.is_empty() == every id: Text { asked_for([line], id) <= @free(id) }
   }
 
+  // Nothing is blamed that there's enough of, and nothing that's short goes unnamed.
+  claim if line.item.parts.all_distinct(part => part.id) {
+    every name: Text {
+      result.has(name) == any part in line.item.parts {
+        part.name == name and asked_for([line], part.id) > @free(part.id)
+      }
+    }
+  }
+
   short = line.item.parts.filter(part => @free(part.id) < line.quantity * part.portions())
   short.map(part => part.name)
 }

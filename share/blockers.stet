@@ -104,6 +104,15 @@ pub fn running_low(menu: [Sandwich], stock: Stock) -> List<Layer> {
     }
   }
 
+  // Of the rest, it lists just those that would make three or fewer of some sandwich.
+  claim every id: Text {
+    is_low = any sandwich in menu {
+      any layer in sandwich.layers { layer.id == id and stock.free(id) < 4 * layer.serving }
+    }
+
+    result.any(it => it.id == id) == (is_low and not ranked(menu, stock).any(it => it.id == id))
+  }
+
   blocking = ranked(menu, stock)
   short_layers(menu, stock, few + 1).filter(layer => not blocking.any(it => it.id == layer.id))
 }
@@ -118,7 +127,7 @@ fn short_layers(menu: [Sandwich], stock: Stock, wanted: Size) -> List<Layer> {
   }
 
   claim every layer in result {
-    any sandwich in menu { sandwich.layers.has(layer) }
+    stock.is_short_of(layer, wanted) and any sandwich in menu { sandwich.layers.has(layer) }
   }
 
   short =
