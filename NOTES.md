@@ -33,7 +33,7 @@ Who may see and do what:
 - Bread can't be left off or doubled.
 - A customer may leave off a filling that has run out, even if it isn't optional. The menu calls that sandwich sold out, and never suggests it.
 - A bag holds no portions until it's ordered. It stays on the device, through signing in and out.
-- The name, time and note at the checkout are kept in that tab until the order is in, or until the customer signs out.
+- The name, time and note at the checkout are kept on the device until the order is in, or until the customer signs out.
 - An order only moves forward: waiting, being made, ready, picked up.
 - Staff can cancel a ticket after it's started, as for someone who never came. That writes its portions off.
 - A pickup time is up to 12 hours ahead, and its portions are held from the moment it's ordered. "As soon as possible" counts as due in 10 minutes. No order expires by itself.

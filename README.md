@@ -57,7 +57,7 @@ A proof covers the calls that return, and takes Stet's store and sign-in on trus
 The page uses Stet's look, data_table, sortable, dialog, toasts, menus, combobox, relative_time and icons. It leaves out four parts that might have fit:
 - sortable's board, since starting a ticket can't be undone, which suits a labeled button better than a drag.
 - data_table's grid, since a batch adds to a count and doesn't overwrite a cell.
-- drafts.Autosave at the checkout, since a draft stays on the device for months, and a note may be about someone's health.
+- drafts.Autosave at the checkout, since a draft stays on the device after its owner signs out, and a note may be about someone's health.
 - MultiSelect, since each filling needs a row for its portions and its Optional box. A combobox adds those rows.
 
 ## Putting it online

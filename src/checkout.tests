@@ -140,6 +140,7 @@ test "a note that comes too late for its bag's order isn't dropped without a wor
     slow_tab.type("Note for the kitchen", "Sesame allergy")
     slow_tab.set_network(:late_request(4s))
     slow_tab.click("Place order")
+    tab.type("Note for the kitchen", "")
     tab.click("Place order")
     wait(8s)
     expect deli.staff.send(Server.kitchen.open_tickets()).map(it => it.note) == [""]
@@ -189,6 +190,33 @@ test "the next person at a device gets the bag, but not the note" {
     sign_in_by_form(tab, "bo", "a-password")
     tab.click("Check out")
     expect tab.is_enabled("Place order") and not tab.screen().contains("Sesame")
+  })
+}
+
+test "a note isn't lost with its tab" {
+  play(() => {
+    (_, ann) = (open_deli(), joined("ann"))
+    tab = at_checkout(ann, "Ham and Swiss")
+    tab.type("Note for the kitchen", "Sesame allergy")
+    wait(2s)
+    tab.close()
+    reopened = ann.open_tab("/checkout")
+    expect becomes_true(5s, () => reopened.value("Note for the kitchen") == "Sesame allergy")
+  })
+}
+
+test "someone whose device has no room to store anything can still order" {
+  play(() => {
+    deli = open_deli()
+    tab = joined("ann").open_tab("/")
+    tab.set_storage_full(true)
+    click_all(tab, ["Add Ham and Swiss", "Add Ham Deluxe", "Check out"])
+    tab.type("Note for the kitchen", "Sesame allergy")
+    tab.type("Name to call out", "Annie")
+    click_all(tab, ["Place order", "Menu"])
+    [ticket] = deli.staff.send(Server.kitchen.open_tickets()) else panic("there's one ticket")
+    expect ticket.lines.size == 2 and ticket.name == "Annie" and ticket.note == "Sesame allergy"
+    expect tab.has_text(css("#bag"), "Nothing here yet.")
   })
 }
 

@@ -32,6 +32,7 @@ view CheckoutScreen() at "/checkout" in Shell {
     </hgroup>
     if not @today.is_open { <PausedNotice/> }
     <div class="with-bag">
+      // pickup_entry keeps these fields, so the page needs no copy of its own.
       <form class="card" data-never-store="" on.submit={place(form)}>
         <Field
           label="Name to call out"
@@ -67,7 +68,8 @@ view CheckoutScreen() at "/checkout" in Shell {
 // The choices stay as they were when this appeared, so that the chosen one can't vanish. If it has
 // passed, the server says so.
 view PickupTime() {
-  var times = pickup_times(Clock.now(), pickup_entry.current.time)
+  var opened_at = Clock.now()
+  live times = pickup_times(@opened_at, pickup_entry.current.time)
 
   <div>
     <label>

@@ -1,5 +1,5 @@
 // What someone has entered at the checkout, kept while they go back to the menu. A note may be
-// about their health, so unlike the bag it goes when they sign out or close the tab.
+// about their health, so unlike the bag it's their account's, and goes when they sign out.
 import json { Json }
 import storage
 
@@ -7,7 +7,7 @@ import storage
 pub data Entry { name: Text? = none, time: Moment? = none, note: Text = "" }
 pub Entry is Json
 
-live saved = storage.slot("pickup", Entry {}, area: :session)
+live saved = storage.slot("pickup", Entry {})
 
 pub live current = @saved.value
 
