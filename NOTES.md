@@ -1,7 +1,11 @@
 # Notes
 
 ## Open questions
-None.
+- **Should staff see which account placed an order?** A ticket has only the name that the customer typed. So staff can cancel a prank order for everything that's left, but can't tell whom to disable. The alternative is to show staff the account's email address.
+- **Should old orders be removed, or joining be limited?** Every order is kept for good, with its name and note, and anyone can join. One account can add about 350 KB of canceled orders a day, so some 1,100 accounts could fill a server of 512 MB and stop all ordering. One address may create 600 an hour.
+- **Should every card say what leaving something off would allow?** The brief says "always". A card only says "Leave off Bacon, and we can make 11" once three or fewer are left. Above that, the customer finds it under Customize.
+- **May customers tell how many orders there have been?** Orders are numbered in one sequence, so they can. Numbers that began again each day would hide all but that day's.
+- **What should be left in a bag that's changed while its order is on the way?** All of it stays, including the sandwiches that were ordered, so they could be ordered twice. The alternative is to lock the bag until the answer comes.
 
 ## Rules that must always hold
 Portions:
@@ -16,7 +20,7 @@ The menu:
 - A sandwich is offered without a filling only if there's too little of it, and staff have marked it optional.
 - Every recipe that staff have listed is on the menu, once.
 - Nobody is given a recipe or a price that they didn't see, and an order never changes once it's placed.
-- Nobody can fill the server by ordering and canceling. Someone who has canceled 25 of the orders that they placed in the last 24 hours can't order, though they can still cancel. Those that staff cancel don't count.
+- One account can't order and cancel without end. Someone who has canceled 25 of the orders that they placed in the last 24 hours can't order, though they can still cancel. Those that staff cancel don't count.
 - No order is taken while staff have paused ordering. Orders that are already in go on as usual.
 
 What staff are told, on both Tickets and Pantry:

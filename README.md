@@ -14,7 +14,7 @@ A proof covers the calls that return, and takes Stet's store and sign-in on trus
 - Starting an order takes exactly those portions out of the trays, and no later step puts any back.
 - Each sandwich in a new order is on the menu, and has the saved recipe with only fillings left off or doubled. It costs the saved price, plus the extra price of each portion that's added.
 - An order only moves forward, and its sandwiches and prices never change. None is taken while ordering is paused, or from someone who has canceled 25 of their last day's orders.
-- An order has the time when it was really placed. It says that the deli canceled it only if staff did, and otherwise only its customer can have.
+- An order has the time when it was really placed. It's recorded as canceled by the deli only if staff did that, and by its customer only if they did.
 - Only staff can change recipes, or what's on hand. A customer can only place orders of their own, and cancel those. Each order's name and note are saved with it, as its customer's.
 
 **Proved of the menu and of ordering** (src/menu.stet, src/orders.stet):
@@ -22,9 +22,9 @@ A proof covers the calls that return, and takes Stet's store and sign-in on trus
 - A new order is taken whenever ordering is open, its time is within 12 hours, its sandwiches are the menu's, its portions are free and its customer is under the limit on canceling. It holds just what its sandwiches need. One whose time has passed or is further off is refused.
 - Whenever ordering succeeds, the order is saved with the sandwiches, time, name and note that were sent.
 - Portions are set aside only if all of them are free (src/holds.stet). Stet's store makes one change at a time, so two people can't both get the last one.
-- Sending a bag again changes nothing. It gives the same number if all of those are the same, and is otherwise refused. That the page keeps a bag's id until the bag changes is only tested.
+- Sending a bag again changes nothing. It gives the same number if its sandwiches, time, name and note are the same, and is otherwise refused. That the page keeps a bag's id until the bag changes is only tested.
 - A customer can always cancel their own order until it's started.
-- Canceling an order or moving it along does that to the one that was named, and changes no other (src/kitchen.stet too).
+- Canceling an order changes no other. When staff cancel a ticket or move it along, that happens to just the one that they named (src/kitchen.stet).
 - A sandwich that staff move lands just where they dropped it, or else the move is refused (src/recipes.stet).
 
 **Proved of who sees an order** (src/access.stet). The table of orders is private to State, so no route can read it except through that file's functions. A method of State that's added later needs a claim of its own.
