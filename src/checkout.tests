@@ -10,7 +10,7 @@ import ./pantry
 
 with scenarios, test_tabs
 
-fn at_checkout(customer: TestClient, sandwich: Str) -> BrowserTab {
+pub fn at_checkout(customer: TestClient, sandwich: Str) -> BrowserTab {
   tab = customer.open_tab("/")
   tab.click("Add {sandwich}")
   tab.click("Check out")
@@ -260,6 +260,6 @@ test "whatever comes between, the kitchen gets what was entered, and the next or
   })
 }
 
-fn click_all(tab: BrowserTab, labels: [Str]) {
+pub fn click_all(tab: BrowserTab, labels: [Str]) {
   for label in labels { tab.click(label) }
 }

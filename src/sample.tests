@@ -1,5 +1,5 @@
 import test_tabs
-import server/scenarios
+import server/scenarios { TestClient }
 import ./account { signed_in }
 import ./main { play }
 import ./menu { counts_become }
@@ -7,6 +7,13 @@ import ./pantry { Details }
 import ./people { invited }
 
 with scenarios, test_tabs
+
+// Returns its admin.
+pub fn open_sample_deli() -> TestClient {
+  admin = signed_in("admin")
+  admin.send(Server.sample.load())
+  admin
+}
 
 test "an admin loads the sample deli, once" {
   play(() => {
