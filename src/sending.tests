@@ -1,12 +1,14 @@
 // What happens to the bag between Place order and the answer. These use the sample deli.
+import test_server { every_time }
 import test_tabs { BrowserTab, css }
-import server/scenarios { TestClient, wait }
+import server/scenarios { TestClient, becomes_true, wait }
 import ../share/lines { total }
 import ./account { joined }
 import ./checkout { at_checkout, click_all }
 import ./main { play }
 import ./sample { open_sample_deli }
 import ./kitchen
+import ./pantry
 
 with scenarios, test_tabs
 
@@ -77,5 +79,105 @@ test "an order that's refused leaves the bag as it was, and free to be changed" 
     expect bag_of(tab) == ["1 × Caprese", "$11.00"] and not tab.is_visible(sending)
     tab.click("Remove Caprese")
     expect tab.has_text(css("#bag"), "Nothing here yet.") and on_the_board(staff).is_empty()
+  })
+}
+
+// ## Whatever happens on the way
+
+table Choice    | shown: Str {
+  caprese       | "Caprese"
+  reuben        | "The Reuben"
+  plain_caprese | "Caprese No Basil"
+}
+
+type Meanwhile = add(Choice) | remove(Choice) | reload
+
+// All but the last two go in. A tab that's reloaded or closed hasn't heard so by then.
+type Fate = answered | reloaded | closed | all_tabs_closed | refused | never_sent
+
+test "an order takes just its own sandwiches out of the bag, once, and only if it goes in" (
+  steps: [Meanwhile; 3],
+  fate: Fate,
+) {
+  set_time_limit(5m)
+  play(() => {
+    (staff, ann) = (open_sample_deli(), joined("ann"))
+    staff.send(Server.pantry.add_batch("sample-mozzarella", 10))
+    var tab = ann.open_tab("/"), second = ann.open_tab("/")
+    tab.set_allowed(:dialogs, true)
+
+    // This is the model, which has a count for each Choice.
+    ordered = [2, 1, 0]
+    var counts = [0, 0, 0]
+    for choice in [Choice.caprese, :caprese, :reuben] { take_step(tab, edit counts, :add(choice)) }
+    tab.click("Check out")
+    tab.set_network(:lost_request(every_time))
+    tab.click("Place order")
+    for step in steps { take_step(second, edit counts, step) }
+    expect on_the_board(staff).is_empty() and tab.is_visible(sending)
+
+    if fate is :refused { staff.send(Server.kitchen.set_open(false)) }
+    if fate is :all_tabs_closed { second.close() }
+    if fate is :never_sent { wait(1m) }
+    if fate is :reloaded | :closed | :all_tabs_closed {
+      tab.set_network(:lost_reply(every_time))
+      expect becomes_true(20s, () => not on_the_board(staff).is_empty())
+      if fate is :reloaded { tab.reload() } else { tab.close() }
+    }
+
+    if fate is :closed | :all_tabs_closed { tab = ann.open_tab("/checkout") }
+    if fate is :all_tabs_closed { second = ann.open_tab("/") }
+    tab.set_network(:ok)
+    wait(20s)
+
+    if fate is :refused | :never_sent {
+      expect on_the_board(staff).is_empty()
+    } else {
+      expect on_the_board(staff) == ["#1: 2 Caprese, 1 The Reuben, 36.00"]
+      for i in 0..3 { counts[i] = max(0, counts[i] - ordered[i]) }
+    }
+
+    expect shows(second, counts)
+    expect not tab.is_visible(sending) and tab.count(css("#bag button:disabled")) == 0
+
+    // The order has no claim on one that's added afterward.
+    take_step(second, edit counts, :add(:caprese))
+    tab.visit("/")
+    second.reload()
+    wait(3s)
+    expect shows(tab, counts) and shows(second, counts)
+  })
+}
+
+// This changes the bag from the menu, and changes the model to match.
+fn take_step(tab: BrowserTab, edit counts: [Int; 3], step: Meanwhile) {
+  wait(1s)
+  match step {
+    :add(choice) => {
+      click_all(tab, match choice {
+        :caprese => ["Add Caprese"]
+        :reuben => ["Add The Reuben"]
+        :plain_caprese => ["Customize Caprese", "Basil: None", "Add · $11.00"]
+      })
+
+      counts[Int(choice)] += 1
+    }
+    :remove(choice) => {
+      position = lines_of(tab).find_where(line => line.ends_with(choice.shown)) else return
+      tab.click(css("#bag li:nth-child({position + 1}) button", text: "Remove"))
+      counts[Int(choice)] = 0
+    }
+    :reload => tab.reload()
+  }
+}
+
+fn shows(tab: BrowserTab, counts: [Int]) -> Bool {
+  present = Choice.all.filter(it => counts[Int(it)] > 0)
+  lines_of(tab).sorted() == present.map(it => "{counts[Int(it)]} × {it.shown}").sorted()
+}
+
+fn lines_of(tab: BrowserTab) -> List<Text> {
+  List.filled_by(tab.count(css("#bag li")), position => {
+    tab.texts(css("#bag li:nth-child({position + 1}) :is(strong, .change)")).join(" ")
   })
 }
