@@ -5,7 +5,6 @@
 - **Should old orders be removed, or joining be limited?** Every order is kept for good, with its name and note, and anyone can join. One account can add about 350 KB of canceled orders a day, so some 1,100 accounts could fill a server of 512 MB and stop all ordering. One address may create 600 an hour.
 - **Should every card say what leaving something off would allow?** The brief says "always". A card only says "Leave off Bacon, and we can make 11" once three or fewer are left. Above that, the customer finds it under Customize.
 - **May customers tell how many orders there have been?** Orders are numbered in one sequence, so they can. Numbers that began again each day would hide all but that day's.
-- **What should be left in a bag that's changed while its order is on the way?** All of it stays, including the sandwiches that were ordered, so they could be ordered twice. The alternative is to lock the bag until the answer comes.
 
 ## Rules that must always hold
 Portions:
@@ -14,6 +13,10 @@ Portions:
 - An order is taken whole or not at all, and sending it again doesn't make a second one. If it's sent again with another name, time or note, the customer is told, and the first order stands.
 - Canceling an order before it's started returns exactly what it held, even if the recipe has changed since.
 - Starting an order uses up exactly what it held. Nothing comes back after that.
+
+The bag:
+- An order takes its own sandwiches out of the bag, once, and no others. That's as many of the same sandwich with the same fillings as were ordered, or as many as are still there.
+- That holds however many tabs hear of the order, and if the page is reloaded before it hears. An order that's refused or can't be sent takes nothing out.
 
 The menu:
 - The number beside a sandwich is how many can be made from the portions that nobody holds, after what's in your own bag.
@@ -37,6 +40,8 @@ Who may see and do what:
 - Bread can't be left off or doubled.
 - A customer may leave off a filling that has run out, even if it isn't optional. The menu calls that sandwich sold out, and never suggests it.
 - A bag holds no portions until it's ordered. It stays on the device, through signing in and out.
+- From Place order until the answer comes, that checkout says "Sending your order…", and its Change and Remove can't be pressed. Another tab can still change the bag, and a reload unlocks it.
+- For leaving the bag, a sandwich is still the same one if only its price, its bread, a serving's size or a name has changed.
 - The name, time and note at the checkout are kept on the device until the order is in, or until the customer signs out.
 - An order only moves forward: waiting, being made, ready, picked up.
 - Staff can cancel a ticket after it's started, as for someone who never came. That writes its portions off.

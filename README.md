@@ -41,11 +41,16 @@ A proof covers the calls that return, and takes Stet's store and sign-in on trus
 - A filling's "Left off" names exactly the sandwiches that the menu offers without it (blockers.stet).
 - Every ingredient that a sandwich is short of is listed exactly once, as blocking or as running low. Blockers go by "Sells out", and then by "Left off", and nothing sells out more than the first. Any other ingredient is running low exactly when it would make three or fewer of some sandwich (blockers.stet).
 
+**Proved of taking an order out of the bag** (site/src/bag.stet, taking_out.stet). Which sandwiches count as the same, that the page hears of each order, and the checkout's lock are only tested.
+- The count of each sandwich falls by as many as were ordered, or to none, and no other count changes. What stays keeps its recipe and its price.
+- Taking the same order out again changes no line, and taking one out doesn't stop the page from waiting for another.
+
 **Checked on every change,** and relied on by the proofs above: no ingredient has more held than is on hand, an order's portions are those of its sandwiches, a recipe has only what's in the pantry, and every recipe has one place in the menu's order. That only staff can set someone else's name is checked too.
 
 **Only tested:** the total of a line or an order, the order of the tickets and of the rest of the menu, that a ticket shows the name and note that were saved, what staff's routes accept and refuse, accounts, and every screen.
 - Generated days, with three customers and staff who change recipes and prices, recount, throw out, cancel and pause, are compared after each step with a plain model of the deli (src/rush.tests).
 - Two steps that are taken at once have to end as that model does with one of them first (src/races.tests).
+- While an order is on its way, a second tab makes generated changes to the bag. The order is then answered, refused, lost, or goes in unheard, and both tabs are compared with a plain count (src/sending.tests).
 - Every route is tried by the wrong people, and no reply to another customer may depend on what's in an order, beyond the portions that it takes (src/access.tests).
 - Other tests have lost replies, crashes and stale screens.
 

@@ -87,12 +87,10 @@ test "if the page is reloaded before it hears that its order went in, the bag is
 test "a bag that's changed while its order is on the way isn't taken for that order" {
   play(() => {
     (deli, ann) = (open_deli(), joined("ann"))
-    tab = at_checkout(ann, "Ham and Swiss")
+    (tab, second) = (at_checkout(ann, "Ham and Swiss"), ann.open_tab("/"))
     tab.set_network(:late_request(5s))
-    for label in ["Place order", "Change Ham and Swiss", "Swiss: Double", "Update · $8.75"] {
-      tab.click(label)
-    }
-
+    tab.click("Place order")
+    click_all(second, ["Change Ham and Swiss", "Swiss: Double", "Update · $8.75"])
     tab.set_network(:ok)
     wait(20s)
     expect tab.is_visible("Order #1") and deli.free() == [9, 8, 5, 3, 1]

@@ -1,12 +1,15 @@
 // What happens to the bag between Place order and the answer. These use the sample deli.
+import json
 import test_server { every_time }
-import test_tabs { BrowserTab, css }
+import test_tabs { BrowserTab, css, open_tab }
 import server/scenarios { TestClient, becomes_true, wait }
 import ../share/lines { total }
-import ./account { joined }
+import ./account { joined, sign_in_by_form }
 import ./checkout { at_checkout, click_all }
 import ./main { play }
+import ./orders { Pickup }
 import ./sample { open_sample_deli }
+import ./small_deli { menu_line }
 import ./kitchen
 import ./pantry
 
@@ -82,6 +85,58 @@ test "an order that's refused leaves the bag as it was, and free to be changed" 
   })
 }
 
+test "a reload unlocks the bag, and takes nothing out for an order that never arrived" {
+  play(() => {
+    (staff, tab) = (open_sample_deli(), at_checkout(joined("ann"), "Caprese"))
+    tab.set_allowed(:dialogs, true)
+    tab.set_network(:lost_request(every_time))
+    tab.click("Place order")
+    tab.reload()
+    tab.set_network(:ok)
+    expect tab.is_enabled("Remove Caprese") and not tab.is_visible(sending)
+    wait(1m)
+    expect bag_of(tab) == ["1 × Caprese", "$11.00"] and on_the_board(staff).is_empty()
+
+    tab.click("Place order")
+    tab.click("Menu")
+    expect tab.has_text(css("#bag"), "Nothing here yet.")
+    expect on_the_board(staff) == ["#1: 1 Caprese, 11.00"]
+  })
+}
+
+test "a tab that slept through an order can send it again, but that takes nothing more out" {
+  play(() => {
+    (staff, ann) = (open_sample_deli(), joined("ann"))
+    tab = at_checkout(ann, "Caprese")
+    tab.set_network(:offline)
+
+    // The tab that's awake is in another browser, so that the first doesn't hear what it stores.
+    awake = open_tab("/sign-in", browser: "awake")
+    sign_in_by_form(awake, "ann", "a-password")
+    awake.store(:device, "bag", tab.stored(:device, "bag"))
+    click_all(awake, ["Check out", "Place order", "Menu", "Add Caprese"])
+    tab.store(:device, "bag", awake.stored(:device, "bag"), is_heard: false)
+
+    tab.click("Place order")
+    tab.set_network(:ok)
+    expect becomes_true(20s, () => tab.address() == "/orders")
+    tab.visit("/")
+    expect bag_of(tab) == ["1 × Caprese", "$11.00"]
+    expect on_the_board(staff) == ["#1: 1 Caprese, 11.00"]
+  })
+}
+
+test "a bag that was saved with no record of being sent is emptied if it was ordered" {
+  play(() => {
+    (_, ann) = (open_sample_deli(), joined("ann"))
+    (tab, lines) = (ann.open_tab("/"), [menu_line("Caprese")])
+    tab.store(:device, "bag", json.fill(`{"id": "old", "lines": ?}`, lines[..]))
+    expect bag_of(tab) == ["1 × Caprese", "$11.00"]
+    _ = ann.send(Server.orders.place("old", lines, Pickup { name: "Ann" }))
+    expect becomes_true(3s, () => tab.has_text(css("#bag"), "Nothing here yet."))
+  })
+}
+
 // ## Whatever happens on the way
 
 table Choice    | shown: Str {
@@ -90,16 +145,26 @@ table Choice    | shown: Str {
   plain_caprese | "Caprese No Basil"
 }
 
-type Meanwhile = add(Choice) | remove(Choice) | reload
+type Change = add(Choice) | remove(Choice)
 
 // All but the last two go in. A tab that's reloaded or closed hasn't heard so by then.
 type Fate = answered | reloaded | closed | all_tabs_closed | refused | never_sent
 
 test "an order takes just its own sandwiches out of the bag, once, and only if it goes in" (
-  steps: [Meanwhile; 3],
+  changes: [Change; 3],
   fate: Fate,
 ) {
   set_time_limit(5m)
+  check_bag_after(changes, fate)
+}
+
+// This reload needs Chromium, which is too slow for the test above.
+test "that also holds if the second tab is reloaded while the order is on the way" (fate: Fate) {
+  set_time_limit(5m)
+  check_bag_after([:remove(:reuben), :add(:caprese)], fate, reloads_second: true)
+}
+
+fn check_bag_after(changes: [Change], fate: Fate, reloads_second: Bool = false) {
   play(() => {
     (staff, ann) = (open_sample_deli(), joined("ann"))
     staff.send(Server.pantry.add_batch("sample-mozzarella", 10))
@@ -109,11 +174,15 @@ test "an order takes just its own sandwiches out of the bag, once, and only if i
     // This is the model, which has a count for each Choice.
     ordered = [2, 1, 0]
     var counts = [0, 0, 0]
-    for choice in [Choice.caprese, :caprese, :reuben] { take_step(tab, edit counts, :add(choice)) }
+    for choice in [Choice.caprese, :caprese, :reuben] {
+      make_change(tab, edit counts, :add(choice))
+    }
+
     tab.click("Check out")
     tab.set_network(:lost_request(every_time))
     tab.click("Place order")
-    for step in steps { take_step(second, edit counts, step) }
+    for change in changes { make_change(second, edit counts, change) }
+    if reloads_second { second.reload() }
     expect on_the_board(staff).is_empty() and tab.is_visible(sending)
 
     if fate is :refused { staff.send(Server.kitchen.set_open(false)) }
@@ -141,7 +210,7 @@ test "an order takes just its own sandwiches out of the bag, once, and only if i
     expect not tab.is_visible(sending) and tab.count(css("#bag button:disabled")) == 0
 
     // The order has no claim on one that's added afterward.
-    take_step(second, edit counts, :add(:caprese))
+    make_change(second, edit counts, :add(:caprese))
     tab.visit("/")
     second.reload()
     wait(3s)
@@ -150,9 +219,9 @@ test "an order takes just its own sandwiches out of the bag, once, and only if i
 }
 
 // This changes the bag from the menu, and changes the model to match.
-fn take_step(tab: BrowserTab, edit counts: [Int; 3], step: Meanwhile) {
+fn make_change(tab: BrowserTab, edit counts: [Int; 3], change: Change) {
   wait(1s)
-  match step {
+  match change {
     :add(choice) => {
       click_all(tab, match choice {
         :caprese => ["Add Caprese"]
@@ -167,7 +236,6 @@ fn take_step(tab: BrowserTab, edit counts: [Int; 3], step: Meanwhile) {
       tab.click(css("#bag li:nth-child({position + 1}) button", text: "Remove"))
       counts[Int(choice)] = 0
     }
-    :reload => tab.reload()
   }
 }
 

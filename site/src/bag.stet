@@ -8,9 +8,24 @@ import widgets/toasts
 import ../../share/lines { Line, Quantity, max_lines }
 import ../../src/orders
 import ./pickup_entry
+import ./taking_out { Choice, count_of, left_after }
 
-// The server takes each id once, and every change makes a new one.
-data Bag { id: Text = "", lines: List<Line> = [] }
+// A bag as it was when Place order was pressed.
+pub data Sent { id: Text, lines: List<Line> }
+pub Sent is Json
+
+// The server takes each id once, and every change to the lines makes a new one.
+data Bag {
+  id: Text = "",
+  lines: List<Line> = [],
+
+  // There's one for each press that may yet become an order, since two tabs can send the same bag.
+  unanswered: List<Sent> = [],
+
+  // The orders that have had their sandwiches taken out. A tab that was asleep can send one again.
+  finished_ids: List<Text> = [],
+}
+
 Bag is Json
 
 live saved = storage.slot("bag", Bag {}, area: :device)
@@ -26,36 +41,85 @@ pub fn change(line: Line, changed: Line) { update(all => with_change(all, line, 
 // The rest of the bag.
 pub fn without(line: Line) -> List<Line> { minus(@lines, line) }
 
-// Clears the checkout, and empties the bag if it's still the one that was ordered.
-pub fn finish(ordered_id: Str, number: Int) {
+// These two keep track of an order that's on its way, for any tab that hears of it later.
+pub fn remember(sent: Sent) { @saved.change(bag => bag.unanswered.push(sent)) }
+
+pub fn forget(sent: Sent) {
+  @saved.change(bag => bag.unanswered = minus(bag.unanswered, sent))
+}
+
+// The first tab to hear that an order is in takes it out of the bag, and clears the checkout.
+pub fn finish(ordered: Sent, number: Int) {
+  new_id = page.uuid()
+  is_first = @saved.change(bag => bag.take_out(ordered, new_id))
+  if not is_first { return }
   pickup_entry.clear()
-  @saved.read_again()
-  if @id != ordered_id { return }
-  update(_ => [])
   toasts.show("Order #{number} is in.", kind: :success)
+}
+
+// Returns false if that has already been done.
+fn Bag.take_out(edit self, ordered: Sent, new_id: Str) -> Bool {
+  claim result == not (old @finished_ids).has(ordered.id)
+  claim every other: Text {
+    @finished_ids.has(other) == (other == ordered.id or (old @finished_ids).has(other))
+  }
+
+  claim if not result { @lines == old @lines }
+  claim if result {
+    every choice: Choice {
+      count_of(@lines, choice)
+        == max(0, count_of(old @lines, choice) - count_of(ordered.lines, choice))
+    }
+  }
+
+  claim every sent in old @unanswered { sent.id == ordered.id or @unanswered.has(sent) }
+
+  @unanswered.retain(sent => sent.id != ordered.id)
+  if @finished_ids.has(ordered.id) { return false }
+  @finished_ids.push(ordered.id)
+  rest = left_after(@lines, ordered.lines)
+  if rest != @lines { @set_lines(rest, new_id) }
+  true
+}
+
+fn Bag.set_lines(edit self, take new_lines: List<Line>, new_id: Str) {
+  @id = new_id
+  @lines = new_lines
 }
 
 // The page may have been closed before it heard that an order went in. This finds out, so that the
 // same sandwiches aren't left in the bag to be ordered again.
-pub view OrderWatcher() {
-  live ordered = Server.orders.number_for_bag(@id)
+pub view OrderWatchers() {
+  for _, sent in @saved.value.maybe_ordered() key sent.id { <OrderWatcher sent={sent}/> }
+}
 
-  task empty_if_ordered {
+// Goes by id. It has the bag as it is too, which an older page may have sent without a record.
+fn Bag.maybe_ordered(self) -> Map<Text, Sent> {
+  var all = Map.of(@unanswered, sent => (sent.id, sent))
+  if not @lines.is_empty() { all[@id] = Sent { id: @id, lines: @lines } }
+  all
+}
+
+view OrderWatcher(sent: Sent) {
+  live ordered = Server.orders.number_for_bag(sent.id)
+
+  task finish_if_ordered {
     restart on @ordered
 
-    if @ordered is some(some(number)) { finish(@id, number) }
+    if @ordered is some(some(number)) { finish(sent, number) }
   }
 }
 
 // This starts from what's stored, since a tab that was asleep may have missed another's changes.
 fn update(new_lines: pure fn([Line]) -> List<Line> fails calls.CallError) {
   new_id = page.uuid()
-  @saved.change(bag => bag = Bag { id: new_id, lines: new_lines(bag.lines) })
+  @saved.change(bag => bag.set_lines(new_lines(bag.lines), new_id))
 }
 
-fn minus(earlier: [Line], line: Line) -> List<Line> {
-  var rest: List<Line> = earlier
-  if rest.find(line) is some(position) { _ = rest.remove(position) }
+// Removes only the first that matches.
+fn minus<T: Equal + Copy>(earlier: [T], unwanted: T) -> List<T> {
+  var rest: List<T> = earlier
+  if rest.find(unwanted) is some(position) { _ = rest.remove(position) }
   rest
 }
 

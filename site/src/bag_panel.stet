@@ -11,7 +11,7 @@ import ./line_text { LineText }
 import ./wording { dollars }
 
 // `children` is what to do next, and is only drawn if there's something in the bag.
-pub view BagPanel(today: Menu, children: view()) {
+pub view BagPanel(today: Menu, is_locked: Bool = false, children: view()) {
   <aside id="bag" class="card stack" aria-label="Your bag">
     <h2>"Your bag"</h2>
     if bag.lines.is_empty() {
@@ -20,7 +20,12 @@ pub view BagPanel(today: Menu, children: view()) {
       <ul>
         // Keys go by what's in a line, so that a double click on Remove can't take the next one.
         for i, line in bag.lines key (i, json.encode(line.item)) {
-          <BagLine line={line} today={today} problem={problem_with(today, bag.lines, i)}/>
+          <BagLine
+            line={line}
+            today={today}
+            problem={problem_with(today, bag.lines, i)}
+            is_locked={is_locked}
+          />
         }
       </ul>
       <p class="total"><span>"Total"</span><output>{dollars(total(bag.lines))}</output></p>
@@ -35,7 +40,7 @@ pub view PausedNotice() {
   </p>
 }
 
-view BagLine(line: Line, today: Menu, problem: Text?) {
+view BagLine(line: Line, today: Menu, problem: Text?, is_locked: Bool) {
   var is_changing = false
   live listed = today.sandwiches.first_where(it => it.id == line.item.sandwich_id)
 
@@ -44,11 +49,21 @@ view BagLine(line: Line, today: Menu, problem: Text?) {
     if problem is some(words) { <p class="problem" role="status">{words}</p> }
     <div class="row">
       if @listed is not none {
-        <button class="link" aria-label="Change {line.item.name}" on.click={@is_changing = true}>
+        <button
+          class="link"
+          aria-label="Change {line.item.name}"
+          disabled={is_locked}
+          on.click={@is_changing = true}
+        >
           "Change"
         </button>
       }
-      <button class="link" aria-label="Remove {line.item.name}" on.click={bag.remove(line)}>
+      <button
+        class="link"
+        aria-label="Remove {line.item.name}"
+        disabled={is_locked}
+        on.click={bag.remove(line)}
+      >
         "Remove"
       </button>
     </div>

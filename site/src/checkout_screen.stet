@@ -19,8 +19,15 @@ view CheckoutScreen() at "/checkout" in Shell {
 
     id = BagId.of(bag.id) else return
     lines = Lines.of(bag.lines) else return
-    number = await Server.orders.place(id, lines, Pickup { name, time: time_of(time), note })
-    bag.finish(id, number)
+    (sent, pickup) = (bag.Sent { id, lines }, Pickup { name, time: time_of(time), note })
+    bag.remember(sent)
+    number = await Server.orders.place(id, lines, pickup) catch e {
+      may_have_gone_in = e.kind is :uncertain | :failed
+      if not may_have_gone_in { bag.forget(sent) }
+      fail e
+    }
+
+    bag.finish(sent, number)
     router.replace("/orders")
   }
 
@@ -53,6 +60,7 @@ view CheckoutScreen() at "/checkout" in Shell {
             ></textarea>
           </label>
         </div>
+        if place.running { <p class="alert" role="status">"Sending your order…"</p> }
         <footer>
           <a class="button ghost" href="/">"Back to the menu"</a>
           <button class="primary" disabled={not can_be_ordered(@today, bag.lines)}>
@@ -60,7 +68,7 @@ view CheckoutScreen() at "/checkout" in Shell {
           </button>
         </footer>
       </form>
-      <BagPanel today={@today}/>
+      <BagPanel today={@today} is_locked={place.running}/>
     </div>
   </div>
 }

@@ -45,7 +45,7 @@ pub view Shell(children: view()) in Layout {
       if @viewer is some(viewer) {
         <Navigation is_staff={viewer.is_staff}/>
         <AccountMenu viewer={viewer}/>
-        if not bag.lines.is_empty() { <bag.OrderWatcher/> }
+        <bag.OrderWatchers/>
       } else {
         <a class="button end" href="/sign-in">"Sign in"</a>
       }
