@@ -1,11 +1,15 @@
+import calls { Edit }
 import test_tabs { BrowserTab, css, open_tab }
 import server/scenarios { becomes_true }
 import ../share/lines { Line }
 import ./account { joined }
 import ./main { play }
 import ./recipes { change_recipe }
+import ./sample { open_sample_deli }
 import ./small_deli { menu_line, open_deli, ordering }
+import ./state { Portions }
 import ./orders
+import ./pantry
 
 with scenarios, test_tabs
 
@@ -56,6 +60,41 @@ test "with no bread, a sandwich can't be customized or ordered, and only the bre
     expect tab.texts(css(".outlook")) == ["There isn't enough Roll.", "There isn't enough Avocado."]
     expect not tab.is_visible("Customize Ham Deluxe")
     expect ann.send(ordering([plain_roll])) fails e and e.message.contains("run out of Roll")
+  })
+}
+
+// Each card that suggests leaving something off, as its count, its name and that line.
+fn suggestions_become(tab: BrowserTab, expected: List<Text>) -> Bool {
+  shown = css(".sandwich:not(.sold-out):has(.outlook) :is(.count, h2, .outlook)")
+  becomes_true(3s, () => tab.texts(shown) == expected)
+}
+
+const tuna_melt: List<Text> = ["2 left", "Tuna Melt", "Leave off Pickled onion, and we can make 8."]
+
+test "a card says what leaving something off would allow, however many are left after the bag" {
+  play(() => {
+    _ = open_sample_deli()
+    tab = open_tab("/")
+    club: List<Text> = ["9 left", "Turkey Club", "Leave off Bacon, and we can make 11."]
+    expect suggestions_become(tab, club + tuna_melt)
+
+    tab.click("Add Turkey Club")
+    after_bag: List<Text> = ["8 left", "Turkey Club", "Leave off Bacon, and we can make 10."]
+    expect suggestions_become(tab, after_bag + tuna_melt)
+  })
+}
+
+test "a card names each optional filling that's too short for one more, and no other" {
+  play(() => {
+    staff = open_sample_deli()
+    tab = open_tab("/")
+    _ = staff.send(Server.pantry.recount("sample-tomato", Edit<Portions>.of(20, 10)))
+    one: List<Text> = ["9 left", "Turkey Club", "Leave off Bacon, and we can make 10."]
+    expect suggestions_become(tab, one + tuna_melt)
+
+    _ = staff.send(Server.pantry.recount("sample-tomato", Edit<Portions>.of(10, 9)))
+    both: List<Text> = ["9 left", "Turkey Club", "Leave off Bacon and Tomato, and we can make 11."]
+    expect suggestions_become(tab, both + tuna_melt)
   })
 }
 
