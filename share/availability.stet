@@ -1,6 +1,6 @@
 // What can still be made, and what leaving something off would allow.
-import ./lines { Amount, Item, Line, Tally, asked_for, tally }
-import ./sandwich { Layer, Sandwich, is_made_from }
+import ./lines { Amount, Item, Line, Tally, asked_for, lone_part_is_all_thats_asked, tally }
+import ./sandwich { Layer, Sandwich, is_made_from, is_well_formed }
 
 // With this many sandwiches left or fewer, customers and staff are warned.
 pub const few = 3
@@ -25,6 +25,8 @@ pub fn Stock.how_many(self, item: Item) -> Size {
   claim every part in item.parts { result * item.needs(part.id) <= @free(part.id) }
   claim if item.parts.any(part => item.needs(part.id) > 0) {
     any part in item.parts { (result + 1) * item.needs(part.id) > @free(part.id) }
+  } else {
+    result == 0
   }
 
   used = item.parts.filter(part => item.needs(part.id) > 0)
@@ -85,6 +87,34 @@ pub fn Stock.offer(self, sandwich: Sandwich, wanted: Size = 1) -> Offer {
   }
 }
 
+// What leaving off optional fillings would allow, if that's more than the menu offers.
+pub fn Stock.suggestion(self, sandwich: Sandwich) -> Offer? {
+  spec one_more = @offer(sandwich).count + 1
+
+  // There is one whenever the layers that can't be left off would stretch to one more.
+  claim if is_well_formed(sandwich) {
+    (result is not none) == every layer in sandwich.layers {
+      layer.is_optional or @free(layer.id) >= one_more * layer.serving
+    }
+  }
+
+  // It names the optional fillings that are too short for one more, and leaves off just those.
+  claim if is_well_formed(sandwich) and result is some(better) {
+    better.count >= one_more
+      and is_made_from(better.item, sandwich)
+      and every i, layer in sandwich.layers {
+        is_named = layer.is_optional and @free(layer.id) < one_more * layer.serving
+        better.short.has(layer) == is_named
+          and better.item.parts[i].amount == (if is_named { Amount.off } else { Amount.regular })
+      }
+  }
+
+  count = @offer(sandwich).count
+  stretched = @offer(sandwich, wanted: count + 1)
+  proof only_required_layers_fall_short(self, sandwich, count + 1)
+  if count <= few and stretched.count > count { stretched } else { none }
+}
+
 pub fn Stock.is_short_of(self, layer: Layer, wanted: Size) -> Bool {
   @free(layer.id) < wanted * layer.serving
 }
@@ -96,5 +126,45 @@ pub proof fn offer_fits_beside_bag(stock: Stock, bag: [Line], sandwich: Sandwich
   claim if stock.after(bag) returns left {
     offer = left.offer(sandwich)
     asked_for(bag, id) + offer.count * offer.item.needs(id) <= stock.free(id)
+  }
+}
+
+// "We can make N" is right. If a bag can be made, N can be made beside it, and one more can't.
+pub proof fn suggestion_fits_beside_bag(stock: Stock, bag: [Line], sandwich: Sandwich, id: Str) {
+  require asked_for(bag, id) <= stock.free(id)
+
+  claim if stock.after(bag).suggestion(sandwich) returns some(better) {
+    asked_for(bag, id) + better.count * better.item.needs(id) <= stock.free(id)
+  }
+}
+
+pub proof fn one_more_does_not_fit(stock: Stock, bag: [Line], sandwich: Sandwich) {
+  claim if stock.after(bag).suggestion(sandwich) returns some(better) {
+    any part in better.item.parts {
+      asked_for(bag, part.id) + (better.count + 1) * better.item.needs(part.id)
+        > stock.free(part.id)
+    }
+  }
+}
+
+// An offer has as many as were wanted, unless something that can't be left off is short.
+proof fn only_required_layers_fall_short(stock: Stock, sandwich: Sandwich, wanted: Size) {
+  claim if is_well_formed(sandwich) {
+    (stock.offer(sandwich, wanted: wanted).count >= wanted) == every layer in sandwich.layers {
+      layer.is_optional or stock.free(layer.id) >= wanted * layer.serving
+    }
+  }
+
+  if not is_well_formed(sandwich) { return }
+  item = stock.offer(sandwich, wanted: wanted).item
+  prove item.parts.all_distinct(it => it.id)
+  prove every i, part in item.parts { item.needs(part.id) == part.portions() } by {
+    lone_part_is_all_thats_asked(item.parts, i)
+  }
+
+  prove item.needs(item.parts[0].id) > 0
+  prove every i, part in item.parts {
+    not sandwich.layers[i].is_optional and stock.free(part.id) < wanted * sandwich.layers[i].serving
+      or wanted * item.needs(part.id) <= stock.free(part.id)
   }
 }

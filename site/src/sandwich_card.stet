@@ -30,7 +30,7 @@ pub view SandwichCard(sandwich: Sandwich, stock: Stock) {
           if @offer.short.has(layer) { <del>{layer.name}</del> } else { {layer.name} }
         }
       </p>
-      <Outlook offer={@offer} stretched={@left.offer(sandwich, wanted: @offer.count + 1)}/>
+      <Outlook offer={@offer} suggestion={@left.suggestion(sandwich)}/>
       <div class="buttons">
         if @offer.count > 0 { <AddButton offer={@offer}/> }
         if not @offer.short.any(layer => layer.kind.is_bread) {
@@ -81,14 +81,13 @@ view CountBadge(offer: Offer, is_sold_out: Bool) {
   }
 }
 
-// `stretched` is the offer for one more than can be made now.
-view Outlook(offer: Offer, stretched: Offer) {
+view Outlook(offer: Offer, suggestion: Offer?) {
   if offer.count == 0 {
     <p class="outlook">
       "There isn't enough {names(offer.short.filter(it => not it.is_optional))}."
     </p>
-  } else if offer.count <= few and stretched.count > offer.count {
-    <p class="outlook">"Leave off {names(stretched.short)}, and we can make {stretched.count}."</p>
+  } else if suggestion is some(better) {
+    <p class="outlook">"Leave off {names(better.short)}, and we can make {better.count}."</p>
   }
 }
 
