@@ -3,7 +3,6 @@
 ## Open questions
 - **Should staff see which account placed an order?** A ticket has only the name that the customer typed. So staff can cancel a prank order for everything that's left, but can't tell whom to disable. The alternative is to show staff the account's email address.
 - **Should old orders be removed, or joining be limited?** Every order is kept for good, with its name and note, and anyone can join. One account can add about 350 KB of canceled orders a day, so some 1,100 accounts could fill a server of 512 MB and stop all ordering. One address may create 600 an hour.
-- **Should every card say what leaving something off would allow?** The brief says "always". A card only says "Leave off Bacon, and we can make 11" once three or fewer are left. Above that, the customer finds it under Customize.
 - **May customers tell how many orders there have been?** Orders are numbered in one sequence, so they can. Numbers that began again each day would hide all but that day's.
 
 ## Rules that must always hold
@@ -21,6 +20,7 @@ The bag:
 The menu:
 - The number beside a sandwich is how many can be made from the portions that nobody holds, after what's in your own bag.
 - A sandwich is offered without a filling only if there's too little of it, and staff have marked it optional.
+- A card says "Leave off …, and we can make N." whenever leaving off optional fillings would allow more, however many are left. N can be made that way beside the bag, and one more can't.
 - Every recipe that staff have listed is on the menu, once.
 - Nobody is given a recipe or a price that they didn't see, and an order never changes once it's placed.
 - One account can't order and cancel without end. Someone who has canceled 25 of the orders that they placed in the last 24 hours can't order, though they can still cancel. Those that staff cancel don't count.
@@ -39,6 +39,7 @@ Who may see and do what:
 ## Other rules
 - Bread can't be left off or doubled.
 - A customer may leave off a filling that has run out, even if it isn't optional. The menu calls that sandwich sold out, and never suggests it.
+- A card's suggestion names the optional fillings that are too short for one more. It's drawn quietly above three left.
 - A bag holds no portions until it's ordered. It stays on the device, through signing in and out.
 - From Place order until the answer comes, that checkout says "Sending your order…", and its Change and Remove can't be pressed. Another tab can still change the bag, and a reload unlocks it.
 - For leaving the bag, a sandwich is still the same one if only its price, its bread, a serving's size or a name has changed.

@@ -37,6 +37,7 @@ A proof covers the calls that return, and takes Stet's store and sign-in on trus
 - A sandwich that's picked or customized has the menu's recipe and price, and the fillings that were asked for (sandwich.stet).
 - What's left after a bag is the stock less just what the bag needs, or else nothing. A sandwich's count is the most that this will make, so if the bag can be made, that many can be added to it (availability.stet).
 - An offer names just the ingredients that are short, leaves off just those that are also optional, and costs the listed price. A line in the bag is called short exactly when it can't be made, and that names just the ingredients that it's short of (availability.stet).
+- There's a suggestion to leave something off exactly when the rest of the sandwich would stretch to one more. It names just the optional fillings that are too short for that. If the bag can be made, the suggested number can be made beside it, and one more can't (availability.stet).
 - An ingredient's "Sells out" names exactly the sandwiches that are short of it and can't do without it. The menu calls a sandwich sold out exactly when some ingredient sells it out (blockers.stet).
 - A filling's "Left off" names exactly the sandwiches that the menu offers without it (blockers.stet).
 - Every ingredient that a sandwich is short of is listed exactly once, as blocking or as running low. Blockers go by "Sells out", and then by "Left off", and nothing sells out more than the first. Any other ingredient is running low exactly when it would make three or fewer of some sandwich (blockers.stet).

@@ -112,7 +112,7 @@ pub fn Stock.suggestion(self, sandwich: Sandwich) -> Offer? {
   count = @offer(sandwich).count
   stretched = @offer(sandwich, wanted: count + 1)
   proof only_required_layers_fall_short(self, sandwich, count + 1)
-  if count <= few and stretched.count > count { stretched } else { none }
+  if stretched.count > count { stretched } else { none }
 }
 
 pub fn Stock.is_short_of(self, layer: Layer, wanted: Size) -> Bool {

@@ -98,6 +98,18 @@ test "a card names each optional filling that's too short for one more, and no o
   })
 }
 
+test "a suggestion is drawn quietly until three are left" {
+  play(() => {
+    staff = open_sample_deli()
+    tab = open_tab("/")
+    for (was, onions, quiet_lines) in [(2, 4, 2), (4, 3, 1)] {
+      _ = staff.send(Server.pantry.recount("sample-onion", Edit<Portions>.of(was, onions)))
+      expect becomes_true(3s, () => tab.count(css(".outlook.quiet")) == quiet_lines)
+      expect tab.is_visible("Leave off Pickled onion, and we can make 8.")
+    }
+  })
+}
+
 test "a picture has a slice for each portion of a filling, and none of one that's left off" {
   play(() => {
     _ = open_deli()

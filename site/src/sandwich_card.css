@@ -16,6 +16,7 @@ h2 { margin: 0 }
 .layers { color: var(--muted-foreground); font-size: .85rem }
 del { color: var(--tomato) }
 .outlook { font-size: .85rem; font-weight: 600 }
+.outlook.quiet { color: var(--muted-foreground); font-weight: 400 }
 
 .buttons { display: flex; flex-wrap: wrap; gap: .5rem; margin-top: auto; padding-top: .5rem }
 .buttons button { flex: 1 1 auto; white-space: normal }
