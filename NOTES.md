@@ -1,9 +1,7 @@
 # Notes
 
 ## Open questions
-- **Should staff see which account placed an order?** A ticket has only the name that the customer typed. So staff can cancel a prank order for everything that's left, but can't tell whom to disable. The alternative is to show staff the account's email address.
-- **Should old orders be removed, or joining be limited?** Every order is kept for good, with its name and note, and anyone can join. One account can add about 350 KB of canceled orders a day, so some 1,100 accounts could fill a server of 512 MB and stop all ordering. One address may create 600 an hour.
-- **May customers tell how many orders there have been?** Orders are numbered in one sequence, so they can. Numbers that began again each day would hide all but that day's.
+None.
 
 ## Rules that must always hold
 Portions:
@@ -35,6 +33,7 @@ Who may see and do what:
 - **A customer** orders, sees only their own orders, and can cancel one until it's started.
 - **Staff** can also enter portions, write recipes, pause ordering, see every order, move it along or cancel it, and invite or disable customers.
 - **An admin** can also give out roles, and load the sample deli into an empty one.
+- A ticket's account is the one that really placed it. Only staff are told it, and no customer or visitor can learn anyone else's address.
 
 ## Other rules
 - Bread can't be left off or doubled.
@@ -45,6 +44,10 @@ Who may see and do what:
 - For leaving the bag, a sandwich is still the same one if only its price, its bread, a serving's size or a name has changed.
 - The name, time and note at the checkout are kept on the device until the order is in, or until the customer signs out.
 - An order only moves forward: waiting, being made, ready, picked up.
+- Each ticket on the board and in All tickets says "Account:" and that account's email address, however old the order is, and even if the account is disabled.
+- In All tickets, searching for just an account's whole address, in any letter case, finds its orders. Part of an address doesn't.
+- Disabling an account cancels none of its orders.
+- Orders are kept for good.
 - Staff can cancel a ticket after it's started, as for someone who never came. That writes its portions off.
 - A pickup time is up to 12 hours ahead, and its portions are held from the moment it's ordered. "As soon as possible" counts as due in 10 minutes. No order expires by itself.
 - An order has up to 20 lines, of up to 20 sandwiches each. One customer's orders have no overall limit.
