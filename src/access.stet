@@ -61,6 +61,18 @@ pub fn State.all_orders(self, staff: Staff) -> read Orders {
   @orders
 }
 
+// The email address of the account that placed an order.
+pub fn State.address_for_staff(self, staff: Staff, accounts: members.Members, number: Int) -> Text {
+  claim if succeeds {
+    staff.role >= Role.staff.rank()
+      and @orders.row(number) is some(placed)
+      and accounts.get(placed.customer_id)?.name == result
+  }
+
+  order = @all_orders(staff).get(number) else fail calls.not_found()
+  accounts.get(order.customer_id)?.name else panic("an account that has ordered is never removed")
+}
+
 // These two are the only ways to read a slip, as the claim in main.stet shows.
 pub fn State.slip_for_customer(self, user: User, number: Int) -> Slip {
   claim if succeeds { @slips.row(number)?.owner == user.id }

@@ -97,6 +97,28 @@ test "another customer can't tell what was ordered, for when, or in which bag" w
   })
 }
 
+test "another customer can't tell which account placed an order" with scenarios {
+  set_time_limit(5m)
+  two_worlds.run(play_in_deli, worlds => {
+    (admin, ann, joann, bo) = (signed_in("admin"), joined("ann"), joined("joann"), joined("bo"))
+    placing = Server.orders.place("bag", [menu_line("Ham and Swiss")], Pickup { name: "Annie" })
+    _ = worlds.secretly_either(
+      owner: admin,
+      outsiders: [bo, anonymous()],
+      () => ann.post_call(placing),
+      () => joann.post_call(placing),
+    )
+    expect bo.send(placing) == 2
+    trays = admin.send(Server.pantry.trays())
+    for outsider in [bo, anonymous()] {
+      _ = outsider.post_call(Server.pantry.discard_leftovers(Seen.of(trays)))
+      _ = outsider.post_call(Server.sample.load())
+    }
+
+    use_a_reset_link(bo)
+  })
+}
+
 // two_worlds can't make up a mailed code. This uses a third person's, since it signs them out.
 fn use_a_reset_link(outsider: TestClient) {
   (_, since) = (joined("cy"), checkpoint())

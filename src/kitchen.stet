@@ -1,16 +1,28 @@
 // The tickets that staff work through.
 import calls { Seen }
-import server/backend { Staff }
+import server/backend { Request, Staff }
+import server/saved_state
 import ../share/food { Remark }
 import ../share/status { NextStatus, Status }
 import ./holds
 import ./order { Order }
-import ./state { State }
+import ./state { database, State }
 import ./ticket { Ticket }
 
 // Gives the soonest due first.
 export query open_tickets(staff: Staff, db: State) -> List<Ticket> {
   db.all_orders(staff).all_by(it => it.due).keys().map(number => ticket_for(db, staff, number))
+}
+
+// Gives the account's address for each open ticket up to `newest`, by number. It's apart from
+// open_tickets because a query that reads accounts is only followed every two seconds.
+export query addresses(staff: Staff, request: Request, newest: Int) -> Map<Int, Text> {
+  // The accounts are read second, so that they include everyone who has ordered.
+  (saved, accounts) = (database.state(), database.members())
+  saved_state.read(request, saved, db => {
+    open = db.all_orders(staff).all_by(it => it.due).keys().filter(number => number <= newest)
+    Map.of(open, number => (number, db.address_for_staff(staff, accounts, number)))
+  })
 }
 
 fn ticket_for(db: State, staff: Staff, number: Int) -> Ticket {

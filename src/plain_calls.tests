@@ -87,6 +87,11 @@ pub fn Shop.first_difference(self, model: Model) -> Text? {
     return "the board"
   }
 
+  addresses = Map.of(board, it => (it.number, "{model.orders[it.number - 1].customer.name}@example.com"))
+  if @staff.send(Server.kitchen.addresses(model.orders.size)) != addresses {
+    return "the board's accounts"
+  }
+
   for customer in Customer.all {
     if not @are_tickets_for(@oldest_first(customer), model, it => it.customer == customer) {
       return "{customer.name}'s orders"

@@ -1,0 +1,88 @@
+// Staff see which account placed each order, and nobody else does. These use the sample deli.
+import test_tabs { BrowserTab, css, open_tab }
+import server/scenarios { TestClient, anonymous, becomes_true, wait }
+import ./account { joined }
+import ./checkout { click_all }
+import ./main { play }
+import ./orders { Pickup }
+import ./people { id_of }
+import ./sample { open_sample_deli }
+import ./small_deli { menu_line, ordering }
+import ./kitchen
+
+with scenarios, test_tabs
+
+fn order_as_annie(customer: TestClient) {
+  _ = customer.send(ordering([menu_line("Caprese")], Pickup { name: "Annie" }))
+}
+
+fn tickets_on(board: BrowserTab) -> List<Text> { board.texts(css(".ticket :is(h3, .account)")) }
+
+const ann_ticket: List<Text> = ["#1 Annie", "Account: ann@example.com"]
+const joann_ticket: List<Text> = ["#2 Annie", "Account: joann@example.com"]
+
+test "the board tells two Annies apart, and a new ticket comes with its account" {
+  play(() => {
+    (staff, ann, joann) = (open_sample_deli(), joined("ann"), joined("joann"))
+    order_as_annie(ann)
+    board = staff.open_tab("/tickets")
+    expect tickets_on(board) == ann_ticket
+    order_as_annie(joann)
+    expect becomes_true(3s, () => board.is_visible("#2 Annie"))
+    expect tickets_on(board) == ann_ticket + joann_ticket
+
+    wait(1s)
+    board.click("Start #1")
+    expect tickets_on(board) == joann_ticket + ann_ticket
+  })
+}
+
+test "nothing that's sent to a customer or a visitor has another's address" {
+  play(() => {
+    (staff, ann) = (open_sample_deli(), joined("ann"))
+    order_as_annie(ann)
+    order_as_annie(joined("joann"))
+    for tab in [ann.open_tab("/"), open_tab("/", browser: "visitor")] {
+      for screen in [
+        "/orders", "/checkout", "/account", "/tickets", "/tickets/history", "/people",
+      ] {
+        tab.visit(screen)
+        expect tab.count(css(".account")) == 0
+      }
+
+      expect not tab.received_text().contains("joann")
+    }
+
+    expect ann.send(Server.kitchen.addresses(2)) fails e and e.kind is :forbidden
+    expect anonymous().send(Server.kitchen.addresses(2)) fails e and e.kind is :signed_out
+    expect staff.open_tab("/tickets").received_text().contains("joann@example.com")
+  })
+}
+
+fn capreses_become(menu: BrowserTab, expected: Str) -> Bool {
+  becomes_true(3s, () => menu.texts(css(".sandwich:nth-child(4) .count")) == [expected])
+}
+
+test "a disabled account's ticket still waits, with its address, until staff cancel it" {
+  play(() => {
+    staff = open_sample_deli()
+    order_as_annie(joined("joann"))
+    staff.send(Server.people.set_disabled(id_of(staff, "joann"), true))
+    (board, menu) = (staff.open_tab("/tickets"), open_tab("/", browser: "visitor"))
+    expect board.texts(css(".rail-waiting .account")) == ["Account: joann@example.com"]
+    expect capreses_become(menu, "4 left")
+
+    click_all(board, ["Cancel #1", "Cancel ticket"])
+    expect capreses_become(menu, "5 left")
+  })
+}
+
+test "an account that has ordered can't be removed as if it were only invited" {
+  play(() => {
+    staff = open_sample_deli()
+    order_as_annie(joined("ann"))
+    expect staff.send(Server.people.invite("Ann", "ann@example.com", :customer)) fails _
+    expect staff.send(Server.people.withdraw(id_of(staff, "ann"))) fails _
+    expect tickets_on(staff.open_tab("/tickets")) == ann_ticket
+  })
+}
