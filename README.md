@@ -1,6 +1,6 @@
 # Sandwiches Until We Run Out
 
-A deli's order page. Its sandwiches draw on shared trays of bread and fillings, so the menu shows how many of each can still be made, and what leaving something off would allow. Customers leave off or double fillings, order for pickup, and watch their order move along. Staff enter what they've prepared, write the recipes, work through the tickets, and see which ingredient is blocking the most sandwiches. NOTES.md has the rules.
+A deli's order page. Its sandwiches draw on shared trays of bread and fillings, so the menu shows how many of each can still be made, and what leaving something off would allow. Customers leave off or double fillings, order for pickup, and watch their order move along. Staff enter what they've prepared, write the recipes, work through the tickets, see which account placed each, and see which ingredient is blocking the most sandwiches. NOTES.md has the rules.
 
     ADMIN_EMAIL=you@example.com ADMIN_PASSWORD=a-long-password stet run --watch
 
@@ -31,6 +31,7 @@ A proof covers the calls that return, and takes Stet's store and sign-in on trus
 - Each order in a customer's list is their own, with its sandwiches, prices, times and status. That none is missing, and the paging, are only tested.
 - Looking up a bag finds only the caller's own. Canceling someone else's order gets the same refusal as one that doesn't exist.
 - Only staff can read every order. The name and note on one can be read only for its customer or for staff.
+- Looking up an order's email address works only for staff, and gives that of the account that placed it. That each ticket shows its own, the search by address, and that no other route gives an address to a customer or a visitor are only tested.
 
 **Proved of the functions that do the counting** (share/). That the page passes them the right menu and bag, and shows their answers, is only tested.
 - An order's portions count a doubled filling twice, and one that's left off not at all (lines.stet).
@@ -52,7 +53,7 @@ A proof covers the calls that return, and takes Stet's store and sign-in on trus
 - Generated days, with three customers and staff who change recipes and prices, recount, throw out, cancel and pause, are compared after each step with a plain model of the deli (src/rush.tests).
 - Two steps that are taken at once have to end as that model does with one of them first (src/races.tests).
 - While an order is on its way, a second tab makes generated changes to the bag. The order is then answered, refused, lost, or goes in unheard, and both tabs are compared with a plain count (src/sending.tests).
-- Every route is tried by the wrong people, and no reply to another customer may depend on what's in an order, beyond the portions that it takes (src/access.tests).
+- Every route is tried by the wrong people, and no reply to another customer may depend on who placed an order or what's in it, beyond the portions that it takes (src/access.tests).
 - Other tests have lost replies, crashes and stale screens.
 
 ## Finding your way

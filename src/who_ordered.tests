@@ -1,13 +1,15 @@
 // Staff see which account placed each order, and nobody else does. These use the sample deli.
 import test_tabs { BrowserTab, css, open_tab }
+import extra/data_table { Query }
 import server/scenarios { TestClient, anonymous, becomes_true, wait }
 import ./account { joined }
 import ./checkout { click_all }
 import ./main { play }
 import ./orders { Pickup }
-import ./people { id_of }
+import ./people { id_of, invited }
 import ./sample { open_sample_deli }
 import ./small_deli { menu_line, ordering }
+import ./history
 import ./kitchen
 
 with scenarios, test_tabs
@@ -34,6 +36,55 @@ test "the board tells two Annies apart, and a new ticket comes with its account"
     wait(1s)
     board.click("Start #1")
     expect tickets_on(board) == joann_ticket + ann_ticket
+  })
+}
+
+fn rows_of(history: BrowserTab) -> List<Text> { history.texts(css("tbody :is(strong, .account)")) }
+
+test "All tickets finds an account's orders by its whole address, in any letter case" {
+  play(() => {
+    staff = open_sample_deli()
+    for name in ["ann", "joann"] { order_as_annie(joined(name)) }
+    history = staff.open_tab("/tickets/history")
+    expect rows_of(history) == joann_ticket + ann_ticket
+
+    searches: List<(Text, List<Text>)> = [
+      ("ANN@example.com", ann_ticket),
+      ("Annie", joann_ticket + ann_ticket),
+      ("example.com", []),
+      (" joann@EXAMPLE.com ", joann_ticket),
+      ("ann@example.co", []),
+      ("#1", ann_ticket),
+      ("ánn@example.com", []),
+    ]
+    for (typed, found) in searches {
+      history.type("Name or number", typed)
+      expect becomes_true(3s, () => rows_of(history) == found)
+    }
+  })
+}
+
+fn search(staff: TestClient, typed: Str) -> List<(Int, Text)> {
+  staff.send(Server.history.search(Query { search: typed })).rows.map(it => (it.number, it.address))
+}
+
+test "a search finds an account that's the first admin, invited, disabled, or has capitals" {
+  play(() => {
+    (admin, (bo, bo_id)) = (open_sample_deli(), invited("bo"))
+    for customer in [bo, admin, bo, joined("Cy")] { order_as_annie(customer) }
+    admin.send(Server.people.set_disabled(bo_id, true))
+    expect search(admin, "admin@example.com") == [(2, "admin@example.com")]
+    expect search(admin, "bo@example.com").map(it => it.0) == [3, 1]
+    expect search(admin, "cy@example.com").map(it => it.0) == [4]
+  })
+}
+
+test "giving someone else's address as the name to call out doesn't change the account" {
+  play(() => {
+    staff = open_sample_deli()
+    order_as_annie(joined("ann"))
+    _ = joined("bo").send(ordering([menu_line("Caprese")], Pickup { name: "ann@example.com" }))
+    expect search(staff, "ann@example.com") == [(2, "bo@example.com"), (1, "ann@example.com")]
   })
 }
 
@@ -74,6 +125,8 @@ test "a disabled account's ticket still waits, with its address, until staff can
 
     click_all(board, ["Cancel #1", "Cancel ticket"])
     expect capreses_become(menu, "5 left")
+    board.click("All tickets")
+    expect rows_of(board) == ["#1 Annie", "Account: joann@example.com"]
   })
 }
 

@@ -32,13 +32,19 @@ view HistoryScreen(
 
   <title>"All tickets"</title>
   <header>
-    <h1>"All tickets"</h1>
+    <hgroup>
+      <h1>"All tickets"</h1>
+      <p>"To find an account's orders, search for its whole email address."</p>
+    </hgroup>
     <data_table.Search table={@table} label="Name or number"/>
   </header>
   <data_table.Table table={@table} label="All tickets" empty="Nobody has ordered yet.">
     view cell(entry, field) {
       match field {
-        "name" => <strong>"#{entry.number} {entry.name}"</strong>
+        "name" => {
+          <strong>"#{entry.number} {entry.name}"</strong>
+          <small class="account muted">"Account: {entry.address}"</small>
+        }
         "placed_at" => "{locale.date_time(entry.placed_at)}"
         "status" => <span class="badge">{entry.status}</span>
         "total" => <output>{dollars(entry.total)}</output>

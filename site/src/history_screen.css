@@ -1,0 +1,1 @@
+.account { display: block; min-width: 12rem; white-space: normal; overflow-wrap: anywhere }
