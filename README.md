@@ -31,7 +31,7 @@ A proof covers the calls that return, and takes Stet's store and sign-in on trus
 - Each order in a customer's list is their own, with its sandwiches, prices, times and status. That none is missing, and the paging, are only tested.
 - Looking up a bag finds only the caller's own. Canceling someone else's order gets the same refusal as one that doesn't exist.
 - Only staff can read every order. The name and note on one can be read only for its customer or for staff.
-- Looking up an order's email address works only for staff, and gives that of the account that placed it. That each ticket shows its own, the search by address, and that no other route gives an address to a customer or a visitor are only tested.
+- Looking up an order's email address works only for staff, and a customer's list has none. Each ticket that's built for the board or All tickets has that of the account that placed it (kitchen.stet, history.stet). The search by address is only tested, and so is that no other route gives a customer or a visitor someone's address.
 
 **Proved of the functions that do the counting** (share/). That the page passes them the right menu and bag, and shows their answers, is only tested.
 - An order's portions count a doubled filling twice, and one that's left off not at all (lines.stet).

@@ -63,11 +63,7 @@ pub fn State.all_orders(self, staff: Staff) -> read Orders {
 
 // The email address of the account that placed an order.
 pub fn State.address_for_staff(self, staff: Staff, accounts: members.Members, number: Int) -> Text {
-  claim if succeeds {
-    staff.role >= Role.staff.rank()
-      and @orders.row(number) is some(placed)
-      and accounts.get(placed.customer_id)?.name == result
-  }
+  claim if succeeds { staff.role >= Role.staff.rank() and @address_of(accounts, number) == result }
 
   order = @all_orders(staff).get(number) else fail calls.not_found()
   accounts.get(order.customer_id)?.name else panic("an account that has ordered is never removed")
@@ -118,6 +114,11 @@ pub spec fn State.order_rows(self) -> Orders { @orders }
 
 pub spec fn State.row_of(self, customer_id: Str, number: Int) -> Order? {
   if @orders.row(number)?.customer_id == customer_id { @orders.row(number) } else { none }
+}
+
+pub spec fn State.address_of(self, accounts: members.Members, number: Int) -> Text? {
+  order = try @orders.row(number)
+  accounts.get(order.customer_id)?.name
 }
 
 pub spec fn State.is_slip_of(self, customer_id: Str, number: Int, slip: Slip) -> Bool {

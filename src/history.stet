@@ -53,6 +53,10 @@ fn search_in(db: State, accounts: Members, staff: Staff, query: Query) -> Server
 }
 
 fn entry(db: State, accounts: Members, staff: Staff, number: Int) -> Entry {
+  claim if succeeds {
+    result.number == number and db.address_of(accounts, number) == result.address
+  }
+
   order = db.all_orders(staff).get(number) else panic("the number came from this table")
   Entry {
     number,

@@ -1,6 +1,7 @@
 // The tickets that staff work through.
 import calls { Seen }
 import server/backend { Request, Staff }
+import server/members { Members }
 import server/saved_state
 import ../share/food { Remark }
 import ../share/status { NextStatus, Status }
@@ -10,23 +11,24 @@ import ./state { database, State }
 import ./ticket { Ticket }
 
 // Gives the soonest due first.
-export query open_tickets(staff: Staff, db: State) -> List<Ticket> {
-  db.all_orders(staff).all_by(it => it.due).keys().map(number => ticket_for(db, staff, number))
-}
-
-// Gives the account's address for each open ticket up to `newest`, by number. It's apart from
-// open_tickets because a query that reads accounts is only followed every two seconds.
-export query addresses(staff: Staff, request: Request, newest: Int) -> Map<Int, Text> {
+export query open_tickets(staff: Staff, request: Request) -> List<Ticket> {
   // The accounts are read second, so that they include everyone who has ordered.
   (saved, accounts) = (database.state(), database.members())
   saved_state.read(request, saved, db => {
-    open = db.all_orders(staff).all_by(it => it.due).keys().filter(number => number <= newest)
-    Map.of(open, number => (number, db.address_for_staff(staff, accounts, number)))
+    numbers = db.all_orders(staff).all_by(it => it.due).keys()
+    numbers.map(number => ticket_for(db, accounts, staff, number))
   })
 }
 
-fn ticket_for(db: State, staff: Staff, number: Int) -> Ticket {
-  ticket.of(number, find(db, staff, number), db.slip_for_staff(staff, number))
+fn ticket_for(db: State, accounts: Members, staff: Staff, number: Int) -> Ticket {
+  claim if succeeds {
+    result.number == number and result.address == db.address_of(accounts, number)
+  }
+
+  Ticket {
+    ..ticket.of(number, find(db, staff, number), db.slip_for_staff(staff, number)),
+    address: db.address_for_staff(staff, accounts, number),
+  }
 }
 
 fn find(db: State, staff: Staff, number: Int) -> Order {

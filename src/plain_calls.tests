@@ -87,9 +87,9 @@ pub fn Shop.first_difference(self, model: Model) -> Text? {
     return "the board"
   }
 
-  addresses = Map.of(board, it => (it.number, "{model.orders[it.number - 1].customer.name}@example.com"))
-  if @staff.send(Server.kitchen.addresses(model.orders.size)) != addresses {
-    return "the board's accounts"
+  for ticket in board {
+    customer = model.orders[ticket.number - 1].customer
+    if ticket.address != "{customer.name}@example.com" { return "a ticket's account" }
   }
 
   for customer in Customer.all {

@@ -13,6 +13,7 @@ pub data Ticket {
   due_at: Moment,
   status: Status,
   staff_reason: Text?,
+  address: Text? = none,  // of the account that placed it, which only staff are sent
 }
 
 pub fn of(number: Int, order: Order, slip: Slip) -> Ticket {
@@ -30,7 +31,7 @@ pub fn of(number: Int, order: Order, slip: Slip) -> Ticket {
   }
 }
 
-// Apart from its number and what's on the slip, all that it shows comes from this order.
+// Apart from its number, its address and what's on the slip, all that it shows comes from this order.
 pub spec fn Ticket.is_of(self, order: Order) -> Bool {
   @lines == order.lines
     and (@placed_at, @pickup_at, @due_at) == (order.placed_at, order.pickup_at, order.due_at())

@@ -104,8 +104,8 @@ test "nothing that's sent to a customer or a visitor has another's address" {
       expect not tab.received_text().contains("joann")
     }
 
-    expect ann.send(Server.kitchen.addresses(2)) fails e and e.kind is :forbidden
-    expect anonymous().send(Server.kitchen.addresses(2)) fails e and e.kind is :signed_out
+    expect ann.send(Server.kitchen.open_tickets()) fails e and e.kind is :forbidden
+    expect anonymous().send(Server.kitchen.open_tickets()) fails e and e.kind is :signed_out
     expect staff.open_tab("/tickets").received_text().contains("joann@example.com")
   })
 }

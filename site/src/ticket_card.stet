@@ -17,8 +17,7 @@ table verb_for(next: NextStatus) -> Str {
   :picked_up => "Picked up"
 }
 
-// `address` is that of the account that placed it, or none until that has come.
-pub view TicketCard(ticket: Ticket, address: Text?, now: Moment) {
+pub view TicketCard(ticket: Ticket, now: Moment) {
   var is_canceling = false
 
   <article class="ticket">
@@ -26,7 +25,7 @@ pub view TicketCard(ticket: Ticket, address: Text?, now: Moment) {
       <h3>"#{ticket.number} {ticket.name}"</h3>
       <output>{dollars(total(ticket.lines))}</output>
     </div>
-    <p class="account">"Account: {address else "…"}"</p>
+    if ticket.address is some(address) { <p class="account">"Account: {address}"</p> }
     <p class="when">
       if ticket.pickup_at is some(time) {
         <span class="badge primary">"For {locale.moment_time(time)}"</span>

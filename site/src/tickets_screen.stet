@@ -1,5 +1,4 @@
 // The kitchen's rail of tickets, with a column for each stage.
-import calls
 import ../../share/status { Status }
 import ../../src/kitchen
 import ../../src/menu
@@ -12,10 +11,6 @@ view TicketsScreen() at "/tickets" in Shell {
   live tickets = await Server.kitchen.open_tickets()
   live today = await Server.menu.today()
   live waiting = @tickets.count(ticket => ticket.status is :waiting)
-
-  // A new ticket has the highest number yet, so its address is asked for at once.
-  live latest_addresses = Server.kitchen.addresses(@tickets.map(it => it.number).max() else 0)
-  live addresses = calls.keep_previous(@latest_addresses)
   var now = Clock.now()
 
   task keep_time {
@@ -37,7 +32,7 @@ view TicketsScreen() at "/tickets" in Shell {
   <div class="with-blockers">
     <div class="rails">
       for stage in Status.all if stage.is_open {
-        <Rail stage={stage} tickets={@tickets.filter(ticket => ticket.status == stage)} addresses={@addresses.value else Map()} now={@now}/>
+        <Rail stage={stage} tickets={@tickets.filter(ticket => ticket.status == stage)} now={@now}/>
       }
     </div>
     <BlockersPanel today={@today}/>
@@ -61,10 +56,10 @@ view OpenSwitch(is_open: Bool) {
   </div>
 }
 
-view Rail(stage: Status, tickets: List<Ticket>, addresses: Map<Int, Text>, now: Moment) {
+view Rail(stage: Status, tickets: List<Ticket>, now: Moment) {
   <section class="rail rail-{stage.name}" aria-label={stage.label}>
     <h2>{stage.label} " " <span class="badge">"{tickets.size}"</span></h2>
-    for ticket in tickets { <TicketCard ticket={ticket} address={addresses.get(ticket.number)} now={now}/> }
+    for ticket in tickets { <TicketCard ticket={ticket} now={now}/> }
     if tickets.is_empty() {
       <p class="muted">"Nothing is {stage.label.lower_ascii()}."</p>
     }
