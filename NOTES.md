@@ -47,7 +47,6 @@ Who may see and do what:
 - Each ticket on the board and in All tickets says "Account:" and that account's email address, however old the order is, and even if the account is disabled.
 - In All tickets, searching for just an account's whole address, in any letter case, finds its orders. Part of an address doesn't.
 - Disabling an account cancels none of its orders.
-- Orders are kept for good.
 - Staff can cancel a ticket after it's started, as for someone who never came. That writes its portions off.
 - A pickup time is up to 12 hours ahead, and its portions are held from the moment it's ordered. "As soon as possible" counts as due in 10 minutes. No order expires by itself.
 - An order has up to 20 lines, of up to 20 sandwiches each. One customer's orders have no overall limit.

@@ -76,3 +76,9 @@ For a hosting service, run `stet release --verify --target x86_64-linux-gnu` and
 - DATA is the folder that it saves in, which has to be on a disk that lasts. After the first start, set DATA_THERE=1, so that it won't start empty if that disk is missing. Back it up with `out/backup --from FOLDER --to NEW_FOLDER`, and never with cp.
 - ADMIN_EMAIL and ADMIN_PASSWORD add an admin. Use an address that's yours, since its mail can reset the password. If no admin can sign in, a new address adds another.
 - SMTP is the mail relay's HOST:PORT, and SMTP_LOGIN is user:password@HOST if it needs a login. MAIL_FROM is the sender's address, and SITE_URL is where a mail's links lead.
+
+**Orders are kept for good, in memory.** A server with 512 MB holds about 120,000 ordinary orders, measured with two different sandwiches and a short note in each. That's three years at 100 a day. Once it's full, it refuses new orders until it's given more memory. It uses the container's limit, or else the whole machine's, unless you set one, as in STET_MEMORY=1G.
+
+**Anyone may join, and many accounts together could fill it much sooner.** One account can add about 350 KB of canceled orders a day, so some 1,100 could fill 512 MB in a day. Each ticket shows its account, which staff can disable under People.
+
+**To make joining by invitation only,** set `anyone_may_join` to false in share/joining.stet, and release again. Staff then invite each customer under People. Those who have already joined keep their accounts.
