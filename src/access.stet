@@ -63,7 +63,9 @@ pub fn State.all_orders(self, staff: Staff) -> read Orders {
 
 // The email address of the account that placed an order.
 pub fn State.address_for_staff(self, staff: Staff, accounts: members.Members, number: Int) -> Text {
-  claim if succeeds { staff.role >= Role.staff.rank() and @address_of(accounts, number) == result }
+  claim if succeeds {
+    staff.role >= Role.staff.rank() and @address_of(accounts, number) == result
+  }
 
   order = @all_orders(staff).get(number) else fail calls.not_found()
   accounts.get(order.customer_id)?.name else panic("an account that has ordered is never removed")

@@ -27,7 +27,9 @@ const longest_notice = 12h
 export query mine(user: User, db: State, before: Text?) -> OrderPage {
   claim if succeeds {
     every shown in result.tickets {
-      db.row_of(user.id, shown.number) is some(order) and shown.is_of(order) and shown.address is none
+      db.row_of(user.id, shown.number) is some(order)
+        and shown.is_of(order)
+        and shown.address is none
     }
   }
 

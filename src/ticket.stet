@@ -31,7 +31,8 @@ pub fn of(number: Int, order: Order, slip: Slip) -> Ticket {
   }
 }
 
-// Apart from its number, its address and what's on the slip, all that it shows comes from this order.
+// Apart from its number, its address and what's on the slip, all that it shows comes from this
+// order.
 pub spec fn Ticket.is_of(self, order: Order) -> Bool {
   @lines == order.lines
     and (@placed_at, @pickup_at, @due_at) == (order.placed_at, order.pickup_at, order.due_at())

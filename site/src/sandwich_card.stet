@@ -87,7 +87,9 @@ view Outlook(offer: Offer, suggestion: Offer?) {
       "There isn't enough {names(offer.short.filter(it => not it.is_optional))}."
     </p>
   } else if suggestion is some(better) {
-    <p class="outlook" class.quiet={offer.count > few}>"Leave off {names(better.short)}, and we can make {better.count}."</p>
+    <p class="outlook" class.quiet={offer.count > few}>
+      "Leave off {names(better.short)}, and we can make {better.count}."
+    </p>
   }
 }
 
