@@ -11,6 +11,16 @@ Portions:
 - Canceling an order before it's started returns exactly what it held, even if the recipe has changed since.
 - Starting an order uses up exactly what it held. Nothing comes back after that.
 
+Pickup times, once staff have saved the hours:
+- A pickup time is a quarter hour after opening, up to and including closing, and from 10 minutes to 12 hours ahead, inclusive. It stands for the 15 minutes that end then. Its room is the pace less the sandwiches booked in it, or none.
+- No room is promised twice. No order takes more than is left, so two people can't both get the last place.
+- Every order is for a pickup time, and has room for exactly its sandwiches. It takes what it can at its own time, and the rest from those of the three quarter hours before that are pickup times too, latest first.
+- An order that fits is never refused for its time. One that doesn't, or that has no time, is refused with "That time is no longer available. Choose another."
+- An order gets its portions and its room together, or neither. Sending it again takes no more, and gives its number even once its time is full or past.
+- Canceling an order before it's started frees exactly the room that it took, and nothing comes back after that. No order's room ever moves.
+- Changing the hours, zone or pace moves and cancels nothing. Orders from before they were first saved take no room.
+- The checkout offers just the times that are available for the bag, and an order is for the time that it showed. A time that the customer picked never changes by itself.
+
 The bag:
 - An order takes its own sandwiches out of the bag, once, and no others. That's as many of the same sandwich with the same fillings as were ordered, or as many as are still there.
 - That holds however many tabs hear of the order, and if the page is reloaded before it hears. An order that's refused or can't be sent takes nothing out.
@@ -31,8 +41,9 @@ What staff are told, on both Tickets and Pantry:
 Who may see and do what:
 - **A visitor** sees the menu and what's left, and can fill a bag. Ordering takes an account, which anyone can create.
 - **A customer** orders, sees only their own orders, and can cancel one until it's started.
-- **Staff** can also enter portions, write recipes, pause ordering, see every order, move it along or cancel it, and invite or disable customers.
+- **Staff** can also enter portions, write recipes, set the hours, zone and pace, pause ordering, see every order, move it along or cancel it, and invite or disable customers.
 - **An admin** can also give out roles, and load the sample deli into an empty one.
+- Only staff can change the hours, zone or pace. Anyone may learn how much room is left, but only staff whose orders took it.
 - A ticket's account is the one that really placed it. Only staff are told it, and no customer or visitor can learn anyone else's address.
 
 ## Other rules
@@ -48,7 +59,17 @@ Who may see and do what:
 - In All tickets, searching for just an account's whole address, in any letter case, finds its orders. Part of an address doesn't.
 - Disabling an account cancels none of its orders.
 - Staff can cancel a ticket after it's started, as for someone who never came. That writes its portions off.
-- A pickup time is up to 12 hours ahead, and its portions are held from the moment it's ordered. "As soon as possible" counts as due in 10 minutes. No order expires by itself.
+- Until the hours are first saved, an order can be for any time up to 12 hours ahead, or "As soon as possible", which counts as due in 10 minutes. Once saved, they can be changed but not removed.
+- An order's portions are held from the moment it's ordered. No order expires by itself.
+- Each weekday is closed, or has an opening time and a later closing time, both on quarter hours. So the latest closing time is 11:45 PM. The pace is from 1 to 999, and every sandwich counts as one.
+- The hours go by what the deli's clocks show. When those change, a quarter hour that they skip isn't a pickup time, and one that they repeat is two, which read alike.
+- The menu says "Open today 11:00 AM to 2:00 PM" all day, even after closing, or else "Closed today".
+- Once the hours are saved, pickup times are shown in the deli's zone, as in "11:15 AM", or "11:15 AM on Sunday" if that isn't the deli's today. When an order was placed is shown in the device's zone.
+- The checkout selects the soonest time until the customer picks one. While their pick isn't available, it says so and Place order can't be pressed. If it comes free again before they pick another, it stands.
+- With no time to offer, the checkout says "We have no pickup time for this bag in the next 12 hours.", and Place order can't be pressed.
+- The board lists each quarter hour that hasn't ended and has sandwiches booked, as in "12:00 PM: 3 of 4", and marks any that's over the pace.
+- A waiting ticket that has room says "Start by", with the beginning of the earliest quarter hour that it took.
+- An open ticket that's due before opening, after closing or on a closed day says "Outside hours". One that's due just at opening doesn't.
 - An order has up to 20 lines, of up to 20 sandwiches each. One customer's orders have no overall limit.
 - Orders are numbered in one sequence, and the menu's counts are public. So a customer can tell how many orders there have been and what portions have gone, but not whose they are.
 - Customers pay at the counter. The app shows prices in dollars, with no tax.
