@@ -4,7 +4,9 @@ import server/scenarios { TestClient, anonymous, checkpoint }
 import server/two_worlds
 import ../share/food { Kind }
 import ../share/status { NextStatus }
+import ../share/week { every_day }
 import ./account { joined, mailed_code, signed_in }
+import ./hours { Settings, set_hours }
 import ./kitchen
 import ./main { play }
 import ./orders { Pickup }
@@ -148,7 +150,9 @@ fn set_up_users(name: Str) -> Customer {
   expect signed_out.post("/_calls/sign_out", "").status() == 204
   ((clerk, _), (leaver, leaver_id)) =
     (invited("clerk-{name}", :staff), invited("left-{name}", :staff))
-  pickup = Pickup { name: "{name} junior", note: "{name} can't eat sesame" }
+  set_hours(clerk, Settings { zone: "UTC", week: every_day("00:00", "23:45"), pace: 999 })
+  time = Clock.now().round_up(15m) + 2h
+  pickup = Pickup { name: "{name} junior", time, note: "{name} can't eat sesame" }
   _ = user.send(ordering([menu_line("Ham and Swiss")], pickup))
   work_a_ticket_through(user, clerk, pickup)
   try_every_kind(clerk, name)
@@ -158,7 +162,7 @@ fn set_up_users(name: Str) -> Customer {
     staff: [copy admin, copy clerk],  // They may see every user's data.
     staff_only: [
       "/_calls/people/*", "/_calls/history/*", "/_calls/kitchen/*", "/_calls/pantry/*",
-      "/_calls/recipes/*", "/_calls/sample/*",
+      "/_calls/recipes/*", "/_calls/sample/*", "/_calls/hours/*",
     ],
     refused: [
       (signed_out, "/_calls/account/my_name"),
@@ -198,5 +202,5 @@ fn order_the_works(customer: TestClient, clerk: TestClient, pickup: Pickup) {
   id = clerk.send(Server.recipes.add(Recipe { name, price: 20, bread_id: ids[0], fillings }))
   clerk.send(Server.recipes.move(id, card_named(clerk, "Green Melt").id))
   line = menu_line(name, 1, [(ids[1], :double)])
-  _ = customer.send(ordering([line], Pickup { ..pickup, time: Clock.now() + 1h }))
+  _ = customer.send(ordering([line], Pickup { ..pickup, time: Clock.now().round_up(15m) + 1h }))
 }

@@ -166,7 +166,7 @@ test "a customer isn't shown the staff's screens" with test_tabs {
   play(() => {
     (_, ann) = (open_deli(), joined("ann"))
     expect ann.open_tab("/").texts(css("nav a")) == ["Menu", "My orders"]
-    for address in ["/tickets", "/pantry", "/recipes"] {
+    for address in ["/tickets", "/pantry", "/recipes", "/hours"] {
       expect ann.open_tab(address).is_visible("Go to the menu")
     }
   })

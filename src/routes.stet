@@ -4,6 +4,7 @@ import server/http
 import ./account
 import ./account_mail
 import ./history
+import ./hours
 import ./kitchen
 import ./menu
 import ./orders
@@ -25,6 +26,7 @@ pub fn config() -> http.Config {
 pub fn add(edit router: backend.Router) {
   account.add_routes(edit router)
   history.add_routes(edit router)
+  hours.add_routes(edit router)
   kitchen.add_routes(edit router)
   menu.add_routes(edit router)
   orders.add_routes(edit router)

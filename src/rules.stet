@@ -9,7 +9,7 @@ pub State is saved_state.Stored {
   staff_role = Role.staff.rank()  // The lowest rank for an export that takes `Staff`.
 
   fn rules(before: State, after: State, edit tx: saved_state.Tx) {
-    State { names, ingredients, recipes, menu_order, is_open, orders, slips } = after
+    State { names, ingredients, recipes, menu_order, is_open, schedule, orders, slips } = after
     is_staff = tx.role >= Role.staff.rank()
 
     only_own_name = names.all_changes(before.names, (member_id, _, _) => member_id == tx.user_id)
@@ -25,6 +25,12 @@ pub State is saved_state.Stored {
       and is_open == before.is_open
     kept_menu = tx.keeps_rule("only staff can change the menu", is_staff or same_menu)
     proved require kept_menu
+
+    kept_schedule = tx.keeps_rule(
+      "only staff can change the hours, zone or pace",
+      is_staff or schedule == before.schedule,
+    )
+    proved require kept_schedule
 
     are_own = adds_only_for(tx.user_id, before, after)
     kept_owners = tx.keeps_rule("nobody can order in someone else's name", are_own)

@@ -16,6 +16,7 @@ import ../share/lines { Item, Part }
 import ../share/status { Status }
 import ./order { Order, Slip, max_daily_cancels }
 import ./roles { Role }
+import ./schedule { Schedule }
 
 // A form shows the message that follows each `where`.
 pub type UserName = Text
@@ -100,6 +101,7 @@ pub type State {
   pub recipes: store.Table<Text, Recipe, store.InMemory, RecipeIndexes> = store.Table(),
   pub menu_order: List<Text> = [],  // every recipe's id
   pub is_open: Bool = true,         // for new orders
+  pub schedule: Schedule? = none,   // until staff first save the hours
 
   // These two go by the number on the ticket. Other modules reach them through access.stet.
   orders: store.Table<Int, Order, store.InMemory, OrderIndexes> = store.Table(),

@@ -2,6 +2,7 @@
 // would notice if a rule were weakened or removed. Each names the rule that it expects to break,
 // since another may refuse the same edit.
 import ../share/lines { Item, Line, Part, tally }
+import ../share/week { Pace, Week, open_day }
 
 fn ingredient(name: Name, kind: Kind, on_hand: Portions) -> Ingredient {
   Ingredient { name, kind, extra_price: 1, on_hand }
@@ -87,6 +88,26 @@ test "only staff can change the menu" {
   expect broken_by("ann", deli => delete_plain(edit deli)) == rule
   expect is_allowed("sam", Role.staff.rank(), deli => deli.menu_order.reverse())
   expect broken_by("ann", deli => deli.menu_order.reverse()) == rule
+}
+
+// It's open until 2:00 AM on Thursdays, and the tests' clock is at the start of one.
+fn night_shift(pace: Pace) -> Schedule {
+  Schedule { zone: "UTC", week: Week { thursday: open_day("00:00", "02:00") }, pace }
+}
+
+test "only staff can change the hours, zone or pace" {
+  rule = "only staff can change the hours, zone or pace"
+  with_hours = State { ..small_deli(), schedule: night_shift(4) }
+  expect is_allowed("sam", Role.staff.rank(), deli => deli.schedule = night_shift(4))
+  expect broken_by("ann", deli => deli.schedule = night_shift(4)) == rule
+  expect broken_by("ann", before: with_hours, deli => {
+    deli.schedule = each(
+      none,
+      some(night_shift(5)),
+      some(Schedule { ..night_shift(4), zone: "Asia/Tokyo" }),
+      some(Schedule { ..night_shift(4), week: Week {} }),
+    )
+  }) == rule
 }
 
 test "every recipe has one place in the menu's order" {

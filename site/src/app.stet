@@ -6,6 +6,7 @@ import ./layout { Doorway }
 import ./account_screen
 import ./checkout_screen
 import ./history_screen
+import ./hours_screen
 import ./menu_screen
 import ./orders_screen
 import ./pantry_screen

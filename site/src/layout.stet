@@ -74,6 +74,7 @@ view Navigation(is_staff: Bool) {
       <NavLink section="tickets" label="Tickets" icon={icons.receipt_text}/>
       <NavLink section="pantry" label="Pantry" icon={icons.refrigerator}/>
       <NavLink section="recipes" label="Recipes" icon={icons.book_open}/>
+      <NavLink section="hours" label="Hours" icon={icons.clock}/>
     }
   </nav>
 }

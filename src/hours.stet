@@ -1,0 +1,31 @@
+// The deli's hours, its time zone and its pace, which staff set.
+import calls { Edit }
+import tzdata
+import server/backend { Staff }
+import ../share/week { Pace, Week }
+import ./schedule { Schedule }
+import ./state { State }
+
+// What the Hours screen edits. It's blank until it's first saved.
+pub data Settings { zone: Text? = none, week: Week = Week {}, pace: Pace? = none }
+
+export query settings(_: Staff, db: State) -> Settings { settings_of(db.schedule) }
+
+export query zones(_: Staff) -> List<Text> { tzdata.names() }
+
+export mutation save(_: Staff, edit db: State, change: Edit<Settings>) -> Settings {
+  wanted = change.over(settings_of(db.schedule))
+  zone = wanted.zone else fail calls.invalid("Choose the deli's time zone.", field: "zone")
+  if tzdata.load(zone) is none {
+    fail calls.invalid("We don't know that time zone.", field: "zone")
+  }
+
+  pace = wanted.pace else fail calls.invalid("Enter the kitchen's pace.", field: "pace")
+  db.schedule = Schedule { zone, week: wanted.week, pace }
+  wanted
+}
+
+fn settings_of(saved: Schedule?) -> Settings {
+  Schedule { zone, week, pace } = saved else return Settings {}
+  Settings { zone, week, pace }
+}
