@@ -26,6 +26,7 @@ test "each route keeps users apart" with scenarios {
     :shared("/_calls/account/join"),
     :shared("/_calls/reset/*"),
     :shared("/_calls/menu/today"),
+    :shared("/_calls/hours/today"),
 
     // Each customer's bag ids are their own, so using another's just makes a new order. Refusing it
     // would tell of theirs, which the last test below rules out.
@@ -161,8 +162,13 @@ fn set_up_users(name: Str) -> Customer {
     people: [user],
     staff: [copy admin, copy clerk],  // They may see every user's data.
     staff_only: [
-      "/_calls/people/*", "/_calls/history/*", "/_calls/kitchen/*", "/_calls/pantry/*",
-      "/_calls/recipes/*", "/_calls/sample/*", "/_calls/hours/*",
+      "/_calls/people/*",
+      "/_calls/history/*",
+      "/_calls/kitchen/*",
+      "/_calls/pantry/*",
+      "/_calls/recipes/*",
+      "/_calls/sample/*",
+      "/_calls/hours/* except /_calls/hours/today",
     ],
     refused: [
       (signed_out, "/_calls/account/my_name"),

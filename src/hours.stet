@@ -1,13 +1,24 @@
 // The deli's hours, its time zone and its pace, which staff set.
 import calls { Edit }
+import time { Date }
 import tzdata
-import server/backend { Staff }
-import ../share/week { Pace, Week }
+import server/backend { Now, Staff }
+import ../share/week { OpenDay, Pace, Week }
 import ./schedule { Schedule }
 import ./state { State }
 
 // What the Hours screen edits. It's blank until it's first saved.
 pub data Settings { zone: Text? = none, week: Week = Week {}, pace: Pace? = none }
+
+// The day that it is at the deli, by the server's clock. `hours` is none if it's closed all day.
+pub data Day { zone: Text, date: Date, hours: OpenDay? }
+
+// Gives none until the hours are first saved.
+export query today(now: Now, db: State) -> Day? by anyone {
+  schedule = try db.schedule
+  date = schedule.local(now).date
+  Day { zone: schedule.zone, date, hours: schedule.week.on(date) }
+}
 
 export query settings(_: Staff, db: State) -> Settings { settings_of(db.schedule) }
 

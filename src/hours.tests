@@ -1,10 +1,12 @@
 // Staff set the hours, the zone and the pace.
-import test_tabs { css }
-import server/scenarios { TestClient, anonymous, kill, start }
+import test_tabs { BrowserTab, css, open_blank_tab, open_tab }
+import server/scenarios { TestClient, anonymous, becomes_true, kill, start, wait }
 import ../share/week { every_day, open_day }
-import ./account { joined, signed_in }
+import ./account { joined, sign_in_by_form, signed_in }
 import ./main { play }
+import ./orders { Pickup }
 import ./people { invited }
+import ./small_deli { menu_line, open_deli, ordering }
 
 with scenarios, test_tabs
 
@@ -108,4 +110,54 @@ test "a save from a stale screen doesn't undo someone else's" {
     expect staff.send(Server.hours.save(stale)) fails e and e.code == "changed_elsewhere"
     expect staff.send(Server.hours.settings()) == Settings { ..lunch_hours(), pace: 2 }
   })
+}
+
+test "the menu gives the hours of the day that it is at the deli" {
+  play(() => {
+    (deli, tab) = (open_deli(), open_tab("/"))
+    says = css(".hours")
+    expect tab.texts(says).is_empty()
+    week = Week { monday: open_day("11:00", "14:00"), sunday: open_day("08:30", "12:45") }
+    set_hours(deli.staff, Settings { ..lunch_hours(), week })
+    expect becomes_true(3s, () => tab.texts(says) == ["Open today 11:00 AM to 2:00 PM"])
+
+    // In Honolulu it's still Sunday, for another hour.
+    change_hours(deli.staff, it => it.zone = "Pacific/Honolulu")
+    expect becomes_true(3s, () => tab.texts(says) == ["Open today 8:30 AM to 12:45 PM"])
+    change_hours(deli.staff, it => it.week.monday = none)
+    wait(1h)
+    expect becomes_true(3s, () => tab.texts(says) == ["Closed today"])
+  })
+}
+
+test "a pickup time is shown in the deli's zone once it has one, with its day if that isn't today" {
+  play(() => {
+    (deli, ann) = (open_deli(), joined("ann"))
+    time = Clock.now().round_down(1h) + 2h
+    _ = ann.send(ordering([menu_line("Ham Deluxe")], Pickup { name: "Ann", time }))
+    (mine, board) = (tab_in_tokyo("ann", "/orders"), tab_in_tokyo("admin", "/tickets"))
+    expect both_show(mine, board, "8:00 PM")
+    set_hours(deli.staff, Settings { ..lunch_hours(), zone: "Asia/Kathmandu" })
+    expect both_show(mine, board, "4:45 PM")
+    change_hours(deli.staff, it => it.zone = "Pacific/Honolulu")
+    expect both_show(mine, board, "1:00 AM on Monday")
+    wait(1h)
+    expect both_show(mine, board, "1:00 AM")
+  })
+}
+
+pub fn both_show(mine: BrowserTab, board: BrowserTab, time: Str) -> Bool {
+  becomes_true(3s, () => {
+    mine.is_visible("Your portions are set aside. We'll make it for {time}.")
+      and board.is_visible("For {time}")
+  })
+}
+
+pub fn tab_in_tokyo(name: Str, address: Str) -> BrowserTab {
+  tab = open_blank_tab("{name} in Tokyo")
+  tab.set_time_zone("Asia/Tokyo")
+  tab.visit("/sign-in")
+  sign_in_by_form(tab, name, "a-password")
+  tab.visit(address)
+  tab
 }

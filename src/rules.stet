@@ -106,6 +106,9 @@ pub State is saved_state.Stored {
     checks.guard_rule("a recipe's bread and fillings are in the pantry", are_recipes_stocked(after))
     checks.guard_rule("every recipe has one place in the menu's order", are_recipes_in_order(after))
 
+    is_zone_known = after.schedule == before.schedule or has_known_zone(after)
+    checks.guard_rule("the deli's time zone is a known one", is_zone_known)
+
     is_real_food = orders.all_new_values(
       before.orders,
       order => (order.status, order.portions),
@@ -144,6 +147,11 @@ pub spec fn State.is_sound(self) -> Bool {
   every id: Text {
     if @recipes.row(id) is some(recipe) { @menu_order.has(id) and @has_ingredients_for(recipe) }
   }
+}
+
+fn has_known_zone(db: State) -> Bool {
+  schedule = db.schedule else return true
+  tzdata.load(schedule.zone) is not none
 }
 
 fn adds_only_for(user_id: Str, before: State, after: State) -> Bool {

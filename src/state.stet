@@ -5,6 +5,7 @@ part rules
 
 import calls
 import json { Json }
+import tzdata
 import unicode
 import server/backend { Staff, Tx, User }
 import server/members

@@ -110,6 +110,12 @@ test "only staff can change the hours, zone or pace" {
   }) == rule
 }
 
+test "the deli's time zone is a known one" {
+  nowhere = Schedule { ..night_shift(4), zone: "Mars/Olympus" }
+  expect broken_by("sam", Role.staff.rank(), deli => deli.schedule = nowhere)
+    == "the deli's time zone is a known one"
+}
+
 test "every recipe has one place in the menu's order" {
   rule = "every recipe has one place in the menu's order"
   staff = Role.staff.rank()

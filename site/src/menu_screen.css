@@ -1,5 +1,6 @@
 h1 { font-size: clamp(1.8rem, 4vw, 2.6rem) }
 h1 em { color: var(--primary-text) }
+.hours { display: flex; align-items: center; gap: .4rem; margin-top: .5rem; color: var(--foreground); font-weight: 600 }
 .sandwiches { display: grid; grid-template-columns: repeat(auto-fill, minmax(15rem, 1fr)); gap: 1rem; margin: 0; padding: 0; list-style: none }
 
 /* On a narrow screen the bag is under the menu, so this leads there. */

@@ -1,5 +1,8 @@
 // The menu, which follows the pantry and everyone's orders as they happen.
+import icons { Icon }
+import locale
 import ../../share/lines { total }
+import ../../src/hours { Day }
 import ../../src/menu
 import ./bag
 import ./bag_panel { BagPanel, PausedNotice }
@@ -9,11 +12,13 @@ import ./wording { dollars }
 
 view MenuScreen() at "/" in Shell {
   live today = await Server.menu.today()
+  live day = await Server.hours.today()
 
   <title>"Sandwiches, until we run out"</title>
   <hgroup>
     <h1>"Sandwiches, " <em>"until we run out."</em></h1>
     <p>"They all draw on the same trays, so the counts change as people order."</p>
+    if @day is some(day) { <p class="hours"><Icon name={icons.clock}/>{hours_on(day)}</p> }
   </hgroup>
   if not @today.is_open { <PausedNotice/> }
   if @today.sandwiches.is_empty() {
@@ -36,6 +41,11 @@ view MenuScreen() at "/" in Shell {
       </BagPanel>
     </div>
   }
+}
+
+fn hours_on(day: Day) -> Text {
+  open = day.hours else return "Closed today"
+  "Open today {locale.time(open.opens)} to {locale.time(open.closes)}"
 }
 
 view LinkToBag() {

@@ -3,14 +3,16 @@ import locale
 import widgets/dialog
 import ../../share/lines { total }
 import ../../share/status { Status }
+import ../../src/hours { Day }
 import ../../src/orders
 import ../../src/ticket { Ticket }
 import ./layout { Shell }
 import ./line_text { LineText }
-import ./wording { dollars }
+import ./wording { deli_time, dollars }
 
 view OrdersScreen(before: Text? = none) at "/orders" in Shell {
   live page = await Server.orders.mine(before)
+  live day = await Server.hours.today()
   live is_one_ready = @page.tickets.any(ticket => ticket.status is :ready)
 
   <title>
@@ -24,7 +26,7 @@ view OrdersScreen(before: Text? = none) at "/orders" in Shell {
     </div>
   }
   <div class="receipts">
-    for ticket in @page.tickets { <Receipt ticket={ticket}/> }
+    for ticket in @page.tickets { <Receipt ticket={ticket} day={@day}/> }
   </div>
   <nav class="row">
     if before is not none { <a href="/orders">"Newest orders"</a> }
@@ -34,7 +36,7 @@ view OrdersScreen(before: Text? = none) at "/orders" in Shell {
   </nav>
 }
 
-view Receipt(ticket: Ticket) {
+view Receipt(ticket: Ticket, day: Day?) {
   <article
     class="receipt card stack is-{ticket.status.name}"
     class.closed={not ticket.status.is_open}
@@ -44,7 +46,7 @@ view Receipt(ticket: Ticket) {
       <small class="muted">{locale.date_time(ticket.placed_at)}</small>
     </div>
     if ticket.status.is_open { <Progress status={ticket.status}/> }
-    <p class="news" role="status">{news(ticket)}</p>
+    <p class="news" role="status">{news(ticket, day)}</p>
     for i, line in ticket.lines key i { <LineText line={line}/> }
     if not ticket.note.is_blank() { <p class="muted">"“{ticket.note}”"</p> }
     <p class="total"><span>"Total"</span><output>{dollars(total(ticket.lines))}</output></p>
@@ -62,10 +64,10 @@ view Progress(status: Status) {
   </ol>
 }
 
-fn news(ticket: Ticket) -> Text {
+fn news(ticket: Ticket, day: Day?) -> Text {
   if ticket.staff_reason is some(reason) { return "The deli canceled this order. {reason}".trim() }
   when = if ticket.pickup_at is some(time) {
-    "for {locale.moment_time(time)}"
+    "for {deli_time(time, day)}"
   } else {
     "as soon as we can"
   }

@@ -1,15 +1,15 @@
 // One ticket, with what a cook needs to make it and the button that moves it on.
 import calls
-import locale
 import widgets/dialog { Dialog }
 import widgets/relative_time { RelativeTime }
 import ../../share/lines { Item, total }
 import ../../share/status { NextStatus, Status }
+import ../../src/hours { Day }
 import ../../src/kitchen
 import ../../src/ticket { Ticket }
 import ./layout { Field }
 import ./line_text { LineText }
-import ./wording { dollars, portions_of }
+import ./wording { deli_time, dollars, portions_of }
 
 table verb_for(next: NextStatus) -> Str {
   :making    => "Start"
@@ -17,7 +17,7 @@ table verb_for(next: NextStatus) -> Str {
   :picked_up => "Picked up"
 }
 
-pub view TicketCard(ticket: Ticket, now: Moment) {
+pub view TicketCard(ticket: Ticket, now: Moment, day: Day?) {
   var is_canceling = false
 
   <article class="ticket">
@@ -28,7 +28,7 @@ pub view TicketCard(ticket: Ticket, now: Moment) {
     if ticket.address is some(address) { <p class="account">"Account: {address}"</p> }
     <p class="when">
       if ticket.pickup_at is some(time) {
-        <span class="badge primary">"For {locale.moment_time(time)}"</span>
+        <span class="badge primary">"For {deli_time(time, day)}"</span>
       }
       if ticket.status is :waiting | :making and now > ticket.due_at {
         <span class="badge danger">"Late"</span>

@@ -1,5 +1,6 @@
 // The kitchen's rail of tickets, with a column for each stage.
 import ../../share/status { Status }
+import ../../src/hours { Day }
 import ../../src/kitchen
 import ../../src/menu
 import ../../src/ticket { Ticket }
@@ -10,6 +11,7 @@ import ./ticket_card { TicketCard }
 view TicketsScreen() at "/tickets" in Shell {
   live tickets = await Server.kitchen.open_tickets()
   live today = await Server.menu.today()
+  live day = await Server.hours.today()
   live waiting = @tickets.count(ticket => ticket.status is :waiting)
   var now = Clock.now()
 
@@ -32,7 +34,7 @@ view TicketsScreen() at "/tickets" in Shell {
   <div class="with-blockers">
     <div class="rails">
       for stage in Status.all if stage.is_open {
-        <Rail stage={stage} tickets={@tickets.filter(ticket => ticket.status == stage)} now={@now}/>
+        <Rail stage={stage} tickets={@tickets.filter(ticket => ticket.status == stage)} now={@now} day={@day}/>
       }
     </div>
     <BlockersPanel today={@today}/>
@@ -56,10 +58,10 @@ view OpenSwitch(is_open: Bool) {
   </div>
 }
 
-view Rail(stage: Status, tickets: List<Ticket>, now: Moment) {
+view Rail(stage: Status, tickets: List<Ticket>, now: Moment, day: Day?) {
   <section class="rail rail-{stage.name}" aria-label={stage.label}>
     <h2>{stage.label} " " <span class="badge">"{tickets.size}"</span></h2>
-    for ticket in tickets { <TicketCard ticket={ticket} now={now}/> }
+    for ticket in tickets { <TicketCard ticket={ticket} now={now} day={day}/> }
     if tickets.is_empty() {
       <p class="muted">"Nothing is {stage.label.lower_ascii()}."</p>
     }
