@@ -45,6 +45,8 @@ pub fn Line.price(self) -> Usd { @item.price * @quantity }
 
 pub fn total(lines: [Line]) -> Usd { lines.sum(line => line.price()) }
 
+pub fn sandwich_count(lines: [Line]) -> Size { lines.sum(line => Int(line.quantity)) }
+
 // A number of portions for each ingredient, by id.
 pub type Tally = Map<Text, Size>
 

@@ -1,5 +1,5 @@
 // Who may see an order. That table is private to State, so these are the only ways for a route to
-// read it, and each takes a caller that only the server can supply.
+// read it, and each that gives an order takes a caller that only the server can supply.
 part of state
 
 pub type Orders = store.Table<Int, Order, store.InMemory, OrderIndexes>
@@ -51,6 +51,10 @@ pub fn State.own_recent_cancels(self, tx: Tx) -> List<Int> {
   canceled = @orders.all_with_key(it => it.canceled_by, tx.user_id).keys()
   canceled.filter(number => @orders.get(number) is some(order) and order.placed_at > tx.now - 24h)
 }
+
+// How many sandwiches are booked in the quarter hour that ends then. That says nothing of whose
+// they are, so anyone may know it.
+pub fn State.booked(self, ends_at: Moment) -> Size { @orders.sum_by(it => it.booked, ends_at) }
 
 pub fn State.all_orders(self, staff: Staff) -> read Orders {
   from self

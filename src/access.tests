@@ -27,6 +27,7 @@ test "each route keeps users apart" with scenarios {
     :shared("/_calls/reset/*"),
     :shared("/_calls/menu/today"),
     :shared("/_calls/hours/today"),
+    :shared("/_calls/hours/room_left"),
 
     // Each customer's bag ids are their own, so using another's just makes a new order. Refusing it
     // would tell of theirs, which the last test below rules out.
@@ -168,7 +169,7 @@ fn set_up_users(name: Str) -> Customer {
       "/_calls/pantry/*",
       "/_calls/recipes/*",
       "/_calls/sample/*",
-      "/_calls/hours/* except /_calls/hours/today",
+      "/_calls/hours/* except /_calls/hours/today /_calls/hours/room_left",
     ],
     refused: [
       (signed_out, "/_calls/account/my_name"),

@@ -1,9 +1,11 @@
-// The deli's hours, its time zone and its pace, which staff set.
+// The deli's hours, its time zone and its pace, which staff set, and the room that those leave.
 import calls { Edit }
 import time { Date }
 import tzdata
 import server/backend { Now, Staff }
+import ../share/room { RoomLeft }
 import ../share/week { OpenDay, Pace, Week }
+import ./booking
 import ./schedule { Schedule }
 import ./state { State }
 
@@ -18,6 +20,11 @@ export query today(now: Now, db: State) -> Day? by anyone {
   schedule = try db.schedule
   date = schedule.local(now).date
   Day { zone: schedule.zone, date, hours: schedule.week.on(date) }
+}
+
+// Gives none until the hours are first saved.
+export query room_left(now: Now, db: State) -> RoomLeft? by anyone {
+  booking.room_left(db, try db.schedule, now)
 }
 
 export query settings(_: Staff, db: State) -> Settings { settings_of(db.schedule) }

@@ -1,6 +1,6 @@
 // Staff set the hours, the zone and the pace.
 import test_tabs { BrowserTab, css, open_blank_tab, open_tab }
-import server/scenarios { TestClient, anonymous, becomes_true, kill, start, wait }
+import server/scenarios { TestClient, anonymous, becomes_true, kill, move_clock, start, wait }
 import ../share/week { every_day, open_day }
 import ./account { joined, sign_in_by_form, signed_in }
 import ./main { play }
@@ -131,6 +131,7 @@ test "the menu gives the hours of the day that it is at the deli" {
 }
 
 test "a pickup time is shown in the deli's zone once it has one, with its day if that isn't today" {
+  set_time_limit(5m)
   play(() => {
     (deli, ann) = (open_deli(), joined("ann"))
     time = Clock.now().round_down(1h) + 2h
@@ -141,7 +142,7 @@ test "a pickup time is shown in the deli's zone once it has one, with its day if
     expect both_show(mine, board, "4:45 PM")
     change_hours(deli.staff, it => it.zone = "Pacific/Honolulu")
     expect both_show(mine, board, "1:00 AM on Monday")
-    wait(1h)
+    move_clock(1h)  // That's the server's, so the devices are now wrong.
     expect both_show(mine, board, "1:00 AM")
   })
 }

@@ -1,6 +1,7 @@
 // An order, as it's saved.
 import ../share/food { Name, Remark }
 import ../share/lines { Line, Tally, tally }
+import ../share/room { Room, no_room }
 import ../share/status { Status }
 
 pub data Order {
@@ -12,6 +13,7 @@ pub data Order {
   pickup_at: Moment? = none,  // none for as soon as possible
   status: Status = :waiting,
   staff_reason: Remark? = none,  // if it was staff who canceled it
+  room: Room = no_room,  // as it was taken, even if it has since been freed
 } where portions == tally(lines)
 
 // The portions of an ingredient that are set aside for this order.

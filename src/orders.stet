@@ -2,8 +2,9 @@
 import calls
 import server/backend { Tx, User }
 import ../share/food { Name, Remark }
-import ../share/lines { Line, asked_for, max_lines, tally }
+import ../share/lines { Line, asked_for, max_lines, sandwich_count, tally }
 import ../share/sandwich { is_made_from, is_on_menu, is_well_formed }
+import ./booking
 import ./holds
 import ./menu
 import ./order { Order, Slip, max_daily_cancels }
@@ -13,7 +14,7 @@ import ./ticket { Ticket }
 pub type BagId = Text where 1 <= it.size <= 64
 pub type Lines = List<Line> where 1 <= it.size <= max_lines, "Order from 1 to 20 kinds of sandwich."
 
-// `time` is none for as soon as possible.
+// `time` is none for as soon as possible, which is refused once the hours have been saved.
 pub data Pickup { name: Name, time: Moment? = none, note: Remark = "" }
 
 // `next` is what to pass as `before` for the following page, if there is one.
@@ -21,7 +22,6 @@ pub data OrderPage { tickets: List<Ticket>, next: Text? }
 
 const no_such_order = "You have no order with that number."
 const page_size = 20
-const longest_notice = 12h
 
 // Gives the newest first.
 export query mine(user: User, db: State, before: Text?) -> OrderPage {
@@ -70,7 +70,7 @@ export mutation place(
   claim if succeeds { is_saved_as(db, tx.user_id, result, lines, pickup) }
 
   claim if succeeds and not is_repeat {
-    is_in_time(pickup.time, tx.now)
+    booking.fits(old db, pickup.time, sandwich_count(lines), tx.now)
       and db.order_rows().differs_only_at((old db).order_rows(), result)
       and db.row_of(tx.user_id, result) is some(order)
       and every id: Text { order.holds(id) == asked_for(lines, id) }
@@ -79,7 +79,7 @@ export mutation place(
   // The rules would all be kept if every order were refused, so this says that a fair one isn't.
   claim if not is_repeat
       and (old db).is_open
-      and is_in_time(pickup.time, tx.now)
+      and booking.fits(old db, pickup.time, sandwich_count(lines), tx.now)
       and (old db).own_recent_cancels(old tx).size < 25
       and (old db).is_sound()
       and (every line in lines { (old db).sells(line.item) })
@@ -109,7 +109,7 @@ export mutation place(
     )
   }
 
-  check_pickup_time(pickup.time, tx.now)
+  room = booking.room_to_take(db, pickup.time, sandwich_count(lines), tx.now)
   check_menu(db, lines)
   portions = tally(lines)
   holds.hold(edit db.ingredients, portions)
@@ -121,22 +121,10 @@ export mutation place(
     portions,
     placed_at: tx.now,
     pickup_at: pickup.time,
+    room,
   }
 
   db.add_order(order, slip)
-}
-
-fn check_pickup_time(asked: Moment?, now: Moment) {
-  claim succeeds == is_in_time(asked, now)
-
-  time = asked else return
-  if time < now {
-    fail calls.invalid("That time has passed. Choose a later one.", field: "time")
-  }
-
-  if time > now + longest_notice {
-    fail calls.invalid("We can only hold an order for 12 hours.", field: "time")
-  }
 }
 
 fn check_menu(db: State, lines: [Line]) {
@@ -199,11 +187,6 @@ export mutation cancel(edit db: State, edit tx: Tx, number: Int) {
 }
 
 // ## For the claims
-
-spec fn is_in_time(asked: Moment?, now: Moment) -> Bool {
-  time = asked else return true
-  now <= time <= now + 12h
-}
 
 spec fn is_saved_as(
   db: State,

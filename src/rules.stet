@@ -60,6 +60,24 @@ pub State is saved_state.Stored {
     kept_prices = tx.keeps_rule("a new order has the menu's recipes and prices", are_as_listed)
     proved require kept_prices
 
+    have_room = orders.all_changes(before.orders, (_, was, now) => {
+      was is not none or (now is some(order) and before.has_room_for(order, tx.now))
+    })
+
+    kept_times = tx.keeps_rule(
+      "a new order is for a pickup time, and takes just its own room from what's left",
+      have_room,
+    )
+    proved require kept_times
+
+    // Otherwise two orders could each be judged by the same room.
+    are_next = orders.all_changes(before.orders, (number, was, _) => {
+      was is not none or number == before.orders.size() + 1
+    })
+
+    kept_turns = tx.keeps_rule("orders are taken one at a time", are_next)
+    proved require kept_turns
+
     only_cancels = orders.all_changes(before.orders, (_, was, now) => {
       order = was else return true
       order.customer_id == tx.user_id and now?.status == :canceled
@@ -189,6 +207,20 @@ pub fn State.extra_cents(self, part: Part) -> i128 {
   if part.amount is not :double { return 0 }
   tray = @ingredients.get(part.id) else return 0
   part.serving * tray.extra_price.units
+}
+
+// This shares no code with the fitting that it checks.
+fn State.has_room_for(self, order: Order, now: Moment) -> Bool {
+  schedule = @schedule else return order.room == [0, 0, 0, 0]
+  time = order.pickup_at else return false
+  schedule.is_pickup_time(time, now)
+    and order.room.sum() == order.lines.sum(line => Int(line.quantity))
+    and every back in 0..4 {
+      ends_at = time - 15m * back
+      order.room[back] == 0
+        or (schedule.is_pickup_time(ends_at, now)
+          and order.room[back] <= schedule.pace - @booked(ends_at))
+    }
 }
 
 // Staff can set a tray's count to anything, but not in the same change as an order.

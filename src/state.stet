@@ -14,6 +14,7 @@ import server/saved_state
 import server/store
 import ../share/food { Kind, Name, Price, Remark, Serving }
 import ../share/lines { Item, Part }
+import ../share/room { quarter }
 import ../share/status { Status }
 import ./order { Order, Slip, max_daily_cancels }
 import ./roles { Role }
@@ -83,6 +84,7 @@ pub data OrderIndexes {
   bag: store.Index<(Text, Text)>,
   due: store.Index<Moment>,
   canceled_by: store.Index<Text>,
+  booked: store.Index<Moment>,  // the sandwiches in each quarter hour
 }
 
 pub OrderIndexes is store.Indexes<Int, Order> {
@@ -91,6 +93,13 @@ pub OrderIndexes is store.Indexes<Int, Order> {
     @bag.add_unique((order.customer_id, order.bag_id))
     if order.status.is_open { @due.add(order.due_at()) }
     if order.was_canceled_by_customer() { @canceled_by.add(order.customer_id) }
+
+    // Only canceling frees an order's room. It stays booked if it's written off.
+    if order.status is not :canceled and order.pickup_at is some(time) {
+      for back in 0..4 {
+        if order.room[back] > 0 { @booked.add_amount(time - quarter * back, order.room[back]) }
+      }
+    }
   }
 }
 

@@ -2,6 +2,7 @@
 // would notice if a rule were weakened or removed. Each names the rule that it expects to break,
 // since another may refuse the same edit.
 import ../share/lines { Item, Line, Part, tally }
+import ../share/room { Room }
 import ../share/week { Pace, Week, open_day }
 
 fn ingredient(name: Name, kind: Kind, on_hand: Portions) -> Ingredient {
@@ -32,6 +33,8 @@ fn set_rye(edit deli: State, on_hand: Portions, held: Portions) {
 fn set_ham(edit deli: State, on_hand: Portions, held: Portions) {
   deli.ingredients.put("ham", Ingredient { ..ingredient("Ham", :ham, on_hand), held })
 }
+
+pub fn empty_state() -> State { State {} }
 
 // Ann's order, number 1, holds one of the five portions of rye, and two of the five of ham.
 fn small_deli() -> State {
@@ -325,4 +328,68 @@ test "an order says when it was placed, and who canceled it" {
     order_for_bo(edit deli, 4)
     _ = deli.orders.update(2, it => it.placed_at = it.placed_at - 24h)
   }) == rule
+}
+
+// ## Room
+
+// Two Plains with extra ham, for this many minutes after the tests' clock.
+fn booking_for(customer_id: Str, minutes: Int?, room: Room) -> Order {
+  lines: List<Line> = [Line { item: extra_ham(), quantity: 2 }]
+  pickup_at = minutes.map(it => Moment.epoch() + 1m * it)
+  Order { ..order_for(customer_id), lines, portions: tally(lines), pickup_at, room }
+}
+
+fn place(edit deli: State, order: Order) {
+  for id, count in order.portions { _ = deli.ingredients.update(id, it => it.held += count) }
+  _ = deli.add_order(order, slip)
+}
+
+// The pace is three, and Cy has booked two sandwiches at 1:00.
+fn busy_deli() -> State {
+  var deli = State { ..small_deli(), schedule: night_shift(3) }
+  set_rye(edit deli, 99, 1)
+  set_ham(edit deli, 99, 2)
+  place(edit deli, booking_for("cy", 60, [2, 0, 0, 0]))
+  deli
+}
+
+fn broken_by_booking(minutes: Int?, room: Room, before: State = busy_deli()) -> Text? {
+  broken_by("bo", before: before, deli => place(edit deli, booking_for("bo", minutes, room)))
+}
+
+test "a new order is for a pickup time, and takes just its own room from what's left" {
+  rule = "a new order is for a pickup time, and takes just its own room from what's left"
+  expect broken_by_booking(60, [1, 1, 0, 0]) is none
+  expect broken_by_booking(15, [2, 0, 0, 0]) is none
+
+  expect broken_by_booking(60, [2, 0, 0, 0]) == rule
+  expect broken_by_booking(105, [0, 0, 0, 2]) == rule
+  expect broken_by_booking(30, [0, 0, 0, 0]) == rule
+  expect broken_by_booking(30, [1, 0, 0, 0]) == rule
+  expect broken_by_booking(30, [2, 1, 0, 0]) == rule
+  expect broken_by_booking(15, [1, 1, 0, 0]) == rule
+  expect broken_by_booking(135, [0, 2, 0, 0]) == rule
+  expect broken_by_booking(each(none, some(0), some(20)), [2, 0, 0, 0]) == rule
+  expect broken_by_booking(30, [2, 0, 0, 0], State { ..busy_deli(), schedule: none }) == rule
+}
+
+test "orders are taken one at a time" {
+  broken = broken_by("bo", before: busy_deli(), deli => {
+    order = booking_for("bo", 30, [2, 0, 0, 0])
+    place(edit deli, order)
+    place(edit deli, Order { ..order, bag_id: "another" })
+  })
+
+  expect broken == "orders are taken one at a time"
+}
+
+test "no order's room ever moves" {
+  broken = broken_by("sam", Role.staff.rank(), busy_deli(), deli => {
+    _ = deli.orders.update(2, order => {
+      order.status = :making
+      order.room = [1, 1, 0, 0]
+    })
+  })
+
+  expect broken == "an order only moves forward, and is never rewritten"
 }
