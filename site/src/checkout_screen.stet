@@ -2,17 +2,35 @@
 import locale
 import router
 import ../../share/food { Name, Remark }
+import ../../share/lines { sandwich_count }
+import ../../share/room { time_is_gone, times_for }
 import ../../src/account
+import ../../src/hours { Day }
 import ../../src/menu
 import ../../src/orders { BagId, Lines, Pickup }
 import ./bag
 import ./bag_panel { BagPanel, PausedNotice, can_be_ordered }
 import ./layout { Field, Shell }
 import ./pickup_entry
+import ./wording { deli_time }
 
 view CheckoutScreen() at "/checkout" in Shell {
   live my_name = await Server.account.my_name()
   live today = await Server.menu.today()
+  live day = await Server.hours.today()
+  live room_left = await Server.hours.room_left()
+  var sent_time: Moment? = none
+  var bag_refused_for_time: Text? = none
+
+  // An order that's on its way may fill its own time, which mustn't then seem to change or to go.
+  live offer = if place.running and @room_left is not none and @sent_time is some(time) {
+    Offer { times: [time], picked: time }
+  } else {
+    @room_left.map(left => Offer {
+      times: times_for(left, sandwich_count(bag.lines)),
+      picked: pickup_entry.current.time,
+    })
+  }
 
   action place(name: Name, time: Text, note: Remark) {
     skip if running
@@ -20,11 +38,16 @@ view CheckoutScreen() at "/checkout" in Shell {
     id = BagId.of(bag.id) else return
     lines = Lines.of(bag.lines) else return
     (sent, pickup) = (bag.Sent { id, lines }, Pickup { name, time: time_of(time), note })
+    (@sent_time, @bag_refused_for_time) = (pickup.time, none)
     bag.remember(sent)
     number = await Server.orders.place(id, lines, pickup) catch e {
       may_have_gone_in = e.kind is :uncertain | :failed
       if not may_have_gone_in { bag.forget(sent) }
-      fail e
+      if e.message != time_is_gone { fail e }
+
+      // OfferedTimes says so, or else those words would be there twice.
+      @bag_refused_for_time = id
+      return
     }
 
     bag.finish(sent, number)
@@ -48,7 +71,19 @@ view CheckoutScreen() at "/checkout" in Shell {
           on.input={pickup_entry.set_name(value)}
           required
         />
-        <PickupTime/>
+        if @offer is some(offer) {
+          <OfferedTimes
+            offer={offer}
+            day={@day}
+            was_refused={@bag_refused_for_time == bag.id}
+            on.pick={
+              pickup_entry.set_time(value)
+              @bag_refused_for_time = none
+            }
+          />
+        } else {
+          <PickupTime/>
+        }
         <div>
           <label>
             "Note for the kitchen"
@@ -63,7 +98,7 @@ view CheckoutScreen() at "/checkout" in Shell {
         if place.running { <p class="alert" role="status">"Sending your order…"</p> }
         <footer>
           <a class="button ghost" href="/">"Back to the menu"</a>
-          <button class="primary" disabled={not can_be_ordered(@today, bag.lines)}>
+          <button class="primary" disabled={not can_be_ordered(@today, bag.lines) or @offer?.has_time() == false}>
             "Place order"
           </button>
         </footer>
@@ -73,8 +108,46 @@ view CheckoutScreen() at "/checkout" in Shell {
   </div>
 }
 
-// The choices stay as they were when this appeared, so that the chosen one can't vanish. If it has
-// passed, the server says so.
+// The times that are available for the bag, and the one that the customer picked, if they have.
+data Offer { times: List<Moment>, picked: Moment? }
+
+fn Offer.selected(self) -> Moment? { if @picked is none { @times.first() } else { @picked } }
+fn Offer.has_time(self) -> Bool { @selected() is some(time) and @times.has(time) }
+
+view OfferedTimes(offer: Offer, day: Day?, was_refused: Bool, on.pick: Moment?) {
+  live lost_pick = if offer.has_time() { none } else { offer.picked }
+
+  <div class="stack">
+    if not offer.times.is_empty() {
+      // A select that had the name would stop following its value once it had been used.
+      <input type="hidden" name="time" value={option_for(offer.selected())}/>
+      <label>
+        "Pickup"
+        <select value={option_for(offer.selected())} on.change={on.pick(time_of(value))}>
+          if @lost_pick is some(time) {
+            <option value={option_for(time)} disabled hidden>
+              "{deli_time(time, day)} (not available)"
+            </option>
+          }
+          for time in offer.times key time.ms() {
+            <option value={option_for(time)}>{deli_time(time, day)}</option>
+          }
+        </select>
+      </label>
+    }
+    if was_refused or @lost_pick is not none {
+      <p class="alert warning" role="alert">{time_is_gone}</p>
+    }
+    if offer.times.is_empty() {
+      <p class="alert warning" role="status">
+        "We have no pickup time for this bag in the next 12 hours."
+      </p>
+    }
+  </div>
+}
+
+// This is the field until the hours are first saved. Its choices stay as they were when it appeared,
+// so that the chosen one can't vanish. If that has passed, the server says so.
 view PickupTime() {
   var opened_at = Clock.now()
   live times = pickup_times(@opened_at, pickup_entry.current.time)

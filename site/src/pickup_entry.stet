@@ -3,7 +3,7 @@
 import json { Json }
 import storage
 
-// `name` is none for the account's name, and `time` is none for as soon as possible.
+// `name` is none for the account's name, and `time` is none for the soonest that there is.
 pub data Entry { name: Text? = none, time: Moment? = none, note: Text = "" }
 pub Entry is Json
 

@@ -1,0 +1,200 @@
+// Customers choose among the pickup times that have room, in the lunch deli of booking.tests.
+import test_tabs { BrowserTab, css }
+import server/scenarios { TestClient, becomes_true, move_clock, wait }
+import ./account { joined }
+import ./booking { monday, open_full_deli, open_lunch_deli, ordering_for, portions_held, utc }
+import ./checkout { at_checkout, click_all }
+import ./hours { both_show, change_hours, set_hours, tab_in_tokyo }
+import ./kitchen
+import ./main { play }
+import ./orders
+
+with scenarios, test_tabs
+
+const is_gone = "That time is no longer available. Choose another."
+const has_no_time = "We have no pickup time for this bag in the next 12 hours."
+
+pub fn offered(tab: BrowserTab) -> List<Text> { tab.texts(css("option:not([disabled])")) }
+
+fn selected(tab: BrowserTab) -> Moment? { Moment.from_ms(try tab.value("Pickup").to_int()) }
+
+fn alerts(tab: BrowserTab) -> List<Text> {
+  tab.texts(css("form :is(.alert, .field-error, .form-error)"))
+}
+
+pub fn at_checkout_with(customer: TestClient, quantity: Int) -> BrowserTab {
+  tab = at_checkout(customer, "Caprese")
+  if quantity > 1 { set_quantity(tab, quantity) }
+  tab
+}
+
+fn set_quantity(tab: BrowserTab, quantity: Int) {
+  tab.click("Change Caprese")
+  shown = tab.texts(css("[aria-label='How many'] output"))[0].to_int() else panic("it's a number")
+  for _ in shown..quantity { tab.click("One more") }
+  for _ in quantity..shown { tab.click("One fewer") }
+  tab.click("Update · ${11 * quantity}.00")
+}
+
+fn due_times(staff: TestClient) -> List<Moment> {
+  staff.send(Server.kitchen.open_tickets()).map(ticket => ticket.due_at)
+}
+
+test "the checkout offers the day's pickup times, and orders for the soonest" {
+  play(() => {
+    staff = open_lunch_deli()
+    tab = at_checkout(joined("ann"), "Caprese")
+    expect offered(tab) == [
+      "11:15 AM", "11:30 AM", "11:45 AM", "12:00 PM", "12:15 PM", "12:30 PM", "12:45 PM", "1:00 PM",
+      "1:15 PM", "1:30 PM", "1:45 PM", "2:00 PM",
+    ]
+
+    expect selected(tab) == monday("11:15") and alerts(tab).is_empty()
+    tab.click("Place order")
+    expect tab.has_text(css(".receipt"), "We'll make it for 11:15 AM.")
+    expect due_times(staff) == [monday("11:15")]
+  })
+}
+
+test "the times keep up with the bag, and with other people's orders" {
+  play(() => {
+    (_, ann) = (open_lunch_deli(), joined("ann"))
+    _ = ann.send(ordering_for("12:00", 3))
+    _ = joined("bob").send(ordering_for("12:00", 6))
+    tab = at_checkout(joined("cat"), "Caprese")
+    for (quantity, soonest) in [(7, "11:30"), (8, "12:30"), (16, "13:00")] {
+      set_quantity(tab, quantity)
+      expect selected(tab) == monday(soonest)
+    }
+
+    set_quantity(tab, 17)
+    expect alerts(tab) == [has_no_time] and tab.is_disabled("Place order")
+    set_quantity(tab, 8)
+    ann.send(Server.orders.cancel(1))
+    expect becomes_true(3s, () => selected(tab) == monday("12:00"))
+    expect tab.is_enabled("Place order")
+  })
+}
+
+test "whoever loses the last place is told once, keeps their bag, and orders for another time" {
+  play(() => {
+    staff = open_lunch_deli()
+    _ = joined("ann").send(ordering_for("11:15", 3))
+    (bob, cat) = (at_checkout(joined("bob"), "Caprese"), at_checkout(joined("cat"), "The Reuben"))
+    has_picked = each(false, true)
+    if has_picked { pick_soonest(bob) }
+
+    // Bob clicks first, on a bad connection, and Cat's order overtakes his.
+    bob.set_network(:lost_request(99))
+    bob.click("Place order")
+    cat.click("Place order")
+    wait(3s)
+    expect selected(bob) == monday("11:15") and alerts(bob) == ["Sending your order…"]
+    bob.set_network(:ok)
+    wait(10s)
+    expect alerts(bob) == [is_gone] and bob.has_text(css("#bag"), "1 × Caprese")
+    expect offered(bob).size == 11 and offered(bob)[0] == "11:30 AM"
+    expect portions_held(staff) == 15 + 6 and bob.is_disabled("Place order") == has_picked
+
+    expect selected(bob) == monday(if has_picked { "11:15" } else { "11:30" })
+    if has_picked { bob.type("Pickup", "11:30 AM") }
+    expect selected(bob) == monday("11:30") and bob.is_enabled("Place order")
+    bob.click("Place order")
+    expect bob.has_text(css(".receipt"), "We'll make it for 11:30 AM.")
+  })
+}
+
+fn pick_soonest(tab: BrowserTab) {
+  for time in ["11:30 AM", "11:15 AM"] { tab.type("Pickup", time) }
+}
+
+test "a time that was picked never changes by itself, but the soonest moves on" {
+  play(() => {
+    (staff, ann) = (open_lunch_deli(), joined("ann"))
+    (bob, cat) = (at_checkout(joined("bob"), "Caprese"), at_checkout(joined("cat"), "Caprese"))
+    pick_soonest(bob)
+    _ = ann.send(ordering_for("11:15", 4))
+    expect becomes_true(3s, () => alerts(bob) == [is_gone] and selected(cat) == monday("11:30"))
+    expect alerts(cat).is_empty()
+    for _ in 0..2 {
+      expect selected(bob) == monday("11:15") and bob.is_disabled("Place order")
+      expect alerts(bob) == [is_gone] and offered(bob)[0] == "11:30 AM"
+      bob.reload()
+    }
+
+    bob.type("Pickup", "1:00 PM")
+    expect alerts(bob).is_empty()
+
+    // An earlier time that comes free moves Cat's, and not Bob's.
+    ann.send(Server.orders.cancel(1))
+    expect becomes_true(3s, () => selected(cat) == monday("11:15"))
+    wait(3s)
+    for tab in [bob, cat] { tab.click("Place order") }
+    expect due_times(staff) == [monday("11:15"), monday("13:00")]
+  })
+}
+
+test "an order that fills its own time goes in once, and isn't called unavailable meanwhile" {
+  set_time_limit(5m)
+  play(() => {
+    staff = open_lunch_deli()
+    tab = at_checkout_with(joined("ann"), 4)
+    if each(false, true) { pick_soonest(tab) }
+    tab.set_network(each(:lost_reply(3), :repeat(5s)))
+    tab.click("Place order")
+    expect not becomes_true(45s, () => tab.screen().contains("available"))
+    expect tab.address() == "/orders" and due_times(staff) == [monday("11:15")]
+  })
+}
+
+// This leaves the devices' clocks as they were, so the times have to go by the server's.
+test "the times keep up with the clock" {
+  play(() => {
+    _ = open_lunch_deli()
+    (one, five) = (at_checkout(joined("ann"), "Caprese"), at_checkout_with(joined("bob"), 5))
+    move_clock(2h + 4m)
+    wait(3s)
+    expect selected(one) == monday("11:15") and selected(five) == monday("11:30")
+    wait(2m)
+    expect selected(one) == monday("11:30") and selected(five) == monday("11:45")
+    move_clock(2h + 45m)
+    expect becomes_true(3s, () => alerts(one) == [has_no_time] and one.is_disabled("Place order"))
+    move_clock(9h + 24m)
+    expect becomes_true(3s, () => offered(one) == ["11:15 AM on Tuesday"])
+    expect one.is_enabled("Place order") and alerts(five) == [has_no_time]
+  })
+}
+
+test "someone in Tokyo orders by New York's clocks, on the night that they go forward" {
+  set_time_limit(5m)
+  play(() => {
+    (staff, _) = (open_lunch_deli(), joined("ann"))
+    change_hours(staff, it => it.zone = "America/New_York")
+    wait(utc("2027-03-14T04:00") - Clock.now())
+    tab = tab_in_tokyo("ann", "/")
+    click_all(tab, ["Add Caprese", "Check out"])
+    expect offered(tab)
+      == ["11:15 AM", "11:30 AM", "11:45 AM", "12:00 PM"].map(time => "{time} on Sunday")
+    expect selected(tab) == utc("2027-03-14T15:15")
+    tab.click("Place order")
+    expect both_show(tab, tab_in_tokyo("admin", "/tickets"), "11:15 AM on Sunday")
+  })
+}
+
+test "a checkout that's open when the hours are first saved goes over to them" {
+  play(() => {
+    staff = open_full_deli()
+    (ann, bob) = (at_checkout(joined("ann"), "Caprese"), at_checkout(joined("bob"), "Caprese"))
+    bob.type("Pickup", "9:30 AM")
+
+    // Ann's order for as soon as possible arrives too late.
+    ann.set_network(:late_request(5s))
+    ann.click("Place order")
+    set_hours(staff)
+    ann.set_network(:ok)
+    wait(8s)
+    expect alerts(ann) == [is_gone] and selected(ann) == monday("11:15") and offered(ann).size == 12
+    expect alerts(bob) == [is_gone] and bob.is_disabled("Place order")
+    expect due_times(staff).is_empty()
+  })
+}
