@@ -1,10 +1,11 @@
 // The tickets that staff work through.
 import calls { Seen }
-import server/backend { Request, Staff }
+import server/backend { Now, Request, Staff }
 import server/members { Members }
 import server/saved_state
 import ../share/food { Remark }
 import ../share/status { NextStatus, Status }
+import ./booking
 import ./holds
 import ./order { Order }
 import ./state { database, State }
@@ -25,10 +26,22 @@ fn ticket_for(db: State, accounts: Members, staff: Staff, number: Int) -> Ticket
     result.number == number and result.address == db.address_of(accounts, number)
   }
 
+  order = find(db, staff, number)
   Ticket {
-    ..ticket.of(number, find(db, staff, number), db.slip_for_staff(staff, number)),
+    ..ticket.of(number, order, db.slip_for_staff(staff, number)),
     address: db.address_for_staff(staff, accounts, number),
+    start_by: order.start_by(),
+    is_outside_hours: db.schedule?.is_outside_hours(order.due_at()) == true,
   }
+}
+
+pub data BookedQuarter { ends_at: Moment, sandwiches: Int, pace: Int }
+
+// Gives each quarter hour that hasn't ended and has sandwiches booked, soonest first.
+export query booked_quarters(_: Staff, now: Now, db: State) -> List<BookedQuarter> {
+  pace = db.schedule?.pace else return []
+  booked = booking.quarters_ahead(now).filter(ends_at => db.booked(ends_at) > 0)
+  booked.map(ends_at => BookedQuarter { ends_at, sandwiches: db.booked(ends_at), pace })
 }
 
 fn find(db: State, staff: Staff, number: Int) -> Order {

@@ -1,7 +1,7 @@
 // An order, as it's saved.
 import ../share/food { Name, Remark }
 import ../share/lines { Line, Tally, tally }
-import ../share/room { Room, no_room }
+import ../share/room { Room, no_room, quarter }
 import ../share/status { Status }
 
 pub data Order {
@@ -37,6 +37,13 @@ pub fn Order.was_canceled_by_customer(self) -> Bool {
 const usual_wait = 10m
 
 pub fn Order.due_at(self) -> Moment { @pickup_at else (@placed_at + usual_wait) }
+
+// The beginning of the earliest quarter hour that it took, if it took any.
+pub fn Order.start_by(self) -> Moment? {
+  time = try @pickup_at
+  furthest_back = try @room.find_last_where(count => count > 0)
+  time - quarter * (furthest_back + 1)
+}
 
 // What a customer writes on their order. A note may be about their health, so this is kept private.
 pub data Slip { name: Name, note: Remark }

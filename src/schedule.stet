@@ -28,3 +28,10 @@ pub fn Schedule.is_pickup_time(self, at: Moment, now: Moment) -> Bool {
   day = @week.on(date) else return false
   day.opens < time and time <= day.closes
 }
+
+// Opening itself is within the hours, though it isn't a pickup time.
+pub fn Schedule.is_outside_hours(self, at: Moment) -> Bool {
+  LocalTime { date, time } = @local(at)
+  day = @week.on(date) else return true
+  time < day.opens or time > day.closes
+}

@@ -13,7 +13,11 @@ pub data Ticket {
   due_at: Moment,
   status: Status,
   staff_reason: Text?,
-  address: Text? = none,  // of the account that placed it, which only staff are sent
+
+  // Only staff are sent these.
+  address: Text? = none,  // of the account that placed it
+  start_by: Moment? = none,
+  is_outside_hours: Bool = false,
 }
 
 pub fn of(number: Int, order: Order, slip: Slip) -> Ticket {
@@ -31,8 +35,8 @@ pub fn of(number: Int, order: Order, slip: Slip) -> Ticket {
   }
 }
 
-// Apart from its number, its address and what's on the slip, all that it shows comes from this
-// order.
+// Apart from its number, what's on the slip and what only staff are sent, all that it shows comes
+// from this order.
 pub spec fn Ticket.is_of(self, order: Order) -> Bool {
   @lines == order.lines
     and (@placed_at, @pickup_at, @due_at) == (order.placed_at, order.pickup_at, order.due_at())

@@ -30,6 +30,10 @@ pub view TicketCard(ticket: Ticket, now: Moment, day: Day?) {
       if ticket.pickup_at is some(time) {
         <span class="badge primary">"For {deli_time(time, day)}"</span>
       }
+      if ticket.status is :waiting and ticket.start_by is some(time) {
+        <span class="badge">"Start by {deli_time(time, day)}"</span>
+      }
+      if ticket.is_outside_hours { <span class="badge warning">"Outside hours"</span> }
       if ticket.status is :waiting | :making and now > ticket.due_at {
         <span class="badge danger">"Late"</span>
       }

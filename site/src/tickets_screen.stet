@@ -5,6 +5,7 @@ import ../../src/kitchen
 import ../../src/menu
 import ../../src/ticket { Ticket }
 import ./blockers_panel { BlockersPanel, LinkToBlockers }
+import ./booked_quarters { BookedQuarters }
 import ./layout { Shell }
 import ./ticket_card { TicketCard }
 
@@ -12,6 +13,7 @@ view TicketsScreen() at "/tickets" in Shell {
   live tickets = await Server.kitchen.open_tickets()
   live today = await Server.menu.today()
   live day = await Server.hours.today()
+  live booked = await Server.kitchen.booked_quarters()
   live waiting = @tickets.count(ticket => ticket.status is :waiting)
   var now = Clock.now()
 
@@ -31,6 +33,7 @@ view TicketsScreen() at "/tickets" in Shell {
     <a class="button" href="/tickets/history">"All tickets"</a>
   </header>
   <LinkToBlockers today={@today}/>
+  if not @booked.is_empty() { <BookedQuarters quarters={@booked} day={@day}/> }
   <div class="with-blockers">
     <div class="rails">
       for stage in Status.all if stage.is_open {
