@@ -23,6 +23,11 @@ body::before {
 h2, .brand { font-family: var(--font-heading); font-size: 1.25rem }
 .brand:only-child { margin-inline: 0 auto }
 
+/* On a tablet, the staff's six links leave no room for the deli's name. */
+@media (min-width: 48rem) and (max-width: 63rem) {
+  .shell > header:has(nav > :nth-child(6)) .brand span { position: absolute; clip-path: inset(50%) }
+}
+
 .sign-in { width: 100%; max-width: 24rem; margin-inline: auto }
 .sign-in button { width: 100% }
 .signed-out { visibility: hidden }
@@ -31,6 +36,8 @@ h2, .brand { font-family: var(--font-heading); font-size: 1.25rem }
 .sign-in-again > .row { order: -1 }
 .sign-in-again::backdrop { background: var(--background) }
 fieldset[name=code] { display: contents }
+
+.zone :is(input, :has(> input)) { width: 100% }
 
 .batch { display: grid; grid-template-columns: 4.5rem auto; justify-content: start; gap: .4rem }
 .batch :is(.field-error, .form-error) { grid-area: 2 / span 2; max-width: 11rem; white-space: normal }

@@ -53,7 +53,7 @@ view ZoneField(edit zone: Draft<Text?>, saved: Text?, names: List<Text>) {
   var typed = ""
   live matches = names.filter(name => text_search.contains(spaced(name), spaced(@typed)))
 
-  <div>
+  <div class="zone">
     <label>
       "Time zone"
       <SelectField

@@ -63,7 +63,7 @@ pub view Doorway(children: view()) in Layout {
 }
 
 view Brand() {
-  <a class="brand" href="/"><Icon name={icons.sandwich}/>"Until We Run Out"</a>
+  <a class="brand" href="/"><Icon name={icons.sandwich}/><span>"Until We Run Out"</span></a>
 }
 
 view Navigation(is_staff: Bool) {

@@ -4,6 +4,7 @@
 .top output { flex: none }
 h3 { font-size: 1.15rem }
 .when { display: flex; flex-wrap: wrap; align-items: center; gap: .4rem }
+.when .badge { flex: 0 1 auto; white-space: normal }
 .account, .when, .build { color: var(--muted-foreground); font-size: .85rem }
 .entry { display: grid; gap: .25rem; padding-top: .5rem; border-top: 1px dashed var(--border) }
 .build { display: flex; flex-wrap: wrap; column-gap: .3rem }
