@@ -6,7 +6,8 @@ import ../share/food { Kind }
 import ../share/status { NextStatus }
 import ../share/week { every_day }
 import ./account { joined, mailed_code, signed_in }
-import ./hours { Settings, set_hours }
+import ./booking { ordering_for }
+import ./hours { Settings, lunch_hours, set_hours }
 import ./kitchen
 import ./main { play }
 import ./orders { Pickup }
@@ -113,6 +114,29 @@ test "another customer can't tell which account placed an order" with scenarios 
       () => joann.post_call(placing),
     )
     expect bo.send(placing) == 2
+    trays = admin.send(Server.pantry.trays())
+    for outsider in [bo, anonymous()] {
+      _ = outsider.post_call(Server.pantry.discard_leftovers(Seen.of(trays)))
+      _ = outsider.post_call(Server.sample.load())
+    }
+
+    use_a_reset_link(bo)
+  })
+}
+
+test "another customer can't tell whose orders took the room" with scenarios {
+  set_time_limit(5m)
+  two_worlds.run(play_in_deli, worlds => {
+    (admin, ann, joann, bo) = (signed_in("admin"), joined("ann"), joined("joann"), joined("bo"))
+    set_hours(admin, Settings { ..lunch_hours(), pace: 1 })
+    placing = ordering_for("12:00", 2, "Ham and Swiss")
+    _ = worlds.secretly_either(
+      owner: admin,
+      outsiders: [bo, anonymous()],
+      () => ann.post_call(placing),
+      () => joann.post_call(placing),
+    )
+    expect bo.send(ordering_for("12:00", 1, "Ham and Swiss")) == 2
     trays = admin.send(Server.pantry.trays())
     for outsider in [bo, anonymous()] {
       _ = outsider.post_call(Server.pantry.discard_leftovers(Seen.of(trays)))

@@ -1,16 +1,20 @@
 // Puts the plain deli's requests in the server's words, and compares what the two then show.
 import calls { Edit, Seen }
+import time
 import server/scenarios { Call, TestClient, anonymous }
 import ../share/food { Kind, Usd }
 import ../share/lines { Amount, Item, Line, Part, total }
 import ../share/sandwich { Layer, Sandwich }
 import ../share/status { NextStatus }
+import ../share/week { OpenDay, Week }
 import ./account { joined }
-import ./kitchen
+import ./booking { monday }
+import ./hours { Settings }
+import ./kitchen { BookedQuarter }
 import ./menu
 import ./orders { Pickup }
 import ./pantry { Details, Tray }
-import ./plain_deli { Customer, Dish, Model, Pick, Placed, Plan, Request, Shelf }
+import ./plain_deli { Customer, Dish, Hours, Model, Pick, Placed, Plan, Request, Shelf, Shift }
 import ./recipes
 import ./small_deli { open_deli }
 import ./state { Filling, Portions, Recipe }
@@ -40,8 +44,9 @@ pub fn open_shop() -> Shop {
 
 pub fn Shop.call_for(self, request: Request) -> Call {
   match request {
-    :place(Placed { customer, bag, picks, .. }) => {
-      (lines, pickup) = (picks.map(it => @line(it)), Pickup { name: customer.name, note: "{bag}" })
+    :place(Placed { customer, bag, picks, time, .. }) => {
+      lines = picks.map(it => @line(it))
+      pickup = Pickup { name: customer.name, time: time.map(moment), note: "{bag}" }
       @customers[Int(customer)].new_call(Server.orders.place("{bag}", lines, pickup))
     }
     :cancel(by, number) => @customers[Int(by)].new_call(Server.orders.cancel(number))
@@ -73,6 +78,9 @@ pub fn Shop.call_for(self, request: Request) -> Call {
       @staff.new_call(Server.recipes.update(@dish_ids[dish], change))
     }
     :set_open(is_open) => @staff.new_call(Server.kitchen.set_open(is_open))
+    :set_hours(seen, wanted) => {
+      @staff.new_call(Server.hours.save(Edit.of(settings(seen), settings(wanted))))
+    }
   }
 }
 
@@ -88,9 +96,13 @@ pub fn Shop.first_difference(self, model: Model) -> Text? {
   }
 
   for ticket in board {
-    customer = model.orders[ticket.number - 1].customer
-    if ticket.address != "{customer.name}@example.com" { return "a ticket's account" }
+    order = model.orders[ticket.number - 1]
+    if ticket.address != "{order.customer.name}@example.com" { return "a ticket's account" }
+    if ticket.start_by != order.places.min().map(it => moment(it - 15)) { return "Start by" }
+    if ticket.is_outside_hours != model.is_outside_hours(order) { return "Outside hours" }
   }
+
+  if not @has_room_of(model) { return "the quarter hours" }
 
   for customer in Customer.all {
     if not @are_tickets_for(@oldest_first(customer), model, it => it.customer == customer) {
@@ -112,6 +124,18 @@ fn Shop.has_menu_of(self, model: Model) -> Bool {
       == listed.map(dish => model.count(dish))
 }
 
+fn Shop.has_room_of(self, model: Model) -> Bool {
+  left = anonymous().send(Server.hours.room_left())
+  pace = model.hours?.pace else return left is none
+  next_day = List.filled_by(288, i => model.now + 5 * (i + 1))
+  pickup_times = next_day.filter(it => model.is_pickup_time(it))
+  booked = next_day.filter(it => model.booked(it) > 0)
+  left?.keys() == pickup_times.map(moment)
+    and pickup_times.all(it => left?.get(moment(it)) == max(0, pace - model.booked(it)))
+    and @staff.send(Server.kitchen.booked_quarters())
+      == booked.map(it => BookedQuarter { ends_at: moment(it), sandwiches: model.booked(it), pace })
+}
+
 fn Shop.oldest_first(self, customer: Customer) -> List<Ticket> {
   var tickets = List<Ticket>(), cursor: Text? = none
   loop {
@@ -131,8 +155,9 @@ fn Shop.are_tickets_for(
   numbers =
     List.filled_by(model.orders.size, i => i + 1).filter(it => belongs(model.orders[it - 1]))
   tickets.map(it => it.number) == numbers and tickets.all(ticket => {
-    Placed { customer, bag, picks, status } = model.orders[ticket.number - 1]
+    Placed { customer, bag, picks, time, status, .. } = model.orders[ticket.number - 1]
     ticket.status == status
+      and ticket.pickup_at == time.map(moment)
       and ticket.name == customer.name
       and ticket.note == "{bag}"
       and ticket.lines == picks.map(it => @line(it))
@@ -141,6 +166,29 @@ fn Shop.are_tickets_for(
 }
 
 // ## The model's values as the server's
+
+fn moment(minutes: Int) -> Moment { monday("00:00") + 1m * minutes }
+
+fn settings(saved: Hours?) -> Settings {
+  Hours { zone, monday: first_day, other_days, pace } = saved else return Settings {}
+  day = open_day_for(other_days)
+  week = Week {
+    monday: open_day_for(first_day),
+    tuesday: day,
+    wednesday: day,
+    thursday: day,
+    friday: day,
+    saturday: day,
+    sunday: day,
+  }
+
+  Settings { zone: zone.id, week, pace }
+}
+
+fn open_day_for(shift: Shift) -> OpenDay? {
+  (opens, closes) = try shift.open
+  OpenDay { opens: time.time_of_day(moment(opens)), closes: time.time_of_day(moment(closes)) }
+}
 
 fn details(shelf: Shelf) -> Details {
   Shelf { food, extra_cents, .. } = shelf

@@ -22,7 +22,39 @@ pub data Helping { food: Food, serving: Int, times: Int }
 // A line of an order, with the recipe and the price that its customer saw.
 pub data Pick { dish: Dish, helpings: List<Helping>, cents: Int, quantity: Int }
 
-pub data Placed { customer: Customer, bag: Int, picks: List<Pick>, status: Status = :waiting }
+// Every time here is in minutes since the first Monday began in UTC.
+pub data Placed {
+  customer: Customer,
+  bag: Int,
+  picks: List<Pick>,
+  time: Int? = none,
+  status: Status = :waiting,
+  placed_at: Int = 0,
+  places: List<Int> = [],  // for each sandwich, when the quarter hour that it's booked in ends
+}
+
+pub table Zone | id: Str            | minutes_ahead: Int {
+  utc          | "UTC"              | 0
+  kathmandu    | "Asia/Kathmandu"   | 345
+  honolulu     | "Pacific/Honolulu" | -600
+}
+
+// Its opening and closing, in minutes since midnight.
+pub table Shift | open: (Int, Int)? {
+  all_day       | (0, 1425)
+  morning       | (570, 630)
+  afternoon     | (780, 960)
+  closed        | none
+}
+
+pub data Hours { zone: Zone = :utc, monday: Shift = :all_day, other_days: Shift = :all_day, pace: Int }
+
+// The hours of the day that this time falls in, and how far into that day it is.
+fn Hours.day_at(self, time: Int) -> ((Int, Int)?, Int) {
+  local = time + @zone.minutes_ahead
+  shift = if local.floor_div(1440).floor_mod(7) == 0 { @monday } else { @other_days }
+  (shift.open, local.floor_mod(1440))
+}
 
 fn Placed.takes(self, food: Food) -> Int {
   @picks.sum(pick => {
@@ -44,6 +76,7 @@ pub type Request =
   | set_extra(seen: Shelf, cents: Int)
   | rewrite(dish: Dish, seen: Plan, plan: Plan)
   | set_open(Bool)
+  | set_hours(seen: Hours?, hours: Hours)
 
 const opening_plans: List<Plan> = [
   Plan {
@@ -64,6 +97,42 @@ pub data Model {
   plans: List<Plan> = opening_plans,
   is_open: Bool = true,
   orders: List<Placed> = [],
+  hours: Hours? = none,
+  now: Int = 540,  // It's always a multiple of 5, and the real clock is a moment later.
+}
+
+pub fn Model.is_pickup_time(self, time: Int) -> Bool {
+  (some((opens, closes)), minute) = (@hours else return false).day_at(time) else return false
+  minute % 15 == 0 and opens < minute <= closes and @now + 10 < time <= @now + 720
+}
+
+pub fn Model.is_outside_hours(self, order: Placed) -> Bool {
+  due = order.time else (order.placed_at + 11)  // That stands for ten minutes and a moment.
+  (some((opens, closes)), minute) = (@hours else return false).day_at(due) else return true
+  minute < opens or minute > closes
+}
+
+pub fn Model.booked(self, time: Int) -> Int {
+  @orders.filter(it => it.status is not :canceled).sum(it => it.places.count(place => place == time))
+}
+
+// Finds a place for one sandwich at a time, or none if the order can't be taken for its time.
+fn Model.places_for(self, order: Placed) -> List<Int>? {
+  hours = @hours else {
+    time = order.time else return []
+    return if @now < time <= @now + 720 { [] } else { none }
+  }
+
+  time = try order.time
+  if not @is_pickup_time(time) { return none }
+  usable = [time, time - 15, time - 30, time - 45].filter(it => @is_pickup_time(it))
+  var places = List<Int>()
+  for _ in 0..order.picks.sum(it => it.quantity) {
+    place = try usable.first_where(it => @booked(it) + places.count(own => own == it) < hours.pace)
+    places.push(place)
+  }
+
+  places
 }
 
 pub fn Model.shelf(self, food: Food) -> Shelf {
@@ -98,13 +167,14 @@ pub fn Model.answer(edit self, request: Request) -> Bool {
   match request {
     :place(order) => {
       same_bag = @orders.first_where(it => it.customer == order.customer and it.bag == order.bag)
-      if same_bag is some(earlier) { return earlier.picks == order.picks }
+      if same_bag is some(earlier) { return (earlier.picks, earlier.time) == (order.picks, order.time) }
       if not @is_open or not order.picks.all(it => @still_sells(it)) { return false }
       for food in 0..5 {
         if order.takes(food) > @free(food) { return false }
       }
 
-      @orders.push(order)
+      places = @places_for(order) else return false
+      @orders.push(Placed { ..order, placed_at: @now, places })
     }
     :cancel(by, number) => {
       Placed { customer, status, .. } = @orders[number - 1]
@@ -151,6 +221,10 @@ pub fn Model.answer(edit self, request: Request) -> Bool {
       @plans[dish] = plan
     }
     :set_open(is_open) => @is_open = is_open
+    :set_hours(seen, hours) => {
+      if seen != @hours { return false }
+      @hours = hours
+    }
   }
 
   true

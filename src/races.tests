@@ -4,7 +4,7 @@ import tasks
 import server/scenarios { Call, Reply }
 import ./main { play }
 import ./plain_calls { open_shop }
-import ./plain_deli { Model }
+import ./plain_deli { Customer, Model }
 import ./rush { Step, Wish, request_for, take_step, was_accepted }
 
 with scenarios
@@ -29,11 +29,11 @@ const lead_up: List<Step> = [
 ]
 
 // The replies and every screen have to be what the plain deli gives, with one or the other first.
-fn check_that_one_goes_first(steps: [Step], lags: [Lag]) {
+fn check_that_one_goes_first(steps: [Step], lags: [Lag], earlier: [Step] = lead_up) {
   play(() => {
     shop = open_shop()
     var start = Model {}
-    for step in lead_up { expect take_step(step, shop, edit start) }
+    for step in earlier { expect take_step(step, shop, edit start) }
 
     requests = steps.filter_map(step => request_for(step, start))
     answers = race(requests.map(it => shop.call_for(it)), lags).map(it => was_accepted(it))
@@ -74,4 +74,24 @@ test "when two people reach for the same thing, one of them goes first" (
 test "so does one of any two steps that are taken at once" (steps: [Step; 2], lags: [Lag; 2]) {
   set_time_limit(5m)
   check_that_one_goes_first(steps, lags)
+}
+
+fn for_pickup(customer: Customer, quarters: Int) -> Step {
+  :order(customer, Wish { dish: 1, avocado: :off, when: :soon(quarters) }, none)
+}
+
+// The deli opens at 9:30 with a pace of one, and Ann has the place at 10:00.
+test "so does one of two people who reach for the same room" (lags: [Lag; 2]) {
+  set_time_limit(5m)
+  (first, second): (Step, Step) = each(
+    (for_pickup(:bo, 3), for_pickup(:cy, 4)),
+    (for_pickup(:bo, 3), :set_hours(:utc, :closed, :closed, 1)),
+    (:set_hours(:utc, :closed, :closed, 1), :set_hours(:utc, :closed, :closed, 1)),
+    (:order(:bo, Wish { dish: 0, quantity: 2, when: :soon(4) }, none), :cancel(0)),
+  )
+
+  check_that_one_goes_first([first, second], lags, [
+    :set_hours(:utc, :morning, :closed, 1),
+    for_pickup(:ann, 4),
+  ])
 }

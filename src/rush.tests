@@ -1,11 +1,11 @@
 // Whole days at the deli, checked against the plain one in plain_deli.tests.
 import tasks
-import server/scenarios { Reply, kill, start }
+import server/scenarios { Reply, kill, start, wait }
 import ./account { joined }
 import ./main { play }
 import ./orders
 import ./plain_calls { Shop, open_shop }
-import ./plain_deli { Customer, Dish, Food, Model, Need, Placed, Plan, Request }
+import ./plain_deli { Customer, Dish, Food, Hours, Model, Need, Placed, Plan, Request, Shift, Zone }
 import ./races { Lag, race }
 import ./small_deli { menu_line, open_deli, ordering }
 
@@ -21,12 +21,19 @@ pub table Choice | times: Int {
   double         | 2
 }
 
+// How many quarter hours after the latest one an order is for.
+type Soon = Int where 0 <= it <= 6
+type Far = Int where 47 <= it <= 49
+pub type When = soon(Soon) | at_once | far(Far) | between_quarters
+
+// A bag's time is that of its first wish.
 pub data Wish {
   dish: Dish,
   ham: Choice = :regular,
   swiss: Choice = :regular,
   avocado: Choice = :regular,
   quantity: Few = 1,
+  when: When = :at_once,
 }
 
 pub type Rewrite =
@@ -52,6 +59,8 @@ pub type Step =
   | charge_more_for(Food)
   | rewrite(Dish, Rewrite)
   | pause_or_resume
+  | set_hours(Zone, Shift, Shift, Few)
+  | let_time_pass(Few)
   | restart
 
 type Steps = List<Step> where it.size <= 30
@@ -85,7 +94,9 @@ pub fn request_for(step: Step, model: Model) -> Request? {
     :charge_more_for(food) => :set_extra(model.shelf(food), model.extra_cents[food] + 5)
     :rewrite(dish, how) => :rewrite(dish, model.plans[dish], rewritten(model.plans[dish], how))
     :pause_or_resume => :set_open(not model.is_open)
-    :restart => none
+    :set_hours(zone, monday, other_days, pace) =>
+      :set_hours(model.hours, Hours { zone, monday, other_days, pace })
+    :let_time_pass(_) | :restart => none
   }
 }
 
@@ -93,7 +104,15 @@ fn new_bag(customer: Customer, wishes: [Wish], model: Model, seen: Model = Model
   picks = wishes.map(
     it => seen.pick(it.dish, [1, 1, it.ham.times, it.swiss.times, it.avocado.times], it.quantity)
   )
-  :place(Placed { customer, bag: model.orders.size, picks })
+  latest_quarter = model.now - model.now % 15
+  time: Int? = match wishes[0].when {
+    :at_once => none
+    :soon(quarters) => latest_quarter + 15 * quarters
+    :far(quarters) => latest_quarter + 15 * quarters
+    :between_quarters => latest_quarter + 50
+  }
+
+  :place(Placed { customer, bag: model.orders.size, picks, time })
 }
 
 fn recent(model: Model, back: Int) -> (Int, Placed)? {
@@ -128,6 +147,11 @@ pub fn take_step(step: Step, shop: Shop, edit model: Model) -> Bool {
     start([])
   }
 
+  if step is :let_time_pass(amount) {
+    wait(5m * amount)
+    model.now += 5 * amount
+  }
+
   request = request_for(step, model) else return true
   is_accepted = model.answer(request)
   expect was_accepted(shop.call_for(request).send()) == is_accepted
@@ -147,6 +171,52 @@ test "every screen matches the plain deli after every step of any day" (steps: S
     var model = Model {}
     for step in steps {
       _ = take_step(step, shop, edit model)
+      expect shop.first_difference(model) == none
+    }
+  })
+}
+
+// The days above soon run out of portions, so these have plenty, and run out of room instead.
+type BusyStep =
+  | order(Customer, Few, Soon)
+  | large_order(Customer, Few, Few, Soon)
+  | send_bag_again(u8)
+  | cancel(u8)
+  | advance(u8)
+  | staff_cancel(u8)
+  | set_hours(Zone, Shift, Few)
+  | let_time_pass(Few)
+
+type BusySteps = List<BusyStep> where it.size <= 20
+
+table BusyStep.as_step(self) -> Step {
+  :order(by, quantity, quarters)             => :order(by, Wish { dish: 0, quantity, when: :soon(quarters) }, none)
+  :large_order(by, quantity, more, quarters) => :order(by, Wish { dish: 0, quantity, when: :soon(quarters) }, Wish { dish: 1, quantity: more })
+  :send_bag_again(back)                      => :send_bag_again(back)
+  :cancel(back)                              => :cancel(back)
+  :advance(back)                             => :advance(back)
+  :staff_cancel(back)                        => :staff_cancel(back)
+  :set_hours(zone, monday, pace)             => :set_hours(zone, monday, :all_day, pace)
+  :let_time_pass(amount)                     => :let_time_pass(amount)
+}
+
+test "so does every screen on a day when the kitchen's time is what's short" (
+  zone: Zone,
+  pace: Few,
+  steps: BusySteps,
+) {
+  set_time_limit(5m)
+  play(() => {
+    shop = open_shop()
+    var model = Model {}
+    for food in 0..5 {
+      batch: Request = :add_batch(food, 500)
+      expect model.answer(batch) and was_accepted(shop.call_for(batch).send())
+    }
+
+    expect take_step(:set_hours(zone, :all_day, :all_day, pace), shop, edit model)
+    for step in steps {
+      _ = take_step(step.as_step(), shop, edit model)
       expect shop.first_difference(model) == none
     }
   })
@@ -196,6 +266,43 @@ test "a day that's worked out by hand" {
     expect model.on_hand == [2, 7, 0, 4, 3]
     expect model.orders.map(it => it.status) == [:canceled, :written_off, :canceled]
     expect model.orders.map(it => it.picks[0].cents) == [1050, 950, 725]
+  })
+}
+
+test "a morning under the hours that's worked out by hand" {
+  for_ten = Wish { dish: 1, avocado: :off, quantity: 3, when: :soon(4) }
+  day: List<(Step, Bool)> = [
+    (:order(:ann, Wish { dish: 2 }, none), true),
+    (:set_hours(:utc, :morning, :closed, 2), true),  // That's 9:30 to 10:30.
+    (:order(:bo, Wish { ..for_ten, when: :at_once }, none), false),
+    (:order(:bo, Wish { ..for_ten, when: :between_quarters }, none), false),
+    (:order(:bo, Wish { ..for_ten, when: :soon(3) }, none), false),
+    (:order(:bo, for_ten, none), true),
+    (:order(:cy, Wish { ..for_ten, quantity: 2 }, none), false),
+    (:cancel(0), true),
+    (:order(:cy, for_ten, none), true),
+    (:advance(0), true),
+    (:staff_cancel(0), true),
+    (:restart, true),
+    (:order(:cy, Wish { ..for_ten, quantity: 2 }, none), false),
+    (:order(:cy, Wish { ..for_ten, quantity: 1 }, none), true),
+    (:set_hours(:honolulu, :all_day, :closed, 1), true),  // There, 10:00 is midnight.
+    (:let_time_pass(3), true),
+    (:send_bag_again(0), true),
+    (:order(:ann, Wish { ..for_ten, quantity: 1, when: :far(49) }, none), false),
+    (:order(:ann, Wish { ..for_ten, quantity: 2, when: :far(48) }, none), true),
+  ]
+
+  play(() => {
+    shop = open_shop()
+    var model = Model {}
+    for (step, is_accepted) in day {
+      expect take_step(step, shop, edit model) == is_accepted
+      expect shop.first_difference(model) == none
+    }
+
+    expect model.orders.map(it => it.places)
+      == [[], [600, 600, 585], [600, 600, 585], [585], [1275, 1260]]
   })
 }
 
