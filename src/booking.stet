@@ -12,9 +12,10 @@ pub fn quarters_ahead(now: Now) -> List<Moment> {
 }
 
 pub fn room_left(db: State, schedule: Schedule, now: Now) -> RoomLeft {
+  timetable = schedule.timetable()
   var left = RoomLeft()
   for time in quarters_ahead(now) {
-    if schedule.is_pickup_time(time, now) { left[time] = max(0, schedule.pace - db.booked(time)) }
+    if timetable.is_pickup_time(time, now) { left[time] = max(0, schedule.pace - db.booked(time)) }
   }
 
   left
@@ -52,7 +53,7 @@ fn check_pickup_time(asked: Moment?, now: Moment) {
 pub spec fn fits(db: State, asked: Moment?, sandwiches: Int, now: Moment) -> Bool {
   if db.schedule is none { return is_in_time(asked, now) }
   time = asked else return false
-  db.schedule?.is_pickup_time(time, now) == true
+  db.schedule?.timetable().is_pickup_time(time, now) == true
     and sandwiches
       <= room_in(db, time, now)
         + room_in(db, time - 15m, now)
@@ -63,7 +64,11 @@ pub spec fn fits(db: State, asked: Moment?, sandwiches: Int, now: Moment) -> Boo
 // A pickup time's room is the pace less what's booked in it, or none. Any other time has none.
 pub spec fn room_in(db: State, time: Moment, now: Moment) -> Int {
   schedule = db.schedule else return 0
-  if schedule.is_pickup_time(time, now) { max(0, schedule.pace - db.booked(time)) } else { 0 }
+  if schedule.timetable().is_pickup_time(time, now) {
+    max(0, schedule.pace - db.booked(time))
+  } else {
+    0
+  }
 }
 
 spec fn is_in_time(asked: Moment?, now: Moment) -> Bool {

@@ -196,9 +196,7 @@ test "a deli that's open while the clocks change loses an hour's times, or has t
 test "every zone that staff can choose is a whole number of quarter hours from UTC" {
   for name in tzdata.names() {
     for at in [monday("09:00"), utc("2027-08-01T09:00")] {
-      expect Schedule { zone: name, week: every_day("11:00", "14:00"), pace: 4 }.local(
-        at
-      ).time.minute % 15 == 0
+      expect tzdata.load(name) is some(zone) and zone.offset_at(at).seconds % 900 == 0
     }
   }
 }

@@ -18,7 +18,7 @@ pub data Day { zone: Text, date: Date, hours: OpenDay? }
 // Gives none until the hours are first saved.
 export query today(now: Now, db: State) -> Day? by anyone {
   schedule = try db.schedule
-  date = schedule.local(now).date
+  date = schedule.timetable().clocks.to_local(now).date
   Day { zone: schedule.zone, date, hours: schedule.week.on(date) }
 }
 

@@ -8,6 +8,7 @@ import ../share/status { NextStatus, Status }
 import ./booking
 import ./holds
 import ./order { Order }
+import ./schedule { Timetable }
 import ./state { database, State }
 import ./ticket { Ticket }
 
@@ -17,11 +18,12 @@ export query open_tickets(staff: Staff, request: Request) -> List<Ticket> {
   (saved, accounts) = (database.state(), database.members())
   saved_state.read(request, saved, db => {
     numbers = db.all_orders(staff).all_by(it => it.due).keys()
-    numbers.map(number => ticket_for(db, accounts, staff, number))
+    timetable = db.schedule?.timetable()
+    numbers.map(number => ticket_for(db, accounts, staff, number, timetable))
   })
 }
 
-fn ticket_for(db: State, accounts: Members, staff: Staff, number: Int) -> Ticket {
+fn ticket_for(db: State, accounts: Members, staff: Staff, number: Int, timetable: Timetable?) -> Ticket {
   claim if succeeds {
     result.number == number and result.address == db.address_of(accounts, number)
   }
@@ -31,7 +33,7 @@ fn ticket_for(db: State, accounts: Members, staff: Staff, number: Int) -> Ticket
     ..ticket.of(number, order, db.slip_for_staff(staff, number)),
     address: db.address_for_staff(staff, accounts, number),
     start_by: order.start_by(),
-    is_outside_hours: db.schedule?.is_outside_hours(order.due_at()) == true,
+    is_outside_hours: timetable?.is_outside_hours(order.due_at()) == true,
   }
 }
 

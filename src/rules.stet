@@ -213,12 +213,13 @@ pub fn State.extra_cents(self, part: Part) -> i128 {
 fn State.has_room_for(self, order: Order, now: Moment) -> Bool {
   schedule = @schedule else return order.room == [0, 0, 0, 0]
   time = order.pickup_at else return false
-  schedule.is_pickup_time(time, now)
+  timetable = schedule.timetable()
+  timetable.is_pickup_time(time, now)
     and order.room.sum() == order.lines.sum(line => Int(line.quantity))
     and every back in 0..4 {
       ends_at = time - 15m * back
       order.room[back] == 0
-        or (schedule.is_pickup_time(ends_at, now)
+        or (timetable.is_pickup_time(ends_at, now)
           and order.room[back] <= schedule.pace - @booked(ends_at))
     }
 }
