@@ -7,8 +7,6 @@ pub const quarter = 15m
 // hours before that.
 pub type Room = [Size; 4]
 
-pub const no_room: Room = [0, 0, 0, 0]
-
 // Every pickup time that there is now, soonest first, with how many more sandwiches it can take.
 pub type RoomLeft = Map<Moment, Size>
 
@@ -28,7 +26,7 @@ pub fn room_for(left: RoomLeft, time: Moment, sandwiches: Size) -> Room? {
   }
 
   if not left.has(time) { return none }
-  var room = no_room, rest = sandwiches
+  var room: Room = [0, 0, 0, 0], rest = sandwiches
   for back in 0..4 {
     room[back] = min(rest, left.get(time - quarter * back) else 0)
     rest -= room[back]

@@ -2,16 +2,29 @@
 // here, since each order keeps its own room, and State.booked adds those up.
 import calls
 import server/backend { Now }
-import ../share/room { Room, RoomLeft, no_room, quarter, room_for, time_is_gone }
+import ../share/room { Room, RoomLeft, quarter, room_for, time_is_gone }
 import ./schedule { Schedule, longest_notice }
 import ./state { State }
 
 // The quarter hours that end in the next 12 hours, which are all that can be booked and not over.
 pub fn quarters_ahead(now: Now) -> List<Moment> {
+  claim every time: Moment {
+    result.has(time) == (time.micros() % 900_000_000 == 0 and now < time <= now + 12h)
+  }
+
   List.filled_by(longest_notice / quarter, i => now.round_down(quarter) + quarter * (i + 1))
 }
 
 pub fn room_left(db: State, schedule: Schedule, now: Now) -> RoomLeft {
+  claim every time: Moment {
+    result.get(time)
+      == if schedule.timetable().is_pickup_time(time, now) {
+        some(max(0, schedule.pace - db.booked(time)))
+      } else {
+        none
+      }
+  }
+
   timetable = schedule.timetable()
   var left = RoomLeft()
   for time in quarters_ahead(now) {
@@ -21,16 +34,24 @@ pub fn room_left(db: State, schedule: Schedule, now: Now) -> RoomLeft {
   left
 }
 
-// Gives the room that a new order takes, or else refuses its time.
-pub fn room_to_take(db: State, asked: Moment?, sandwiches: Size, now: Now) -> Room {
+// Gives the room that a new order takes, or else refuses its time. It takes none until the hours
+// are first saved.
+pub fn room_to_take(db: State, asked: Moment?, sandwiches: Size, now: Now) -> Room? {
+  claim succeeds == fits(db, asked, sandwiches, now)
+  claim if succeeds { is_right_room(result, db, asked, sandwiches, now) }
+  claim if fails and db.schedule is not none {
+    fails calls.CallError(refusal)
+      and refusal.message == "That time is no longer available. Choose another."
+  }
+
   schedule = db.schedule else {
     check_pickup_time(asked, now)
-    return no_room
+    return none
   }
 
   refusal = calls.invalid(time_is_gone, field: "time")
   time = asked else fail refusal
-  room_for(room_left(db, schedule, now), time, sandwiches) else fail refusal
+  some(room_for(room_left(db, schedule, now), time, sandwiches) else fail refusal)
 }
 
 // This is all that's asked of a time until the hours are first saved.
@@ -59,6 +80,21 @@ pub spec fn fits(db: State, asked: Moment?, sandwiches: Int, now: Moment) -> Boo
         + room_in(db, time - 15m, now)
         + room_in(db, time - 30m, now)
         + room_in(db, time - 45m, now)
+}
+
+// Each quarter hour, latest first, gives all that it has until every sandwich has a place.
+pub spec fn is_right_room(
+  taken: Room?,
+  db: State,
+  asked: Moment?,
+  sandwiches: Int,
+  now: Moment,
+) -> Bool {
+  if db.schedule is none { return taken is none }
+  (some(time), some(room)) = (asked, taken) else return false
+  room.sum() == sandwiches and every back in 0..4 {
+    room[back] == min(sandwiches - room[..back].sum(), room_in(db, time - 15m * back, now))
+  }
 }
 
 // A pickup time's room is the pace less what's booked in it, or none. Any other time has none.

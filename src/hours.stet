@@ -32,6 +32,11 @@ export query settings(_: Staff, db: State) -> Settings { settings_of(db.schedule
 export query zones(_: Staff) -> List<Text> { tzdata.names() }
 
 export mutation save(_: Staff, edit db: State, change: Edit<Settings>) -> Settings {
+  claim if succeeds { settings_of(db.schedule) == result }
+
+  // No order is moved or canceled.
+  claim identical(db.order_rows(), (old db).order_rows())
+
   wanted = change.over(settings_of(db.schedule))
   zone = wanted.zone else fail calls.invalid("Choose the deli's time zone.", field: "zone")
   if tzdata.load(zone) is none {

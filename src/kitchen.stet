@@ -23,7 +23,13 @@ export query open_tickets(staff: Staff, request: Request) -> List<Ticket> {
   })
 }
 
-fn ticket_for(db: State, accounts: Members, staff: Staff, number: Int, timetable: Timetable?) -> Ticket {
+fn ticket_for(
+  db: State,
+  accounts: Members,
+  staff: Staff,
+  number: Int,
+  timetable: Timetable?,
+) -> Ticket {
   claim if succeeds {
     result.number == number and result.address == db.address_of(accounts, number)
   }

@@ -1,7 +1,7 @@
 // An order, as it's saved.
 import ../share/food { Name, Remark }
 import ../share/lines { Line, Tally, tally }
-import ../share/room { Room, no_room, quarter }
+import ../share/room { Room, quarter }
 import ../share/status { Status }
 
 pub data Order {
@@ -13,7 +13,9 @@ pub data Order {
   pickup_at: Moment? = none,  // none for as soon as possible
   status: Status = :waiting,
   staff_reason: Remark? = none,  // if it was staff who canceled it
-  room: Room = no_room,  // as it was taken, even if it has since been freed
+
+  // This is what it took, even if that has been freed. It's none if there were no hours then.
+  room: Room? = none,
 } where portions == tally(lines)
 
 // The portions of an ingredient that are set aside for this order.
@@ -40,8 +42,14 @@ pub fn Order.due_at(self) -> Moment { @pickup_at else (@placed_at + usual_wait) 
 
 // The beginning of the earliest quarter hour that it took, if it took any.
 pub fn Order.start_by(self) -> Moment? {
-  time = try @pickup_at
-  furthest_back = try @room.find_last_where(count => count > 0)
+  claim (result is none) == (@pickup_at is none or (@room?.sum() else 0) == 0)
+  claim if result is some(start) and @pickup_at is some(due) and @room is some(taken) {
+    (any back in 0..4 { taken[back] > 0 and start == due - 15m * (back + 1) })
+      and every back in 0..4 { taken[back] == 0 or start <= due - 15m * (back + 1) }
+  }
+
+  (time, room) = (try @pickup_at, try @room)
+  furthest_back = try room.find_last_where(count => count > 0)
   time - quarter * (furthest_back + 1)
 }
 

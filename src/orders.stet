@@ -73,6 +73,7 @@ export mutation place(
     booking.fits(old db, pickup.time, sandwich_count(lines), tx.now)
       and db.order_rows().differs_only_at((old db).order_rows(), result)
       and db.row_of(tx.user_id, result) is some(order)
+      and booking.is_right_room(order.room, old db, pickup.time, sandwich_count(lines), tx.now)
       and every id: Text { order.holds(id) == asked_for(lines, id) }
   }
 

@@ -47,7 +47,12 @@ pub table Shift | open: (Int, Int)? {
   closed        | none
 }
 
-pub data Hours { zone: Zone = :utc, monday: Shift = :all_day, other_days: Shift = :all_day, pace: Int }
+pub data Hours {
+  zone: Zone = :utc,
+  monday: Shift = :all_day,
+  other_days: Shift = :all_day,
+  pace: Int,
+}
 
 // The hours of the day that this time falls in, and how far into that day it is.
 fn Hours.day_at(self, time: Int) -> ((Int, Int)?, Int) {
@@ -113,7 +118,9 @@ pub fn Model.is_outside_hours(self, order: Placed) -> Bool {
 }
 
 pub fn Model.booked(self, time: Int) -> Int {
-  @orders.filter(it => it.status is not :canceled).sum(it => it.places.count(place => place == time))
+  @orders
+    .filter(it => it.status is not :canceled)
+    .sum(it => it.places.count(place => place == time))
 }
 
 // Finds a place for one sandwich at a time, or none if the order can't be taken for its time.
@@ -167,7 +174,10 @@ pub fn Model.answer(edit self, request: Request) -> Bool {
   match request {
     :place(order) => {
       same_bag = @orders.first_where(it => it.customer == order.customer and it.bag == order.bag)
-      if same_bag is some(earlier) { return (earlier.picks, earlier.time) == (order.picks, order.time) }
+      if same_bag is some(earlier) {
+        return (earlier.picks, earlier.time) == (order.picks, order.time)
+      }
+
       if not @is_open or not order.picks.all(it => @still_sells(it)) { return false }
       for food in 0..5 {
         if order.takes(food) > @free(food) { return false }

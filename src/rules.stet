@@ -211,16 +211,16 @@ pub fn State.extra_cents(self, part: Part) -> i128 {
 
 // This shares no code with the fitting that it checks.
 fn State.has_room_for(self, order: Order, now: Moment) -> Bool {
-  schedule = @schedule else return order.room == [0, 0, 0, 0]
-  time = order.pickup_at else return false
+  schedule = @schedule else return order.room is none
+  (some(time), some(room)) = (order.pickup_at, order.room) else return false
   timetable = schedule.timetable()
   timetable.is_pickup_time(time, now)
-    and order.room.sum() == order.lines.sum(line => Int(line.quantity))
+    and room.sum() == order.lines.sum(line => Int(line.quantity))
     and every back in 0..4 {
       ends_at = time - 15m * back
-      order.room[back] == 0
+      room[back] == 0
         or (timetable.is_pickup_time(ends_at, now)
-          and order.room[back] <= schedule.pace - @booked(ends_at))
+          and room[back] <= schedule.pace - @booked(ends_at))
     }
 }
 

@@ -20,10 +20,11 @@ pub const longest_notice = 12h
 
 // Every zone is a whole number of quarter hours from UTC, so they all have the same ones.
 pub fn Timetable.is_pickup_time(self, at: Moment, now: Moment) -> Bool {
-  claim result == (at.micros() % 900_000_000 == 0
-    and now + 10m <= at <= now + 12h
-    and @week.on(@clocks.to_local(at).date) is some(day)
-    and day.opens < @clocks.to_local(at).time <= day.closes)
+  claim result
+    == (at.micros() % 900_000_000 == 0
+      and now + 10m <= at <= now + 12h
+      and @week.on(@clocks.to_local(at).date) is some(day)
+      and day.opens < @clocks.to_local(at).time <= day.closes)
 
   if at.round_down(quarter) != at { return false }
   if at < now + shortest_notice or at > now + longest_notice { return false }

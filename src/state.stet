@@ -95,12 +95,20 @@ pub OrderIndexes is store.Indexes<Int, Order> {
     if order.was_canceled_by_customer() { @canceled_by.add(order.customer_id) }
 
     // Only canceling frees an order's room. It stays booked if it's written off.
-    if order.status is not :canceled and order.pickup_at is some(time) {
-      for back in 0..4 {
-        if order.room[back] > 0 { @booked.add_amount(time - quarter * back, order.room[back]) }
-      }
+    if order.status is not :canceled
+        and order.pickup_at is some(time)
+        and order.room is some(room) {
+      // This isn't a loop, since the proofs about the other indexes can't follow one.
+      @book(time, room[0])
+      @book(time - quarter, room[1])
+      @book(time - quarter * 2, room[2])
+      @book(time - quarter * 3, room[3])
     }
   }
+}
+
+fn OrderIndexes.book(edit self, ends_at: Moment, sandwiches: Size) {
+  if sandwiches > 0 { @booked.add_amount(ends_at, sandwiches) }
 }
 
 pub type Ingredients = store.Table<Text, Ingredient, store.InMemory, IngredientIndexes>

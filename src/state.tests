@@ -333,7 +333,7 @@ test "an order says when it was placed, and who canceled it" {
 // ## Room
 
 // Two Plains with extra ham, for this many minutes after the tests' clock.
-fn booking_for(customer_id: Str, minutes: Int?, room: Room) -> Order {
+fn booking_for(customer_id: Str, minutes: Int?, room: Room?) -> Order {
   lines: List<Line> = [Line { item: extra_ham(), quantity: 2 }]
   pickup_at = minutes.map(it => Moment.epoch() + 1m * it)
   Order { ..order_for(customer_id), lines, portions: tally(lines), pickup_at, room }
@@ -353,7 +353,7 @@ fn busy_deli() -> State {
   deli
 }
 
-fn broken_by_booking(minutes: Int?, room: Room, before: State = busy_deli()) -> Text? {
+fn broken_by_booking(minutes: Int?, room: Room?, before: State = busy_deli()) -> Text? {
   broken_by("bo", before: before, deli => place(edit deli, booking_for("bo", minutes, room)))
 }
 
@@ -364,6 +364,7 @@ test "a new order is for a pickup time, and takes just its own room from what's 
 
   expect broken_by_booking(60, [2, 0, 0, 0]) == rule
   expect broken_by_booking(105, [0, 0, 0, 2]) == rule
+  expect broken_by_booking(30, none) == rule
   expect broken_by_booking(30, [0, 0, 0, 0]) == rule
   expect broken_by_booking(30, [1, 0, 0, 0]) == rule
   expect broken_by_booking(30, [2, 1, 0, 0]) == rule

@@ -98,7 +98,10 @@ view CheckoutScreen() at "/checkout" in Shell {
         if place.running { <p class="alert" role="status">"Sending your order…"</p> }
         <footer>
           <a class="button ghost" href="/">"Back to the menu"</a>
-          <button class="primary" disabled={not can_be_ordered(@today, bag.lines) or @offer?.has_time() == false}>
+          <button
+            class="primary"
+            disabled={not can_be_ordered(@today, bag.lines) or @offer?.has_time() == false}
+          >
             "Place order"
           </button>
         </footer>
@@ -111,7 +114,10 @@ view CheckoutScreen() at "/checkout" in Shell {
 // The times that are available for the bag, and the one that the customer picked, if they have.
 data Offer { times: List<Moment>, picked: Moment? }
 
-fn Offer.selected(self) -> Moment? { if @picked is none { @times.first() } else { @picked } }
+fn Offer.selected(self) -> Moment? {
+  if @picked is none { @times.first() } else { @picked }
+}
+
 fn Offer.has_time(self) -> Bool { @selected() is some(time) and @times.has(time) }
 
 view OfferedTimes(offer: Offer, day: Day?, was_refused: Bool, on.pick: Moment?) {
@@ -146,8 +152,8 @@ view OfferedTimes(offer: Offer, day: Day?, was_refused: Bool, on.pick: Moment?) 
   </div>
 }
 
-// This is the field until the hours are first saved. Its choices stay as they were when it appeared,
-// so that the chosen one can't vanish. If that has passed, the server says so.
+// This is the field until the hours are first saved. Its choices stay as they were when it
+// appeared, so that the chosen one can't vanish. If that has passed, the server says so.
 view PickupTime() {
   var opened_at = Clock.now()
   live times = pickup_times(@opened_at, pickup_entry.current.time)

@@ -18,7 +18,9 @@ view MenuScreen() at "/" in Shell {
   <hgroup>
     <h1>"Sandwiches, " <em>"until we run out."</em></h1>
     <p>"They all draw on the same trays, so the counts change as people order."</p>
-    if @day is some(day) { <p class="hours"><Icon name={icons.clock}/>{hours_on(day)}</p> }
+    if @day is some(day) {
+      <p class="hours"><Icon name={icons.clock}/>{hours_on(day)}</p>
+    }
   </hgroup>
   if not @today.is_open { <PausedNotice/> }
   if @today.sandwiches.is_empty() {

@@ -37,7 +37,12 @@ view TicketsScreen() at "/tickets" in Shell {
   <div class="with-blockers">
     <div class="rails">
       for stage in Status.all if stage.is_open {
-        <Rail stage={stage} tickets={@tickets.filter(ticket => ticket.status == stage)} now={@now} day={@day}/>
+        <Rail
+          stage={stage}
+          tickets={@tickets.filter(ticket => ticket.status == stage)}
+          now={@now}
+          day={@day}
+        />
       }
     </div>
     <BlockersPanel today={@today}/>
