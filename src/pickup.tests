@@ -14,9 +14,9 @@ with scenarios, test_tabs
 const is_gone = "That time is no longer available. Choose another."
 const has_no_time = "We have no pickup time for this bag in the next 12 hours."
 
-pub fn offered(tab: BrowserTab) -> List<Text> { tab.texts(css("option:not([disabled])")) }
+pub fn offered(tab: BrowserTab) -> List<Text> { tab.texts(css(".times button")) }
 
-fn selected(tab: BrowserTab) -> Moment? { Moment.from_ms(try tab.value("Pickup").to_int()) }
+fn selected(tab: BrowserTab) -> List<Text> { tab.texts(css(".times [aria-pressed=true]")) }
 
 fn alerts(tab: BrowserTab) -> List<Text> {
   tab.texts(css("form :is(.alert, .field-error, .form-error)"))
@@ -49,7 +49,7 @@ test "the checkout offers the day's pickup times, and orders for the soonest" {
       "1:15 PM", "1:30 PM", "1:45 PM", "2:00 PM",
     ]
 
-    expect selected(tab) == monday("11:15") and alerts(tab).is_empty()
+    expect selected(tab) == ["11:15 AM"] and alerts(tab).is_empty()
     tab.click("Place order")
     expect tab.has_text(css(".receipt"), "We'll make it for 11:15 AM.")
     expect due_times(staff) == [monday("11:15")]
@@ -62,16 +62,16 @@ test "the times keep up with the bag, and with other people's orders" {
     _ = ann.send(ordering_for("12:00", 3))
     _ = joined("bob").send(ordering_for("12:00", 6))
     tab = at_checkout(joined("cat"), "Caprese")
-    for (quantity, soonest) in [(7, "11:30"), (8, "12:30"), (16, "13:00")] {
+    for (quantity, soonest) in [(7, "11:30 AM"), (8, "12:30 PM"), (16, "1:00 PM")] {
       set_quantity(tab, quantity)
-      expect selected(tab) == monday(soonest)
+      expect selected(tab) == [soonest]
     }
 
     set_quantity(tab, 17)
     expect alerts(tab) == [has_no_time] and tab.is_disabled("Place order")
     set_quantity(tab, 8)
     ann.send(Server.orders.cancel(1))
-    expect becomes_true(3s, () => selected(tab) == monday("12:00"))
+    expect becomes_true(3s, () => selected(tab) == ["12:00 PM"])
     expect tab.is_enabled("Place order")
   })
 }
@@ -82,55 +82,69 @@ test "whoever loses the last place is told once, keeps their bag, and orders for
     _ = joined("ann").send(ordering_for("11:15", 3))
     (bob, cat) = (at_checkout(joined("bob"), "Caprese"), at_checkout(joined("cat"), "The Reuben"))
     has_picked = each(false, true)
-    if has_picked { pick_soonest(bob) }
+    if has_picked { bob.click("11:15 AM") }
 
     // Bob clicks first, on a bad connection, and Cat's order overtakes his.
     bob.set_network(:lost_request(99))
     bob.click("Place order")
     cat.click("Place order")
     wait(3s)
-    expect selected(bob) == monday("11:15") and alerts(bob) == ["Sending your order…"]
+    expect selected(bob) == ["11:15 AM"] and alerts(bob) == ["Sending your order…"]
+    expect bob.is_disabled("11:30 AM")
     bob.set_network(:ok)
     wait(10s)
     expect alerts(bob) == [is_gone] and bob.has_text(css("#bag"), "1 × Caprese")
     expect offered(bob).size == 11 and offered(bob)[0] == "11:30 AM"
     expect portions_held(staff) == 15 + 6 and bob.is_disabled("Place order") == has_picked
 
-    expect selected(bob) == monday(if has_picked { "11:15" } else { "11:30" })
-    if has_picked { bob.type("Pickup", "11:30 AM") }
-    expect selected(bob) == monday("11:30") and bob.is_enabled("Place order")
+    expect selected(bob).is_empty() == has_picked
+    if has_picked { bob.click("11:30 AM") }
+    expect selected(bob) == ["11:30 AM"] and bob.is_enabled("Place order")
     bob.click("Place order")
     expect bob.has_text(css(".receipt"), "We'll make it for 11:30 AM.")
   })
-}
-
-fn pick_soonest(tab: BrowserTab) {
-  for time in ["11:30 AM", "11:15 AM"] { tab.type("Pickup", time) }
 }
 
 test "a time that was picked never changes by itself, but the soonest moves on" {
   play(() => {
     (staff, ann) = (open_lunch_deli(), joined("ann"))
     (bob, cat) = (at_checkout(joined("bob"), "Caprese"), at_checkout(joined("cat"), "Caprese"))
-    pick_soonest(bob)
+    bob.click("11:15 AM")
     _ = ann.send(ordering_for("11:15", 4))
-    expect becomes_true(3s, () => alerts(bob) == [is_gone] and selected(cat) == monday("11:30"))
+    expect becomes_true(3s, () => alerts(bob) == [is_gone] and selected(cat) == ["11:30 AM"])
     expect alerts(cat).is_empty()
     for _ in 0..2 {
-      expect selected(bob) == monday("11:15") and bob.is_disabled("Place order")
+      expect selected(bob).is_empty() and bob.is_disabled("Place order")
+      expect bob.is_visible("You picked 11:15 AM.")
       expect alerts(bob) == [is_gone] and offered(bob)[0] == "11:30 AM"
       bob.reload()
     }
 
-    bob.type("Pickup", "1:00 PM")
+    bob.click("1:00 PM")
     expect alerts(bob).is_empty()
 
     // An earlier time that comes free moves Cat's, and not Bob's.
     ann.send(Server.orders.cancel(1))
-    expect becomes_true(3s, () => selected(cat) == monday("11:15"))
+    expect becomes_true(3s, () => selected(cat) == ["11:15 AM"])
     wait(3s)
     for tab in [bob, cat] { tab.click("Place order") }
     expect due_times(staff) == [monday("11:15"), monday("13:00")]
+  })
+}
+
+test "an order is for the time that's shown, after another tab has picked a different one" {
+  play(() => {
+    (staff, ann) = (open_lunch_deli(), joined("ann"))
+    tab = at_checkout(ann, "Caprese")
+    tab.click("12:00 PM")
+    ann.open_tab("/checkout").click("1:00 PM")
+    expect becomes_true(3s, () => selected(tab) == ["1:00 PM"])
+    tab.click("Place order")
+    expect due_times(staff) == [monday("13:00")]
+
+    // The next bag starts with the soonest again.
+    click_all(tab, ["Menu", "Add Caprese", "Check out"])
+    expect selected(tab) == ["11:15 AM"]
   })
 }
 
@@ -139,7 +153,7 @@ test "an order that fills its own time goes in once, and isn't called unavailabl
   play(() => {
     staff = open_lunch_deli()
     tab = at_checkout_with(joined("ann"), 4)
-    if each(false, true) { pick_soonest(tab) }
+    if each(false, true) { tab.click("11:15 AM") }
     tab.set_network(each(:lost_reply(3), :repeat(5s)))
     tab.click("Place order")
     expect not becomes_true(45s, () => tab.screen().contains("available"))
@@ -154,9 +168,9 @@ test "the times keep up with the clock" {
     (one, five) = (at_checkout(joined("ann"), "Caprese"), at_checkout_with(joined("bob"), 5))
     move_clock(2h + 4m)
     wait(3s)
-    expect selected(one) == monday("11:15") and selected(five) == monday("11:30")
+    expect selected(one) == ["11:15 AM"] and selected(five) == ["11:30 AM"]
     wait(2m)
-    expect selected(one) == monday("11:30") and selected(five) == monday("11:45")
+    expect selected(one) == ["11:30 AM"] and selected(five) == ["11:45 AM"]
     move_clock(2h + 45m)
     expect becomes_true(3s, () => alerts(one) == [has_no_time] and one.is_disabled("Place order"))
     move_clock(9h + 24m)
@@ -175,9 +189,10 @@ test "someone in Tokyo orders by New York's clocks, on the night that they go fo
     click_all(tab, ["Add Caprese", "Check out"])
     expect offered(tab)
       == ["11:15 AM", "11:30 AM", "11:45 AM", "12:00 PM"].map(time => "{time} on Sunday")
-    expect selected(tab) == utc("2027-03-14T15:15")
+    expect selected(tab) == ["11:15 AM on Sunday"]
     tab.click("Place order")
     expect both_show(tab, tab_in_tokyo("admin", "/tickets"), "11:15 AM on Sunday")
+    expect due_times(staff) == [utc("2027-03-14T15:15")]
   })
 }
 
@@ -193,7 +208,7 @@ test "a checkout that's open when the hours are first saved goes over to them" {
     set_hours(staff)
     ann.set_network(:ok)
     wait(8s)
-    expect alerts(ann) == [is_gone] and selected(ann) == monday("11:15") and offered(ann).size == 12
+    expect alerts(ann) == [is_gone] and selected(ann) == ["11:15 AM"] and offered(ann).size == 12
     expect alerts(bob) == [is_gone] and bob.is_disabled("Place order")
     expect due_times(staff).is_empty()
   })

@@ -2,7 +2,6 @@
 import locale
 import router
 import ../../share/food { Name, Remark }
-import ../../share/lines { sandwich_count }
 import ../../share/room { time_is_gone, times_for }
 import ../../src/account
 import ../../src/hours { Day }
@@ -19,18 +18,15 @@ view CheckoutScreen() at "/checkout" in Shell {
   live today = await Server.menu.today()
   live day = await Server.hours.today()
   live room_left = await Server.hours.room_left()
-  var sent_time: Moment? = none
+  live latest_offer = @room_left.map(left => Offer {
+    times: times_for(left, bag.sandwich_count),
+    picked: pickup_entry.current.time,
+  })
+  var offer_when_sent: Offer? = none
   var bag_refused_for_time: Text? = none
 
   // An order that's on its way may fill its own time, which mustn't then seem to change or to go.
-  live offer = if place.running and @room_left is not none and @sent_time is some(time) {
-    Offer { times: [time], picked: time }
-  } else {
-    @room_left.map(left => Offer {
-      times: times_for(left, sandwich_count(bag.lines)),
-      picked: pickup_entry.current.time,
-    })
-  }
+  live offer = if place.running { @offer_when_sent } else { @latest_offer }
 
   action place(name: Name, time: Text, note: Remark) {
     skip if running
@@ -38,7 +34,7 @@ view CheckoutScreen() at "/checkout" in Shell {
     id = BagId.of(bag.id) else return
     lines = Lines.of(bag.lines) else return
     (sent, pickup) = (bag.Sent { id, lines }, Pickup { name, time: time_of(time), note })
-    (@sent_time, @bag_refused_for_time) = (pickup.time, none)
+    (@offer_when_sent, @bag_refused_for_time) = (@latest_offer, none)
     bag.remember(sent)
     number = await Server.orders.place(id, lines, pickup) catch e {
       may_have_gone_in = e.kind is :uncertain | :failed
@@ -76,6 +72,7 @@ view CheckoutScreen() at "/checkout" in Shell {
             offer={offer}
             day={@day}
             was_refused={@bag_refused_for_time == bag.id}
+            is_locked={place.running}
             on.pick={
               pickup_entry.set_time(value)
               @bag_refused_for_time = none
@@ -120,27 +117,28 @@ fn Offer.selected(self) -> Moment? {
 
 fn Offer.has_time(self) -> Bool { @selected() is some(time) and @times.has(time) }
 
-view OfferedTimes(offer: Offer, day: Day?, was_refused: Bool, on.pick: Moment?) {
+// These are buttons, since a select can't tell that someone has picked the time that it was on.
+view OfferedTimes(offer: Offer, day: Day?, was_refused: Bool, is_locked: Bool, on.pick: Moment) {
   live lost_pick = if offer.has_time() { none } else { offer.picked }
 
-  <div class="stack">
+  <fieldset class="stack">
+    <legend>"Pickup"</legend>
+    <input type="hidden" name="time" value={option_for(offer.selected())}/>
     if not offer.times.is_empty() {
-      // A select that had the name would stop following its value once it had been used.
-      <input type="hidden" name="time" value={option_for(offer.selected())}/>
-      <label>
-        "Pickup"
-        <select value={option_for(offer.selected())} on.change={on.pick(time_of(value))}>
-          if @lost_pick is some(time) {
-            <option value={option_for(time)} disabled hidden>
-              "{deli_time(time, day)} (not available)"
-            </option>
-          }
-          for time in offer.times key time.ms() {
-            <option value={option_for(time)}>{deli_time(time, day)}</option>
-          }
-        </select>
-      </label>
+      <div class="times">
+        for time in offer.times key time.ms() {
+          <button
+            type="button"
+            aria-pressed={time == offer.selected()}
+            disabled={is_locked}
+            on.click={on.pick(time)}
+          >
+            {deli_time(time, day)}
+          </button>
+        }
+      </div>
     }
+    if @lost_pick is some(time) { <p class="muted">"You picked {deli_time(time, day)}."</p> }
     if was_refused or @lost_pick is not none {
       <p class="alert warning" role="alert">{time_is_gone}</p>
     }
@@ -149,7 +147,7 @@ view OfferedTimes(offer: Offer, day: Day?, was_refused: Bool, on.pick: Moment?) 
         "We have no pickup time for this bag in the next 12 hours."
       </p>
     }
-  </div>
+  </fieldset>
 }
 
 // This is the field until the hours are first saved. Its choices stay as they were when it
