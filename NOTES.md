@@ -51,7 +51,7 @@ Who may see and do what:
 - A customer may leave off a filling that has run out, even if it isn't optional. The menu calls that sandwich sold out, and never suggests it.
 - A card's suggestion names the optional fillings that are too short for one more. It's drawn quietly above three left.
 - A bag holds no portions until it's ordered. It stays on the device, through signing in and out.
-- From Place order until the answer comes, that checkout says "Sending your order…", and its Change and Remove can't be pressed. Another tab can still change the bag, and a reload unlocks it.
+- From Place order until the answer comes, that checkout says "Sending your order…", and its Change, Remove and offered times can't be pressed. Another tab can still change the bag, and a reload unlocks it.
 - For leaving the bag, a sandwich is still the same one if only its price, its bread, a serving's size or a name has changed.
 - The name, time and note at the checkout are kept on the device until the order is in, or until the customer signs out.
 - An order only moves forward: waiting, being made, ready, picked up.
@@ -65,13 +65,13 @@ Who may see and do what:
 - The hours go by what the deli's clocks show. When those change, a quarter hour that they skip isn't a pickup time, and one that they repeat is two, which read alike.
 - The menu says "Open today 11:00 AM to 2:00 PM" all day, even after closing, or else "Closed today".
 - Once the hours are saved, pickup times are shown in the deli's zone, as in "11:15 AM", or "11:15 AM on Sunday" if that isn't the deli's today. When an order was placed is shown in the device's zone.
-- The checkout selects the soonest time until the customer picks one. While their pick isn't available, it says so and Place order can't be pressed. If it comes free again before they pick another, it stands.
+- The checkout selects the soonest time until the customer picks one, which may be that one. While their pick isn't available, it says so and Place order can't be pressed. If it comes free again before they pick another, it stands.
 - With no time to offer, the checkout says "We have no pickup time for this bag in the next 12 hours.", and Place order can't be pressed.
 - The board lists each quarter hour that hasn't ended and has sandwiches booked, as in "12:00 PM: 3 of 4", and marks any that's over the pace.
 - A waiting ticket that has room says "Start by", with the beginning of the earliest quarter hour that it took.
 - An open ticket that's due before opening, after closing or on a closed day says "Outside hours". One that's due just at opening doesn't.
 - An order has up to 20 lines, of up to 20 sandwiches each. One customer's orders have no overall limit.
-- Orders are numbered in one sequence, and the menu's counts are public. So a customer can tell how many orders there have been and what portions have gone, but not whose they are.
+- Orders are numbered in one sequence, and the menu's counts are public. So a customer can tell how many orders there have been and what portions and room have gone, but not whose they are.
 - Customers pay at the counter. The app shows prices in dollars, with no tax.
 - Doubling a filling costs its extra price for each portion that's added. Leaving one off takes nothing off the price.
 - A recount below what waiting orders hold is refused, until staff have canceled enough of those orders.

@@ -1,10 +1,10 @@
 # Sandwiches Until We Run Out
 
-A deli's order page. Its sandwiches draw on shared trays of bread and fillings, so the menu shows how many of each can still be made, and what leaving something off would allow. Customers leave off or double fillings, order for pickup, and watch their order move along. Staff enter what they've prepared, write the recipes, work through the tickets, see which account placed each, and see which ingredient is blocking the most sandwiches. NOTES.md has the rules.
+A deli's order page. Its sandwiches draw on shared trays of bread and fillings, so the menu shows how many of each can still be made, and what leaving something off would allow. Customers leave off or double fillings, order for a pickup time that the kitchen has room for, and watch their order move along. Staff enter what they've prepared, write the recipes, set the hours and the pace, work through the tickets, see which account placed each, and see which ingredient is blocking the most sandwiches. NOTES.md has the rules.
 
     ADMIN_EMAIL=you@example.com ADMIN_PASSWORD=a-long-password stet run --watch
 
-Open http://127.0.0.1:8081, sign in with those details, and go to Pantry. There you can add your own ingredients, or load a sample deli. Anyone can join as a customer with a code that's mailed to them, and `stet run` prints that mail. An admin makes people staff under People, and any admin can demote or disable another. That command and `stet test` need Node 22.15 or later.
+Open http://127.0.0.1:8081, sign in with those details, and go to Pantry. There you can add your own ingredients, or load a sample deli. Then fill in Hours, since until that's saved any amount can be ordered for any time. Anyone can join as a customer with a code that's mailed to them, and `stet run` prints that mail. An admin makes people staff under People, and any admin can demote or disable another. That command and `stet test` need Node 22.15 or later.
 
 ## What's proved, and what's tested
 A proof covers the calls that return, and takes Stet's store and sign-in on trust.
@@ -13,13 +13,17 @@ A proof covers the calls that return, and takes Stet's store and sign-in on trus
 - The portions that are held rise and fall by exactly what waiting orders need. So canceling an order before it's started returns just what it held.
 - Starting an order takes exactly those portions out of the trays, and no later step puts any back.
 - Each sandwich in a new order is on the menu, and has the saved recipe with only fillings left off or doubled. It costs the saved price, plus the extra price of each portion that's added.
-- An order only moves forward, and its sandwiches and prices never change. None is taken while ordering is paused, or from someone who has canceled 25 of their last day's orders.
+- An order only moves forward, and its sandwiches, prices, time and room never change. None is taken while ordering is paused, or from someone who has canceled 25 of their last day's orders.
 - An order has the time when it was really placed. It's recorded as canceled by the deli only if staff did that, and by its customer only if they did.
-- Only staff can change recipes, or what's on hand. A customer can only place orders of their own, and cancel those. Each order's name and note are saved with it, as its customer's.
+- Once the hours are saved, each new order is for a pickup time, and has room for exactly its sandwiches. That's all in pickup times, and in none is it more than the pace less what's booked. Orders are taken one at a time. Adding up what's booked, and so that only canceling before the start frees room, is only tested.
+- Only staff can change recipes, what's on hand, or the hours, zone or pace. A customer can only place orders of their own, and cancel those. Each order's name and note are saved with it, as its customer's.
 
-**Proved of the menu and of ordering** (src/menu.stet, src/orders.stet):
+**Proved of the menu and of ordering** (src/menu.stet, src/orders.stet, src/booking.stet):
 - The menu that's sent has just the listed recipes, as they're saved. Its stock of each of their ingredients is the portions that nobody holds.
-- A new order is taken whenever ordering is open, its time is within 12 hours, its sandwiches are the menu's, its portions are free and its customer is under the limit on canceling. It holds just what its sandwiches need. One whose time has passed or is further off is refused.
+- A new order is taken whenever ordering is open, its time is available, its sandwiches are the menu's, its portions are free and its customer is under the limit on canceling. It holds just what its sandwiches need. One whose time isn't available is refused.
+- Under the hours, a time is available exactly when it's a pickup time, and it and the three quarter hours before have room for the bag. The order takes that room latest first. Until the hours are saved, any time in the next 12 hours is available, and so is as soon as possible, and an order takes no room.
+- A pickup time is a quarter hour after opening and up to closing, from 10 minutes to 12 hours ahead (src/schedule.stet). Finding the deli's own time of day, and that weekday's hours, is only tested.
+- Saving the hours changes no order (src/hours.stet). The time to start an order is the beginning of the earliest quarter hour that it took (src/order.stet).
 - Whenever ordering succeeds, the order is saved with the sandwiches, time, name and note that were sent.
 - Portions are set aside only if all of them are free (src/holds.stet). Stet's store makes one change at a time, so two people can't both get the last one.
 - Sending a bag again changes nothing. It gives the same number if its sandwiches, time, name and note are the same, and is otherwise refused. That the page keeps a bag's id until the bag changes is only tested.
@@ -39,6 +43,7 @@ A proof covers the calls that return, and takes Stet's store and sign-in on trus
 - What's left after a bag is the stock less just what the bag needs, or else nothing. A sandwich's count is the most that this will make, so if the bag can be made, that many can be added to it (availability.stet).
 - An offer names just the ingredients that are short, leaves off just those that are also optional, and costs the listed price. A line in the bag is called short exactly when it can't be made, and that names just the ingredients that it's short of (availability.stet).
 - There's a suggestion to leave something off exactly when the rest of the sandwich would stretch to one more. It names just the optional fillings that are too short for that. If the bag can be made, the suggested number can be made beside it, and one more can't (availability.stet).
+- The times for a bag are just the pickup times that it fits, going by the room left. The server fits an order with the same function (room.stet).
 - An ingredient's "Sells out" names exactly the sandwiches that are short of it and can't do without it. The menu calls a sandwich sold out exactly when some ingredient sells it out (blockers.stet).
 - A filling's "Left off" names exactly the sandwiches that the menu offers without it (blockers.stet).
 - Every ingredient that a sandwich is short of is listed exactly once, as blocking or as running low. Blockers go by "Sells out", and then by "Left off", and nothing sells out more than the first. Any other ingredient is running low exactly when it would make three or fewer of some sandwich (blockers.stet).
@@ -47,18 +52,18 @@ A proof covers the calls that return, and takes Stet's store and sign-in on trus
 - The count of each sandwich falls by as many as were ordered, or to none, and no other count changes. What stays keeps its recipe and its price.
 - Taking the same order out again changes no line, and taking one out doesn't stop the page from waiting for another.
 
-**Checked on every change,** and relied on by the proofs above: no ingredient has more held than is on hand, an order's portions are those of its sandwiches, a recipe has only what's in the pantry, and every recipe has one place in the menu's order. That only staff can set someone else's name is checked too.
+**Checked on every change,** and relied on by the proofs above: no ingredient has more held than is on hand, an order's portions are those of its sandwiches, a recipe has only what's in the pantry, the deli's time zone is a known one, and every recipe has one place in the menu's order. That only staff can set someone else's name is checked too.
 
-**Only tested:** the total of a line or an order, the order of the tickets and of the rest of the menu, that a ticket shows the name and note that were saved, what staff's routes accept and refuse, accounts, and every screen.
-- Generated days, with three customers and staff who change recipes and prices, recount, throw out, cancel and pause, are compared after each step with a plain model of the deli (src/rush.tests).
+**Only tested:** the total of a line or an order, the order of the tickets and of the rest of the menu, that a ticket shows the name and note that were saved, the board's quarter hours and "Outside hours", what staff's routes accept and refuse, accounts, and every screen.
+- Generated days, with three customers and staff who change recipes and prices, recount, throw out, cancel, pause and change the hours, zone and pace, are compared after each step with a plain model of the deli (src/rush.tests).
 - Two steps that are taken at once have to end as that model does with one of them first (src/races.tests).
 - While an order is on its way, a second tab makes generated changes to the bag. The order is then answered, refused, lost, or goes in unheard, and both tabs are compared with a plain count (src/sending.tests).
-- Every route is tried by the wrong people, and no reply to another customer may depend on who placed an order or what's in it, beyond the portions that it takes (src/access.tests).
+- Every route is tried by the wrong people, and no reply to another customer may depend on who placed an order or what's in it, beyond the portions and the room that it takes (src/access.tests).
 - Other tests have lost replies, crashes and stale screens.
 
 ## Finding your way
 - share/ has the counting, which the page and the server both use.
-- src/ is the server. Start at state.stet and rules.stet, and then read orders.stet and kitchen.stet.
+- src/ is the server. Start at state.stet and rules.stet, and then read orders.stet, booking.stet and kitchen.stet.
 - site/src/ is the page, with a file for each screen. app.stet lists them.
 
 The page uses Stet's look, data_table, sortable, dialog, toasts, menus, combobox, relative_time and icons. It leaves out four parts that might have fit:
@@ -78,6 +83,8 @@ For a hosting service, run `stet release --verify --target x86_64-linux-gnu` and
 - SMTP is the mail relay's HOST:PORT, and SMTP_LOGIN is user:password@HOST if it needs a login. MAIL_FROM is the sender's address, and SITE_URL is where a mail's links lead.
 
 **Orders are kept for good, in memory.** A server with 512 MB holds about 120,000 ordinary orders, measured with two different sandwiches and a short note in each. That's three years at 100 a day. Once it's full, it refuses new orders until it's given more memory. It uses the container's limit, or else the whole machine's, unless you set one, as in STET_MEMORY=1G.
+
+**The time zones' rules are built in.** If the law changes when the deli's clocks move, release again with a newer Stet. A release from before there were hours won't open data that has them.
 
 **Anyone may join, and many accounts together could fill it much sooner.** One account can add about 350 KB of canceled orders a day, so some 1,100 could fill 512 MB in a day. Each ticket shows its account, which staff can disable under People.
 

@@ -22,6 +22,7 @@ view CheckoutScreen() at "/checkout" in Shell {
     times: times_for(left, bag.sandwich_count),
     picked: pickup_entry.current.time,
   })
+
   var offer_when_sent: Offer? = none
   var bag_refused_for_time: Text? = none
 
