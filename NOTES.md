@@ -1,7 +1,7 @@
 # Notes
 
 ## Open questions
-None.
+- **May a remake use portions that waiting orders hold?** The ticket refuses one only if "a tray has too little in it". But taking those portions would leave a waiting order without its food, so for now that's refused too, in the same words. Staff can add a batch or cancel a waiting ticket, and then remake it.
 
 ## Rules that must always hold
 Portions:
@@ -10,6 +10,13 @@ Portions:
 - An order is taken whole or not at all, and sending it again doesn't make a second one. If it's sent again with another name, time or note, the customer is told, and the first order stands.
 - Canceling an order before it's started returns exactly what it held, even if the recipe has changed since.
 - Starting an order uses up exactly what it held. Nothing comes back after that.
+
+Remakes:
+- A remake takes exactly one sandwich's portions out of the trays, or nothing. They're those of the line as it was ordered, whatever its quantity and whatever the recipe says now.
+- It takes only portions that nobody holds. If a tray has too few of those, or has left the pantry, it's refused, and staff are told of each such ingredient.
+- One press takes them once, even if it's sent twice. Canceling the ticket afterwards puts nothing back.
+- Only a ticket that's being made or is ready can be remade, even from a stale screen. Each of its lines can be, any number of times, even while ordering is paused.
+- A remake changes no order, books no room, and tells the customer nothing.
 
 Pickup times, once staff have saved the hours:
 - A pickup time is a quarter hour after opening, up to and including closing, and from 10 minutes to 12 hours ahead, inclusive. It stands for the 15 minutes that end then. Its room is the pace less the sandwiches booked in it, or none.
@@ -41,8 +48,9 @@ What staff are told, on both Tickets and Pantry:
 Who may see and do what:
 - **A visitor** sees the menu and what's left, and can fill a bag. Ordering takes an account, which anyone can create.
 - **A customer** orders, sees only their own orders, and can cancel one until it's started.
-- **Staff** can also enter portions, write recipes, set the hours, zone and pace, pause ordering, see every order, move it along or cancel it, and invite or disable customers.
+- **Staff** can also enter portions, write recipes, set the hours, zone and pace, pause ordering, see every order, move it along, remake its sandwiches or cancel it, and invite or disable customers.
 - **An admin** can also give out roles, and load the sample deli into an empty one.
+- Only staff can remake a sandwich.
 - Only staff can change the hours, zone or pace. Anyone may learn how much room is left, but only staff whose orders took it.
 - A ticket's account is the one that really placed it. Only staff are told it, and no customer or visitor can learn anyone else's address.
 
@@ -59,6 +67,9 @@ Who may see and do what:
 - In All tickets, searching for just an account's whole address, in any letter case, finds its orders. Part of an address doesn't.
 - Disabling an account cancels none of its orders.
 - Staff can cancel a ticket after it's started, as for someone who never came. That writes its portions off.
+- "Remake one" asks first, and lists the portions by the names on the ticket. The question stays open if the ticket moves on meanwhile, and a refusal is shown in it.
+- A refused remake has a sentence for each short ingredient, as in "There isn't enough Pickled onion to remake it." That uses the tray's name now, or the ticket's if the tray has gone. An ingredient that's removed and then added again is a different one.
+- While an order that has a time is being made, My orders says "We're making it now, for 12:00 PM."
 - Until the hours are first saved, an order can be for any time up to 12 hours ahead, or "As soon as possible", which counts as due in 10 minutes. Once saved, they can be changed but not removed.
 - An order's portions are held from the moment it's ordered. No order expires by itself.
 - Each weekday is closed, or has an opening time and a later closing time, both on quarter hours. So the latest closing time is 11:45 PM. The pace is from 1 to 999, and every sandwich counts as one.
