@@ -24,3 +24,5 @@ pub table Status.next(self) -> NextStatus? {
   :ready   => :picked_up
   else     => none
 }
+
+pub fn Status.can_be_remade(self) -> Bool { self is :making | :ready }

@@ -58,6 +58,7 @@ test "only staff can tell what a member's email address is" with scenarios {
 
       _ = outsider.post_call(Server.pantry.discard_leftovers(Seen.of(trays)))
       _ = outsider.post_call(Server.sample.load())
+      _ = outsider.post_call(Server.kitchen.remake(1, 0))
     }
   })
 }
@@ -118,6 +119,7 @@ test "another customer can't tell which account placed an order" with scenarios 
     for outsider in [bo, anonymous()] {
       _ = outsider.post_call(Server.pantry.discard_leftovers(Seen.of(trays)))
       _ = outsider.post_call(Server.sample.load())
+      _ = outsider.post_call(Server.kitchen.remake(1, 0))
     }
 
     use_a_reset_link(bo)
@@ -141,6 +143,7 @@ test "another customer can't tell whose orders took the room" with scenarios {
     for outsider in [bo, anonymous()] {
       _ = outsider.post_call(Server.pantry.discard_leftovers(Seen.of(trays)))
       _ = outsider.post_call(Server.sample.load())
+      _ = outsider.post_call(Server.kitchen.remake(1, 0))
     }
 
     use_a_reset_link(bo)
@@ -207,9 +210,15 @@ fn set_up_users(name: Str) -> Customer {
 // The test would never get a ticket this far by itself.
 fn work_a_ticket_through(customer: TestClient, clerk: TestClient, pickup: Pickup) {
   line = menu_line("Ham and Swiss")
-  for part in line.item.parts { clerk.send(Server.pantry.add_batch(part.id, part.serving)) }
+  for part in line.item.parts {
+    clerk.send(Server.pantry.add_batch(part.id, 2 * part.serving))
+  }
+
   number = customer.send(ordering([line], pickup))
-  for status in NextStatus.all { clerk.send(Server.kitchen.advance(number, status)) }
+  for status in NextStatus.all {
+    clerk.send(Server.kitchen.advance(number, status))
+    if status is :making { clerk.send(Server.kitchen.remake(number, 0)) }
+  }
 }
 
 // Only an ingredient that no recipe has can turn from a bread into a filling.

@@ -4,6 +4,7 @@ import server/backend { Now, Request, Staff }
 import server/members { Members }
 import server/saved_state
 import ../share/food { Remark }
+import ../share/lines { Item, Line, Tally, tally }
 import ../share/status { NextStatus, Status }
 import ./booking
 import ./holds
@@ -96,6 +97,31 @@ export mutation cancel(
   } else {
     db.put_order(number, Order { ..order, status: :written_off, staff_reason: reason })
   }
+}
+
+// Takes the portions for one more of a line's sandwich out of the trays. The first line is at 0.
+export mutation remake(staff: Staff, edit db: State, number: Int, position: Int) {
+  order = find(db, staff, number)
+  if not order.status.can_be_remade() { fail calls.invalid(news_of(number, order.status)) }
+  line = order.lines.get(position) else fail calls.not_found("Ticket #{number} has no such line.")
+  portions = tally([Line { item: line.item, quantity: 1 }])
+  check_enough_to_remake(db, line.item, portions)
+
+  // It's set aside and started like any other sandwich, so it can't get a waiting order's portions.
+  holds.hold(edit db.ingredients, portions)
+  holds.use_up(edit db.ingredients, portions)
+}
+
+fn check_enough_to_remake(db: State, item: Item, portions: Tally) {
+  short = item.parts.filter(part => {
+    (portions.get(part.id) else 0) > (db.ingredients.get(part.id)?.free() else 0)
+  })
+
+  if short.is_empty() { return }
+
+  // A tray may have been renamed or removed since the order was placed.
+  names = short.map(part => Text(db.ingredients.get(part.id)?.name else part.name))
+  fail calls.invalid(names.map(name => "There isn't enough {name} to remake it.").join(" "))
 }
 
 fn news_of(number: Int, status: Status) -> Text { "Ticket #{number} {progress(status)}." }
