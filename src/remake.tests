@@ -1,6 +1,7 @@
 // Cooks remake sandwiches, in the sample deli.
 import calls { Edit, Seen }
-import server/scenarios { TestClient, anonymous }
+import test_tabs { BrowserTab, css }
+import server/scenarios { TestClient, anonymous, becomes_true, kill, start, wait }
 import ../share/lines { Line }
 import ../share/status { Status }
 import ./account { joined }
@@ -8,6 +9,7 @@ import ./kitchen
 import ./main { play }
 import ./orders
 import ./pantry { Details, tray_named }
+import ./people { invited }
 import ./recipes { change_recipe }
 import ./sample { open_sample_deli }
 import ./small_deli { menu_line, ordering }
@@ -154,5 +156,183 @@ test "a canceled ticket can't be remade, whether or not it was started" {
     expect staff.send(Server.kitchen.remake(1, 0)) fails e
       and e.message == "Ticket #1 has been canceled."
     expect staff.send(Server.pantry.trays()) == trays
+  })
+}
+
+// ## Through the page
+
+const remake_caprese = "Remake one Caprese for #1"
+const took_caprese = "Took one Caprese out of the trays."
+
+fn cooks_board() -> BrowserTab { invited("sam", :staff).0.open_tab("/tickets") }
+
+fn question(board: BrowserTab) -> List<Text> { board.texts(css("dialog :is(h2, .build)")) }
+
+fn refusals(board: BrowserTab) -> List<Text> { board.texts(css("dialog .form-error")) }
+
+fn count_becomes(menu: BrowserTab, name: Str, count: Str) -> Bool {
+  becomes_true(3s, () => {
+    position = menu.texts(css(".sandwich h2")).find(name) else return false
+    menu.texts(css(".sandwich .count"))[position] == count
+  })
+}
+
+test "a cook is asked first, and then one sandwich leaves the trays and the menu" with test_tabs {
+  play(() => {
+    staff = open_sample_deli()
+    receipts = start_order(staff, [menu_line("Caprese", 2)]).open_tab("/orders")
+    (board, menu) = (cooks_board(), joined("bob").open_tab("/"))
+    receipt = receipts.screen()
+    board.click(remake_caprese)
+    expect question(board)
+      == ["Remake one Caprese for #1?", "Ciabatta, Tomato, 2 × Mozzarella, Basil"]
+
+    board.click("Never mind")
+    expect question(board).is_empty() and not board.is_visible(took_caprese)
+    expect on_hand(staff, caprese) == [12, 18, 6, 10] and count_becomes(menu, "Caprese", "3 left")
+
+    for label in [remake_caprese, "Remake it"] { board.click(label) }
+    expect question(board).is_empty() and board.is_visible(took_caprese)
+    expect on_hand(staff, caprese) == [11, 17, 4, 9] and count_becomes(menu, "Caprese", "2 left")
+    expect board.texts(css(".rail-making :is(h3, output)")) == ["#1 Pat", "$22.00"]
+    expect receipts.is_visible("We're making it now.") and receipts.screen() == receipt
+  })
+}
+
+test "each line of a ready ticket remakes its own sandwich" with test_tabs {
+  play(() => {
+    staff = open_sample_deli()
+    club = menu_line("Turkey Club", 1, [("sample-turkey", :double), ("sample-bacon", :off)])
+    _ = start_order(staff, [menu_line("The Reuben"), club])
+    staff.send(Server.kitchen.advance(1, :ready))
+    board = cooks_board()
+    expect board.texts(css(".rail-ready .entry button")) == ["Remake one", "Remake one"]
+    board.click("Remake one Turkey Club for #1")
+    expect question(board)
+      == ["Remake one Turkey Club for #1?", "Sourdough, 4 × Turkey, Tomato, Lettuce"]
+
+    board.click("Remake it")
+    expect board.is_visible("Took one Turkey Club out of the trays.")
+    expect on_hand(staff, ["Turkey", "Bacon", "Pastrami"]) == [14, 9, 16]
+  })
+}
+
+test "a cook is told what's short, and tries again once there's more" with test_tabs {
+  play(() => {
+    staff = open_sample_deli()
+    menu = start_order(staff, [menu_line("Tuna Melt")]).open_tab("/")
+    board = cooks_board()
+    for label in ["Remake one Tuna Melt for #1", "Remake it"] { board.click(label) }
+    expect count_becomes(menu, "Tuna Melt", "6 left without Pickled onion")
+
+    wait(10s)
+    for label in ["Remake one Tuna Melt for #1", "Remake it"] { board.click(label) }
+    expect refusals(board) == [too_little_onion] and on_hand(staff, tuna_melt) == [14, 6, 0, 12]
+    expect not board.is_visible("Took one Tuna Melt out of the trays.")
+
+    staff.send(Server.pantry.add_batch("sample-onion", 1))
+    board.click("Remake it")
+    expect question(board).is_empty() and on_hand(staff, tuna_melt) == [13, 5, 0, 11]
+  })
+}
+
+test "a waiting ticket has no Remake one, and one that's picked up mid-question is refused"
+    with test_tabs {
+  play(() => {
+    staff = open_sample_deli()
+    _ = joined("ann").send(ordering([menu_line("Caprese")]))
+    board = cooks_board()
+    expect board.is_visible("Start #1") and not board.is_visible(remake_caprese)
+    for label in ["Start #1", remake_caprese] { board.click(label) }
+    staff.send(Server.kitchen.advance(1, :ready))
+    staff.send(Server.kitchen.advance(1, :picked_up))
+    expect becomes_true(3s, () => board.count(css(".ticket")) == 0)
+
+    board.click("Remake it")
+    expect refusals(board) == ["Ticket #1 has already been picked up."]
+    expect on_hand(staff, ["Mozzarella"]) == [8]
+  })
+}
+
+test "a ticket that's marked ready mid-question can still be remade" with test_tabs {
+  play(() => {
+    staff = open_sample_deli()
+    _ = start_order(staff, [menu_line("Caprese")])
+    board = cooks_board()
+    board.click(remake_caprese)
+    staff.send(Server.kitchen.advance(1, :ready))
+    expect becomes_true(3s, () => board.count(css(".rail-ready .ticket")) == 1)
+    board.click("Remake it")
+    expect board.is_visible(took_caprese) and on_hand(staff, ["Mozzarella"]) == [6]
+  })
+}
+
+test "a remake that's sent twice is taken once, and canceling puts nothing back" with test_tabs {
+  play(() => {
+    staff = open_sample_deli()
+    _ = start_order(staff, [menu_line("Caprese")])
+    board = cooks_board()
+    board.click(remake_caprese)
+    board.set_network(each(:lost_reply(1), :late_request(5s), :repeat(5s)))
+    board.click("Remake it")
+    expect becomes_true(5s, () => board.is_visible(took_caprese))
+    wait(10s)
+    expect on_hand(staff, ["Mozzarella"]) == [6]
+    kill()
+    start([])
+    expect on_hand(staff, ["Mozzarella"]) == [6]
+
+    wait(10s)
+    for label in [remake_caprese, "Remake it"] { board.click(label) }
+    expect on_hand(staff, ["Mozzarella"]) == [4]
+    for label in ["Cancel #1", "Cancel ticket"] { board.click(label) }
+    expect board.count(css(".ticket")) == 0 and on_hand(staff, ["Mozzarella"]) == [4]
+  })
+}
+
+test "it's taken once even if the server restarts between the two tries" with test_tabs {
+  play(() => {
+    staff = open_sample_deli()
+    _ = start_order(staff, [menu_line("Caprese")])
+    board = cooks_board()
+    board.click(remake_caprese)
+    board.set_network(:lost_reply(99))
+    board.click("Remake it")
+    expect on_hand(staff, ["Mozzarella"]) == [6] and not board.is_visible(took_caprese)
+    kill()
+    start([])
+    board.set_network(:ok)
+    expect becomes_true(20s, () => board.is_visible(took_caprese))
+    expect on_hand(staff, ["Mozzarella"]) == [6]
+  })
+}
+
+test "a double click remakes one, and asking twice in a row remakes two" with test_tabs {
+  play(() => {
+    staff = open_sample_deli()
+    _ = start_order(staff, [menu_line("Caprese")])
+    board = cooks_board()
+    board.click(remake_caprese)
+    board.double_click("Remake it")
+    wait(5s)
+    expect on_hand(staff, ["Mozzarella"]) == [6]
+    for label in [remake_caprese, "Remake it", remake_caprese, "Remake it"] { board.click(label) }
+    expect on_hand(staff, ["Mozzarella"]) == [2]
+  })
+}
+
+test "a cook can't back out of a remake that's on its way, and hears that it went in"
+    with test_tabs {
+  play(() => {
+    staff = open_sample_deli()
+    _ = start_order(staff, [menu_line("Caprese")])
+    board = cooks_board()
+    board.click(remake_caprese)
+    board.set_network(:late_request(1s))
+    for label in ["Remake it", "Never mind"] { board.click(label) }
+    board.press("escape")
+    expect not question(board).is_empty() and not board.is_visible(took_caprese)
+    expect becomes_true(5s, () => board.is_visible(took_caprese))
+    expect on_hand(staff, ["Mozzarella"]) == [6]
   })
 }

@@ -5,9 +5,11 @@
 h3 { font-size: 1.15rem }
 .when { display: flex; flex-wrap: wrap; align-items: center; gap: .4rem }
 .when .badge { flex: 0 1 auto; white-space: normal }
-.account, .when, .build { color: var(--muted-foreground); font-size: .85rem }
+.account, .when, .entry .build { color: var(--muted-foreground); font-size: .85rem }
 .entry { display: grid; gap: .25rem; padding-top: .5rem; border-top: 1px dashed var(--border) }
+.entry button { justify-self: end }
 .build { display: flex; flex-wrap: wrap; column-gap: .3rem }
 .note { padding: .4rem .6rem; border-radius: .35rem; background: var(--mustard); color: var(--on-mustard); font-weight: 600; white-space: pre-line }
 .buttons { display: grid; grid-template-columns: 1fr auto; gap: .5rem; margin-top: .25rem }
 .buttons button { min-height: 2.5rem }
+form { overflow-wrap: anywhere }

@@ -2,6 +2,7 @@
 import calls
 import widgets/dialog { Dialog }
 import widgets/relative_time { RelativeTime }
+import widgets/toasts
 import ../../share/lines { Item, total }
 import ../../share/status { NextStatus, Status }
 import ../../src/hours { Day }
@@ -17,7 +18,10 @@ table verb_for(next: NextStatus) -> Str {
   :picked_up => "Picked up"
 }
 
-pub view TicketCard(ticket: Ticket, now: Moment, day: Day?) {
+// A sandwich that a cook wants to make again, with its ticket's number and its line's position.
+pub data Remake { number: Int, position: Int, item: Item }
+
+pub view TicketCard(ticket: Ticket, now: Moment, day: Day?, on.remake: Remake) {
   var is_canceling = false
 
   <article class="ticket">
@@ -43,6 +47,15 @@ pub view TicketCard(ticket: Ticket, now: Moment, day: Day?) {
       <div class="entry">
         <LineText line={line}/>
         if ticket.status is not :ready { <Build item={line.item}/> }
+        if ticket.status.can_be_remade() {
+          <button
+            class="small"
+            aria-label="Remake one {line.item.name} for #{ticket.number}"
+            on.click={on.remake(Remake { number: ticket.number, position: i, item: line.item })}
+          >
+            "Remake one"
+          </button>
+        }
       </div>
     }
     if not ticket.note.is_blank() { <p class="note">{ticket.note}</p> }
@@ -97,6 +110,27 @@ view CancelDialog(ticket: Ticket, on.close) {
       <footer>
         <button type="button" on.click={on.close()}>"Keep it"</button>
         <button class="danger">"Cancel ticket"</button>
+      </footer>
+    </form>
+  </Dialog>
+}
+
+// The board draws this, and not the card, so that it stays open if the ticket changes stage.
+pub view RemakeDialog(remake: Remake, on.close) {
+  <Dialog aria-label="Remake a sandwich" on.close={on.close()}>
+    <form
+      on.submit={
+        Remake { number, position, item } = remake
+        await Server.kitchen.remake(number, position)
+        toasts.show("Took one {item.name} out of the trays.", kind: :success)
+        on.close()
+      }
+    >
+      <h2>"Remake one {remake.item.name} for #{remake.number}?"</h2>
+      <Build item={remake.item}/>
+      <footer>
+        <button type="button" on.click={on.close()}>"Never mind"</button>
+        <button class="primary">"Remake it"</button>
       </footer>
     </form>
   </Dialog>

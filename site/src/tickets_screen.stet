@@ -7,7 +7,7 @@ import ../../src/ticket { Ticket }
 import ./blockers_panel { BlockersPanel, LinkToBlockers }
 import ./booked_quarters { BookedQuarters }
 import ./layout { Shell }
-import ./ticket_card { TicketCard }
+import ./ticket_card { Remake, RemakeDialog, TicketCard }
 
 view TicketsScreen() at "/tickets" in Shell {
   live tickets = await Server.kitchen.open_tickets()
@@ -16,6 +16,7 @@ view TicketsScreen() at "/tickets" in Shell {
   live booked = await Server.kitchen.booked_quarters()
   live waiting = @tickets.count(ticket => ticket.status is :waiting)
   var now = Clock.now()
+  var remaking: Remake? = none
 
   task keep_time {
     loop {
@@ -42,11 +43,13 @@ view TicketsScreen() at "/tickets" in Shell {
           tickets={@tickets.filter(ticket => ticket.status == stage)}
           now={@now}
           day={@day}
+          on.remake={@remaking = value}
         />
       }
     </div>
     <BlockersPanel today={@today}/>
   </div>
+  if @remaking is some(remake) { <RemakeDialog remake={remake} on.close={@remaking = none}/> }
 }
 
 view OpenSwitch(is_open: Bool) {
@@ -66,10 +69,10 @@ view OpenSwitch(is_open: Bool) {
   </div>
 }
 
-view Rail(stage: Status, tickets: List<Ticket>, now: Moment, day: Day?) {
+view Rail(stage: Status, tickets: List<Ticket>, now: Moment, day: Day?, on.remake: Remake) {
   <section class="rail rail-{stage.name}" aria-label={stage.label}>
     <h2>{stage.label} " " <span class="badge">"{tickets.size}"</span></h2>
-    for ticket in tickets { <TicketCard ticket={ticket} now={now} day={day}/> }
+    for ticket in tickets { <TicketCard ticket={ticket} now={now} day={day} on.remake={on.remake(value)}/> }
     if tickets.is_empty() {
       <p class="muted">"Nothing is {stage.label.lower_ascii()}."</p>
     }
