@@ -5,6 +5,8 @@ import server/scenarios { TestClient, anonymous, becomes_true, kill, start, wait
 import ../share/lines { Line }
 import ../share/status { Status }
 import ./account { joined }
+import ./booking { ordering_for }
+import ./hours { set_hours }
 import ./kitchen
 import ./main { play }
 import ./orders
@@ -334,5 +336,21 @@ test "a cook can't back out of a remake that's on its way, and hears that it wen
     expect not question(board).is_empty() and not board.is_visible(took_caprese)
     expect becomes_true(5s, () => board.is_visible(took_caprese))
     expect on_hand(staff, ["Mozzarella"]) == [6]
+  })
+}
+
+test "a remake books no room, and the customer still reads their pickup time" with test_tabs {
+  play(() => {
+    (staff, ann) = (open_sample_deli(), joined("ann"))
+    set_hours(staff)
+    staff.send(Server.kitchen.advance(ann.send(ordering_for("12:00", 4)), :making))
+    (receipts, board) = (ann.open_tab("/orders"), cooks_board())
+    expect receipts.texts(css(".news")) == ["We're making it now, for 12:00 PM."]
+
+    for label in [remake_caprese, "Remake it"] { board.click(label) }
+    expect on_hand(staff, ["Mozzarella"]) == [0]
+    expect count_becomes(ann.open_tab("/"), "Caprese", "Sold out")
+    expect board.texts(css(".booked li")) == ["12:00 PM: 4 of 4"]
+    expect receipts.texts(css(".news")) == ["We're making it now, for 12:00 PM."]
   })
 }

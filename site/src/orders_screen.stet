@@ -74,6 +74,7 @@ fn news(ticket: Ticket, day: Day?) -> Text {
 
   match ticket.status {
     :waiting => "Your portions are set aside. We'll make it {when}."
+    :making if ticket.pickup_at is not none => "We're making it now, {when}."
     :making => "We're making it now."
     :ready => "It's ready! Pay at the counter, under the name {ticket.name}."
     :picked_up => "Picked up. Thank you!"
