@@ -60,6 +60,7 @@ pub fn Shop.call_for(self, request: Request) -> Call {
       @staff.new_call(Server.kitchen.advance(number, next))
     }
     :staff_cancel(number, seen) => @staff.new_call(Server.kitchen.cancel(number, Seen.of(seen), ""))
+    :remake(number, position) => @staff.new_call(Server.kitchen.remake(number, position))
     :add_batch(food, portions) =>
       @staff.new_call(Server.pantry.add_batch(@food_ids[food], portions))
     :recount(seen, count) => {

@@ -75,6 +75,7 @@ pub type Request =
   | cancel(by: Customer, number: Int)
   | advance(number: Int, seen: Status)
   | staff_cancel(number: Int, seen: Status)
+  | remake(number: Int, position: Int)
   | add_batch(food: Food, portions: Int)
   | recount(seen: Shelf, count: Int)
   | throw_out(seen: List<Shelf>)
@@ -211,6 +212,12 @@ pub fn Model.answer(edit self, request: Request) -> Bool {
         :making | :ready => :written_off
         else => return false
       }
+    }
+    :remake(number, position) => {
+      if @orders[number - 1].status is not (:making | :ready) { return false }
+      helpings = copy (@orders[number - 1].picks.get(position) else return false).helpings
+      if helpings.any(it => it.times * it.serving > @free(it.food)) { return false }
+      for helping in helpings { @on_hand[helping.food] -= helping.times * helping.serving }
     }
     :add_batch(food, portions) => @on_hand[food] += portions
     :recount(seen, count) => {

@@ -71,6 +71,14 @@ test "when two people reach for the same thing, one of them goes first" (
   check_that_one_goes_first([clash.first, clash.second], lags)
 }
 
+// Ann's sandwich takes two of the three portions of ham that are free.
+test "so does a remake, or whatever it clashes with" (lags: [Lag; 2]) {
+  set_time_limit(5m)
+  remake: Step = :remake(1, 0)
+  other: Step = each(remake, cy_orders, :staff_cancel(1), :recount(2, 2), :throw_out(2, 3))
+  check_that_one_goes_first([remake, other], lags)
+}
+
 test "so does one of any two steps that are taken at once" (steps: [Step; 2], lags: [Lag; 2]) {
   set_time_limit(5m)
   check_that_one_goes_first(steps, lags)

@@ -13,6 +13,7 @@ with scenarios
 
 type Few = Int where 1 <= it <= 3
 type Count = Int where 0 <= it <= 12
+type Position = Int where 0 <= it <= 2  // A bag has one line or two.
 type Topping = Int where 2 <= it <= 4
 
 pub table Choice | times: Int {
@@ -53,6 +54,7 @@ pub type Step =
   | cancel_as(Customer, u8)
   | advance(u8)
   | staff_cancel(u8)
+  | remake(u8, Position)
   | prepare(Food, Few)
   | recount(Food, Count)
   | throw_out(Food, Food)
@@ -88,6 +90,7 @@ pub fn request_for(step: Step, model: Model) -> Request? {
       (number, order) = try recent(model, back)
       :staff_cancel(number, order.status)
     }
+    :remake(back, position) => :remake((try recent(model, back)).0, position)
     :prepare(food, portions) => :add_batch(food, portions)
     :recount(food, count) => :recount(model.shelf(food), count)
     :throw_out(food, another) => :throw_out([model.shelf(food), model.shelf(another)])
@@ -184,6 +187,7 @@ type BusyStep =
   | cancel(u8)
   | advance(u8)
   | staff_cancel(u8)
+  | remake(u8, Position)
   | set_hours(Zone, Shift, Few)
   | let_time_pass(Few)
 
@@ -196,6 +200,7 @@ table BusyStep.as_step(self) -> Step {
   :cancel(back)                              => :cancel(back)
   :advance(back)                             => :advance(back)
   :staff_cancel(back)                        => :staff_cancel(back)
+  :remake(back, position)                    => :remake(back, position)
   :set_hours(zone, monday, pace)             => :set_hours(zone, monday, :all_day, pace)
   :let_time_pass(amount)                     => :let_time_pass(amount)
 }
@@ -303,6 +308,39 @@ test "a morning under the hours that's worked out by hand" {
 
     expect model.orders.map(it => it.places)
       == [[], [600, 600, 585], [600, 600, 585], [585], [1275, 1260]]
+  })
+}
+
+test "a day of remakes that's worked out by hand" {
+  day: List<(Step, Bool)> = [
+    (:order(:ann, Wish { dish: 0, quantity: 2 }, Wish { dish: 1, ham: :off }), true),
+    (:remake(0, 0), false),
+    (:advance(0), true),
+    (:remake(0, 1), false),  // That used the only avocado.
+    (:remake(0, 2), false),
+    (:order(:bo, Wish { dish: 0 }, none), true),
+    (:remake(1, 0), false),  // There are three portions of ham, and Bo's order holds two.
+    (:cancel(0), true),
+    (:rewrite(0, :with_filling(2, 1, false)), true),
+    (:pause_or_resume, true),
+    (:remake(1, 0), true),
+    (:prepare(4, 2), true),
+    (:advance(1), true),
+    (:restart, true),
+    (:remake(1, 1), true),
+    (:staff_cancel(1), true),
+    (:remake(1, 1), false),
+  ]
+
+  play(() => {
+    shop = open_shop()
+    var model = Model {}
+    for (step, is_accepted) in day {
+      expect take_step(step, shop, edit model) == is_accepted
+      expect shop.first_difference(model) == none
+    }
+
+    expect model.on_hand == [7, 6, 1, 1, 1]
   })
 }
 
