@@ -68,7 +68,7 @@ pub fn use_up(edit ingredients: Ingredients, portions: Tally) {
 }
 
 // Whether an ingredient's two counts have gone up by this much, and the rest of it is the same.
-spec fn has_moved(
+pub spec fn has_moved(
   before: Ingredients,
   after: Ingredients,
   id: Str,

@@ -4,11 +4,12 @@ import server/backend { Now, Request, Staff }
 import server/members { Members }
 import server/saved_state
 import ../share/food { Remark }
-import ../share/lines { Item, Line, Tally, tally }
+import ../share/lines { Item, Line, Tally, asked_for_one, tally }
 import ../share/status { NextStatus, Status }
 import ./booking
 import ./holds
 import ./order { Order }
+import ./roles { Role }
 import ./schedule { Timetable }
 import ./state { database, State }
 import ./ticket { Ticket }
@@ -101,6 +102,22 @@ export mutation cancel(
 
 // Takes the portions for one more of a line's sandwich out of the trays. The first line is at 0.
 export mutation remake(staff: Staff, edit db: State, number: Int, position: Int) {
+  claim succeeds == (staff.role >= Role.staff.rank() and is_remakeable(old db, number, position))
+  claim if fails { identical(db, old db) }
+  claim if succeeds and (old db).order_rows().row(number) is some(saved) {
+    every id: Text {
+      used = asked_for_one(saved.lines[position].item.parts, id)
+      holds.has_moved((old db).ingredients, db.ingredients, id, 0, -used)
+    }
+  }
+
+  claim identical(db.order_rows(), (old db).order_rows())
+
+  // Nobody who is waiting loses a portion that they were promised.
+  claim every id: Text {
+    (db.ingredients.row(id)?.on_hand else 0) >= ((old db).ingredients.row(id)?.held else 0)
+  }
+
   order = find(db, staff, number)
   if not order.status.can_be_remade() { fail calls.invalid(news_of(number, order.status)) }
   line = order.lines.get(position) else fail calls.not_found("Ticket #{number} has no such line.")
@@ -132,4 +149,16 @@ table progress(status: Status) -> Str {
   :ready                    => "is already marked ready"
   :picked_up                => "has already been picked up"
   :canceled or :written_off => "has been canceled"
+}
+
+// ## For the claims
+
+// The ticket has that line, it's being made or is ready, and one sandwich's portions are free.
+spec fn is_remakeable(db: State, number: Int, position: Int) -> Bool {
+  db.order_rows().row(number) is some(order)
+    and order.status is :making | :ready
+    and order.lines.get(position) is some(line)
+    and every id: Text {
+      asked_for_one(line.item.parts, id) <= (db.ingredients.row(id)?.free() else 0)
+    }
 }

@@ -49,7 +49,9 @@ view TicketsScreen() at "/tickets" in Shell {
     </div>
     <BlockersPanel today={@today}/>
   </div>
-  if @remaking is some(remake) { <RemakeDialog remake={remake} on.close={@remaking = none}/> }
+  if @remaking is some(remake) {
+    <RemakeDialog remake={remake} on.close={@remaking = none}/>
+  }
 }
 
 view OpenSwitch(is_open: Bool) {
@@ -72,7 +74,9 @@ view OpenSwitch(is_open: Bool) {
 view Rail(stage: Status, tickets: List<Ticket>, now: Moment, day: Day?, on.remake: Remake) {
   <section class="rail rail-{stage.name}" aria-label={stage.label}>
     <h2>{stage.label} " " <span class="badge">"{tickets.size}"</span></h2>
-    for ticket in tickets { <TicketCard ticket={ticket} now={now} day={day} on.remake={on.remake(value)}/> }
+    for ticket in tickets {
+      <TicketCard ticket={ticket} now={now} day={day} on.remake={on.remake(value)}/>
+    }
     if tickets.is_empty() {
       <p class="muted">"Nothing is {stage.label.lower_ascii()}."</p>
     }
