@@ -1,6 +1,6 @@
 # Sandwiches Until We Run Out
 
-A deli's order page. Its sandwiches draw on shared trays of bread and fillings, so the menu shows how many of each can still be made, and what leaving something off would allow. Customers leave off or double fillings, order for a pickup time that the kitchen has room for, and watch their order move along. Staff enter what they've prepared, write the recipes, set the hours and the pace, work through the tickets, see which account placed each, and see which ingredient is blocking the most sandwiches. NOTES.md has the rules.
+A deli's order page. Its sandwiches draw on shared trays of bread and fillings, so the menu shows how many of each can still be made, and what leaving something off would allow. Customers leave off or double fillings, order for a pickup time that the kitchen has room for, and watch their order move along. Staff enter what they've prepared, write the recipes, set the hours and the pace, work through the tickets, remake a dropped sandwich, see which account placed each, and see which ingredient is blocking the most sandwiches. NOTES.md has the rules.
 
     ADMIN_EMAIL=you@example.com ADMIN_PASSWORD=a-long-password stet run --watch
 
@@ -31,6 +31,11 @@ A proof covers the calls that return, and takes Stet's store and sign-in on trus
 - Canceling an order changes no other. When staff cancel a ticket or move it along, that happens to just the one that they named (src/kitchen.stet).
 - A sandwich that staff move lands just where they dropped it, or else the move is refused (src/recipes.stet).
 
+**Proved of remaking a sandwich** (src/kitchen.stet). That one press is taken once, however often it's sent, is Stet's doing and is only tested. So are the ingredients that a refusal names, and that a button sends its own line.
+- A remake is taken exactly when staff ask for it, the ticket is being made or is ready, it has that line, and one sandwich's portions are free.
+- It takes just those portions out of the trays, as the line was ordered. One that's refused changes nothing.
+- It changes no order and nothing that's held, and each tray still has all that waiting orders were promised.
+
 **Proved of who sees an order** (src/access.stet). The table of orders is private to State, so no route can read it except through that file's functions. A method of State that's added later needs a claim of its own.
 - Each order in a customer's list is their own, with its sandwiches, prices, times and status. That none is missing, and the paging, are only tested.
 - Looking up a bag finds only the caller's own. Canceling someone else's order gets the same refusal as one that doesn't exist.
@@ -54,8 +59,8 @@ A proof covers the calls that return, and takes Stet's store and sign-in on trus
 
 **Checked on every change,** and relied on by the proofs above: no ingredient has more held than is on hand, an order's portions are those of its sandwiches, a recipe has only what's in the pantry, the deli's time zone is a known one, and every recipe has one place in the menu's order. That only staff can set someone else's name is checked too.
 
-**Only tested:** the total of a line or an order, the order of the tickets and of the rest of the menu, that a ticket shows the name and note that were saved, the board's quarter hours and "Outside hours", what staff's routes accept and refuse, accounts, and every screen.
-- Generated days, with three customers and staff who change recipes and prices, recount, throw out, cancel, pause and change the hours, zone and pace, are compared after each step with a plain model of the deli (src/rush.tests).
+**Only tested:** the total of a line or an order, the order of the tickets and of the rest of the menu, that a ticket shows the name and note that were saved, the board's quarter hours and "Outside hours", what staff's other routes accept and refuse, accounts, and every screen.
+- Generated days, with three customers and staff who change recipes and prices, recount, throw out, remake, cancel, pause and change the hours, zone and pace, are compared after each step with a plain model of the deli (src/rush.tests).
 - Two steps that are taken at once have to end as that model does with one of them first (src/races.tests).
 - While an order is on its way, a second tab makes generated changes to the bag. The order is then answered, refused, lost, or goes in unheard, and both tabs are compared with a plain count (src/sending.tests).
 - Every route is tried by the wrong people, and no reply to another customer may depend on who placed an order or what's in it, beyond the portions and the room that it takes (src/access.tests).
@@ -66,10 +71,11 @@ A proof covers the calls that return, and takes Stet's store and sign-in on trus
 - src/ is the server. Start at state.stet and rules.stet, and then read orders.stet, booking.stet and kitchen.stet.
 - site/src/ is the page, with a file for each screen. app.stet lists them.
 
-The page uses Stet's look, data_table, sortable, dialog, toasts, menus, combobox, relative_time and icons. It leaves out four parts that might have fit:
+The page uses Stet's look, data_table, sortable, dialog, toasts, menus, combobox, relative_time and icons. It leaves out five parts that might have fit:
 - sortable's board, since starting a ticket can't be undone, which suits a labeled button better than a drag.
 - data_table's grid, since a batch adds to a count and doesn't overwrite a cell.
 - drafts.Autosave at the checkout, since a draft stays on the device after its owner signs out, and a note may be about someone's health.
+- dialog.confirm for a remake, since it closes before the server answers. A Dialog stays open until then, and shows what's short.
 - MultiSelect, since each filling needs a row for its portions and its Optional box. A combobox adds those rows.
 
 ## Putting it online
