@@ -26,3 +26,29 @@ These follow NOTES.md as it's written, but could hurt someone. I saw each happen
 - **The limit of 25 cancels doesn't cover orders that are already in.** That account then canceled all 650, which saved 624 KB of names and notes alone. README.md had put the most at about 350 KB a day.
 - **A remake can be refused with the food in the tray.** With 1 Pickled onion on hand that a waiting order holds, the cook reads "There isn't enough Pickled onion to remake it.", and isn't told that it's held. That's the open question in NOTES.md. They read the same with 50 free, if the ingredient was removed and added again after the order.
 - **A second tap on Start can start the next ticket, for good.** That ticket slides under the finger. A tap 0.4 s after the first was dropped, but one 0.6 s after started it, which uses its portions and stops its customer from canceling.
+
+## 2027-01-08, at 628f371
+The code is the same as in the review above, so its two bugs stand. I looked where it didn't, on the built server, by HTTP and in Chromium.
+- Pantry: batches on a slow line and in rows that move, odd numbers, ticking and throwing out, a phone, and up to 138 ingredients.
+- Recipes and Hours: the keyboard, removing and adding fillings, a reload mid-edit, two editors at once, and prices and times in seven other locales.
+- Accounts: a session that ends at the checkout, the next person at a device, a reload while joining, a demotion with the board open, invitations above one's rank, restarts with other ADMIN_EMAILs, and 5,000 people.
+- Storage: a log that's cut short, damaged or emptied, and two servers on one folder. Each was refused, or reported in the server's log.
+- Memory: a 512 MB server was full at 106,000 orders, all saved within minutes. Staff could still sign in, search and start tickets, and it restarted in 3 s. On another, 14 accounts that repeated one cancel took about 330 MB in four minutes, but other people's orders still went in.
+
+I found two more bugs, both in staff's forms. No order held or used the wrong portions for its recipe.
+
+### Bugs
+**1. Enter on a filling that isn't in the pantry saves the half-written recipe, and puts it on sale.**
+- Input: in the sample deli, staff edit the Turkey Club and remove Turkey. In "Add a filling" they type "chicken" and press Enter, which is how a filling that matches is added. The list says "Nothing else in the pantry matches."
+- Right answer: the editor stays open and nothing is saved, since they were adding a filling and hadn't finished. The Hours screen refuses a zone that isn't in its list, with "Choose a time zone from the list."
+- What it did: it dropped "chicken", saved the recipe and went back to Recipes, with no message. The menu at once offered a Turkey Club of Sourdough, Bacon, Tomato and Lettuce for $12.50, and a customer's order for it was taken. A new recipe goes the same way: "ham", Enter, "chedar", Enter put a Ham Melt with no cheese on the menu, and it was ordered.
+
+**2. In a large pantry, scrolling wipes a batch that's typed but not yet added.** This one is minor.
+- Input: a pantry of 90 ingredients. Staff type 12 under "Just prepared" for Avocado, and 8 for Bacon. They scroll to the foot of the list, and back up to press Add.
+- Right answer: both numbers are still there, as they are with 80 ingredients. At the least the page says that one was lost, as it does when a search hides its row.
+- What it did: Avocado's field was blank, with no notice. With 100 ingredients it was the same on a phone.
+
+### For the owner to decide
+I saw each of these happen.
+- **A search in the pantry unticks the trays that it hides, so they aren't thrown out.** Staff ticked Tuna salad, searched for "ham", ticked Ham, and pressed Throw out leftovers. The question was "Throw out 15 portions?", which names no tray. Only the ham went, and Tuna Melts stayed on sale.
+- **Disabling an admin doesn't end the invitations that they sent.** One invited a second address of their own as an admin, and was then disabled. That link still worked, and they signed in as an admin. The invitation is listed under People, so whoever removes an admin has to look for it there.
