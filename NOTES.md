@@ -32,6 +32,9 @@ The bag:
 - An order takes its own sandwiches out of the bag, once, and no others. That's as many of the same sandwich with the same fillings as were ordered, or as many as are still there.
 - That holds however many tabs hear of the order, and if the page is reloaded before it hears. An order that's refused or can't be sent takes nothing out.
 
+What people enter:
+- Nothing that someone has entered at the checkout is silently left out of what they send.
+
 The menu:
 - The number beside a sandwich is how many can be made from the portions that nobody holds, after what's in your own bag.
 - A sandwich is offered without a filling only if there's too little of it, and staff have marked it optional.
@@ -61,7 +64,7 @@ Who may see and do what:
 - A bag holds no portions until it's ordered. It stays on the device, through signing in and out.
 - From Place order until the answer comes, that checkout says "Sending your order…", and its Change, Remove and offered times can't be pressed. Another tab can still change the bag, and a reload unlocks it.
 - For leaving the bag, a sandwich is still the same one if only its price, its bread, a serving's size or a name has changed.
-- The name, time and note at the checkout are kept on the device until the order is in, or until the customer signs out.
+- The name, time and note at the checkout are kept on the device until an order goes in and leaves the bag empty, or until the customer signs out. If it leaves anything, all three stay for the next order.
 - An order only moves forward: waiting, being made, ready, picked up.
 - Each ticket on the board and in All tickets says "Account:" and that account's email address, however old the order is, and even if the account is disabled.
 - In All tickets, searching for just an account's whole address, in any letter case, finds its orders. Part of an address doesn't.

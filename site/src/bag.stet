@@ -48,12 +48,13 @@ pub fn forget(sent: Sent) {
   @saved.change(bag => bag.unanswered = minus(bag.unanswered, sent))
 }
 
-// The first tab to hear that an order is in takes it out of the bag, and clears the checkout.
+// The first tab to hear that an order is in takes it out of the bag. If that leaves any sandwiches,
+// the name, time and note at the checkout stay for them.
 pub fn finish(ordered: Sent, number: Int) {
   new_id = page.uuid()
   is_first = @saved.change(bag => bag.take_out(ordered, new_id))
   if not is_first { return }
-  pickup_entry.clear()
+  if @lines.is_empty() { pickup_entry.clear() }
   toasts.show("Order #{number} is in.", kind: :success)
 }
 
