@@ -53,6 +53,7 @@ Who may see and do what:
 - **A customer** orders, sees only their own orders, and can cancel one until it's started.
 - **Staff** can also enter portions, write recipes, set the hours, zone and pace, pause ordering, see every order, move it along, remake its sandwiches or cancel it, and invite or disable customers.
 - **An admin** can also give out roles, and load the sample deli into an empty one.
+- A new invitation never works once its sender has been disabled or demoted. Either one deletes all of theirs that aren't yet accepted, and enabling or promoting them revives none. One that was sent again belongs to whoever sent it last.
 - Only staff can remake a sandwich.
 - Only staff can change the hours, zone or pace. Anyone may learn how much room is left, but only staff whose orders took it.
 - A ticket's account is the one that really placed it. Only staff are told it, and no customer or visitor can learn anyone else's address.

@@ -109,4 +109,6 @@ For a hosting service, run `stet release --verify --target x86_64-linux-gnu` and
 
 **Anyone may join, and many accounts together could fill it much sooner.** An account's 25 canceled orders a day can take about 350 KB, so some 1,100 accounts could fill 512 MB in a day. Fewer could, by first placing as many orders as there's bread and room for, and then canceling them all. Each ticket shows its account, which staff can disable under People.
 
+**Disabling or demoting someone ends the invitations that they sent,** unless those have been accepted. Invitations from a release that didn't yet record their senders stay too. Look for those under People, where each says "invited", and delete them or send them again.
+
 **To make joining by invitation only,** set `anyone_may_join` to false in share/joining.stet, and release again. Staff then invite each customer under People. Those who have already joined keep their accounts.

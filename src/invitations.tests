@@ -4,6 +4,7 @@ import server/scenarios { TestClient, anonymous, checkpoint, kill, start, wait }
 import ./account { mailed_code, signed_in }
 import ./main { play }
 import ./people { id_of, invited }
+import ./races { Lag, race }
 import ./reset
 import ./roles { Role }
 
@@ -63,6 +64,29 @@ test "disabling or demoting an admin ends the invitations that are still theirs"
     for name in ["dan", "eve"] {
       expect signed_in(name).send(Server.account.viewer())?.is_staff == true
     }
+  })
+}
+
+test "an invitation that's sent or accepted just as its sender is removed leaves no link" (
+  lags: [Lag; 3],
+  is_demoted: Bool,
+) {
+  set_time_limit(5m)
+  play(() => {
+    ((bob, bob_id), me) = (invited("bob", :admin), signed_in("admin"))
+    cat = invite(bob, "cat", :admin)
+    removing = if is_demoted {
+      me.new_call(Server.people.set_role(bob_id, :staff))
+    } else {
+      me.new_call(Server.people.set_disabled(bob_id, true))
+    }
+
+    accepting = anonymous().new_call(Server.reset.set_password(cat, "a-password"))
+    inviting = bob.new_call(Server.people.invite("dan", "dan@example.com", :admin))
+    replies = race([removing, accepting, inviting], lags)
+    expect replies[0].status() == 200 and not accept(cat)
+    expect names(me)
+      == if replies[1].status() == 200 { ["Admin", "bob", "cat"] } else { ["Admin", "bob"] }
   })
 }
 

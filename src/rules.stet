@@ -9,11 +9,18 @@ pub State is saved_state.Stored {
   staff_role = Role.staff.rank()  // The lowest rank for an export that takes `Staff`.
 
   fn rules(before: State, after: State, edit tx: saved_state.Tx) {
-    State { names, ingredients, recipes, menu_order, is_open, schedule, orders, slips } = after
+    State { names, ingredients, recipes, menu_order, is_open, schedule, inviters, orders, slips } =
+      after
     is_staff = tx.role >= Role.staff.rank()
 
     only_own_name = names.all_changes(before.names, (member_id, _, _) => member_id == tx.user_id)
     tx.guard_rule("only staff can set someone else's name", is_staff or only_own_name)
+
+    only_as_self = inviters.all_changes(before.inviters, (_, _, now) => {
+      is_staff and (now is none or now == tx.user_id)
+    })
+
+    tx.guard_rule("only staff can record an invitation, and only as their own", only_as_self)
 
     same_pantry =
       ingredients.all_changes(before.ingredients, (_, was, now) => differs_only_in_held(was, now))

@@ -121,6 +121,9 @@ pub type State {
   pub is_open: Bool = true,         // for new orders
   pub schedule: Schedule? = none,   // until staff first save the hours
 
+  // The id of whoever last invited each member, by that member's id. They may have accepted since.
+  pub inviters: store.Table<Text, Text> = store.Table(),
+
   // These two go by the number on the ticket. Other modules reach them through access.stet.
   orders: store.Table<Int, Order, store.InMemory, OrderIndexes> = store.Table(),
   slips: store.Table<Int, Private<Slip>> = store.Table(),

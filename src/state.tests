@@ -74,6 +74,19 @@ test "only staff can set someone else's name" {
   expect is_allowed("bo", Role.staff.rank(), current => current.names.put("ann", "Ann"))
 }
 
+test "only staff can record an invitation, and only as their own" {
+  rule = "only staff can record an invitation, and only as their own"
+  staff = Role.staff.rank()
+  expect is_allowed("sam", staff, deli => deli.inviters.put("cat", "sam"))
+  expect broken_by("sam", staff, deli => deli.inviters.put("cat", "bob")) == rule
+  expect broken_by("ann", deli => deli.inviters.put("cat", "ann")) == rule
+
+  var with_invitation = small_deli()
+  with_invitation.inviters.put("cat", "bob")
+  expect broken_by("sam", staff, with_invitation, deli => deli.inviters.remove("cat")) is none
+  expect broken_by("ann", before: with_invitation, deli => deli.inviters.remove("cat")) == rule
+}
+
 test "only staff can change the pantry" {
   rule = "only staff can change the pantry"
   expect is_allowed("sam", Role.staff.rank(), deli => set_ham(edit deli, 9, 2))
