@@ -73,3 +73,65 @@ test "a new sandwich isn't added by Enter, or while a filling is misspelled" {
     expect on_the_menu("Ham Melt") == ["Rye", "Ham"]
   })
 }
+
+// ## Whatever is typed and pressed
+
+table Typed | text: Str | filling: Str? {
+  nothing   | ""        | none
+  spaces    | "  "      | none
+  whole     | "Cheddar" | "Cheddar"
+  part      | "tuna"    | "Tuna salad"
+  ham       | "ham"     | "Ham"
+  unknown   | "chicken" | none
+  bread     | "rye"     | none
+}
+
+// The list of fillings may be open or closed when a key is pressed.
+type Detour = stay | escape | leave | click_field
+type Press = enter | shift_enter | save
+
+test "a recipe is saved only by its button, with every filling that was typed" (
+  is_new: Bool,
+  steps: [(Typed, Detour, Press); 3],
+) {
+  set_time_limit(5m)
+  play(() => {
+    staff = open_sample_deli()
+    tab = if is_new { new_ham_melt(staff) } else { club_without_turkey(staff) }
+    (name, button) = if is_new { ("Ham Melt", "Add to menu") } else { ("Turkey Club", "Save") }
+    before = on_the_menu(name)
+    var fillings = rows(tab)
+    for (typed, detour, press) in steps {
+      tab.type(field, typed.text)
+      match detour {
+        :stay => {}
+        :escape => tab.press("escape")
+        :leave => tab.focus("Description")
+        :click_field => tab.click(field)
+      }
+
+      match press {
+        :enter => tab.press_in(field, "enter")
+        :shift_enter => tab.press_in(field, "shift+enter")
+        :save => tab.press_in(button, "enter")
+      }
+
+      wait(2s)
+      if press is :save and typed.text.is_blank() {
+        expect on_the_menu(name).map(it => it[1..].join(", ")) == fillings.join(", ")
+        return
+      }
+
+      expect on_the_menu(name) == before
+      if press is not :save and typed.filling is some(added) and not fillings.has(added) {
+        fillings.push(added)
+        expect tab.value(field) == "" and errors(tab).is_empty()
+      } else {
+        expect tab.value(field) == typed.text
+        expect errors(tab) == if typed.text.is_blank() { [] } else { [choose_one] }
+      }
+
+      expect rows(tab) == fillings
+    }
+  })
+}
