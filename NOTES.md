@@ -33,7 +33,8 @@ The bag:
 - That holds however many tabs hear of the order, and if the page is reloaded before it hears. An order that's refused or can't be sent takes nothing out.
 
 What people enter:
-- Nothing that someone has entered at the checkout is silently left out of what they send.
+- Nothing that someone has entered at the checkout or typed in a recipe is silently left out of what they send.
+- Enter in "Add a filling" never saves the recipe. While that field has text that hasn't been added, Save and Add to menu say "Choose a filling from the list.", save nothing, and leave everything as typed.
 
 The menu:
 - The number beside a sandwich is how many can be made from the portions that nobody holds, after what's in your own bag.
@@ -60,6 +61,7 @@ Who may see and do what:
 
 ## Other rules
 - Bread can't be left off or doubled.
+- Enter in "Add a filling" adds the highlighted match, or the first if the list is closed. With no match it says "Choose a filling from the list." If the field is empty or has only spaces, it adds nothing until a filling is highlighted.
 - A customer may leave off a filling that has run out, even if it isn't optional. The menu calls that sandwich sold out, and never suggests it.
 - A card's suggestion names the optional fillings that are too short for one more. It's drawn quietly above three left.
 - A bag holds no portions until it's ordered. It stays on the device, through signing in and out.

@@ -74,6 +74,17 @@ test "a new sandwich isn't added by Enter, or while a filling is misspelled" {
   })
 }
 
+test "Enter in a field that's been cleared adds only what the arrows have reached" {
+  play(() => {
+    tab = new_ham_melt(open_sample_deli())
+    tab.type(field, "chedar")
+    enter(tab, "")
+    expect rows(tab) == ["Ham"]
+    for key in ["down", "enter"] { tab.press(key) }
+    expect rows(tab) == ["Ham", "Avocado"] and on_the_menu("Ham Melt") is none
+  })
+}
+
 // ## Whatever is typed and pressed
 
 table Typed | text: Str | filling: Str? {

@@ -9,9 +9,19 @@ import ../../src/recipes { Details, Filling }
 import ./layout { Field, SaveOrCancel, Shell }
 import ./recipes_screen { name_of }
 
+// What's typed in "Add a filling", which isn't in the recipe until a filling is picked.
+data Search { text: Text = "", is_refused: Bool = false }
+
+// Returns false, and has the editor say why, if saving now would leave that text out.
+fn Search.allow_saving(edit self) -> Bool {
+  @is_refused = not @text.is_blank()
+  not @is_refused
+}
+
 view NewRecipe() at "/recipes/new" in Shell {
   live trays = await Server.pantry.trays()
   var draft = Draft<Details>.blank()
+  var search = Search {}
 
   <title>"New sandwich"</title>
   <h1>"New sandwich"</h1>
@@ -24,12 +34,13 @@ view NewRecipe() at "/recipes/new" in Shell {
     edits={edit @draft}
     key={1}
     on.submit={
+      if not @search.allow_saving() { return }
       _ = await Server.recipes.add(form)
       form.reset()
       router.push("/recipes")
     }
   >
-    <RecipeFields recipe={edit @draft} trays={@trays}/>
+    <RecipeFields recipe={edit @draft} search={edit @search} trays={@trays}/>
     <SaveOrCancel label="Add to menu" on.cancel={router.push("/recipes")}/>
   </form>
 }
@@ -38,6 +49,7 @@ view EditRecipe(id: Text) at "/recipes/edit/{id}" in Shell {
   live trays = await Server.pantry.trays()
   live recipe = await Server.recipes.one(id)
   var draft = Draft.of(@recipe)
+  var search = Search {}
 
   <title>"Edit {@recipe.name}"</title>
   <hgroup>
@@ -48,16 +60,17 @@ view EditRecipe(id: Text) at "/recipes/edit/{id}" in Shell {
     edits={edit @draft}
     key={id}
     on.submit={
+      if not @search.allow_saving() { return }
       await Server.recipes.update(id, form)
       router.push("/recipes")
     }
   >
-    <RecipeFields recipe={edit @draft} trays={@trays}/>
+    <RecipeFields recipe={edit @draft} search={edit @search} trays={@trays}/>
     <SaveOrCancel on.cancel={router.push("/recipes")}/>
   </form>
 }
 
-view RecipeFields(edit recipe: Draft<Details>, trays: List<Tray>) {
+view RecipeFields(edit recipe: Draft<Details>, edit search: Search, trays: List<Tray>) {
   <div class="card stack">
     <div class="pair">
       <Field label="Name" value={edit @recipe.name} required autocomplete="off"/>
@@ -92,6 +105,7 @@ view RecipeFields(edit recipe: Draft<Details>, trays: List<Tray>) {
       />
     }
     <FillingPicker
+      search={edit @search}
       trays={trays.filter(tray => not @recipe.fillings.any(it => it.id.text() == tray.id))}
       on.pick={@recipe.fillings.add().id.set(value)}
     />
@@ -127,25 +141,43 @@ view FillingRow(edit filling: Draft<Filling>, trays: List<Tray>, on.remove) {
   </div>
 }
 
-view FillingPicker(trays: List<Tray>, on.pick: Text) {
-  var typed = ""
+view FillingPicker(edit search: Search, trays: List<Tray>, on.pick: Text) {
   live matches = trays.filter(
-    tray => not tray.details.kind.is_bread and text_search.contains(tray.details.name, @typed)
+    tray => not tray.details.kind.is_bread and text_search.contains(tray.details.name, @search.text)
   )
 
-  <Combobox
-    aria-label="Add a filling"
-    placeholder="Add a filling…"
-    mode={:auto_highlight}
-    no_options="Nothing else in the pantry matches."
-    text={@typed}
-    options={@matches}
-    on.input={@typed = value}
-    on.pick={
-      on.pick(value.id)
-      @typed = ""
+  fn add(tray: Tray) {
+    on.pick(tray.id)
+    @search = Search {}
+  }
+
+  // This hears an Enter that the list hasn't used, as when it's closed, which would send the form.
+  <div
+    class="stack"
+    on.keydown={
+      if event.key != "Enter" { return }
+      event.prevent_default()
+      if @search.text.is_blank() { return }
+      if @matches.first() is some(tray) { add(tray) } else { @search.is_refused = true }
     }
   >
-    view row(tray) { {tray.details.name} }
-  </Combobox>
+    // The list would cover this if it were under the field.
+    if @search.is_refused {
+      <p id="filling-error" class="field-error" role="alert">"Choose a filling from the list."</p>
+    }
+    <Combobox
+      aria-label="Add a filling"
+      aria-invalid={@search.is_refused}
+      aria-describedby={if @search.is_refused { "filling-error" }}
+      placeholder="Add a filling…"
+      mode={if @search.text.is_blank() { :suggest } else { :auto_highlight }}
+      no_options="Nothing else in the pantry matches."
+      text={@search.text}
+      options={@matches}
+      on.input={@search = Search { text: value }}
+      on.pick={add(value)}
+    >
+      view row(tray) { {tray.details.name} }
+    </Combobox>
+  </div>
 }
