@@ -7,7 +7,7 @@ import ./main { play }
 import ./menu
 import ./pantry { tray_named }
 import ./sample { open_sample_deli }
-import ./small_deli { menu_line, ordering }
+import ./small_deli { menu_line, open_deli, ordering }
 
 with scenarios, test_tabs
 
@@ -58,4 +58,102 @@ test "a tick lasts through a search, and through a question that's canceled" {
     tab.type(search, "")
     expect tab.is_checked("Select Tuna salad") and counts(staff, "Tuna salad") == (8, 0)
   })
+}
+
+// ## Whatever is ticked and searched for, in the small deli
+
+// Each has what's on hand and what's held, once a Ham and Swiss is waiting.
+table Food | label: Str | on_hand: Int | held: Int {
+  avocado  | "Avocado"  | 1            | 0
+  ham      | "Ham"      | 7            | 2
+  roll     | "Roll"     | 8            | 0
+  rye      | "Rye"      | 10           | 1
+  swiss    | "Swiss"    | 4            | 1
+}
+
+table Words | text: Str {
+  nothing   | ""
+  a         | "a"
+  r         | "r"
+  swiss     | "swiss"
+  unknown   | "zzz"
+}
+
+// Each step searches, and then does one of these.
+type Deed = look | sort | tick(u8) | tick_heading | add_batch(Food)
+
+test "just the ticked trays are named and thrown out, unless one's count has changed" (
+  steps: [(Words, Deed); 4],
+) {
+  set_time_limit(5m)
+  play(() => {
+    staff = open_deli().staff
+    _ = staff.send(ordering([menu_line("Ham and Swiss")]))
+    tab = staff.open_tab("/pantry")
+    var model = Model { on_hand: Map.of(Food.all, food => (food, food.on_hand)) }
+    model.take_step(staff, tab, :nothing, :tick(1))
+    for (words, deed) in steps { model.take_step(staff, tab, words, deed) }
+
+    ticked = Food.all.filter(food => model.ticks.has(food))
+    if ticked.is_empty() { return }
+    tab.click(throw_out)
+    going = ticked.map(food => (food, model.ticks[food] - food.held))
+    total = going.sum(it => it.1).with_noun("portion", "portions")
+    expect asks(tab, total, in_words(going.map(((food, portions)) => "{portions} of {food.label}")))
+    tab.click("Throw out")
+
+    is_stale = ticked.any(food => model.ticks[food] != model.on_hand[food])
+    expect is_stale
+      == tab.is_visible("A count has changed since you ticked it, so nothing was thrown out.")
+    for food in Food.all {
+      left = if ticked.has(food) and not is_stale { food.held } else { model.on_hand[food] }
+      expect counts(staff, food.label) == (left, food.held)
+    }
+  })
+}
+
+fn in_words(items: [Text]) -> Text {
+  if items.size <= 2 { return items.join(" and ") }
+  "{items[..items.size - 1].join(", ")}, and {items[items.size - 1]}"
+}
+
+// `ticks` has what was on hand when each tray was ticked.
+data Model { on_hand: Map<Food, Int>, ticks: Map<Food, Int> = Map() }
+
+// This takes a step in the tab, changes the model to match, and compares the two.
+fn Model.take_step(edit self, staff: TestClient, tab: BrowserTab, words: Words, deed: Deed) {
+  tab.type(search, words.text)
+  shown = Food.all.filter(food => food.label.lower_ascii().contains(words.text))
+  match deed {
+    :look => {}
+    :sort => tab.click("Free")
+    :tick(pick) if not shown.is_empty() => {
+      food = shown[pick % shown.size]
+      tab.click("Select {food.label}")
+      @flip([food])
+    }
+    :tick_heading if not shown.is_empty() => {
+      tab.click("Select all rows shown")
+      @flip(shown)
+    }
+    :tick(_) | :tick_heading => {}
+    :add_batch(food) => {
+      staff.send(Server.pantry.add_batch(tray_named(staff, food.label).id, 1))
+      @on_hand[food] += 1
+      wait(3s)
+    }
+  }
+
+  expect tab.texts(css("tbody strong")).sorted() == shown.map(food => Text(food.label))
+  for food in shown {
+    expect tab.is_checked("Select {food.label}") == @ticks.has(food)
+  }
+
+  expect tab.is_disabled(throw_out) == @ticks.is_empty()
+}
+
+// Unticks these if they're all ticked, and otherwise ticks the rest.
+fn Model.flip(edit self, foods: [Food]) {
+  if foods.all(food => @ticks.has(food)) { return @ticks.retain((food, _) => not foods.has(food)) }
+  for food in foods { _ = @ticks.get_or_insert(food, @on_hand[food]) }
 }
