@@ -33,8 +33,9 @@ The bag:
 - That holds however many tabs hear of the order, and if the page is reloaded before it hears. An order that's refused or can't be sent takes nothing out.
 
 What people enter:
-- Nothing that someone has entered at the checkout or typed in a recipe is silently left out of what they send.
+- Nothing that someone has entered at the checkout, typed in a recipe or ticked in the pantry is silently left out of what they send.
 - Enter in "Add a filling" never saves the recipe. While that field has text that hasn't been added, Save and Add to menu say "Choose a filling from the list.", save nothing, and leave everything as typed.
+- A search in the pantry neither ticks nor unticks a tray. The question before throwing out names every ticked tray, shown or hidden, with the portions that will go from it, and exactly those go. Waiting tickets keep what they hold, and a count that has changed since its tick stops it all.
 
 The menu:
 - The number beside a sandwich is how many can be made from the portions that nobody holds, after what's in your own bag.
@@ -97,3 +98,4 @@ Who may see and do what:
 - Missing optional fillings rank lower. Blockers go first by how many sandwiches they sell out, and then by how many are offered without them.
 - An ingredient that isn't blocking is running low if it would make three or fewer of some sandwich, even none. Sandwiches that are off the menu aren't counted there, or as blocked.
 - Portions carry over from day to day, until staff throw them out.
+- The box in the pantry's heading ticks or unticks only the trays that are shown. The question lists the ticked ones by name, as in "15 of Ham and 7 of Tuna salad", even one that has nothing to go. Agreeing to it clears the ticks, even if it's then refused.

@@ -1,11 +1,12 @@
 // Staff tick trays and search the pantry, and then throw out leftovers. These use the sample deli.
+import calls { Seen }
 import test_tabs { BrowserTab, css }
 import server/scenarios { TestClient, anonymous, wait }
 import ./account { joined }
 import ./checkout { click_all }
 import ./main { play }
 import ./menu
-import ./pantry { tray_named }
+import ./pantry { Details, tray_named }
 import ./sample { open_sample_deli }
 import ./small_deli { menu_line, open_deli, ordering }
 
@@ -57,6 +58,45 @@ test "a tick lasts through a search, and through a question that's canceled" {
     tab.click("Cancel")
     tab.type(search, "")
     expect tab.is_checked("Select Tuna salad") and counts(staff, "Tuna salad") == (8, 0)
+  })
+}
+
+test "a count that changes while its tray is hidden stops it all" {
+  play(() => {
+    staff = open_sample_deli()
+    tab = staff.open_tab("/pantry")
+    tab.click("Select Tuna salad")
+    tab.type(search, "ham")
+    _ = joined("ann").send(ordering([menu_line("Tuna Melt")]))
+    wait(3s)
+
+    // The heading's box doesn't tick it afresh, even if it's shown again by then.
+    tab.type(search, each("ham", ""))
+    click_all(tab, ["Select all rows shown", throw_out, "Throw out"])
+    expect tab.is_visible("A count has changed since you ticked it, so nothing was thrown out.")
+    expect counts(staff, "Ham") == (15, 0) and counts(staff, "Tuna salad") == (8, 1)
+  })
+}
+
+test "a Shift-click ticks only what's shown, as trays come and go" {
+  play(() => {
+    staff = open_sample_deli()
+    for name in ["Tuna, smoked", "Tulip"] {
+      _ = staff.send(Server.pantry.add(Details { name, kind: :salad }, 3))
+    }
+
+    tab = staff.open_tab("/pantry")
+    click_all(tab, ["Select Tulip", "On hand"])
+    tab.type(search, "tu")
+    staff.send(Server.pantry.remove(Seen.of(tray_named(staff, "Tulip"))))
+    wait(3s)
+    expect tab.texts(css("tbody strong")) == ["Tuna, smoked", "Tuna salad", "Turkey", "Lettuce"]
+    tab.click("Select Tuna salad")
+    tab.key_down("shift")
+    tab.click("Select Lettuce")
+    tab.key_up("shift")
+    tab.click(throw_out)
+    expect asks(tab, "60 portions", "30 of Lettuce, 8 of Tuna salad, and 22 of Turkey")
   })
 }
 

@@ -1,7 +1,8 @@
 // The staff's count of every bread and filling.
 import calls { Seen }
 import icons { Icon }
-import extra/data_table
+import locale
+import extra/data_table { Query }
 import widgets/dialog
 import widgets/menus { Menu, MenuItem }
 import ../../src/account
@@ -64,6 +65,9 @@ view TrayTable(trays: List<Tray>, on.open: OpenDialog) {
     data_table.column("batch", "Just prepared", width: 190, has_data: false),
     data_table.actions_column("More"),
   ]
+
+  // A table drops its ticks when it's searched. So this one has the ticks and the order, and is
+  // never searched, and `found` says which of its rows to draw.
   live table = data_table.table(
     trays,
     tray => tray.id,
@@ -72,13 +76,33 @@ view TrayTable(trays: List<Tray>, on.open: OpenDialog) {
     is_paged: false,
     selectable: true,
   )
+  var search = ""
+  live found = data_table.table(
+    trays,
+    tray => tray.id,
+    @columns,
+    Query { ..@table.shown_query, search: @search },
+    default_sort: "details.name",
+    is_paged: false,
+    selectable: true,
+    on.query: @search = value.search,
+  )
+
+  // The heading's box and a Shift-click go by this.
+  task show_found {
+    restart on @found.positions
+
+    @table.set_shown(@found.positions)
+  }
 
   action discard_leftovers() {
     skip if running
 
-    ticked = @table.rows_when_selected()
+    var ticked = @table.rows_when_selected()
+    locale.sort_by(edit ticked, tray => tray.details.name)
     portions = ticked.sum(tray => tray.free).with_noun("portion", "portions")
-    detail = "Waiting tickets keep what they hold."
+    from_each = locale.list(ticked.map(tray => "{tray.free} of {tray.details.name}"))
+    detail = "{from_each}. Waiting tickets keep what they hold."
     if await dialog.confirm(
       "Throw out {portions}?",
       detail,
@@ -93,21 +117,30 @@ view TrayTable(trays: List<Tray>, on.open: OpenDialog) {
   }
 
   <div class="row">
-    <data_table.Search table={@table} label="Find an ingredient"/>
+    <data_table.Search table={@found} label="Find an ingredient"/>
     <button class="end" disabled={@table.selected.is_empty()} on.click={discard_leftovers()}>
       "Throw out leftovers"
     </button>
   </div>
   <data_table.Table table={@table} label="Ingredients">
-    view cell(tray, field) {
-      match field {
-        "details.name" => <strong><Swatch kind={tray.details.kind}/>{tray.details.name}</strong>
-        "batch" => <BatchForm id={tray.id} name={tray.details.name}/>
-        "actions" => <TrayMenu tray={tray} on.open={on.open(value)}/>
-        else => "{@table.cell_text(tray, field)}"
-      }
+    view body() {
+      <data_table.Rows table={@found}>
+        view row(index, row) {
+          <data_table.TableRow table={@table} index={index} row={row}>
+            view cell(tray, field) {
+              match field {
+                "details.name" => <strong><Swatch kind={tray.details.kind}/>{tray.details.name}</strong>
+                "batch" => <BatchForm id={tray.id} name={tray.details.name}/>
+                "actions" => <TrayMenu tray={tray} on.open={on.open(value)}/>
+                else => "{@table.cell_text(tray, field)}"
+              }
+            }
+          </data_table.TableRow>
+        }
+      </data_table.Rows>
     }
   </data_table.Table>
+  if @found.total == 0 { <data_table.NoRows table={@found} empty=""/> }
 }
 
 view TrayMenu(tray: Tray, on.open: OpenDialog) {
