@@ -26,6 +26,7 @@ Pickup times, once staff have saved the hours:
 - An order gets its portions and its room together, or neither. Sending it again takes no more, and gives its number even once its time is full or past.
 - Canceling an order before it's started frees exactly the room that it took, and nothing comes back after that. No order's room ever moves.
 - Changing the hours, zone or pace moves and cancels nothing. Orders from before they were first saved take no room.
+- Every browser shows the pickup times that the saved hours give. The deli's times and their weekdays read by the server's rules for the zone, and never by the browser's.
 - The checkout offers just the times that are available for the bag, and an order is for the time that it showed. A time that the customer picked never changes by itself.
 
 The bag:

@@ -72,7 +72,7 @@ A proof covers the calls that return, and takes Stet's store and sign-in on trus
 - That the board has every open order, in the right order, and that staff are sent the sandwiches and times that were saved. The same goes for its quarter hours and "Outside hours", and for the search in All tickets.
 - That a ticket has the name and note that were saved, the total of a line or an order, and that the menu is sent in its saved order.
 - Which of staff's requests are accepted, apart from a remake, and all that's done with accounts.
-- How a pickup time reads on a screen. That goes by the browser's rules for the zone, which can differ from the server's (REVIEWS.md).
+- How a pickup time reads on a screen. The server sends the page its zone's offsets, so the browser's own rules for the zone don't count.
 
 **The tests:**
 - Generated days, with three customers and staff who change recipes and prices, recount, throw out, remake, cancel, pause and change the hours, zone and pace, are compared after each step with a plain model of the deli (src/rush.tests).

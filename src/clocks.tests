@@ -2,7 +2,7 @@
 import test_tabs { BrowserTab, css }
 import tzdata
 import zone { Zone }
-import server/scenarios { becomes_true }
+import server/scenarios { becomes_true, move_clock }
 import ../share/week { every_day }
 import ./account { joined }
 import ./booking { monday, ordering_for }
@@ -37,6 +37,17 @@ test "Havana's pickup times are those of its hours, though Chromium 156 has it a
     expect tab.has_text(css(".receipt"), "We'll make it for 11:15 AM.")
     board = staff.open_tab("/tickets")
     expect times_on(board) == ["11:15 AM: 1 of 4", "For 11:15 AM", "Start by 11:00 AM"]
+  })
+}
+
+test "an order that's left waiting keeps its time after the clocks change" {
+  play(() => {
+    (staff, ann) = (open_sample_deli(), joined("ann"))
+    set_hours(staff, Settings { ..lunch_hours(), zone: "America/New_York" })
+    _ = ann.send(ordering_for("16:15"))
+    move_clock(24h * 20)
+    board = staff.open_tab("/tickets")
+    expect times_on(board)[..2] == ["For 11:15 AM on Monday", "Start by 11:00 AM on Monday"]
   })
 }
 

@@ -2,7 +2,9 @@
 import calls { Edit }
 import time { Date }
 import tzdata
+import zone { Zone }
 import server/backend { Now, Staff }
+import ../share/clocks { Change, Clocks }
 import ../share/room { RoomLeft }
 import ../share/week { OpenDay, Pace, Week }
 import ./booking
@@ -13,13 +15,28 @@ import ./state { State }
 pub data Settings { zone: Text? = none, week: Week = Week {}, pace: Pace? = none }
 
 // The day that it is at the deli, by the server's clock. `hours` is none if it's closed all day.
-pub data Day { zone: Text, date: Date, hours: OpenDay? }
+pub data Day { clocks: Clocks, date: Date, hours: OpenDay? }
 
 // Gives none until the hours are first saved.
 export query today(now: Now, db: State) -> Day? by anyone {
   schedule = try db.schedule
-  date = schedule.timetable().clocks.to_local(now).date
-  Day { zone: schedule.zone, date, hours: schedule.week.on(date) }
+  rules = schedule.timetable().clocks
+  date = rules.to_local(now).date
+  Day { clocks: clocks_for(rules, now), date, hours: schedule.week.on(date) }
+}
+
+const before_any_order = time.parse("2026-01-01T00:00:00Z") else panic("it's a time")
+
+// An order can stay open for any length of time, so this goes back to before the first. It goes a
+// year ahead, which is far past the last pickup time.
+fn clocks_for(rules: Zone, now: Moment) -> Clocks {
+  var changes = List<Change>(), latest = before_any_order
+  while rules.next_change(latest) is some(at) and at <= now + 24h * 365 {
+    changes.push(Change { at, ahead: 1s * rules.offset_at(at).seconds })
+    latest = at
+  }
+
+  Clocks { first: 1s * rules.offset_at(before_any_order).seconds, changes }
 }
 
 // Gives none until the hours are first saved.

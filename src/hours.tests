@@ -147,6 +147,26 @@ test "a pickup time is shown in the deli's zone once it has one, with its day if
   })
 }
 
+test "the clocks that the page is sent read as the zone does, at each change and between them" (
+  years_on: u8,
+  minutes_back: u32,
+) {
+  now = before_any_order + 24h * 365 * (1 + years_on % 40)
+  for name in tzdata.names() {
+    rules = tzdata.load(name) else panic("it's listed")
+    sent = clocks_for(rules, now)
+    var moments: List<Moment> = [now + 12h, max(before_any_order, now - 1m * minutes_back)]
+    for near in copy moments {
+      change = rules.previous_change(near) else continue
+      if change > before_any_order { moments += [change - 1ms, change] }
+    }
+
+    for at in moments {
+      expect sent.read(at) == (rules.to_local(at).date, rules.to_local(at).time)
+    }
+  }
+}
+
 pub fn both_show(mine: BrowserTab, board: BrowserTab, time: Str) -> Bool {
   becomes_true(3s, () => {
     mine.is_visible("Your portions are set aside. We'll make it for {time}.")

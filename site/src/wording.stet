@@ -13,8 +13,8 @@ pub fn portions_of(name: Str, portions: Int) -> Text {
 // Gives "11:15 AM", or "11:15 AM on Sunday" if that isn't today, by the deli's clocks. Until the
 // hours are saved the deli has no zone, so this goes by the device's.
 pub fn deli_time(at: Moment, day: Day?) -> Text {
-  Day { zone, date, .. } = day else return locale.moment_time(at)
-  on_clock = locale.moment_time(at, zone: zone)
-  if locale.local_date(at, zone) == date { return on_clock }
-  "{on_clock} on {locale.moment_date(at, :weekday, zone)}"
+  Day { clocks, date: today, .. } = day else return locale.moment_time(at)
+  (date, time) = clocks.read(at)
+  if date == today { return locale.time(time) }
+  "{locale.time(time)} on {locale.weekday_name(date.weekday())}"
 }
