@@ -1,7 +1,7 @@
 # Notes
 
 ## Open questions
-- **May a remake use portions that waiting orders hold?** The ticket refuses one only if "a tray has too little in it". But taking those portions would leave a waiting order without its food, so for now that's refused too, in the same words. Staff can add a batch or cancel a waiting ticket, and then remake it.
+- **Should a note that comes too late for its order be kept?** Someone can type a note in a second tab while their order is on its way. That order goes in without it, and if it leaves the bag empty the note is cleared, as the rule below says. They're only told "Order #1 is in.", though My orders shows the note that the kitchen got.
 
 ## Rules that must always hold
 Portions:
@@ -13,7 +13,7 @@ Portions:
 
 Remakes:
 - A remake takes exactly one sandwich's portions out of the trays, or nothing. They're those of the line as it was ordered, whatever its quantity and whatever the recipe says now.
-- It takes only portions that nobody holds. If a tray has too few of those, or has left the pantry, it's refused, and staff are told of each such ingredient.
+- It never takes portions that waiting orders hold. If a tray has too few others, or has left the pantry, it's refused, and staff are told of each such ingredient.
 - One press takes them once, even if it's sent twice. Canceling the ticket afterwards puts nothing back.
 - Only a ticket that's being made or is ready can be remade, even from a stale screen. Each of its lines can be, any number of times, even while ordering is paused.
 - A remake changes no order, books no room, and tells the customer nothing.

@@ -66,20 +66,31 @@ A proof covers the calls that return, and takes Stet's store and sign-in on trus
 - The count of each sandwich falls by as many as were ordered, or to none, and no other count changes. What stays keeps its recipe and its price.
 - Taking the same order out again changes no line, and taking one out doesn't stop the page from waiting for another.
 
-**Checked on every change,** and relied on by the proofs above: no ingredient has more held than is on hand, an order's portions are those of its sandwiches, a recipe has only what's in the pantry, the deli's time zone is a known one, and every recipe has one place in the menu's order. That only staff can set someone else's name is checked too.
+**Checked on every change,** and relied on by the proofs above: no ingredient has more held than is on hand, an order's portions are those of its sandwiches, a recipe has only what's in the pantry, the deli's time zone is a known one, and every recipe has one place in the menu's order. That only staff can set someone else's name is checked too, and so is that an invitation is recorded as its sender's.
 
 **Only tested,** besides what's named above:
 - That the board has every open order, in the right order, and that staff are sent the sandwiches and times that were saved. The same goes for its quarter hours and "Outside hours", and for the search in All tickets.
 - That a ticket has the name and note that were saved, the total of a line or an order, and that the menu is sent in its saved order.
-- Which of staff's requests are accepted, apart from a remake, and all that's done with accounts.
+- Which of staff's requests are accepted, apart from a remake, and all that's done with accounts, including the ending of invitations.
 - How a pickup time reads on a screen. The server sends the page its zone's offsets, so the browser's own rules for the zone don't count.
 
 **The tests:**
 - Generated days, with three customers and staff who change recipes and prices, recount, throw out, remake, cancel, pause and change the hours, zone and pace, are compared after each step with a plain model of the deli (src/rush.tests).
 - Two steps that are taken at once have to end as that model does with one of them first (src/races.tests).
 - While an order is on its way, a second tab makes generated changes to the bag. The order is then answered, refused, lost, or goes in unheard, and both tabs are compared with a plain count (src/sending.tests).
+- Plain models also follow generated entries at the checkout (src/entry.tests), keys in "Add a filling" (fillings.tests), ticks and searches in the pantry (leftovers.tests), and invitations whose senders are disabled or demoted (invitations.tests).
+- The checkout, My orders and the board are read in Chromium in every time zone, and compared with the server's clock (src/clocks.tests).
 - Every route is tried by the wrong people, and no reply to another customer may depend on who placed an order or what's in it, beyond the portions and the room that it takes (src/access.tests).
 - Other tests have lost replies, crashes and stale screens.
+
+## Known limits
+REVIEWS.md has the steps for each.
+- **One account can take the whole deli.** Nobody pays first, so it can hold every portion and book every pickup time. Disabling it cancels nothing, so staff have to cancel each ticket.
+- **The limit of 25 cancels doesn't cover orders that are already in.** One account canceled 650, which are all kept.
+- **Repeating a cancel uses memory.** 14 accounts that each repeated one took about 330 MB of a 512 MB server in four minutes. Other people's orders still went in.
+- **A remake can be refused with the food in the tray.** The cook is told that there isn't enough, and not that a waiting order holds it. They're told the same if the ingredient was removed and added again after the order.
+- **A second tap on Start can start the next ticket,** which slides under the finger. That can't be undone.
+- **In a large pantry, scrolling wipes a batch that's typed but not yet added,** with no notice. That was seen with 90 ingredients, and not with 80.
 
 ## Finding your way
 - share/ has the counting, which the page and the server both use.
@@ -107,8 +118,8 @@ For a hosting service, run `stet release --verify --target x86_64-linux-gnu` and
 
 **The time zones' rules are built in.** If the law changes when the deli's clocks move, release again with a newer Stet. A release from before there were hours won't open data that has them.
 
-**Anyone may join, and many accounts together could fill it much sooner.** An account's 25 canceled orders a day can take about 350 KB, so some 1,100 accounts could fill 512 MB in a day. Fewer could, by first placing as many orders as there's bread and room for, and then canceling them all. Each ticket shows its account, which staff can disable under People.
+**Anyone may join, and many accounts together could fill it much sooner.** An account's 25 canceled orders a day can take about 350 KB, so some 1,100 accounts could fill 512 MB in a day. Far fewer could, by repeating a cancel, or by first placing as many orders as there's bread and room for, and then canceling them all. Each ticket shows its account, which staff can disable under People.
 
-**Disabling or demoting someone ends the invitations that they sent,** unless those have been accepted. Invitations from a release that didn't yet record their senders stay too. Look for those under People, where each says "invited", and delete them or send them again.
+**Disabling or demoting someone ends the invitations that they sent,** unless those have been accepted. Invitations from a release that didn't yet record their senders stay too. Look for those under People, where each says "invited", and delete them or send them again. Such a release won't open the data once this one has saved it.
 
 **To make joining by invitation only,** set `anyone_may_join` to false in share/joining.stet, and release again. Staff then invite each customer under People. Those who have already joined keep their accounts.
