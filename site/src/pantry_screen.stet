@@ -129,7 +129,9 @@ view TrayTable(trays: List<Tray>, on.open: OpenDialog) {
           <data_table.TableRow table={@table} index={index} row={row}>
             view cell(tray, field) {
               match field {
-                "details.name" => <strong><Swatch kind={tray.details.kind}/>{tray.details.name}</strong>
+                "details.name" => <strong>
+                  <Swatch kind={tray.details.kind}/>{tray.details.name}
+                </strong>
                 "batch" => <BatchForm id={tray.id} name={tray.details.name}/>
                 "actions" => <TrayMenu tray={tray} on.open={on.open(value)}/>
                 else => "{@table.cell_text(tray, field)}"
