@@ -74,6 +74,17 @@ test "a new sandwich isn't added by Enter, or while a filling is misspelled" {
   })
 }
 
+test "a filling that hasn't been added is reported along with whatever else is missing" {
+  play(() => {
+    tab = open_sample_deli().open_tab("/recipes/new")
+    tab.type("Price ($)", "9")
+    tab.type("Bread", "Rye")
+    tab.type(field, "chicken")
+    if each(false, true) { tab.click("Add to menu") } else { tab.press("enter") }
+    expect errors(tab) == ["Enter a name of up to 40 characters.", choose_one]
+  })
+}
+
 test "Enter in a field that's been cleared adds only what the arrows have reached" {
   play(() => {
     tab = new_ham_melt(open_sample_deli())

@@ -9,19 +9,9 @@ import ../../src/recipes { Details, Filling }
 import ./layout { Field, SaveOrCancel, Shell }
 import ./recipes_screen { name_of }
 
-// What's typed in "Add a filling", which isn't in the recipe until a filling is picked.
-data Search { text: Text = "", is_refused: Bool = false }
-
-// Returns false, and has the editor say why, if saving now would leave that text out.
-fn Search.allow_saving(edit self) -> Bool {
-  @is_refused = not @text.is_blank()
-  not @is_refused
-}
-
 view NewRecipe() at "/recipes/new" in Shell {
   live trays = await Server.pantry.trays()
   var draft = Draft<Details>.blank()
-  var search = Search {}
 
   <title>"New sandwich"</title>
   <h1>"New sandwich"</h1>
@@ -34,13 +24,12 @@ view NewRecipe() at "/recipes/new" in Shell {
     edits={edit @draft}
     key={1}
     on.submit={
-      if not @search.allow_saving() { return }
       _ = await Server.recipes.add(form)
       form.reset()
       router.push("/recipes")
     }
   >
-    <RecipeFields recipe={edit @draft} search={edit @search} trays={@trays}/>
+    <RecipeFields recipe={edit @draft} trays={@trays}/>
     <SaveOrCancel label="Add to menu" on.cancel={router.push("/recipes")}/>
   </form>
 }
@@ -49,7 +38,6 @@ view EditRecipe(id: Text) at "/recipes/edit/{id}" in Shell {
   live trays = await Server.pantry.trays()
   live recipe = await Server.recipes.one(id)
   var draft = Draft.of(@recipe)
-  var search = Search {}
 
   <title>"Edit {@recipe.name}"</title>
   <hgroup>
@@ -60,17 +48,16 @@ view EditRecipe(id: Text) at "/recipes/edit/{id}" in Shell {
     edits={edit @draft}
     key={id}
     on.submit={
-      if not @search.allow_saving() { return }
       await Server.recipes.update(id, form)
       router.push("/recipes")
     }
   >
-    <RecipeFields recipe={edit @draft} search={edit @search} trays={@trays}/>
+    <RecipeFields recipe={edit @draft} trays={@trays}/>
     <SaveOrCancel on.cancel={router.push("/recipes")}/>
   </form>
 }
 
-view RecipeFields(edit recipe: Draft<Details>, edit search: Search, trays: List<Tray>) {
+view RecipeFields(edit recipe: Draft<Details>, trays: List<Tray>) {
   <div class="card stack">
     <div class="pair">
       <Field label="Name" value={edit @recipe.name} required autocomplete="off"/>
@@ -105,9 +92,8 @@ view RecipeFields(edit recipe: Draft<Details>, edit search: Search, trays: List<
       />
     }
     <FillingPicker
-      search={edit @search}
+      recipe={edit @recipe}
       trays={trays.filter(tray => not @recipe.fillings.any(it => it.id.text() == tray.id))}
-      on.pick={@recipe.fillings.add().id.set(value)}
     />
     <small class="muted">
       "When an optional filling runs out, the menu offers the sandwich without it. Any other sells it out."
@@ -141,40 +127,38 @@ view FillingRow(edit filling: Draft<Filling>, trays: List<Tray>, on.remove) {
   </div>
 }
 
-view FillingPicker(edit search: Search, trays: List<Tray>, on.pick: Text) {
+// While it has text that hasn't been added, `form-problem` stops the form from being sent.
+view FillingPicker(edit recipe: Draft<Details>, trays: List<Tray>) {
+  var typed = ""
   live matches = trays.filter(
-    tray => not tray.details.kind.is_bread and text_search.contains(tray.details.name, @search.text)
+    tray => not tray.details.kind.is_bread and text_search.contains(tray.details.name, @typed)
   )
 
   fn add(tray: Tray) {
-    on.pick(tray.id)
-    @search = Search {}
+    @recipe.fillings.add().id.set(tray.id)
+    @typed = ""
   }
 
-  // This hears an Enter that the list hasn't used, as when it's closed, which would send the form.
+  // This hears an Enter that the list hasn't used, as when it's closed. Only text that matches
+  // nothing goes on to the form, which refuses it.
   <div
     class="stack"
     on.keydown={
       if event.key != "Enter" { return }
+      if not @typed.is_blank() { add(@matches.first() else return) }
       event.prevent_default()
-      if @search.text.is_blank() { return }
-      if @matches.first() is some(tray) { add(tray) } else { @search.is_refused = true }
     }
   >
-    // The list would cover this if it were under the field.
-    if @search.is_refused {
-      <p id="filling-error" class="field-error" role="alert">"Choose a filling from the list."</p>
-    }
     <Combobox
+      form-part={edit @recipe.fillings}
+      form-problem={if not @typed.is_blank() { "Choose a filling from the list." }}
       aria-label="Add a filling"
-      aria-invalid={@search.is_refused}
-      aria-describedby={if @search.is_refused { "filling-error" }}
       placeholder="Add a filling…"
-      mode={if @search.text.is_blank() { :suggest } else { :auto_highlight }}
+      mode={if @typed.is_blank() { :suggest } else { :auto_highlight }}
       no_options="Nothing else in the pantry matches."
-      text={@search.text}
+      text={@typed}
       options={@matches}
-      on.input={@search = Search { text: value }}
+      on.input={@typed = value}
       on.pick={add(value)}
     >
       view row(tray) { {tray.details.name} }
