@@ -85,9 +85,10 @@ A proof covers the calls that return, and takes Stet's store and sign-in on trus
 
 ## Known limits
 REVIEWS.md has the steps for each.
-- **One account can take the whole deli.** Nobody pays first, so it can hold every portion and book every pickup time. Disabling it cancels nothing, so staff have to cancel each ticket.
+- **One account can take the whole deli.** Customers pay at the counter, and one customer's orders have no overall limit, so it can hold every portion and book every pickup time. Disabling it cancels nothing, so staff have to cancel each ticket.
 - **The limit of 25 cancels doesn't cover orders that are already in.** One account canceled 650, which are all kept.
 - **Repeating a cancel uses memory.** 14 accounts that each repeated one took about 330 MB of a 512 MB server in four minutes. Other people's orders still went in.
+- **A note that's typed in a second tab after Place order is too late for that order.** The order goes in without it, and if that empties the bag the note is cleared. The customer is only told that the order is in, though My orders shows the note that the kitchen got.
 - **A remake can be refused with the food in the tray.** The cook is told that there isn't enough, and not that a waiting order holds it. They're told the same if the ingredient was removed and added again after the order.
 - **A second tap on Start can start the next ticket,** which slides under the finger. That can't be undone.
 - **In a large pantry, scrolling wipes a batch that's typed but not yet added,** with no notice. That was seen with 90 ingredients, and not with 80.
