@@ -3,6 +3,7 @@ import calls { Seen }
 import test_tabs { css, open_tab }
 import server/scenarios { TestClient }
 import ./account { signed_in }
+import ./helpers/tabs { menu_counts }
 import ./main { play }
 import ./pantry { Tray, tray_named }
 import ./sample
@@ -50,7 +51,7 @@ test "an empty tray blocks again once its sandwiches are offered without it" {
     staff = sample_without(["Pickled onion", "Tuna salad", "Basil"])
     staff.send(Server.pantry.add_batch(tray_named(staff, "Avocado").id, 2))
     staff.send(Server.pantry.add_batch(tray_named(staff, "Tuna salad").id, 1))
-    expect open_tab("/").texts(css(".sandwich .count")) == [
+    expect open_tab("/").texts(menu_counts) == [
       "9 left",
       "9 left",
       "2 left",

@@ -1,31 +1,27 @@
 // What the board tells staff about the room that's booked, in the lunch deli of booking.tests.
 import calls { Edit }
-import test_tabs { BrowserTab, css }
-import server/scenarios { becomes_true, kill, move_clock, start, wait }
+import test_tabs { css }
+import server/scenarios { kill, move_clock, start, wait }
 import ../share/status { NextStatus }
 import ../share/week { every_day, open_day }
 import ./account { joined }
 import ./booking { monday, open_full_deli, open_lunch_deli, ordering_for }
+import ./helpers/tabs {
+  at_checkout_with_capreses, booked_lines, click_all, offered_times, texts_become,
+}
 import ./hours { change_hours, set_hours }
 import ./kitchen
 import ./main { play }
 import ./orders
 import ./pantry
-import ./pickup { at_checkout_with, offered }
 import ./schedule { Schedule }
 import ./small_deli { menu_line, ordering }
 import ./state { Portions }
 
 with scenarios, test_tabs
 
-fn lines_become(board: BrowserTab, lines: List<Text>) -> Bool {
-  becomes_true(5s, () => board.texts(css(".booked li")) == lines)
-}
-
 // Each ticket's heading and then its badges.
-fn badges_become(board: BrowserTab, badges: List<Text>) -> Bool {
-  becomes_true(5s, () => board.texts(css(".ticket :is(h3, .when .badge)")) == badges)
-}
+const badges = css(".ticket :is(h3, .when .badge)")
 
 test "the board lists a quarter hour until it ends, and a waiting ticket says when to start" {
   play(() => {
@@ -33,17 +29,17 @@ test "the board lists a quarter hour until it ends, and a waiting ticket says wh
     board = staff.open_tab("/tickets")
     expect not board.is_visible("Sandwiches booked")
     _ = joined("ann").send(ordering_for("11:15"))
-    expect lines_become(board, ["11:15 AM: 1 of 4"])
-    expect badges_become(board, ["#1 Pat", "For 11:15 AM", "Start by 11:00 AM"])
+    expect texts_become(board, booked_lines, ["11:15 AM: 1 of 4"])
+    expect texts_become(board, badges, ["#1 Pat", "For 11:15 AM", "Start by 11:00 AM"])
 
     staff.send(Server.kitchen.advance(1, :making))
-    expect badges_become(board, ["#1 Pat", "For 11:15 AM"])
+    expect texts_become(board, badges, ["#1 Pat", "For 11:15 AM"])
     for status in [NextStatus.ready, :picked_up] { staff.send(Server.kitchen.advance(1, status)) }
     move_clock(2h + 14m)
     wait(5s)
-    expect lines_become(board, ["11:15 AM: 1 of 4"])
+    expect texts_become(board, booked_lines, ["11:15 AM: 1 of 4"])
     wait(1m)
-    expect lines_become(board, [])
+    expect texts_become(board, booked_lines, [])
   })
 }
 
@@ -53,18 +49,20 @@ test "the board follows orders that spill into earlier quarter hours, and their 
     _ = ann.send(ordering_for("12:00", 3))
     _ = joined("bob").send(ordering_for("12:00", 6))
     board = staff.open_tab("/tickets")
-    expect lines_become(board, ["11:30 AM: 1 of 4", "11:45 AM: 4 of 4", "12:00 PM: 4 of 4"])
-    expect badges_become(board, [
+    expect texts_become(board, booked_lines, [
+      "11:30 AM: 1 of 4", "11:45 AM: 4 of 4", "12:00 PM: 4 of 4",
+    ])
+    expect texts_become(board, badges, [
       "#1 Pat", "For 12:00 PM", "Start by 11:45 AM", "#2 Pat", "For 12:00 PM", "Start by 11:15 AM",
     ])
 
     expect board.count(css(".booked .danger")) == 0
     ann.send(Server.orders.cancel(1))
     without_ann: List<Text> = ["11:30 AM: 1 of 4", "11:45 AM: 4 of 4", "12:00 PM: 1 of 4"]
-    expect lines_become(board, without_ann)
+    expect texts_become(board, booked_lines, without_ann)
     wait(3s)
-    for label in ["Start #2", "Cancel #2", "Cancel ticket"] { board.click(label) }
-    expect badges_become(board, []) and lines_become(board, without_ann)
+    click_all(board, ["Start #2", "Cancel #2", "Cancel ticket"])
+    expect texts_become(board, badges, []) and texts_become(board, booked_lines, without_ann)
   })
 }
 
@@ -74,7 +72,7 @@ test "the board has no line for an order that was refused for its portions" {
     _ = ann.send(ordering_for("11:15", 4))
     _ = staff.send(Server.pantry.recount("sample-avocado", Edit<Portions>.of(200, 0)))
     expect ann.post_call(ordering_for("11:30", 1, "Green Goddess")).status() == 400
-    expect lines_become(staff.open_tab("/tickets"), ["11:15 AM: 4 of 4"])
+    expect texts_become(staff.open_tab("/tickets"), booked_lines, ["11:15 AM: 4 of 4"])
   })
 }
 
@@ -91,9 +89,11 @@ test "orders stand when the pace falls and the day is cut short, and the board s
     _ = joined("cat").send(ordering_for("12:00", 2))
     for _ in 0..2 {
       board = staff.open_tab("/tickets")
-      expect lines_become(board, ["11:45 AM: 2 of 2", "12:00 PM: 4 of 2", "2:00 PM: 1 of 2"])
+      expect texts_become(board, booked_lines, [
+        "11:45 AM: 2 of 2", "12:00 PM: 4 of 2", "2:00 PM: 1 of 2",
+      ])
       expect board.texts(css(".booked .danger")) == ["12:00 PM: 4 of 2"]
-      expect badges_become(board, [
+      expect texts_become(board, badges, [
         "#1 Pat", "For 12:00 PM", "Start by 11:45 AM", "#3 Pat", "For 12:00 PM",
         "Start by 11:30 AM", "#2 Pat", "For 2:00 PM", "Start by 1:45 PM", "Outside hours",
       ])
@@ -116,10 +116,11 @@ test "orders from before the hours were saved stand, and take no room" {
     _ = joined("ann").send(ordering([menu_line("Caprese")]))
     _ = joined("bob").send(ordering_for("12:00", 5))
     board = staff.open_tab("/tickets")
-    expect badges_become(board, ["#1 Pat", "#2 Pat", "For 12:00 PM"])
+    expect texts_become(board, badges, ["#1 Pat", "#2 Pat", "For 12:00 PM"])
     set_hours(staff)
-    expect badges_become(board, ["#1 Pat", "Outside hours", "#2 Pat", "For 12:00 PM"])
-    expect lines_become(board, []) and offered(at_checkout_with(joined("cat"), 16))[0] == "12:00 PM"
+    expect texts_become(board, badges, ["#1 Pat", "Outside hours", "#2 Pat", "For 12:00 PM"])
+    expect texts_become(board, booked_lines, [])
+    expect at_checkout_with_capreses(joined("cat"), 16).texts(offered_times)[0] == "12:00 PM"
   })
 }
 
@@ -138,13 +139,13 @@ test "the board gives the weekday of a quarter hour that isn't today, as far as 
     }
 
     board = staff.open_tab("/tickets")
-    expect lines_become(board, [
+    expect texts_become(board, booked_lines, [
       "11:45 PM: 1 of 4",
       "12:15 AM on Tuesday: 4 of 4",
       "6:00 AM on Tuesday: 1 of 4",
     ])
 
-    expect badges_become(board, [
+    expect texts_become(board, badges, [
       "#1 Pat",
       "For 12:15 AM on Tuesday",
       "Start by 11:30 PM",

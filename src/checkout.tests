@@ -1,21 +1,15 @@
 // Customers use the page to order their bags.
-import test_tabs { BrowserTab, css, open_tab }
-import server/scenarios { TestClient, becomes_true, wait }
+import test_tabs { css, open_tab }
+import server/scenarios { becomes_true, wait }
 import ./account { join_by_form, joined, sign_in_by_form }
-import ./main { play }
-import ./small_deli { menu_line, open_deli, ordering }
+import ./helpers/tabs { at_checkout, click_all, is_bag_empty }
 import ./kitchen
+import ./main { play }
 import ./orders
 import ./pantry
+import ./small_deli { menu_line, open_deli, ordering }
 
 with scenarios, test_tabs
-
-pub fn at_checkout(customer: TestClient, sandwich: Str) -> BrowserTab {
-  tab = customer.open_tab("/")
-  tab.click("Add {sandwich}")
-  tab.click("Check out")
-  tab
-}
 
 test "a visitor fills a bag, joins, and orders it for later" {
   play(() => {
@@ -33,7 +27,7 @@ test "a visitor fills a bag, joins, and orders it for later" {
     expect ticket.name == "ann" and ticket.note == "Cut in half"
     expect "{ticket.due_at}".starts_with("2027-03-01T10:15:00") and deli.free() == [8, 8, 7, 3, 0]
     tab.click("Menu")
-    expect tab.has_text(css("#bag"), "Nothing here yet.")
+    expect is_bag_empty(tab)
   })
 }
 
@@ -51,9 +45,7 @@ test "whoever loses the last avocado is told, keeps their bag, and can order wit
     wait(5s)
     expect bo.is_disabled("Place order") and deli.free() == [8, 8, 7, 3, 0]
 
-    for label in ["Change Ham Deluxe", "Avocado: None", "Update · $9.50", "Place order"] {
-      bo.click(label)
-    }
+    click_all(bo, ["Change Ham Deluxe", "Avocado: None", "Update · $9.50", "Place order"])
 
     expect bo.is_visible("Order #2") and deli.free() == [8, 7, 6, 3, 0]
   })
@@ -79,7 +71,7 @@ test "if the page is reloaded before it hears that its order went in, the bag is
     tab.click("Place order")
     tab.set_network(:ok)
     tab.reload()
-    expect becomes_true(5s, () => tab.has_text(css("#bag"), "Nothing here yet."))
+    expect becomes_true(5s, () => is_bag_empty(tab))
     expect deli.free() == [9, 8, 5, 3, 1]
   })
 }
@@ -95,7 +87,7 @@ test "a bag that's changed while its order is on the way isn't taken for that or
     wait(20s)
     expect tab.is_visible("Order #1") and deli.free() == [9, 8, 5, 3, 1]
 
-    for label in ["Menu", "Check out", "Place order"] { tab.click(label) }
+    click_all(tab, ["Menu", "Check out", "Place order"])
     expect tab.is_visible("Order #2") and deli.free() == [8, 8, 3, 1, 1]
   })
 }
@@ -152,9 +144,7 @@ test "the pickup time and the note last through going back for another sandwich"
     tab = at_checkout(joined("ann"), "Ham and Swiss")
     tab.type("Pickup", "12:15 PM")
     tab.type("Note for the kitchen", "Sesame allergy")
-    for label in ["Back to the menu", "Add Ham Deluxe", "Check out", "Place order"] {
-      tab.click(label)
-    }
+    click_all(tab, ["Back to the menu", "Add Ham Deluxe", "Check out", "Place order"])
 
     [ticket] = deli.staff.send(Server.kitchen.open_tickets()) else panic("there's one ticket")
     expect "{ticket.due_at}".starts_with("2027-03-01T12:15:00") and ticket.note == "Sesame allergy"
@@ -214,7 +204,7 @@ test "someone whose device has no room to store anything can still order" {
     click_all(tab, ["Place order", "Menu"])
     [ticket] = deli.staff.send(Server.kitchen.open_tickets()) else panic("there's one ticket")
     expect ticket.lines.size == 2 and ticket.name == "Annie" and ticket.note == "Sesame allergy"
-    expect tab.has_text(css("#bag"), "Nothing here yet.")
+    expect is_bag_empty(tab)
   })
 }
 
@@ -256,8 +246,4 @@ test "whatever comes between, the kitchen gets what was entered, and the next or
     fields = ["Name to call out", "Pickup", "Note for the kitchen"]
     expect fields.map(label => tab.value(label)) == ["ann", "", ""]
   })
-}
-
-pub fn click_all(tab: BrowserTab, labels: [Str]) {
-  for label in labels { tab.click(label) }
 }

@@ -6,10 +6,9 @@ import server/scenarios { becomes_true, move_clock }
 import ../share/week { every_day }
 import ./account { joined }
 import ./booking { monday, ordering_for }
-import ./checkout { at_checkout }
+import ./helpers/tabs { at_checkout, offered_times }
 import ./hours { Settings, change_hours, lunch_hours, set_hours }
 import ./main { play }
-import ./pickup { offered }
 import ./sample { open_sample_deli }
 
 with scenarios, test_tabs
@@ -28,7 +27,7 @@ test "Havana's pickup times are those of its hours, though Chromium 156 has it a
     set_hours(staff, Settings { ..lunch_hours(), zone: "America/Havana" })
     tab = at_checkout(joined("ann"), "Caprese")
     use_chromium(tab)
-    expect offered(tab) == [
+    expect tab.texts(offered_times) == [
       "11:15 AM", "11:30 AM", "11:45 AM", "12:00 PM", "12:15 PM", "12:30 PM", "12:45 PM", "1:00 PM",
       "1:15 PM", "1:30 PM", "1:45 PM", "2:00 PM",
     ]
@@ -71,7 +70,7 @@ test "in every zone, the checkout, My orders and the board go by the server's cl
       (due, start) = (on_clock(clocks, monday("16:00")), on_clock(clocks, monday("15:45")))
       times = ann.send(Server.hours.room_left())?.keys() else []
       is_right = becomes_true(3s, () => {
-        offered(checkout) == times.map(time => on_clock(clocks, time))
+        checkout.texts(offered_times) == times.map(time => on_clock(clocks, time))
           and mine.has_text(css(".receipt"), "We'll make it for {due}.")
           and times_on(board) == ["{due}: 1 of 4", "For {due}", "Start by {start}"]
       })

@@ -1,11 +1,11 @@
 // What becomes of the checkout's name, time and note when an order goes in. These use the sample
 // deli, open from 11:00 AM to 2:00 PM.
 import test_server { every_time }
-import test_tabs { BrowserTab, css }
+import test_tabs { BrowserTab }
 import server/scenarios { TestClient, becomes_true, wait }
 import ./account { joined }
 import ./booking { monday, open_lunch_deli }
-import ./checkout { at_checkout, click_all }
+import ./helpers/tabs { at_checkout, bag_in, click_all, hold_up_order, selected_time }
 import ./hours { change_hours, set_hours }
 import ./kitchen
 import ./main { play }
@@ -24,7 +24,7 @@ fn open_for_lunch() -> TestClient {
 fn shown(tab: BrowserTab) -> Entered {
   Entered {
     name: tab.value("Name to call out"),
-    time: tab.texts(css(".times [aria-pressed=true]")).join(", "),
+    time: tab.texts(selected_time).join(", "),
     note: tab.value("Note for the kitchen"),
   }
 }
@@ -32,12 +32,6 @@ fn shown(tab: BrowserTab) -> Entered {
 fn slips(staff: TestClient) -> List<(Text, Moment, Text)> {
   tickets = staff.send(Server.kitchen.open_tickets()).sorted_by(it => it.number)
   tickets.map(it => (it.name, it.due_at, it.note))
-}
-
-// The order stays on its way until `let_in`.
-fn hold_up_order(tab: BrowserTab) {
-  tab.set_network(:lost_request(every_time))
-  tab.click("Place order")
 }
 
 fn let_in(tab: BrowserTab) {
@@ -55,7 +49,7 @@ test "what's entered for the next order stays when an earlier one goes in" {
     second.type("Name to call out", "Annie")
     second.type("Note for the kitchen", "Nut allergy")
     let_in(tab)
-    expect second.texts(css("#bag strong")) == ["1 × The Reuben"]
+    expect bag_in(second) == ["1 × The Reuben", "$14.00"]
     expect shown(second) == Entered { name: "Annie", time: "1:00 PM", note: "Nut allergy" }
 
     second.click("Place order")

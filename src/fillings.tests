@@ -1,7 +1,7 @@
 // What's typed in the recipe editor's "Add a filling". These use the sample deli.
 import test_tabs { BrowserTab, css }
 import server/scenarios { TestClient, anonymous, wait }
-import ./checkout { click_all }
+import ./helpers/tabs { add_filling, click_all }
 import ./main { play }
 import ./menu
 import ./sample { open_sample_deli }
@@ -10,11 +10,6 @@ with scenarios, test_tabs
 
 const field = "Add a filling"
 const choose_one = "Choose a filling from the list."
-
-fn enter(tab: BrowserTab, text: Str) {
-  tab.type(field, text)
-  tab.press_in(field, "enter")
-}
 
 fn errors(tab: BrowserTab) -> List<Text> { tab.texts(css(":is(.field-error, .form-error)")) }
 fn rows(tab: BrowserTab) -> List<Text> { tab.texts(css(".filling strong")) }
@@ -37,7 +32,7 @@ fn new_ham_melt(staff: TestClient) -> BrowserTab {
   tab.type("Name", "Ham Melt")
   tab.type("Price ($)", "9")
   tab.type("Bread", "Rye")
-  enter(tab, "ham")
+  add_filling(tab, "ham")
   tab
 }
 
@@ -52,7 +47,7 @@ test "a filling that isn't in the pantry stops a recipe from being changed" {
       expect rows(tab) == ["Bacon", "Tomato", "Lettuce"]
     }
 
-    enter(tab, "ham")
+    add_filling(tab, "ham")
     expect errors(tab).is_empty()
     tab.click("Save")
     expect on_the_menu("Turkey Club") == ["Sourdough", "Bacon", "Tomato", "Lettuce", "Ham"]
@@ -64,7 +59,7 @@ test "a new sandwich isn't added by Enter, or while a filling is misspelled" {
     tab = new_ham_melt(open_sample_deli())
     tab.press_in(field, "enter")
     expect on_the_menu("Ham Melt") is none and errors(tab).is_empty()
-    enter(tab, "chedar")
+    add_filling(tab, "chedar")
     tab.click("Add to menu")
     expect on_the_menu("Ham Melt") is none and errors(tab) == [choose_one]
 
@@ -89,7 +84,7 @@ test "Enter in a field that's been cleared adds only what the arrows have reache
   play(() => {
     tab = new_ham_melt(open_sample_deli())
     tab.type(field, "chedar")
-    enter(tab, "")
+    add_filling(tab, "")
     expect rows(tab) == ["Ham"]
     for key in ["down", "enter"] { tab.press(key) }
     expect rows(tab) == ["Ham", "Avocado"] and on_the_menu("Ham Melt") is none

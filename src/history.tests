@@ -1,6 +1,7 @@
 import test_tabs { css }
-import server/scenarios { becomes_true }
+import server/scenarios
 import ./account { joined }
+import ./helpers/tabs { texts_become }
 import ./main { play }
 import ./orders { Pickup }
 import ./small_deli { menu_line, open_deli, ordering }
@@ -29,7 +30,7 @@ test "staff find any ticket by its name or its number" with scenarios, test_tabs
     ]
     for (typed, found) in [("zoe", "#1 Zoë"), ("#2", "#2 Pat")] {
       tab.type("Name or number", typed)
-      expect becomes_true(3s, () => tab.texts(css("tbody strong")) == [found])
+      expect texts_become(tab, css("tbody strong"), [found])
     }
   })
 }

@@ -3,6 +3,7 @@ import test_tabs { BrowserTab, css, open_blank_tab, open_tab }
 import server/scenarios { TestClient, anonymous, becomes_true, kill, move_clock, start, wait }
 import ../share/week { every_day, open_day }
 import ./account { joined, sign_in_by_form, signed_in }
+import ./helpers/tabs { texts_become }
 import ./main { play }
 import ./orders { Pickup }
 import ./people { invited }
@@ -119,14 +120,14 @@ test "the menu gives the hours of the day that it is at the deli" {
     expect tab.texts(says).is_empty()
     week = Week { monday: open_day("11:00", "14:00"), sunday: open_day("08:30", "12:45") }
     set_hours(deli.staff, Settings { ..lunch_hours(), week })
-    expect becomes_true(3s, () => tab.texts(says) == ["Open today 11:00 AM to 2:00 PM"])
+    expect texts_become(tab, says, ["Open today 11:00 AM to 2:00 PM"])
 
     // In Honolulu it's still Sunday, for another hour.
     change_hours(deli.staff, it => it.zone = "Pacific/Honolulu")
-    expect becomes_true(3s, () => tab.texts(says) == ["Open today 8:30 AM to 12:45 PM"])
+    expect texts_become(tab, says, ["Open today 8:30 AM to 12:45 PM"])
     change_hours(deli.staff, it => it.week.monday = none)
     wait(1h)
-    expect becomes_true(3s, () => tab.texts(says) == ["Closed today"])
+    expect texts_become(tab, says, ["Closed today"])
   })
 }
 

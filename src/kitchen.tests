@@ -1,15 +1,16 @@
 import json
 import tasks
 import test_tabs { css, open_tab }
-import server/scenarios { becomes_true, wait }
+import server/scenarios { wait }
 import ./account { joined, sign_in_by_form }
+import ./helpers/tabs { texts_become }
 import ./main { play }
 import ./orders { Pickup }
+import ./pantry
 import ./people { invited }
 import ./races { Lag, race }
 import ./recipes { card_named, change_recipe }
 import ./small_deli { menu_line, open_deli, ordering }
-import ./pantry
 
 with scenarios
 
@@ -108,7 +109,7 @@ test "a ticket appears as it's ordered, and a cook works it through to pickup" w
     line = menu_line("Ham Deluxe", 2, [(deli.ham, :double), (deli.avocado, :off)])
     _ = joined("ann")
       .send(ordering([line, menu_line("Green Melt")], Pickup { name: "Ann", note: "Toasted" }))
-    expect becomes_true(3s, () => tab.texts(css(".rail-waiting h3")) == ["#1 Ann"])
+    expect texts_become(tab, css(".rail-waiting h3"), ["#1 Ann"])
     expect tab.texts(css(".ticket :is(output, strong, .change, .build, .note)")) == [
       "$28.75",
       "2 × Ham Deluxe",
@@ -183,7 +184,7 @@ test "staff see what's blocking the most sandwiches, and prepare more of it" wit
     ham: List<Text> = ["Ham", "Sells out 2: Ham and Swiss, Ham Deluxe"]
     avocado: List<Text> = ["Avocado", "Sells out 1: Green Melt"]
     shown = css(".blocker :is(strong, .effect)")
-    expect becomes_true(3s, () => tab.texts(shown) == ham + avocado)
+    expect texts_become(tab, shown, ham + avocado)
     expect tab.texts(css(".blocker .muted")) == ["0 free", "0 free"]
 
     // Seven portions of rye would make only three Green Melts.

@@ -3,7 +3,7 @@ import calls { Seen }
 import test_tabs { BrowserTab, css }
 import server/scenarios { TestClient, anonymous, wait }
 import ./account { joined }
-import ./checkout { click_all }
+import ./helpers/tabs { click_all }
 import ./main { play }
 import ./menu
 import ./pantry { Details, tray_named }

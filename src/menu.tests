@@ -3,19 +3,16 @@ import test_tabs { BrowserTab, css, open_tab }
 import server/scenarios { becomes_true }
 import ../share/lines { Line }
 import ./account { joined }
+import ./helpers/tabs { menu_counts, texts_become }
 import ./main { play }
+import ./orders
+import ./pantry
 import ./recipes { change_recipe }
 import ./sample { open_sample_deli }
 import ./small_deli { menu_line, open_deli, ordering }
 import ./state { Portions }
-import ./orders
-import ./pantry
 
 with scenarios, test_tabs
-
-pub fn counts_become(tab: BrowserTab, expected: List<Text>) -> Bool {
-  becomes_true(3s, () => tab.texts(css(".sandwich .count")) == expected)
-}
 
 test "a new deli says that it has no menu yet" {
   play(() => {
@@ -28,11 +25,11 @@ test "a visitor sees each listed sandwich, its price, and how many can be made" 
     deli = open_deli()
     tab = open_tab("/")
     expect tab.texts(css(".sandwich .price")) == ["$8.00", "$9.50", "$7.25"]
-    expect counts_become(tab, ["3 left", "1 left", "1 left"])
+    expect texts_become(tab, menu_counts, ["3 left", "1 left", "1 left"])
     expect tab.texts(css(".outlook")) == ["Leave off Avocado, and we can make 7."]
 
     change_recipe(deli.staff, "Ham Deluxe", it => it.is_listed = false)
-    expect counts_become(tab, ["3 left", "1 left"])
+    expect texts_become(tab, menu_counts, ["3 left", "1 left"])
     expect tab.texts(css(".sandwich h2")) == ["Ham and Swiss", "Green Melt"]
   })
 }
@@ -42,12 +39,12 @@ test "the last avocado sells one sandwich out and changes another, until it's ca
     (_, ann) = (open_deli(), joined("ann"))
     tab = open_tab("/")
     number = ann.send(ordering([menu_line("Ham Deluxe")]))
-    expect counts_become(tab, ["3 left", "6 left without Avocado", "Sold out"])
+    expect texts_become(tab, menu_counts, ["3 left", "6 left without Avocado", "Sold out"])
     expect tab.texts(css(".outlook")) == ["There isn't enough Avocado."]
     expect tab.texts(css(".sandwich del")) == ["Avocado", "Avocado"]
 
     ann.send(Server.orders.cancel(number))
-    expect counts_become(tab, ["3 left", "1 left", "1 left"])
+    expect texts_become(tab, menu_counts, ["3 left", "1 left", "1 left"])
   })
 }
 
@@ -64,10 +61,7 @@ test "with no bread, a sandwich can't be customized or ordered, and only the bre
 }
 
 // Each card that suggests leaving something off, as its count, its name and that line.
-fn suggestions_become(tab: BrowserTab, expected: List<Text>) -> Bool {
-  shown = css(".sandwich:not(.sold-out):has(.outlook) :is(.count, h2, .outlook)")
-  becomes_true(3s, () => tab.texts(shown) == expected)
-}
+const suggestions = css(".sandwich:not(.sold-out):has(.outlook) :is(.count, h2, .outlook)")
 
 const tuna_melt: List<Text> = ["2 left", "Tuna Melt", "Leave off Pickled onion, and we can make 8."]
 
@@ -76,11 +70,11 @@ test "a card says what leaving something off would allow, however many are left 
     _ = open_sample_deli()
     tab = open_tab("/")
     club: List<Text> = ["9 left", "Turkey Club", "Leave off Bacon, and we can make 11."]
-    expect suggestions_become(tab, club + tuna_melt)
+    expect texts_become(tab, suggestions, club + tuna_melt)
 
     tab.click("Add Turkey Club")
     after_bag: List<Text> = ["8 left", "Turkey Club", "Leave off Bacon, and we can make 10."]
-    expect suggestions_become(tab, after_bag + tuna_melt)
+    expect texts_become(tab, suggestions, after_bag + tuna_melt)
   })
 }
 
@@ -90,11 +84,11 @@ test "a card names each optional filling that's too short for one more, and no o
     tab = open_tab("/")
     _ = staff.send(Server.pantry.recount("sample-tomato", Edit<Portions>.of(20, 10)))
     one: List<Text> = ["9 left", "Turkey Club", "Leave off Bacon, and we can make 10."]
-    expect suggestions_become(tab, one + tuna_melt)
+    expect texts_become(tab, suggestions, one + tuna_melt)
 
     _ = staff.send(Server.pantry.recount("sample-tomato", Edit<Portions>.of(10, 9)))
     both: List<Text> = ["9 left", "Turkey Club", "Leave off Bacon and Tomato, and we can make 11."]
-    expect suggestions_become(tab, both + tuna_melt)
+    expect texts_become(tab, suggestions, both + tuna_melt)
   })
 }
 

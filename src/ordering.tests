@@ -3,30 +3,28 @@ import json
 import test_tabs { BrowserTab, css, open_tab }
 import server/scenarios { TestClient, becomes_true, wait }
 import ./account { joined }
+import ./helpers/tabs { bag_in, click_all, menu_counts, order_news, texts_become }
+import ./kitchen
 import ./main { play }
-import ./menu { counts_become }
+import ./orders
 import ./recipes { change_recipe }
 import ./small_deli { menu_line, open_deli, ordering }
-import ./kitchen
-import ./orders
 
 with scenarios, test_tabs
 
-fn bag_lines(tab: BrowserTab) -> List<Text> {
-  tab.texts(css("#bag strong, #bag .change, #bag output"))
-}
+const problems = css("#bag .problem")
 
 test "a bag adds up, lasts through a reload, and comes off the counts without holding anything" {
   play(() => {
     deli = open_deli()
     tab = open_tab("/")
-    for label in ["Add Ham and Swiss", "Add Ham Deluxe", "Add Ham and Swiss"] { tab.click(label) }
+    click_all(tab, ["Add Ham and Swiss", "Add Ham Deluxe", "Add Ham and Swiss"])
     tab.click("Add Ham Deluxe without Avocado")
     tab.reload()
-    expect bag_lines(tab)
-      == ["2 × Ham and Swiss", "1 × Ham Deluxe", "1 × Ham Deluxe", "No Avocado", "$35.00"]
+    expect bag_in(tab)
+      == ["2 × Ham and Swiss", "1 × Ham Deluxe", "1 × Ham Deluxe, No Avocado", "$35.00"]
     expect tab.texts(css("#bag .number")) == ["$16.00", "$9.50", "$9.50"]
-    expect counts_become(tab, [
+    expect texts_become(tab, menu_counts, [
       "None after your bag",
       "1 left without Avocado",
       "None after your bag",
@@ -34,7 +32,11 @@ test "a bag adds up, lasts through a reload, and comes off the counts without ho
     expect deli.free() == [10, 8, 7, 4, 1]
 
     tab.click("Remove Ham and Swiss")
-    expect counts_become(tab, ["2 left", "5 left without Avocado", "None after your bag"])
+    expect texts_become(tab, menu_counts, [
+      "2 left",
+      "5 left without Avocado",
+      "None after your bag",
+    ])
   })
 }
 
@@ -42,13 +44,13 @@ test "a bag says which lines have run out, changed or left the menu" {
   play(() => {
     deli = open_deli()
     tab = open_tab("/")
-    for label in ["Add Ham and Swiss", "Add Green Melt"] { tab.click(label) }
+    click_all(tab, ["Add Ham and Swiss", "Add Green Melt"])
     _ = joined("bo").send(ordering([menu_line("Ham Deluxe")]))
-    expect problems_become(tab, ["There's no longer enough Avocado for this."])
+    expect texts_become(tab, problems, ["There's no longer enough Avocado for this."])
 
     change_recipe(deli.staff, "Ham and Swiss", it => it.price = 9)
     change_recipe(deli.staff, "Green Melt", it => it.is_listed = false)
-    expect problems_become(tab, [
+    expect texts_become(tab, problems, [
       "Its recipe or price has changed since you chose it.",
       "This has left the menu.",
     ])
@@ -69,12 +71,8 @@ test "a line is short if what's left after the earlier lines won't make all of i
 
     // This leaves four portions of ham, and the bag needs five.
     _ = joined("bo").send(ordering([menu_line("Ham Deluxe", 3, [(deli.avocado, :off)])]))
-    expect problems_become(tab, ["There's no longer enough Ham for this."])
+    expect texts_become(tab, problems, ["There's no longer enough Ham for this."])
   })
-}
-
-fn problems_become(tab: BrowserTab, expected: List<Text>) -> Bool {
-  becomes_true(3s, () => tab.texts(css("#bag .problem")) == expected)
 }
 
 test "the count, the price and the picture follow each filling that's left off or doubled" {
@@ -88,13 +86,13 @@ test "the count, the price and the picture follow each filling that's left off o
     expect tab.is_visible("We can make 1 this way.") and tab.is_disabled("One more")
     expect tab.is_enabled("Add · $10.50") and tab.count(css("dialog [data-kind=ham]")) == 4
 
-    for label in ["Ham: None", "Swiss: Double", "One more"] { tab.click(label) }
+    click_all(tab, ["Ham: None", "Swiss: Double", "One more"])
     expect tab.is_visible("We can make 2 this way.")
     tab.click("Ham: Double")
     expect tab.is_disabled("Add · $22.50")
     tab.click("Ham: None")
     tab.click("Add · $17.50")
-    expect bag_lines(tab) == ["2 × Ham and Swiss", "No Ham", "Double Swiss", "$17.50"]
+    expect bag_in(tab) == ["2 × Ham and Swiss, No Ham, Double Swiss", "$17.50"]
   })
 }
 
@@ -107,7 +105,7 @@ test "a line that's being changed isn't counted against itself" {
     expect tab.is_visible("We can make 1 this way.") and tab.is_disabled("Avocado: Double")
     tab.click("Swiss: Double")
     tab.click("Update · $8.00")
-    expect bag_lines(tab) == ["1 × Green Melt", "Double Swiss", "$8.00"]
+    expect bag_in(tab) == ["1 × Green Melt, Double Swiss", "$8.00"]
   })
 }
 
@@ -115,7 +113,7 @@ test "the customizer counts what's left after the rest of the bag" {
   play(() => {
     _ = open_deli()
     tab = open_tab("/")
-    for label in ["Add Ham and Swiss", "Customize Ham Deluxe", "Avocado: None"] { tab.click(label) }
+    click_all(tab, ["Add Ham and Swiss", "Customize Ham Deluxe", "Avocado: None"])
     expect tab.is_visible("We can make 5 this way.")
     tab.click("Add · $9.50")
     tab.click("Change Ham Deluxe")
@@ -137,10 +135,6 @@ test "a filling that isn't optional is only left off if the customer says so" {
   })
 }
 
-fn news_becomes(tab: BrowserTab, expected: Str) -> Bool {
-  becomes_true(3s, () => tab.texts(css(".receipt .news")) == [expected])
-}
-
 test "a customer follows their order, and can't cancel once it's started" {
   play(() => {
     (deli, ann) = (open_deli(), joined("ann"))
@@ -150,15 +144,18 @@ test "a customer follows their order, and can't cancel once it's started" {
       menu_line("Ham and Swiss", 2, [(deli.swiss, :double)]),
       menu_line("Ham Deluxe"),
     ]))
-    expect news_becomes(tab, "Your portions are set aside. We'll make it as soon as we can.")
+    expect texts_become(tab, order_news, [
+      "Your portions are set aside. We'll make it as soon as we can.",
+    ])
     expect tab.texts(css(".receipt :is(strong, .change, output)"))
       == ["2 × Ham and Swiss", "Double Swiss", "1 × Ham Deluxe", "$27.00"]
 
     deli.staff.send(Server.kitchen.advance(1, :making))
-    expect news_becomes(tab, "We're making it now.") and not tab.is_visible("Cancel order #1")
+    expect texts_become(tab, order_news, ["We're making it now."])
+      and not tab.is_visible("Cancel order #1")
     expect tab.texts(css(".reached")) == ["Waiting", "Being made"]
     deli.staff.send(Server.kitchen.advance(1, :ready))
-    expect news_becomes(tab, "It's ready! Pay at the counter, under the name Pat.")
+    expect texts_become(tab, order_news, ["It's ready! Pay at the counter, under the name Pat."])
     expect tab.title() == "Your order is ready!"
   })
 }
@@ -188,7 +185,8 @@ test "a customer who is still deciding when the kitchen starts is told that it's
     tab = ann.open_tab("/orders")
     tab.click("Cancel order #1")
     deli.staff.send(Server.kitchen.advance(1, :making))
-    expect news_becomes(tab, "We're making it now.") and not tab.is_visible("Cancel it")
+    expect texts_become(tab, order_news, ["We're making it now."])
+      and not tab.is_visible("Cancel it")
     expect tab.has_text(css("body"), "This page changed before you could answer")
   })
 }
@@ -211,7 +209,7 @@ test "updating a stale line shows the new bread and price, and keeps the choices
   play(() => {
     deli = open_deli()
     tab = open_tab("/")
-    for label in ["Customize Ham and Swiss", "Swiss: None", "Add · $8.00"] { tab.click(label) }
+    click_all(tab, ["Customize Ham and Swiss", "Swiss: None", "Add · $8.00"])
     change_recipe(deli.staff, "Ham and Swiss", it => {
       it.bread_id = deli.roll
       it.price = 9
@@ -221,7 +219,8 @@ test "updating a stale line shows the new bread and price, and keeps the choices
     tab.click("Change Ham and Swiss")
     expect tab.is_visible("On Roll")
     tab.click("Update · $9.00")
-    expect bag_lines(tab) == ["1 × Ham and Swiss", "No Swiss", "$9.00"] and problems_become(tab, [])
+    expect bag_in(tab) == ["1 × Ham and Swiss, No Swiss", "$9.00"]
+      and texts_become(tab, problems, [])
   })
 }
 
@@ -242,7 +241,7 @@ fn tab_that_slept(customer: TestClient) -> BrowserTab {
   tab = customer.open_tab("/")
   tab.click("Add Ham Deluxe")
   newer_bag = tab.stored(:device, "bag")
-  for label in ["Remove Ham Deluxe", "Add Ham and Swiss"] { tab.click(label) }
+  click_all(tab, ["Remove Ham Deluxe", "Add Ham and Swiss"])
   tab.store(:device, "bag", newer_bag, is_heard: false)
   tab
 }
@@ -258,7 +257,7 @@ test "a tab that missed a change to the bag doesn't undo it" (step: LateStep) {
   play(() => {
     _ = open_deli()
     tab = tab_that_slept(joined("ann"))
-    for label in step.presses { tab.click(label) }
+    click_all(tab, step.presses)
     tab.visit("/")
     expect tab.texts(css("#bag strong")) == step.bag_after
   })

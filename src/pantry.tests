@@ -2,6 +2,7 @@ import tasks
 import test_tabs { BrowserTab, css }
 import server/scenarios { TestClient }
 import ./account { joined, signed_in }
+import ./helpers/tabs { click_all }
 import ./main { play }
 import ./recipes { change_recipe }
 import ./small_deli { menu_line, open_deli, ordering }
@@ -132,7 +133,7 @@ test "throwing out leftovers spares what tickets hold, and what isn't ticked" wi
     deli = open_deli()
     _ = joined("ann").send(ordering([menu_line("Ham and Swiss")]))
     tab = deli.staff.open_tab("/pantry")
-    for label in ["Select Ham", "Select Roll", "Throw out leftovers"] { tab.click(label) }
+    click_all(tab, ["Select Ham", "Select Roll", "Throw out leftovers"])
     expect tab.is_visible("Throw out 13 portions?")
     tab.click("Throw out")
     expect deli.on_hand() == [10, 0, 2, 4, 1] and deli.free() == [9, 0, 0, 3, 1]

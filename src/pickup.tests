@@ -3,7 +3,10 @@ import test_tabs { BrowserTab, css }
 import server/scenarios { TestClient, becomes_true, move_clock, wait }
 import ./account { joined }
 import ./booking { monday, open_full_deli, open_lunch_deli, ordering_for, portions_held, utc }
-import ./checkout { at_checkout, click_all }
+import ./helpers/tabs {
+  at_checkout, at_checkout_with_capreses, click_all, offered_times, selected_time, set_capreses,
+  texts_become,
+}
 import ./hours { both_show, change_hours, set_hours, tab_in_tokyo }
 import ./kitchen
 import ./main { play }
@@ -14,26 +17,8 @@ with scenarios, test_tabs
 const is_gone = "That time is no longer available. Choose another."
 const has_no_time = "We have no pickup time for this bag in the next 12 hours."
 
-pub fn offered(tab: BrowserTab) -> List<Text> { tab.texts(css(".times button")) }
-
-fn selected(tab: BrowserTab) -> List<Text> { tab.texts(css(".times [aria-pressed=true]")) }
-
 fn alerts(tab: BrowserTab) -> List<Text> {
   tab.texts(css("form :is(.alert, .field-error, .form-error)"))
-}
-
-pub fn at_checkout_with(customer: TestClient, quantity: Int) -> BrowserTab {
-  tab = at_checkout(customer, "Caprese")
-  if quantity > 1 { set_quantity(tab, quantity) }
-  tab
-}
-
-fn set_quantity(tab: BrowserTab, quantity: Int) {
-  tab.click("Change Caprese")
-  shown = tab.texts(css("[aria-label='How many'] output"))[0].to_int() else panic("it's a number")
-  for _ in shown..quantity { tab.click("One more") }
-  for _ in quantity..shown { tab.click("One fewer") }
-  tab.click("Update · ${11 * quantity}.00")
 }
 
 fn due_times(staff: TestClient) -> List<Moment> {
@@ -44,12 +29,12 @@ test "the checkout offers the day's pickup times, and orders for the soonest" {
   play(() => {
     staff = open_lunch_deli()
     tab = at_checkout(joined("ann"), "Caprese")
-    expect offered(tab) == [
+    expect tab.texts(offered_times) == [
       "11:15 AM", "11:30 AM", "11:45 AM", "12:00 PM", "12:15 PM", "12:30 PM", "12:45 PM", "1:00 PM",
       "1:15 PM", "1:30 PM", "1:45 PM", "2:00 PM",
     ]
 
-    expect selected(tab) == ["11:15 AM"] and alerts(tab).is_empty()
+    expect tab.texts(selected_time) == ["11:15 AM"] and alerts(tab).is_empty()
     tab.click("Place order")
     expect tab.has_text(css(".receipt"), "We'll make it for 11:15 AM.")
     expect due_times(staff) == [monday("11:15")]
@@ -63,15 +48,15 @@ test "the times keep up with the bag, and with other people's orders" {
     _ = joined("bob").send(ordering_for("12:00", 6))
     tab = at_checkout(joined("cat"), "Caprese")
     for (quantity, soonest) in [(7, "11:30 AM"), (8, "12:30 PM"), (16, "1:00 PM")] {
-      set_quantity(tab, quantity)
-      expect selected(tab) == [soonest]
+      set_capreses(tab, quantity)
+      expect tab.texts(selected_time) == [soonest]
     }
 
-    set_quantity(tab, 17)
+    set_capreses(tab, 17)
     expect alerts(tab) == [has_no_time] and tab.is_disabled("Place order")
-    set_quantity(tab, 8)
+    set_capreses(tab, 8)
     ann.send(Server.orders.cancel(1))
-    expect becomes_true(3s, () => selected(tab) == ["12:00 PM"])
+    expect texts_become(tab, selected_time, ["12:00 PM"])
     expect tab.is_enabled("Place order")
   })
 }
@@ -89,17 +74,17 @@ test "whoever loses the last place is told once, keeps their bag, and orders for
     bob.click("Place order")
     cat.click("Place order")
     wait(3s)
-    expect selected(bob) == ["11:15 AM"] and alerts(bob) == ["Sending your order…"]
+    expect bob.texts(selected_time) == ["11:15 AM"] and alerts(bob) == ["Sending your order…"]
     expect bob.is_disabled("11:30 AM")
     bob.set_network(:ok)
     wait(10s)
     expect alerts(bob) == [is_gone] and bob.has_text(css("#bag"), "1 × Caprese")
-    expect offered(bob).size == 11 and offered(bob)[0] == "11:30 AM"
+    expect bob.texts(offered_times).size == 11 and bob.texts(offered_times)[0] == "11:30 AM"
     expect portions_held(staff) == 15 + 6 and bob.is_disabled("Place order") == has_picked
 
-    expect selected(bob).is_empty() == has_picked
+    expect bob.texts(selected_time).is_empty() == has_picked
     if has_picked { bob.click("11:30 AM") }
-    expect selected(bob) == ["11:30 AM"] and bob.is_enabled("Place order")
+    expect bob.texts(selected_time) == ["11:30 AM"] and bob.is_enabled("Place order")
     bob.click("Place order")
     expect bob.has_text(css(".receipt"), "We'll make it for 11:30 AM.")
   })
@@ -111,12 +96,15 @@ test "a time that was picked never changes by itself, but the soonest moves on" 
     (bob, cat) = (at_checkout(joined("bob"), "Caprese"), at_checkout(joined("cat"), "Caprese"))
     bob.click("11:15 AM")
     _ = ann.send(ordering_for("11:15", 4))
-    expect becomes_true(3s, () => alerts(bob) == [is_gone] and selected(cat) == ["11:30 AM"])
+    expect becomes_true(
+      3s,
+      () => alerts(bob) == [is_gone] and cat.texts(selected_time) == ["11:30 AM"],
+    )
     expect alerts(cat).is_empty()
     for _ in 0..2 {
-      expect selected(bob).is_empty() and bob.is_disabled("Place order")
+      expect bob.texts(selected_time).is_empty() and bob.is_disabled("Place order")
       expect bob.is_visible("You picked 11:15 AM.")
-      expect alerts(bob) == [is_gone] and offered(bob)[0] == "11:30 AM"
+      expect alerts(bob) == [is_gone] and bob.texts(offered_times)[0] == "11:30 AM"
       bob.reload()
     }
 
@@ -125,7 +113,7 @@ test "a time that was picked never changes by itself, but the soonest moves on" 
 
     // An earlier time that comes free moves Cat's, and not Bob's.
     ann.send(Server.orders.cancel(1))
-    expect becomes_true(3s, () => selected(cat) == ["11:15 AM"])
+    expect texts_become(cat, selected_time, ["11:15 AM"])
     wait(3s)
     for tab in [bob, cat] { tab.click("Place order") }
     expect due_times(staff) == [monday("11:15"), monday("13:00")]
@@ -138,13 +126,13 @@ test "an order is for the time that's shown, after another tab has picked a diff
     tab = at_checkout(ann, "Caprese")
     tab.click("12:00 PM")
     ann.open_tab("/checkout").click("1:00 PM")
-    expect becomes_true(3s, () => selected(tab) == ["1:00 PM"])
+    expect texts_become(tab, selected_time, ["1:00 PM"])
     tab.click("Place order")
     expect due_times(staff) == [monday("13:00")]
 
     // The next bag starts with the soonest again.
     click_all(tab, ["Menu", "Add Caprese", "Check out"])
-    expect selected(tab) == ["11:15 AM"]
+    expect tab.texts(selected_time) == ["11:15 AM"]
   })
 }
 
@@ -152,7 +140,7 @@ test "an order that fills its own time goes in once, and isn't called unavailabl
   set_time_limit(5m)
   play(() => {
     staff = open_lunch_deli()
-    tab = at_checkout_with(joined("ann"), 4)
+    tab = at_checkout_with_capreses(joined("ann"), 4)
     if each(false, true) { tab.click("11:15 AM") }
     tab.set_network(each(:lost_reply(3), :repeat(5s)))
     tab.click("Place order")
@@ -165,16 +153,17 @@ test "an order that fills its own time goes in once, and isn't called unavailabl
 test "the times keep up with the clock" {
   play(() => {
     _ = open_lunch_deli()
-    (one, five) = (at_checkout(joined("ann"), "Caprese"), at_checkout_with(joined("bob"), 5))
+    (one, five) =
+      (at_checkout(joined("ann"), "Caprese"), at_checkout_with_capreses(joined("bob"), 5))
     move_clock(2h + 4m)
     wait(3s)
-    expect selected(one) == ["11:15 AM"] and selected(five) == ["11:30 AM"]
+    expect one.texts(selected_time) == ["11:15 AM"] and five.texts(selected_time) == ["11:30 AM"]
     wait(2m)
-    expect selected(one) == ["11:30 AM"] and selected(five) == ["11:45 AM"]
+    expect one.texts(selected_time) == ["11:30 AM"] and five.texts(selected_time) == ["11:45 AM"]
     move_clock(2h + 45m)
     expect becomes_true(3s, () => alerts(one) == [has_no_time] and one.is_disabled("Place order"))
     move_clock(9h + 24m)
-    expect becomes_true(3s, () => offered(one) == ["11:15 AM on Tuesday"])
+    expect texts_become(one, offered_times, ["11:15 AM on Tuesday"])
     expect one.is_enabled("Place order") and alerts(five) == [has_no_time]
   })
 }
@@ -187,9 +176,9 @@ test "someone in Tokyo orders by New York's clocks, on the night that they go fo
     wait(utc("2027-03-14T04:00") - Clock.now())
     tab = tab_in_tokyo("ann", "/")
     click_all(tab, ["Add Caprese", "Check out"])
-    expect offered(tab)
+    expect tab.texts(offered_times)
       == ["11:15 AM", "11:30 AM", "11:45 AM", "12:00 PM"].map(time => "{time} on Sunday")
-    expect selected(tab) == ["11:15 AM on Sunday"]
+    expect tab.texts(selected_time) == ["11:15 AM on Sunday"]
     tab.click("Place order")
     expect both_show(tab, tab_in_tokyo("admin", "/tickets"), "11:15 AM on Sunday")
     expect due_times(staff) == [utc("2027-03-14T15:15")]
@@ -208,7 +197,9 @@ test "a checkout that's open when the hours are first saved goes over to them" {
     set_hours(staff)
     ann.set_network(:ok)
     wait(8s)
-    expect alerts(ann) == [is_gone] and selected(ann) == ["11:15 AM"] and offered(ann).size == 12
+    expect alerts(ann) == [is_gone]
+      and ann.texts(selected_time) == ["11:15 AM"]
+      and ann.texts(offered_times).size == 12
     expect alerts(bob) == [is_gone] and bob.is_disabled("Place order")
     expect due_times(staff).is_empty()
   })

@@ -1,5 +1,6 @@
-import test_tabs { BrowserTab, css }
+import test_tabs { css }
 import server/scenarios { TestClient }
+import ./helpers/tabs { add_filling }
 import ./main { play }
 import ./pantry { tray_named }
 import ./small_deli { open_deli }
@@ -76,11 +77,6 @@ test "a sandwich that's dropped in front of one that has gone stays where it was
 }
 
 // ## Through the page
-
-fn add_filling(tab: BrowserTab, name: Str) {
-  tab.type("Add a filling", name)
-  tab.press_in("Add a filling", "enter")
-}
 
 test "staff write a recipe, and are told if it has no filling" with test_tabs {
   play(() => {

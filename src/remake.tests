@@ -6,6 +6,7 @@ import ../share/lines { Line }
 import ../share/status { Status }
 import ./account { joined }
 import ./booking { ordering_for }
+import ./helpers/tabs { booked_lines, click_all, menu_card, order_news, texts_become }
 import ./hours { set_hours }
 import ./kitchen
 import ./main { play }
@@ -172,13 +173,6 @@ fn question(board: BrowserTab) -> List<Text> { board.texts(css("dialog :is(h2, .
 
 fn refusals(board: BrowserTab) -> List<Text> { board.texts(css("dialog .form-error")) }
 
-fn count_becomes(menu: BrowserTab, name: Str, count: Str) -> Bool {
-  becomes_true(3s, () => {
-    position = menu.texts(css(".sandwich h2")).find(name) else return false
-    menu.texts(css(".sandwich .count"))[position] == count
-  })
-}
-
 test "a cook is asked first, and then one sandwich leaves the trays and the menu" with test_tabs {
   play(() => {
     staff = open_sample_deli()
@@ -191,11 +185,13 @@ test "a cook is asked first, and then one sandwich leaves the trays and the menu
 
     board.click("Never mind")
     expect question(board).is_empty() and not board.is_visible(took_caprese)
-    expect on_hand(staff, caprese) == [12, 18, 6, 10] and count_becomes(menu, "Caprese", "3 left")
+    expect on_hand(staff, caprese) == [12, 18, 6, 10]
+      and texts_become(menu, menu_card(4), ["3 left", "Caprese"])
 
-    for label in [remake_caprese, "Remake it"] { board.click(label) }
+    click_all(board, [remake_caprese, "Remake it"])
     expect question(board).is_empty() and board.is_visible(took_caprese)
-    expect on_hand(staff, caprese) == [11, 17, 4, 9] and count_becomes(menu, "Caprese", "2 left")
+    expect on_hand(staff, caprese) == [11, 17, 4, 9]
+      and texts_become(menu, menu_card(4), ["2 left", "Caprese"])
     expect board.texts(css(".rail-making :is(h3, output)")) == ["#1 Pat", "$22.00"]
     expect receipts.is_visible("We're making it now.") and receipts.screen() == receipt
   })
@@ -224,11 +220,11 @@ test "a cook is told what's short, and tries again once there's more" with test_
     staff = open_sample_deli()
     menu = start_order(staff, [menu_line("Tuna Melt")]).open_tab("/")
     board = cooks_board()
-    for label in ["Remake one Tuna Melt for #1", "Remake it"] { board.click(label) }
-    expect count_becomes(menu, "Tuna Melt", "6 left without Pickled onion")
+    click_all(board, ["Remake one Tuna Melt for #1", "Remake it"])
+    expect texts_become(menu, menu_card(5), ["6 left without Pickled onion", "Tuna Melt"])
 
     wait(10s)
-    for label in ["Remake one Tuna Melt for #1", "Remake it"] { board.click(label) }
+    click_all(board, ["Remake one Tuna Melt for #1", "Remake it"])
     expect refusals(board) == [too_little_onion] and on_hand(staff, tuna_melt) == [14, 6, 0, 12]
     expect not board.is_visible("Took one Tuna Melt out of the trays.")
 
@@ -245,7 +241,7 @@ test "a waiting ticket has no Remake one, and one that's picked up mid-question 
     _ = joined("ann").send(ordering([menu_line("Caprese")]))
     board = cooks_board()
     expect board.is_visible("Start #1") and not board.is_visible(remake_caprese)
-    for label in ["Start #1", remake_caprese] { board.click(label) }
+    click_all(board, ["Start #1", remake_caprese])
     staff.send(Server.kitchen.advance(1, :ready))
     staff.send(Server.kitchen.advance(1, :picked_up))
     expect becomes_true(3s, () => board.count(css(".ticket")) == 0)
@@ -285,9 +281,9 @@ test "a remake that's sent twice is taken once, and canceling puts nothing back"
     expect on_hand(staff, ["Mozzarella"]) == [6]
 
     wait(10s)
-    for label in [remake_caprese, "Remake it"] { board.click(label) }
+    click_all(board, [remake_caprese, "Remake it"])
     expect on_hand(staff, ["Mozzarella"]) == [4]
-    for label in ["Cancel #1", "Cancel ticket"] { board.click(label) }
+    click_all(board, ["Cancel #1", "Cancel ticket"])
     expect board.count(css(".ticket")) == 0 and on_hand(staff, ["Mozzarella"]) == [4]
   })
 }
@@ -318,7 +314,7 @@ test "a double click remakes one, and asking twice in a row remakes two" with te
     board.double_click("Remake it")
     wait(5s)
     expect on_hand(staff, ["Mozzarella"]) == [6]
-    for label in [remake_caprese, "Remake it", remake_caprese, "Remake it"] { board.click(label) }
+    click_all(board, [remake_caprese, "Remake it", remake_caprese, "Remake it"])
     expect on_hand(staff, ["Mozzarella"]) == [2]
   })
 }
@@ -331,7 +327,7 @@ test "a cook can't back out of a remake that's on its way, and hears that it wen
     board = cooks_board()
     board.click(remake_caprese)
     board.set_network(:late_request(1s))
-    for label in ["Remake it", "Never mind"] { board.click(label) }
+    click_all(board, ["Remake it", "Never mind"])
     board.press("escape")
     expect not question(board).is_empty() and not board.is_visible(took_caprese)
     expect becomes_true(5s, () => board.is_visible(took_caprese))
@@ -345,12 +341,12 @@ test "a remake books no room, and the customer still reads their pickup time" wi
     set_hours(staff)
     staff.send(Server.kitchen.advance(ann.send(ordering_for("12:00", 4)), :making))
     (receipts, board) = (ann.open_tab("/orders"), cooks_board())
-    expect receipts.texts(css(".news")) == ["We're making it now, for 12:00 PM."]
+    expect receipts.texts(order_news) == ["We're making it now, for 12:00 PM."]
 
-    for label in [remake_caprese, "Remake it"] { board.click(label) }
+    click_all(board, [remake_caprese, "Remake it"])
     expect on_hand(staff, ["Mozzarella"]) == [0]
-    expect count_becomes(ann.open_tab("/"), "Caprese", "Sold out")
-    expect board.texts(css(".booked li")) == ["12:00 PM: 4 of 4"]
-    expect receipts.texts(css(".news")) == ["We're making it now, for 12:00 PM."]
+    expect texts_become(ann.open_tab("/"), menu_card(4), ["Sold out", "Caprese"])
+    expect board.texts(booked_lines) == ["12:00 PM: 4 of 4"]
+    expect receipts.texts(order_news) == ["We're making it now, for 12:00 PM."]
   })
 }

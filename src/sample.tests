@@ -1,8 +1,8 @@
 import test_tabs
 import server/scenarios { TestClient }
 import ./account { signed_in }
+import ./helpers/tabs { menu_counts, texts_become }
 import ./main { play }
-import ./menu { counts_become }
 import ./pantry { Details }
 import ./people { invited }
 
@@ -21,7 +21,7 @@ test "an admin loads the sample deli, once" {
     tab = admin.open_tab("/pantry")
     tab.click("Load a sample deli")
     tab.click("Menu")
-    expect counts_become(tab, [
+    expect texts_become(tab, menu_counts, [
       "9 left",
       "9 left",
       "4 left without Avocado",

@@ -5,13 +5,13 @@ import test_tabs { BrowserTab, css, open_tab }
 import server/scenarios { TestClient, becomes_true, wait }
 import ../share/lines { total }
 import ./account { joined, sign_in_by_form }
-import ./checkout { at_checkout, click_all }
+import ./helpers/tabs { at_checkout, bag_in, click_all, hold_up_order, is_bag_empty }
+import ./kitchen
 import ./main { play }
 import ./orders { Pickup }
+import ./pantry
 import ./sample { open_sample_deli }
 import ./small_deli { menu_line }
-import ./kitchen
-import ./pantry
 
 with scenarios, test_tabs
 
@@ -21,9 +21,6 @@ fn place_slowly(tab: BrowserTab) {
   tab.set_network(:late_request(8s))
   tab.click("Place order")
 }
-
-// Its lines and then its total, or nothing if it's empty.
-fn bag_of(tab: BrowserTab) -> List<Text> { tab.texts(css("#bag :is(strong, output)")) }
 
 fn on_the_board(staff: TestClient) -> List<Text> {
   staff.send(Server.kitchen.open_tickets()).map(ticket => {
@@ -44,7 +41,7 @@ test "the checkout's bag is locked while its order is on the way, and is then em
     wait(10s)
     expect on_the_board(staff) == ["#1: 1 Caprese, 1 The Reuben, 25.00"]
     tab.click("Menu")
-    expect tab.has_text(css("#bag"), "Nothing here yet.")
+    expect is_bag_empty(tab)
   })
 }
 
@@ -60,15 +57,15 @@ test "what's added in a second tab stays in the bag, and what was ordered leaves
     expect on_the_board(staff) == ["#1: 1 Caprese, 11.00"]
     tab.click("Menu")
     rest: List<Text> = ["1 × Caprese", "1 × The Reuben", "$25.00"]
-    expect bag_of(tab) == rest and bag_of(second) == rest
+    expect bag_in(tab) == rest and bag_in(second) == rest
     tab.reload()
     second.reload()
     wait(3s)
-    expect bag_of(tab) == rest and bag_of(second) == rest
+    expect bag_in(tab) == rest and bag_in(second) == rest
 
     click_all(second, ["Check out", "Place order"])
     expect on_the_board(staff)[1..] == ["#2: 1 Caprese, 1 The Reuben, 25.00"]
-    expect tab.has_text(css("#bag"), "Nothing here yet.")
+    expect is_bag_empty(tab)
   })
 }
 
@@ -79,9 +76,9 @@ test "an order that's refused leaves the bag as it was, and free to be changed" 
     staff.send(Server.kitchen.set_open(false))
     wait(10s)
     expect tab.is_visible("Sorry, we've stopped taking orders for now.")
-    expect bag_of(tab) == ["1 × Caprese", "$11.00"] and not tab.is_visible(sending)
+    expect bag_in(tab) == ["1 × Caprese", "$11.00"] and not tab.is_visible(sending)
     tab.click("Remove Caprese")
-    expect tab.has_text(css("#bag"), "Nothing here yet.") and on_the_board(staff).is_empty()
+    expect is_bag_empty(tab) and on_the_board(staff).is_empty()
   })
 }
 
@@ -89,17 +86,16 @@ test "a reload unlocks the bag, and takes nothing out for an order that never ar
   play(() => {
     (staff, tab) = (open_sample_deli(), at_checkout(joined("ann"), "Caprese"))
     tab.set_allowed(:dialogs, true)
-    tab.set_network(:lost_request(every_time))
-    tab.click("Place order")
+    hold_up_order(tab)
     tab.reload()
     tab.set_network(:ok)
     expect tab.is_enabled("Remove Caprese") and not tab.is_visible(sending)
     wait(1m)
-    expect bag_of(tab) == ["1 × Caprese", "$11.00"] and on_the_board(staff).is_empty()
+    expect bag_in(tab) == ["1 × Caprese", "$11.00"] and on_the_board(staff).is_empty()
 
     tab.click("Place order")
     tab.click("Menu")
-    expect tab.has_text(css("#bag"), "Nothing here yet.")
+    expect is_bag_empty(tab)
     expect on_the_board(staff) == ["#1: 1 Caprese, 11.00"]
   })
 }
@@ -121,7 +117,7 @@ test "a tab that slept through an order can send it again, but that takes nothin
     tab.set_network(:ok)
     expect becomes_true(20s, () => tab.address() == "/orders")
     tab.visit("/")
-    expect bag_of(tab) == ["1 × Caprese", "$11.00"]
+    expect bag_in(tab) == ["1 × Caprese", "$11.00"]
     expect on_the_board(staff) == ["#1: 1 Caprese, 11.00"]
   })
 }
@@ -131,18 +127,18 @@ test "a bag that was saved with no record of being sent is emptied if it was ord
     (_, ann) = (open_sample_deli(), joined("ann"))
     (tab, lines) = (ann.open_tab("/"), [menu_line("Caprese")])
     tab.store(:device, "bag", json.fill(`{"id": "old", "lines": ?}`, lines[..]))
-    expect bag_of(tab) == ["1 × Caprese", "$11.00"]
+    expect bag_in(tab) == ["1 × Caprese", "$11.00"]
     _ = ann.send(Server.orders.place("old", lines, Pickup { name: "Ann" }))
-    expect becomes_true(3s, () => tab.has_text(css("#bag"), "Nothing here yet."))
+    expect becomes_true(3s, () => is_bag_empty(tab))
   })
 }
 
 // ## Whatever happens on the way
 
-table Choice    | shown: Str {
-  caprese       | "Caprese"
-  reuben        | "The Reuben"
-  plain_caprese | "Caprese No Basil"
+table Choice    | shown: Str          | dollars: Int {
+  caprese       | "Caprese"           | 11
+  reuben        | "The Reuben"        | 14
+  plain_caprese | "Caprese, No Basil" | 11
 }
 
 type Change = add(Choice) | remove(Choice)
@@ -179,8 +175,7 @@ fn check_bag_after(changes: [Change], fate: Fate, reloads_second: Bool = false) 
     }
 
     tab.click("Check out")
-    tab.set_network(:lost_request(every_time))
-    tab.click("Place order")
+    hold_up_order(tab)
     for change in changes { make_change(second, edit counts, change) }
     if reloads_second { second.reload() }
     expect on_the_board(staff).is_empty() and tab.is_visible(sending)
@@ -232,7 +227,7 @@ fn make_change(tab: BrowserTab, edit counts: [Int; 3], change: Change) {
       counts[Int(choice)] += 1
     }
     :remove(choice) => {
-      position = lines_of(tab).find_where(line => line.ends_with(choice.shown)) else return
+      position = bag_in(tab).find_where(line => line.ends_with(choice.shown)) else return
       tab.click(css("#bag li:nth-child({position + 1}) button", text: "Remove"))
       counts[Int(choice)] = 0
     }
@@ -241,11 +236,8 @@ fn make_change(tab: BrowserTab, edit counts: [Int; 3], change: Change) {
 
 fn shows(tab: BrowserTab, counts: [Int]) -> Bool {
   present = Choice.all.filter(it => counts[Int(it)] > 0)
-  lines_of(tab).sorted() == present.map(it => "{counts[Int(it)]} × {it.shown}").sorted()
-}
-
-fn lines_of(tab: BrowserTab) -> List<Text> {
-  List.filled_by(tab.count(css("#bag li")), position => {
-    tab.texts(css("#bag li:nth-child({position + 1}) :is(strong, .change)")).join(" ")
-  })
+  var expected = present.map(it => "{counts[Int(it)]} × {it.shown}")
+  dollars = present.sum(it => counts[Int(it)] * it.dollars)
+  if not present.is_empty() { expected.push("${dollars}.00") }
+  bag_in(tab).sorted() == expected.sorted()
 }

@@ -3,14 +3,14 @@ import test_tabs { BrowserTab, css, open_tab }
 import extra/data_table { Query }
 import server/scenarios { TestClient, anonymous, becomes_true, wait }
 import ./account { joined }
-import ./checkout { click_all }
+import ./helpers/tabs { click_all, menu_card, texts_become }
+import ./history
+import ./kitchen
 import ./main { play }
 import ./orders { Pickup }
 import ./people { id_of, invited }
 import ./sample { open_sample_deli }
 import ./small_deli { menu_line, ordering }
-import ./history
-import ./kitchen
 
 with scenarios, test_tabs
 
@@ -39,14 +39,14 @@ test "the board tells two Annies apart, and a new ticket comes with its account"
   })
 }
 
-fn rows_of(history: BrowserTab) -> List<Text> { history.texts(css("tbody :is(strong, .account)")) }
+const rows = css("tbody :is(strong, .account)")
 
 test "All tickets finds an account's orders by its whole address, in any letter case" {
   play(() => {
     staff = open_sample_deli()
     for name in ["ann", "joann"] { order_as_annie(joined(name)) }
     history = staff.open_tab("/tickets/history")
-    expect rows_of(history) == joann_ticket + ann_ticket
+    expect history.texts(rows) == joann_ticket + ann_ticket
 
     searches: List<(Text, List<Text>)> = [
       ("ANN@example.com", ann_ticket),
@@ -59,7 +59,7 @@ test "All tickets finds an account's orders by its whole address, in any letter 
     ]
     for (typed, found) in searches {
       history.type("Name or number", typed)
-      expect becomes_true(3s, () => rows_of(history) == found)
+      expect texts_become(history, rows, found)
     }
   })
 }
@@ -110,10 +110,6 @@ test "nothing that's sent to a customer or a visitor has another's address" {
   })
 }
 
-fn capreses_become(menu: BrowserTab, expected: Str) -> Bool {
-  becomes_true(3s, () => menu.texts(css(".sandwich:nth-child(4) .count")) == [expected])
-}
-
 test "a disabled account's ticket still waits, with its address, until staff cancel it" {
   play(() => {
     staff = open_sample_deli()
@@ -121,12 +117,12 @@ test "a disabled account's ticket still waits, with its address, until staff can
     staff.send(Server.people.set_disabled(id_of(staff, "joann"), true))
     (board, menu) = (staff.open_tab("/tickets"), open_tab("/", browser: "visitor"))
     expect board.texts(css(".rail-waiting .account")) == ["Account: joann@example.com"]
-    expect capreses_become(menu, "4 left")
+    expect texts_become(menu, menu_card(4), ["4 left", "Caprese"])
 
     click_all(board, ["Cancel #1", "Cancel ticket"])
-    expect capreses_become(menu, "5 left")
+    expect texts_become(menu, menu_card(4), ["5 left", "Caprese"])
     board.click("All tickets")
-    expect rows_of(board) == ["#1 Annie", "Account: joann@example.com"]
+    expect board.texts(rows) == ["#1 Annie", "Account: joann@example.com"]
   })
 }
 
