@@ -6,17 +6,17 @@ import ../share/food { Kind }
 import ../share/status { NextStatus }
 import ../share/week { every_day }
 import ./account { joined, mailed_code, signed_in }
-import ./booking { ordering_for }
-import ./hours { Settings, lunch_hours, set_hours }
+import ./helpers/delis { open_small_deli }
+import ./helpers/requests { card_named, lunch_hours, menu_line, ordering, ordering_for, set_hours }
+import ./hours { Settings }
 import ./kitchen
 import ./main { play }
 import ./orders { Pickup }
 import ./pantry { Details }
 import ./people { invited }
-import ./recipes { card_named }
+import ./recipes
 import ./reset
 import ./sample
-import ./small_deli { menu_line, open_deli, ordering }
 import ./state { Filling, Recipe }
 
 // This fails if a user can see or change what's another's, or use what's only for staff. It finds
@@ -85,7 +85,7 @@ test "another customer can't tell what name or note is on an order" with scenari
 test "another customer can't tell what was ordered, for when, or in which bag" with scenarios {
   set_time_limit(5m)
   two_worlds.run(play, worlds => {
-    (deli, ann, bo) = (open_deli(), joined("ann"), joined("bo"))
+    (deli, ann, bo) = (open_small_deli(), joined("ann"), joined("bo"))
     two_regular = menu_line("Ham and Swiss", 2)
     all_ham = menu_line("Ham and Swiss", 1, [(deli.ham, :double), (deli.swiss, :off)])
     all_swiss = menu_line("Ham and Swiss", 1, [(deli.ham, :off), (deli.swiss, :double)])
@@ -161,7 +161,7 @@ fn use_a_reset_link(outsider: TestClient) {
 
 fn play_in_deli(scene: fn()) {
   play(() => {
-    _ = open_deli()
+    _ = open_small_deli()
     scene()
   })
 }

@@ -2,11 +2,11 @@
 import calls { Seen }
 import test_tabs { css, open_tab }
 import server/scenarios { TestClient }
-import ./account { signed_in }
+import ./helpers/delis { open_sample_deli }
+import ./helpers/requests { tray_named }
 import ./helpers/tabs { menu_counts }
 import ./main { play }
-import ./pantry { Tray, tray_named }
-import ./sample
+import ./pantry { Tray }
 
 with scenarios, test_tabs
 
@@ -15,8 +15,7 @@ const basil: List<Text> = ["Basil", "Left off 1: Caprese"]
 
 // Loads the sample deli and throws these out. Returns the admin who did it.
 fn sample_without(names: [Str]) -> TestClient {
-  staff = signed_in("admin")
-  staff.send(Server.sample.load())
+  staff = open_sample_deli()
   trays = names.map(name => tray_named(staff, name))
   staff.send(Server.pantry.discard_leftovers(Seen<List<Tray>>.of(trays)))
   staff

@@ -1,22 +1,19 @@
-// What the board tells staff about the room that's booked, in the lunch deli of booking.tests.
-import calls { Edit }
+// What the board tells staff about the room that's booked.
 import test_tabs { css }
 import server/scenarios { kill, move_clock, start, wait }
 import ../share/status { NextStatus }
 import ../share/week { every_day, open_day }
 import ./account { joined }
-import ./booking { monday, open_full_deli, open_lunch_deli, ordering_for }
+import ./helpers/delis { open_stocked_deli, open_stocked_deli_with_hours }
+import ./helpers/requests { change_hours, menu_line, ordering, ordering_for, recount, set_hours }
 import ./helpers/tabs {
   at_checkout_with_capreses, booked_lines, click_all, offered_times, texts_become,
 }
-import ./hours { change_hours, set_hours }
+import ./helpers/times { monday }
 import ./kitchen
 import ./main { play }
 import ./orders
-import ./pantry
 import ./schedule { Schedule }
-import ./small_deli { menu_line, ordering }
-import ./state { Portions }
 
 with scenarios, test_tabs
 
@@ -25,7 +22,7 @@ const badges = css(".ticket :is(h3, .when .badge)")
 
 test "the board lists a quarter hour until it ends, and a waiting ticket says when to start" {
   play(() => {
-    staff = open_lunch_deli()
+    staff = open_stocked_deli_with_hours()
     board = staff.open_tab("/tickets")
     expect not board.is_visible("Sandwiches booked")
     _ = joined("ann").send(ordering_for("11:15"))
@@ -45,7 +42,7 @@ test "the board lists a quarter hour until it ends, and a waiting ticket says wh
 
 test "the board follows orders that spill into earlier quarter hours, and their canceling" {
   play(() => {
-    (staff, ann) = (open_lunch_deli(), joined("ann"))
+    (staff, ann) = (open_stocked_deli_with_hours(), joined("ann"))
     _ = ann.send(ordering_for("12:00", 3))
     _ = joined("bob").send(ordering_for("12:00", 6))
     board = staff.open_tab("/tickets")
@@ -68,9 +65,9 @@ test "the board follows orders that spill into earlier quarter hours, and their 
 
 test "the board has no line for an order that was refused for its portions" {
   play(() => {
-    (staff, ann) = (open_lunch_deli(), joined("ann"))
+    (staff, ann) = (open_stocked_deli_with_hours(), joined("ann"))
     _ = ann.send(ordering_for("11:15", 4))
-    _ = staff.send(Server.pantry.recount("sample-avocado", Edit<Portions>.of(200, 0)))
+    recount(staff, "Avocado", 0)
     expect ann.post_call(ordering_for("11:30", 1, "Green Goddess")).status() == 400
     expect texts_become(staff.open_tab("/tickets"), booked_lines, ["11:15 AM: 4 of 4"])
   })
@@ -78,7 +75,7 @@ test "the board has no line for an order that was refused for its portions" {
 
 test "orders stand when the pace falls and the day is cut short, and the board says so" {
   play(() => {
-    staff = open_lunch_deli()
+    staff = open_stocked_deli_with_hours()
     _ = joined("ann").send(ordering_for("12:00", 4))
     _ = joined("bob").send(ordering_for("14:00"))
     change_hours(staff, it => {
@@ -112,7 +109,7 @@ test "orders stand when the pace falls and the day is cut short, and the board s
 
 test "orders from before the hours were saved stand, and take no room" {
   play(() => {
-    staff = open_full_deli()
+    staff = open_stocked_deli()
     _ = joined("ann").send(ordering([menu_line("Caprese")]))
     _ = joined("bob").send(ordering_for("12:00", 5))
     board = staff.open_tab("/tickets")
@@ -126,7 +123,7 @@ test "orders from before the hours were saved stand, and take no room" {
 
 test "the board gives the weekday of a quarter hour that isn't today, as far as 12 hours ahead" {
   play(() => {
-    staff = open_lunch_deli()
+    staff = open_stocked_deli_with_hours()
     change_hours(staff, it => {
       it.zone = "Asia/Tokyo"
       it.week = every_day("00:00", "23:45")

@@ -1,53 +1,24 @@
 // Orders take room in the kitchen's quarter hours. pickup.tests has the same through the page.
-import calls { Edit, ExportCall, Seen }
-import time
+import calls { Seen }
 import tzdata
-import server/scenarios { TestClient, anonymous, kill, start, wait }
+import server/scenarios { anonymous, kill, start, wait }
 import ../share/room { times_for }
 import ../share/status { Status }
 import ../share/week { Week, every_day }
 import ./account { joined }
-import ./hours { change_hours, set_hours }
+import ./helpers/delis { open_stocked_deli_with_hours }
+import ./helpers/racing { Lag, race }
+import ./helpers/requests {
+  change_hours, menu_line, ordering, ordering_for, portions_held, recount, set_hours,
+}
+import ./helpers/times { monday, utc }
+import ./hours
 import ./kitchen
 import ./main { play }
 import ./orders { Pickup }
-import ./pantry
-import ./races { Lag, race }
-import ./sample { open_sample_deli }
-import ./small_deli { menu_line, ordering }
-import ./state { Portions, empty_state }
+import ./state { empty_state }
 
 with scenarios
-
-// The sample deli with 200 portions in every tray, and no hours. Returns its admin.
-pub fn open_full_deli() -> TestClient {
-  staff = open_sample_deli()
-  for tray in staff.send(Server.pantry.trays()) {
-    _ = staff.send(Server.pantry.recount(tray.id, Edit<Portions>.of(tray.on_hand, 200)))
-  }
-
-  staff
-}
-
-// That deli, open from 11:00 AM to 2:00 PM in UTC, with a pace of 4.
-pub fn open_lunch_deli() -> TestClient {
-  staff = open_full_deli()
-  set_hours(staff)
-  staff
-}
-
-// A time such as "11:15", in UTC, on the Monday when a scene starts.
-pub fn monday(on_clock: Str) -> Moment { utc("2027-03-01T{on_clock}") }
-
-pub fn utc(minute: Str) -> Moment { time.parse("{minute}:00Z") else panic("it isn't a time") }
-
-pub fn ordering_for(on_clock: Str, quantity: Int = 1, name: Str = "Caprese") -> ExportCall<Int> {
-  ordering([menu_line(name, quantity)], Pickup { name: "Pat", time: monday(on_clock) })
-}
-
-pub fn portions_held(staff: TestClient) -> Int {
-  staff.send(Server.pantry.trays()).sum(tray => tray.held)
-}
 
 fn room_now() -> RoomLeft {
   anonymous().send(Server.hours.room_left()) else panic("no hours")
@@ -60,7 +31,7 @@ fn soonest(sandwiches: Size) -> Moment? { times_for(room_now(), sandwiches).firs
 
 test "an order that isn't for a pickup time is refused, and holds nothing" {
   play(() => {
-    (staff, ann) = (open_lunch_deli(), joined("ann"))
+    (staff, ann) = (open_stocked_deli_with_hours(), joined("ann"))
     for time in [
       some(monday("11:00")),
       some(monday("11:20")),
@@ -81,7 +52,7 @@ test "an order that isn't for a pickup time is refused, and holds nothing" {
 
 test "room is taken latest first, and comes back only if the order is canceled before it's started" {
   play(() => {
-    (staff, ann, bob) = (open_lunch_deli(), joined("ann"), joined("bob"))
+    (staff, ann, bob) = (open_stocked_deli_with_hours(), joined("ann"), joined("bob"))
     expect ann.send(ordering_for("12:00", 3)) == 1 and bob.send(ordering_for("12:00", 6)) == 2
     expect room_until_noon() == [4, 3, 0, 0]
     expect soonest(7) == monday("11:30") and soonest(8) == monday("12:30")
@@ -103,7 +74,7 @@ test "room is taken latest first, and comes back only if the order is canceled b
 test "of two people who race for the last place, just one gets it" (lags: [Lag; 2]) {
   set_time_limit(5m)
   play(() => {
-    (staff, people) = (open_lunch_deli(), [joined("bob"), joined("cat")])
+    (staff, people) = (open_stocked_deli_with_hours(), [joined("bob"), joined("cat")])
     _ = joined("ann").send(ordering_for("11:15", 3))
     orders = [ordering_for("11:15"), ordering_for("11:15", 1, "The Reuben")]
     replies = race(List.filled_by(2, i => people[i].new_call(orders[i])), lags)
@@ -119,7 +90,7 @@ test "of two people who race for the last place, just one gets it" (lags: [Lag; 
 test "an order takes its room once, through crashes, and still gives its number when it's past" {
   set_time_limit(5m)
   play(() => {
-    (staff, ann) = (open_lunch_deli(), joined("ann"))
+    (staff, ann) = (open_stocked_deli_with_hours(), joined("ann"))
     same_bag = ordering_for("11:30", 5)
     _ = simulate(() => ann.post_call(same_bag))
     expect ann.send(same_bag) == 1
@@ -133,8 +104,8 @@ test "an order takes its room once, through crashes, and still gives its number 
 
 test "an order that's refused for its portions, or for a pause, takes no room" {
   play(() => {
-    (staff, ann) = (open_lunch_deli(), joined("ann"))
-    _ = staff.send(Server.pantry.recount("sample-avocado", Edit<Portions>.of(200, 0)))
+    (staff, ann) = (open_stocked_deli_with_hours(), joined("ann"))
+    recount(staff, "Avocado", 0)
     expect ann.send(ordering_for("11:30", 1, "Green Goddess")) fails e
       and e.message.contains("just run out of Avocado")
     staff.send(Server.kitchen.set_open(false))
@@ -145,7 +116,7 @@ test "an order that's refused for its portions, or for a pause, takes no room" {
 
 test "what's booked stays at the same moment when the pace, the hours or the zone change" {
   play(() => {
-    staff = open_lunch_deli()
+    staff = open_stocked_deli_with_hours()
     _ = joined("ann").send(ordering_for("12:00", 4))
     change_hours(staff, it => it.pace = 2)
     expect room_until_noon() == [2, 2, 2, 0]

@@ -2,18 +2,19 @@
 import test_tabs { css, open_tab }
 import server/scenarios { becomes_true, wait }
 import ./account { join_by_form, joined, sign_in_by_form }
+import ./helpers/delis { open_small_deli }
+import ./helpers/requests { menu_line, ordering }
 import ./helpers/tabs { at_checkout, click_all, is_bag_empty }
 import ./kitchen
 import ./main { play }
 import ./orders
 import ./pantry
-import ./small_deli { menu_line, open_deli, ordering }
 
 with scenarios, test_tabs
 
 test "a visitor fills a bag, joins, and orders it for later" {
   play(() => {
-    deli = open_deli()
+    deli = open_small_deli()
     tab = open_tab("/")
     tab.click("Add Green Melt")
     tab.click("Check out")
@@ -33,7 +34,7 @@ test "a visitor fills a bag, joins, and orders it for later" {
 
 test "whoever loses the last avocado is told, keeps their bag, and can order without it" {
   play(() => {
-    deli = open_deli()
+    deli = open_small_deli()
     (ann, bo) = (at_checkout(joined("ann"), "Green Melt"), at_checkout(joined("bo"), "Ham Deluxe"))
 
     // Bo clicks first, on a slow connection, and Ann's order overtakes his.
@@ -53,7 +54,7 @@ test "whoever loses the last avocado is told, keeps their bag, and can order wit
 
 test "an order is placed once, whatever the network does" {
   play(() => {
-    deli = open_deli()
+    deli = open_small_deli()
     tab = at_checkout(joined("ann"), "Ham and Swiss")
     tab.set_network(each(:lost_request(1), :lost_reply(1), :repeat(5s)))
     tab.click("Place order")
@@ -64,7 +65,7 @@ test "an order is placed once, whatever the network does" {
 
 test "if the page is reloaded before it hears that its order went in, the bag is still emptied" {
   play(() => {
-    deli = open_deli()
+    deli = open_small_deli()
     tab = at_checkout(joined("ann"), "Ham and Swiss")
     tab.set_allowed(:dialogs, true)
     tab.set_network(:lost_reply(9))
@@ -78,7 +79,7 @@ test "if the page is reloaded before it hears that its order went in, the bag is
 
 test "a bag that's changed while its order is on the way isn't taken for that order" {
   play(() => {
-    (deli, ann) = (open_deli(), joined("ann"))
+    (deli, ann) = (open_small_deli(), joined("ann"))
     (tab, second) = (at_checkout(ann, "Ham and Swiss"), ann.open_tab("/"))
     tab.set_network(:late_request(5s))
     tab.click("Place order")
@@ -94,7 +95,7 @@ test "a bag that's changed while its order is on the way isn't taken for that or
 
 test "a pickup time that passes while the page is open is explained" {
   play(() => {
-    _ = open_deli()
+    _ = open_small_deli()
     tab = at_checkout(joined("ann"), "Ham and Swiss")
     tab.type("Pickup", "9:30 AM")
     tab.hide()
@@ -107,7 +108,7 @@ test "a pickup time that passes while the page is open is explained" {
 
 test "nobody can order while staff have paused ordering, but they can cancel" {
   play(() => {
-    (deli, ann) = (open_deli(), joined("ann"))
+    (deli, ann) = (open_small_deli(), joined("ann"))
     number = ann.send(ordering([menu_line("Ham Deluxe")]))
     (tab, board) = (at_checkout(ann, "Ham and Swiss"), deli.staff.open_tab("/tickets"))
     board.click("Taking orders")
@@ -125,7 +126,7 @@ test "nobody can order while staff have paused ordering, but they can cancel" {
 
 test "a note that comes too late for its bag's order isn't dropped without a word" {
   play(() => {
-    (deli, ann) = (open_deli(), joined("ann"))
+    (deli, ann) = (open_small_deli(), joined("ann"))
     (tab, slow_tab) = (at_checkout(ann, "Ham and Swiss"), ann.open_tab("/checkout"))
     slow_tab.type("Note for the kitchen", "Sesame allergy")
     slow_tab.set_network(:late_request(4s))
@@ -140,7 +141,7 @@ test "a note that comes too late for its bag's order isn't dropped without a wor
 
 test "the pickup time and the note last through going back for another sandwich" {
   play(() => {
-    deli = open_deli()
+    deli = open_small_deli()
     tab = at_checkout(joined("ann"), "Ham and Swiss")
     tab.type("Pickup", "12:15 PM")
     tab.type("Note for the kitchen", "Sesame allergy")
@@ -153,7 +154,7 @@ test "the pickup time and the note last through going back for another sandwich"
 
 test "a chosen time is still shown when it's too near to be offered, and refused once it has passed" {
   play(() => {
-    _ = open_deli()
+    _ = open_small_deli()
     tab = at_checkout(joined("ann"), "Ham and Swiss")
     tab.type("Pickup", "9:30 AM")
     tab.click("Back to the menu")
@@ -170,7 +171,7 @@ test "a chosen time is still shown when it's too near to be offered, and refused
 
 test "the next person at a device gets the bag, but not the note" {
   play(() => {
-    (_, _, _, tab) = (open_deli(), joined("ann"), joined("bo"), open_tab("/sign-in"))
+    (_, _, _, tab) = (open_small_deli(), joined("ann"), joined("bo"), open_tab("/sign-in"))
     sign_in_by_form(tab, "ann", "a-password")
     click_all(tab, ["Add Ham and Swiss", "Check out"])
     tab.type("Note for the kitchen", "Sesame allergy")
@@ -183,7 +184,7 @@ test "the next person at a device gets the bag, but not the note" {
 
 test "a note isn't lost with its tab" {
   play(() => {
-    (_, ann) = (open_deli(), joined("ann"))
+    (_, ann) = (open_small_deli(), joined("ann"))
     tab = at_checkout(ann, "Ham and Swiss")
     tab.type("Note for the kitchen", "Sesame allergy")
     wait(2s)
@@ -195,7 +196,7 @@ test "a note isn't lost with its tab" {
 
 test "someone whose device has no room to store anything can still order" {
   play(() => {
-    deli = open_deli()
+    deli = open_small_deli()
     tab = joined("ann").open_tab("/")
     tab.set_storage_full(true)
     click_all(tab, ["Add Ham and Swiss", "Add Ham Deluxe", "Check out"])
@@ -215,7 +216,7 @@ test "whatever comes between, the kitchen gets what was entered, and the next or
 ) {
   set_time_limit(5m)
   play(() => {
-    (deli, bo) = (open_deli(), joined("bo"))
+    (deli, bo) = (open_small_deli(), joined("bo"))
     for id in [copy deli.ham, copy deli.avocado] { deli.staff.send(Server.pantry.add_batch(id, 9)) }
     tab = at_checkout(joined("ann"), "Ham and Swiss")
     tab.type("Name to call out", "Annie")

@@ -5,11 +5,12 @@ import zone { Zone }
 import server/scenarios { becomes_true, move_clock }
 import ../share/week { every_day }
 import ./account { joined }
-import ./booking { monday, ordering_for }
+import ./helpers/delis { open_sample_deli }
+import ./helpers/requests { change_hours, lunch_hours, ordering_for, set_hours }
 import ./helpers/tabs { at_checkout, offered_times }
-import ./hours { Settings, change_hours, lunch_hours, set_hours }
+import ./helpers/times { monday }
+import ./hours { Settings }
 import ./main { play }
-import ./sample { open_sample_deli }
 
 with scenarios, test_tabs
 

@@ -4,22 +4,16 @@ import test_server { every_time }
 import test_tabs { BrowserTab }
 import server/scenarios { TestClient, becomes_true, wait }
 import ./account { joined }
-import ./booking { monday, open_lunch_deli }
+import ./helpers/delis { open_sample_deli, open_stocked_deli_with_hours }
+import ./helpers/requests { change_hours, set_hours }
 import ./helpers/tabs { at_checkout, bag_in, click_all, hold_up_order, selected_time }
-import ./hours { change_hours, set_hours }
+import ./helpers/times { monday }
 import ./kitchen
 import ./main { play }
-import ./sample { open_sample_deli }
 
 with scenarios, test_tabs
 
 data Entered { name: Text = "ann", time: Text = "11:15 AM", note: Text = "" }
-
-fn open_for_lunch() -> TestClient {
-  staff = open_sample_deli()
-  set_hours(staff)
-  staff
-}
 
 fn shown(tab: BrowserTab) -> Entered {
   Entered {
@@ -42,7 +36,8 @@ fn let_in(tab: BrowserTab) {
 
 test "what's entered for the next order stays when an earlier one goes in" {
   play(() => {
-    (staff, ann) = (open_for_lunch(), joined("ann"))
+    (staff, ann) = (open_sample_deli(), joined("ann"))
+    set_hours(staff)
     (tab, second) = (at_checkout(ann, "Caprese"), ann.open_tab("/"))
     hold_up_order(tab)
     click_all(second, ["Add The Reuben", "Check out", "1:00 PM"])
@@ -61,7 +56,8 @@ test "what's entered for the next order stays when an earlier one goes in" {
 
 test "an order's own time and note stay for what it leaves in the bag" {
   play(() => {
-    (staff, ann) = (open_for_lunch(), joined("ann"))
+    (staff, ann) = (open_sample_deli(), joined("ann"))
+    set_hours(staff)
     (tab, second) = (at_checkout(ann, "Caprese"), ann.open_tab("/"))
     tab.click("12:00 PM")
     tab.type("Note for the kitchen", "Nut allergy")
@@ -96,7 +92,7 @@ test "each order has all that's been entered since an order last emptied the bag
 ) {
   set_time_limit(5m)
   play(() => {
-    (staff, ann) = (open_lunch_deli(), joined("ann"))
+    (staff, ann) = (open_stocked_deli_with_hours(), joined("ann"))
     change_hours(staff, it => it.pace = 99)
     (first, second) = (at_checkout(ann, "Caprese"), ann.open_tab("/checkout"))
     first.set_allowed(:dialogs, true)

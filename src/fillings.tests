@@ -1,10 +1,10 @@
 // What's typed in the recipe editor's "Add a filling". These use the sample deli.
 import test_tabs { BrowserTab, css }
 import server/scenarios { TestClient, anonymous, wait }
+import ./helpers/delis { open_sample_deli }
 import ./helpers/tabs { add_filling, click_all }
 import ./main { play }
 import ./menu
-import ./sample { open_sample_deli }
 
 with scenarios, test_tabs
 

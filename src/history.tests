@@ -1,14 +1,15 @@
 import test_tabs { css }
 import server/scenarios
 import ./account { joined }
+import ./helpers/delis { open_small_deli }
+import ./helpers/requests { menu_line, ordering }
 import ./helpers/tabs { texts_become }
 import ./main { play }
 import ./orders { Pickup }
-import ./small_deli { menu_line, open_deli, ordering }
 
 test "staff find any ticket by its name or its number" with scenarios, test_tabs {
   play(() => {
-    (deli, ann) = (open_deli(), joined("ann"))
+    (deli, ann) = (open_small_deli(), joined("ann"))
     _ = ann.send(ordering([menu_line("Ham and Swiss", 2), menu_line("Green Melt")], Pickup {
       name: "Zoë",
     }))

@@ -1,30 +1,16 @@
 // Staff set the hours, the zone and the pace.
 import test_tabs { BrowserTab, css, open_blank_tab, open_tab }
-import server/scenarios { TestClient, anonymous, becomes_true, kill, move_clock, start, wait }
-import ../share/week { every_day, open_day }
+import server/scenarios { anonymous, becomes_true, kill, move_clock, start, wait }
+import ../share/week { open_day }
 import ./account { joined, sign_in_by_form, signed_in }
+import ./helpers/delis { open_small_deli }
+import ./helpers/requests { change_hours, lunch_hours, menu_line, ordering, set_hours }
 import ./helpers/tabs { texts_become }
 import ./main { play }
 import ./orders { Pickup }
 import ./people { invited }
-import ./small_deli { menu_line, open_deli, ordering }
 
 with scenarios, test_tabs
-
-pub fn lunch_hours() -> Settings {
-  Settings { zone: "UTC", week: every_day("11:00", "14:00"), pace: 4 }
-}
-
-pub fn change_hours(staff: TestClient, change: fn(edit Settings)) {
-  seen = staff.send(Server.hours.settings())
-  var wanted = copy seen
-  change(edit wanted)
-  _ = staff.send(Server.hours.save(Edit.of(seen, wanted)))
-}
-
-pub fn set_hours(staff: TestClient, wanted: Settings = lunch_hours()) {
-  change_hours(staff, it => it = wanted)
-}
 
 test "staff fill in the Hours screen, and it lasts through a restart" {
   set_time_limit(5m)
@@ -115,7 +101,7 @@ test "a save from a stale screen doesn't undo someone else's" {
 
 test "the menu gives the hours of the day that it is at the deli" {
   play(() => {
-    (deli, tab) = (open_deli(), open_tab("/"))
+    (deli, tab) = (open_small_deli(), open_tab("/"))
     says = css(".hours")
     expect tab.texts(says).is_empty()
     week = Week { monday: open_day("11:00", "14:00"), sunday: open_day("08:30", "12:45") }
@@ -134,7 +120,7 @@ test "the menu gives the hours of the day that it is at the deli" {
 test "a pickup time is shown in the deli's zone once it has one, with its day if that isn't today" {
   set_time_limit(5m)
   play(() => {
-    (deli, ann) = (open_deli(), joined("ann"))
+    (deli, ann) = (open_small_deli(), joined("ann"))
     time = Clock.now().round_down(1h) + 2h
     _ = ann.send(ordering([menu_line("Ham Deluxe")], Pickup { name: "Ann", time }))
     (mine, board) = (tab_in_tokyo("ann", "/orders"), tab_in_tokyo("admin", "/tickets"))

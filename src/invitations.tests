@@ -2,9 +2,9 @@
 import test_tabs { css, open_tab }
 import server/scenarios { TestClient, anonymous, checkpoint, kill, start, wait }
 import ./account { mailed_code, signed_in }
+import ./helpers/racing { Lag, race }
 import ./main { play }
 import ./people { id_of, invited }
-import ./races { Lag, race }
 import ./reset
 import ./roles { Role }
 

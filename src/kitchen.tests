@@ -3,20 +3,21 @@ import tasks
 import test_tabs { css, open_tab }
 import server/scenarios { wait }
 import ./account { joined, sign_in_by_form }
+import ./helpers/delis { open_small_deli }
+import ./helpers/racing { Lag, race }
+import ./helpers/requests { card_named, change_recipe, menu_line, ordering, tray_named }
 import ./helpers/tabs { texts_become }
 import ./main { play }
 import ./orders { Pickup }
 import ./pantry
 import ./people { invited }
-import ./races { Lag, race }
-import ./recipes { card_named, change_recipe }
-import ./small_deli { menu_line, open_deli, ordering }
+import ./recipes
 
 with scenarios
 
 test "starting a ticket uses up what it held, and its customer can no longer cancel" {
   play(() => {
-    (deli, ann) = (open_deli(), joined("ann"))
+    (deli, ann) = (open_small_deli(), joined("ann"))
     number = ann.send(ordering([menu_line("Ham and Swiss", 2, [(deli.swiss, :double)])]))
     change_recipe(deli.staff, "Ham and Swiss", it => it.bread_id = deli.roll)
     for status in NextStatus.all {
@@ -33,7 +34,7 @@ test "starting a ticket uses up what it held, and its customer can no longer can
 
 test "a ticket can't skip a step or be started twice, and only staff can move it" {
   play(() => {
-    (deli, ann) = (open_deli(), joined("ann"))
+    (deli, ann) = (open_small_deli(), joined("ann"))
     number = ann.send(ordering([menu_line("Ham Deluxe")]))
     expect ann.send(Server.kitchen.advance(number, :making)) fails e and e.kind is :forbidden
     expect deli.staff.send(Server.kitchen.advance(number, :ready)) fails e
@@ -53,7 +54,7 @@ test "if a cancel races a start, the portions are either all returned or all use
   lags: [Lag; 2],
 ) {
   play(() => {
-    (deli, ann) = (open_deli(), joined("ann"))
+    (deli, ann) = (open_small_deli(), joined("ann"))
     number = ann.send(ordering([menu_line("Ham Deluxe")]))
     canceling = ann.new_call(Server.orders.cancel(number))
     replies = race([canceling, deli.staff.new_call(Server.kitchen.advance(number, :making))], lags)
@@ -65,7 +66,7 @@ test "if a cancel races a start, the portions are either all returned or all use
 
 test "when staff cancel a ticket, its portions go back only if it wasn't started" {
   play(() => {
-    (deli, ann) = (open_deli(), joined("ann"))
+    (deli, ann) = (open_small_deli(), joined("ann"))
     for name in ["Ham and Swiss", "Ham Deluxe"] { _ = ann.send(ordering([menu_line(name)])) }
     deli.staff.send(Server.kitchen.advance(2, :making))
     deli.staff.send(Server.kitchen.cancel(1, Seen.of(Status.waiting), "We dropped the ham."))
@@ -79,10 +80,10 @@ test "when staff cancel a ticket, its portions go back only if it wasn't started
 
 test "an ingredient that a ticket holds can't be removed, even after its recipe has gone" {
   play(() => {
-    deli = open_deli()
+    deli = open_small_deli()
     number = joined("ann").send(ordering([menu_line("Ham Deluxe")]))
     deli.staff.send(Server.recipes.delete(Seen.of(card_named(deli.staff, "Ham Deluxe"))))
-    roll = pantry.tray_named(deli.staff, "Roll")
+    roll = tray_named(deli.staff, "Roll")
     expect deli.staff.send(Server.pantry.remove(Seen.of(roll))) fails e
       and e.message.starts_with("Waiting tickets hold 1 portion of Roll.")
     deli.staff.send(Server.kitchen.advance(number, :making))
@@ -91,7 +92,7 @@ test "an ingredient that a ticket holds can't be removed, even after its recipe 
 
 test "tickets come in the order they're due, where as soon as possible means ten minutes" {
   play(() => {
-    (deli, ann) = (open_deli(), joined("ann"))
+    (deli, ann) = (open_small_deli(), joined("ann"))
     for time in [some(Clock.now() + 1h), none, some(Clock.now() + 5m)] {
       _ = ann.send(ordering([menu_line("Ham and Swiss")], Pickup { name: "Ann", time }))
     }
@@ -104,7 +105,7 @@ test "tickets come in the order they're due, where as soon as possible means ten
 
 test "a ticket appears as it's ordered, and a cook works it through to pickup" with test_tabs {
   play(() => {
-    deli = open_deli()
+    deli = open_small_deli()
     tab = invited("sam", :staff).0.open_tab("/tickets")
     line = menu_line("Ham Deluxe", 2, [(deli.ham, :double), (deli.avocado, :off)])
     _ = joined("ann")
@@ -134,7 +135,7 @@ test "a ticket appears as it's ordered, and a cook works it through to pickup" w
 
 test "a ticket is marked late once it's due" with test_tabs {
   play(() => {
-    (deli, ann) = (open_deli(), joined("ann"))
+    (deli, ann) = (open_small_deli(), joined("ann"))
     _ = ann.send(ordering([menu_line("Ham and Swiss")], Pickup {
       name: "Ann",
       time: Clock.now() + 1h,
@@ -150,7 +151,7 @@ test "a ticket is marked late once it's due" with test_tabs {
 
 test "staff cancel a ticket, and its customer reads why" with test_tabs {
   play(() => {
-    (deli, ann) = (open_deli(), joined("ann"))
+    (deli, ann) = (open_small_deli(), joined("ann"))
     _ = ann.send(ordering([menu_line("Ham Deluxe")]))
     tab = deli.staff.open_tab("/tickets")
     tab.click("Cancel #1")
@@ -165,7 +166,7 @@ test "staff cancel a ticket, and its customer reads why" with test_tabs {
 
 test "a customer isn't shown the staff's screens" with test_tabs {
   play(() => {
-    (_, ann) = (open_deli(), joined("ann"))
+    (_, ann) = (open_small_deli(), joined("ann"))
     expect ann.open_tab("/").texts(css("nav a")) == ["Menu", "My orders"]
     for address in ["/tickets", "/pantry", "/recipes", "/hours"] {
       expect ann.open_tab(address).is_visible("Go to the menu")
@@ -175,7 +176,7 @@ test "a customer isn't shown the staff's screens" with test_tabs {
 
 test "staff see what's blocking the most sandwiches, and prepare more of it" with test_tabs {
   play(() => {
-    (deli, ann) = (open_deli(), joined("ann"))
+    (deli, ann) = (open_small_deli(), joined("ann"))
     tab = deli.staff.open_tab("/tickets")
     expect tab.is_visible("Nothing is in the way.")
     expect tab.texts(css(".low > span")) == ["Ham", "7 free", "Avocado", "1 free"]
@@ -202,7 +203,7 @@ test "staff see what's blocking the most sandwiches, and prepare more of it" wit
 test "staff sign in to the board, whose title counts new tickets even while it's hidden"
     with test_tabs {
   play(() => {
-    (_, ann, tab) = (open_deli(), joined("ann"), open_tab("/sign-in"))
+    (_, ann, tab) = (open_small_deli(), joined("ann"), open_tab("/sign-in"))
     sign_in_by_form(tab, "admin", "a-password")
     expect tab.address() == "/tickets" and tab.title() == "Tickets"
     tab.hide()

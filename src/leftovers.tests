@@ -3,12 +3,12 @@ import calls { Seen }
 import test_tabs { BrowserTab, css }
 import server/scenarios { TestClient, anonymous, wait }
 import ./account { joined }
+import ./helpers/delis { open_sample_deli, open_small_deli }
+import ./helpers/requests { menu_line, on_hand_and_held, ordering, tray_named }
 import ./helpers/tabs { click_all }
 import ./main { play }
 import ./menu
-import ./pantry { Details, tray_named }
-import ./sample { open_sample_deli }
-import ./small_deli { menu_line, open_deli, ordering }
+import ./pantry { Details }
 
 with scenarios, test_tabs
 
@@ -18,11 +18,6 @@ const throw_out = "Throw out leftovers"
 fn asks(tab: BrowserTab, total: Str, trays: Str) -> Bool {
   tab.is_visible("Throw out {total}?")
     and tab.is_visible("{trays}. Waiting tickets keep what they hold.")
-}
-
-fn counts(staff: TestClient, name: Str) -> (Int, Int) {
-  tray = tray_named(staff, name)
-  (tray.on_hand, tray.held)
 }
 
 fn sold_out() -> List<Text> {
@@ -40,7 +35,8 @@ test "a ticked tray is thrown out even if a search hides it" {
     click_all(tab, ["Select Ham", throw_out])
     expect asks(tab, "22 portions", "15 of Ham and 7 of Tuna salad")
     tab.click("Throw out")
-    expect counts(staff, "Ham") == (0, 0) and counts(staff, "Tuna salad") == (1, 1)
+    expect on_hand_and_held(staff, "Ham") == (0, 0)
+      and on_hand_and_held(staff, "Tuna salad") == (1, 1)
     expect sold_out() == ["Tuna Melt", "Green Goddess", "Ham & Swiss"]
     expect tab.is_disabled(throw_out)
   })
@@ -57,7 +53,7 @@ test "a tick lasts through a search, and through a question that's canceled" {
     expect asks(tab, "8 portions", "8 of Tuna salad")
     tab.click("Cancel")
     tab.type(search, "")
-    expect tab.is_checked("Select Tuna salad") and counts(staff, "Tuna salad") == (8, 0)
+    expect tab.is_checked("Select Tuna salad") and on_hand_and_held(staff, "Tuna salad") == (8, 0)
   })
 }
 
@@ -74,7 +70,8 @@ test "a count that changes while its tray is hidden stops it all" {
     tab.type(search, each("ham", ""))
     click_all(tab, ["Select all rows shown", throw_out, "Throw out"])
     expect tab.is_visible("A count has changed since you ticked it, so nothing was thrown out.")
-    expect counts(staff, "Ham") == (15, 0) and counts(staff, "Tuna salad") == (8, 1)
+    expect on_hand_and_held(staff, "Ham") == (15, 0)
+      and on_hand_and_held(staff, "Tuna salad") == (8, 1)
   })
 }
 
@@ -127,7 +124,7 @@ test "just the ticked trays are named and thrown out, unless one's count has cha
 ) {
   set_time_limit(5m)
   play(() => {
-    staff = open_deli().staff
+    staff = open_small_deli().staff
     _ = staff.send(ordering([menu_line("Ham and Swiss")]))
     tab = staff.open_tab("/pantry")
     var model = Model { on_hand: Map.of(Food.all, food => (food, food.on_hand)) }
@@ -147,7 +144,7 @@ test "just the ticked trays are named and thrown out, unless one's count has cha
       == tab.is_visible("A count has changed since you ticked it, so nothing was thrown out.")
     for food in Food.all {
       left = if ticked.has(food) and not is_stale { food.held } else { model.on_hand[food] }
-      expect counts(staff, food.label) == (left, food.held)
+      expect on_hand_and_held(staff, food.label) == (left, food.held)
     }
   })
 }

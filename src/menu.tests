@@ -1,16 +1,12 @@
-import calls { Edit }
 import test_tabs { BrowserTab, css, open_tab }
 import server/scenarios { becomes_true }
 import ../share/lines { Line }
 import ./account { joined }
+import ./helpers/delis { open_sample_deli, open_small_deli }
+import ./helpers/requests { change_recipe, menu_line, ordering, recount }
 import ./helpers/tabs { menu_counts, texts_become }
 import ./main { play }
 import ./orders
-import ./pantry
-import ./recipes { change_recipe }
-import ./sample { open_sample_deli }
-import ./small_deli { menu_line, open_deli, ordering }
-import ./state { Portions }
 
 with scenarios, test_tabs
 
@@ -22,7 +18,7 @@ test "a new deli says that it has no menu yet" {
 
 test "a visitor sees each listed sandwich, its price, and how many can be made" {
   play(() => {
-    deli = open_deli()
+    deli = open_small_deli()
     tab = open_tab("/")
     expect tab.texts(css(".sandwich .price")) == ["$8.00", "$9.50", "$7.25"]
     expect texts_become(tab, menu_counts, ["3 left", "1 left", "1 left"])
@@ -36,7 +32,7 @@ test "a visitor sees each listed sandwich, its price, and how many can be made" 
 
 test "the last avocado sells one sandwich out and changes another, until it's canceled" {
   play(() => {
-    (_, ann) = (open_deli(), joined("ann"))
+    (_, ann) = (open_small_deli(), joined("ann"))
     tab = open_tab("/")
     number = ann.send(ordering([menu_line("Ham Deluxe")]))
     expect texts_become(tab, menu_counts, ["3 left", "6 left without Avocado", "Sold out"])
@@ -50,7 +46,7 @@ test "the last avocado sells one sandwich out and changes another, until it's ca
 
 test "with no bread, a sandwich can't be customized or ordered, and only the bread is blamed" {
   play(() => {
-    (deli, ann) = (open_deli(), joined("ann"))
+    (deli, ann) = (open_small_deli(), joined("ann"))
     plain_roll = menu_line("Ham Deluxe", 1, [(deli.ham, :off), (deli.avocado, :off)])
     _ = ann.send(ordering([menu_line("Ham Deluxe"), Line { ..plain_roll, quantity: 7 }]))
     tab = open_tab("/")
@@ -82,11 +78,11 @@ test "a card names each optional filling that's too short for one more, and no o
   play(() => {
     staff = open_sample_deli()
     tab = open_tab("/")
-    _ = staff.send(Server.pantry.recount("sample-tomato", Edit<Portions>.of(20, 10)))
+    recount(staff, "Tomato", 10)
     one: List<Text> = ["9 left", "Turkey Club", "Leave off Bacon, and we can make 10."]
     expect texts_become(tab, suggestions, one + tuna_melt)
 
-    _ = staff.send(Server.pantry.recount("sample-tomato", Edit<Portions>.of(10, 9)))
+    recount(staff, "Tomato", 9)
     both: List<Text> = ["9 left", "Turkey Club", "Leave off Bacon and Tomato, and we can make 11."]
     expect texts_become(tab, suggestions, both + tuna_melt)
   })
@@ -96,8 +92,8 @@ test "a suggestion is drawn quietly until three are left" {
   play(() => {
     staff = open_sample_deli()
     tab = open_tab("/")
-    for (was, onions, quiet_lines) in [(2, 4, 2), (4, 3, 1)] {
-      _ = staff.send(Server.pantry.recount("sample-onion", Edit<Portions>.of(was, onions)))
+    for (onions, quiet_lines) in [(4, 2), (3, 1)] {
+      recount(staff, "Pickled onion", onions)
       expect becomes_true(3s, () => tab.count(css(".outlook.quiet")) == quiet_lines)
       expect tab.is_visible("Leave off Pickled onion, and we can make 8.")
     }
@@ -106,7 +102,7 @@ test "a suggestion is drawn quietly until three are left" {
 
 test "a picture has a slice for each portion of a filling, and none of one that's left off" {
   play(() => {
-    _ = open_deli()
+    _ = open_small_deli()
     _ = joined("ann").send(ordering([menu_line("Green Melt")]))
     tab = open_tab("/")
     expect ["dark_loaf", "ham", "white_cheese"].map(kind => slices(tab, 1, kind)) == [2, 2, 1]

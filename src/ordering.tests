@@ -3,12 +3,12 @@ import json
 import test_tabs { BrowserTab, css, open_tab }
 import server/scenarios { TestClient, becomes_true, wait }
 import ./account { joined }
+import ./helpers/delis { open_small_deli }
+import ./helpers/requests { change_recipe, menu_line, ordering }
 import ./helpers/tabs { bag_in, click_all, menu_counts, order_news, texts_become }
 import ./kitchen
 import ./main { play }
 import ./orders
-import ./recipes { change_recipe }
-import ./small_deli { menu_line, open_deli, ordering }
 
 with scenarios, test_tabs
 
@@ -16,7 +16,7 @@ const problems = css("#bag .problem")
 
 test "a bag adds up, lasts through a reload, and comes off the counts without holding anything" {
   play(() => {
-    deli = open_deli()
+    deli = open_small_deli()
     tab = open_tab("/")
     click_all(tab, ["Add Ham and Swiss", "Add Ham Deluxe", "Add Ham and Swiss"])
     tab.click("Add Ham Deluxe without Avocado")
@@ -42,7 +42,7 @@ test "a bag adds up, lasts through a reload, and comes off the counts without ho
 
 test "a bag says which lines have run out, changed or left the menu" {
   play(() => {
-    deli = open_deli()
+    deli = open_small_deli()
     tab = open_tab("/")
     click_all(tab, ["Add Ham and Swiss", "Add Green Melt"])
     _ = joined("bo").send(ordering([menu_line("Ham Deluxe")]))
@@ -59,7 +59,7 @@ test "a bag says which lines have run out, changed or left the menu" {
 
 test "a line is short if what's left after the earlier lines won't make all of it" {
   play(() => {
-    deli = open_deli()
+    deli = open_small_deli()
     tab = open_tab("/")
     for label in ["Add Ham Deluxe", "Add Ham and Swiss", "Add Ham and Swiss"] {
       tab.click(label)
@@ -77,7 +77,7 @@ test "a line is short if what's left after the earlier lines won't make all of i
 
 test "the count, the price and the picture follow each filling that's left off or doubled" {
   play(() => {
-    _ = open_deli()
+    _ = open_small_deli()
     tab = open_tab("/")
     tab.click("Customize Ham and Swiss")
     expect tab.is_visible("We can make 3 this way.")
@@ -98,7 +98,7 @@ test "the count, the price and the picture follow each filling that's left off o
 
 test "a line that's being changed isn't counted against itself" {
   play(() => {
-    _ = open_deli()
+    _ = open_small_deli()
     tab = open_tab("/")
     tab.click("Add Green Melt")
     tab.click("Change Green Melt")
@@ -111,7 +111,7 @@ test "a line that's being changed isn't counted against itself" {
 
 test "the customizer counts what's left after the rest of the bag" {
   play(() => {
-    _ = open_deli()
+    _ = open_small_deli()
     tab = open_tab("/")
     click_all(tab, ["Add Ham and Swiss", "Customize Ham Deluxe", "Avocado: None"])
     expect tab.is_visible("We can make 5 this way.")
@@ -123,7 +123,7 @@ test "the customizer counts what's left after the rest of the bag" {
 
 test "a filling that isn't optional is only left off if the customer says so" {
   play(() => {
-    _ = open_deli()
+    _ = open_small_deli()
     _ = joined("bo").send(ordering([menu_line("Ham Deluxe")]))
     tab = open_tab("/")
     expect not tab.is_visible("Add Green Melt")
@@ -137,7 +137,7 @@ test "a filling that isn't optional is only left off if the customer says so" {
 
 test "a customer follows their order, and can't cancel once it's started" {
   play(() => {
-    (deli, ann) = (open_deli(), joined("ann"))
+    (deli, ann) = (open_small_deli(), joined("ann"))
     tab = ann.open_tab("/orders")
     expect tab.is_visible("You haven't ordered anything yet.")
     _ = ann.send(ordering([
@@ -162,7 +162,7 @@ test "a customer follows their order, and can't cancel once it's started" {
 
 test "a customer cancels an order, but is told if the kitchen got there first" {
   play(() => {
-    (deli, ann) = (open_deli(), joined("ann"))
+    (deli, ann) = (open_small_deli(), joined("ann"))
     for name in ["Ham and Swiss", "Ham Deluxe"] { _ = ann.send(ordering([menu_line(name)])) }
     tab = ann.open_tab("/orders")
     tab.click("Cancel order #1")
@@ -180,7 +180,7 @@ test "a customer cancels an order, but is told if the kitchen got there first" {
 
 test "a customer who is still deciding when the kitchen starts is told that it's too late" {
   play(() => {
-    (deli, ann) = (open_deli(), joined("ann"))
+    (deli, ann) = (open_small_deli(), joined("ann"))
     _ = ann.send(ordering([menu_line("Ham Deluxe")]))
     tab = ann.open_tab("/orders")
     tab.click("Cancel order #1")
@@ -193,7 +193,7 @@ test "a customer who is still deciding when the kitchen starts is told that it's
 
 test "older orders are on a second page" {
   play(() => {
-    (_, ann) = (open_deli(), joined("ann"))
+    (_, ann) = (open_small_deli(), joined("ann"))
     for _ in 0..22 {
       ann.send(Server.orders.cancel(ann.send(ordering([menu_line("Ham Deluxe")]))))
     }
@@ -207,7 +207,7 @@ test "older orders are on a second page" {
 
 test "updating a stale line shows the new bread and price, and keeps the choices" {
   play(() => {
-    deli = open_deli()
+    deli = open_small_deli()
     tab = open_tab("/")
     click_all(tab, ["Customize Ham and Swiss", "Swiss: None", "Add · $8.00"])
     change_recipe(deli.staff, "Ham and Swiss", it => {
@@ -226,7 +226,7 @@ test "updating a stale line shows the new bread and price, and keeps the choices
 
 test "a bag that's full says so, and stays as it was" {
   play(() => {
-    _ = open_deli()
+    _ = open_small_deli()
     tab = open_tab("/")
     full = json.fill(`{"id": "full", "lines": ?}`, List.filled(20, menu_line("Green Melt")))
     tab.store(:device, "bag", full)
@@ -255,7 +255,7 @@ table LateStep | presses: List<Text>                        | bag_after: List<Te
 
 test "a tab that missed a change to the bag doesn't undo it" (step: LateStep) {
   play(() => {
-    _ = open_deli()
+    _ = open_small_deli()
     tab = tab_that_slept(joined("ann"))
     click_all(tab, step.presses)
     tab.visit("/")

@@ -2,18 +2,18 @@ import calls { Edit }
 import tasks
 import server/scenarios { anonymous, kill, start, wait }
 import ./account { joined }
+import ./helpers/delis { open_small_deli }
+import ./helpers/racing { Lag, race }
+import ./helpers/requests { change_recipe, menu_line, ordering }
 import ./main { play }
-import ./races { Lag, race }
-import ./recipes { change_recipe }
-import ./small_deli { menu_line, open_deli, ordering }
-import ./state { Portions }
 import ./pantry
+import ./state { Portions }
 
 with scenarios
 
 test "an order holds just what it needs, counting doubles and omissions" {
   play(() => {
-    deli = open_deli()
+    deli = open_small_deli()
     all_cheese = menu_line("Ham and Swiss", 2, [(deli.ham, :off), (deli.swiss, :double)])
     extra_ham = menu_line("Ham Deluxe", 3, [(deli.ham, :double), (deli.avocado, :off)])
     expect joined("ann").send(ordering([all_cheese, extra_ham])) == 1
@@ -23,7 +23,7 @@ test "an order holds just what it needs, counting doubles and omissions" {
 
 test "lines that each fit, but not together, are refused whole" {
   play(() => {
-    deli = open_deli()
+    deli = open_small_deli()
     expect joined("ann").send(ordering([menu_line("Ham Deluxe"), menu_line("Green Melt")])) fails e
       and e.message.contains("that takes 2 portions of Avocado, and we're down to 1.")
     expect deli.free() == [10, 8, 7, 4, 1]
@@ -34,7 +34,7 @@ test "of two people who race for the last avocado in different sandwiches, just 
   lags: [Lag; 2],
 ) {
   play(() => {
-    deli = open_deli()
+    deli = open_small_deli()
     (people, wishes) =
       ([joined("ann"), joined("bo")], [menu_line("Ham Deluxe"), menu_line("Green Melt")])
     replies = race(List.filled_by(2, i => people[i].new_call(ordering([wishes[i]]))), lags)
@@ -47,7 +47,7 @@ test "of two people who race for the last avocado in different sandwiches, just 
 
 test "a bag is ordered once, even if the server crashes or its disk fails" {
   play(() => {
-    (deli, ann) = (open_deli(), joined("ann"))
+    (deli, ann) = (open_small_deli(), joined("ann"))
     same_bag = ordering([menu_line("Ham and Swiss")])
     _ = simulate(() => ann.post_call(same_bag))
     expect ann.send(same_bag) == 1
@@ -59,7 +59,7 @@ test "a bag is ordered once, even if the server crashes or its disk fails" {
 
 test "a bag that's sent again has to be just as it was" {
   play(() => {
-    (deli, ann) = (open_deli(), joined("ann"))
+    (deli, ann) = (open_small_deli(), joined("ann"))
     (line, pickup) = (menu_line("Ham and Swiss"), Pickup { name: "Ann", time: Clock.now() + 1h })
     expect ann.send(Server.orders.place("bag", [line], pickup)) == 1
     altered = [
@@ -83,7 +83,7 @@ test "a bag that's sent again has to be just as it was" {
 
 test "a customer may leave off any filling, even one that has sold the sandwich out" {
   play(() => {
-    (deli, ann) = (open_deli(), joined("ann"))
+    (deli, ann) = (open_small_deli(), joined("ann"))
     _ = ann.send(ordering([menu_line("Green Melt")]))
     _ = ann.send(ordering([menu_line("Green Melt", 1, [(deli.avocado, :off)])]))
     expect deli.free() == [6, 8, 7, 2, 0]
@@ -92,7 +92,7 @@ test "a customer may leave off any filling, even one that has sold the sandwich 
 
 test "a sandwich isn't ordered if its price or recipe has changed, or it has left the menu" {
   play(() => {
-    (deli, ann) = (open_deli(), joined("ann"))
+    (deli, ann) = (open_small_deli(), joined("ann"))
     seen = ["Ham and Swiss", "Ham Deluxe", "Green Melt"].map(name => menu_line(name))
     change_recipe(deli.staff, "Ham and Swiss", it => it.price = 12)
     change_recipe(deli.staff, "Ham Deluxe", it => it.bread_id = deli.rye)
@@ -106,7 +106,7 @@ test "a sandwich isn't ordered if its price or recipe has changed, or it has lef
 
 test "a caller can't order without an account, name their own price or skip the bread" {
   play(() => {
-    (deli, mal) = (open_deli(), joined("mal"))
+    (deli, mal) = (open_small_deli(), joined("mal"))
     honest = menu_line("Ham Deluxe")
     expect anonymous().send(ordering([honest])) fails e and e.kind is :signed_out
 
@@ -123,7 +123,7 @@ test "a caller can't order without an account, name their own price or skip the 
 
 test "a pickup time has to be in the next twelve hours" {
   play(() => {
-    (deli, ann) = (open_deli(), joined("ann"))
+    (deli, ann) = (open_small_deli(), joined("ann"))
     line = menu_line("Ham and Swiss")
     expect ann.send(ordering([line], Pickup { name: "Ann", time: Clock.now() - 1m })) fails e
       and e.message.starts_with("That time has passed")
@@ -135,7 +135,7 @@ test "a pickup time has to be in the next twelve hours" {
 
 test "staff can't count fewer portions than orders hold" {
   play(() => {
-    deli = open_deli()
+    deli = open_small_deli()
     _ = joined("ann").send(ordering([menu_line("Ham and Swiss")]))
     expect deli.staff.send(Server.pantry.recount(deli.ham, Edit<Portions>.of(7, 1))) fails e
       and e.message.starts_with("Waiting tickets hold 2 portions of Ham.")
@@ -146,7 +146,7 @@ test "staff can't count fewer portions than orders hold" {
 
 test "canceling returns just what was held, once, though the recipe has changed" {
   play(() => {
-    (deli, ann) = (open_deli(), joined("ann"))
+    (deli, ann) = (open_small_deli(), joined("ann"))
     _ = joined("bo").send(ordering([menu_line("Ham Deluxe")]))
     number =
       ann.send(ordering([menu_line("Ham and Swiss", 1, [(deli.ham, :double), (deli.swiss, :off)])]))
@@ -161,7 +161,7 @@ test "canceling returns just what was held, once, though the recipe has changed"
 
 test "a customer can't see or cancel someone else's order" {
   play(() => {
-    (deli, bo) = (open_deli(), joined("bo"))
+    (deli, bo) = (open_small_deli(), joined("bo"))
     number = joined("ann").send(ordering([menu_line("Ham Deluxe")]))
     expect bo.send(Server.orders.mine(none)).tickets.is_empty()
     expect bo.send(Server.orders.cancel(number)) fails e and e.kind is :not_found
@@ -171,7 +171,7 @@ test "a customer can't see or cancel someone else's order" {
 
 test "one customer can't fill the server by ordering and canceling over and over" {
   play(() => {
-    (_, mal, line) = (open_deli(), joined("mal"), menu_line("Ham Deluxe"))
+    (_, mal, line) = (open_small_deli(), joined("mal"), menu_line("Ham Deluxe"))
     for _ in 0..25 { mal.send(Server.orders.cancel(mal.send(ordering([line])))) }
     kill()
     start([])
@@ -185,7 +185,7 @@ test "one customer can't fill the server by ordering and canceling over and over
 
 test "a customer can still order all that's left one sandwich at a time, and cancel it all" {
   play(() => {
-    (deli, ann) = (open_deli(), joined("ann"))
+    (deli, ann) = (open_small_deli(), joined("ann"))
     for id in [copy deli.roll, copy deli.ham] { deli.staff.send(Server.pantry.add_batch(id, 53)) }
     line = menu_line("Ham Deluxe", 1, [(deli.avocado, :off)])
     for number in 1..=60 { expect ann.send(ordering([line])) == number }

@@ -2,10 +2,10 @@ import tasks
 import test_tabs { BrowserTab, css }
 import server/scenarios { TestClient }
 import ./account { joined, signed_in }
+import ./helpers/delis { open_small_deli }
+import ./helpers/requests { change_recipe, menu_line, ordering, tray_named }
 import ./helpers/tabs { click_all }
 import ./main { play }
-import ./recipes { change_recipe }
-import ./small_deli { menu_line, open_deli, ordering }
 
 with scenarios
 
@@ -19,7 +19,7 @@ fn add_by_form(tab: BrowserTab, name: Str, portions: Str) {
 
 test "an ingredient can't be removed while a recipe has it, even one that's off the menu" {
   play(() => {
-    deli = open_deli()
+    deli = open_small_deli()
     change_recipe(deli.staff, "Ham Deluxe", it => it.is_listed = false)
     roll = tray_named(deli.staff, "Roll")
     expect deli.staff.send(Server.pantry.remove(Seen.of(roll))) fails e
@@ -52,11 +52,6 @@ test "a count below zero is explained" with test_tabs {
     add_by_form(tab, "Rye", "-1")
     expect tab.is_visible("Enter a whole number from 0 to 9,999.")
   })
-}
-
-pub fn tray_named(staff: TestClient, name: Str) -> Tray {
-  everything = staff.send(Server.pantry.trays())
-  copy (everything.first_where(it => it.details.name == name) else panic("it isn't in the pantry"))
 }
 
 fn add_rye(staff: TestClient) -> Text {
@@ -118,7 +113,7 @@ test "a screen that missed a batch can't recount over it, throw it out or remove
 
 test "the pantry shows what's on hand, what's held and what's free" with test_tabs {
   play(() => {
-    deli = open_deli()
+    deli = open_small_deli()
     _ = joined("ann").send(ordering([menu_line("Ham and Swiss", 2)]))
     tab = deli.staff.open_tab("/pantry")
     expect tab.texts(css("tbody strong")) == ["Avocado", "Ham", "Roll", "Rye", "Swiss"]
@@ -130,7 +125,7 @@ test "the pantry shows what's on hand, what's held and what's free" with test_ta
 
 test "throwing out leftovers spares what tickets hold, and what isn't ticked" with test_tabs {
   play(() => {
-    deli = open_deli()
+    deli = open_small_deli()
     _ = joined("ann").send(ordering([menu_line("Ham and Swiss")]))
     tab = deli.staff.open_tab("/pantry")
     click_all(tab, ["Select Ham", "Select Roll", "Throw out leftovers"])

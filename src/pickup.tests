@@ -1,13 +1,15 @@
-// Customers choose among the pickup times that have room, in the lunch deli of booking.tests.
+// Customers choose among the pickup times that have room.
 import test_tabs { BrowserTab, css }
 import server/scenarios { TestClient, becomes_true, move_clock, wait }
 import ./account { joined }
-import ./booking { monday, open_full_deli, open_lunch_deli, ordering_for, portions_held, utc }
+import ./helpers/delis { open_stocked_deli, open_stocked_deli_with_hours }
+import ./helpers/requests { change_hours, ordering_for, portions_held, set_hours }
 import ./helpers/tabs {
   at_checkout, at_checkout_with_capreses, click_all, offered_times, selected_time, set_capreses,
   texts_become,
 }
-import ./hours { both_show, change_hours, set_hours, tab_in_tokyo }
+import ./helpers/times { monday, utc }
+import ./hours { both_show, tab_in_tokyo }
 import ./kitchen
 import ./main { play }
 import ./orders
@@ -27,7 +29,7 @@ fn due_times(staff: TestClient) -> List<Moment> {
 
 test "the checkout offers the day's pickup times, and orders for the soonest" {
   play(() => {
-    staff = open_lunch_deli()
+    staff = open_stocked_deli_with_hours()
     tab = at_checkout(joined("ann"), "Caprese")
     expect tab.texts(offered_times) == [
       "11:15 AM", "11:30 AM", "11:45 AM", "12:00 PM", "12:15 PM", "12:30 PM", "12:45 PM", "1:00 PM",
@@ -43,7 +45,7 @@ test "the checkout offers the day's pickup times, and orders for the soonest" {
 
 test "the times keep up with the bag, and with other people's orders" {
   play(() => {
-    (_, ann) = (open_lunch_deli(), joined("ann"))
+    (_, ann) = (open_stocked_deli_with_hours(), joined("ann"))
     _ = ann.send(ordering_for("12:00", 3))
     _ = joined("bob").send(ordering_for("12:00", 6))
     tab = at_checkout(joined("cat"), "Caprese")
@@ -63,7 +65,7 @@ test "the times keep up with the bag, and with other people's orders" {
 
 test "whoever loses the last place is told once, keeps their bag, and orders for another time" {
   play(() => {
-    staff = open_lunch_deli()
+    staff = open_stocked_deli_with_hours()
     _ = joined("ann").send(ordering_for("11:15", 3))
     (bob, cat) = (at_checkout(joined("bob"), "Caprese"), at_checkout(joined("cat"), "The Reuben"))
     has_picked = each(false, true)
@@ -92,7 +94,7 @@ test "whoever loses the last place is told once, keeps their bag, and orders for
 
 test "a time that was picked never changes by itself, but the soonest moves on" {
   play(() => {
-    (staff, ann) = (open_lunch_deli(), joined("ann"))
+    (staff, ann) = (open_stocked_deli_with_hours(), joined("ann"))
     (bob, cat) = (at_checkout(joined("bob"), "Caprese"), at_checkout(joined("cat"), "Caprese"))
     bob.click("11:15 AM")
     _ = ann.send(ordering_for("11:15", 4))
@@ -122,7 +124,7 @@ test "a time that was picked never changes by itself, but the soonest moves on" 
 
 test "an order is for the time that's shown, after another tab has picked a different one" {
   play(() => {
-    (staff, ann) = (open_lunch_deli(), joined("ann"))
+    (staff, ann) = (open_stocked_deli_with_hours(), joined("ann"))
     tab = at_checkout(ann, "Caprese")
     tab.click("12:00 PM")
     ann.open_tab("/checkout").click("1:00 PM")
@@ -139,7 +141,7 @@ test "an order is for the time that's shown, after another tab has picked a diff
 test "an order that fills its own time goes in once, and isn't called unavailable meanwhile" {
   set_time_limit(5m)
   play(() => {
-    staff = open_lunch_deli()
+    staff = open_stocked_deli_with_hours()
     tab = at_checkout_with_capreses(joined("ann"), 4)
     if each(false, true) { tab.click("11:15 AM") }
     tab.set_network(each(:lost_reply(3), :repeat(5s)))
@@ -152,7 +154,7 @@ test "an order that fills its own time goes in once, and isn't called unavailabl
 // This leaves the devices' clocks as they were, so the times have to go by the server's.
 test "the times keep up with the clock" {
   play(() => {
-    _ = open_lunch_deli()
+    _ = open_stocked_deli_with_hours()
     (one, five) =
       (at_checkout(joined("ann"), "Caprese"), at_checkout_with_capreses(joined("bob"), 5))
     move_clock(2h + 4m)
@@ -171,7 +173,7 @@ test "the times keep up with the clock" {
 test "someone in Tokyo orders by New York's clocks, on the night that they go forward" {
   set_time_limit(5m)
   play(() => {
-    (staff, _) = (open_lunch_deli(), joined("ann"))
+    (staff, _) = (open_stocked_deli_with_hours(), joined("ann"))
     change_hours(staff, it => it.zone = "America/New_York")
     wait(utc("2027-03-14T04:00") - Clock.now())
     tab = tab_in_tokyo("ann", "/")
@@ -187,7 +189,7 @@ test "someone in Tokyo orders by New York's clocks, on the night that they go fo
 
 test "a checkout that's open when the hours are first saved goes over to them" {
   play(() => {
-    staff = open_full_deli()
+    staff = open_stocked_deli()
     (ann, bob) = (at_checkout(joined("ann"), "Caprese"), at_checkout(joined("bob"), "Caprese"))
     bob.type("Pickup", "9:30 AM")
 

@@ -8,7 +8,8 @@ import ../share/sandwich { Layer, Sandwich }
 import ../share/status { NextStatus }
 import ../share/week { OpenDay, Week }
 import ./account { joined }
-import ./booking { monday }
+import ./helpers/delis { open_small_deli }
+import ./helpers/times { monday }
 import ./hours { Settings }
 import ./kitchen { BookedQuarter }
 import ./menu
@@ -16,7 +17,6 @@ import ./orders { Pickup }
 import ./pantry { Details, Tray }
 import ./plain_deli { Customer, Dish, Hours, Model, Pick, Placed, Plan, Request, Shelf, Shift }
 import ./recipes
-import ./small_deli { open_deli }
 import ./state { Filling, Portions, Recipe }
 import ./ticket { Ticket }
 
@@ -33,7 +33,7 @@ pub data Shop {
 }
 
 pub fn open_shop() -> Shop {
-  deli = open_deli()
+  deli = open_small_deli()
   Shop {
     staff: deli.staff,
     customers: Customer.all.map(it => joined(it.name)),

@@ -1,23 +1,12 @@
 import test_tabs { css }
 import server/scenarios { TestClient }
+import ./helpers/delis { open_small_deli }
+import ./helpers/requests { card_named, change_recipe, tray_named }
 import ./helpers/tabs { add_filling }
 import ./main { play }
-import ./pantry { tray_named }
-import ./small_deli { open_deli }
+import ./pantry
 
 with scenarios
-
-pub fn card_named(staff: TestClient, name: Str) -> Card {
-  everything = staff.send(Server.recipes.cards())
-  copy (everything.first_where(it => it.recipe.name == name) else panic("there's no such recipe"))
-}
-
-pub fn change_recipe(staff: TestClient, name: Str, change: fn(edit Recipe)) {
-  card = card_named(staff, name)
-  var changed = copy card.recipe
-  change(edit changed)
-  _ = staff.send(Server.recipes.update(card.id, Edit.of(card.recipe, changed)))
-}
 
 fn names(staff: TestClient) -> List<Text> {
   staff.send(Server.recipes.cards()).map(card => Text(card.recipe.name))
@@ -25,7 +14,7 @@ fn names(staff: TestClient) -> List<Text> {
 
 test "a recipe needs a name of its own, bread for its bread, and fillings from the pantry" {
   play(() => {
-    deli = open_deli()
+    deli = open_small_deli()
     expect change_recipe(deli.staff, "Green Melt", it => it.name = "ham deluxe") fails e
       and e.message == "There's already a sandwich called Ham Deluxe."
     expect change_recipe(deli.staff, "Green Melt", it => it.bread_id = deli.ham) fails e
@@ -39,7 +28,7 @@ test "a recipe needs a name of its own, bread for its bread, and fillings from t
 
 test "an ingredient that's in a recipe can't be removed, or turned into bread" {
   play(() => {
-    deli = open_deli()
+    deli = open_small_deli()
     ham = tray_named(deli.staff, "Ham")
     refusal = "First take Ham out of these recipes: Ham and Swiss, Ham Deluxe."
     expect deli.staff.send(Server.pantry.remove(Seen.of(ham))) fails e and e.message == refusal
@@ -50,7 +39,7 @@ test "an ingredient that's in a recipe can't be removed, or turned into bread" {
 
 test "staff put the menu in order, and can't delete a recipe that changed unseen" {
   play(() => {
-    staff = open_deli().staff
+    staff = open_small_deli().staff
     (deluxe, melt) = (card_named(staff, "Ham Deluxe"), card_named(staff, "Green Melt"))
     staff.send(Server.recipes.move(melt.id, deluxe.id))
     expect names(staff) == ["Ham and Swiss", "Green Melt", "Ham Deluxe"]
@@ -67,7 +56,7 @@ test "staff put the menu in order, and can't delete a recipe that changed unseen
 
 test "a sandwich that's dropped in front of one that has gone stays where it was" {
   play(() => {
-    staff = open_deli().staff
+    staff = open_small_deli().staff
     (first, deluxe) = (card_named(staff, "Ham and Swiss"), card_named(staff, "Ham Deluxe"))
     staff.send(Server.recipes.delete(Seen.of(first)))
     reply = staff.post_call(Server.recipes.move(deluxe.id, first.id))
@@ -80,7 +69,7 @@ test "a sandwich that's dropped in front of one that has gone stays where it was
 
 test "staff write a recipe, and are told if it has no filling" with test_tabs {
   play(() => {
-    tab = open_deli().staff.open_tab("/recipes")
+    tab = open_small_deli().staff.open_tab("/recipes")
     tab.click("New sandwich")
     tab.type("Name", "Big Cheese")
     tab.type("Price ($)", "6.5")
@@ -102,7 +91,7 @@ test "staff write a recipe, and are told if it has no filling" with test_tabs {
 
 test "staff edit a recipe, take it off the menu, and delete it" with test_tabs {
   play(() => {
-    staff = open_deli().staff
+    staff = open_small_deli().staff
     tab = staff.open_tab("/recipes")
     tab.click("Edit Ham and Swiss")
     tab.click("Remove Ham")
@@ -120,7 +109,7 @@ test "staff edit a recipe, take it off the menu, and delete it" with test_tabs {
 
 test "staff move a sandwich down the menu" with test_tabs {
   play(() => {
-    staff = open_deli().staff
+    staff = open_small_deli().staff
     tab = staff.open_tab("/recipes")
     tab.press_in("Move Ham and Swiss", "space")
     tab.press("down")

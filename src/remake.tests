@@ -5,18 +5,16 @@ import server/scenarios { TestClient, anonymous, becomes_true, kill, start, wait
 import ../share/lines { Line }
 import ../share/status { Status }
 import ./account { joined }
-import ./booking { ordering_for }
+import ./helpers/delis { open_sample_deli }
+import ./helpers/requests {
+  change_recipe, menu_line, ordering, ordering_for, recount, set_hours, tray_named,
+}
 import ./helpers/tabs { booked_lines, click_all, menu_card, order_news, texts_become }
-import ./hours { set_hours }
 import ./kitchen
 import ./main { play }
 import ./orders
-import ./pantry { Details, tray_named }
+import ./pantry { Details }
 import ./people { invited }
-import ./recipes { change_recipe }
-import ./sample { open_sample_deli }
-import ./small_deli { menu_line, ordering }
-import ./state { Portions }
 
 with scenarios
 
@@ -26,11 +24,6 @@ const too_little_onion = "There isn't enough Pickled onion to remake it."
 
 fn on_hand(staff: TestClient, names: [Text]) -> List<Int> {
   names.map(name => Int(tray_named(staff, name).on_hand))
-}
-
-fn recount(staff: TestClient, name: Str, count: Portions) {
-  tray = tray_named(staff, name)
-  _ = staff.send(Server.pantry.recount(tray.id, Edit<Portions>.of(tray.on_hand, count)))
 }
 
 // Ann orders these, and staff start the ticket. Returns Ann.

@@ -2,12 +2,13 @@
 import tasks
 import server/scenarios { Reply, kill, start, wait }
 import ./account { joined }
+import ./helpers/delis { open_small_deli }
+import ./helpers/racing { Lag, race }
+import ./helpers/requests { menu_line, ordering, recount, set_hours }
 import ./main { play }
 import ./orders
 import ./plain_calls { Shop, open_shop }
 import ./plain_deli { Customer, Dish, Food, Hours, Model, Need, Placed, Plan, Request, Shift, Zone }
-import ./races { Lag, race }
-import ./small_deli { menu_line, open_deli, ordering }
 
 with scenarios
 
@@ -347,7 +348,7 @@ test "a day of remakes that's worked out by hand" {
 test "when six people order at once, four get the four portions of Swiss" (lags: [Lag; 6]) {
   set_time_limit(5m)
   play(() => {
-    deli = open_deli()
+    deli = open_small_deli()
     people = ["ann", "bo", "cy", "di", "ed", "flo"].map(name => joined(name))
     wishes = [
       menu_line("Ham and Swiss", 1, [(deli.ham, :off)]),

@@ -1,5 +1,5 @@
 import test_tabs
-import server/scenarios { TestClient }
+import server/scenarios
 import ./account { signed_in }
 import ./helpers/tabs { menu_counts, texts_become }
 import ./main { play }
@@ -7,13 +7,6 @@ import ./pantry { Details }
 import ./people { invited }
 
 with scenarios, test_tabs
-
-// Returns its admin.
-pub fn open_sample_deli() -> TestClient {
-  admin = signed_in("admin")
-  admin.send(Server.sample.load())
-  admin
-}
 
 test "an admin loads the sample deli, once" {
   play(() => {

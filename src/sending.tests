@@ -5,13 +5,13 @@ import test_tabs { BrowserTab, css, open_tab }
 import server/scenarios { TestClient, becomes_true, wait }
 import ../share/lines { total }
 import ./account { joined, sign_in_by_form }
+import ./helpers/delis { open_sample_deli }
+import ./helpers/requests { menu_line }
 import ./helpers/tabs { at_checkout, bag_in, click_all, hold_up_order, is_bag_empty }
 import ./kitchen
 import ./main { play }
 import ./orders { Pickup }
 import ./pantry
-import ./sample { open_sample_deli }
-import ./small_deli { menu_line }
 
 with scenarios, test_tabs
 

@@ -3,14 +3,14 @@ import test_tabs { BrowserTab, css, open_tab }
 import extra/data_table { Query }
 import server/scenarios { TestClient, anonymous, becomes_true, wait }
 import ./account { joined }
+import ./helpers/delis { open_sample_deli }
+import ./helpers/requests { menu_line, ordering }
 import ./helpers/tabs { click_all, menu_card, texts_become }
 import ./history
 import ./kitchen
 import ./main { play }
 import ./orders { Pickup }
 import ./people { id_of, invited }
-import ./sample { open_sample_deli }
-import ./small_deli { menu_line, ordering }
 
 with scenarios, test_tabs
 

@@ -1,4 +1,15 @@
-// The deli that most scenes begin with. It's small enough to work the answers out by hand.
+// The delis that scenes begin with. Each is set up on the server that `play` has started.
+import server/scenarios { TestClient }
+import ../../share/food { Kind, Name, Price }
+import ../account { signed_in }
+import ../pantry { Details }
+import ../recipes
+import ../sample
+import ../state { Filling, Portions, Recipe }
+import ./requests { recount, set_hours }
+
+// ## The small deli
+// Most scenes use this one, which is small enough to work the answers out by hand.
 //
 // | Sandwich       | Price | Rye (10) | Roll (8) | Ham (7) | Swiss (4)   | Avocado (1) |
 // | Ham and Swiss  |  8.00 | 1        |          | 2       | 1, optional |             |
@@ -6,21 +17,10 @@
 // | Green Melt     |  7.25 | 2        |          |         | 1           | 1           |
 //
 // An extra portion of ham costs 1.25, of Swiss 0.75, and of avocado 2.00.
-import calls { ExportCall }
-import uuid
-import server/scenarios { TestClient, anonymous }
-import ../share/food { Kind, Name, Price }
-import ../share/lines { Amount, Line, Quantity }
-import ./account { signed_in }
-import ./orders { Pickup }
-import ./pantry { Details }
-import ./state { Filling, Portions, Recipe }
-import ./recipes
-import ./menu
 
 pub data Deli { staff: TestClient, rye: Text, roll: Text, ham: Text, swiss: Text, avocado: Text }
 
-pub fn open_deli() -> Deli {
+pub fn open_small_deli() -> Deli {
   staff = signed_in("admin")
   deli = Deli {
     rye: stock(staff, "Rye", :dark_loaf, 10, 0),
@@ -70,13 +70,6 @@ fn recipe_book(deli: Deli) -> List<Recipe> {
   ]
 }
 
-// A line for a sandwich as the menu has it now. `changes` goes by ingredient id.
-pub fn menu_line(name: Str, quantity: Quantity = 1, changes: [(Text, Amount)] = []) -> Line {
-  sandwiches = anonymous().send(Server.menu.today()).sandwiches
-  sandwich = sandwiches.first_where(it => it.name == name) else panic("it isn't on the menu")
-  Line { item: sandwich.item(Map.of(changes, it => it)), quantity }
-}
-
 // These two give rye, roll, ham, Swiss and avocado, in that order.
 pub fn Deli.free(self) -> List<Int> { @staff.send(Server.pantry.trays()).map(it => it.free) }
 
@@ -84,7 +77,26 @@ pub fn Deli.on_hand(self) -> List<Int> {
   @staff.send(Server.pantry.trays()).map(it => Int(it.on_hand))
 }
 
-// The call that orders these lines in a new bag.
-pub fn ordering(lines: List<Line>, pickup: Pickup = Pickup { name: "Pat" }) -> ExportCall<Int> {
-  Server.orders.place("{uuid.v4(Random.bytes(16))}", lines, pickup)
+// ## The sample deli
+// Each of these returns its admin.
+
+// It's just as it's loaded, with no hours.
+pub fn open_sample_deli() -> TestClient {
+  admin = signed_in("admin")
+  admin.send(Server.sample.load())
+  admin
+}
+
+// It has 200 portions in every tray, and no hours.
+pub fn open_stocked_deli() -> TestClient {
+  admin = open_sample_deli()
+  for tray in admin.send(Server.pantry.trays()) { recount(admin, tray.details.name, 200) }
+  admin
+}
+
+// It has 200 portions in every tray, and `lunch_hours`.
+pub fn open_stocked_deli_with_hours() -> TestClient {
+  admin = open_stocked_deli()
+  set_hours(admin)
+  admin
 }
