@@ -31,13 +31,16 @@ test "each route keeps users apart" with scenarios {
     :shared("/_calls/hours/room_left"),
 
     // Each customer's bag ids are their own, so using another's just makes a new order. Refusing it
-    // would tell of theirs, which the last test below rules out.
+    // would tell of theirs, which is ruled out by "another customer can't tell what was ordered,
+    // for when, or in which bag".
     :shared_input("POST /_calls/orders/place", "bag_id"),
   ])
 }
 
-// The test above lets a `:shared` route send anything. This one plays a scene twice, changing only
+// ## Secrets
+// access_test lets a `:shared` route send anything. two_worlds plays a scene twice, changing only
 // a secret, and fails if any route then sends an outsider something different.
+
 test "only staff can tell what a member's email address is" with scenarios {
   set_time_limit(5m)
   two_worlds.run(play_in_deli, worlds => {
@@ -49,17 +52,14 @@ test "only staff can tell what a member's email address is" with scenarios {
       () => admin.post_call(Server.people.invite("Ann", "amy@example.com", :customer)),
     )
 
-    // two_worlds finds no arguments for these by itself.
-    trays = admin.send(Server.pantry.trays())
+    // two_worlds finds no arguments for an order by itself.
     for outsider in [bo, anonymous()] {
       _ = outsider.post_call(Server.orders.place("bag", [menu_line("Ham and Swiss")], Pickup {
         name: "ann@example.com",
       }))
-
-      _ = outsider.post_call(Server.pantry.discard_leftovers(Seen.of(trays)))
-      _ = outsider.post_call(Server.sample.load())
-      _ = outsider.post_call(Server.kitchen.remake(1, 0))
     }
+
+    try_staff_calls(admin, [bo, anonymous()])
   })
 }
 
@@ -115,13 +115,7 @@ test "another customer can't tell which account placed an order" with scenarios 
       () => joann.post_call(placing),
     )
     expect bo.send(placing) == 2
-    trays = admin.send(Server.pantry.trays())
-    for outsider in [bo, anonymous()] {
-      _ = outsider.post_call(Server.pantry.discard_leftovers(Seen.of(trays)))
-      _ = outsider.post_call(Server.sample.load())
-      _ = outsider.post_call(Server.kitchen.remake(1, 0))
-    }
-
+    try_staff_calls(admin, [bo, anonymous()])
     use_a_reset_link(bo)
   })
 }
@@ -139,15 +133,19 @@ test "another customer can't tell whose orders took the room" with scenarios {
       () => joann.post_call(placing),
     )
     expect bo.send(ordering_for("12:00", 1, "Ham and Swiss")) == 2
-    trays = admin.send(Server.pantry.trays())
-    for outsider in [bo, anonymous()] {
-      _ = outsider.post_call(Server.pantry.discard_leftovers(Seen.of(trays)))
-      _ = outsider.post_call(Server.sample.load())
-      _ = outsider.post_call(Server.kitchen.remake(1, 0))
-    }
-
+    try_staff_calls(admin, [bo, anonymous()])
     use_a_reset_link(bo)
   })
+}
+
+// two_worlds finds no arguments for these by itself.
+fn try_staff_calls(admin: TestClient, outsiders: [TestClient]) {
+  trays = admin.send(Server.pantry.trays())
+  for outsider in outsiders {
+    _ = outsider.post_call(Server.pantry.discard_leftovers(Seen.of(trays)))
+    _ = outsider.post_call(Server.sample.load())
+    _ = outsider.post_call(Server.kitchen.remake(1, 0))
+  }
 }
 
 // two_worlds can't make up a mailed code. This uses a third person's, since it signs them out.
@@ -165,6 +163,8 @@ fn play_in_deli(scene: fn()) {
     scene()
   })
 }
+
+// ## The users that access_test tries each route with
 
 // List what a lower role may use after `except`, so that a route that's added later is refused too.
 const only_for_admins = """

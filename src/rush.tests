@@ -228,7 +228,21 @@ test "so does every screen on a day when the kitchen's time is what's short" (
   })
 }
 
-// This checks the plain deli too, and doesn't leave it to chance that each refusal is reached.
+// ## Days that are worked out by hand
+// These check the plain deli too, and don't leave it to chance that each refusal is reached.
+
+// Each step comes with whether it's accepted. Returns the plain deli as it is after the last.
+fn follow(day: [(Step, Bool)]) -> Model {
+  shop = open_shop()
+  var model = Model {}
+  for (step, is_accepted) in day {
+    expect take_step(step, shop, edit model) == is_accepted
+    expect shop.first_difference(model) == none
+  }
+
+  model
+}
+
 test "a day that's worked out by hand" {
   day: List<(Step, Bool)> = [
     (:order(:ann, Wish { dish: 0, ham: :double }, none), true),
@@ -262,13 +276,7 @@ test "a day that's worked out by hand" {
   ]
 
   play(() => {
-    shop = open_shop()
-    var model = Model {}
-    for (step, is_accepted) in day {
-      expect take_step(step, shop, edit model) == is_accepted
-      expect shop.first_difference(model) == none
-    }
-
+    model = follow(day)
     expect model.on_hand == [2, 7, 0, 4, 3]
     expect model.orders.map(it => it.status) == [:canceled, :written_off, :canceled]
     expect model.orders.map(it => it.picks[0].cents) == [1050, 950, 725]
@@ -300,13 +308,7 @@ test "a morning under the hours that's worked out by hand" {
   ]
 
   play(() => {
-    shop = open_shop()
-    var model = Model {}
-    for (step, is_accepted) in day {
-      expect take_step(step, shop, edit model) == is_accepted
-      expect shop.first_difference(model) == none
-    }
-
+    model = follow(day)
     expect model.orders.map(it => it.places)
       == [[], [600, 600, 585], [600, 600, 585], [585], [1275, 1260]]
   })
@@ -334,13 +336,7 @@ test "a day of remakes that's worked out by hand" {
   ]
 
   play(() => {
-    shop = open_shop()
-    var model = Model {}
-    for (step, is_accepted) in day {
-      expect take_step(step, shop, edit model) == is_accepted
-      expect shop.first_difference(model) == none
-    }
-
+    model = follow(day)
     expect model.on_hand == [7, 6, 1, 1, 1]
   })
 }
