@@ -1,11 +1,11 @@
-// What happens to the bag between Place order and the answer. These use the sample deli.
+// What happens to the bag between Place order and the answer.
 import json
 import test_server { every_time }
 import test_tabs { BrowserTab, css, open_tab }
 import server/scenarios { TestClient, becomes_true, wait }
 import ../share/lines { total }
 import ./account { joined, sign_in_by_form }
-import ./helpers/delis { open_sample_deli }
+import ./helpers/delis { open_sample_deli, open_small_deli }
 import ./helpers/requests { menu_line }
 import ./helpers/tabs { at_checkout, bag_in, click_all, hold_up_order, is_bag_empty }
 import ./kitchen
@@ -97,6 +97,36 @@ test "a reload unlocks the bag, and takes nothing out for an order that never ar
     tab.click("Menu")
     expect is_bag_empty(tab)
     expect on_the_board(staff) == ["#1: 1 Caprese, 11.00"]
+  })
+}
+
+test "if the page is reloaded before it hears that its order went in, the bag is still emptied" {
+  play(() => {
+    deli = open_small_deli()
+    tab = at_checkout(joined("ann"), "Ham and Swiss")
+    tab.set_allowed(:dialogs, true)
+    tab.set_network(:lost_reply(9))
+    tab.click("Place order")
+    tab.set_network(:ok)
+    tab.reload()
+    expect becomes_true(5s, () => is_bag_empty(tab))
+    expect deli.free() == [9, 8, 5, 3, 1]
+  })
+}
+
+test "a bag that's changed while its order is on the way isn't taken for that order" {
+  play(() => {
+    (deli, ann) = (open_small_deli(), joined("ann"))
+    (tab, second) = (at_checkout(ann, "Ham and Swiss"), ann.open_tab("/"))
+    tab.set_network(:late_request(5s))
+    tab.click("Place order")
+    click_all(second, ["Change Ham and Swiss", "Swiss: Double", "Update · $8.75"])
+    tab.set_network(:ok)
+    wait(20s)
+    expect tab.is_visible("Order #1") and deli.free() == [9, 8, 5, 3, 1]
+
+    click_all(tab, ["Menu", "Check out", "Place order"])
+    expect tab.is_visible("Order #2") and deli.free() == [8, 8, 3, 1, 1]
   })
 }
 

@@ -1,18 +1,116 @@
-// What becomes of the checkout's name, time and note when an order goes in. These use the sample
-// deli, open from 11:00 AM to 2:00 PM.
+// What becomes of the name, time and note that are entered at the checkout.
 import test_server { every_time }
-import test_tabs { BrowserTab }
+import test_tabs { BrowserTab, css, open_tab }
 import server/scenarios { TestClient, becomes_true, wait }
-import ./account { joined }
-import ./helpers/delis { open_sample_deli, open_stocked_deli_with_hours }
-import ./helpers/requests { change_hours, set_hours }
+import ./account { joined, sign_in_by_form }
+import ./helpers/delis { open_sample_deli, open_small_deli, open_stocked_deli_with_hours }
+import ./helpers/requests { change_hours, menu_line, ordering, set_hours }
 import ./helpers/tabs { at_checkout, bag_in, click_all, hold_up_order, selected_time }
 import ./helpers/times { monday }
 import ./kitchen
 import ./main { play }
+import ./pantry
 
 with scenarios, test_tabs
 
+// ## Until the order is placed
+
+test "the pickup time and the note last through going back for another sandwich" {
+  play(() => {
+    deli = open_small_deli()
+    tab = at_checkout(joined("ann"), "Ham and Swiss")
+    tab.type("Pickup", "12:15 PM")
+    tab.type("Note for the kitchen", "Sesame allergy")
+    click_all(tab, ["Back to the menu", "Add Ham Deluxe", "Check out", "Place order"])
+
+    [ticket] = deli.staff.send(Server.kitchen.open_tickets()) else panic("there's one ticket")
+    expect "{ticket.due_at}".starts_with("2027-03-01T12:15:00") and ticket.note == "Sesame allergy"
+  })
+}
+
+test "the next person at a device gets the bag, but not the note" {
+  play(() => {
+    (_, _, _, tab) = (open_small_deli(), joined("ann"), joined("bo"), open_tab("/sign-in"))
+    sign_in_by_form(tab, "ann", "a-password")
+    click_all(tab, ["Add Ham and Swiss", "Check out"])
+    tab.type("Note for the kitchen", "Sesame allergy")
+    click_all(tab, ["Account", "Sign out", "Sign in"])
+    sign_in_by_form(tab, "bo", "a-password")
+    tab.click("Check out")
+    expect tab.is_enabled("Place order") and not tab.screen().contains("Sesame")
+  })
+}
+
+test "a note isn't lost with its tab" {
+  play(() => {
+    (_, ann) = (open_small_deli(), joined("ann"))
+    tab = at_checkout(ann, "Ham and Swiss")
+    tab.type("Note for the kitchen", "Sesame allergy")
+    wait(2s)
+    tab.close()
+    reopened = ann.open_tab("/checkout")
+    expect becomes_true(5s, () => reopened.value("Note for the kitchen") == "Sesame allergy")
+  })
+}
+
+type Detour = add_a_sandwich | change_a_line | look_at_orders | reload | linger | bo_orders
+
+test "whatever comes between, the kitchen gets what was entered, and the next order starts afresh" (
+  detours: [Detour; 3],
+) {
+  set_time_limit(5m)
+  play(() => {
+    (deli, bo) = (open_small_deli(), joined("bo"))
+    for id in [copy deli.ham, copy deli.avocado] { deli.staff.send(Server.pantry.add_batch(id, 9)) }
+    tab = at_checkout(joined("ann"), "Ham and Swiss")
+    tab.type("Name to call out", "Annie")
+    tab.type("Pickup", "10:00 AM")
+    tab.type("Note for the kitchen", "Sesame allergy")
+    for detour in detours {
+      match detour {
+        :add_a_sandwich => click_all(tab, ["Back to the menu", "Add Ham Deluxe", "Check out"])
+        :change_a_line => click_all(tab, ["Change Ham and Swiss", "Swiss: None", "Update · $8.00"])
+        :look_at_orders => {
+          tab.click("My orders")
+          tab.back()
+        }
+        :reload => tab.reload()
+        :linger => wait(16m)
+        :bo_orders => _ = bo.send(ordering([menu_line("Ham Deluxe")]))
+      }
+    }
+
+    expect not tab.screen().contains("You had typed")
+    tab.click("Place order")
+    tickets = deli.staff.send(Server.kitchen.open_tickets())
+    [ticket] = tickets.filter(it => it.name != "Pat") else panic("Ann has one ticket")
+    expect ticket.name == "Annie" and ticket.note == "Sesame allergy"
+    expect "{ticket.due_at}".starts_with("2027-03-01T10:00:00")
+
+    click_all(tab, ["Menu", "Add Ham Deluxe", "Check out"])
+    fields = ["Name to call out", "Pickup", "Note for the kitchen"]
+    expect fields.map(label => tab.value(label)) == ["ann", "", ""]
+  })
+}
+
+// ## When an order goes in
+
+test "a note that comes too late for its bag's order isn't dropped without a word" {
+  play(() => {
+    (deli, ann) = (open_small_deli(), joined("ann"))
+    (tab, slow_tab) = (at_checkout(ann, "Ham and Swiss"), ann.open_tab("/checkout"))
+    slow_tab.type("Note for the kitchen", "Sesame allergy")
+    slow_tab.set_network(:late_request(4s))
+    slow_tab.click("Place order")
+    tab.type("Note for the kitchen", "")
+    tab.click("Place order")
+    wait(8s)
+    expect deli.staff.send(Server.kitchen.open_tickets()).map(it => it.note) == [""]
+    expect slow_tab.has_text(css("main"), "This bag is already order #1, with different details.")
+  })
+}
+
+// The defaults are what Ann's checkout starts with, under `lunch_hours`.
 data Entered { name: Text = "ann", time: Text = "11:15 AM", note: Text = "" }
 
 fn shown(tab: BrowserTab) -> Entered {
@@ -28,6 +126,7 @@ fn slips(staff: TestClient) -> List<(Text, Moment, Text)> {
   tickets.map(it => (it.name, it.due_at, it.note))
 }
 
+// Follows `hold_up_order`.
 fn let_in(tab: BrowserTab) {
   tab.set_network(:ok)
   expect becomes_true(20s, () => tab.address() == "/orders")

@@ -1,8 +1,8 @@
-// Customers choose among the pickup times that have room.
+// The times that the checkout offers, and which of them an order is for.
 import test_tabs { BrowserTab, css }
 import server/scenarios { TestClient, becomes_true, move_clock, wait }
 import ./account { joined }
-import ./helpers/delis { open_stocked_deli, open_stocked_deli_with_hours }
+import ./helpers/delis { open_small_deli, open_stocked_deli, open_stocked_deli_with_hours }
 import ./helpers/requests { change_hours, ordering_for, portions_held, set_hours }
 import ./helpers/tabs {
   at_checkout, at_checkout_with_capreses, click_all, offered_times, selected_time, set_capreses,
@@ -15,6 +15,40 @@ import ./main { play }
 import ./orders
 
 with scenarios, test_tabs
+
+// ## Before the hours are saved
+
+test "a pickup time that passes while the page is open is explained" {
+  play(() => {
+    _ = open_small_deli()
+    tab = at_checkout(joined("ann"), "Ham and Swiss")
+    tab.type("Pickup", "9:30 AM")
+    tab.hide()
+    wait(1h)
+    tab.show()
+    tab.click("Place order")
+    expect tab.is_visible("That time has passed. Choose a later one.")
+  })
+}
+
+test "a chosen time is still shown when it's too near to be offered, and refused once it has passed" {
+  play(() => {
+    _ = open_small_deli()
+    tab = at_checkout(joined("ann"), "Ham and Swiss")
+    tab.type("Pickup", "9:30 AM")
+    tab.click("Back to the menu")
+    tab.hide()
+    wait(1h)
+    tab.show()
+    click_all(tab, ["Check out", "Place order"])
+    expect tab.is_visible("That time has passed. Choose a later one.")
+    tab.type("Pickup", "As soon as possible")
+    tab.click("Place order")
+    expect tab.has_text(css(".receipt"), "as soon as we can")
+  })
+}
+
+// ## Once they are
 
 const is_gone = "That time is no longer available. Choose another."
 const has_no_time = "We have no pickup time for this bag in the next 12 hours."
