@@ -1,4 +1,5 @@
 import calls { Edit, Seen }
+import test_tabs { css, open_tab }
 import server/access_test { Customer }
 import server/scenarios { TestClient, anonymous, checkpoint }
 import server/two_worlds
@@ -6,8 +7,10 @@ import ../share/food { Kind }
 import ../share/status { NextStatus }
 import ../share/week { every_day }
 import ./account { joined, mailed_code, signed_in }
-import ./helpers/delis { open_small_deli }
-import ./helpers/requests { card_named, lunch_hours, menu_line, ordering, ordering_for, set_hours }
+import ./helpers/delis { open_sample_deli, open_small_deli }
+import ./helpers/requests {
+  card_named, lunch_hours, menu_line, order_as_annie, ordering, ordering_for, set_hours,
+}
 import ./hours { Settings }
 import ./kitchen
 import ./main { play }
@@ -35,6 +38,39 @@ test "each route keeps users apart" with scenarios {
     // for when, or in which bag".
     :shared_input("POST /_calls/orders/place", "bag_id"),
   ])
+}
+
+test "a customer isn't shown the staff's screens" with scenarios, test_tabs {
+  play(() => {
+    (_, ann) = (open_small_deli(), joined("ann"))
+    expect ann.open_tab("/").texts(css("nav a")) == ["Menu", "My orders"]
+    for address in ["/tickets", "/pantry", "/recipes", "/hours"] {
+      expect ann.open_tab(address).is_visible("Go to the menu")
+    }
+  })
+}
+
+test "nothing that's sent to a customer or a visitor has another's address"
+    with scenarios, test_tabs {
+  play(() => {
+    (staff, ann) = (open_sample_deli(), joined("ann"))
+    order_as_annie(ann)
+    order_as_annie(joined("joann"))
+    for tab in [ann.open_tab("/"), open_tab("/", browser: "visitor")] {
+      for screen in [
+        "/orders", "/checkout", "/account", "/tickets", "/tickets/history", "/people",
+      ] {
+        tab.visit(screen)
+        expect tab.count(css(".account")) == 0
+      }
+
+      expect not tab.received_text().contains("joann")
+    }
+
+    expect ann.send(Server.kitchen.open_tickets()) fails e and e.kind is :forbidden
+    expect anonymous().send(Server.kitchen.open_tickets()) fails e and e.kind is :signed_out
+    expect staff.open_tab("/tickets").received_text().contains("joann@example.com")
+  })
 }
 
 // ## Secrets

@@ -1,10 +1,11 @@
-// What "Blocking the menu" tells staff as the sample deli runs out of things. It has no Avocado.
+// What "Blocking the menu" tells staff as the deli runs out of things.
 import calls { Seen }
 import test_tabs { css, open_tab }
-import server/scenarios { TestClient }
-import ./helpers/delis { open_sample_deli }
-import ./helpers/requests { tray_named }
-import ./helpers/tabs { menu_counts }
+import server/scenarios { TestClient, wait }
+import ./account { joined }
+import ./helpers/delis { open_sample_deli, open_small_deli }
+import ./helpers/requests { menu_line, ordering, tray_named }
+import ./helpers/tabs { menu_counts, texts_become }
 import ./main { play }
 import ./pantry { Tray }
 
@@ -13,7 +14,7 @@ with scenarios, test_tabs
 const avocado: List<Text> = ["Avocado", "Sells out 1: Green Goddess", "Left off 1: B.L.A.T."]
 const basil: List<Text> = ["Basil", "Left off 1: Caprese"]
 
-// Loads the sample deli and throws these out. Returns the admin who did it.
+// Loads the sample deli, which has no Avocado, and throws these out. Returns its admin.
 fn sample_without(names: [Str]) -> TestClient {
   staff = open_sample_deli()
   trays = names.map(name => tray_named(staff, name))
@@ -88,5 +89,31 @@ test "a sandwich that's short of two things that it needs is sold out by both" {
     staff = sample_without(["Ciabatta"])
     ciabatta: List<Text> = ["Ciabatta", "Sells out 3: Caprese, Green Goddess, Ham & Swiss"]
     expect_panels(staff, ciabatta + avocado, low: ["Pickled onion", "2 free"])
+  })
+}
+
+test "staff see what's blocking the most sandwiches, and prepare more of it" {
+  play(() => {
+    (deli, ann) = (open_small_deli(), joined("ann"))
+    tab = deli.staff.open_tab("/tickets")
+    expect tab.is_visible("Nothing is in the way.")
+    expect tab.texts(css(".low > span")) == ["Ham", "7 free", "Avocado", "1 free"]
+
+    _ = ann.send(ordering([menu_line("Ham Deluxe"), menu_line("Ham and Swiss", 3)]))
+    by_ham: List<Text> = ["Ham", "Sells out 2: Ham and Swiss, Ham Deluxe"]
+    by_avocado: List<Text> = ["Avocado", "Sells out 1: Green Melt"]
+    shown = css(".blocker :is(strong, .effect)")
+    expect texts_become(tab, shown, by_ham + by_avocado)
+    expect tab.texts(css(".blocker .muted")) == ["0 free", "0 free"]
+
+    // Seven portions of rye would make only three Green Melts.
+    expect tab.texts(css(".low > span")) == ["Swiss", "1 free", "Rye", "7 free"]
+
+    wait(1s)
+    tab.type("New portions of Ham", "2")
+    tab.click("Add to Ham")
+    expect tab.texts(shown) == by_avocado + ["Left off 1: Ham Deluxe"]
+    tab.resize(390, 800)
+    expect tab.is_visible("Avocado is blocking the menu most. See what's short.")
   })
 }

@@ -1,21 +1,151 @@
-// What the board tells staff about the room that's booked.
-import test_tabs { css }
-import server/scenarios { kill, move_clock, start, wait }
+// The board, where staff work through the open tickets. kitchen.tests has its routes, and
+// remake.tests and blocking.tests have those parts of it.
+import test_tabs { BrowserTab, css, open_tab }
+import server/scenarios { becomes_true, kill, move_clock, start, wait }
 import ../share/status { NextStatus }
 import ../share/week { every_day, open_day }
-import ./account { joined }
-import ./helpers/delis { open_stocked_deli, open_stocked_deli_with_hours }
-import ./helpers/requests { change_hours, menu_line, ordering, ordering_for, recount, set_hours }
-import ./helpers/tabs {
-  at_checkout_with_capreses, booked_lines, click_all, offered_times, texts_become,
+import ./account { joined, sign_in_by_form }
+import ./helpers/delis {
+  open_sample_deli, open_small_deli, open_stocked_deli, open_stocked_deli_with_hours,
 }
-import ./helpers/times { monday }
+import ./helpers/requests {
+  change_hours, menu_line, order_as_annie, ordering, ordering_for, recount, set_hours,
+}
+import ./helpers/tabs {
+  at_checkout_with_capreses, booked_lines, click_all, history_accounts, menu_card, offered_times,
+  texts_become,
+}
 import ./kitchen
 import ./main { play }
-import ./orders
-import ./schedule { Schedule }
+import ./orders { Pickup }
+import ./people { id_of, invited }
 
 with scenarios, test_tabs
+
+test "a ticket appears as it's ordered, and a cook works it through to pickup" {
+  play(() => {
+    deli = open_small_deli()
+    tab = invited("sam", :staff).0.open_tab("/tickets")
+    line = menu_line("Ham Deluxe", 2, [(deli.ham, :double), (deli.avocado, :off)])
+    _ = joined("ann")
+      .send(ordering([line, menu_line("Green Melt")], Pickup { name: "Ann", note: "Toasted" }))
+    expect texts_become(tab, css(".rail-waiting h3"), ["#1 Ann"])
+    expect tab.texts(css(".ticket :is(output, strong, .change, .build, .note)")) == [
+      "$28.75",
+      "2 × Ham Deluxe",
+      "Double Ham",
+      "No Avocado",
+      "Roll, 2 × Ham",
+      "1 × Green Melt",
+      "2 × Rye, Swiss, Avocado",
+      "Toasted",
+    ]
+
+    wait(1s)
+    tab.click("Start #1")
+    expect tab.texts(css(".rail h2")) == ["Waiting 0", "Being made 1", "Ready 0"]
+    expect tab.title() == "Tickets"
+    tab.click("Mark ready #1")
+    expect tab.texts(css(".rail-ready h3")) == ["#1 Ann"]
+    tab.click("Picked up #1")
+    expect tab.count(css(".ticket")) == 0 and deli.on_hand() == [8, 6, 3, 3, 0]
+  })
+}
+
+test "a ticket is marked late once it's due" {
+  play(() => {
+    (deli, ann) = (open_small_deli(), joined("ann"))
+    _ = ann.send(ordering([menu_line("Ham and Swiss")], Pickup {
+      name: "Ann",
+      time: Clock.now() + 1h,
+    }))
+
+    _ = ann.send(ordering([menu_line("Ham Deluxe")]))
+    tab = deli.staff.open_tab("/tickets")
+    expect tab.texts(css(".when .badge")) == ["For 10:00 AM"] and tab.title() == "(2) Tickets"
+    wait(11m)
+    expect tab.texts(css(".when .badge")) == ["Late", "For 10:00 AM"]
+  })
+}
+
+test "staff cancel a ticket, and its customer reads why" {
+  play(() => {
+    (deli, ann) = (open_small_deli(), joined("ann"))
+    _ = ann.send(ordering([menu_line("Ham Deluxe")]))
+    tab = deli.staff.open_tab("/tickets")
+    tab.click("Cancel #1")
+    expect tab.has_text(css("dialog"), "its portions go back on the menu")
+    tab.type("Tell the customer why", "The avocado was brown.")
+    tab.click("Cancel ticket")
+    expect deli.free() == [10, 8, 7, 4, 1]
+    expect ann.open_tab("/orders")
+      .is_visible("The deli canceled this order. The avocado was brown.")
+  })
+}
+
+test "staff sign in to the board, whose title counts new tickets even while it's hidden" {
+  play(() => {
+    (_, ann, tab) = (open_small_deli(), joined("ann"), open_tab("/sign-in"))
+    sign_in_by_form(tab, "admin", "a-password")
+    expect tab.address() == "/tickets" and tab.title() == "Tickets"
+    tab.hide()
+    wait(1m)
+    _ = ann.send(ordering([menu_line("Ham Deluxe")]))
+    wait(31s)
+    expect tab.title() == "(1) Tickets"
+  })
+}
+
+// ## Which account placed each order
+
+fn tickets_on(board: BrowserTab) -> List<Text> { board.texts(css(".ticket :is(h3, .account)")) }
+
+const ann_ticket: List<Text> = ["#1 Annie", "Account: ann@example.com"]
+const joann_ticket: List<Text> = ["#2 Annie", "Account: joann@example.com"]
+
+test "the board tells two Annies apart, and a new ticket comes with its account" {
+  play(() => {
+    (staff, ann, joann) = (open_sample_deli(), joined("ann"), joined("joann"))
+    order_as_annie(ann)
+    board = staff.open_tab("/tickets")
+    expect tickets_on(board) == ann_ticket
+    order_as_annie(joann)
+    expect becomes_true(3s, () => board.is_visible("#2 Annie"))
+    expect tickets_on(board) == ann_ticket + joann_ticket
+
+    wait(1s)
+    board.click("Start #1")
+    expect tickets_on(board) == joann_ticket + ann_ticket
+  })
+}
+
+test "a disabled account's ticket still waits, with its address, until staff cancel it" {
+  play(() => {
+    staff = open_sample_deli()
+    order_as_annie(joined("joann"))
+    staff.send(Server.people.set_disabled(id_of(staff, "joann"), true))
+    (board, menu) = (staff.open_tab("/tickets"), open_tab("/", browser: "visitor"))
+    expect board.texts(css(".rail-waiting .account")) == ["Account: joann@example.com"]
+    expect texts_become(menu, menu_card(4), ["4 left", "Caprese"])
+
+    click_all(board, ["Cancel #1", "Cancel ticket"])
+    expect texts_become(menu, menu_card(4), ["5 left", "Caprese"])
+    board.click("All tickets")
+    expect board.texts(history_accounts) == ["#1 Annie", "Account: joann@example.com"]
+  })
+}
+
+test "an account that has ordered can't be removed as if it were only invited" {
+  play(() => {
+    staff = open_sample_deli()
+    order_as_annie(joined("ann"))
+    expect staff.send(Server.people.invite("Ann", "ann@example.com", :customer)) fails _
+    expect staff.send(Server.people.withdraw(id_of(staff, "ann"))) fails _
+    expect tickets_on(staff.open_tab("/tickets")) == ann_ticket
+  })
+}
+
+// ## The room that's booked
 
 // Each ticket's heading and then its badges.
 const badges = css(".ticket :is(h3, .when .badge)")
@@ -151,10 +281,4 @@ test "the board gives the weekday of a quarter hour that isn't today, as far as 
       "Start by 5:45 AM on Tuesday",
     ])
   })
-}
-
-test "opening and closing are themselves within the hours" {
-  lunch = Schedule { zone: "UTC", week: every_day("11:00", "14:00"), pace: 4 }.timetable()
-  expect not lunch.is_outside_hours(monday(each("11:00", "12:07", "14:00")))
-  expect lunch.is_outside_hours(each(monday("11:00") - 1ms, monday("14:00") + 1ms))
 }

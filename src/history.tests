@@ -1,13 +1,17 @@
+// All tickets, where staff look up any order.
 import test_tabs { css }
-import server/scenarios
+import server/scenarios { TestClient }
 import ./account { joined }
-import ./helpers/delis { open_small_deli }
-import ./helpers/requests { menu_line, ordering }
-import ./helpers/tabs { texts_become }
+import ./helpers/delis { open_sample_deli, open_small_deli }
+import ./helpers/requests { menu_line, order_as_annie, ordering }
+import ./helpers/tabs { history_accounts, texts_become }
 import ./main { play }
 import ./orders { Pickup }
+import ./people { invited }
 
-test "staff find any ticket by its name or its number" with scenarios, test_tabs {
+with scenarios, test_tabs
+
+test "staff find any ticket by its name or its number" {
   play(() => {
     (deli, ann) = (open_small_deli(), joined("ann"))
     _ = ann.send(ordering([menu_line("Ham and Swiss", 2), menu_line("Green Melt")], Pickup {
@@ -33,5 +37,54 @@ test "staff find any ticket by its name or its number" with scenarios, test_tabs
       tab.type("Name or number", typed)
       expect texts_become(tab, css("tbody strong"), [found])
     }
+  })
+}
+
+test "All tickets finds an account's orders by its whole address, in any letter case" {
+  ann_ticket: List<Text> = ["#1 Annie", "Account: ann@example.com"]
+  joann_ticket: List<Text> = ["#2 Annie", "Account: joann@example.com"]
+  play(() => {
+    staff = open_sample_deli()
+    for name in ["ann", "joann"] { order_as_annie(joined(name)) }
+    history = staff.open_tab("/tickets/history")
+    expect history.texts(history_accounts) == joann_ticket + ann_ticket
+
+    searches: List<(Text, List<Text>)> = [
+      ("ANN@example.com", ann_ticket),
+      ("Annie", joann_ticket + ann_ticket),
+      ("example.com", []),
+      (" joann@EXAMPLE.com ", joann_ticket),
+      ("ann@example.co", []),
+      ("#1", ann_ticket),
+      ("ánn@example.com", []),
+    ]
+    for (typed, found) in searches {
+      history.type("Name or number", typed)
+      expect texts_become(history, history_accounts, found)
+    }
+  })
+}
+
+fn found_by(staff: TestClient, typed: Str) -> List<(Int, Text)> {
+  staff.send(Server.history.search(Query { search: typed })).rows.map(it => (it.number, it.address))
+}
+
+test "a search finds an account that's the first admin, invited, disabled, or has capitals" {
+  play(() => {
+    (admin, (bo, bo_id)) = (open_sample_deli(), invited("bo"))
+    for customer in [bo, admin, bo, joined("Cy")] { order_as_annie(customer) }
+    admin.send(Server.people.set_disabled(bo_id, true))
+    expect found_by(admin, "admin@example.com") == [(2, "admin@example.com")]
+    expect found_by(admin, "bo@example.com").map(it => it.0) == [3, 1]
+    expect found_by(admin, "cy@example.com").map(it => it.0) == [4]
+  })
+}
+
+test "giving someone else's address as the name to call out doesn't change the account" {
+  play(() => {
+    staff = open_sample_deli()
+    order_as_annie(joined("ann"))
+    _ = joined("bo").send(ordering([menu_line("Caprese")], Pickup { name: "ann@example.com" }))
+    expect found_by(staff, "ann@example.com") == [(2, "bo@example.com"), (1, "ann@example.com")]
   })
 }

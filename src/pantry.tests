@@ -3,9 +3,11 @@ import test_tabs { BrowserTab, css }
 import server/scenarios { TestClient }
 import ./account { joined, signed_in }
 import ./helpers/delis { open_small_deli }
-import ./helpers/requests { change_recipe, menu_line, ordering, tray_named }
+import ./helpers/requests { card_named, change_recipe, menu_line, ordering, tray_named }
 import ./helpers/tabs { click_all }
+import ./kitchen
 import ./main { play }
+import ./recipes
 
 with scenarios
 
@@ -24,6 +26,18 @@ test "an ingredient can't be removed while a recipe has it, even one that's off 
     roll = tray_named(deli.staff, "Roll")
     expect deli.staff.send(Server.pantry.remove(Seen.of(roll))) fails e
       and e.message == "First take Roll out of these recipes: Ham Deluxe."
+  })
+}
+
+test "an ingredient that a ticket holds can't be removed, even after its recipe has gone" {
+  play(() => {
+    deli = open_small_deli()
+    number = joined("ann").send(ordering([menu_line("Ham Deluxe")]))
+    deli.staff.send(Server.recipes.delete(Seen.of(card_named(deli.staff, "Ham Deluxe"))))
+    roll = tray_named(deli.staff, "Roll")
+    expect deli.staff.send(Server.pantry.remove(Seen.of(roll))) fails e
+      and e.message.starts_with("Waiting tickets hold 1 portion of Roll.")
+    deli.staff.send(Server.kitchen.advance(number, :making))
   })
 }
 

@@ -31,6 +31,11 @@ pub fn ordering_for(on_clock: Str, quantity: Int = 1, name: Str = "Caprese") -> 
   ordering([menu_line(name, quantity)], Pickup { name: "Pat", time: monday(on_clock) })
 }
 
+// Whoever orders, the name to call out is the same, so only the account tells them apart.
+pub fn order_as_annie(customer: TestClient) {
+  _ = customer.send(ordering([menu_line("Caprese")], Pickup { name: "Annie" }))
+}
+
 // ## The pantry
 
 pub fn tray_named(staff: TestClient, name: Str) -> Tray {

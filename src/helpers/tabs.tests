@@ -63,12 +63,16 @@ pub fn hold_up_order(tab: BrowserTab) {
   tab.click("Place order")
 }
 
-// ## My orders and the board
+// ## My orders, the board and All tickets
 
 // What each order says of how it's getting on, newest first.
 pub const order_news = css(".receipt .news")
 
+// The board's quarter hours, as in "12:00 PM: 3 of 4".
 pub const booked_lines = css(".booked li")
+
+// Each ticket's heading and then its account, in All tickets.
+pub const history_accounts = css("tbody :is(strong, .account)")
 
 // ## The recipe editor
 
