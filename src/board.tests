@@ -135,16 +135,6 @@ test "a disabled account's ticket still waits, with its address, until staff can
   })
 }
 
-test "an account that has ordered can't be removed as if it were only invited" {
-  play(() => {
-    staff = open_sample_deli()
-    order_as_annie(joined("ann"))
-    expect staff.send(Server.people.invite("Ann", "ann@example.com", :customer)) fails _
-    expect staff.send(Server.people.withdraw(id_of(staff, "ann"))) fails _
-    expect tickets_on(staff.open_tab("/tickets")) == ann_ticket
-  })
-}
-
 // ## The room that's booked
 
 // Each ticket's heading and then its badges.

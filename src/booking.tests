@@ -1,4 +1,4 @@
-// Orders take room in the kitchen's quarter hours. pickup.tests has the same through the page.
+// Orders take room in the kitchen's quarter hours. checkout_times.tests has the same on the page.
 import calls { Seen }
 import tzdata
 import server/scenarios { anonymous, kill, start, wait }
@@ -6,7 +6,7 @@ import ../share/room { times_for }
 import ../share/status { Status }
 import ../share/week { Week, every_day }
 import ./account { joined }
-import ./helpers/delis { open_stocked_deli_with_hours }
+import ./helpers/delis { open_small_deli, open_stocked_deli_with_hours }
 import ./helpers/racing { Lag, race }
 import ./helpers/requests {
   change_hours, menu_line, ordering, ordering_for, portions_held, recount, set_hours,
@@ -28,6 +28,18 @@ fn room_now() -> RoomLeft {
 fn room_until_noon() -> List<Int> { room_now().values()[..4].map(it => Int(it)) }
 
 fn soonest(sandwiches: Size) -> Moment? { times_for(room_now(), sandwiches).first() }
+
+test "a pickup time has to be in the next twelve hours" {
+  play(() => {
+    (deli, ann) = (open_small_deli(), joined("ann"))
+    line = menu_line("Ham and Swiss")
+    expect ann.send(ordering([line], Pickup { name: "Ann", time: Clock.now() - 1m })) fails e
+      and e.message.starts_with("That time has passed")
+    expect ann.send(ordering([line], Pickup { name: "Ann", time: Clock.now() + 13h })) fails e
+      and e.message.contains("12 hours")
+    expect ann.send(ordering([line], Pickup { name: "Ann", time: Clock.now() + 11h })) == 1
+  })
+}
 
 test "an order that isn't for a pickup time is refused, and holds nothing" {
   play(() => {

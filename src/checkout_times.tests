@@ -1,16 +1,14 @@
 // The times that the checkout offers, and which of them an order is for.
 import test_tabs { BrowserTab, css }
-import server/scenarios { TestClient, becomes_true, move_clock, wait }
+import server/scenarios { becomes_true, move_clock, wait }
 import ./account { joined }
 import ./helpers/delis { open_small_deli, open_stocked_deli, open_stocked_deli_with_hours }
-import ./helpers/requests { change_hours, ordering_for, portions_held, set_hours }
+import ./helpers/requests { due_times, ordering_for, portions_held, set_hours }
 import ./helpers/tabs {
   at_checkout, at_checkout_with_capreses, click_all, offered_times, selected_time, set_capreses,
   texts_become,
 }
-import ./helpers/times { monday, utc }
-import ./hours { both_show, tab_in_tokyo }
-import ./kitchen
+import ./helpers/times { monday }
 import ./main { play }
 import ./orders
 
@@ -55,10 +53,6 @@ const has_no_time = "We have no pickup time for this bag in the next 12 hours."
 
 fn alerts(tab: BrowserTab) -> List<Text> {
   tab.texts(css("form :is(.alert, .field-error, .form-error)"))
-}
-
-fn due_times(staff: TestClient) -> List<Moment> {
-  staff.send(Server.kitchen.open_tickets()).map(ticket => ticket.due_at)
 }
 
 test "the checkout offers the day's pickup times, and orders for the soonest" {
@@ -201,23 +195,6 @@ test "the times keep up with the clock" {
     move_clock(9h + 24m)
     expect texts_become(one, offered_times, ["11:15 AM on Tuesday"])
     expect one.is_enabled("Place order") and alerts(five) == [has_no_time]
-  })
-}
-
-test "someone in Tokyo orders by New York's clocks, on the night that they go forward" {
-  set_time_limit(5m)
-  play(() => {
-    (staff, _) = (open_stocked_deli_with_hours(), joined("ann"))
-    change_hours(staff, it => it.zone = "America/New_York")
-    wait(utc("2027-03-14T04:00") - Clock.now())
-    tab = tab_in_tokyo("ann", "/")
-    click_all(tab, ["Add Caprese", "Check out"])
-    expect tab.texts(offered_times)
-      == ["11:15 AM", "11:30 AM", "11:45 AM", "12:00 PM"].map(time => "{time} on Sunday")
-    expect tab.texts(selected_time) == ["11:15 AM on Sunday"]
-    tab.click("Place order")
-    expect both_show(tab, tab_in_tokyo("admin", "/tickets"), "11:15 AM on Sunday")
-    expect due_times(staff) == [utc("2027-03-14T15:15")]
   })
 }
 

@@ -1,18 +1,71 @@
 // The deli's times read by the server's rules for its zone, whatever rules the browser has.
-import test_tabs { BrowserTab, css }
+import test_tabs { BrowserTab, css, open_blank_tab }
 import tzdata
 import zone { Zone }
-import server/scenarios { becomes_true, move_clock }
+import server/scenarios { becomes_true, move_clock, wait }
 import ../share/week { every_day }
-import ./account { joined }
-import ./helpers/delis { open_sample_deli }
-import ./helpers/requests { change_hours, lunch_hours, ordering_for, set_hours }
-import ./helpers/tabs { at_checkout, offered_times }
-import ./helpers/times { monday }
+import ./account { joined, sign_in_by_form }
+import ./helpers/delis { open_sample_deli, open_small_deli, open_stocked_deli_with_hours }
+import ./helpers/requests {
+  change_hours, due_times, lunch_hours, menu_line, ordering, ordering_for, set_hours,
+}
+import ./helpers/tabs { at_checkout, click_all, offered_times, selected_time }
+import ./helpers/times { monday, utc }
 import ./hours { Settings }
 import ./main { play }
+import ./orders { Pickup }
 
 with scenarios, test_tabs
+
+fn tab_in_tokyo(name: Str, address: Str) -> BrowserTab {
+  tab = open_blank_tab("{name} in Tokyo")
+  tab.set_time_zone("Asia/Tokyo")
+  tab.visit("/sign-in")
+  sign_in_by_form(tab, name, "a-password")
+  tab.visit(address)
+  tab
+}
+
+fn both_show(mine: BrowserTab, board: BrowserTab, time: Str) -> Bool {
+  becomes_true(3s, () => {
+    mine.is_visible("Your portions are set aside. We'll make it for {time}.")
+      and board.is_visible("For {time}")
+  })
+}
+
+test "a pickup time is shown in the deli's zone once it has one, with its day if that isn't today" {
+  set_time_limit(5m)
+  play(() => {
+    (deli, ann) = (open_small_deli(), joined("ann"))
+    time = Clock.now().round_down(1h) + 2h
+    _ = ann.send(ordering([menu_line("Ham Deluxe")], Pickup { name: "Ann", time }))
+    (mine, board) = (tab_in_tokyo("ann", "/orders"), tab_in_tokyo("admin", "/tickets"))
+    expect both_show(mine, board, "8:00 PM")
+    set_hours(deli.staff, Settings { ..lunch_hours(), zone: "Asia/Kathmandu" })
+    expect both_show(mine, board, "4:45 PM")
+    change_hours(deli.staff, it => it.zone = "Pacific/Honolulu")
+    expect both_show(mine, board, "1:00 AM on Monday")
+    move_clock(1h)  // That's the server's, so the devices are now wrong.
+    expect both_show(mine, board, "1:00 AM")
+  })
+}
+
+test "someone in Tokyo orders by New York's clocks, on the night that they go forward" {
+  set_time_limit(5m)
+  play(() => {
+    (staff, _) = (open_stocked_deli_with_hours(), joined("ann"))
+    change_hours(staff, it => it.zone = "America/New_York")
+    wait(utc("2027-03-14T04:00") - Clock.now())
+    tab = tab_in_tokyo("ann", "/")
+    click_all(tab, ["Add Caprese", "Check out"])
+    expect tab.texts(offered_times)
+      == ["11:15 AM", "11:30 AM", "11:45 AM", "12:00 PM"].map(time => "{time} on Sunday")
+    expect tab.texts(selected_time) == ["11:15 AM on Sunday"]
+    tab.click("Place order")
+    expect both_show(tab, tab_in_tokyo("admin", "/tickets"), "11:15 AM on Sunday")
+    expect due_times(staff) == [utc("2027-03-14T15:15")]
+  })
+}
 
 // Asking for a size moves a test to Chromium, whose rules for the zones aren't the server's.
 fn use_chromium(tab: BrowserTab) { _ = tab.bounding_box(css("main")) }

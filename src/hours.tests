@@ -1,13 +1,12 @@
 // Staff set the hours, the zone and the pace.
-import test_tabs { BrowserTab, css, open_blank_tab, open_tab }
-import server/scenarios { anonymous, becomes_true, kill, move_clock, start, wait }
+import test_tabs { css, open_tab }
+import server/scenarios { anonymous, kill, start, wait }
 import ../share/week { open_day }
-import ./account { joined, sign_in_by_form, signed_in }
+import ./account { joined, signed_in }
 import ./helpers/delis { open_small_deli }
-import ./helpers/requests { change_hours, lunch_hours, menu_line, ordering, set_hours }
+import ./helpers/requests { change_hours, lunch_hours, set_hours }
 import ./helpers/tabs { texts_become }
 import ./main { play }
-import ./orders { Pickup }
 import ./people { invited }
 
 with scenarios, test_tabs
@@ -117,23 +116,6 @@ test "the menu gives the hours of the day that it is at the deli" {
   })
 }
 
-test "a pickup time is shown in the deli's zone once it has one, with its day if that isn't today" {
-  set_time_limit(5m)
-  play(() => {
-    (deli, ann) = (open_small_deli(), joined("ann"))
-    time = Clock.now().round_down(1h) + 2h
-    _ = ann.send(ordering([menu_line("Ham Deluxe")], Pickup { name: "Ann", time }))
-    (mine, board) = (tab_in_tokyo("ann", "/orders"), tab_in_tokyo("admin", "/tickets"))
-    expect both_show(mine, board, "8:00 PM")
-    set_hours(deli.staff, Settings { ..lunch_hours(), zone: "Asia/Kathmandu" })
-    expect both_show(mine, board, "4:45 PM")
-    change_hours(deli.staff, it => it.zone = "Pacific/Honolulu")
-    expect both_show(mine, board, "1:00 AM on Monday")
-    move_clock(1h)  // That's the server's, so the devices are now wrong.
-    expect both_show(mine, board, "1:00 AM")
-  })
-}
-
 test "the clocks that the page is sent read as the zone does, at each change and between them" (
   years_on: u8,
   minutes_back: u32,
@@ -152,20 +134,4 @@ test "the clocks that the page is sent read as the zone does, at each change and
       expect sent.read(at) == (rules.to_local(at).date, rules.to_local(at).time)
     }
   }
-}
-
-pub fn both_show(mine: BrowserTab, board: BrowserTab, time: Str) -> Bool {
-  becomes_true(3s, () => {
-    mine.is_visible("Your portions are set aside. We'll make it for {time}.")
-      and board.is_visible("For {time}")
-  })
-}
-
-pub fn tab_in_tokyo(name: Str, address: Str) -> BrowserTab {
-  tab = open_blank_tab("{name} in Tokyo")
-  tab.set_time_zone("Asia/Tokyo")
-  tab.visit("/sign-in")
-  sign_in_by_form(tab, name, "a-password")
-  tab.visit(address)
-  tab
 }

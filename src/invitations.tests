@@ -1,8 +1,10 @@
 // An invitation lasts only as long as its sender keeps their account and their role.
 import test_tabs { css, open_tab }
 import server/scenarios { TestClient, anonymous, checkpoint, kill, start, wait }
-import ./account { mailed_code, signed_in }
+import ./account { joined, mailed_code, signed_in }
+import ./helpers/delis { open_sample_deli }
 import ./helpers/racing { Lag, race }
+import ./helpers/requests { order_as_annie }
 import ./main { play }
 import ./people { id_of, invited }
 import ./reset
@@ -87,6 +89,17 @@ test "an invitation that's sent or accepted just as its sender is removed leaves
     expect replies[0].status() == 200 and not accept(cat)
     expect names(me)
       == if replies[1].status() == 200 { ["Admin", "bob", "cat"] } else { ["Admin", "bob"] }
+  })
+}
+
+test "an account that has ordered can't be removed as if it were only invited" with test_tabs {
+  play(() => {
+    staff = open_sample_deli()
+    order_as_annie(joined("ann"))
+    expect staff.send(Server.people.invite("Ann", "ann@example.com", :customer)) fails _
+    expect staff.send(Server.people.withdraw(id_of(staff, "ann"))) fails _
+    expect staff.open_tab("/tickets").texts(css(".ticket :is(h3, .account)"))
+      == ["#1 Annie", "Account: ann@example.com"]
   })
 }
 

@@ -1,4 +1,4 @@
-// Staff tick trays and search the pantry, and then throw out leftovers. These use the sample deli.
+// Staff tick trays and search the pantry, and then throw out leftovers.
 import calls { Seen }
 import test_tabs { BrowserTab, css }
 import server/scenarios { TestClient, anonymous, wait }
@@ -23,6 +23,18 @@ fn asks(tab: BrowserTab, total: Str, trays: Str) -> Bool {
 fn sold_out() -> List<Text> {
   today = anonymous().send(Server.menu.today())
   today.sandwiches.filter(it => today.stock.offer(it).count == 0).map(it => Text(it.name))
+}
+
+test "throwing out leftovers spares what tickets hold, and what isn't ticked" {
+  play(() => {
+    deli = open_small_deli()
+    _ = joined("ann").send(ordering([menu_line("Ham and Swiss")]))
+    tab = deli.staff.open_tab("/pantry")
+    click_all(tab, ["Select Ham", "Select Roll", "Throw out leftovers"])
+    expect tab.is_visible("Throw out 13 portions?")
+    tab.click("Throw out")
+    expect deli.on_hand() == [10, 0, 2, 4, 1] and deli.free() == [9, 0, 0, 3, 1]
+  })
 }
 
 test "a ticked tray is thrown out even if a search hides it" {

@@ -1,3 +1,4 @@
+// The menu's cards, and what they say can be made.
 import test_tabs { BrowserTab, css, open_tab }
 import server/scenarios { becomes_true }
 import ../share/lines { Line }

@@ -1,4 +1,5 @@
-import calls { Edit }
+// Customers place and cancel orders, by the routes. checkout.tests and my_orders.tests have the
+// same through the page, and booking.tests has an order's time.
 import tasks
 import server/scenarios { anonymous, kill, start, wait }
 import ./account { joined }
@@ -7,7 +8,6 @@ import ./helpers/racing { Lag, race }
 import ./helpers/requests { change_recipe, menu_line, ordering }
 import ./main { play }
 import ./pantry
-import ./state { Portions }
 
 with scenarios
 
@@ -42,6 +42,24 @@ test "of two people who race for the last avocado in different sandwiches, just 
     expect replies.count(reply => reply.contains("just run out of Avocado")) == 1
     expect deli.free()
       == if replies[0].status() == 200 { [10, 7, 6, 4, 0] } else { [8, 8, 7, 3, 0] }
+  })
+}
+
+test "when six people order at once, four get the four portions of Swiss" (lags: [Lag; 6]) {
+  set_time_limit(5m)
+  play(() => {
+    deli = open_small_deli()
+    people = ["ann", "bo", "cy", "di", "ed", "flo"].map(name => joined(name))
+    wishes = [
+      menu_line("Ham and Swiss", 1, [(deli.ham, :off)]),
+      menu_line("Green Melt", 1, [(deli.avocado, :off)]),
+    ]
+    replies = race(List.filled_by(6, i => people[i].new_call(ordering([wishes[i % 2]]))), lags)
+    expect replies.count(reply => reply.status() == 200) == 4 and deli.free()[3] == 0
+
+    // Then everyone tries to cancel every order.
+    _ = tasks.map_index(24, i => people[i % 6].post_call(Server.orders.cancel(i / 6 + 1)))
+    expect deli.free() == [10, 8, 7, 4, 1]
   })
 }
 
@@ -118,29 +136,6 @@ test "a caller can't order without an account, name their own price or skip the 
     }
 
     expect deli.free() == [10, 8, 7, 4, 1]
-  })
-}
-
-test "a pickup time has to be in the next twelve hours" {
-  play(() => {
-    (deli, ann) = (open_small_deli(), joined("ann"))
-    line = menu_line("Ham and Swiss")
-    expect ann.send(ordering([line], Pickup { name: "Ann", time: Clock.now() - 1m })) fails e
-      and e.message.starts_with("That time has passed")
-    expect ann.send(ordering([line], Pickup { name: "Ann", time: Clock.now() + 13h })) fails e
-      and e.message.contains("12 hours")
-    expect ann.send(ordering([line], Pickup { name: "Ann", time: Clock.now() + 11h })) == 1
-  })
-}
-
-test "staff can't count fewer portions than orders hold" {
-  play(() => {
-    deli = open_small_deli()
-    _ = joined("ann").send(ordering([menu_line("Ham and Swiss")]))
-    expect deli.staff.send(Server.pantry.recount(deli.ham, Edit<Portions>.of(7, 1))) fails e
-      and e.message.starts_with("Waiting tickets hold 2 portions of Ham.")
-    expect deli.staff.send(Server.pantry.recount(deli.ham, Edit<Portions>.of(7, 2))) == 2
-    expect deli.free() == [9, 8, 0, 3, 1]
   })
 }
 

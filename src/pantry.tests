@@ -1,10 +1,10 @@
+// Staff keep the pantry. leftovers.tests has ticking trays and throwing them out.
 import tasks
 import test_tabs { BrowserTab, css }
 import server/scenarios { TestClient }
 import ./account { joined, signed_in }
 import ./helpers/delis { open_small_deli }
 import ./helpers/requests { card_named, change_recipe, menu_line, ordering, tray_named }
-import ./helpers/tabs { click_all }
 import ./kitchen
 import ./main { play }
 import ./recipes
@@ -110,6 +110,17 @@ test "batches that are entered at the same time all count" {
   })
 }
 
+test "staff can't count fewer portions than orders hold" {
+  play(() => {
+    deli = open_small_deli()
+    _ = joined("ann").send(ordering([menu_line("Ham and Swiss")]))
+    expect deli.staff.send(Server.pantry.recount(deli.ham, Edit<Portions>.of(7, 1))) fails e
+      and e.message.starts_with("Waiting tickets hold 2 portions of Ham.")
+    expect deli.staff.send(Server.pantry.recount(deli.ham, Edit<Portions>.of(7, 2))) == 2
+    expect deli.free() == [9, 8, 0, 3, 1]
+  })
+}
+
 test "a screen that missed a batch can't recount over it, throw it out or remove it" {
   play(() => {
     admin = signed_in("admin")
@@ -134,17 +145,5 @@ test "the pantry shows what's on hand, what's held and what's free" with test_ta
     expect tab.texts(css("td.on-hand")) == ["1", "7", "8", "10", "4"]
     expect tab.texts(css("td.held")) == ["0", "4", "0", "2", "2"]
     expect tab.texts(css("td.free")) == ["1", "3", "8", "8", "2"]
-  })
-}
-
-test "throwing out leftovers spares what tickets hold, and what isn't ticked" with test_tabs {
-  play(() => {
-    deli = open_small_deli()
-    _ = joined("ann").send(ordering([menu_line("Ham and Swiss")]))
-    tab = deli.staff.open_tab("/pantry")
-    click_all(tab, ["Select Ham", "Select Roll", "Throw out leftovers"])
-    expect tab.is_visible("Throw out 13 portions?")
-    tab.click("Throw out")
-    expect deli.on_hand() == [10, 0, 2, 4, 1] and deli.free() == [9, 0, 0, 3, 1]
   })
 }

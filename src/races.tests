@@ -4,7 +4,7 @@ import ./helpers/racing { Lag, race }
 import ./main { play }
 import ./plain_calls { open_shop }
 import ./plain_deli { Customer, Model }
-import ./rush { Step, Wish, request_for, take_step, was_accepted }
+import ./plain_steps { Step, Wish, request_for, take_step, was_accepted }
 
 with scenarios
 

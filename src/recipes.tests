@@ -1,8 +1,8 @@
+// Staff change the recipes and their order. recipe_editor.tests has the form for one.
 import test_tabs { css }
 import server/scenarios { TestClient }
 import ./helpers/delis { open_small_deli }
 import ./helpers/requests { card_named, change_recipe, tray_named }
-import ./helpers/tabs { add_filling }
 import ./main { play }
 import ./pantry
 
@@ -66,28 +66,6 @@ test "a sandwich that's dropped in front of one that has gone stays where it was
 }
 
 // ## Through the page
-
-test "staff write a recipe, and are told if it has no filling" with test_tabs {
-  play(() => {
-    tab = open_small_deli().staff.open_tab("/recipes")
-    tab.click("New sandwich")
-    tab.type("Name", "Big Cheese")
-    tab.type("Price ($)", "6.5")
-    tab.type("Bread", "Roll")
-    tab.click("Add to menu")
-    expect tab.has_text(css("main"), "Add at least one filling")
-
-    add_filling(tab, "swi")
-    add_filling(tab, "ham")
-    tab.type("Portions of Swiss", "3")
-    tab.click("Ham is optional")
-    tab.click("Add to menu")
-    expect tab.texts(css(".recipe h2"))
-      == ["Ham and Swiss $8.00", "Ham Deluxe $9.50", "Green Melt $7.25", "Big Cheese $6.50"]
-    expect tab.texts(css(".recipe p"))[2..]
-      == ["2 × Rye, Swiss, Avocado", "Roll, 3 × Swiss, Ham (optional)"]
-  })
-}
 
 test "staff edit a recipe, take it off the menu, and delete it" with test_tabs {
   play(() => {

@@ -5,6 +5,7 @@ import server/scenarios { TestClient, anonymous }
 import ../../share/lines { Amount, Line, Quantity }
 import ../../share/week { every_day }
 import ../hours { Settings }
+import ../kitchen
 import ../menu
 import ../orders { Pickup }
 import ../pantry { Tray }
@@ -34,6 +35,11 @@ pub fn ordering_for(on_clock: Str, quantity: Int = 1, name: Str = "Caprese") -> 
 // Whoever orders, the name to call out is the same, so only the account tells them apart.
 pub fn order_as_annie(customer: TestClient) {
   _ = customer.send(ordering([menu_line("Caprese")], Pickup { name: "Annie" }))
+}
+
+// When each open ticket is due, soonest first.
+pub fn due_times(staff: TestClient) -> List<Moment> {
+  staff.send(Server.kitchen.open_tickets()).map(ticket => ticket.due_at)
 }
 
 // ## The pantry

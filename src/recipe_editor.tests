@@ -1,12 +1,36 @@
-// What's typed in the recipe editor's "Add a filling". These use the sample deli.
+// The screens where staff write a recipe or change one.
 import test_tabs { BrowserTab, css }
 import server/scenarios { TestClient, anonymous, wait }
-import ./helpers/delis { open_sample_deli }
+import ./helpers/delis { open_sample_deli, open_small_deli }
 import ./helpers/tabs { add_filling, click_all }
 import ./main { play }
 import ./menu
 
 with scenarios, test_tabs
+
+test "staff write a recipe, and are told if it has no filling" {
+  play(() => {
+    tab = open_small_deli().staff.open_tab("/recipes")
+    tab.click("New sandwich")
+    tab.type("Name", "Big Cheese")
+    tab.type("Price ($)", "6.5")
+    tab.type("Bread", "Roll")
+    tab.click("Add to menu")
+    expect tab.has_text(css("main"), "Add at least one filling")
+
+    add_filling(tab, "swi")
+    add_filling(tab, "ham")
+    tab.type("Portions of Swiss", "3")
+    tab.click("Ham is optional")
+    tab.click("Add to menu")
+    expect tab.texts(css(".recipe h2"))
+      == ["Ham and Swiss $8.00", "Ham Deluxe $9.50", "Green Melt $7.25", "Big Cheese $6.50"]
+    expect tab.texts(css(".recipe p"))[2..]
+      == ["2 × Rye, Swiss, Avocado", "Roll, 3 × Swiss, Ham (optional)"]
+  })
+}
+
+// ## What's typed in "Add a filling"
 
 const field = "Add a filling"
 const choose_one = "Choose a filling from the list."
