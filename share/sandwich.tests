@@ -39,7 +39,7 @@ test "an item isn't on the menu if its price or its recipe is different" {
   expect not is_on_menu(menu, skimpy)
 }
 
-test "nor is it if it has another name, or a filling too many" {
+test "an item isn't on the menu if it has another name, or a filling too many" {
   (menu, item) = ([ham_and_swiss()], made_with([]))
   expect not is_on_menu(menu, Item { ..item, name: "Lobster Roll" })
   expect not is_on_menu(menu, Item { ..item, parts: item.parts + [item.parts[2]] })

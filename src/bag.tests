@@ -55,7 +55,7 @@ test "a bag says which lines have run out, changed or left the menu" {
   })
 }
 
-test "a line is short if what's left after the earlier lines won't make all of it" {
+test "a line in the bag is short if what's left after the earlier lines won't make all of it" {
   play(() => {
     deli = open_small_deli()
     tab = open_tab("/")

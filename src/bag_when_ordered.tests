@@ -184,8 +184,10 @@ test "an order takes just its own sandwiches out of the bag, once, and only if i
   check_bag_after(changes, fate)
 }
 
-// This reload needs Chromium, which is too slow for the test above.
-test "that also holds if the second tab is reloaded while the order is on the way" (fate: Fate) {
+// This reload needs Chromium, which is too slow for generated changes.
+test "an order takes just its own sandwiches out of the bag, though a second tab is reloaded" (
+  fate: Fate,
+) {
   set_time_limit(5m)
   check_bag_after([:remove(:reuben), :add(:caprese)], fate, reloads_second: true)
 }

@@ -66,7 +66,7 @@ test "an empty tray blocks again once its sandwiches are offered without it" {
   })
 }
 
-test "a blocker that's left off nothing has no line for that" {
+test "a blocker that's left off no sandwich has no Left off line" {
   play(() => {
     staff = sample_without(["Bacon"])
     bacon: List<Text> = ["Bacon", "Sells out 1: B.L.A.T.", "Left off 1: Turkey Club"]

@@ -29,7 +29,7 @@ fn room_until_noon() -> List<Int> { room_now().values()[..4].map(it => Int(it)) 
 
 fn soonest(sandwiches: Size) -> Moment? { times_for(room_now(), sandwiches).first() }
 
-test "a pickup time has to be in the next twelve hours" {
+test "before the hours are saved, an order's time has to be in the next twelve hours" {
   play(() => {
     (deli, ann) = (open_small_deli(), joined("ann"))
     line = menu_line("Ham and Swiss")

@@ -55,7 +55,7 @@ test "a note isn't lost with its tab" {
 
 type Detour = add_a_sandwich | change_a_line | look_at_orders | reload | linger | bo_orders
 
-test "whatever comes between, the kitchen gets what was entered, and the next order starts afresh" (
+test "the kitchen gets what was entered before any detour, and the next order starts afresh" (
   detours: [Detour; 3],
 ) {
   set_time_limit(5m)

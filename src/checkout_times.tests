@@ -16,7 +16,7 @@ with scenarios, test_tabs
 
 // ## Before the hours are saved
 
-test "a pickup time that passes while the page is open is explained" {
+test "before the hours are saved, a time that passes while the page is open is explained" {
   play(() => {
     _ = open_small_deli()
     tab = at_checkout(joined("ann"), "Ham and Swiss")
@@ -29,7 +29,7 @@ test "a pickup time that passes while the page is open is explained" {
   })
 }
 
-test "a chosen time is still shown when it's too near to be offered, and refused once it has passed" {
+test "before the hours are saved, a chosen time is still shown once it has passed, but is refused" {
   play(() => {
     _ = open_small_deli()
     tab = at_checkout(joined("ann"), "Ham and Swiss")
@@ -71,7 +71,7 @@ test "the checkout offers the day's pickup times, and orders for the soonest" {
   })
 }
 
-test "the times keep up with the bag, and with other people's orders" {
+test "the checkout's times keep up with the bag, and with other people's orders" {
   play(() => {
     (_, ann) = (open_stocked_deli_with_hours(), joined("ann"))
     _ = ann.send(ordering_for("12:00", 3))
@@ -180,7 +180,7 @@ test "an order that fills its own time goes in once, and isn't called unavailabl
 }
 
 // This leaves the devices' clocks as they were, so the times have to go by the server's.
-test "the times keep up with the clock" {
+test "the checkout's times keep up with the clock" {
   play(() => {
     _ = open_stocked_deli_with_hours()
     (one, five) =

@@ -69,7 +69,7 @@ fn found_by(staff: TestClient, typed: Str) -> List<(Int, Text)> {
   staff.send(Server.history.search(Query { search: typed })).rows.map(it => (it.number, it.address))
 }
 
-test "a search finds an account that's the first admin, invited, disabled, or has capitals" {
+test "All tickets finds an account that's the first admin, invited, disabled, or has capitals" {
   play(() => {
     (admin, (bo, bo_id)) = (open_sample_deli(), invited("bo"))
     for customer in [bo, admin, bo, joined("Cy")] { order_as_annie(customer) }

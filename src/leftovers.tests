@@ -69,7 +69,7 @@ test "a tick lasts through a search, and through a question that's canceled" {
   })
 }
 
-test "a count that changes while its tray is hidden stops it all" {
+test "nothing is thrown out if a ticked tray's count changes while it's hidden" {
   play(() => {
     staff = open_sample_deli()
     tab = staff.open_tab("/pantry")

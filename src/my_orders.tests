@@ -67,7 +67,7 @@ test "a customer who is still deciding when the kitchen starts is told that it's
   })
 }
 
-test "older orders are on a second page" {
+test "a customer's older orders are on a second page" {
   play(() => {
     (_, ann) = (open_small_deli(), joined("ann"))
     for _ in 0..22 {

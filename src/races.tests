@@ -59,14 +59,17 @@ test "when two people reach for the same thing, one of them goes first" (
 }
 
 // Ann's sandwich takes two of the three portions of ham that are free.
-test "so does a remake, or whatever it clashes with" (lags: [Lag; 2]) {
+test "when a remake clashes with another step, one of them goes first" (lags: [Lag; 2]) {
   set_time_limit(5m)
   remake: Step = :remake(1, 0)
   other: Step = each(remake, cy_orders, :staff_cancel(1), :recount(2, 2), :throw_out(2, 3))
   check_that_one_goes_first([remake, other], lags)
 }
 
-test "so does one of any two steps that are taken at once" (steps: [Step; 2], lags: [Lag; 2]) {
+test "when any two steps are taken at once, one of them goes first" (
+  steps: [Step; 2],
+  lags: [Lag; 2],
+) {
   set_time_limit(5m)
   check_that_one_goes_first(steps, lags)
 }
@@ -76,7 +79,7 @@ fn for_pickup(customer: Customer, quarters: Int) -> Step {
 }
 
 // The deli opens at 9:30 with a pace of one, and Ann has the place at 10:00.
-test "so does one of two people who reach for the same room" (lags: [Lag; 2]) {
+test "when two people reach for the same room, one of them goes first" (lags: [Lag; 2]) {
   set_time_limit(5m)
   (first, second): (Step, Step) = each(
     (for_pickup(:bo, 3), for_pickup(:cy, 4)),

@@ -104,7 +104,7 @@ test "a filling that hasn't been added is reported along with whatever else is m
   })
 }
 
-test "Enter in a field that's been cleared adds only what the arrows have reached" {
+test "once Add a filling is cleared, Enter adds only what the arrows have reached" {
   play(() => {
     tab = new_ham_melt(open_sample_deli())
     tab.type(field, "chedar")

@@ -66,7 +66,7 @@ test "a remake takes one sandwich as it was ordered, whatever has changed since"
   })
 }
 
-test "nothing is taken if a tray has too little, or has left the pantry" {
+test "a remake takes nothing if a tray has too little, or has left the pantry" {
   play(() => {
     staff = open_sample_deli()
     _ = start_order(staff, [menu_line("Tuna Melt")])
@@ -81,7 +81,7 @@ test "nothing is taken if a tray has too little, or has left the pantry" {
   })
 }
 
-test "a filling that was left off isn't missed when it leaves the pantry" {
+test "a remake doesn't miss a filling that was left off, and has since left the pantry" {
   play(() => {
     staff = open_sample_deli()
     _ = start_order(staff, [menu_line("Tuna Melt", 1, [("sample-onion", :off)])])
@@ -91,7 +91,7 @@ test "a filling that was left off isn't missed when it leaves the pantry" {
   })
 }
 
-test "staff are told of each short tray, by the name that it has now" {
+test "a refused remake tells of each short tray, by the name that it has now" {
   play(() => {
     staff = open_sample_deli()
     _ = start_order(staff, [menu_line("Caprese")])
@@ -166,7 +166,8 @@ fn question(board: BrowserTab) -> List<Text> { board.texts(css("dialog :is(h2, .
 
 fn refusals(board: BrowserTab) -> List<Text> { board.texts(css("dialog .form-error")) }
 
-test "a cook is asked first, and then one sandwich leaves the trays and the menu" with test_tabs {
+test "a cook is asked before a remake, and then one sandwich leaves the trays and the menu"
+    with test_tabs {
   play(() => {
     staff = open_sample_deli()
     receipts = start_order(staff, [menu_line("Caprese", 2)]).open_tab("/orders")
@@ -208,7 +209,7 @@ test "each line of a ready ticket remakes its own sandwich" with test_tabs {
   })
 }
 
-test "a cook is told what's short, and tries again once there's more" with test_tabs {
+test "a cook is told what a remake is short of, and tries again once there's more" with test_tabs {
   play(() => {
     staff = open_sample_deli()
     menu = start_order(staff, [menu_line("Tuna Melt")]).open_tab("/")
@@ -281,7 +282,7 @@ test "a remake that's sent twice is taken once, and canceling puts nothing back"
   })
 }
 
-test "it's taken once even if the server restarts between the two tries" with test_tabs {
+test "a remake is taken once even if the server restarts between two tries" with test_tabs {
   play(() => {
     staff = open_sample_deli()
     _ = start_order(staff, [menu_line("Caprese")])

@@ -21,7 +21,7 @@ test "every screen matches the plain deli after every step of any day" (steps: S
   })
 }
 
-// The days above soon run out of portions, so these have plenty, and run out of room instead.
+// Days of any steps soon run out of portions, so these have plenty, and run out of room instead.
 type BusyStep =
   | order(Customer, Few, Soon)
   | large_order(Customer, Few, Few, Soon)
@@ -47,7 +47,7 @@ table BusyStep.as_step(self) -> Step {
   :let_time_pass(amount)                     => :let_time_pass(amount)
 }
 
-test "so does every screen on a day when the kitchen's time is what's short" (
+test "every screen matches the plain deli on a day when the kitchen's time is what's short" (
   zone: Zone,
   pace: Few,
   steps: BusySteps,
@@ -84,7 +84,7 @@ fn follow(day: [(Step, Bool)]) -> Model {
   model
 }
 
-test "a day that's worked out by hand" {
+test "a day of orders, cancels and changed recipes goes as it was worked out by hand" {
   day: List<(Step, Bool)> = [
     (:order(:ann, Wish { dish: 0, ham: :double }, none), true),
     (:send_same_bag_as(:bo, 0), false),  // That takes four portions of ham, and three are free.
@@ -124,7 +124,7 @@ test "a day that's worked out by hand" {
   })
 }
 
-test "a morning under the hours that's worked out by hand" {
+test "a morning under the hours books the room that was worked out by hand" {
   for_ten = Wish { dish: 1, avocado: :off, quantity: 3, when: :soon(4) }
   day: List<(Step, Bool)> = [
     (:order(:ann, Wish { dish: 2 }, none), true),
@@ -155,7 +155,7 @@ test "a morning under the hours that's worked out by hand" {
   })
 }
 
-test "a day of remakes that's worked out by hand" {
+test "a day of remakes leaves the portions that were worked out by hand" {
   day: List<(Step, Bool)> = [
     (:order(:ann, Wish { dish: 0, quantity: 2 }, Wish { dish: 1, ham: :off }), true),
     (:remake(0, 0), false),
