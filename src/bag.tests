@@ -3,10 +3,11 @@ import json
 import test_tabs { BrowserTab, css, open_tab }
 import server/scenarios { TestClient, wait }
 import ./account { joined }
-import ./helpers/delis { open_small_deli }
-import ./helpers/requests { change_recipe, menu_line, ordering }
-import ./helpers/tabs { bag_in, click_all, menu_counts, texts_become }
+import ./helpers/delis { open_sample_deli, open_small_deli }
+import ./helpers/requests { change_recipe, menu_line, ordering, tray_named }
+import ./helpers/tabs { bag_in, click_all, is_bag_empty, menu_card, menu_counts, texts_become }
 import ./main { play }
+import ./pantry
 
 with scenarios, test_tabs
 
@@ -89,6 +90,25 @@ test "updating a stale line shows the new bread and price, and keeps the choices
     tab.click("Update · $9.00")
     expect bag_in(tab) == ["1 × Ham and Swiss, No Swiss", "$9.00"]
       and texts_become(tab, problems, [])
+  })
+}
+
+test "a line takes 20 of a sandwich, the next starts another, and both are ordered" {
+  play(() => {
+    staff = open_sample_deli()
+    for (name, portions) in [("Ciabatta", 20), ("Tomato", 20), ("Basil", 20), ("Mozzarella", 40)] {
+      staff.send(Server.pantry.add_batch(tray_named(staff, name).id, portions))
+    }
+
+    tab = joined("ann").open_tab("/")
+    for _ in 0..21 { tab.click("Add Caprese") }
+    expect bag_in(tab) == ["20 × Caprese", "1 × Caprese", "$231.00"]
+    expect tab.texts(menu_card(4)) == ["4 left", "Caprese"]
+
+    click_all(tab, ["Check out", "Place order", "Menu"])
+    expect is_bag_empty(tab)
+    expect ["Mozzarella", "Ciabatta", "Tomato", "Basil"].map(name => tray_named(staff, name).held)
+      == [42, 21, 21, 21]
   })
 }
 

@@ -9,7 +9,8 @@ import ./helpers/delis {
   open_sample_deli, open_small_deli, open_stocked_deli, open_stocked_deli_with_hours,
 }
 import ./helpers/requests {
-  change_hours, menu_line, order_as_annie, ordering, ordering_for, recount, set_hours,
+  change_hours, menu_line, on_hand_and_held, order_as_annie, ordering, ordering_for, recount,
+  set_hours,
 }
 import ./helpers/tabs {
   at_checkout_with_capreses, booked_lines, click_all, history_accounts, menu_card, offered_times,
@@ -80,6 +81,28 @@ test "staff cancel a ticket, and its customer reads why" {
     expect deli.free() == [10, 8, 7, 4, 1]
     expect ann.open_tab("/orders")
       .is_visible("The deli canceled this order. The avocado was brown.")
+  })
+}
+
+test "one ticket is picked up and a started one is written off, and everyone reads which" {
+  play(() => {
+    (staff, ann) = (open_sample_deli(), joined("ann"))
+    for name in ["Caprese", "The Reuben"] { _ = ann.send(ordering([menu_line(name)])) }
+    board = staff.open_tab("/tickets")
+    for label in ["Start #1", "Start #2", "Mark ready #2", "Picked up #2", "Cancel #1"] {
+      wait(1s)
+      board.click(label)
+    }
+
+    expect board.is_visible("It has been started, so its portions are written off.")
+    board.click("Cancel ticket")
+    expect ann.open_tab("/orders").texts(css(".receipt :is(h2, .news)"))
+      == ["Order #2", "Picked up. Thank you!", "Order #1", "The deli canceled this order."]
+
+    board.click("All tickets")
+    expect board.texts(css("tbody :is(strong, .badge)"))
+      == ["#2 Pat", "Picked up", "#1 Pat", "Written off"]
+    expect on_hand_and_held(staff, "Mozzarella") == (8, 0)
   })
 }
 

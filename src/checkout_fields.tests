@@ -5,7 +5,7 @@ import server/scenarios { TestClient, becomes_true, wait }
 import ./account { joined, sign_in_by_form }
 import ./helpers/delis { open_sample_deli, open_small_deli, open_stocked_deli_with_hours }
 import ./helpers/requests { change_hours, menu_line, ordering, set_hours }
-import ./helpers/tabs { at_checkout, bag_in, click_all, hold_up_order, selected_time }
+import ./helpers/tabs { at_checkout, bag_in, click_all, hold_up_order, is_bag_empty, selected_time }
 import ./helpers/times { monday }
 import ./kitchen
 import ./main { play }
@@ -131,6 +131,18 @@ fn let_in(tab: BrowserTab) {
   tab.set_network(:ok)
   expect becomes_true(20s, () => tab.address() == "/orders")
   wait(3s)
+}
+
+test "a note that's typed in a second tab after Place order is too late for that order" {
+  play(() => {
+    (staff, ann) = (open_sample_deli(), joined("ann"))
+    (tab, second) = (at_checkout(ann, "Caprese"), ann.open_tab("/checkout"))
+    hold_up_order(tab)
+    second.type("Note for the kitchen", "Nut allergy")
+    let_in(tab)
+    expect staff.send(Server.kitchen.open_tickets()).map(it => it.note) == [""]
+    expect is_bag_empty(second) and second.value("Note for the kitchen") == ""
+  })
 }
 
 test "what's entered for the next order stays when an earlier one goes in" {

@@ -2,11 +2,13 @@
 import test_tabs { BrowserTab, css }
 import server/scenarios { becomes_true, move_clock, wait }
 import ./account { joined }
-import ./helpers/delis { open_small_deli, open_stocked_deli, open_stocked_deli_with_hours }
+import ./helpers/delis {
+  open_sample_deli, open_small_deli, open_stocked_deli, open_stocked_deli_with_hours,
+}
 import ./helpers/requests { due_times, ordering_for, portions_held, set_hours }
 import ./helpers/tabs {
-  at_checkout, at_checkout_with_capreses, click_all, offered_times, selected_time, set_capreses,
-  texts_become,
+  at_checkout, at_checkout_with_capreses, booked_lines, click_all, offered_times, order_news,
+  selected_time, set_capreses, texts_become,
 }
 import ./helpers/times { monday }
 import ./main { play }
@@ -15,6 +17,27 @@ import ./orders
 with scenarios, test_tabs
 
 // ## Before the hours are saved
+
+test "before the hours are saved, the checkout lists eight hours of times, which book no room" {
+  play(() => {
+    staff = open_sample_deli()
+    tab = at_checkout(joined("ann"), "Caprese")
+    expect tab.texts(css("select option")) == [
+      "As soon as possible", "9:30 AM", "9:45 AM", "10:00 AM", "10:15 AM", "10:30 AM", "10:45 AM",
+      "11:00 AM", "11:15 AM", "11:30 AM", "11:45 AM", "12:00 PM", "12:15 PM", "12:30 PM",
+      "12:45 PM", "1:00 PM", "1:15 PM", "1:30 PM", "1:45 PM", "2:00 PM", "2:15 PM", "2:30 PM",
+      "2:45 PM", "3:00 PM", "3:15 PM", "3:30 PM", "3:45 PM", "4:00 PM", "4:15 PM", "4:30 PM",
+      "4:45 PM", "5:00 PM", "5:15 PM",
+    ]
+
+    tab.type("Pickup", "5:15 PM")
+    tab.click("Place order")
+    expect tab.texts(order_news) == ["Your portions are set aside. We'll make it for 5:15 PM."]
+    board = staff.open_tab("/tickets")
+    expect board.texts(css(".when .badge")) == ["For 5:15 PM"]
+    expect not board.is_visible("Sandwiches booked") and board.texts(booked_lines).is_empty()
+  })
+}
 
 test "before the hours are saved, a time that passes while the page is open is explained" {
   play(() => {

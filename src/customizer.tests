@@ -2,7 +2,7 @@
 import test_tabs { css, open_tab }
 import server/scenarios
 import ./account { joined }
-import ./helpers/delis { open_small_deli }
+import ./helpers/delis { open_sample_deli, open_small_deli }
 import ./helpers/requests { menu_line, ordering }
 import ./helpers/tabs { bag_in, click_all }
 import ./main { play }
@@ -66,5 +66,24 @@ test "a filling that isn't optional is only left off if the customer says so" {
       and tab.is_disabled("Add · $7.25")
     tab.click("Avocado: None")
     expect tab.is_visible("We can make 4 this way.") and tab.is_enabled("Add · $7.25")
+  })
+}
+
+test "each filling says what doubling it costs, or that there's too little for that" {
+  play(() => {
+    _ = open_sample_deli()
+    (tab, fillings) = (joined("ann").open_tab("/"), css("dialog li > div:first-child"))
+    tab.click("Customize B.L.A.T.")
+    expect tab.texts(fillings) == [
+      "Bacon Double for $4.00",
+      "Avocado Not enough left",
+      "Tomato Double for $0.50",
+      "Lettuce Free to double",
+    ]
+
+    expect tab.is_visible("We can make 4 this way.")
+    click_all(tab, ["Cancel", "Add Tuna Melt", "Customize Tuna Melt"])
+    expect tab.texts(fillings)[1] == "Pickled onion Too little to double"
+    expect tab.is_disabled("Pickled onion: Double") and tab.is_visible("We can make 1 this way.")
   })
 }

@@ -1,10 +1,13 @@
 // All tickets, where staff look up any order.
+import calls { Seen }
 import test_tabs { css }
 import server/scenarios { TestClient }
+import ../share/status { Status }
 import ./account { joined }
 import ./helpers/delis { open_sample_deli, open_small_deli }
 import ./helpers/requests { menu_line, order_as_annie, ordering }
 import ./helpers/tabs { history_accounts, texts_become }
+import ./kitchen
 import ./main { play }
 import ./orders { Pickup }
 import ./people { invited }
@@ -37,6 +40,24 @@ test "staff find any ticket by its name or its number" {
       tab.type("Name or number", typed)
       expect texts_become(tab, css("tbody strong"), [found])
     }
+  })
+}
+
+test "All tickets has 25 on a page, keeps its page through a reload, and searches every page" {
+  play(() => {
+    (staff, ann, caprese) = (open_sample_deli(), joined("ann"), menu_line("Caprese"))
+    for _ in 0..26 {
+      staff.send(Server.kitchen.cancel(ann.send(ordering([caprese])), Seen.of(Status.waiting), ""))
+    }
+
+    (tab, headings) = (staff.open_tab("/tickets/history"), css("tbody strong"))
+    expect tab.texts(headings) == List.filled_by(25, i => "#{26 - i} Pat")
+    tab.click("Next page")
+    expect texts_become(tab, headings, ["#1 Pat"])
+    tab.reload()
+    expect tab.texts(headings) == ["#1 Pat"]
+    tab.type("Name or number", "#26")
+    expect texts_become(tab, headings, ["#26 Pat"])
   })
 }
 

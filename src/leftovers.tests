@@ -5,7 +5,7 @@ import server/scenarios { TestClient, anonymous, wait }
 import ./account { joined }
 import ./helpers/delis { open_sample_deli, open_small_deli }
 import ./helpers/requests { menu_line, on_hand_and_held, ordering, tray_named }
-import ./helpers/tabs { click_all }
+import ./helpers/tabs { click_all, menu_counts }
 import ./main { play }
 import ./menu
 import ./pantry { Details }
@@ -66,6 +66,43 @@ test "a tick lasts through a search, and through a question that's canceled" {
     tab.click("Cancel")
     tab.type(search, "")
     expect tab.is_checked("Select Tuna salad") and on_hand_and_held(staff, "Tuna salad") == (8, 0)
+  })
+}
+
+test "a tick lasts through a search that finds nothing, and through Clear filters" {
+  play(() => {
+    tab = open_sample_deli().open_tab("/pantry")
+    tab.click("Select Bacon")
+    tab.type(search, "zzz")
+    expect tab.count(css("tbody strong")) == 0 and tab.is_visible("No results")
+    expect tab.is_enabled(throw_out)
+
+    tab.click("Clear filters")
+    expect tab.value(search) == "" and tab.count(css("tbody strong")) == 18
+    expect tab.is_checked("Select Bacon")
+  })
+}
+
+test "throwing out every tray leaves just what a waiting ticket holds, and it can be started" {
+  play(() => {
+    staff = open_sample_deli()
+    _ = joined("ann").send(ordering([menu_line("Tuna Melt")]))
+    tab = staff.open_tab("/pantry")
+    click_all(tab, ["Select all rows shown", throw_out])
+    expect tab.is_visible("Throw out 273 portions?")
+    expect tab.texts(css("dialog p"))[0].starts_with("0 of Avocado, 9 of Bacon, ")
+    tab.click("Throw out")
+
+    tuna_melt: List<Text> = ["Rye", "Tuna salad", "Pickled onion", "Cheddar"]
+    for tray in staff.send(Server.pantry.trays()) {
+      left = if tuna_melt.has(tray.details.name) { 1 } else { 0 }
+      expect tray.on_hand == left and tray.held == left
+    }
+
+    tab.click("Menu")
+    expect tab.texts(menu_counts) == List.filled(7, Text("Sold out"))
+    click_all(tab, ["Tickets", "Start #1"])
+    expect staff.send(Server.pantry.trays()).all(tray => tray.on_hand == 0)
   })
 }
 
