@@ -9,116 +9,14 @@ pub State is saved_state.Stored {
   staff_role = Role.staff.rank()  // The lowest rank for an export that takes `Staff`.
 
   fn rules(before: State, after: State, edit tx: saved_state.Tx) {
-    State { names, ingredients, recipes, menu_order, is_open, schedule, inviters, orders, slips } =
-      after
-    is_staff = tx.role >= Role.staff.rank()
+    rules_on_who_may_change_what(before, after, edit tx)
+    rules_on_a_new_order(before, after, edit tx)
+    rules_on_later_steps(before, after, edit tx)
 
-    only_own_name = names.all_changes(before.names, (member_id, _, _) => member_id == tx.user_id)
-    tx.guard_rule("only staff can set someone else's name", is_staff or only_own_name)
-
-    only_as_self = inviters.all_changes(before.inviters, (_, _, now) => {
-      is_staff and (now is none or now == tx.user_id)
-    })
-
-    tx.guard_rule("only staff can record an invitation, and only as their own", only_as_self)
-
-    same_pantry =
-      ingredients.all_changes(before.ingredients, (_, was, now) => differs_only_in_held(was, now))
-    kept_pantry = tx.keeps_rule("only staff can change the pantry", is_staff or same_pantry)
-    proved require kept_pantry
-
-    same_menu = recipes.all_changes(before.recipes, (_, _, _) => false)
-      and menu_order == before.menu_order
-      and is_open == before.is_open
-    kept_menu = tx.keeps_rule("only staff can change the menu", is_staff or same_menu)
-    proved require kept_menu
-
-    kept_schedule = tx.keeps_rule(
-      "only staff can change the hours, zone or pace",
-      is_staff or schedule == before.schedule,
-    )
-    proved require kept_schedule
-
-    are_own = adds_only_for(tx.user_id, before, after)
-    kept_owners = tx.keeps_rule("nobody can order in someone else's name", are_own)
-    proved require kept_owners
-
-    have_slips = orders.all_changes(before.orders, (number, was, now) => {
-      was is not none or slips.get(number)?.owner == now?.customer_id
-    })
-
-    kept_slips = tx.keeps_rule("an order is saved with its customer's slip", have_slips)
-    proved require kept_slips
-
-    none_added = orders.all_changes(before.orders, (_, was, _) => was is not none)
-    kept_hours = tx.keeps_rule("no order is taken while ordering is paused", is_open or none_added)
-    proved require kept_hours
-
-    kept_room = tx.keeps_rule(
-      "no order is taken from someone who keeps canceling",
-      none_added or before.own_recent_cancels(tx).size < max_daily_cancels,
-    )
-    proved require kept_room
-
-    are_as_listed = orders.all_changes(before.orders, (_, was, now) => {
-      was is not none or (now is some(order) and order.lines.all(line => before.sells(line.item)))
-    })
-
-    kept_prices = tx.keeps_rule("a new order has the menu's recipes and prices", are_as_listed)
-    proved require kept_prices
-
-    have_room = orders.all_changes(before.orders, (_, was, now) => {
-      was is not none or (now is some(order) and before.has_room_for(order, tx.now))
-    })
-
-    kept_times = tx.keeps_rule(
-      "a new order is for a pickup time, and takes just its own room from what's left",
-      have_room,
-    )
-    proved require kept_times
-
-    // Otherwise two orders could each be judged by the same room.
-    are_next = orders.all_changes(before.orders, (number, was, _) => {
-      was is not none or number == before.orders.size() + 1
-    })
-
-    kept_turns = tx.keeps_rule("orders are taken one at a time", are_next)
-    proved require kept_turns
-
-    only_cancels = orders.all_changes(before.orders, (_, was, now) => {
-      order = was else return true
-      order.customer_id == tx.user_id and now?.status == :canceled
-    })
-
-    kept_cancels = tx.keeps_rule(
-      "all that a customer can do is cancel their own order",
-      is_staff or only_cancels,
-    )
-    proved require kept_cancels
-
-    move_forward = orders.all_changes(before.orders, (_, was, now) => is_one_step(was, now))
-    kept_steps = tx.keeps_rule("an order only moves forward, and is never rewritten", move_forward)
-    proved require kept_steps
-
-    are_exact = trays_follow_orders(before, after)
-    kept_use =
-      tx.keeps_rule("an order's portions leave their trays just when it's started", are_exact)
-    proved require kept_use
-
-    // The limit on canceling goes by these, and so does what the customer is told.
-    are_truthful = orders.all_changes(before.orders, (_, was, now) => {
-      order = now else return true
-      if was is none {
-        return order.placed_at == tx.now and order.staff_reason is none
-      }
-
-      if order.status is not (:canceled | :written_off) {
-        return order.staff_reason == was?.staff_reason
-      }
-
-      if order.staff_reason is none { order.customer_id == tx.user_id } else { is_staff }
-    })
-
+    // This one is about both a new order and its later steps. Keep it here, since the others'
+    // `proved require` lines are only passed on to the mutations if this function has one too.
+    are_truthful =
+      after.orders.all_changes(before.orders, (_, was, now) => is_truthful(was, now, tx))
     kept_record =
       tx.keeps_rule("an order says when it was placed, and who canceled it", are_truthful)
     proved require kept_record
@@ -153,38 +51,103 @@ pub State is saved_state.Stored {
   }
 }
 
-fn are_recipes_stocked(db: State) -> Bool {
-  db.recipes.all().values().all(recipe => db.has_ingredients_for(recipe))
+// ## Who may change what
+
+fn rules_on_who_may_change_what(before: State, after: State, edit tx: saved_state.Tx) {
+  // A new table won't compile until it's listed here.
+  State { names, ingredients, recipes, menu_order, is_open, schedule, inviters, orders, slips } =
+    after
+  is_staff = tx.role >= Role.staff.rank()
+
+  only_own_name = names.all_changes(before.names, (member_id, _, _) => member_id == tx.user_id)
+  tx.guard_rule("only staff can set someone else's name", is_staff or only_own_name)
+
+  only_as_self = inviters.all_changes(before.inviters, (_, _, now) => {
+    is_staff and (now is none or now == tx.user_id)
+  })
+
+  tx.guard_rule("only staff can record an invitation, and only as their own", only_as_self)
+
+  same_pantry =
+    ingredients.all_changes(before.ingredients, (_, was, now) => differs_only_in_held(was, now))
+  kept_pantry = tx.keeps_rule("only staff can change the pantry", is_staff or same_pantry)
+  proved require kept_pantry
+
+  same_menu = recipes.all_changes(before.recipes, (_, _, _) => false)
+    and menu_order == before.menu_order
+    and is_open == before.is_open
+  kept_menu = tx.keeps_rule("only staff can change the menu", is_staff or same_menu)
+  proved require kept_menu
+
+  kept_schedule = tx.keeps_rule(
+    "only staff can change the hours, zone or pace",
+    is_staff or schedule == before.schedule,
+  )
+  proved require kept_schedule
+
+  are_own = orders.all_new_values(before.orders, order => order.customer_id, id => id == tx.user_id)
+    and slips.all_changes(before.slips, (_, was, now) => was is none and now?.owner == tx.user_id)
+  kept_owners = tx.keeps_rule("nobody can order in someone else's name", are_own)
+  proved require kept_owners
+
+  only_cancels = orders.all_changes(before.orders, (_, was, now) => {
+    order = was else return true
+    order.customer_id == tx.user_id and now?.status == :canceled
+  })
+
+  kept_only_cancels =
+    tx.keeps_rule("all that a customer can do is cancel their own order", is_staff or only_cancels)
+  proved require kept_only_cancels
 }
 
-fn are_recipes_in_order(db: State) -> Bool { db.menu_order.sorted() == db.recipes.all().keys() }
-
-// Those two guards are run on every change, so what's proved of a sound state is true of a saved
-// one.
-pub fn guards_make_it_sound(db: State) -> ProofOnly<Bool> {
-  claim result
-
-  have_passed = are_recipes_stocked(db) and are_recipes_in_order(db)
-  proof_only(if have_passed { db.is_sound() })
+fn differs_only_in_held(was: Ingredient?, now: Ingredient?) -> Bool {
+  was.map(it => Ingredient { ..it, held: 0 }) == now.map(it => Ingredient { ..it, held: 0 })
 }
 
-pub spec fn State.is_sound(self) -> Bool {
-  every id: Text {
-    if @recipes.row(id) is some(recipe) { @menu_order.has(id) and @has_ingredients_for(recipe) }
-  }
+// ## A new order
+
+fn rules_on_a_new_order(before: State, after: State, edit tx: saved_state.Tx) {
+  have_slips = all_new_orders(before, after, (number, order) => {
+    after.slips.get(number)?.owner == order.customer_id
+  })
+
+  kept_slips = tx.keeps_rule("an order is saved with its customer's slip", have_slips)
+  proved require kept_slips
+
+  none_added = all_new_orders(before, after, (_, _) => false)
+  kept_pause =
+    tx.keeps_rule("no order is taken while ordering is paused", after.is_open or none_added)
+  proved require kept_pause
+
+  kept_cancel_limit = tx.keeps_rule(
+    "no order is taken from someone who keeps canceling",
+    none_added or before.own_recent_cancels(tx).size < max_daily_cancels,
+  )
+  proved require kept_cancel_limit
+
+  are_as_listed =
+    all_new_orders(before, after, (_, order) => order.lines.all(line => before.sells(line.item)))
+  kept_prices = tx.keeps_rule("a new order has the menu's recipes and prices", are_as_listed)
+  proved require kept_prices
+
+  have_room = all_new_orders(before, after, (_, order) => before.has_room_for(order, tx.now))
+  kept_room = tx.keeps_rule(
+    "a new order is for a pickup time, and takes just its own room from what's left",
+    have_room,
+  )
+  proved require kept_room
+
+  // Otherwise two orders could each be judged by the same room.
+  are_next = all_new_orders(before, after, (number, _) => number == before.orders.size() + 1)
+  kept_turns = tx.keeps_rule("orders are taken one at a time", are_next)
+  proved require kept_turns
 }
 
-fn has_known_zone(db: State) -> Bool {
-  schedule = db.schedule else return true
-  tzdata.load(schedule.zone) is not none
-}
-
-fn adds_only_for(user_id: Str, before: State, after: State) -> Bool {
-  after.orders.all_new_values(before.orders, order => order.customer_id, id => id == user_id)
-    and after.slips.all_changes(
-      before.slips,
-      (_, was, now) => was is none and now?.owner == user_id,
-    )
+// Whether each order that this change adds passes the test, which is given its number too.
+fn all_new_orders(before: State, after: State, passes: pure fn(Int, Order) -> Bool) -> Bool {
+  after.orders.all_changes(before.orders, (number, was, now) => {
+    was is not none or (now is some(order) and passes(number, order))
+  })
 }
 
 // Whether an item has a listed recipe and its price. This goes by the saved rows, and shares no
@@ -231,13 +194,17 @@ fn State.has_room_for(self, order: Order, now: Moment) -> Bool {
     }
 }
 
-// Staff can set a tray's count to anything, but not in the same change as an order.
-fn trays_follow_orders(before: State, after: State) -> Bool {
-  if after.orders.all_changes(before.orders, (_, _, _) => false) { return true }
-  ingredient_ids(before, after).all(id => {
-    used = after.orders.total_change(before.orders, order => order.has_used(id))
-    used == before.on_hand(id) - after.on_hand(id)
-  })
+// ## An order's later steps
+
+fn rules_on_later_steps(before: State, after: State, edit tx: saved_state.Tx) {
+  move_forward = after.orders.all_changes(before.orders, (_, was, now) => is_one_step(was, now))
+  kept_steps = tx.keeps_rule("an order only moves forward, and is never rewritten", move_forward)
+  proved require kept_steps
+
+  are_exact = trays_follow_orders(before, after)
+  kept_trays =
+    tx.keeps_rule("an order's portions leave their trays just when it's started", are_exact)
+  proved require kept_trays
 }
 
 fn is_one_step(was: Order?, now: Order?) -> Bool {
@@ -254,12 +221,62 @@ table may_follow(earlier: Status, later: Status) -> Bool {
   _        | _                          => false
 }
 
-fn ingredient_ids(before: State, after: State) -> List<Text> {
-  before.ingredients.all().keys() + after.ingredients.all().keys()
+// Staff can set a tray's count to anything, but not in the same change as an order.
+fn trays_follow_orders(before: State, after: State) -> Bool {
+  if after.orders.all_changes(before.orders, (_, _, _) => false) { return true }
+  ingredient_ids(before, after).all(id => {
+    used = after.orders.total_change(before.orders, order => order.has_used(id))
+    used == before.on_hand(id) - after.on_hand(id)
+  })
 }
 
-fn differs_only_in_held(was: Ingredient?, now: Ingredient?) -> Bool {
-  was.map(it => Ingredient { ..it, held: 0 }) == now.map(it => Ingredient { ..it, held: 0 })
+// The limit on canceling goes by these fields, and so does what the customer is told.
+fn is_truthful(was: Order?, now: Order?, tx: saved_state.Tx) -> Bool {
+  order = now else return true
+  if was is none {
+    return order.placed_at == tx.now and order.staff_reason is none
+  }
+
+  if order.status is not (:canceled | :written_off) {
+    return order.staff_reason == was?.staff_reason
+  }
+
+  is_staff = tx.role >= Role.staff.rank()
+  if order.staff_reason is none { order.customer_id == tx.user_id } else { is_staff }
+}
+
+// ## For the invariants
+
+fn are_recipes_stocked(db: State) -> Bool {
+  db.recipes.all().values().all(recipe => db.has_ingredients_for(recipe))
+}
+
+fn are_recipes_in_order(db: State) -> Bool { db.menu_order.sorted() == db.recipes.all().keys() }
+
+// Those two guards are run on every change, so what's proved of a sound state is true of a saved
+// one.
+pub fn guards_make_it_sound(db: State) -> ProofOnly<Bool> {
+  claim result
+
+  have_passed = are_recipes_stocked(db) and are_recipes_in_order(db)
+  proof_only(if have_passed { db.is_sound() })
+}
+
+pub spec fn State.is_sound(self) -> Bool {
+  every id: Text {
+    if @recipes.row(id) is some(recipe) { @menu_order.has(id) and @has_ingredients_for(recipe) }
+  }
+}
+
+fn has_known_zone(db: State) -> Bool {
+  schedule = db.schedule else return true
+  tzdata.load(schedule.zone) is not none
+}
+
+// ## The trays, before and after
+
+fn ingredient_ids(before: State, after: State) -> List<Text> {
+  before.ingredients.all().keys() + after.ingredients.all().keys()
 }
 
 fn State.held(self, id: Str) -> Int { @ingredients.get(id)?.held else 0 }
