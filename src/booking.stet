@@ -45,7 +45,7 @@ pub fn room_to_take(db: State, asked: Moment?, sandwiches: Size, now: Now) -> Ro
   }
 
   schedule = db.schedule else {
-    check_pickup_time(asked, now)
+    check_time_without_hours(asked, now)
     return none
   }
 
@@ -54,8 +54,8 @@ pub fn room_to_take(db: State, asked: Moment?, sandwiches: Size, now: Now) -> Ro
   some(room_for(room_left(db, schedule, now), time, sandwiches) else fail refusal)
 }
 
-// This is all that's asked of a time until the hours are first saved.
-fn check_pickup_time(asked: Moment?, now: Moment) {
+// Until the hours are first saved there are no pickup times, and this is all that's asked.
+fn check_time_without_hours(asked: Moment?, now: Moment) {
   claim succeeds == is_in_time(asked, now)
 
   time = asked else return

@@ -6,13 +6,13 @@ import page
 import storage
 import widgets/toasts
 import ../../share/lines { Line, Quantity, max_lines }
-import ../../src/orders
+import ../../src/orders { BagId, Lines, Pickup }
 import ./pickup_entry
 import ./taking_out { Choice, count_of, left_after }
 
 // A bag as it was when Place order was pressed.
-pub data Sent { id: Text, lines: List<Line> }
-pub Sent is Json
+data Sent { id: Text, lines: List<Line> }
+Sent is Json
 
 // The server takes each id once, and every change to the lines makes a new one.
 data Bag {
@@ -41,16 +41,26 @@ pub fn change(line: Line, changed: Line) { update(all => with_change(all, line, 
 // The rest of the bag.
 pub fn without(line: Line) -> List<Line> { minus(@lines, line) }
 
-// These two keep track of an order that's on its way, for any tab that hears of it later.
-pub fn remember(sent: Sent) { @saved.change(bag => bag.unanswered.push(sent)) }
+// Sends the bag as an order, and takes that out of it once it's in. Until the answer is known
+// there's a record of it, for any tab that hears of the order later.
+pub fn order(bag_id: BagId, ordered: Lines, pickup: Pickup) {
+  sent = Sent { id: bag_id, lines: ordered }
+  @saved.change(bag => bag.unanswered.push(sent))
+  number = await Server.orders.place(bag_id, ordered, pickup) catch e {
+    may_have_gone_in = e.kind is :uncertain | :failed
+    if not may_have_gone_in {
+      @saved.change(bag => bag.unanswered = minus(bag.unanswered, sent))
+    }
 
-pub fn forget(sent: Sent) {
-  @saved.change(bag => bag.unanswered = minus(bag.unanswered, sent))
+    fail e
+  }
+
+  finish(sent, number)
 }
 
 // The first tab to hear that an order is in takes it out of the bag. If that leaves any sandwiches,
 // the name, time and note at the checkout stay for them.
-pub fn finish(ordered: Sent, number: Int) {
+fn finish(ordered: Sent, number: Int) {
   new_id = page.uuid()
   is_first = @saved.change(bag => bag.take_out(ordered, new_id))
   if not is_first { return }
