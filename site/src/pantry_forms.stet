@@ -5,6 +5,8 @@ import ../../share/food { Kind }
 import ../../src/pantry { Tray }
 import ./layout { Field, SaveOrCancel }
 
+pub type OpenDialog = adding | recounting(id: Text) | editing(id: Text)
+
 pub view NewIngredientDialog(on.close) {
   <Dialog aria-label="Add an ingredient" on.close={on.close()}>
     <form
