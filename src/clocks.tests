@@ -120,11 +120,11 @@ test "in every zone, the checkout, My orders and the board go by the server's cl
     for i, name in tzdata.names() {
       if i % 8 != part { continue }
       change_hours(staff, it => it.zone = name)
-      clocks = tzdata.load(name) else panic("it's listed")
-      (due, start) = (on_clock(clocks, monday("16:00")), on_clock(clocks, monday("15:45")))
+      zone_rules = tzdata.load(name) else panic("it's listed")
+      (due, start) = (on_clock(zone_rules, monday("16:00")), on_clock(zone_rules, monday("15:45")))
       times = ann.send(Server.hours.room_left())?.keys() else []
       is_right = becomes_true(3s, () => {
-        checkout.texts(offered_times) == times.map(time => on_clock(clocks, time))
+        checkout.texts(offered_times) == times.map(time => on_clock(zone_rules, time))
           and mine.has_text(css(".receipt"), "We'll make it for {due}.")
           and times_on(board) == ["{due}: 1 of 4", "For {due}", "Start by {start}"]
       })
@@ -136,7 +136,7 @@ test "in every zone, the checkout, My orders and the board go by the server's cl
   })
 }
 
-fn on_clock(clocks: Zone, at: Moment) -> Text {
-  is_today = clocks.format("%F", at) == clocks.format("%F", Clock.now())
-  clocks.format(if is_today { "%-I:%M %p" } else { "%-I:%M %p on %A" }, at)
+fn on_clock(zone_rules: Zone, at: Moment) -> Text {
+  is_today = zone_rules.format("%F", at) == zone_rules.format("%F", Clock.now())
+  zone_rules.format(if is_today { "%-I:%M %p" } else { "%-I:%M %p on %A" }, at)
 }

@@ -20,23 +20,23 @@ pub data Day { clocks: Clocks, date: Date, hours: OpenDay? }
 // Gives none until the hours are first saved.
 export query today(now: Now, db: State) -> Day? by anyone {
   schedule = try db.schedule
-  rules = schedule.timetable().clocks
-  date = rules.to_local(now).date
-  Day { clocks: clocks_for(rules, now), date, hours: schedule.week.on(date) }
+  zone_rules = schedule.timetable().zone_rules
+  date = zone_rules.to_local(now).date
+  Day { clocks: clocks_for(zone_rules, now), date, hours: schedule.week.on(date) }
 }
 
 const before_any_order = time.parse("2026-01-01T00:00:00Z") else panic("it's a time")
 
 // An order can stay open for any length of time, so this goes back to before the first. It goes a
 // year ahead, which is far past the last pickup time.
-fn clocks_for(rules: Zone, now: Moment) -> Clocks {
+fn clocks_for(zone_rules: Zone, now: Moment) -> Clocks {
   var changes = List<Change>(), latest = before_any_order
-  while rules.next_change(latest) is some(at) and at <= now + 24h * 365 {
-    changes.push(Change { at, ahead: 1s * rules.offset_at(at).seconds })
+  while zone_rules.next_change(latest) is some(at) and at <= now + 24h * 365 {
+    changes.push(Change { at, ahead: 1s * zone_rules.offset_at(at).seconds })
     latest = at
   }
 
-  Clocks { first: 1s * rules.offset_at(before_any_order).seconds, changes }
+  Clocks { first: 1s * zone_rules.offset_at(before_any_order).seconds, changes }
 }
 
 // Gives none until the hours are first saved.

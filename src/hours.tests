@@ -122,16 +122,16 @@ test "the clocks that the page is sent read as the zone does, at each change and
 ) {
   now = before_any_order + 24h * 365 * (1 + years_on % 40)
   for name in tzdata.names() {
-    rules = tzdata.load(name) else panic("it's listed")
-    sent = clocks_for(rules, now)
+    zone_rules = tzdata.load(name) else panic("it's listed")
+    sent = clocks_for(zone_rules, now)
     var moments: List<Moment> = [now + 12h, max(before_any_order, now - 1m * minutes_back)]
     for near in copy moments {
-      change = rules.previous_change(near) else continue
+      change = zone_rules.previous_change(near) else continue
       if change > before_any_order { moments += [change - 1ms, change] }
     }
 
     for at in moments {
-      expect sent.read(at) == (rules.to_local(at).date, rules.to_local(at).time)
+      expect sent.read(at) == (zone_rules.to_local(at).date, zone_rules.to_local(at).time)
     }
   }
 }

@@ -21,8 +21,8 @@ fn asks(tab: BrowserTab, total: Str, trays: Str) -> Bool {
 }
 
 fn sold_out() -> List<Text> {
-  today = anonymous().send(Server.menu.today())
-  today.sandwiches.filter(it => today.stock.offer(it).count == 0).map(it => Text(it.name))
+  menu = anonymous().send(Server.menu.today())
+  menu.sandwiches.filter(it => menu.stock.offer(it).count == 0).map(it => Text(it.name))
 }
 
 test "throwing out leftovers spares what tickets hold, and what isn't ticked" {

@@ -115,13 +115,13 @@ pub fn Shop.first_difference(self, model: Model) -> Text? {
 }
 
 fn Shop.has_menu_of(self, model: Model) -> Bool {
-  today = anonymous().send(Server.menu.today())
+  menu = anonymous().send(Server.menu.today())
   listed = [0, 1, 2].filter(dish => model.plans[dish].is_listed)
   foods = listed.flat_map(dish => model.plans[dish].needs).map(it => it.food)
-  today.is_open == model.is_open
-    and today.sandwiches == listed.map(dish => @sandwich(model, dish))
-    and foods.all(food => today.stock.free(@food_ids[food]) == model.free(food))
-    and today.sandwiches.map(it => Int(today.stock.offer(it).count))
+  menu.is_open == model.is_open
+    and menu.sandwiches == listed.map(dish => @sandwich(model, dish))
+    and foods.all(food => menu.stock.free(@food_ids[food]) == model.free(food))
+    and menu.sandwiches.map(it => Int(menu.stock.offer(it).count))
       == listed.map(dish => model.count(dish))
 }
 

@@ -4,24 +4,21 @@ import unicode
 import server/backend { Staff, Tx }
 import ./state { Recipe, State }
 
-pub type Details = Recipe
-pub type Filling = state.Filling
-
-pub data Card { key id: Text, recipe: Details }
+pub data Card { key id: Text, recipe: Recipe }
 
 // Gives them in the menu's order.
 export query cards(_: Staff, db: State) -> List<Card> {
   db.recipes_in_order().map(((id, recipe)) => Card { id, recipe })
 }
 
-export query one(_: Staff, db: State, id: Text) -> Details { find(db, id) }
+export query one(_: Staff, db: State, id: Text) -> Recipe { find(db, id) }
 
 fn find(db: State, id: Str) -> Recipe {
   db.recipes.get(id) else fail calls.not_found("That sandwich has been deleted.")
 }
 
 // allow(mass-assignment): A recipe has no field that staff may not set.
-export mutation add(_: Staff, edit db: State, edit tx: Tx, recipe: Details) -> Text {
+export mutation add(_: Staff, edit db: State, edit tx: Tx, recipe: Recipe) -> Text {
   id = tx.new_id()
   save(edit db, id, recipe)
   db.menu_order.push(id)
@@ -29,7 +26,7 @@ export mutation add(_: Staff, edit db: State, edit tx: Tx, recipe: Details) -> T
 }
 
 // allow(mass-assignment): A recipe has no field that staff may not set.
-export mutation update(_: Staff, edit db: State, id: Text, change: Edit<Details>) -> Details {
+export mutation update(_: Staff, edit db: State, id: Text, change: Edit<Recipe>) -> Recipe {
   recipe = change.over(find(db, id))
   save(edit db, id, recipe)
   recipe

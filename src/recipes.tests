@@ -4,6 +4,7 @@ import server/scenarios { TestClient }
 import ./helpers/delis { open_small_deli }
 import ./helpers/requests { card_named, change_recipe, tray_named }
 import ./main { play }
+import ./state { Filling }
 import ./pantry
 
 with scenarios

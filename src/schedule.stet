@@ -8,11 +8,11 @@ import ../share/week { Pace, Week }
 pub data Schedule { zone: Text, week: Week, pace: Pace }
 
 // The hours with their zone looked up, which is too slow to do again for each ticket.
-pub data Timetable { clocks: Zone, week: Week }
+pub data Timetable { zone_rules: Zone, week: Week }
 
 pub fn Schedule.timetable(self) -> Timetable {
-  clocks = tzdata.load(@zone) else panic("the deli's time zone is a known one")
-  Timetable { clocks, week: @week }
+  zone_rules = tzdata.load(@zone) else panic("the deli's time zone is a known one")
+  Timetable { zone_rules, week: @week }
 }
 
 pub const shortest_notice = 10m
@@ -23,19 +23,19 @@ pub fn Timetable.is_pickup_time(self, at: Moment, now: Moment) -> Bool {
   claim result
     == (at.micros() % 900_000_000 == 0
       and now + 10m <= at <= now + 12h
-      and @week.on(@clocks.to_local(at).date) is some(day)
-      and day.opens < @clocks.to_local(at).time <= day.closes)
+      and @week.on(@zone_rules.to_local(at).date) is some(day)
+      and day.opens < @zone_rules.to_local(at).time <= day.closes)
 
   if at.round_down(quarter) != at { return false }
   if at < now + shortest_notice or at > now + longest_notice { return false }
-  LocalTime { date, time } = @clocks.to_local(at)
+  LocalTime { date, time } = @zone_rules.to_local(at)
   day = @week.on(date) else return false
   day.opens < time and time <= day.closes
 }
 
 // Opening itself is within the hours, though it isn't a pickup time.
 pub fn Timetable.is_outside_hours(self, at: Moment) -> Bool {
-  LocalTime { date, time } = @clocks.to_local(at)
+  LocalTime { date, time } = @zone_rules.to_local(at)
   day = @week.on(date) else return true
   time < day.opens or time > day.closes
 }

@@ -11,7 +11,7 @@ import ./line_text { LineText }
 import ./wording { dollars }
 
 // `children` is what to do next, and is only drawn if there's something in the bag.
-pub view BagPanel(today: Menu, is_locked: Bool = false, children: view()) {
+pub view BagPanel(menu: Menu, is_locked: Bool = false, children: view()) {
   <aside id="bag" class="card stack" aria-label="Your bag">
     <h2>"Your bag"</h2>
     if bag.lines.is_empty() {
@@ -22,8 +22,8 @@ pub view BagPanel(today: Menu, is_locked: Bool = false, children: view()) {
         for i, line in bag.lines key (i, json.encode(line.item)) {
           <BagLine
             line={line}
-            today={today}
-            problem={problem_with(today, bag.lines, i)}
+            menu={menu}
+            problem={problem_with(menu, bag.lines, i)}
             is_locked={is_locked}
           />
         }
@@ -40,9 +40,9 @@ pub view PausedNotice() {
   </p>
 }
 
-view BagLine(line: Line, today: Menu, problem: Text?, is_locked: Bool) {
+view BagLine(line: Line, menu: Menu, problem: Text?, is_locked: Bool) {
   var is_changing = false
-  live listed = today.sandwiches.first_where(it => it.id == line.item.sandwich_id)
+  live listed = menu.sandwiches.first_where(it => it.id == line.item.sandwich_id)
 
   <li>
     <LineText line={line}/>
@@ -71,7 +71,7 @@ view BagLine(line: Line, today: Menu, problem: Text?, is_locked: Bool) {
       <Customizer
         sandwich={sandwich}
         start={line}
-        stock={today.stock.after(bag.without(line))}
+        stock={menu.stock.after(bag.without(line))}
         verb="Update"
         on.done={bag.change(line, value)}
         on.close={@is_changing = false}
@@ -80,23 +80,23 @@ view BagLine(line: Line, today: Menu, problem: Text?, is_locked: Bool) {
   </li>
 }
 
-pub fn can_be_ordered(today: Menu, all: [Line]) -> Bool {
+pub fn can_be_ordered(menu: Menu, all: [Line]) -> Bool {
   for position in 0..all.size {
-    if problem_with(today, all, position) is not none { return false }
+    if problem_with(menu, all, position) is not none { return false }
   }
 
-  today.is_open and not all.is_empty()
+  menu.is_open and not all.is_empty()
 }
 
 // Earlier lines get first call on what's left.
-fn problem_with(today: Menu, all: [Line], position: Int) -> Text? {
+fn problem_with(menu: Menu, all: [Line], position: Int) -> Text? {
   item = all[position].item
-  if not today.sandwiches.any(it => it.id == item.sandwich_id) { return "This has left the menu." }
-  if not is_on_menu(today.sandwiches, item) {
+  if not menu.sandwiches.any(it => it.id == item.sandwich_id) { return "This has left the menu." }
+  if not is_on_menu(menu.sandwiches, item) {
     return "Its recipe or price has changed since you chose it."
   }
 
-  short = today.stock.after(all[..position]).short_for(all[position])
+  short = menu.stock.after(all[..position]).short_for(all[position])
   if short.is_empty() { return none }
   "There's no longer enough {locale.list(short)} for this."
 }

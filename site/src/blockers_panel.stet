@@ -5,13 +5,13 @@ import ../../src/menu { Menu }
 import ./pantry_forms { BatchForm }
 import ./picture { Swatch }
 
-pub view BlockersPanel(today: Menu) {
-  live worst_first = ranked(today.sandwiches, today.stock)
-  live low = running_low(today.sandwiches, today.stock)
+pub view BlockersPanel(menu: Menu) {
+  live worst_first = ranked(menu.sandwiches, menu.stock)
+  live low = running_low(menu.sandwiches, menu.stock)
 
   <aside id="blockers" class="card stack" aria-label="Blocking the menu">
     <h2>"Blocking the menu"</h2>
-    if today.sandwiches.is_empty() {
+    if menu.sandwiches.is_empty() {
       <p>
         "The menu is empty. Fill "
         <a href="/pantry">"the pantry"</a>
@@ -30,7 +30,7 @@ pub view BlockersPanel(today: Menu) {
       for layer in @low {
         <p class="low">
           <span><Swatch kind={layer.kind}/>{layer.name}</span>
-          <span class="muted">"{today.stock.free(layer.id)} free"</span>
+          <span class="muted">"{menu.stock.free(layer.id)} free"</span>
         </p>
       }
     }
@@ -38,8 +38,8 @@ pub view BlockersPanel(today: Menu) {
 }
 
 // On a narrow screen the panel is at the foot of the page, so this names the worst and leads there.
-pub view LinkToBlockers(today: Menu) {
-  live worst_first = ranked(today.sandwiches, today.stock)
+pub view LinkToBlockers(menu: Menu) {
+  live worst_first = ranked(menu.sandwiches, menu.stock)
 
   if @worst_first.first() is some(worst) {
     <a class="alert warning" href="#blockers">

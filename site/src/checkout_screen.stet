@@ -15,7 +15,7 @@ import ./time_pickers {
 
 view CheckoutScreen() at "/checkout" in Shell {
   live my_name = await Server.account.my_name()
-  live today = await Server.menu.today()
+  live menu = await Server.menu.today()
   live day = await Server.hours.today()
   live room_left = await Server.hours.room_left()
   live picker = pickup_picker(@room_left, is_sending: place.running)
@@ -41,7 +41,7 @@ view CheckoutScreen() at "/checkout" in Shell {
       <h1>"Check out"</h1>
       <p>"You'll pay at the counter, and can cancel until we start making it."</p>
     </hgroup>
-    if not @today.is_open { <PausedNotice/> }
+    if not @menu.is_open { <PausedNotice/> }
     <div class="with-bag">
       // pickup_entry keeps these fields, so the page needs no copy of its own.
       <form class="card" data-never-store="" on.submit={place(form)}>
@@ -73,13 +73,13 @@ view CheckoutScreen() at "/checkout" in Shell {
           <a class="button ghost" href="/">"Back to the menu"</a>
           <button
             class="primary"
-            disabled={not can_be_ordered(@today, bag.lines) or @picker.times?.has_time() == false}
+            disabled={not can_be_ordered(@menu, bag.lines) or @picker.times?.has_time() == false}
           >
             "Place order"
           </button>
         </footer>
       </form>
-      <BagPanel today={@today} is_locked={place.running}/>
+      <BagPanel menu={@menu} is_locked={place.running}/>
     </div>
   </div>
 }

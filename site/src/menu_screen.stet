@@ -11,7 +11,7 @@ import ./sandwich_card { SandwichCard }
 import ./wording { dollars }
 
 view MenuScreen() at "/" in Shell {
-  live today = await Server.menu.today()
+  live menu = await Server.menu.today()
   live day = await Server.hours.today()
 
   <title>"Sandwiches, until we run out"</title>
@@ -22,20 +22,20 @@ view MenuScreen() at "/" in Shell {
       <p class="hours"><Icon name={icons.clock}/>{hours_on(day)}</p>
     }
   </hgroup>
-  if not @today.is_open { <PausedNotice/> }
-  if @today.sandwiches.is_empty() {
+  if not @menu.is_open { <PausedNotice/> }
+  if @menu.sandwiches.is_empty() {
     <p class="empty">"There's nothing on the menu yet. Check back soon."</p>
   } else {
     <div class="with-bag">
       <div>
         <ul class="sandwiches">
-          for sandwich in @today.sandwiches {
-            <SandwichCard sandwich={sandwich} stock={@today.stock}/>
+          for sandwich in @menu.sandwiches {
+            <SandwichCard sandwich={sandwich} stock={@menu.stock}/>
           }
         </ul>
         if not bag.lines.is_empty() { <LinkToBag/> }
       </div>
-      <BagPanel today={@today}>
+      <BagPanel menu={@menu}>
         <a class="button primary" href="/checkout">"Check out"</a>
         <small class="muted">
           "The menu shows what's left after your bag. Nothing is held until you order."

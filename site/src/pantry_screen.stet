@@ -11,7 +11,7 @@ import ./tray_table { TrayTable }
 
 view PantryScreen() at "/pantry" in Shell {
   live trays = await Server.pantry.trays()
-  live today = await Server.menu.today()
+  live menu = await Server.menu.today()
   live is_admin = await Server.account.is_admin()
   var open: OpenDialog? = none
 
@@ -28,7 +28,7 @@ view PantryScreen() at "/pantry" in Shell {
       "New ingredient"
     </button>
   </header>
-  <LinkToBlockers today={@today}/>
+  <LinkToBlockers menu={@menu}/>
   if @trays.is_empty() {
     <div class="empty">
       <p>"The pantry is empty. Begin with a bread and a filling."</p>
@@ -39,7 +39,7 @@ view PantryScreen() at "/pantry" in Shell {
   } else {
     <div class="with-blockers">
       <div class="stack"><TrayTable trays={@trays} on.open={@open = value}/></div>
-      <BlockersPanel today={@today}/>
+      <BlockersPanel menu={@menu}/>
     </div>
   }
   if @open == :adding { <NewIngredientDialog on.close={@open = none}/> }

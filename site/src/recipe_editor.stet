@@ -5,13 +5,14 @@ import router
 import text_search
 import widgets/combobox { Combobox }
 import ../../src/pantry { Tray }
-import ../../src/recipes { Details, Filling }
+import ../../src/recipes
+import ../../src/state { Filling, Recipe }
 import ./layout { Field, SaveOrCancel, Shell }
 import ./recipes_screen { name_of }
 
 view NewRecipe() at "/recipes/new" in Shell {
   live trays = await Server.pantry.trays()
-  var draft = Draft<Details>.blank()
+  var draft = Draft<Recipe>.blank()
 
   <title>"New sandwich"</title>
   <h1>"New sandwich"</h1>
@@ -57,7 +58,7 @@ view EditRecipe(id: Text) at "/recipes/edit/{id}" in Shell {
   </form>
 }
 
-view RecipeFields(edit recipe: Draft<Details>, trays: List<Tray>) {
+view RecipeFields(edit recipe: Draft<Recipe>, trays: List<Tray>) {
   <div class="card stack">
     <div class="pair">
       <Field label="Name" value={edit @recipe.name} required autocomplete="off"/>
@@ -128,7 +129,7 @@ view FillingRow(edit filling: Draft<Filling>, trays: List<Tray>, on.remove) {
 }
 
 // While it has text that hasn't been added, `form-problem` stops the form from being sent.
-view FillingPicker(edit recipe: Draft<Details>, trays: List<Tray>) {
+view FillingPicker(edit recipe: Draft<Recipe>, trays: List<Tray>) {
   var typed = ""
   live matches = trays.filter(
     tray => not tray.details.kind.is_bread and text_search.contains(tray.details.name, @typed)

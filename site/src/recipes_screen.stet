@@ -4,7 +4,8 @@ import icons { Icon }
 import extra/sortable { Sortable }
 import widgets/dialog
 import ../../src/pantry { Tray }
-import ../../src/recipes { Card, Details }
+import ../../src/recipes { Card }
+import ../../src/state { Recipe }
 import ./layout { Shell }
 import ./wording { dollars, portions_of }
 
@@ -81,7 +82,7 @@ view RecipeRow(card: Card, trays: List<Tray>) {
 }
 
 // Gives a line such as "Rye, 2 × Ham, Swiss (optional)".
-fn contents(recipe: Details, trays: [Tray]) -> Text {
+fn contents(recipe: Recipe, trays: [Tray]) -> Text {
   var line = portions_of(name_of(trays, recipe.bread_id), recipe.bread_portions)
   for filling in recipe.fillings {
     line.add(", {portions_of(name_of(trays, filling.id), filling.portions)}")

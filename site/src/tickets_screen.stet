@@ -11,7 +11,7 @@ import ./ticket_card { Remake, RemakeDialog, TicketCard }
 
 view TicketsScreen() at "/tickets" in Shell {
   live tickets = await Server.kitchen.open_tickets()
-  live today = await Server.menu.today()
+  live menu = await Server.menu.today()
   live day = await Server.hours.today()
   live booked = await Server.kitchen.booked_quarters()
   live waiting = @tickets.count(ticket => ticket.status is :waiting)
@@ -30,10 +30,10 @@ view TicketsScreen() at "/tickets" in Shell {
   </title>
   <header>
     <h1>"Tickets"</h1>
-    <OpenSwitch is_open={@today.is_open}/>
+    <OpenSwitch is_open={@menu.is_open}/>
     <a class="button" href="/tickets/history">"All tickets"</a>
   </header>
-  <LinkToBlockers today={@today}/>
+  <LinkToBlockers menu={@menu}/>
   if not @booked.is_empty() { <BookedQuarters quarters={@booked} day={@day}/> }
   <div class="with-blockers">
     <div class="rails">
@@ -47,7 +47,7 @@ view TicketsScreen() at "/tickets" in Shell {
         />
       }
     </div>
-    <BlockersPanel today={@today}/>
+    <BlockersPanel menu={@menu}/>
   </div>
   if @remaking is some(remake) {
     <RemakeDialog remake={remake} on.close={@remaking = none}/>
