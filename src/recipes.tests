@@ -4,8 +4,8 @@ import server/scenarios { TestClient }
 import ./helpers/delis { open_small_deli }
 import ./helpers/requests { card_named, change_recipe, tray_named }
 import ./main { play }
-import ./state { Filling }
 import ./pantry
+import ./state { Filling }
 
 with scenarios
 
